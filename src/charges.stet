@@ -1,0 +1,101 @@
+// The full set of charges in an offer, and what an amendment does to it.
+import ./money { Amount, Currency, Price, Total }
+
+pub data Charge { name: Text, price: Price, expires: Moment? }
+
+// The keys here and in an Amendment are those of the charges' names.
+pub data Charges { by_key: Map<Text, Charge> }
+pub data Amendment { by_key: Map<Text, Change> }
+
+pub data Change { name: Text, action: Action }
+pub type Action = revise(Terms) | remove
+
+// Whatever is left out stays as it was.
+pub data Terms { amount: Amount? = none, currency: Currency? = none, expires: Moment? = none }
+
+pub type Misfit =
+  | incomplete(name: Text)  // It adds a charge, without both an amount and a currency.
+  | absent(name: Text)      // It removes a charge that the offer doesn't have.
+  | nothing_left
+
+// An amendment applies whole or not at all.
+pub fn Charges.amended(self, amendment: Amendment) -> Charges {
+  // A charge that the amendment doesn't name is neither changed, added nor removed.
+  claim if succeeds {
+    every key: Text {
+      amendment.by_key.has(key) or result.by_key.get(key) == @by_key.get(key)
+    }
+  }
+
+  // A charge that it does name ends up as it says.
+  claim if succeeds {
+    every key, change in amendment.by_key {
+      is_carried_out(change.action, @by_key.get(key), result.by_key.get(key))
+    }
+  }
+
+  // One that only revises charges that are there is never refused.
+  claim if not @by_key.is_empty() and every key, change in amendment.by_key {
+    @by_key.has(key) and change.action is :revise(_)
+  } {
+    succeeds
+  }
+
+  var by_key = copy @by_key
+  by_key.retain((key, _) => amendment.by_key.get(key)?.action != :remove)  // This keeps the order.
+  for key, change in amendment.by_key {
+    match change.action {
+      :revise(terms) => by_key[key] = revised(@by_key.get(key), change.name, terms)
+      :remove => if not @by_key.has(key) { fail Misfit.absent(change.name) }
+    }
+  }
+
+  if by_key.is_empty() { fail Misfit.nothing_left }
+  Charges { by_key }
+}
+
+fn revised(charge: Charge?, name: Str, terms: Terms) -> Charge {
+  amount = terms.amount else charge?.price.amount else fail Misfit.incomplete(name)
+  currency = terms.currency else charge?.price.currency else fail Misfit.incomplete(name)
+  Charge {
+    name: charge?.name else name,
+    price: Price { amount, currency },
+    expires: terms.expires else charge?.expires,
+  }
+}
+
+spec fn is_carried_out(action: Action, before: Charge?, after: Charge?) -> Bool {
+  match action {
+    :remove => after is none
+    :revise(terms) => after is some(charge)
+      and charge.price.amount == (terms.amount else before?.price.amount)
+      and charge.price.currency == (terms.currency else before?.price.currency)
+      and charge.expires == (terms.expires else before?.expires)
+  }
+}
+
+pub fn Amendment.sets_an_expiry(self) -> Bool {
+  @by_key.any((_, change) => change.action is :revise(terms) and terms.expires is not none)
+}
+
+pub fn Charges.total(self) -> Total {
+  claim every currency: Text {
+    result.cents(currency) == money.cents_in(@by_key.values().map(charge => charge.price), currency)
+  }
+
+  money.total(@by_key.values().map(charge => charge.price))
+}
+
+// A charge is no longer good from the moment of its expiry.
+pub fn Charge.has_expired(self, now: Moment) -> Bool { @expires is some(expiry) and expiry <= now }
+
+// An offer is accepted whole, so it expires with the first of its charges.
+pub fn Charges.have_expired(self, now: Moment) -> Bool {
+  @by_key.any((_, charge) => charge.has_expired(now))
+}
+
+// Whether both have the same charges at the same prices, whatever their expiries.
+pub fn Charges.have_same_prices(self, other: Charges) -> Bool {
+  @by_key.all((key, charge) => other.by_key.get(key)?.price == charge.price)
+    and other.by_key.all((key, _) => @by_key.has(key))
+}

@@ -1,0 +1,53 @@
+fn hour(count: Int) -> Moment { Moment.from_seconds(count * 3600) }
+
+fn quoted() -> Charges {
+  freight = Charge {
+    name: "Freight",
+    price: Price { amount: 2000, currency: "USD" },
+    expires: hour(48),
+  }
+
+  fuel = Charge { name: "Fuel", price: Price { amount: 300, currency: "USD" }, expires: hour(24) }
+  Charges { by_key: Map.of_pairs([("freight", freight), ("fuel", fuel)]) }
+}
+
+fn amendment(actions: [(Text, Action)]) -> Amendment {
+  Amendment { by_key: Map.of(actions, ((name, action)) => (name, Change { name, action })) }
+}
+
+test "a new amount keeps the charge's name, currency and expiry, and the other charges" {
+  after = quoted().amended(amendment([("fuel", :revise(Terms { amount: 350.25 }))]))
+  expect after.by_key["fuel"]
+    == Charge { name: "Fuel", price: Price { amount: 350.25, currency: "USD" }, expires: hour(24) }
+  expect after.by_key["freight"] == quoted().by_key["freight"]
+  expect after.total().text() == "USD 2,350.25"
+  expect not after.have_same_prices(quoted())
+}
+
+test "a charge can be added and another removed" {
+  handling = Terms { amount: 210, currency: "EUR" }
+  after = quoted().amended(amendment([("fuel", :remove), ("handling", :revise(handling))]))
+  expect after.total().text() == "EUR 210.00 + USD 2,000.00"
+  expect after.by_key["handling"].expires is none
+}
+
+test "charges expire with the first of them, until it's extended" {
+  expect not quoted().have_expired(hour(24) - 1us)
+  expect quoted().have_expired(hour(24))
+
+  after = quoted().amended(amendment([("fuel", :revise(Terms { expires: hour(72) }))]))
+  expect not after.have_expired(hour(47)) and after.have_expired(hour(48))
+  expect after.have_same_prices(quoted())
+}
+
+test "prices differ if either side has a charge that the other lacks" {
+  fewer = quoted().amended(amendment([("fuel", :remove)]))
+  expect not fewer.have_same_prices(quoted()) and not quoted().have_same_prices(fewer)
+}
+
+test "an amendment that doesn't fit the charges is refused" {
+  terms = each(Terms { amount: 5 }, Terms { currency: "USD" }, Terms { expires: hour(1) })
+  expect quoted().amended(amendment([("fule", :revise(terms))])) fails :incomplete("fule")
+  expect quoted().amended(amendment([("fule", :remove)])) fails :absent("fule")
+  expect quoted().amended(amendment([("fuel", :remove), ("freight", :remove)])) fails :nothing_left
+}

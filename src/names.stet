@@ -1,0 +1,17 @@
+// The names that people type: references, places, cargo and charges.
+import unicode
+
+// Two names are the same if their keys are. A key ignores case and extra spaces.
+pub type Name { pub readonly text: Text, pub readonly key: Text }
+
+pub fn Name.of(typed: Str) -> Name {
+  text = unicode.words(typed).join(" ")
+  Name { key: unicode.name_key(text), text }
+}
+
+test "case and spacing don't tell names apart" {
+  expect Name.of(" Ocean \t Freight ").text == "Ocean Freight"
+  expect Name.of(" Ocean \t Freight ").key == Name.of("ocean freight").key
+  expect Name.of("GÖTEBORG").key == Name.of("Göteborg").key
+  expect Name.of("Q-1").key != Name.of("Q-10").key
+}
