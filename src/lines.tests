@@ -1,0 +1,66 @@
+import time
+
+const head = `"id":"m1","sent":"2027-01-04T09:00:00Z"`
+const lane = `"reference":"Q-1","origin":"Shanghai","destination":"Rotterdam","cargo":"tiles"`
+
+fn line(kind: Str, fields: Str) -> Text { "\{\"type\":\"{kind}\",{head},{fields}}" }
+fn offer(charges: Str) -> Text { line("offer", "{lane},\"charges\":[{charges}]") }
+fn amendment(fields: Str) -> Text { line("amendment", "{lane},{fields}") }
+
+fn reason(text: Str) -> Text {
+  _ = parse(text) catch e { return e.reason }
+  "it was read"
+}
+
+test "an offer's expiry goes to the charges that have none of their own" {
+  freight = `{"name":"Freight","amount":"2000.10","currency":"USD"}`
+  fuel = `{"name":"Fuel","amount":0.2,"currency":"USD","expires":"2027-01-05T08:00:00+08:00"}`
+  fields = "{lane},\"expires\":\"2027-01-09T00:00:00Z\",\"charges\":[{freight},{fuel}]"
+  :offer(_, _, charges) = parse(line("offer", fields)).body else panic("it's an offer")
+  expect charges.total().text() == "USD 2,000.30"
+  expect charges.by_key["freight"].expires == time.parse("2027-01-09T00:00:00Z")
+  expect charges.by_key["fuel"].expires == time.parse("2027-01-05T00:00:00Z")
+}
+
+test "a message with no time of receipt arrived when it was sent" {
+  envelope = parse(line(each("request", "withdrawal", "acceptance"), lane)).envelope
+  expect envelope.received == envelope.sent
+}
+
+test "an amendment revises and removes charges" {
+  text = amendment(`"charges":[{"name":"FUEL","amount":-5}],"remove":["Seal"]`)
+  :amendment(_, changes) = parse(text).body else panic("it's an amendment")
+  expect changes.by_key["fuel"].action == :revise(Terms { amount: -5 })
+  expect changes.by_key["seal"].action == :remove
+}
+
+test reason {
+  "nonsense"                                 => `must be JSON, but has a syntax error at byte 0`
+  line("greeting", lane)                     => `"type": must be request, offer, amendment, withdrawal or acceptance`
+  line("request", "{lane},\"expries\":1")    => `"expries": the name at column 139 isn't allowed here`
+  line("request", `"reference":"Q-1"`)       => `"origin": is needed`
+  line("withdrawal", `"reference":" "`)      => `"reference": can't be blank`
+  line("withdrawal", `"reference":"Q-1","reference":"Q-2"`) => `"reference": appears twice`
+  line("withdrawal", `"origin":"Shanghai"`)  =>
+    "it needs refers_to, a reference, or an origin, destination and cargo"
+  line("withdrawal", "{lane},\"received\":\"2027-01-04T08:59:59Z\"") =>
+    "it was received before it was sent"
+  line("withdrawal", "{lane},\"received\":\"2027-01-04T10:00:00\"") =>
+    `"received": must be a date and time, such as 2026-01-02T03:04:05Z`
+  offer("")                                  => "an offer needs at least one charge"
+  offer(`{"name":"Fuel","amount":1.005,"currency":"USD"}`) =>
+    `"charges[0].amount": must be an amount in whole cents, such as 1250.50`
+  offer(`{"name":"Fuel","amount":1e30,"currency":"USD"}`) =>
+    `"charges[0].amount": must be an amount in whole cents, such as 1250.50`
+  offer(`{"name":"Fuel","amount":1,"currency":"$"}`) =>
+    `"charges[0].currency": must be three capital letters, such as USD`
+  amendment(`"remove":[]`)                   => "an amendment has to name at least one charge"
+  amendment(`"charges":[{"name":"Fuel","amount":1}],"remove":["fuel "]`) =>
+    `the charge "fuel" is named twice`
+  amendment(`"charges":[{"name":"Fuel"}]`)   => `the charge "Fuel" needs a new amount or a new expiry`
+  amendment(`"charges":[{"name":"Fuel","currency":"EUR"}]`) =>
+    `the charge "Fuel" has a currency but no amount`
+  line("acceptance", "{lane},\"total\":\{}") => "a total needs at least one currency"
+  line("acceptance", "{lane},\"total\":\{\"usd\":1}") =>
+    `"usd" in the total isn't a currency code, such as USD`
+}

@@ -1,0 +1,67 @@
+// What the customer and the quoting desk send each other.
+import ./charges { Amendment, Charges }
+import ./money { Total }
+import ./names { Name }
+
+pub data Envelope { id: Text, sent: Moment, received: Moment } where sent <= received
+pub data Message { envelope: Envelope, body: Body }
+
+pub type Body =
+  | request(reference: Name?, shipment: Shipment)
+  | offer(reference: Name, shipment: Shipment, charges: Charges)
+  | amendment(Address, Amendment)
+  | withdrawal(Address)
+  | acceptance(Address, total: Total?)
+
+pub data Shipment { origin: Name, destination: Name, cargo: Name }
+
+// What a message says about which offer it means.
+pub data Address {
+  refers_to: Text?,  // The id of an offer, or of one of its amendments.
+  reference: Name?,
+  origin: Name?,
+  destination: Name?,
+  cargo: Name?,
+}
+
+pub type Side = customer | desk
+
+// In the order that the desk is taken to handle messages that have the same time.
+pub table Kind | sender: Side {
+  request      | :customer
+  offer        | :desk
+  amendment    | :desk
+  withdrawal   | :desk
+  acceptance   | :customer
+}
+
+pub fn Message.kind(self) -> Kind {
+  match @body {
+    :request(_, _) => :request
+    :offer(_, _, _) => :offer
+    :amendment(_, _) => :amendment
+    :withdrawal(_) => :withdrawal
+    :acceptance(_, _) => :acceptance
+  }
+}
+
+// When the desk sent or received the message. A negotiation is replayed in this order, so that a
+// yes is judged knowing everything that the desk had sent by the time it arrived.
+pub fn Message.desk_time(self) -> Moment {
+  match @kind().sender {
+    :customer => @envelope.received
+    :desk => @envelope.sent
+  }
+}
+
+pub fn Message.refers_to(self) -> Str? {
+  match @body {
+    :request(_, _) | :offer(_, _, _) => none
+    :amendment(address, _) | :withdrawal(address) | :acceptance(address, _) => address.refers_to
+  }
+}
+
+// The route and the cargo, if the address gives all of them.
+pub fn Address.shipment(self) -> Shipment? {
+  Shipment { origin: try @origin, destination: try @destination, cargo: try @cargo }
+}
