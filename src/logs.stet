@@ -1,0 +1,59 @@
+// Reads a whole log, and puts its messages in the order that the desk handled them.
+import ./lines
+import ./messages { Message }
+
+pub data Mistake { line_number: Int, reason: Text }
+pub data BadLog { mistakes: List<Mistake> }
+
+data Entry { line_number: Int, message: Message }
+
+// One bad line spoils the log, since it could be the withdrawal that stops a deal.
+pub fn parse(text: [u8]) -> List<Message> {
+  var entries = List<Entry>(), mistakes = List<Mistake>(), line_number = 0
+  for line in text.split('\n') {
+    line_number += 1
+    if line.trim().is_empty() { continue }
+    message = lines.parse(line) catch e {
+      mistakes.push(Mistake { line_number, reason: e.reason })
+      continue
+    }
+
+    entries.push(Entry { line_number, message })
+  }
+
+  entries.sort_by(entry => (entry.message.desk_time(), Int(entry.message.kind())))
+
+  // A reference to a line that couldn't be read would look like a second mistake.
+  if mistakes.is_empty() { mistakes = mistakes_in_ids(entries) }
+  if not mistakes.is_empty() {
+    fail BadLog { mistakes: mistakes.sorted_by(mistake => mistake.line_number) }
+  }
+
+  var in_order = List<Message>()
+  for entry in take entries { in_order.push(take entry.message) }
+  in_order
+}
+
+fn mistakes_in_ids(entries: [Entry]) -> List<Mistake> {
+  var earlier = Map<Text, Size>(), mistakes = List<Mistake>()
+  for at, entry in entries {
+    line_number = entry.line_number
+    if entry.message.refers_to() is some(target)
+        and not (earlier.get(target) is some(other) and states_charges(entries[other].message)) {
+      reason = "it refers to \"{target}\", which isn't an earlier offer or amendment"
+      mistakes.push(Mistake { line_number, reason })
+    }
+
+    id = entry.message.envelope.id
+    if earlier.get(id) is some(other) {
+      reason = "the id \"{id}\" is also on line {entries[other].line_number}"
+      mistakes.push(Mistake { line_number, reason })
+    } else {
+      earlier[id] = at
+    }
+  }
+
+  mistakes
+}
+
+fn states_charges(message: Message) -> Bool { message.kind() is :offer | :amendment }

@@ -1,0 +1,49 @@
+import ./samples { accept, amend, freight, offer, q1, refers_to, request, shipment, withdraw }
+
+fn ids(text: Str) -> Text { parse(text).map(message => message.envelope.id).join(" ") }
+
+fn mistakes(text: Str) -> List<Text> {
+  _ = parse(text) catch e {
+    return e.mistakes.map(each => "{each.line_number}: {each.reason}")
+  }
+
+  []
+}
+
+test "a customer's message takes its turn when it arrives, and the desk's when it's sent" {
+  text = accept("yes", 10, [q1]) + withdraw("off", 12, [q1]) + request("ask", 0, [shipment])
+  expect ids(text) == "ask off yes"
+}
+
+test "a yes comes after whatever the desk sent at the moment that it arrived" {
+  text = accept("yes", 10, [q1])
+    + withdraw("off", 15, [q1])
+    + amend("b", 15, [q1, freight(2)])
+    + amend("a", 15, [q1, freight(3)])
+    + offer("quote", 15, [q1, shipment, freight(1)])
+  expect ids(text) == "quote b a off yes"
+}
+
+test "blank lines, CR LF and a byte-order mark are skipped" {
+  expect ids("") == ""
+  expect ids("\u{feff}" + accept("yes", 0, [q1]).replace("\n", "\r\n") + " \r\n") == "yes"
+}
+
+test "every bad line is reported, by its number" {
+  expect mistakes("\{}\n\n" + accept("yes", 0, [q1]) + "[").map(each => each.first_bytes(2))
+    == ["1:", "4:"]
+}
+
+test "ids are unique" {
+  expect mistakes(accept("a", 0, [q1]) + accept("a", 9, [q1]))
+    == [`2: the id "a" is also on line 1`]
+}
+
+test "a message can only refer to an earlier offer or amendment" {
+  target = each("ask", "off", "later", "missing")
+  text = request("ask", 0, [shipment])
+    + withdraw("off", 10, [refers_to(target)])
+    + offer("later", 20, [q1, shipment, freight(1)])
+  expect mistakes(text)
+    == ["2: it refers to \"{target}\", which isn't an earlier offer or amendment"]
+}

@@ -1,0 +1,43 @@
+// Short ways for tests to write the lines of a log. Times are minutes after the start of 2027.
+
+pub const shipment = `"origin":"Shanghai","destination":"Rotterdam","cargo":"tiles"`
+pub const q1 = `"reference":"Q-1"`
+pub const q2 = `"reference":"Q-2"`
+
+pub fn minute(count: Int) -> Moment { Moment.from_seconds(1_798_761_600 + count * 60) }
+
+pub fn line(kind: Str, id: Str, sent: Int, received: Int, fields: [Str]) -> Text {
+  times = "\"sent\":\"{minute(sent)}\",\"received\":\"{minute(received)}\""
+  "\{\"type\":\"{kind}\",\"id\":\"{id}\",{times},{fields.join(",")}}\n"
+}
+
+pub fn refers_to(id: Str) -> Text { "\"refers_to\":\"{id}\"" }
+pub fn total(dollars: Int) -> Text { "\"total\":\{\"USD\":{dollars}}" }
+pub fn expires(at: Int) -> Text { "\"expires\":\"{minute(at)}\"" }
+
+pub fn freight(dollars: Int) -> Text {
+  "\"charges\":[\{\"name\":\"Freight\",\"amount\":{dollars},\"currency\":\"USD\"}]"
+}
+
+pub fn extension(until: Int) -> Text { "\"charges\":[\{\"name\":\"Freight\",{expires(until)}}]" }
+
+// Each of these takes five minutes to arrive.
+pub fn request(id: Str, sent: Int, fields: [Str]) -> Text {
+  line("request", id, sent, sent + 5, fields)
+}
+
+pub fn offer(id: Str, sent: Int, fields: [Str]) -> Text {
+  line("offer", id, sent, sent + 5, fields)
+}
+
+pub fn amend(id: Str, sent: Int, fields: [Str]) -> Text {
+  line("amendment", id, sent, sent + 5, fields)
+}
+
+pub fn withdraw(id: Str, sent: Int, fields: [Str]) -> Text {
+  line("withdrawal", id, sent, sent + 5, fields)
+}
+
+pub fn accept(id: Str, sent: Int, fields: [Str]) -> Text {
+  line("acceptance", id, sent, sent + 5, fields)
+}
