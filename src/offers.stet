@@ -1,0 +1,60 @@
+// An offer, with its full set of charges after each amendment.
+import ./charges { Amendment, Charges }
+import ./messages { Envelope }
+
+// The envelope is that of the offer or the amendment that made this version.
+pub data Version { envelope: Envelope, charges: Charges }
+
+pub type Offer {
+  pub readonly versions: List<Version>,
+  pub readonly withdrawal: Envelope? = none,
+  // The id of a message that may have changed or withdrawn this offer, but couldn't be applied.
+  pub readonly doubted_by: Text? = none,
+} where versions.size > 0
+  // Nothing takes back a withdrawal or a doubt.
+  claim every method { old @withdrawal is none or @withdrawal == old @withdrawal }
+  claim every method { old @doubted_by is none or @doubted_by == old @doubted_by }
+
+pub fn Offer.new(take envelope: Envelope, take charges: Charges) -> Offer {
+  Offer { versions: [Version { envelope, charges }] }
+}
+
+pub fn Offer.id(self) -> Str { @versions[0].envelope.id }
+pub fn Offer.latest(self) -> read Version { @versions[@versions.size - 1] }
+
+pub fn Offer.amend(edit self, take envelope: Envelope, amendment: Amendment) {
+  // The new version differs from the one before only in the charges that the amendment names.
+  claim if succeeds {
+    every key: Text {
+      amendment.by_key.has(key)
+        or @latest().charges.by_key.get(key) == (old self).latest().charges.by_key.get(key)
+    }
+  }
+
+  claim if fails { identical(self, old self) }
+
+  charges = @latest().charges.amended(amendment)
+  @versions.push(Version { envelope, charges })
+}
+
+pub fn Offer.withdraw(edit self, take envelope: Envelope) {
+  claim @withdrawal is not none
+
+  if @withdrawal is none { @withdrawal = envelope }
+}
+
+pub fn Offer.doubt(edit self, message_id: Str) {
+  claim @doubted_by is not none
+
+  if @doubted_by is none { @doubted_by = Text(message_id) }
+}
+
+// A doubt may hide an extension, so an offer that's in doubt isn't known to have expired.
+pub fn Offer.has_surely_expired(self, now: Moment) -> Bool {
+  @doubted_by is none and @latest().charges.have_expired(now)
+}
+
+// Whether the offer may still stand, as the desk sees it.
+pub fn Offer.is_open(self, now: Moment) -> Bool {
+  @withdrawal is none and not @has_surely_expired(now)
+}

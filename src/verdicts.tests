@@ -1,0 +1,101 @@
+import ./charges { Amendment, Change, Charge, Charges, Terms }
+import ./money { Amount, Price }
+import ./samples { minute }
+
+// Each message takes five minutes to arrive.
+fn sent_at(at: Int) -> Envelope {
+  Envelope { id: "m{at}", sent: minute(at), received: minute(at + 5) }
+}
+
+fn dollars(amount: Amount) -> Total { money.total([Price { amount, currency: "USD" }]) }
+
+// Sent at minute 0, and good until minute 100.
+fn quote(amount: Amount) -> Offer {
+  freight = Charge {
+    name: "Freight",
+    price: Price { amount, currency: "USD" },
+    expires: minute(100),
+  }
+
+  Offer.new(sent_at(0), Charges { by_key: Map.of_pairs([("freight", freight)]) })
+}
+
+fn amended(take offer: Offer, at: Int, terms: Terms) -> Offer {
+  change = Change { name: "Freight", action: :revise(terms) }
+  offer.amend(sent_at(at), Amendment { by_key: Map.of_pairs([("freight", change)]) })
+  offer
+}
+
+fn withdrawn(take offer: Offer, at: Int) -> Offer {
+  offer.withdraw(sent_at(at))
+  offer
+}
+
+fn yes_at(at: Int) -> Yes { Yes { envelope: sent_at(at) } }
+
+fn verdict(offers: [Offer], yes: Yes) -> Verdict {
+  decide(offers, List.filled_by(offers.size, at => at), yes)
+}
+
+const original = Fit { offer: 0, version: 0 }
+const revision = Fit { offer: 0, version: 1 }
+
+test "a yes has to be sent after the offer arrives, and arrive before it expires" {
+  expect verdict([quote(900)], yes_at(5)) == :fits_none
+  expect verdict([quote(900)], yes_at(each(6, 94))) == :deal(original)
+  expect verdict([quote(900)], yes_at(each(95, 100, 9000))) == :refused(original, :expired)
+}
+
+test "an expired offer is renewed by a new expiry, and not by a new amount" {
+  expect verdict([amended(quote(900), 200, Terms { expires: minute(300) })], yes_at(210))
+    == :deal(revision)
+  expect verdict([amended(quote(900), 200, Terms { amount: 800 })], yes_at(210))
+    == :refused(revision, :expired)
+}
+
+test "a withdrawal stops a deal, whether or not it had reached the customer" {
+  expect verdict([withdrawn(quote(900), each(10, 48, 55))], yes_at(50))
+    == :refused(original, :withdrawn)
+}
+
+test "a yes that crosses an amendment is to the version before it" {
+  expect verdict([amended(quote(900), each(45, 50, 55), Terms { amount: 950 })], yes_at(50))
+    == :refused(original, :crossed)
+}
+
+test "a yes to an earlier version is a deal only if the prices are still the same" {
+  to_original = Yes { ..yes_at(50), refers_to: "m0" }
+  dearer = amended(quote(900), 20, Terms { amount: 950 })
+  expect verdict([dearer], to_original) == :refused(original, :changed)
+  expect verdict([dearer], Yes { ..yes_at(50), total: dollars(900) })
+    == :refused(original, :changed)
+  expect verdict([dearer], Yes { ..to_original, total: dollars(950) }) == :deal(revision)
+  expect verdict([amended(quote(900), 20, Terms { expires: minute(300) })], to_original)
+    == :deal(original)
+}
+
+test "a yes that fits two offers is flagged, unless its total tells them apart" {
+  both = [quote(900), quote(700)]
+  expect verdict(both, yes_at(50)) == :fits_several([0, 1])
+  expect verdict(both, Yes { ..yes_at(50), total: dollars(700) })
+    == :deal(Fit { offer: 1, version: 0 })
+  expect verdict(both, Yes { ..yes_at(50), total: dollars(700.01) }) == :fits_none
+
+  was_the_same = [amended(quote(700), 20, Terms { amount: 900 }), quote(700)]
+  expect verdict(was_the_same, Yes { ..yes_at(50), total: dollars(700) }) == :fits_several([0, 1])
+}
+
+test "an offer is ruled out only once the customer could know that it had ended" {
+  expect verdict([quote(900), withdrawn(quote(700), 44)], yes_at(50)) == :deal(original)
+  expect verdict([quote(900), withdrawn(quote(700), 45)], yes_at(50)) == :fits_several([0, 1])
+
+  both = [amended(quote(900), 20, Terms { expires: minute(300) }), quote(700)]
+  expect verdict(both, yes_at(100)) == :deal(revision)
+  expect verdict(both, yes_at(99)) == :fits_several([0, 1])
+}
+
+test "an offer that's in doubt makes no deal" {
+  var offer = quote(900)
+  offer.doubt("m20")
+  expect verdict([offer], yes_at(50)) == :refused(original, :in_doubt)
+}
