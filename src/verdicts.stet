@@ -35,10 +35,14 @@ pub fn decide(offers: [Offer], addressed: [Size], yes: Yes) -> Verdict {
     offers[fit.offer].versions[fit.version].charges.total().is_same(total)
   }
 
-  // An acceptance that fits two offers goes to a person.
+  // An acceptance that fits two offers goes to a person. `accepted_version` says when it fits one.
   claim every first in addressed {
     every second in addressed {
-      if first != second and could_mean(offers[first], yes) and could_mean(offers[second], yes) {
+      if first != second
+          and accepted_version(offers[first], yes) is not none
+          and accepted_version(offers[second], yes) is not none
+          and seems_open(offers[first], yes)
+          and seems_open(offers[second], yes) {
         result is :fits_several(_)
       }
     }
@@ -79,6 +83,14 @@ fn versions_in_hand(offer: Offer, yes: Yes) -> Size {
 // Of the versions in hand that have the total, if it gives one, this is the one that the acceptance
 // refers to, or else the latest.
 fn accepted_version(offer: Offer, yes: Yes) -> Size? {
+  // An acceptance fits if any version that the customer had comes to its total, or it gives none.
+  claim every at, version in offer.versions {
+    if customer_had(offer.versions[..at + 1], yes)
+        and (if yes.total is some(total) { version.charges.total().is_same(total) }) {
+      result is not none
+    }
+  }
+
   in_hand = offer.versions[..versions_in_hand(offer, yes)]
   in_hand.find_where(version => yes.refers_to == version.envelope.id and has_total(version, yes))
     else in_hand.find_last_where(version => has_total(version, yes))
@@ -135,11 +147,9 @@ spec fn is_what_they_accepted(offer: Offer, at: Int, yes: Yes) -> Bool {
     })
 }
 
-// The customer had the offer, and no reason to think that it had ended.
-spec fn could_mean(offer: Offer, yes: Yes) -> Bool {
-  yes.total is none
-    and offer.versions[0].envelope.received < yes.envelope.sent
-    and (if offer.withdrawal is some(withdrawal) { yes.envelope.sent <= withdrawal.received })
+// The customer had no reason to think that the offer had ended.
+spec fn seems_open(offer: Offer, yes: Yes) -> Bool {
+  (if offer.withdrawal is some(withdrawal) { yes.envelope.sent <= withdrawal.received })
     and every _, charge in offer.versions[offer.versions.size - 1].charges.by_key {
       if charge.expires is some(expiry) { yes.envelope.sent < expiry }
     }
