@@ -1,0 +1,209 @@
+// Replays a log, and records what each message did.
+import ./charges { Amendment, Charges, Misfit }
+import ./messages { Address, Envelope, Message, Shipment }
+import ./names { Name }
+import ./negotiations { Deal }
+import ./offers { Offer }
+import ./threads { Threads }
+import ./verdicts { Fit, Refusal, Yes }
+
+pub type Book {
+  pub readonly threads: Threads = Threads.new(),
+  pub readonly offers: List<Offer> = [],
+  pub readonly turns: List<Turn> = [],          // One for each message.
+  pub readonly strays: List<Size> = [],         // The turns that belong to no negotiation.
+  homes: List<Size> = [],                       // Each offer's negotiation.
+  offers_by_id: Map<Text, List<Size>> = Map(),  // What a message that refers to this id may mean.
+}
+
+pub data Turn { message: Message, effect: Effect }
+
+// Negotiations, offers and their versions are known by their positions.
+pub type Effect =
+  | requested(negotiation: Size)
+  | offered(offer: Size)
+  | amended(offer: Size, version: Size)
+  | withdrew(offer: Size)
+  | agreed(offer: Size, version: Size)
+  | flagged(Problem)
+
+pub type Problem =
+  | fits_none(similar_offers: List<Size>)
+  | fits_several(offers: List<Size>)
+  | misfit(offer: Size, Misfit)
+  | already_withdrawn(offer: Size)
+  | already_agreed(offer: Size)
+  | refused(Fit, Refusal, latest_version: Size)
+
+// The messages have to be in the order that `logs.parse` gives.
+pub fn replay(take messages: List<Message>) -> Book {
+  var book = Book {}
+  for message in take messages {
+    envelope = message.envelope
+    effect = match message.body {
+      :request(reference, shipment) => book.request(envelope, reference, shipment)
+      :offer(reference, shipment, charges) => book.offer(envelope, reference, shipment, charges)
+      :amendment(address, amendment) => book.amend(envelope, address, amendment)
+      :withdrawal(address) => book.withdraw(envelope, address)
+      :acceptance(address, total) =>
+        book.accept(address, Yes { envelope, refers_to: address.refers_to, total })
+    }
+
+    book.record(Turn { message, effect })
+  }
+
+  book
+}
+
+// A request with no reference is about the one negotiation for its shipment that's under way, or
+// else begins a new one.
+fn Book.request(edit self, envelope: Envelope, reference: Name?, shipment: Shipment) -> Effect {
+  if reference is some(given) { return :requested(@threads.find_or_open(given, shipment)) }
+  under_way = @threads.with_shipment(shipment).filter(at => @is_under_way(at, envelope.received))
+  :requested(if under_way is [only] { only } else { @threads.waiting_for(shipment) })
+}
+
+fn Book.is_under_way(self, at: Size, now: Moment) -> Bool {
+  negotiation = @threads.negotiations[at]
+  negotiation.deal is none and negotiation.offers.any(offer => @offers[offer].is_open(now))
+}
+
+fn Book.offer(
+  edit self,
+  envelope: Envelope,
+  reference: Name,
+  shipment: Shipment,
+  charges: Charges,
+) -> Effect {
+  at = @offers.size
+  home = @threads.find_or_open(reference, shipment)
+  @threads.negotiations[home].add_offer(at)
+  @offers.push(Offer.new(envelope, charges))
+  @homes.push(home)
+  @offers_by_id[envelope.id] = [at]
+  :offered(at)
+}
+
+fn Book.amend(edit self, envelope: Envelope, address: Address, amendment: Amendment) -> Effect {
+  // One that sets an expiry may be renewing an expired offer.
+  renews = amendment.sets_an_expiry()
+  candidates = @preferring(@addressed(address), offer => {
+    offer.is_open(envelope.sent) or (renews and offer.withdrawal is none)
+  })
+
+  @offers_by_id[envelope.id] = candidates
+  at = @offer_to_change(envelope, address, candidates) catch problem { return :flagged(problem) }
+  @offers[at].amend(envelope, amendment) catch misfit {
+    @offers[at].doubt(envelope.id)
+    return :flagged(:misfit(at, misfit))
+  }
+
+  :amended(at, @offers[at].versions.size - 1)
+}
+
+fn Book.withdraw(edit self, envelope: Envelope, address: Address) -> Effect {
+  candidates = @preferring(@addressed(address), offer => offer.is_open(envelope.sent))
+  at = @offer_to_change(envelope, address, candidates) catch problem { return :flagged(problem) }
+  @offers[at].withdraw(envelope)
+  :withdrew(at)
+}
+
+// The one offer that an amendment or a withdrawal applies to. If that can't be told, the offers
+// that it may have meant are put in doubt, or one could be accepted as if it had never been sent.
+fn Book.offer_to_change(
+  edit self,
+  envelope: Envelope,
+  address: Address,
+  candidates: [Size],
+) -> Size {
+  if candidates is [only] {
+    if @offers[only].withdrawal is not none { fail Problem.already_withdrawn(only) }
+    if @deal_beside(only)?.offer_id == @offers[only].id() { fail Problem.already_agreed(only) }
+    return only
+  }
+
+  suspects = if candidates.is_empty() { @similar(address, envelope.sent) } else { copy candidates }
+  for at in suspects { @offers[at].doubt(envelope.id) }
+  fail if candidates.is_empty() {
+    Problem.fits_none(suspects)
+  } else {
+    Problem.fits_several(suspects)
+  }
+}
+
+fn Book.accept(edit self, address: Address, yes: Yes) -> Effect {
+  addressed = @addressed(address)
+  match verdicts.decide(@offers, addressed, yes) {
+    :deal(fit) | :refused(fit, _) if @deal_beside(fit.offer) is not none =>
+      :flagged(:already_agreed(fit.offer))
+    :deal(fit) => {
+      offer = @offers[fit.offer]
+      deal = Deal {
+        acceptance_id: yes.envelope.id,
+        offer_id: offer.id(),
+        charges: offer.latest().charges,
+      }
+
+      @threads.negotiations[@homes[fit.offer]].agree(deal)
+      :agreed(fit.offer, offer.versions.size - 1)
+    }
+    :refused(fit, reason) => :flagged(:refused(fit, reason, @offers[fit.offer].versions.size - 1))
+    :fits_several(offers) => :flagged(:fits_several(offers))
+    :fits_none if addressed.is_empty() => :flagged(:fits_none(@similar(address, yes.envelope.sent)))
+    :fits_none =>
+      :flagged(:fits_none(@preferring(addressed, offer => offer.is_open(yes.envelope.sent))))
+  }
+}
+
+// The deal in this offer's negotiation, which may be on another of its offers.
+pub fn Book.deal_beside(self, offer: Size) -> read Deal? {
+  @threads.negotiations[@homes[offer]].deal
+}
+
+// The offers that agree with everything in the address.
+fn Book.addressed(self, address: Address) -> List<Size> {
+  if address.refers_to is none { return @offers_in(@threads.matching(address)) }
+  @referred_to(address).filter(at => @threads.negotiations[@homes[at]].matches(address))
+}
+
+// The open offers that a mistyped address may have meant.
+fn Book.similar(self, address: Address, now: Moment) -> List<Size> {
+  found = Set.of(@referred_to(address) + @offers_in(@threads.resembling(address)))
+  found.keys().filter(at => @offers[at].is_open(now))
+}
+
+fn Book.referred_to(self, address: Address) -> List<Size> {
+  id = address.refers_to else return []
+  @offers_by_id.get(id) else panic("a log only refers to earlier offers and amendments")
+}
+
+fn Book.offers_in(self, negotiations: [Size]) -> List<Size> {
+  negotiations.flat_map(at => @threads.negotiations[at].offers)
+}
+
+// Those that pass the test, or all of them if none does.
+fn Book.preferring(self, offers: [Size], is_preferred: fn(Offer) -> Bool) -> List<Size> {
+  preferred = offers.filter(at => is_preferred(@offers[at]))
+  if preferred.is_empty() { copy offers } else { preferred }
+}
+
+pub fn Problem.offers(self) -> List<Size> {
+  match self {
+    :fits_none(offers) | :fits_several(offers) => offers
+    :misfit(offer, _) | :already_withdrawn(offer) | :already_agreed(offer) => [offer]
+    :refused(fit, _, _) => [fit.offer]
+  }
+}
+
+// Adds the turn to each negotiation that it concerns.
+fn Book.record(edit self, take turn: Turn) {
+  homes: List<Size> = match turn.effect {
+    :requested(negotiation) => [negotiation]
+    :offered(offer) | :amended(offer, _) | :withdrew(offer) | :agreed(offer, _) => [@homes[offer]]
+    :flagged(problem) => problem.offers().map(offer => @homes[offer])
+  }
+
+  for home in homes { @threads.negotiations[home].add_turn(@turns.size) }
+  if homes.is_empty() { @strays.push(@turns.size) }
+  @turns.push(turn)
+}

@@ -1,0 +1,101 @@
+import ./logs
+import ./samples {
+  accept, amend, expires, extension, freight, offer, q1, q2, refers_to, request, shipment, withdraw,
+}
+
+fn book_of(lines: [Text]) -> Book { replay(logs.parse(lines.join(""))) }
+
+fn last_effect(lines: [Text]) -> Effect {
+  book_of(lines).turns.last()?.effect else panic("it's empty")
+}
+
+// Each negotiation's message ids, and then its agreed price.
+fn summary(lines: [Text]) -> List<Text> {
+  book = book_of(lines)
+  book.threads.negotiations.map(negotiation => {
+    ids = negotiation.turns.map(at => book.turns[at].message.envelope.id).join(" ")
+    if negotiation.deal is some(deal) { "{ids} = {deal.charges.total().text()}" } else { ids }
+  })
+}
+
+fn first() -> Text { offer("a", 10, [q1, shipment, freight(900), expires(100)]) }
+fn second() -> Text { offer("b", 20, [q1, shipment, freight(700), expires(500)]) }
+
+test "a request, an offer, an amendment and a yes make one negotiation" {
+  address = each(q1, shipment, `"refers_to":"up"`)
+  lines = [
+    request("ask", 0, [shipment]),
+    first(),
+    request("haggle", 20, [shipment]),
+    amend("up", 30, [q1, freight(950)]),
+    accept("yes", 40, [address]),
+  ]
+  expect summary(lines) == ["ask a haggle up yes = USD 950.00"]
+  expect summary(lines.reversed()) == summary(lines)
+}
+
+test "the same shipment a week later is a new negotiation" {
+  lines = [
+    first(),
+    accept("yes", 20, [shipment]),
+    request("again", 10_000, [shipment]),
+    offer("c", 10_010, [q2, shipment, freight(800)]),
+    accept("yes2", 10_020, [shipment]),
+  ]
+  expect summary(lines) == ["a yes = USD 900.00", "again c yes2 = USD 800.00"]
+}
+
+test "a yes that fits offers in two negotiations is in both, and settles neither" {
+  lines = [first(), offer("c", 20, [q2, shipment, freight(800)]), accept("yes", 40, [shipment])]
+  expect summary(lines) == ["a yes", "c yes"]
+  expect last_effect(lines) == :flagged(:fits_several([0, 1]))
+  expect summary(lines + [accept("sure", 50, [q2])]) == ["a yes", "c yes sure = USD 800.00"]
+}
+
+test "nothing changes a deal" {
+  later = each(amend("x", 50, [q1, freight(1)]), withdraw("x", 50, [q1]), accept("x", 50, [q1]))
+  lines = [first(), accept("yes", 20, [q1]), later]
+  expect summary(lines) == ["a yes x = USD 900.00"]
+  expect last_effect(lines) == :flagged(:already_agreed(0))
+}
+
+test "the other offer can be withdrawn after a deal, but not accepted" {
+  lines = [first(), second(), accept("yes", 40, [refers_to("a")])]
+  expect last_effect(lines + [withdraw("x", 50, [refers_to("b")])]) == :withdrew(1)
+  expect last_effect(lines + [accept("x", 50, [refers_to("b")])]) == :flagged(:already_agreed(1))
+}
+
+test "an amendment doesn't bring back a withdrawn offer" {
+  lines = [first(), withdraw("off", 20, [q1]), amend("x", 30, [q1, extension(900)])]
+  expect last_effect(lines) == :flagged(:already_withdrawn(0))
+  expect summary(lines + [accept("yes", 40, [q1])]) == ["a off x yes"]
+}
+
+test "a change that fits two offers puts both in doubt" {
+  change = each(amend("x", 30, [q1, freight(1)]), withdraw("x", 30, [q1]))
+  lines = [first(), second(), change, accept("yes", 40, [refers_to(each("a", "b"))])]
+  expect last_effect(lines) is :flagged(:refused(_, :in_doubt, _))
+}
+
+test "a mistyped change puts the offer that it resembles in doubt" {
+  change = each(
+    withdraw("x", 30, [q1, `"cargo":"tyles"`]),
+    withdraw("x", 30, [q2, shipment]),
+    withdraw("x", 30, [q2, refers_to("a")]),
+    amend("x", 30, [q1, `"charges":[{"name":"Frieght","amount":1}]`]),
+  )
+  expect last_effect([first(), change, accept("yes", 40, [q1])])
+    is :flagged(:refused(_, :in_doubt, _))
+}
+
+test "a change passes over an expired offer, unless it could be renewing it" {
+  expect last_effect([first(), second(), amend("x", 100, [q1, freight(1)])]) == :amended(1, 1)
+  expect last_effect([first(), second(), withdraw("x", 100, [q1])]) == :withdrew(1)
+  expect last_effect([first(), second(), amend("x", 100, [q1, extension(900)])])
+    == :flagged(:fits_several([0, 1]))
+}
+
+test "a message that resembles no offer is kept as a stray" {
+  book = book_of([first(), accept("yes", 40, [q2])])
+  expect book.strays == [1] and book.turns[1].effect == :flagged(:fits_none([]))
+}
