@@ -94,6 +94,10 @@ pub fn Charges.have_expired(self, now: Moment) -> Bool {
   @by_key.any((_, charge) => charge.has_expired(now))
 }
 
+pub fn Charges.first_expiry(self) -> Moment? {
+  @by_key.filter_map((_, charge) => charge.expires).min()
+}
+
 // Whether both have the same charges at the same prices, whatever their expiries.
 pub fn Charges.have_same_prices(self, other: Charges) -> Bool {
   @by_key.all((key, charge) => other.by_key.get(key)?.price == charge.price)

@@ -1,0 +1,119 @@
+// Explains to a person what they have to look at.
+import ./book { Book, Problem }
+import ./charges { Misfit }
+import ./crossings { Crossing, Journey }
+import ./messages { Message }
+import ./negotiations { Negotiation }
+import ./verdicts { Fit, Refusal }
+import ./wording { charge_table, indented, moment, title }
+
+// A flag is printed in each negotiation that it concerns, so it needn't name all of a long list.
+const max_offers_named = 5
+
+// The negotiation's flagged messages, and then those that crossed. It's empty if all is well.
+pub fn of_negotiation(book: Book, negotiation: Negotiation) -> List<Text> {
+  journeys = negotiation.turns.map(turn => {
+    message = book.turns[turn].message
+    envelope = message.envelope
+    Journey {
+      turn,
+      sender: message.kind().sender,
+      sent: envelope.sent,
+      received: envelope.received,
+    }
+  })
+
+  of_turns(book, negotiation.turns)
+    + crossings.find(journeys).flat_map(crossing => of_crossing(book, crossing))
+}
+
+pub fn of_turns(book: Book, turns: [Size]) -> List<Text> {
+  var lines = List<Text>()
+  for at in turns {
+    turn = book.turns[at]
+    :flagged(problem) = turn.effect else continue
+    lines.push("FLAG: {title(turn.message)} {explanation(book, turn.message, problem)}.")
+    if problem is :refused(fit, _, _) { lines.append(what_was_accepted(book, turn.message, fit)) }
+  }
+
+  lines
+}
+
+fn of_crossing(book: Book, crossing: Crossing) -> List<Text> {
+  both = [crossing.first, crossing.second]
+  names = both.map(journey => title(book.turns[journey.turn].message))
+  times = both.map(journey => {
+    id = book.turns[journey.turn].message.envelope.id
+    "  {id} was sent {moment(journey.sent)} and received {moment(journey.received)}."
+  })
+
+  ["FLAG: {names.join(" and ")} crossed in transit."] + times
+}
+
+fn explanation(book: Book, message: Message, problem: Problem) -> Text {
+  is_acceptance = message.kind() is :acceptance
+  match problem {
+    :fits_none([]) => "fits no offer"
+    :fits_none(offers) if is_acceptance =>
+      "fits no offer that the customer had, but resembles {offer_list(book, offers)}"
+    :fits_none(offers) => "fits no offer, but casts doubt on {offer_list(book, offers)}"
+    :fits_several(offers) if is_acceptance =>
+      "fits {offers.size} offers: {offer_list(book, offers)}"
+    :fits_several(offers) =>
+      "fits {offers.size} offers, and casts doubt on each: {offer_list(book, offers)}"
+    :misfit(offer, misfit) => "casts doubt on offer {book.offers[offer].id()}: {why_not(misfit)}"
+    :already_withdrawn(offer) =>
+      "is for offer {book.offers[offer].id()}, which was already withdrawn"
+    :already_agreed(offer) => {
+      deal = book.deal_beside(offer) else panic("a deal is never undone")
+      "came after the deal that {deal.acceptance_id} made, and changes nothing"
+    }
+    :refused(fit, refusal, latest) => "makes no deal: {why_refused(book, fit, refusal, latest)}"
+  }
+}
+
+fn why_not(misfit: Misfit) -> Text {
+  match misfit {
+    :incomplete(name) => "\"{name}\" is a new charge, so it needs an amount and a currency"
+    :absent(name) => "there's no charge \"{name}\" to remove"
+    :nothing_left => "it would remove every charge"
+  }
+}
+
+fn why_refused(book: Book, fit: Fit, refusal: Refusal, latest_version: Size) -> Text {
+  offer = book.offers[fit.offer]
+  latest = offer.versions[latest_version]
+  match refusal {
+    :withdrawn => {
+      withdrawal = offer.withdrawal else panic("a withdrawal is never taken back")
+      "offer {offer.id()} was withdrawn by {withdrawal.id}"
+    }
+    :in_doubt => {
+      id = offer.doubted_by else panic("a doubt is never taken back")
+      "{id} may have changed or withdrawn offer {offer.id()}"
+    }
+    :expired => {
+      expiry = latest.charges.first_expiry() else panic("only a charge with an expiry can expire")
+      "offer {offer.id()} expired {moment(expiry)}, before it arrived"
+    }
+    :crossed =>
+      "it crossed an amendment, and offer {offer.id()} stood at {latest.charges.total().text()}"
+    :changed => "as of {latest.envelope.id}, offer {offer.id()} had changed to {latest.charges.total().text()}"
+  }
+}
+
+fn what_was_accepted(book: Book, acceptance: Message, fit: Fit) -> List<Text> {
+  version = book.offers[fit.offer].versions[fit.version]
+  heading =
+    "The customer said yes to {version.charges.total().text()}, as of {version.envelope.id}:"
+  indented([heading] + charge_table(version.charges, acceptance.envelope.sent))
+}
+
+fn offer_list(book: Book, offers: [Size]) -> Text {
+  ids = offers.first_items(max_offers_named).map(at => book.offers[at].id()).join(", ")
+  if offers.size > max_offers_named {
+    "{ids} and {offers.size - max_offers_named} more"
+  } else {
+    ids
+  }
+}

@@ -1,0 +1,71 @@
+import ./book { replay }
+import ./logs
+import ./samples {
+  accept, amend, expires, freight, offer, q1, q2, refers_to, shipment, total, withdraw,
+}
+
+fn quote(id: Str) -> Text { offer(id, 10, [q1, shipment, freight(900), expires(100)]) }
+
+// The flags of a negotiation that begins with the offer "a".
+fn flags_after(lines: [Text]) -> List<Text> {
+  replayed = replay(logs.parse(quote("a") + lines.join("")))
+  of_negotiation(replayed, replayed.threads.negotiations[0])
+}
+
+fn first_flag(lines: [Text]) -> Text { flags_after(lines)[0].trim_prefix("FLAG: ") }
+
+test "a clean deal has no flags" { expect flags_after([accept("y", 20, [q1])]).is_empty() }
+
+test "a yes that crossed an amendment shows both prices and both journeys" {
+  expect flags_after([amend("up", 20, [q1, freight(950)]), accept("y", 22, [q1])]) == [
+    "FLAG: acceptance y makes no deal: it crossed an amendment, and offer a stood at USD 950.00.",
+    "  The customer said yes to USD 900.00, as of a:",
+    "    Freight  USD  900.00  expires 2027-01-01 01:40 UTC",
+    "FLAG: amendment up and acceptance y crossed in transit.",
+    "  up was sent 2027-01-01 00:20 UTC and received 2027-01-01 00:25 UTC.",
+    "  y was sent 2027-01-01 00:22 UTC and received 2027-01-01 00:27 UTC.",
+  ]
+}
+
+test "each refusal says why" {
+  expect first_flag([withdraw("w", 20, [q1]), accept("y", 30, [q1])])
+    == "acceptance y makes no deal: offer a was withdrawn by w."
+  expect first_flag([accept("y", 99, [q1])])
+    == "acceptance y makes no deal: offer a expired 2027-01-01 01:40 UTC, before it arrived."
+  expect first_flag([amend("up", 20, [q1, freight(950)]), accept("y", 30, [refers_to("a")])])
+    == "acceptance y makes no deal: as of up, offer a had changed to USD 950.00."
+  expect flags_after([withdraw("w", 20, [q2, shipment]), accept("y", 30, [q1])])[..2] == [
+    "FLAG: withdrawal w fits no offer, but casts doubt on a.",
+    "FLAG: acceptance y makes no deal: w may have changed or withdrawn offer a.",
+  ]
+}
+
+test "a refusal describes the offer as it was then, and not as it was amended later" {
+  lines = [
+    amend("up", 20, [q1, freight(950)]),
+    accept("y", 30, [q1, total(900)]),
+    amend("down", 40, [q1, freight(925)]),
+  ]
+  expect first_flag(lines).ends_with("as of up, offer a had changed to USD 950.00.")
+}
+
+test "a message that can't be placed names the offers that it may mean" {
+  expect first_flag([quote("b"), accept("y", 30, [q1])]) == "acceptance y fits 2 offers: a, b."
+  expect first_flag([accept("y", 30, [q1, total(1)])])
+    == "acceptance y fits no offer that the customer had, but resembles a."
+  expect first_flag(List.filled_by(6, at => quote("b{at}")) + [withdraw("w", 30, [q1])])
+    == "withdrawal w fits 7 offers, and casts doubt on each: a, b0, b1, b2, b3 and 2 more."
+}
+
+test "a change that can't be applied says why" {
+  expect first_flag([amend("x", 20, [q1, `"remove":["Fuel"]`])])
+    == `amendment x casts doubt on offer a: there's no charge "Fuel" to remove.`
+  expect first_flag([amend("x", 20, [q1, `"remove":["Freight"]`])])
+    == "amendment x casts doubt on offer a: it would remove every charge."
+  expect first_flag([amend("x", 20, [q1, `"charges":[{"name":"Fuel","amount":1}]`])])
+    .ends_with(`"Fuel" is a new charge, so it needs an amount and a currency.`)
+  expect first_flag([withdraw("w", 20, [q1]), withdraw("x", 30, [q1])])
+    == "withdrawal x is for offer a, which was already withdrawn."
+  expect first_flag([accept("y", 20, [q1]), withdraw("x", 30, [q1])])
+    == "withdrawal x came after the deal that y made, and changes nothing."
+}
