@@ -139,7 +139,7 @@ fn Book.accept(edit self, address: Address, yes: Yes) -> Effect {
     :deal(fit) => {
       offer = @offers[fit.offer]
       deal = Deal {
-        acceptance_id: yes.envelope.id,
+        acceptance: yes.envelope,
         offer_id: offer.id(),
         charges: offer.latest().charges,
       }

@@ -66,7 +66,7 @@ fn explanation(book: Book, message: Message, problem: Problem) -> Text {
       "is for offer {book.offers[offer].id()}, which was already withdrawn"
     :already_agreed(offer) => {
       deal = book.deal_beside(offer) else panic("a deal is never undone")
-      "came after the deal that {deal.acceptance_id} made, and changes nothing"
+      "came after the deal that {deal.acceptance.id} made, and changes nothing"
     }
     :refused(fit, refusal, latest) => "makes no deal: {why_refused(book, fit, refusal, latest)}"
   }

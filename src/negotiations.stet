@@ -1,10 +1,10 @@
 // One negotiation: the messages about one reference, route and cargo, and at most one deal.
 import ./charges { Charges }
-import ./messages { Address, Shipment }
+import ./messages { Address, Envelope, Shipment }
 import ./names { Name }
 
 // It keeps its own copy of the charges, so that nothing that's done to the offer can reach them.
-pub data Deal { acceptance_id: Text, offer_id: Text, charges: Charges }
+pub data Deal { acceptance: Envelope, offer_id: Text, charges: Charges }
 
 pub type Negotiation {
   pub readonly reference: Name?,  // This is none while a request waits for its first offer.
