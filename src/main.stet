@@ -1,4 +1,4 @@
-// which-quote [LOG]
+// which-quote [--turns] [LOG]
 //
 // Reads a log of freight negotiations, and prints what was agreed and what a person should look at.
 import cli
@@ -11,9 +11,12 @@ import ./report
 // Rebuilds freight negotiations from a log, and prints each one's agreed price and flags. The log
 // has a JSON message on each line, and is read from standard input if it isn't named. Exits with 1
 // if anything is flagged, and with 2 if the log can't be read.
-data Options { log: cli.FileOrDash? }
+data Options {
+  log: cli.FileOrDash?,
+  turns: Bool,  // also print the full set of charges at every turn
+}
 
-Options is cli.Cli { log as "LOG" }
+Options is cli.Cli { log as "LOG", turns as "-t --turns" }
 
 const exit_flagged: u8 = 1
 const exit_bad_input: u8 = 2
@@ -33,7 +36,7 @@ fn main() -> u8 {
     return exit_bad_input
   }
 
-  written = report.write(book.replay(messages))
+  written = report.write(book.replay(messages), shows_turns: options.turns)
   io.with_stdout(add => add(written.text)) catch e {
     complain("the report is incomplete: {e.text()}")
     return exit_output_lost

@@ -64,6 +64,43 @@ test "a negotiation with no deal lists its offers, and a stray message is flagge
   })
 }
 
+test "--turns shows the full set of charges after each message" with scenarios {
+  fuel = "\"charges\":[\{\"name\":\"Fuel\",\"amount\":80,\"currency\":\"EUR\",{expires(25)}}]"
+  log = request("ask", 0, [shipment])
+    + offer("a", 10, [q1, shipment, freight(1900), expires(100)])
+    + amend("b", 20, [q1, fuel])
+    + amend("c", 30, [q1, freight(1850)])
+    + amend("d", 40, [q1, `"remove":["fuel"]`])
+    + accept("yes", 50, [q1])
+    + withdraw("off", 60, [q1])
+  expected = """
+    Q-1: Shanghai to Rotterdam, tiles
+      2027-01-01 00:05 UTC  request ask
+      2027-01-01 00:10 UTC  offer a: USD 1,900.00
+        Freight  USD  1,900.00  expires 2027-01-01 01:40 UTC
+      2027-01-01 00:20 UTC  amendment b to offer a (sets Fuel): EUR 80.00 + USD 1,900.00
+        Freight  USD  1,900.00  expires 2027-01-01 01:40 UTC
+        Fuel     EUR     80.00  expires 2027-01-01 00:25 UTC
+      2027-01-01 00:30 UTC  amendment c to offer a (sets Freight): EUR 80.00 + USD 1,850.00
+        Freight  USD  1,850.00  expires 2027-01-01 01:40 UTC
+        Fuel     EUR     80.00  EXPIRED 2027-01-01 00:25 UTC
+      2027-01-01 00:40 UTC  amendment d to offer a (removes fuel): USD 1,850.00
+        Freight  USD  1,850.00  expires 2027-01-01 01:40 UTC
+      2027-01-01 00:55 UTC  acceptance yes of offer a: USD 1,850.00
+        Freight  USD  1,850.00  expires 2027-01-01 01:40 UTC
+      2027-01-01 01:00 UTC  withdrawal off, which is flagged
+      AGREED at USD 1,850.00, when yes accepted offer a.
+        Freight  USD  1,850.00  expires 2027-01-01 01:40 UTC
+      FLAG: withdrawal off came after the deal that yes made, and changes nothing.
+
+    1 negotiation: 1 agreed, 1 flagged for a person.
+
+    """
+  with_tool(() => {
+    expect run_command("--turns", input: log) == CommandResult { exit_code: 1, stdout: expected }
+  })
+}
+
 test "a crossing is flagged even if there's a deal" with scenarios {
   with_tool(() => {
     result = run_command("", input: agreed_log() + offer("b", 32, [q1, shipment, freight(5)]))
@@ -107,7 +144,7 @@ test "a damaged log is refused or reported, with no panic or hang" (position: u1
   if new_byte is some(byte) { input[index] = byte } else { input.truncate(index) }
   size = tasks.isolated(limits: tasks.Limits { cpu: :total(1s), memory: 1 << 28 }, () => {
     messages = logs.parse(input) catch e { return e.mistakes.size }
-    report.write(book.replay(messages)).text.size
+    report.write(book.replay(messages), shows_turns: true).text.size
   })
 
   expect size > 0

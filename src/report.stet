@@ -2,19 +2,21 @@
 import printf
 import ./book { Book }
 import ./flags
+import ./history
 import ./negotiations { Negotiation }
 import ./offers { Offer }
 import ./wording { charge_table, indented, moment }
 
 pub data Report { text: Text = "", has_flags: Bool = false }
 
-pub fn write(book: Book) -> Report {
+pub fn write(book: Book, shows_turns: Bool) -> Report {
   var report = Report {}, flagged_count = 0
   negotiations = book.threads.negotiations
   for negotiation in negotiations {
     flag_lines = flags.of_negotiation(book, negotiation)
     if not flag_lines.is_empty() { flagged_count += 1 }
-    report.add_section(heading(negotiation), outcome(book, negotiation) + flag_lines)
+    turns = if shows_turns { history.of_negotiation(book, negotiation) } else { [] }
+    report.add_section(heading(negotiation), turns + outcome(book, negotiation) + flag_lines)
   }
 
   if not book.strays.is_empty() {
