@@ -98,14 +98,23 @@ fn Book.amend(edit self, envelope: Envelope, address: Address, amendment: Amendm
     return :flagged(:misfit(at, misfit))
   }
 
+  if @too_late(at) is some(problem) { return :flagged(problem) }
   :amended(at, @offers[at].versions.size - 1)
 }
 
 fn Book.withdraw(edit self, envelope: Envelope, address: Address) -> Effect {
   candidates = @preferring(@addressed(address), offer => offer.is_open(envelope.sent))
   at = @offer_to_change(envelope, address, candidates) catch problem { return :flagged(problem) }
+  lateness = @too_late(at)
   @offers[at].withdraw(envelope)
-  :withdrew(at)
+  if lateness is some(problem) { :flagged(problem) } else { :withdrew(at) }
+}
+
+// A change to an offer that was withdrawn or agreed can't undo that. It's still made to the offer,
+// or a reply to it would fit nothing here, and could be taken as a yes to some other offer.
+fn Book.too_late(self, at: Size) -> Problem? {
+  if @deal_beside(at)?.offer_id == @offers[at].id() { return :already_agreed(at) }
+  if @offers[at].withdrawal is not none { :already_withdrawn(at) } else { none }
 }
 
 // The one offer that an amendment or a withdrawal applies to. If that can't be told, the offers
@@ -116,11 +125,7 @@ fn Book.offer_to_change(
   address: Address,
   candidates: [Size],
 ) -> Size {
-  if candidates is [only] {
-    if @offers[only].withdrawal is not none { fail Problem.already_withdrawn(only) }
-    if @deal_beside(only)?.offer_id == @offers[only].id() { fail Problem.already_agreed(only) }
-    return only
-  }
+  if candidates is [only] { return only }
 
   suspects = if candidates.is_empty() { @similar(address, envelope.sent) } else { copy candidates }
   for at in suspects { @offers[at].doubt(envelope.id) }

@@ -1,6 +1,7 @@
 import ./logs
 import ./samples {
-  accept, amend, expires, extension, freight, offer, q1, q2, refers_to, request, shipment, withdraw,
+  accept, amend, expires, extension, freight, offer, q1, q2, refers_to, request, shipment, total,
+  withdraw,
 }
 
 fn book_of(lines: [Text]) -> Book { replay(logs.parse(lines.join(""))) }
@@ -98,4 +99,16 @@ test "a change passes over an expired offer, unless it could be renewing it" {
 test "a message that resembles no offer is kept as a stray" {
   book = book_of([first(), accept("yes", 40, [q2])])
   expect book.strays == [1] and book.turns[1].effect == :flagged(:fits_none([]))
+}
+
+test "a yes to a late amendment isn't taken as a yes to another offer at that price" {
+  ending = each(accept("yes", 20, [q1]), samples.line("withdrawal", "off", 20, 50, [q1]))
+  lines = [
+    first(),
+    ending,
+    amend("late", 30, [q1, freight(800)]),
+    offer("c", 30, [q2, shipment, freight(800)]),
+    accept("again", 40, [shipment, total(800)]),
+  ]
+  expect last_effect(lines) == :flagged(:fits_several([0, 1]))
 }

@@ -33,7 +33,11 @@ pub fn of_turns(book: Book, turns: [Size]) -> List<Text> {
     turn = book.turns[at]
     :flagged(problem) = turn.effect else continue
     lines.push("FLAG: {title(turn.message)} {explanation(book, turn.message, problem)}.")
-    if problem is :refused(fit, _, _) { lines.append(what_was_accepted(book, turn.message, fit)) }
+
+    // Nobody knows the charges of an offer that's in doubt.
+    if problem is :refused(fit, refusal, _) and refusal is not :in_doubt {
+      lines.append(what_was_accepted(book, turn.message, fit))
+    }
   }
 
   lines
@@ -66,7 +70,7 @@ fn explanation(book: Book, message: Message, problem: Problem) -> Text {
       "is for offer {book.offers[offer].id()}, which was already withdrawn"
     :already_agreed(offer) => {
       deal = book.deal_beside(offer) else panic("a deal is never undone")
-      "came after the deal that {deal.acceptance.id} made, and changes nothing"
+      "came after the deal that {deal.acceptance.id} made, and doesn't change it"
     }
     :refused(fit, refusal, latest) => "makes no deal: {why_refused(book, fit, refusal, latest)}"
   }

@@ -67,5 +67,5 @@ test "a change that can't be applied says why" {
   expect first_flag([withdraw("w", 20, [q1]), withdraw("x", 30, [q1])])
     == "withdrawal x is for offer a, which was already withdrawn."
   expect first_flag([accept("y", 20, [q1]), withdraw("x", 30, [q1])])
-    == "withdrawal x came after the deal that y made, and changes nothing."
+    == "withdrawal x came after the deal that y made, and doesn't change it."
 }

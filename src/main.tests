@@ -91,7 +91,7 @@ test "--turns shows the full set of charges after each message" with scenarios {
       2027-01-01 01:00 UTC  withdrawal off, which is flagged
       AGREED at USD 1,850.00, when yes accepted offer a.
         Freight  USD  1,850.00  expires 2027-01-01 01:40 UTC
-      FLAG: withdrawal off came after the deal that yes made, and changes nothing.
+      FLAG: withdrawal off came after the deal that yes made, and doesn't change it.
 
     1 negotiation: 1 agreed, 1 flagged for a person.
 

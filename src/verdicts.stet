@@ -81,7 +81,7 @@ fn versions_in_hand(offer: Offer, yes: Yes) -> Size {
 }
 
 // Of the versions in hand that have the total, if it gives one, this is the one that the acceptance
-// refers to, or else the latest.
+// refers to, or else the latest. An offer that's in doubt could have any total.
 fn accepted_version(offer: Offer, yes: Yes) -> Size? {
   // An acceptance fits if any version that the customer had comes to its total, or it gives none.
   claim every at, version in offer.versions {
@@ -94,6 +94,7 @@ fn accepted_version(offer: Offer, yes: Yes) -> Size? {
   in_hand = offer.versions[..versions_in_hand(offer, yes)]
   in_hand.find_where(version => yes.refers_to == version.envelope.id and has_total(version, yes))
     else in_hand.find_last_where(version => has_total(version, yes))
+    else in_hand.find_last_where(_ => offer.doubted_by is not none)
 }
 
 fn has_total(version: Version, yes: Yes) -> Bool {
@@ -109,8 +110,8 @@ fn is_known_to_have_ended(offer: Offer, yes: Yes) -> Bool {
 
 fn refusal(offer: Offer, version: Size, yes: Yes) -> Refusal? {
   latest = offer.latest().charges
-  if offer.withdrawal is not none { return :withdrawn }
   if offer.doubted_by is not none { return :in_doubt }
+  if offer.withdrawal is not none { return :withdrawn }
   if latest.have_expired(yes.envelope.received) { return :expired }
   if versions_in_hand(offer, yes) < offer.versions.size { return :crossed }
   if version + 1 < offer.versions.size

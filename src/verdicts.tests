@@ -99,3 +99,10 @@ test "an offer that's in doubt makes no deal" {
   offer.doubt("m20")
   expect verdict([offer], yes_at(50)) == :refused(original, :in_doubt)
 }
+
+test "a total doesn't rule out an offer that's in doubt" {
+  var doubted = quote(900)
+  doubted.doubt("m20")
+  expect verdict([doubted, quote(700)], Yes { ..yes_at(50), total: dollars(700) })
+    == :fits_several([0, 1])
+}

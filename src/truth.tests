@@ -1,0 +1,198 @@
+// Plays out negotiations in which it's known what every message meant, logs them as staff would,
+// and compares the deals that are found with what really happened. It knows none of the rules for
+// threading or matching, so it doesn't share their mistakes.
+import random
+import ./book
+import ./logs
+import ./samples { expires, line, minute, refers_to }
+
+const charge_names = ["freight", "fuel"]
+
+data Item { dollars: Int, expiry: Int }
+data Trip { id: Text, sent: Int, received: Int }
+data State { trip: Trip, items: List<Item> }
+data Quote { reference: Int, route: Int, states: List<State>, withdrawals: List<Trip> = [] }
+data Consent { trip: Trip, quote: Size, state: Size }
+
+type World {
+  rng: random.Rng,
+  is_vague: Bool,  // Whether messages may leave out which offer they mean.
+  now: Int = 0,
+  quotes: List<Quote> = [],
+  consents: List<Consent> = [],
+  lines: List<Text> = [],
+}
+
+fn play(seed: u64, is_vague: Bool) -> World {
+  var world = World { rng: random.new(seed), is_vague }
+  for _ in 0..=world.rng.below(16) {
+    world.now += world.rng.below(5)
+    trip = Trip {
+      id: "m{world.lines.size}",
+      sent: world.now,
+      received: world.now + world.rng.below(1 + world.rng.below(8)),
+    }
+
+    if world.quotes.is_empty() or world.rng.below(5) == 0 {
+      world.offer(trip)
+      continue
+    }
+
+    at = world.rng.below(world.quotes.size)
+    match world.rng.below(8) {
+      0 => world.withdraw(trip, at)
+      1..=3 => world.amend(trip, at)
+      else => world.accept(trip, at)
+    }
+  }
+
+  world
+}
+
+fn World.new_item(edit self) -> Item {
+  Item { dollars: 1 + @rng.below(3), expiry: @now + 5 + @rng.below(30) }
+}
+
+fn World.log(edit self, kind: Str, trip: Trip, fields: [Str]) {
+  @lines.push(line(kind, trip.id, trip.sent, trip.received, fields))
+}
+
+fn reference_field(quote: Quote) -> Text { "\"reference\":\"Q-{quote.reference}\"" }
+
+fn route_fields(quote: Quote) -> Text {
+  "\"origin\":\"Busan\",\"destination\":\"port {quote.route}\",\"cargo\":\"tyres\""
+}
+
+fn World.address(edit self, quote: Quote, id: Str, must_name_it: Bool) -> Text {
+  match if @is_vague and not must_name_it { @rng.below(4) } else { 0 } {
+    0 => refers_to(id)
+    1 => reference_field(quote)
+    2 => route_fields(quote)
+    else => "{reference_field(quote)},{route_fields(quote)}"
+  }
+}
+
+fn World.offer(edit self, trip: Trip) {
+  items: List<Item> = [@new_item(), @new_item()]
+  quote = Quote { reference: @rng.below(2), route: @rng.below(2), states: [State { trip, items }] }
+  charges = List.filled_by(2, at => {
+    price = "\"amount\":{items[at].dollars},\"currency\":\"USD\""
+    "\{\"name\":\"{charge_names[at]}\",{price},{expires(items[at].expiry)}}"
+  })
+
+  @log("offer", trip, [
+    reference_field(quote),
+    route_fields(quote),
+    "\"charges\":[{charges.join(",")}]",
+  ])
+  @quotes.push(quote)
+}
+
+fn Quote.latest(self) -> read State { @states[@states.size - 1] }
+fn State.has_expired(self, now: Int) -> Bool { @items.any(item => item.expiry <= now) }
+
+// People name the offer when they know that it has ended, except that staff may renew one loosely.
+fn World.amend(edit self, trip: Trip, at: Size) {
+  quote = copy @quotes[at]
+  var items = copy quote.latest().items
+  which = @rng.below(2)
+  fresh = @new_item()
+  renews = @rng.below(2) == 0
+  if renews { items[which].expiry = fresh.expiry } else { items[which].dollars = fresh.dollars }
+  terms = if renews { expires(fresh.expiry) } else { "\"amount\":{fresh.dollars}" }
+
+  has_ended = not quote.withdrawals.is_empty() or (quote.latest().has_expired(@now) and not renews)
+  address = @address(quote, quote.states[0].trip.id, must_name_it: has_ended)
+  @log("amendment", trip, [address, "\"charges\":[\{\"name\":\"{charge_names[which]}\",{terms}}]"])
+  @quotes[at].states.push(State { trip, items })
+}
+
+fn World.withdraw(edit self, trip: Trip, at: Size) {
+  quote = copy @quotes[at]
+  has_ended = not quote.withdrawals.is_empty() or quote.latest().has_expired(@now)
+  address = @address(quote, quote.states[0].trip.id, must_name_it: has_ended)
+  @log("withdrawal", trip, [address])
+  @quotes[at].withdrawals.push(trip)
+}
+
+// The customer accepts a state of the quote that has reached them, and not always the latest.
+fn World.accept(edit self, trip: Trip, at: Size) {
+  quote = copy @quotes[at]
+  in_hand = quote.states.find_where(state => state.trip.received >= @now) else quote.states.size
+  if in_hand == 0 { return }
+  state = if @rng.below(3) == 0 { @rng.below(in_hand) } else { in_hand - 1 }
+
+  has_ended = quote.withdrawals.any(withdrawal => withdrawal.received < @now)
+    or quote.states[in_hand - 1].has_expired(@now)
+  address = @address(quote, quote.states[state].trip.id, has_ended or state < in_hand - 1)
+  total = samples.total(quote.states[state].items.sum(item => item.dollars))
+  @log("acceptance", trip, if @rng.below(2) == 0 { [address, total][..] } else { [address][..] })
+  @consents.push(Consent { trip, quote: at, state })
+}
+
+// The charges that both sides really agreed to by this yes, if they did.
+fn World.agreed_items(self, consent: Consent) -> List<Item>? {
+  quote = @quotes[consent.quote]
+  states = quote.states.filter(state => state.trip.sent <= consent.trip.received)
+  current = states[states.size - 1]
+  accepted = quote.states[consent.state]
+  if quote.withdrawals.any(withdrawal => withdrawal.sent <= consent.trip.received)
+      or states.any(state => state.trip.received >= consent.trip.sent)
+      or current.has_expired(consent.trip.received)
+      or current.items.map(item => item.dollars) != accepted.items.map(item => item.dollars) {
+    return none
+  }
+
+  current.items
+}
+
+fn World.describe_deal(self, consent: Consent) -> Text? {
+  items = (try @agreed_items(consent)).map(item => "{item.dollars}.00 {minute(item.expiry)}")
+  "{consent.trip.id} {@quotes[consent.quote].states[0].trip.id} {items}"
+}
+
+fn World.deals_found(self) -> List<Text> {
+  replayed = book.replay(logs.parse(@lines.join("")))
+  expect replayed.turns.size == @lines.size
+  replayed.threads.negotiations.filter_map(negotiation => {
+    deal = try negotiation.deal
+    items = deal.charges.by_key.map((_, charge) => {
+      "{charge.price.amount} {charge.expires else panic("every charge here has an expiry")}"
+    })
+
+    "{deal.acceptance.id} {deal.offer_id} {items}"
+  })
+}
+
+fn expect_only_true_deals(seed: u64) -> Size {
+  world = play(seed, is_vague: true)
+  true_deals = world.consents.filter_map(consent => world.describe_deal(consent))
+  found = world.deals_found()
+  for deal in found { expect true_deals.has(deal) }
+  found.size
+}
+
+test "however vague the messages, every deal that's found really happened" (seed: u64) {
+  _ = expect_only_true_deals(seed)
+}
+
+test "that holds of many logs, which have plenty of deals" {
+  set_time_limit(120s)
+  var deal_count = 0
+  for seed in 0..3000 { deal_count += expect_only_true_deals(u64(seed)) }
+  expect deal_count > 1000
+}
+
+test "if each message names its offer, the first real deal in each negotiation is found" (
+  seed: u64,
+) {
+  world = play(seed, is_vague: false)
+  var firsts = Map<(Int, Int), Text>()
+  for consent in world.consents.sorted_by(each => each.trip.received) {
+    quote = world.quotes[consent.quote]
+    deal = world.describe_deal(consent) else continue
+    _ = firsts.get_or_insert((quote.reference, quote.route), deal)
+  }
+
+  expect world.deals_found().sorted() == firsts.values().sorted()
+}
