@@ -1,0 +1,69 @@
+#!/usr/bin/env python3
+"""Runs large logs through the built program, $PROGRAM. An argument multiplies their sizes."""
+import datetime
+import json
+import os
+import subprocess
+import sys
+import time
+
+SCALE = int(sys.argv[1]) if len(sys.argv) > 1 else 1
+START = datetime.datetime(2027, 1, 1, tzinfo=datetime.timezone.utc)
+
+
+def moment(minute):
+    return (START + datetime.timedelta(minutes=minute)).isoformat()
+
+
+def message(kind, minute, **fields):
+    return json.dumps({"id": f"m{minute}", "type": kind, "sent": moment(minute), **fields})
+
+
+def charge(name, amount):
+    return {"name": name, "amount": amount, "currency": "USD"}
+
+
+def route(number):
+    return {"origin": "Busan", "destination": f"port {number}", "cargo": "tyres"}
+
+
+def negotiations(count, route_count, reference_count):
+    """Each is a request and a yes that give no reference, around an offer and an amendment."""
+    for number in range(count):
+        minute, shipment = number * 10, route(number % route_count)
+        reference = f"Q-{number % reference_count}"
+        charges = [charge("Freight", "1900.10"), charge("Fuel", "300"), charge("Seal", "12.50")]
+        yield message("request", minute, **shipment)
+        yield message("offer", minute + 1, reference=reference, expires=moment(minute + 9),
+                      charges=charges, **shipment)
+        yield message("amendment", minute + 2, reference=reference,
+                      charges=[charge("Fuel", "310.20")], **shipment)
+        yield message("acceptance", minute + 3, total={"USD": "2222.80"}, **shipment)
+
+
+def one_offer(charge_count, amendment_count):
+    """Every charge starts at a cent, and the last amendment leaves the first at `amendment_count`."""
+    charges = [charge(f"fee {number}", "0.01") for number in range(charge_count)]
+    yield message("offer", 0, reference="Q-1", charges=charges, **route(0))
+    for number in range(1, amendment_count + 1):
+        yield message("amendment", number, reference="Q-1", charges=[charge("fee 0", number)])
+    yield message("acceptance", amendment_count + 1, reference="Q-1")
+
+
+def check(name, lines, deal_count, cents):
+    with open("large.jsonl", "w") as log:
+        log.writelines(line + "\n" for line in lines)
+    started = time.monotonic()
+    run = subprocess.run([os.environ["PROGRAM"], "--turns", "large.jsonl"],
+                         capture_output=True, text=True)
+    print(f"{name}: {time.monotonic() - started:.1f} s")
+    assert run.returncode == 0, (name, run.returncode, run.stderr[:500], run.stdout[-500:])
+    assert run.stdout.count(f"AGREED at USD {cents // 100:,}.{cents % 100:02},") == deal_count, name
+
+
+count = 25_000 * SCALE
+check("many routes", negotiations(count, count // 50, count), count, 222280)
+check("one reference", negotiations(count, count, 1), count, 222280)
+check("one route", negotiations(count // 10, 1, count), count // 10, 222280)
+check("many amendments", one_offer(10, count), 1, count * 100 + 9)
+check("many charges", one_offer(count, 3), 1, 300 + count - 1)
