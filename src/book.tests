@@ -112,3 +112,8 @@ test "a yes to a late amendment isn't taken as a yes to another offer at that pr
   ]
   expect last_effect(lines) == :flagged(:fits_several([0, 1]))
 }
+
+test "a request that gives a reference joins only the negotiation with that reference" {
+  lines = [first(), request("same", 20, [q1, shipment]), request("other", 20, [q2, shipment])]
+  expect summary(lines) == ["a same", "other"]
+}

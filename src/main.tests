@@ -101,6 +101,18 @@ test "--turns shows the full set of charges after each message" with scenarios {
   })
 }
 
+test "an offer that was withdrawn or is in doubt says so" with scenarios {
+  log = offer("a", 0, [q1, shipment, freight(900)])
+    + withdraw("off", 10, [q1])
+    + offer("b", 20, [q1, shipment, freight(800)])
+    + amend("typo", 30, [q1, `"remove":["Fule"]`])
+  with_tool(() => {
+    printed = run_command("--turns", input: log).stdout
+    expect printed.contains("  2027-01-01 00:10 UTC  withdrawal off of offer a\n")
+    expect printed.contains("    Offer b: USD 800.00, in doubt since typo.\n")
+  })
+}
+
 test "a crossing is flagged even if there's a deal" with scenarios {
   with_tool(() => {
     result = run_command("", input: agreed_log() + offer("b", 32, [q1, shipment, freight(5)]))
