@@ -15,3 +15,18 @@
 5. Nobody is held to a price that they hadn't been sent, or that had changed before the yes arrived.
 6. Once a price is agreed, no later message changes it.
 7. Messages that crossed in transit are always flagged, and no message is dropped in silence.
+
+## Other rules
+- References, places, cargo and charge names are compared without regard to case or extra spaces. Ids are compared exactly, and a currency is three capital letters.
+- Every currency has two decimal places. An amount that's finer than that is refused, and never rounded.
+- A charge has expired from the very moment of its expiry. One with no expiry never expires, and a charge that an amendment adds doesn't inherit the offer's.
+- Messages from opposite sides with the same time can't be put in order, so they count as crossed.
+- At the same time, offers come before amendments, those before withdrawals, and acceptances last. Messages of one type keep the log's order.
+- A request with no reference joins the negotiation for its route and cargo if just one has an open offer and no deal. Otherwise it waits for the next new reference with that route and cargo.
+- An amendment or a withdrawal passes over withdrawn and expired offers if an open one fits too. But an amendment that sets an expiry may be a renewal, so it doesn't pass over the expired ones.
+- An amendment or a withdrawal that fits no offer casts doubt on the open offers that it refers to, or that have its reference, or its route and cargo.
+- An amendment applies whole or not at all. It can't remove a charge that isn't there, or leave none.
+- An offer that's in doubt fits an acceptance with any total, and isn't taken to have expired.
+- The first good acceptance to arrive makes the deal. A later one is flagged, and so is a later change to the agreed offer.
+- A flag stays in the report even if a later acceptance makes a deal.
+- Negotiations are listed in the order that they began, and times are printed in UTC. The clock is never read, so a log gives the same report on any day.

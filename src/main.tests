@@ -113,6 +113,20 @@ test "an offer that was withdrawn or is in doubt says so" with scenarios {
   })
 }
 
+const demo_log: [u8] = embed "../demo/week.jsonl"
+
+test "the demo has a deal, a crossing, a withdrawal and a yes that fits two offers" with scenarios {
+  with_tool(() => {
+    result = run_command("", input: demo_log)
+    expect result.exit_code == 1
+    expect result.stdout.contains("AGREED at EUR 430.00 + USD 4,560.40, when m4 accepted offer m2.")
+    expect result.stdout.contains("FLAG: amendment m6 and acceptance m7 crossed in transit.")
+    expect result.stdout.contains("FLAG: acceptance m13 makes no deal: offer m11 was withdrawn")
+    expect result.stdout.contains("FLAG: acceptance m10 fits 2 offers: m8, m9.")
+    expect result.stdout.ends_with("4 negotiations: 1 agreed, 3 flagged for a person.\n")
+  })
+}
+
 test "a crossing is flagged even if there's a deal" with scenarios {
   with_tool(() => {
     result = run_command("", input: agreed_log() + offer("b", 32, [q1, shipment, freight(5)]))
