@@ -58,14 +58,14 @@ Two messages in a negotiation *crossed* if they went opposite ways and neither a
 
 ## What's proved, and what's tested
 Proved for all inputs:
-- An amendment leaves alone every charge that it doesn't name, and sets those that it names as it says.
+- An amendment that's applied leaves alone every charge that it doesn't name, and sets those that it names as it says.
 - The total of a set of charges is, in each currency, the exact sum of the charges in that currency.
 - Given the offers that match an acceptance's address, as they stood when it arrived:
   - it's never a deal on one that's withdrawn, expired or in doubt
   - it's a deal only if the customer had every amendment, and the prices that they accepted are the current ones
   - it's flagged if it fits two that still seemed open to the customer
   - a plain yes to the only offer is a deal, if that stands and had reached the customer in full.
-- An offer's withdrawal is never taken back, and a negotiation's deal is never changed.
+- Nothing that's done to an offer takes back its withdrawal, and nothing that's done to a negotiation changes its deal.
 - Of a negotiation's messages, every two that crossed are found, and no others.
 
 Only tested: reading the log, putting it in order, threading it, finding the offers that an address matches, recording the deal, and printing. src/truth.tests plays out thousands of negotiations in which every message's meaning is known, and checks that each deal that's found really happened.
