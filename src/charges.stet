@@ -30,7 +30,16 @@ pub fn Charges.amended(self, amendment: Amendment) -> Charges {
   // A charge that it does name ends up as it says.
   claim if succeeds {
     every key, change in amendment.by_key {
-      is_carried_out(change.action, @by_key.get(key), result.by_key.get(key))
+      is_carried_out(change.action, @by_key.get(key), result.by_key.get(key), self, amendment)
+    }
+  }
+
+  // Nothing outlasts the offer's last expiry, unless the amendment gives a later one.
+  claim if succeeds and not @by_key.is_empty() {
+    every deadline: Moment {
+      if all_expire_by(self, deadline) and gives_no_expiry_after(amendment, deadline) {
+        all_expire_by(result, deadline) and result.have_expired(deadline)
+      }
     }
   }
 
@@ -64,13 +73,46 @@ fn revised(charge: Charge?, name: Str, terms: Terms) -> Charge {
   }
 }
 
-spec fn is_carried_out(action: Action, before: Charge?, after: Charge?) -> Bool {
+spec fn is_carried_out(
+  action: Action,
+  before: Charge?,
+  after: Charge?,
+  earlier: Charges,
+  amendment: Amendment,
+) -> Bool {
   match action {
     :remove => after is none
     :revise(terms) => after is some(charge)
       and charge.price.amount == (terms.amount else before?.price.amount)
       and charge.price.currency == (terms.currency else before?.price.currency)
-      and charge.expires == (terms.expires else before?.expires)
+      and if before is none and terms.expires is none {
+        is_inherited(charge.expires, earlier, amendment)
+      } else {
+        charge.expires == (terms.expires else before?.expires)
+      }
+  }
+}
+
+// It's the latest of the earlier charges' expiries and the amendment's, or none if one of those
+// charges had none.
+spec fn is_inherited(expires: Moment?, earlier: Charges, amendment: Amendment) -> Bool {
+  latest = expires
+    else return earlier.by_key.is_empty() or earlier.by_key.any((_, each) => each.expires is none)
+  all_expire_by(earlier, latest)
+    and gives_no_expiry_after(amendment, latest)
+    and (earlier.by_key.any((_, each) => each.expires == latest)
+      or amendment.by_key.any(
+        (_, each) => each.action is :revise(terms) and terms.expires == latest
+      ))
+}
+
+spec fn all_expire_by(charges: Charges, deadline: Moment) -> Bool {
+  every _, charge in charges.by_key { charge.expires is some(expiry) and expiry <= deadline }
+}
+
+spec fn gives_no_expiry_after(amendment: Amendment, deadline: Moment) -> Bool {
+  every _, change in amendment.by_key {
+    if change.action is :revise(terms) and terms.expires is some(expiry) { expiry <= deadline }
   }
 }
 

@@ -6,11 +6,12 @@ import ./book
 import ./logs
 import ./samples { expires, line, minute, refers_to }
 
-const charge_names = ["freight", "fuel"]
+const charge_names = ["freight", "fuel", "handling", "all-in"]
+const for_ever = Int.max_value()  // The expiry of a charge that has none.
 
 data Item { dollars: Int, expiry: Int }
 data Trip { id: Text, sent: Int, received: Int }
-data State { trip: Trip, items: List<Item> }
+data State { trip: Trip, items: Map<Text, Item> }
 data Quote { reference: Int, route: Int, states: List<State>, withdrawals: List<Trip> = [] }
 data Consent { trip: Trip, quote: Size, state: Size }
 
@@ -72,14 +73,20 @@ fn World.address(edit self, quote: Quote, id: Str, must_name_it: Bool) -> Text {
   }
 }
 
-fn World.offer(edit self, trip: Trip) {
-  items: List<Item> = [@new_item(), @new_item()]
-  quote = Quote { reference: @rng.below(2), route: @rng.below(2), states: [State { trip, items }] }
-  charges = List.filled_by(2, at => {
-    price = "\"amount\":{items[at].dollars},\"currency\":\"USD\""
-    "\{\"name\":\"{charge_names[at]}\",{price},{expires(items[at].expiry)}}"
-  })
+fn new_charge(name: Str, dollars: Int, expiry: Int) -> Text {
+  ending = if expiry == for_ever { "" } else { ",{expires(expiry)}" }
+  "\{\"name\":\"{name}\",\"amount\":{dollars},\"currency\":\"USD\"{ending}}"
+}
 
+fn World.offer(edit self, trip: Trip) {
+  var items = Map<Text, Item>()
+  for name in charge_names[..2] {
+    item = @new_item()
+    items[name] = if @rng.below(10) == 0 { Item { ..item, expiry: for_ever } } else { item }
+  }
+
+  quote = Quote { reference: @rng.below(2), route: @rng.below(2), states: [State { trip, items }] }
+  charges = items.map((name, item) => new_charge(name, item.dollars, item.expiry))
   @log("offer", trip, [
     reference_field(quote),
     route_fields(quote),
@@ -89,21 +96,63 @@ fn World.offer(edit self, trip: Trip) {
 }
 
 fn Quote.latest(self) -> read State { @states[@states.size - 1] }
-fn State.has_expired(self, now: Int) -> Bool { @items.any(item => item.expiry <= now) }
+fn State.has_expired(self, now: Int) -> Bool { @items.any((_, item) => item.expiry <= now) }
 
-// People name the offer when they know that it has ended, except that staff may renew one loosely.
+fn State.prices(self) -> Map<Text, Int> {
+  Map.of_pairs(@items.map((name, item) => (name, item.dollars)))
+}
+
+// People name the offer when they know that it has ended, except that staff may give one a new
+// expiry loosely.
 fn World.amend(edit self, trip: Trip, at: Size) {
   quote = copy @quotes[at]
-  var items = copy quote.latest().items
-  which = @rng.below(2)
-  fresh = @new_item()
-  renews = @rng.below(2) == 0
-  if renews { items[which].expiry = fresh.expiry } else { items[which].dollars = fresh.dollars }
-  terms = if renews { expires(fresh.expiry) } else { "\"amount\":{fresh.dollars}" }
+  before = quote.latest().items
+  var items = copy before, charges = List<Text>(), removed = List<Text>()
+  var given_expiries = List<Int>(), undated = List<Text>()
+  for name in charge_names {
+    fresh = @new_item()
+    match (before.has(name), @rng.below(6)) {
+      (true, 0) => {
+        items[name].dollars = fresh.dollars
+        charges.push("\{\"name\":\"{name}\",\"amount\":{fresh.dollars}}")
+      }
+      (true, 1) => {
+        items[name].expiry = fresh.expiry
+        given_expiries.push(fresh.expiry)
+        charges.push("\{\"name\":\"{name}\",{expires(fresh.expiry)}}")
+      }
+      (true, 2 | 3) => {
+        _ = items.swap_remove(name)
+        removed.push("\"{name}\"")
+      }
+      (false, 0) => {
+        items[name] = fresh
+        given_expiries.push(fresh.expiry)
+        charges.push(new_charge(name, fresh.dollars, fresh.expiry))
+      }
+      (false, 1 | 2) => {
+        items[name] = fresh
+        undated.push(name)
+        charges.push(new_charge(name, fresh.dollars, for_ever))
+      }
+      else => {}
+    }
+  }
 
+  if items.is_empty() or (charges.is_empty() and removed.is_empty()) { return }
+  expiries = before.map((_, item) => item.expiry) + given_expiries
+  for name in undated {
+    items[name].expiry = expiries.max() else panic("a quote has a charge")
+  }
+
+  renews = not given_expiries.is_empty()
   has_ended = not quote.withdrawals.is_empty() or (quote.latest().has_expired(@now) and not renews)
   address = @address(quote, quote.states[0].trip.id, must_name_it: has_ended)
-  @log("amendment", trip, [address, "\"charges\":[\{\"name\":\"{charge_names[which]}\",{terms}}]"])
+  @log("amendment", trip, [
+    address,
+    "\"charges\":[{charges.join(",")}]",
+    "\"remove\":[{removed.join(",")}]",
+  ])
   @quotes[at].states.push(State { trip, items })
 }
 
@@ -125,13 +174,13 @@ fn World.accept(edit self, trip: Trip, at: Size) {
   has_ended = quote.withdrawals.any(withdrawal => withdrawal.received < @now)
     or quote.states[in_hand - 1].has_expired(@now)
   address = @address(quote, quote.states[state].trip.id, has_ended or state < in_hand - 1)
-  total = samples.total(quote.states[state].items.sum(item => item.dollars))
+  total = samples.total(quote.states[state].prices().values().sum())
   @log("acceptance", trip, if @rng.below(2) == 0 { [address, total][..] } else { [address][..] })
   @consents.push(Consent { trip, quote: at, state })
 }
 
 // The charges that both sides really agreed to by this yes, if they did.
-fn World.agreed_items(self, consent: Consent) -> List<Item>? {
+fn World.agreed_items(self, consent: Consent) -> Map<Text, Item>? {
   quote = @quotes[consent.quote]
   states = quote.states.filter(state => state.trip.sent <= consent.trip.received)
   current = states[states.size - 1]
@@ -139,7 +188,7 @@ fn World.agreed_items(self, consent: Consent) -> List<Item>? {
   if quote.withdrawals.any(withdrawal => withdrawal.sent <= consent.trip.received)
       or states.any(state => state.trip.received >= consent.trip.sent)
       or current.has_expired(consent.trip.received)
-      or current.items.map(item => item.dollars) != accepted.items.map(item => item.dollars) {
+      or current.prices() != accepted.prices() {
     return none
   }
 
@@ -147,8 +196,12 @@ fn World.agreed_items(self, consent: Consent) -> List<Item>? {
 }
 
 fn World.describe_deal(self, consent: Consent) -> Text? {
-  items = (try @agreed_items(consent)).map(item => "{item.dollars}.00 {minute(item.expiry)}")
-  "{consent.trip.id} {@quotes[consent.quote].states[0].trip.id} {items}"
+  items = (try @agreed_items(consent)).map((name, item) => {
+    expiry = if item.expiry == for_ever { "for ever" } else { "{minute(item.expiry)}" }
+    "{name} {item.dollars}.00 {expiry}"
+  })
+
+  "{consent.trip.id} {@quotes[consent.quote].states[0].trip.id} {items.sorted()}"
 }
 
 fn World.deals_found(self) -> List<Text> {
@@ -157,10 +210,11 @@ fn World.deals_found(self) -> List<Text> {
   replayed.threads.negotiations.filter_map(negotiation => {
     deal = try negotiation.deal
     items = deal.charges.by_key.map((_, charge) => {
-      "{charge.price.amount} {charge.expires else panic("every charge here has an expiry")}"
+      expiry = if charge.expires is some(at) { "{at}" } else { "for ever" }
+      "{charge.name} {charge.price.amount} {expiry}"
     })
 
-    "{deal.acceptance.id} {deal.offer_id} {items}"
+    "{deal.acceptance.id} {deal.offer_id} {items.sorted()}"
   })
 }
 
