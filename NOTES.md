@@ -15,11 +15,12 @@
 5. Nobody is held to a price that they hadn't been sent, or that had changed before the yes arrived.
 6. Once a price is agreed, no later message changes it.
 7. Messages that crossed in transit are always flagged, and no message is dropped in silence.
+8. An amendment that gives no expiry never makes an offer last beyond the latest expiry that its charges had, if they all had one.
 
 ## Other rules
 - References, places, cargo and charge names are compared without regard to case or extra spaces. Ids are compared exactly, and a currency is three capital letters.
 - Every currency has two decimal places. An amount that's finer than that is refused, and never rounded.
-- A charge has expired from the very moment of its expiry. One with no expiry never expires, and a charge that an amendment adds doesn't inherit the offer's.
+- A charge has expired from the very moment of its expiry. One with no expiry never expires.
 - Messages from opposite sides with the same time can't be put in order, so they count as crossed.
 - At the same time, offers come before amendments, those before withdrawals, and acceptances last. Messages of one type keep the log's order.
 - A request with no reference joins the negotiation for its route and cargo if just one has an open offer and no deal. Otherwise it waits for the next new reference with that route and cargo.

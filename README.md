@@ -45,6 +45,12 @@ Every message has a unique `id`, a `type`, the time it was `sent` and, if that's
 - **A charge** is `{"name":"Fuel","amount":"610.40","currency":"USD","expires":"2027-01-08T17:00:00Z"}`, where `expires` is optional. An amount has at most two decimal places, needn't be in quotes, and is negative for a discount.
 - **In an amendment,** a charge gives its name and only what changes. A new charge needs an amount and a currency. `remove` is a list of names.
 
+A charge that an amendment adds without an expiry takes the latest of these:
+- the expiries of the offer's charges just before that amendment, including those that it removes
+- the expiries that the amendment itself gives.
+
+If one of those earlier charges had no expiry, the added charge has none. The expiry that it takes is then its own: it's printed like any other, and moves only when an amendment names that charge. An added charge that gives an expiry keeps it.
+
 ## How it decides
 A negotiation is one reference, route and cargo. It can have several offers, and at most one deal. An acceptance is a deal if all of these hold, and is flagged otherwise:
 
@@ -58,7 +64,8 @@ Two messages in a negotiation *crossed* if they went opposite ways and neither a
 
 ## What's proved, and what's tested
 Proved for all inputs:
-- An amendment that's applied leaves alone every charge that it doesn't name, and sets those that it names as it says.
+- An amendment that's applied leaves alone every charge that it doesn't name, and sets those that it names as it says. A charge that it adds without an expiry gets the one described above.
+- If all of an offer's charges had an expiry, an amendment that gives none never makes the offer last beyond the latest of them.
 - The total of a set of charges is, in each currency, the exact sum of the charges in that currency.
 - Given the offers that match an acceptance's address, as they stood when it arrived:
   - it's never a deal on one that's withdrawn, expired or in doubt

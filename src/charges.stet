@@ -10,7 +10,7 @@ pub data Amendment { by_key: Map<Text, Change> }
 pub data Change { name: Text, action: Action }
 pub type Action = revise(Terms) | remove
 
-// Whatever is left out stays as it was.
+// Whatever is left out stays as it was. A new charge that leaves out its expiry inherits one.
 pub data Terms { amount: Amount? = none, currency: Currency? = none, expires: Moment? = none }
 
 pub type Misfit =
@@ -50,11 +50,12 @@ pub fn Charges.amended(self, amendment: Amendment) -> Charges {
     succeeds
   }
 
+  inherited = @inherited_expiry(amendment)
   var by_key = copy @by_key
   by_key.retain((key, _) => amendment.by_key.get(key)?.action != :remove)  // This keeps the order.
   for key, change in amendment.by_key {
     match change.action {
-      :revise(terms) => by_key[key] = revised(@by_key.get(key), change.name, terms)
+      :revise(terms) => by_key[key] = revised(@by_key.get(key), change.name, terms, inherited)
       :remove => if not @by_key.has(key) { fail Misfit.absent(change.name) }
     }
   }
@@ -63,13 +64,22 @@ pub fn Charges.amended(self, amendment: Amendment) -> Charges {
   Charges { by_key }
 }
 
-fn revised(charge: Charge?, name: Str, terms: Terms) -> Charge {
+// The expiry of a charge that the amendment adds without one. The charges that it removes count
+// too, or swapping them all for a new one would leave the offer open for ever.
+fn Charges.inherited_expiry(self, amendment: Amendment) -> Moment? {
+  claim is_inherited(result, self, amendment)
+
+  if @by_key.any((_, charge) => charge.expires is none) { return none }
+  (@expiries() + amendment.expiries()).max()
+}
+
+fn revised(charge: Charge?, name: Str, terms: Terms, inherited: Moment?) -> Charge {
   amount = terms.amount else charge?.price.amount else fail Misfit.incomplete(name)
   currency = terms.currency else charge?.price.currency else fail Misfit.incomplete(name)
   Charge {
     name: charge?.name else name,
     price: Price { amount, currency },
-    expires: terms.expires else charge?.expires,
+    expires: terms.expires else if charge is some(existing) { existing.expires } else { inherited },
   }
 }
 
@@ -120,6 +130,14 @@ pub fn Amendment.sets_an_expiry(self) -> Bool {
   @by_key.any((_, change) => change.action is :revise(terms) and terms.expires is not none)
 }
 
+fn Amendment.expiries(self) -> List<Moment> {
+  @by_key.filter_map((_, change) => if change.action is :revise(terms) {
+    terms.expires
+  } else {
+    none
+  })
+}
+
 pub fn Charges.total(self) -> Total {
   claim every currency: Text {
     result.cents(currency) == money.cents_in(@by_key.values().map(charge => charge.price), currency)
@@ -136,9 +154,8 @@ pub fn Charges.have_expired(self, now: Moment) -> Bool {
   @by_key.any((_, charge) => charge.has_expired(now))
 }
 
-pub fn Charges.first_expiry(self) -> Moment? {
-  @by_key.filter_map((_, charge) => charge.expires).min()
-}
+fn Charges.expiries(self) -> List<Moment> { @by_key.filter_map((_, charge) => charge.expires) }
+pub fn Charges.first_expiry(self) -> Moment? { @expiries().min() }
 
 // Whether both have the same charges at the same prices, whatever their expiries.
 pub fn Charges.have_same_prices(self, other: Charges) -> Bool {

@@ -28,6 +28,25 @@ test "a charge can be added and another removed" {
   handling = Terms { amount: 210, currency: "EUR" }
   after = quoted().amended(amendment([("fuel", :remove), ("handling", :revise(handling))]))
   expect after.total().text() == "EUR 210.00 + USD 2,000.00"
+  expect after.by_key["handling"].expires == hour(48)
+}
+
+test "an added charge takes the latest of the earlier expiries and those given beside it" {
+  handling = Action.revise(Terms { amount: 210, currency: "EUR" })
+  given = each(1, 48, 72)
+  dated = Action.revise(Terms { amount: 5, currency: "USD", expires: hour(given) })
+  other = each("freight", "fuel", "seal")
+  after = quoted().amended(amendment([("handling", handling), (other, dated)]))
+  expect after.by_key["handling"].expires == hour(max(given, 48))
+  expect after.by_key[other].expires == hour(given)
+}
+
+test "an added charge has no expiry if an earlier one had none, whatever becomes of that one" {
+  var before = quoted()
+  before.by_key["fuel"].expires = none
+  handling = Action.revise(Terms { amount: 210, currency: "EUR" })
+  action = each(Action.remove, Action.revise(Terms { expires: hour(72) }))
+  after = before.amended(amendment([("fuel", action), ("handling", handling)]))
   expect after.by_key["handling"].expires is none
 }
 

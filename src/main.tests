@@ -16,7 +16,7 @@ const agreed_report = """
   Q-1: Shanghai to Rotterdam, tiles
     AGREED at EUR 80.05 + USD 1,900.00, when yes accepted offer a.
       Freight  USD  1,900.00  expires 2027-01-01 01:40 UTC
-      Fuel     EUR     80.05  no expiry
+      Fuel     EUR     80.05  expires 2027-01-01 01:40 UTC
 
   1 negotiation: 1 agreed, 0 flagged for a person.
 
