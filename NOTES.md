@@ -1,11 +1,7 @@
 # Notes
 
 ## Open questions about the spec
-- **Does a yes that crossed an amendment make a deal?** Here it doesn't. The report gives the charges that the customer said yes to and the price that the desk had moved to, and a person decides.
-- **Does a yes count when it's sent or when it arrives?** Here the offer has to stand at both moments. One that's withdrawn or expires while the yes is on its way makes no deal, and is flagged.
-- **Does a new offer replace an earlier one?** Here it doesn't. Both stand, as alternatives, until they expire or are withdrawn.
-- **Can an expired offer be renewed?** Here an amendment can, by giving the expired charges a later expiry. Nothing brings back a withdrawn offer.
-- **What does the log look like?** The spec gives no format, so README.md defines one.
+- **Which offer does an amendment mean if it could renew an expired one by removing its lapsed charges, and fits an open one too?** Here, if it gives no expiry, it goes to the open one and isn't flagged. Say that Q-1 has two offers, and only the first one's fuel has lapsed. "Q-1: remove Fuel" changes the second, and a yes to Q-1 is then a deal on the second without its fuel, even if the desk meant the first. `refers_to` avoids that. Should such an amendment be flagged as fitting both, as one that gives an expiry is?
 
 ## Rules that must always hold
 1. An amendment changes only the charges it names.
@@ -18,6 +14,11 @@
 8. An amendment that gives no expiry never makes an offer last beyond the latest expiry that its charges had, if they all had one.
 
 ## Other rules
+- A yes that crossed an amendment makes no deal. The report gives the charges that the customer said yes to and the price that the desk had moved to, and a person decides.
+- An offer has to stand until the yes arrives. One that's withdrawn or expires while the yes is on its way makes no deal, and is flagged.
+- A new offer doesn't replace an earlier one. Both stand, as alternatives, until they expire or are withdrawn.
+- An amendment can renew an expired offer by giving later expiries, or by removing the lapsed charges while others are still good. Nothing brings back a withdrawn offer.
+- The log's format stays as README.md defines it.
 - References, places, cargo and charge names are compared without regard to case or extra spaces. Ids are compared exactly, and a currency is three capital letters.
 - Every currency has two decimal places. An amount that's finer than that is refused, and never rounded.
 - A charge has expired from the very moment of its expiry. One with no expiry never expires.

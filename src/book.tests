@@ -96,6 +96,21 @@ test "a change passes over an expired offer, unless it could be renewing it" {
     == :flagged(:fits_several([0, 1]))
 }
 
+// NOTES.md asks whether this should be flagged, when it could be renewing the first offer.
+test "a removal passes over an expired offer, unless it refers to that one" {
+  fuel = `"charges":[{"name":"Fuel","amount":50,"currency":"USD"}]`
+  lines = [
+    first(),
+    second(),
+    amend("fuel a", 30, [refers_to("a"), fuel]),
+    amend("fuel b", 30, [refers_to("b"), fuel]),
+    amend("longer", 40, [refers_to("a"), extension(500)]),
+  ]
+  remove = `"remove":["Fuel"]`
+  expect last_effect(lines + [amend("x", 100, [q1, remove])]) == :amended(1, 2)
+  expect last_effect(lines + [amend("x", 100, [refers_to("a"), remove])]) == :amended(0, 3)
+}
+
 test "a message that resembles no offer is kept as a stray" {
   book = book_of([first(), accept("yes", 40, [q2])])
   expect book.strays == [1] and book.turns[1].effect == :flagged(:fits_none([]))
