@@ -139,11 +139,13 @@ fn Amendment.expiries(self) -> List<Moment> {
 }
 
 pub fn Charges.total(self) -> Total {
-  claim every currency: Text {
-    result.cents(currency) == money.cents_in(@by_key.values().map(charge => charge.price), currency)
-  }
+  claim every currency: Text { result.cents(currency) == @cents_in(currency) }
 
   money.total(@by_key.values().map(charge => charge.price))
+}
+
+pub spec fn Charges.cents_in(self, currency: Text) -> Int {
+  money.cents_in(@by_key.values().map(charge => charge.price), currency)
 }
 
 // A charge is no longer good from the moment of its expiry.

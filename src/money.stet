@@ -36,9 +36,7 @@ pub fn Total.cents(self, currency: Str) -> i128 { @by_currency.get(currency) els
 
 // A currency whose prices add up to nothing counts the same as one that's left out.
 pub fn Total.is_same(self, other: Total) -> Bool {
-  claim if result {
-    every currency: Text { @cents(currency) == other.cents(currency) }
-  }
+  claim result == every currency: Text { @cents(currency) == other.cents(currency) }
 
   @by_currency.all((currency, cents) => other.cents(currency) == cents)
     and other.by_currency.all((currency, cents) => @cents(currency) == cents)

@@ -31,29 +31,21 @@ pub fn decide(offers: [Offer], addressed: [Size], yes: Yes) -> Verdict {
       and is_what_they_accepted(offers[fit.offer], fit.version, yes)
   }
 
-  claim if result is :deal(fit) and yes.total is some(total) {
-    offers[fit.offer].versions[fit.version].charges.total().is_same(total)
+  claim if result is :deal(fit) {
+    is_at_their_total(offers[fit.offer].versions[fit.version], yes)
   }
 
-  // An acceptance that fits two offers goes to a person. `accepted_version` says when it fits one.
+  // An acceptance that fits two offers goes to a person.
   claim every first in addressed {
     every second in addressed {
-      if first != second
-          and accepted_version(offers[first], yes) is not none
-          and accepted_version(offers[second], yes) is not none
-          and seems_open(offers[first], yes)
-          and seems_open(offers[second], yes) {
+      if first != second and could_mean(offers[first], yes) and could_mean(offers[second], yes) {
         result is :fits_several(_)
       }
     }
   }
 
   // A plain yes to the only offer is a deal, if that stands and the customer has all of it.
-  claim if addressed.size == 1 and yes.refers_to is none and yes.total is none {
-    if stands(offers[addressed[0]], yes) and customer_had(offers[addressed[0]].versions, yes) {
-      result is :deal(_)
-    }
-  }
+  claim if addressed.size == 1 and is_plain_yes_to(offers[addressed[0]], yes) { result is :deal(_) }
 
   fitting = addressed.filter(at => accepted_version(offers[at], yes) is not none)
   open = fitting.filter(at => not is_known_to_have_ended(offers[at], yes))
@@ -83,13 +75,12 @@ fn versions_in_hand(offer: Offer, yes: Yes) -> Size {
 // Of the versions in hand that have the total, if it gives one, this is the one that the acceptance
 // refers to, or else the latest. An offer that's in doubt could have any total.
 fn accepted_version(offer: Offer, yes: Yes) -> Size? {
-  // An acceptance fits if any version that the customer had comes to its total, or it gives none.
-  claim every at, version in offer.versions {
-    if customer_had(offer.versions[..at + 1], yes)
-        and (if yes.total is some(total) { version.charges.total().is_same(total) }) {
-      result is not none
-    }
+  claim (result is not none) == fits(offer, yes)
+  claim if result is some(at) and offer.doubted_by is none {
+    is_at_their_total(offer.versions[at], yes)
   }
+
+  claim if is_plain_yes_to(offer, yes) { result == offer.versions.size - 1 }
 
   in_hand = offer.versions[..versions_in_hand(offer, yes)]
   in_hand.find_where(version => yes.refers_to == version.envelope.id and has_total(version, yes))
@@ -98,17 +89,24 @@ fn accepted_version(offer: Offer, yes: Yes) -> Size? {
 }
 
 fn has_total(version: Version, yes: Yes) -> Bool {
+  claim result == is_at_their_total(version, yes)
+
   total = yes.total else return true
   version.charges.total().is_same(total)
 }
 
 fn is_known_to_have_ended(offer: Offer, yes: Yes) -> Bool {
+  claim if could_mean(offer, yes) { not result }
+
   if offer.withdrawal is some(withdrawal) and had_arrived(withdrawal, yes) { return true }
   versions_in_hand(offer, yes) == offer.versions.size
     and offer.has_surely_expired(yes.envelope.sent)
 }
 
 fn refusal(offer: Offer, version: Size, yes: Yes) -> Refusal? {
+  claim if result is none { stands(offer, yes) and customer_had(offer.versions, yes) }
+  claim if is_plain_yes_to(offer, yes) and version == offer.versions.size - 1 { result is none }
+
   latest = offer.latest().charges
   if offer.doubted_by is not none { return :in_doubt }
   if offer.withdrawal is not none { return :withdrawn }
@@ -148,10 +146,36 @@ spec fn is_what_they_accepted(offer: Offer, at: Int, yes: Yes) -> Bool {
     })
 }
 
-// The customer had no reason to think that the offer had ended.
-spec fn seems_open(offer: Offer, yes: Yes) -> Bool {
-  (if offer.withdrawal is some(withdrawal) { yes.envelope.sent <= withdrawal.received })
-    and every _, charge in offer.versions[offer.versions.size - 1].charges.by_key {
-      if charge.expires is some(expiry) { yes.envelope.sent < expiry }
-    }
+// If the acceptance gives a total, the version's charges add up to it in every currency.
+spec fn is_at_their_total(version: Version, yes: Yes) -> Bool {
+  if yes.total is some(total) {
+    every currency: Text { version.charges.cents_in(currency) == total.cents(currency) }
+  }
+}
+
+// The customer had a version that comes to their total, or any version of an offer in doubt.
+spec fn fits(offer: Offer, yes: Yes) -> Bool {
+  any at, version in offer.versions {
+    customer_had(offer.versions[..at + 1], yes)
+      and (offer.doubted_by is not none or is_at_their_total(version, yes))
+  }
+}
+
+// The offer fits, and the customer couldn't be sure that it had ended.
+spec fn could_mean(offer: Offer, yes: Yes) -> Bool {
+  fits(offer, yes)
+    and (if offer.withdrawal is some(withdrawal) { yes.envelope.sent <= withdrawal.received })
+    and (offer.doubted_by is not none
+      or not customer_had(offer.versions, yes)
+      or every _, charge in offer.versions[offer.versions.size - 1].charges.by_key {
+        if charge.expires is some(expiry) { yes.envelope.sent < expiry }
+      })
+}
+
+// The offer stands, the customer had all of it, and any total that they give is its latest.
+spec fn is_plain_yes_to(offer: Offer, yes: Yes) -> Bool {
+  yes.refers_to is none
+    and stands(offer, yes)
+    and customer_had(offer.versions, yes)
+    and is_at_their_total(offer.versions[offer.versions.size - 1], yes)
 }
