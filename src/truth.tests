@@ -1,15 +1,17 @@
 // Plays out negotiations in which it's known what every message meant, logs them as staff would,
-// and compares the deals that are found with what really happened. It knows none of the rules for
+// and compares the deals that are printed with what really happened. It knows none of the rules for
 // threading or matching, so it doesn't share their mistakes.
 import random
 import ./book
 import ./logs
-import ./samples { expires, line, minute, refers_to }
+import ./report
+import ./samples { expires, line, refers_to }
 
 const charge_names = ["freight", "fuel", "handling", "all-in"]
+const currencies = ["EUR", "USD"]
 const for_ever = Int.max_value()  // The expiry of a charge that has none.
 
-data Item { dollars: Int, expiry: Int }
+data Item { cents: Int, currency: Text, expiry: Int }
 data Trip { id: Text, sent: Int, received: Int }
 data State { trip: Trip, items: Map<Text, Item> }
 data Quote { reference: Int, route: Int, states: List<State>, withdrawals: List<Trip> = [] }
@@ -50,8 +52,17 @@ fn play(seed: u64, is_vague: Bool) -> World {
   world
 }
 
+// There are few amounts, so that different offers often have the same total. One is a discount.
 fn World.new_item(edit self) -> Item {
-  Item { dollars: 1 + @rng.below(3), expiry: @now + 5 + @rng.below(30) }
+  Item {
+    cents: [-110, 110, 110, 220, 221][@rng.below(5)],
+    currency: if @rng.below(3) == 0 { "EUR" } else { "USD" },
+    expiry: @now + 5 + @rng.below(30),
+  }
+}
+
+fn figure(cents: Int) -> Text {
+  "{if cents < 0 { "-" } else { "" }}{cents.abs() / 100}.{(cents.abs() % 100).zero_pad(2)}"
 }
 
 fn World.log(edit self, kind: Str, trip: Trip, fields: [Str]) {
@@ -73,9 +84,10 @@ fn World.address(edit self, quote: Quote, id: Str, must_name_it: Bool) -> Text {
   }
 }
 
-fn new_charge(name: Str, dollars: Int, expiry: Int) -> Text {
-  ending = if expiry == for_ever { "" } else { ",{expires(expiry)}" }
-  "\{\"name\":\"{name}\",\"amount\":{dollars},\"currency\":\"USD\"{ending}}"
+fn new_charge(name: Str, item: Item) -> Text {
+  price = "\"amount\":{figure(item.cents)},\"currency\":\"{item.currency}\""
+  ending = if item.expiry == for_ever { "" } else { ",{expires(item.expiry)}" }
+  "\{\"name\":\"{name}\",{price}{ending}}"
 }
 
 fn World.offer(edit self, trip: Trip) {
@@ -86,7 +98,7 @@ fn World.offer(edit self, trip: Trip) {
   }
 
   quote = Quote { reference: @rng.below(2), route: @rng.below(2), states: [State { trip, items }] }
-  charges = items.map((name, item) => new_charge(name, item.dollars, item.expiry))
+  charges = items.map((name, item) => new_charge(name, item))
   @log("offer", trip, [
     reference_field(quote),
     route_fields(quote),
@@ -98,8 +110,16 @@ fn World.offer(edit self, trip: Trip) {
 fn Quote.latest(self) -> read State { @states[@states.size - 1] }
 fn State.has_expired(self, now: Int) -> Bool { @items.any((_, item) => item.expiry <= now) }
 
-fn State.prices(self) -> Map<Text, Int> {
-  Map.of_pairs(@items.map((name, item) => (name, item.dollars)))
+fn State.prices(self) -> Map<Text, (Text, Int)> {
+  Map.of_pairs(@items.map((name, item) => (name, (item.currency, item.cents))))
+}
+
+// The sum in each currency that has a charge.
+fn State.totals(self) -> List<(Text, Text)> {
+  currencies.filter_map(currency => {
+    items = @items.values().filter(item => item.currency == currency)
+    if items.is_empty() { none } else { (Text(currency), figure(items.sum(item => item.cents))) }
+  })
 }
 
 // People name the offer when they know that it has ended, except that staff may give one a new
@@ -111,10 +131,10 @@ fn World.amend(edit self, trip: Trip, at: Size) {
   var given_expiries = List<Int>(), undated = List<Text>()
   for name in charge_names {
     fresh = @new_item()
-    match (before.has(name), @rng.below(6)) {
+    match (before.has(name), @rng.below(7)) {
       (true, 0) => {
-        items[name].dollars = fresh.dollars
-        charges.push("\{\"name\":\"{name}\",\"amount\":{fresh.dollars}}")
+        items[name].cents = fresh.cents
+        charges.push("\{\"name\":\"{name}\",\"amount\":{figure(fresh.cents)}}")
       }
       (true, 1) => {
         items[name].expiry = fresh.expiry
@@ -125,15 +145,19 @@ fn World.amend(edit self, trip: Trip, at: Size) {
         _ = items.swap_remove(name)
         removed.push("\"{name}\"")
       }
+      (true, 4) => {
+        items[name] = Item { ..fresh, expiry: before[name].expiry }
+        charges.push(new_charge(name, Item { ..fresh, expiry: for_ever }))
+      }
       (false, 0) => {
         items[name] = fresh
         given_expiries.push(fresh.expiry)
-        charges.push(new_charge(name, fresh.dollars, fresh.expiry))
+        charges.push(new_charge(name, fresh))
       }
       (false, 1 | 2) => {
         items[name] = fresh
         undated.push(name)
-        charges.push(new_charge(name, fresh.dollars, for_ever))
+        charges.push(new_charge(name, Item { ..fresh, expiry: for_ever }))
       }
       else => {}
     }
@@ -174,13 +198,14 @@ fn World.accept(edit self, trip: Trip, at: Size) {
   has_ended = quote.withdrawals.any(withdrawal => withdrawal.received < @now)
     or quote.states[in_hand - 1].has_expired(@now)
   address = @address(quote, quote.states[state].trip.id, has_ended or state < in_hand - 1)
-  total = samples.total(quote.states[state].prices().values().sum())
+  sums = quote.states[state].totals().map(((currency, sum)) => "\"{currency}\":{sum}")
+  total = "\"total\":\{{sums.join(",")}}"
   @log("acceptance", trip, if @rng.below(2) == 0 { [address, total][..] } else { [address][..] })
   @consents.push(Consent { trip, quote: at, state })
 }
 
-// The charges that both sides really agreed to by this yes, if they did.
-fn World.agreed_items(self, consent: Consent) -> Map<Text, Item>? {
+// The state that both sides really agreed to by this yes, if they did.
+fn World.agreed_state(self, consent: Consent) -> State? {
   quote = @quotes[consent.quote]
   states = quote.states.filter(state => state.trip.sent <= consent.trip.received)
   current = states[states.size - 1]
@@ -192,29 +217,42 @@ fn World.agreed_items(self, consent: Consent) -> Map<Text, Item>? {
     return none
   }
 
-  current.items
+  current
 }
 
-fn World.describe_deal(self, consent: Consent) -> Text? {
-  items = (try @agreed_items(consent)).map((name, item) => {
-    expiry = if item.expiry == for_ever { "for ever" } else { "{minute(item.expiry)}" }
-    "{name} {item.dollars}.00 {expiry}"
+// The lines that the report should have for this deal, with single spaces.
+fn World.describe_deal(self, consent: Consent) -> List<Text>? {
+  state = try @agreed_state(consent)
+  quote = @quotes[consent.quote]
+  price = state.totals().map(((currency, sum)) => "{currency} {sum}").join(" + ")
+  rows = state.items.map((name, item) => {
+    ending = if item.expiry == for_ever { "no expiry" } else { "expires {clock(item.expiry)}" }
+    "{name} {item.currency} {figure(item.cents)} {ending}"
   })
 
-  "{consent.trip.id} {@quotes[consent.quote].states[0].trip.id} {items.sorted()}"
+  [
+    "Q-{quote.reference}: Busan to port {quote.route}, tyres",
+    "AGREED at {price}, when {consent.trip.id} accepted offer {quote.states[0].trip.id}.",
+  ] + rows.sorted()
 }
 
-fn World.deals_found(self) -> List<Text> {
+fn clock(at: Int) -> Text {
+  "2027-01-01 {(at / 60).zero_pad(2)}:{(at % 60).zero_pad(2)} UTC"
+}
+
+// The lines of each part of the printed report, with single spaces.
+fn World.sections(self) -> List<List<Text>> {
   replayed = book.replay(logs.parse(@lines.join("")))
   expect replayed.turns.size == @lines.size
-  replayed.threads.negotiations.filter_map(negotiation => {
-    deal = try negotiation.deal
-    items = deal.charges.by_key.map((_, charge) => {
-      expiry = if charge.expires is some(at) { "{at}" } else { "for ever" }
-      "{charge.name} {charge.price.amount} {expiry}"
-    })
+  printed = report.write(replayed, shows_turns: false).text
+  printed.split_text("\n\n")
+    .map(section => section.lines().map(row => row.words().list().join(" ")))
+}
 
-    "{deal.acceptance.id} {deal.offer_id} {items.sorted()}"
+fn World.deals_found(self) -> List<List<Text>> {
+  @sections().filter(rows => rows.any(row => row.starts_with("AGREED"))).map(rows => {
+    end = rows.find_where(row => row.starts_with("FLAG")) else rows.size
+    rows[..2] + rows[2..end].sorted()
   })
 }
 
@@ -241,7 +279,7 @@ test "if each message names its offer, the first real deal in each negotiation i
   seed: u64,
 ) {
   world = play(seed, is_vague: false)
-  var firsts = Map<(Int, Int), Text>()
+  var firsts = Map<(Int, Int), List<Text>>()
   for consent in world.consents.sorted_by(each => each.trip.received) {
     quote = world.quotes[consent.quote]
     deal = world.describe_deal(consent) else continue
