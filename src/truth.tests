@@ -17,23 +17,32 @@ data State { trip: Trip, items: Map<Text, Item> }
 data Quote { reference: Int, route: Int, states: List<State>, withdrawals: List<Trip> = [] }
 data Consent { trip: Trip, quote: Size, state: Size }
 
+// Any message, with the negotiation that its sender meant. A request may have no reference.
+data Post { kind: Text, trip: Trip, reference: Int?, route: Int }
+
 type World {
   rng: random.Rng,
   is_vague: Bool,  // Whether messages may leave out which offer they mean.
   now: Int = 0,
   quotes: List<Quote> = [],
   consents: List<Consent> = [],
+  posts: List<Post> = [],
   lines: List<Text> = [],
 }
 
 fn play(seed: u64, is_vague: Bool) -> World {
   var world = World { rng: random.new(seed), is_vague }
-  for _ in 0..=world.rng.below(16) {
+  for _ in 0..=world.rng.below(18) {
     world.now += world.rng.below(5)
     trip = Trip {
       id: "m{world.lines.size}",
       sent: world.now,
       received: world.now + world.rng.below(1 + world.rng.below(8)),
+    }
+
+    if world.rng.below(7) == 0 {
+      world.request(trip)
+      continue
     }
 
     if world.quotes.is_empty() or world.rng.below(5) == 0 {
@@ -65,22 +74,27 @@ fn figure(cents: Int) -> Text {
   "{if cents < 0 { "-" } else { "" }}{cents.abs() / 100}.{(cents.abs() % 100).zero_pad(2)}"
 }
 
-fn World.log(edit self, kind: Str, trip: Trip, fields: [Str]) {
-  @lines.push(line(kind, trip.id, trip.sent, trip.received, fields))
+fn World.log(edit self, post: Post, fields: [Str]) {
+  @lines.push(line(post.kind, post.trip.id, post.trip.sent, post.trip.received, fields))
+  @posts.push(post)
 }
 
-fn reference_field(quote: Quote) -> Text { "\"reference\":\"Q-{quote.reference}\"" }
+fn Quote.post(self, kind: Str, trip: Trip) -> Post {
+  Post { kind, trip, reference: @reference, route: @route }
+}
 
-fn route_fields(quote: Quote) -> Text {
-  "\"origin\":\"Busan\",\"destination\":\"port {quote.route}\",\"cargo\":\"tyres\""
+fn reference_field(reference: Int) -> Text { "\"reference\":\"Q-{reference}\"" }
+
+fn route_fields(route: Int) -> Text {
+  "\"origin\":\"Busan\",\"destination\":\"port {route}\",\"cargo\":\"tyres\""
 }
 
 fn World.address(edit self, quote: Quote, id: Str, must_name_it: Bool) -> Text {
   match if @is_vague and not must_name_it { @rng.below(4) } else { 0 } {
     0 => refers_to(id)
-    1 => reference_field(quote)
-    2 => route_fields(quote)
-    else => "{reference_field(quote)},{route_fields(quote)}"
+    1 => reference_field(quote.reference)
+    2 => route_fields(quote.route)
+    else => "{reference_field(quote.reference)},{route_fields(quote.route)}"
   }
 }
 
@@ -88,6 +102,14 @@ fn new_charge(name: Str, item: Item) -> Text {
   price = "\"amount\":{figure(item.cents)},\"currency\":\"{item.currency}\""
   ending = if item.expiry == for_ever { "" } else { ",{expires(item.expiry)}" }
   "\{\"name\":\"{name}\",{price}{ending}}"
+}
+
+fn World.request(edit self, trip: Trip) {
+  route = @rng.below(2)
+  reference: Int? = if @rng.below(2) == 0 { @rng.below(2) } else { none }
+  given: List<Text> = if reference is some(number) { [reference_field(number)] } else { [] }
+  fields = (given + [route_fields(route)]).join(",")
+  @log(Post { kind: "request", trip, reference, route }, [fields])
 }
 
 fn World.offer(edit self, trip: Trip) {
@@ -99,9 +121,9 @@ fn World.offer(edit self, trip: Trip) {
 
   quote = Quote { reference: @rng.below(2), route: @rng.below(2), states: [State { trip, items }] }
   charges = items.map((name, item) => new_charge(name, item))
-  @log("offer", trip, [
-    reference_field(quote),
-    route_fields(quote),
+  @log(quote.post("offer", trip), [
+    reference_field(quote.reference),
+    route_fields(quote.route),
     "\"charges\":[{charges.join(",")}]",
   ])
   @quotes.push(quote)
@@ -172,7 +194,7 @@ fn World.amend(edit self, trip: Trip, at: Size) {
   renews = not given_expiries.is_empty()
   has_ended = not quote.withdrawals.is_empty() or (quote.latest().has_expired(@now) and not renews)
   address = @address(quote, quote.states[0].trip.id, must_name_it: has_ended)
-  @log("amendment", trip, [
+  @log(quote.post("amendment", trip), [
     address,
     "\"charges\":[{charges.join(",")}]",
     "\"remove\":[{removed.join(",")}]",
@@ -184,7 +206,7 @@ fn World.withdraw(edit self, trip: Trip, at: Size) {
   quote = copy @quotes[at]
   has_ended = not quote.withdrawals.is_empty() or quote.latest().has_expired(@now)
   address = @address(quote, quote.states[0].trip.id, must_name_it: has_ended)
-  @log("withdrawal", trip, [address])
+  @log(quote.post("withdrawal", trip), [address])
   @quotes[at].withdrawals.push(trip)
 }
 
@@ -200,7 +222,10 @@ fn World.accept(edit self, trip: Trip, at: Size) {
   address = @address(quote, quote.states[state].trip.id, has_ended or state < in_hand - 1)
   sums = quote.states[state].totals().map(((currency, sum)) => "\"{currency}\":{sum}")
   total = "\"total\":\{{sums.join(",")}}"
-  @log("acceptance", trip, if @rng.below(2) == 0 { [address, total][..] } else { [address][..] })
+  @log(
+    quote.post("acceptance", trip),
+    if @rng.below(2) == 0 { [address, total][..] } else { [address][..] },
+  )
   @consents.push(Consent { trip, quote: at, state })
 }
 
@@ -231,20 +256,22 @@ fn World.describe_deal(self, consent: Consent) -> List<Text>? {
   })
 
   [
-    "Q-{quote.reference}: Busan to port {quote.route}, tyres",
+    heading(quote.reference, quote.route),
     "AGREED at {price}, when {consent.trip.id} accepted offer {quote.states[0].trip.id}.",
   ] + rows.sorted()
 }
+
+fn heading(reference: Int, route: Int) -> Text { "Q-{reference}: Busan to port {route}, tyres" }
 
 fn clock(at: Int) -> Text {
   "2027-01-01 {(at / 60).zero_pad(2)}:{(at % 60).zero_pad(2)} UTC"
 }
 
 // The lines of each part of the printed report, with single spaces.
-fn World.sections(self) -> List<List<Text>> {
+fn World.sections(self, shows_turns: Bool = false) -> List<List<Text>> {
   replayed = book.replay(logs.parse(@lines.join("")))
   expect replayed.turns.size == @lines.size
-  printed = report.write(replayed, shows_turns: false).text
+  printed = report.write(replayed, shows_turns).text
   printed.split_text("\n\n")
     .map(section => section.lines().map(row => row.words().list().join(" ")))
 }
@@ -287,4 +314,64 @@ test "if each message names its offer, the first real deal in each negotiation i
   }
 
   expect world.deals_found().sorted() == firsts.values().sorted()
+}
+
+fn Post.is_named_in(self, row: Str) -> Bool {
+  row.words().any(word => word.trim_chars(ascii_set(",:")) == @trip.id)
+}
+
+fn Post.is_flagged_in(self, rows: [Text], verb: Str = "") -> Bool {
+  rows.any(row => row.starts_with("FLAG: {@kind} {@trip.id} {verb}"))
+}
+
+// Whether the log tells which negotiation the message is in. It needn't if the message refers to an
+// amendment that fitted several offers, and then it's enough that the message is flagged too.
+fn World.can_be_placed(self, at: Size, rows: [Text]) -> Bool {
+  follows_a_puzzle = @posts.any(post => {
+    @lines[at].contains(refers_to(post.trip.id)) and post.is_flagged_in(rows, "fits")
+  })
+
+  if follows_a_puzzle { expect @posts[at].is_flagged_in(rows) }
+  not follows_a_puzzle
+}
+
+fn expect_every_message_in_place(world: World) {
+  sections = world.sections(shows_turns: true)
+  for at, post in world.posts {
+    if not world.can_be_placed(at, sections.join([])) { continue }
+    homes = sections
+      .filter(rows => rows.any(row => row.starts_with("2027") and post.is_named_in(row)))
+      .map(rows => rows[0])
+    if post.reference is some(reference) {
+      expect homes.has(heading(reference, post.route))
+    } else {
+      expect homes is [home] and home.ends_with("port {post.route}, tyres")
+    }
+  }
+}
+
+test "every message is told in the negotiation that its sender meant" (seed: u64) {
+  expect_every_message_in_place(play(seed, is_vague: each(false, true)))
+}
+
+fn Post.is_from_customer(self) -> Bool { @kind == "request" or @kind == "acceptance" }
+
+fn expect_crossings_flagged(world: World) {
+  rows = world.sections().join([])
+  crossings = rows.filter(row => row.ends_with("crossed in transit."))
+  for at, one in world.posts {
+    for other_at, other in world.posts[..at] {
+      crossed = one.is_from_customer() != other.is_from_customer()
+        and max(one.trip.sent, other.trip.sent) <= min(one.trip.received, other.trip.received)
+      if crossings.any(row => one.is_named_in(row) and other.is_named_in(row)) {
+        expect crossed
+      } else if crossed and one.reference == other.reference and one.route == other.route {
+        expect not world.can_be_placed(at, rows) or not world.can_be_placed(other_at, rows)
+      }
+    }
+  }
+}
+
+test "two messages about one reference and route are flagged just when they crossed" (seed: u64) {
+  expect_crossings_flagged(play(seed, is_vague: each(false, true)))
 }
