@@ -14,8 +14,15 @@ const for_ever = Int.max_value()  // The expiry of a charge that has none.
 data Item { cents: Int, currency: Text, expiry: Int }
 data Trip { id: Text, sent: Int, received: Int }
 data State { trip: Trip, items: Map<Text, Item> }
-data Quote { reference: Int, route: Int, states: List<State>, withdrawals: List<Trip> = [] }
 data Consent { trip: Trip, quote: Size, state: Size }
+
+data Quote {
+  reference: Int,
+  route: Int,
+  states: List<State>,
+  withdrawals: List<Trip> = [],
+  slips: List<Trip> = [],  // Changes that both sides understood, but that were logged wrongly.
+}
 
 // Any message, with the negotiation that its sender meant. A request may have no reference.
 data Post { kind: Text, trip: Trip, reference: Int?, route: Int }
@@ -145,27 +152,32 @@ fn State.totals(self) -> List<(Text, Text)> {
 }
 
 // People name the offer when they know that it has ended, except that staff may give one a new
-// expiry loosely.
+// expiry loosely. A charge's name is sometimes misspelled, so that the amendment can't be applied.
 fn World.amend(edit self, trip: Trip, at: Size) {
   quote = copy @quotes[at]
   before = quote.latest().items
   var items = copy before, charges = List<Text>(), removed = List<Text>()
   var given_expiries = List<Int>(), undated = List<Text>()
+  var has_slip = false
   for name in charge_names {
     fresh = @new_item()
+    typed = if @rng.below(25) == 0 { "{name}e" } else { Text(name) }
     match (before.has(name), @rng.below(7)) {
       (true, 0) => {
         items[name].cents = fresh.cents
-        charges.push("\{\"name\":\"{name}\",\"amount\":{figure(fresh.cents)}}")
+        charges.push("\{\"name\":\"{typed}\",\"amount\":{figure(fresh.cents)}}")
+        if typed != name { has_slip = true }
       }
       (true, 1) => {
         items[name].expiry = fresh.expiry
         given_expiries.push(fresh.expiry)
-        charges.push("\{\"name\":\"{name}\",{expires(fresh.expiry)}}")
+        charges.push("\{\"name\":\"{typed}\",{expires(fresh.expiry)}}")
+        if typed != name { has_slip = true }
       }
       (true, 2 | 3) => {
         _ = items.swap_remove(name)
-        removed.push("\"{name}\"")
+        removed.push("\"{typed}\"")
+        if typed != name { has_slip = true }
       }
       (true, 4) => {
         items[name] = Item { ..fresh, expiry: before[name].expiry }
@@ -185,7 +197,7 @@ fn World.amend(edit self, trip: Trip, at: Size) {
     }
   }
 
-  if items.is_empty() or (charges.is_empty() and removed.is_empty()) { return }
+  if charges.is_empty() and removed.is_empty() { return }
   expiries = before.map((_, item) => item.expiry) + given_expiries
   for name in undated {
     items[name].expiry = expiries.max() else panic("a quote has a charge")
@@ -199,7 +211,14 @@ fn World.amend(edit self, trip: Trip, at: Size) {
     "\"charges\":[{charges.join(",")}]",
     "\"remove\":[{removed.join(",")}]",
   ])
-  @quotes[at].states.push(State { trip, items })
+  if has_slip or items.is_empty() { @quotes[at].slips.push(trip) }
+
+  // Whoever removes every charge means that the offer is off.
+  if items.is_empty() {
+    @quotes[at].withdrawals.push(trip)
+  } else {
+    @quotes[at].states.push(State { trip, items })
+  }
 }
 
 fn World.withdraw(edit self, trip: Trip, at: Size) {
@@ -302,6 +321,7 @@ test "that holds of many logs, which have plenty of deals" {
   expect deal_count > 1000
 }
 
+// A slip leaves its offer in doubt, so there's no deal on that one afterward.
 test "if each message names its offer, the first real deal in each negotiation is found" (
   seed: u64,
 ) {
@@ -309,6 +329,7 @@ test "if each message names its offer, the first real deal in each negotiation i
   var firsts = Map<(Int, Int), List<Text>>()
   for consent in world.consents.sorted_by(each => each.trip.received) {
     quote = world.quotes[consent.quote]
+    if quote.slips.any(slip => slip.sent <= consent.trip.received) { continue }
     deal = world.describe_deal(consent) else continue
     _ = firsts.get_or_insert((quote.reference, quote.route), deal)
   }
