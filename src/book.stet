@@ -10,10 +10,11 @@ import ./verdicts { Fit, Refusal, Yes }
 pub type Book {
   pub readonly threads: Threads = Threads.new(),
   pub readonly offers: List<Offer> = [],
-  pub readonly turns: List<Turn> = [],          // One for each message.
-  pub readonly strays: List<Size> = [],         // The turns that belong to no negotiation.
-  homes: List<Size> = [],                       // Each offer's negotiation.
-  offers_by_id: Map<Text, List<Size>> = Map(),  // What a message that refers to this id may mean.
+  pub readonly turns: List<Turn> = [],           // One for each message.
+  pub readonly strays: List<Size> = [],          // The turns that belong to no negotiation.
+  homes: List<Size> = [],                        // Each offer's negotiation.
+  offers_by_id: Map<Text, List<Size>> = Map(),   // What a message that refers to this id may mean.
+  similar_by_id: Map<Text, List<Size>> = Map(),  // What a change that fitted no offer resembled.
 }
 
 pub data Turn { message: Message, effect: Effect }
@@ -92,7 +93,8 @@ fn Book.amend(edit self, envelope: Envelope, address: Address, amendment: Amendm
   })
 
   @offers_by_id[envelope.id] = candidates
-  at = @offer_to_change(envelope, address, candidates) catch problem { return :flagged(problem) }
+  if candidates.is_empty() { return @fit_none(envelope, address, amendment.may_renew()) }
+  [at] = candidates else return @fit_several(envelope, candidates)
   @offers[at].amend(envelope, amendment) catch misfit {
     @offers[at].doubt(envelope.id)
     return :flagged(:misfit(at, misfit))
@@ -104,7 +106,8 @@ fn Book.amend(edit self, envelope: Envelope, address: Address, amendment: Amendm
 
 fn Book.withdraw(edit self, envelope: Envelope, address: Address) -> Effect {
   candidates = @preferring(@addressed(address), offer => offer.is_open(envelope.sent))
-  at = @offer_to_change(envelope, address, candidates) catch problem { return :flagged(problem) }
+  if candidates.is_empty() { return @fit_none(envelope, address, may_renew: false) }
+  [at] = candidates else return @fit_several(envelope, candidates)
   lateness = @too_late(at)
   @offers[at].withdraw(envelope)
   if lateness is some(problem) { :flagged(problem) } else { :withdrew(at) }
@@ -117,23 +120,21 @@ fn Book.too_late(self, at: Size) -> Problem? {
   if @offers[at].withdrawal is not none { :already_withdrawn(at) } else { none }
 }
 
-// The one offer that an amendment or a withdrawal applies to. If that can't be told, the offers
-// that it may have meant are put in doubt, or one could be accepted as if it had never been sent.
-fn Book.offer_to_change(
-  edit self,
-  envelope: Envelope,
-  address: Address,
-  candidates: [Size],
-) -> Size {
-  if candidates is [only] { return only }
+// An amendment or a withdrawal that can't be placed puts the offers that it may have meant in
+// doubt, or one could be accepted as if it had never been sent.
+fn Book.fit_several(edit self, envelope: Envelope, candidates: [Size]) -> Effect {
+  for at in candidates { @offers[at].doubt(envelope.id) }
+  :flagged(:fits_several(copy candidates))
+}
 
-  suspects = if candidates.is_empty() { @similar(address, envelope.sent) } else { copy candidates }
-  for at in suspects { @offers[at].doubt(envelope.id) }
-  fail if candidates.is_empty() {
-    Problem.fits_none(suspects)
-  } else {
-    Problem.fits_several(suspects)
-  }
+// Offers that have ended are only suspected, or one slip would reopen every old offer on its route.
+fn Book.fit_none(edit self, envelope: Envelope, address: Address, may_renew: Bool) -> Effect {
+  similar = @similar(address)
+  in_play = similar.filter(at => @offers[at].is_in_play(envelope.sent, may_renew))
+  for at in similar { @offers[at].suspect(envelope.id) }
+  for at in in_play { @offers[at].doubt(envelope.id) }
+  @similar_by_id[envelope.id] = similar
+  :flagged(:fits_none(in_play))
 }
 
 fn Book.accept(edit self, address: Address, yes: Yes) -> Effect {
@@ -154,7 +155,8 @@ fn Book.accept(edit self, address: Address, yes: Yes) -> Effect {
     }
     :refused(fit, reason) => :flagged(:refused(fit, reason, @offers[fit.offer].versions.size - 1))
     :fits_several(offers) => :flagged(:fits_several(offers))
-    :fits_none if addressed.is_empty() => :flagged(:fits_none(@similar(address, yes.envelope.sent)))
+    :fits_none if addressed.is_empty() =>
+      :flagged(:fits_none(@similar(address).filter(at => @offers[at].is_open(yes.envelope.sent))))
     :fits_none =>
       :flagged(:fits_none(@preferring(addressed, offer => offer.is_open(yes.envelope.sent))))
   }
@@ -171,10 +173,12 @@ fn Book.addressed(self, address: Address) -> List<Size> {
   @referred_to(address).filter(at => @threads.negotiations[@homes[at]].matches(address))
 }
 
-// The open offers that a mistyped address may have meant.
-fn Book.similar(self, address: Address, now: Moment) -> List<Size> {
-  found = Set.of(@referred_to(address) + @offers_in(@threads.resembling(address)))
-  found.keys().filter(at => @offers[at].is_open(now))
+// The offers that a mistyped address may have meant.
+fn Book.similar(self, address: Address) -> List<Size> {
+  var found = Set.of(@referred_to(address))
+  if address.refers_to is some(id) { found.extend(@similar_by_id.get(id) else []) }
+  found.extend(@offers_in(@threads.resembling(address)))
+  found.keys()
 }
 
 fn Book.referred_to(self, address: Address) -> List<Size> {

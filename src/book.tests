@@ -89,6 +89,61 @@ test "a mistyped change puts the offer that it resembles in doubt" {
     is :flagged(:refused(_, :in_doubt, _))
 }
 
+fn mistyped() -> Text { "{q1},\"cargo\":\"tyles\"" }
+
+test "a mistyped change to an expired offer still counts once the offer is renewed" {
+  change = each(withdraw("x", 110, [mistyped()]), amend("x", 110, [mistyped(), freight(1)]))
+  lines = [first(), change, amend("longer", 120, [q1, extension(900)]), accept("yes", 130, [q1])]
+  expect last_effect(lines) is :flagged(:refused(_, :in_doubt, _))
+}
+
+test "a yes after a mistyped renewal isn't taken as a yes to another offer" {
+  renewal = each(
+    amend("x", 110, [mistyped(), extension(900)]),
+    amend("x", 110, [mistyped(), `"remove":["Fuel"]`]),
+    amend("w", 105, [mistyped(), freight(1)]) + amend("x", 110, [refers_to("w"), extension(900)]),
+  )
+  lines = [
+    first(),
+    amend("longer", 20, [q1, extension(900)]),
+    amend("fuel", 30, [
+      q1,
+      `"charges":[{"name":"Fuel","amount":5,"currency":"USD",` + "{expires(100)}}]",
+    ]),
+    renewal,
+    offer("c", 120, [q2, shipment, freight(800)]),
+    accept("yes", 130, [shipment]),
+  ]
+  expect last_effect(lines) == :flagged(:fits_several([0, 1]))
+}
+
+test "a mistyped amendment counts while the offer's withdrawal is on its way" {
+  lines = [
+    first(),
+    samples.line("withdrawal", "off", 20, 50, [q1]),
+    amend("late", 30, [mistyped(), freight(800)]),
+    offer("c", 30, [q2, shipment, freight(800)]),
+    accept("yes", 40, [shipment, total(800)]),
+  ]
+  expect last_effect(lines) == :flagged(:fits_several([0, 1]))
+}
+
+test "a mistyped change doesn't reopen an offer that it couldn't have renewed" {
+  ended = each(
+    withdraw("x", 110, [mistyped()]),
+    amend("x", 110, [mistyped(), freight(1)]),
+    withdraw("off", 20, [q1]) + amend("x", 110, [mistyped(), extension(900)]),
+  )
+  lines = [
+    first(),
+    ended,
+    offer("c", 120, [q2, shipment, freight(800)]),
+    accept("yes", 130, [shipment]),
+  ]
+  expect last_effect(lines) == :agreed(1, 0)
+  expect book_of(lines).strays.size == 1
+}
+
 test "a change passes over an expired offer, unless it could be renewing it" {
   expect last_effect([first(), second(), amend("x", 100, [q1, freight(1)])]) == :amended(1, 1)
   expect last_effect([first(), second(), withdraw("x", 100, [q1])]) == :withdrew(1)

@@ -130,6 +130,11 @@ pub fn Amendment.sets_an_expiry(self) -> Bool {
   @by_key.any((_, change) => change.action is :revise(terms) and terms.expires is not none)
 }
 
+// An expired offer is renewed by later expiries, or by removing the charges that have lapsed.
+pub fn Amendment.may_renew(self) -> Bool {
+  @sets_an_expiry() or @by_key.any((_, change) => change.action is :remove)
+}
+
 fn Amendment.expiries(self) -> List<Moment> {
   @by_key.filter_map((_, change) => if change.action is :revise(terms) {
     terms.expires

@@ -10,6 +10,8 @@ pub type Offer {
   pub readonly withdrawal: Envelope? = none,
   // The id of a message that may have changed or withdrawn this offer, but couldn't be applied.
   pub readonly doubted_by: Text? = none,
+  // The id of such a message that came after the offer had ended, and couldn't have renewed it.
+  pub readonly suspected_by: Text? = none,
 } where versions.size > 0
   // Nothing takes back a withdrawal or a doubt.
   claim every method { old @withdrawal is none or @withdrawal == old @withdrawal }
@@ -35,6 +37,9 @@ pub fn Offer.amend(edit self, take envelope: Envelope, amendment: Amendment) {
 
   charges = @latest().charges.amended(amendment)
   @versions.push(Version { envelope, charges })
+
+  // This may have renewed the offer, so it now matters what became of it in the meantime.
+  if @doubted_by is none { @doubted_by = @suspected_by }
 }
 
 pub fn Offer.withdraw(edit self, take envelope: Envelope) {
@@ -49,6 +54,11 @@ pub fn Offer.doubt(edit self, message_id: Str) {
   if @doubted_by is none { @doubted_by = Text(message_id) }
 }
 
+// Puts the offer in doubt if it's ever amended again.
+pub fn Offer.suspect(edit self, message_id: Str) {
+  if @suspected_by is none { @suspected_by = Text(message_id) }
+}
+
 // A doubt may hide an extension, so an offer that's in doubt isn't known to have expired.
 pub fn Offer.has_surely_expired(self, now: Moment) -> Bool {
   @doubted_by is none and @latest().charges.have_expired(now)
@@ -57,4 +67,10 @@ pub fn Offer.has_surely_expired(self, now: Moment) -> Bool {
 // Whether the offer may still stand, as the desk sees it.
 pub fn Offer.is_open(self, now: Moment) -> Bool {
   @withdrawal is none and not @has_surely_expired(now)
+}
+
+// Whether the customer could still take the offer to stand, after a change that's sent now.
+pub fn Offer.is_in_play(self, now: Moment, may_be_renewed: Bool) -> Bool {
+  if @withdrawal is some(withdrawal) and withdrawal.received < now { return false }
+  may_be_renewed or not @has_surely_expired(now)
 }

@@ -34,6 +34,7 @@ type World {
   quotes: List<Quote> = [],
   consents: List<Consent> = [],
   posts: List<Post> = [],
+  mistyped: Set<Text> = Set(),  // The ids of the messages whose addresses were logged wrongly.
   lines: List<Text> = [],
 }
 
@@ -96,7 +97,21 @@ fn route_fields(route: Int) -> Text {
   "\"origin\":\"Busan\",\"destination\":\"port {route}\",\"cargo\":\"tyres\""
 }
 
-fn World.address(edit self, quote: Quote, id: Str, must_name_it: Bool) -> Text {
+fn World.any_id(edit self, quote: Quote) -> Text {
+  quote.states[@rng.below(quote.states.size)].trip.id
+}
+
+// A mistyped address is right in one part, and wrong in another.
+fn World.address(edit self, trip: Trip, quote: Quote, id: Str, must_name_it: Bool) -> Text {
+  if @rng.below(10) == 0 {
+    @mistyped.add(trip.id)
+    return match if @is_vague { @rng.below(3) } else { 0 } {
+      0 => "{refers_to(id)},{reference_field(9)}"
+      1 => "{reference_field(quote.reference)},\"cargo\":\"tires\""
+      else => "{reference_field(9)},{route_fields(quote.route)}"
+    }
+  }
+
   match if @is_vague and not must_name_it { @rng.below(4) } else { 0 } {
     0 => refers_to(id)
     1 => reference_field(quote.reference)
@@ -205,13 +220,13 @@ fn World.amend(edit self, trip: Trip, at: Size) {
 
   renews = not given_expiries.is_empty()
   has_ended = not quote.withdrawals.is_empty() or (quote.latest().has_expired(@now) and not renews)
-  address = @address(quote, quote.states[0].trip.id, must_name_it: has_ended)
+  address = @address(trip, quote, @any_id(quote), must_name_it: has_ended)
   @log(quote.post("amendment", trip), [
     address,
     "\"charges\":[{charges.join(",")}]",
     "\"remove\":[{removed.join(",")}]",
   ])
-  if has_slip or items.is_empty() { @quotes[at].slips.push(trip) }
+  if has_slip or items.is_empty() or @mistyped.has(trip.id) { @quotes[at].slips.push(trip) }
 
   // Whoever removes every charge means that the offer is off.
   if items.is_empty() {
@@ -224,8 +239,9 @@ fn World.amend(edit self, trip: Trip, at: Size) {
 fn World.withdraw(edit self, trip: Trip, at: Size) {
   quote = copy @quotes[at]
   has_ended = not quote.withdrawals.is_empty() or quote.latest().has_expired(@now)
-  address = @address(quote, quote.states[0].trip.id, must_name_it: has_ended)
+  address = @address(trip, quote, @any_id(quote), must_name_it: has_ended)
   @log(quote.post("withdrawal", trip), [address])
+  if @mistyped.has(trip.id) { @quotes[at].slips.push(trip) }
   @quotes[at].withdrawals.push(trip)
 }
 
@@ -238,7 +254,7 @@ fn World.accept(edit self, trip: Trip, at: Size) {
 
   has_ended = quote.withdrawals.any(withdrawal => withdrawal.received < @now)
     or quote.states[in_hand - 1].has_expired(@now)
-  address = @address(quote, quote.states[state].trip.id, has_ended or state < in_hand - 1)
+  address = @address(trip, quote, quote.states[state].trip.id, has_ended or state < in_hand - 1)
   sums = quote.states[state].totals().map(((currency, sum)) => "\"{currency}\":{sum}")
   total = "\"total\":\{{sums.join(",")}}"
   @log(
@@ -329,6 +345,7 @@ test "if each message names its offer, the first real deal in each negotiation i
   var firsts = Map<(Int, Int), List<Text>>()
   for consent in world.consents.sorted_by(each => each.trip.received) {
     quote = world.quotes[consent.quote]
+    if world.mistyped.has(consent.trip.id) { continue }
     if quote.slips.any(slip => slip.sent <= consent.trip.received) { continue }
     deal = world.describe_deal(consent) else continue
     _ = firsts.get_or_insert((quote.reference, quote.route), deal)
@@ -345,24 +362,39 @@ fn Post.is_flagged_in(self, rows: [Text], verb: Str = "") -> Bool {
   rows.any(row => row.starts_with("FLAG: {@kind} {@trip.id} {verb}"))
 }
 
-// Whether the log tells which negotiation the message is in. It needn't if the message refers to an
-// amendment that fitted several offers, and then it's enough that the message is flagged too.
-fn World.can_be_placed(self, at: Size, rows: [Text]) -> Bool {
-  follows_a_puzzle = @posts.any(post => {
-    @lines[at].contains(refers_to(post.trip.id)) and post.is_flagged_in(rows, "fits")
-  })
+fn Post.is_told_in(self, rows: [Text]) -> Bool {
+  rows.any(row => row.starts_with("2027") and @is_named_in(row))
+}
 
-  if follows_a_puzzle { expect @posts[at].is_flagged_in(rows) }
-  not follows_a_puzzle
+// The amendment that couldn't be placed, if the message refers to one, perhaps by way of others.
+fn World.puzzle_behind(self, at: Size, rows: [Text]) -> Post? {
+  target = try @posts.find_where(earlier => @lines[at].contains(refers_to(earlier.trip.id)))
+  if @posts[target].is_flagged_in(rows, "fits") { return @posts[target] }
+  @puzzle_behind(target, rows)
+}
+
+// Whether the log tells which negotiation the message is in. It needn't if the message is mistyped,
+// or refers to an amendment that couldn't be placed. Then it has to be flagged, unless it's a
+// change to the one that's still open of the offers which that amendment put in doubt.
+fn World.can_be_placed(self, at: Size, sections: [List<Text>]) -> Bool {
+  post = @posts[at]
+  rows = sections.join([])
+  if @mistyped.has(post.trip.id) {
+    expect post.is_flagged_in(rows)
+    return false
+  }
+
+  puzzle = @puzzle_behind(at, rows) else return true
+  is_beside_it = sections.any(each => post.is_told_in(each) and puzzle.is_flagged_in(each, "fits"))
+  expect post.is_flagged_in(rows) or (is_beside_it and not post.is_from_customer())
+  false
 }
 
 fn expect_every_message_in_place(world: World) {
   sections = world.sections(shows_turns: true)
   for at, post in world.posts {
-    if not world.can_be_placed(at, sections.join([])) { continue }
-    homes = sections
-      .filter(rows => rows.any(row => row.starts_with("2027") and post.is_named_in(row)))
-      .map(rows => rows[0])
+    if not world.can_be_placed(at, sections) { continue }
+    homes = sections.filter(rows => post.is_told_in(rows)).map(rows => rows[0])
     if post.reference is some(reference) {
       expect homes.has(heading(reference, post.route))
     } else {
@@ -378,8 +410,8 @@ test "every message is told in the negotiation that its sender meant" (seed: u64
 fn Post.is_from_customer(self) -> Bool { @kind == "request" or @kind == "acceptance" }
 
 fn expect_crossings_flagged(world: World) {
-  rows = world.sections().join([])
-  crossings = rows.filter(row => row.ends_with("crossed in transit."))
+  sections = world.sections(shows_turns: true)
+  crossings = sections.join([]).filter(row => row.ends_with("crossed in transit."))
   for at, one in world.posts {
     for other_at, other in world.posts[..at] {
       crossed = one.is_from_customer() != other.is_from_customer()
@@ -387,7 +419,7 @@ fn expect_crossings_flagged(world: World) {
       if crossings.any(row => one.is_named_in(row) and other.is_named_in(row)) {
         expect crossed
       } else if crossed and one.reference == other.reference and one.route == other.route {
-        expect not world.can_be_placed(at, rows) or not world.can_be_placed(other_at, rows)
+        expect not world.can_be_placed(at, sections) or not world.can_be_placed(other_at, sections)
       }
     }
   }
