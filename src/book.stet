@@ -78,7 +78,7 @@ fn Book.offer(
 ) -> Effect {
   at = @offers.size
   home = @threads.find_or_open(reference, shipment)
-  @threads.negotiations[home].add_offer(at)
+  @threads.add_offer(home, at)
   @offers.push(Offer.new(envelope, charges))
   @homes.push(home)
   @offers_by_id[envelope.id] = [at]
@@ -150,7 +150,7 @@ fn Book.accept(edit self, address: Address, yes: Yes) -> Effect {
         charges: offer.latest().charges,
       }
 
-      @threads.negotiations[@homes[fit.offer]].agree(deal)
+      @threads.agree(@homes[fit.offer], deal)
       :agreed(fit.offer, offer.versions.size - 1)
     }
     :refused(fit, reason) => :flagged(:refused(fit, reason, @offers[fit.offer].versions.size - 1))
@@ -212,7 +212,7 @@ fn Book.record(edit self, take turn: Turn) {
     :flagged(problem) => problem.offers().map(offer => @homes[offer])
   }
 
-  for home in homes { @threads.negotiations[home].add_turn(@turns.size) }
+  for home in homes { @threads.add_turn(home, @turns.size) }
   if homes.is_empty() { @strays.push(@turns.size) }
   @turns.push(turn)
 }

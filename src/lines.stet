@@ -112,19 +112,18 @@ fn ShipmentFields.shipment(self) -> Shipment {
 }
 
 fn AddressFields.address(self) -> Address {
-  address = Address {
+  has_shipment = @origin is not none and @destination is not none and @cargo is not none
+  if @refers_to is none and @reference is none and not has_shipment {
+    fail BadLine { reason: "it needs refers_to, a reference, or an origin, destination and cargo" }
+  }
+
+  Address {
     refers_to: @refers_to,
     reference: optional_name(@reference),
     origin: optional_name(@origin),
     destination: optional_name(@destination),
     cargo: optional_name(@cargo),
   }
-
-  if address.refers_to is none and address.reference is none and address.shipment() is none {
-    fail BadLine { reason: "it needs refers_to, a reference, or an origin, destination and cargo" }
-  }
-
-  address
 }
 
 fn OfferLine.all_charges(self) -> Charges {

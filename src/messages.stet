@@ -23,6 +23,9 @@ pub data Address {
   destination: Name?,
   cargo: Name?,
 }
+  where refers_to is not none
+    or reference is not none
+    or (origin is not none and destination is not none and cargo is not none)
 
 pub type Side = customer | desk
 

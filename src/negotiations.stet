@@ -34,8 +34,9 @@ pub fn Negotiation.agree(edit self, take deal: Deal) {
   @deal = deal
 }
 
-// Whether everything that the address says of the reference, route and cargo is true of this one.
 pub fn Negotiation.matches(self, address: Address) -> Bool {
+  claim result == @agrees_with(address)
+
   (address.reference is none or address.reference?.key == @reference?.key)
     and allows(address.origin, @shipment.origin)
     and allows(address.destination, @shipment.destination)
@@ -43,3 +44,29 @@ pub fn Negotiation.matches(self, address: Address) -> Bool {
 }
 
 fn allows(given: Name?, actual: Name) -> Bool { given is none or given?.key == actual.key }
+
+// Everything that the address says of the reference, route and cargo is true of this one.
+pub spec fn Negotiation.agrees_with(self, address: Address) -> Bool {
+  (if address.reference is some(given) { @has_reference(given) })
+    and (if address.origin is some(given) { given.key == @shipment.origin.key })
+    and (if address.destination is some(given) { given.key == @shipment.destination.key })
+    and (if address.cargo is some(given) { given.key == @shipment.cargo.key })
+}
+
+// It has the address's reference, or its route and cargo, whatever else that says.
+pub spec fn Negotiation.resembles(self, address: Address) -> Bool {
+  (address.reference is some(given) and @has_reference(given))
+    or (address.origin?.key == @shipment.origin.key
+      and address.destination?.key == @shipment.destination.key
+      and address.cargo?.key == @shipment.cargo.key)
+}
+
+pub spec fn Negotiation.has_reference(self, reference: Name) -> Bool {
+  @reference is some(own) and own.key == reference.key
+}
+
+pub spec fn Negotiation.has_shipment(self, shipment: Shipment) -> Bool {
+  @shipment.origin.key == shipment.origin.key
+    and @shipment.destination.key == shipment.destination.key
+    and @shipment.cargo.key == shipment.cargo.key
+}

@@ -1,16 +1,56 @@
 // Finds negotiations by reference, route and cargo. Each is known by its position.
 import ./messages { Address, Shipment }
 import ./names { Name }
-import ./negotiations { Negotiation }
+import ./negotiations { Deal, Negotiation }
 
 data ShipmentKey { origin: Text, destination: Text, cargo: Text }
 
 pub type Threads {
-  pub negotiations: List<Negotiation> = [],
+  pub readonly negotiations: List<Negotiation> = [],
   by_reference: Map<Text, List<Size>> = Map(),
   by_shipment: Map<ShipmentKey, List<Size>> = Map(),
   by_both: Map<(Text, ShipmentKey), Size> = Map(),
   waiting: Map<ShipmentKey, Size> = Map(),  // Those that have no reference yet.
+}
+  // Every negotiation is in the indexes.
+  claim every at, negotiation in @negotiations {
+    is_listed(@by_shipment.get(key_of(negotiation.shipment)), at)
+  }
+
+  claim every at, negotiation in @negotiations {
+    if negotiation.reference is some(reference) {
+      is_listed(@by_reference.get(reference.key), at)
+        and @by_both.get((reference.key, key_of(negotiation.shipment))) == at
+    }
+  }
+
+  // The indexes have nothing else.
+  claim every key, listed in @by_shipment {
+    every at in listed {
+      at < @negotiations.size and key_of(@negotiations[at].shipment) == key
+    }
+  }
+
+  claim every key, listed in @by_reference {
+    every at in listed {
+      at < @negotiations.size and @negotiations[at].reference?.key == key
+    }
+  }
+
+  claim every key, at in @by_both {
+    at < @negotiations.size
+      and @negotiations[at].reference?.key == key.0
+      and key_of(@negotiations[at].shipment) == key.1
+  }
+
+  claim every key, at in @waiting {
+    at < @negotiations.size
+      and @negotiations[at].reference is none
+      and key_of(@negotiations[at].shipment) == key
+  }
+
+spec fn is_listed(listed: List<Size>?, at: Int) -> Bool {
+  listed is some(positions) and any each in positions { each == at }
 }
 
 pub fn Threads.new() -> Threads { Threads {} }
@@ -25,6 +65,9 @@ fn key_of(shipment: Shipment) -> ShipmentKey {
 
 // The negotiation for this shipment that has no reference yet, which is opened if there's none.
 pub fn Threads.waiting_for(edit self, shipment: Shipment) -> Size {
+  claim result < @negotiations.size and @negotiations[result].has_shipment(shipment)
+  claim @negotiations[result].reference is none
+
   key = key_of(shipment)
   if @waiting.get(key) is some(at) { return at }
 
@@ -37,6 +80,9 @@ pub fn Threads.waiting_for(edit self, shipment: Shipment) -> Size {
 
 // The negotiation with this reference and shipment. A new reference goes to the one that's waiting.
 pub fn Threads.find_or_open(edit self, reference: Name, shipment: Shipment) -> Size {
+  claim result < @negotiations.size and @negotiations[result].has_shipment(shipment)
+  claim @negotiations[result].has_reference(reference)
+
   key = (reference.key, key_of(shipment))
   if @by_both.get(key) is some(at) { return at }
 
@@ -48,20 +94,33 @@ pub fn Threads.find_or_open(edit self, reference: Name, shipment: Shipment) -> S
   at
 }
 
+pub fn Threads.add_offer(edit self, at: Size, offer: Size) { @negotiations[at].add_offer(offer) }
+pub fn Threads.add_turn(edit self, at: Size, turn: Size) { @negotiations[at].add_turn(turn) }
+pub fn Threads.agree(edit self, at: Size, take deal: Deal) { @negotiations[at].agree(deal) }
+
 pub fn Threads.with_shipment(self, shipment: Shipment) -> List<Size> {
   @by_shipment.get(key_of(shipment)) else []
 }
 
-// Those that have the address's reference, or its route and cargo, whatever else it says.
 pub fn Threads.resembling(self, address: Address) -> List<Size> {
+  claim every at: Size {
+    result.has(at) == (at < @negotiations.size and @negotiations[at].resembles(address))
+  }
+
   var found = Set<Size>()
   if address.reference is some(reference) { found.extend(@by_reference.get(reference.key) else []) }
   if address.shipment() is some(shipment) { found.extend(@with_shipment(shipment)) }
   found.keys()
 }
 
-// Those that agree with all that the address says of the reference, route and cargo.
 pub fn Threads.matching(self, address: Address) -> List<Size> {
+  proved require address.refers_to is none
+
+  // It finds every negotiation that agrees with the address, and no others.
+  claim every at: Size {
+    result.has(at) == (at < @negotiations.size and @negotiations[at].agrees_with(address))
+  }
+
   if address.reference is some(reference) and address.shipment() is some(shipment) {
     at = @by_both.get((reference.key, key_of(shipment))) else return []
     return [at]
