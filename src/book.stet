@@ -4,7 +4,7 @@ import ./messages { Address, Envelope, Message, Shipment }
 import ./names { Name }
 import ./negotiations { Deal }
 import ./offers { Offer }
-import ./threads { Threads }
+import ./threads { Threads, is_listed }
 import ./verdicts { Fit, Refusal, Yes }
 
 pub type Book {
@@ -16,6 +16,22 @@ pub type Book {
   offers_by_id: Map<Text, List<Size>> = Map(),   // What a message that refers to this id may mean.
   similar_by_id: Map<Text, List<Size>> = Map(),  // What a change that fitted no offer resembled.
 }
+  // Each offer is in one negotiation, which lists it.
+  claim @homes.size == @offers.size
+  claim every at, home in @homes {
+    home < @threads.negotiations.size and @threads.negotiations[home].offers.has(at)
+  }
+
+  claim every home, negotiation in @threads.negotiations {
+    every at in negotiation.offers { at < @homes.size and @homes[at] == home }
+  }
+
+  // An id leads only to the offer that its message made or amended, or to some that are in doubt.
+  claim every id, listed in @offers_by_id {
+    every at in listed {
+      at < @offers.size and (@offers[at].has_message(id) or @offers[at].doubted_by is not none)
+    }
+  }
 
 pub data Turn { message: Message, effect: Effect }
 
@@ -92,9 +108,20 @@ fn Book.amend(edit self, envelope: Envelope, address: Address, amendment: Amendm
     offer.is_open(envelope.sent) or (renews and offer.withdrawal is none)
   })
 
+  effect = match candidates {
+    [] => @fit_none(envelope, address, amendment.may_renew())
+    [only] => @amend_offer(only, envelope, amendment)
+    else => @fit_several(envelope, candidates)
+  }
+
   @offers_by_id[envelope.id] = candidates
-  if candidates.is_empty() { return @fit_none(envelope, address, amendment.may_renew()) }
-  [at] = candidates else return @fit_several(envelope, candidates)
+  effect
+}
+
+fn Book.amend_offer(edit self, at: Size, envelope: Envelope, amendment: Amendment) -> Effect {
+  claim at < @offers.size
+  claim @offers[at].has_message(envelope.id) or @offers[at].doubted_by is not none
+
   @offers[at].amend(envelope, amendment) catch misfit {
     @offers[at].doubt(envelope.id)
     return :flagged(:misfit(at, misfit))
@@ -106,8 +133,14 @@ fn Book.amend(edit self, envelope: Envelope, address: Address, amendment: Amendm
 
 fn Book.withdraw(edit self, envelope: Envelope, address: Address) -> Effect {
   candidates = @preferring(@addressed(address), offer => offer.is_open(envelope.sent))
-  if candidates.is_empty() { return @fit_none(envelope, address, may_renew: false) }
-  [at] = candidates else return @fit_several(envelope, candidates)
+  match candidates {
+    [] => @fit_none(envelope, address, may_renew: false)
+    [only] => @withdraw_offer(only, envelope)
+    else => @fit_several(envelope, candidates)
+  }
+}
+
+fn Book.withdraw_offer(edit self, at: Size, envelope: Envelope) -> Effect {
   lateness = @too_late(at)
   @offers[at].withdraw(envelope)
   if lateness is some(problem) { :flagged(problem) } else { :withdrew(at) }
@@ -123,6 +156,8 @@ fn Book.too_late(self, at: Size) -> Problem? {
 // An amendment or a withdrawal that can't be placed puts the offers that it may have meant in
 // doubt, or one could be accepted as if it had never been sent.
 fn Book.fit_several(edit self, envelope: Envelope, candidates: [Size]) -> Effect {
+  claim every at in candidates { at < @offers.size and @offers[at].doubted_by is not none }
+
   for at in candidates { @offers[at].doubt(envelope.id) }
   :flagged(:fits_several(copy candidates))
 }
@@ -138,6 +173,19 @@ fn Book.fit_none(edit self, envelope: Envelope, address: Address, may_renew: Boo
 }
 
 fn Book.accept(edit self, address: Address, yes: Yes) -> Effect {
+  // An acceptance that fits any two offers in the book goes to a person, and makes no deal.
+  claim every first in 0..@offers.size {
+    every second in 0..@offers.size {
+      if first != second
+          and (old self).is_addressed(first, address)
+          and (old self).is_addressed(second, address)
+          and verdicts.could_mean(@offers[first], yes)
+          and verdicts.could_mean(@offers[second], yes) {
+        result is :flagged(:fits_several(_)) and identical(self, old self)
+      }
+    }
+  }
+
   addressed = @addressed(address)
   match verdicts.decide(@offers, addressed, yes) {
     :deal(fit) | :refused(fit, _) if @deal_beside(fit.offer) is not none =>
@@ -167,8 +215,9 @@ pub fn Book.deal_beside(self, offer: Size) -> read Deal? {
   @threads.negotiations[@homes[offer]].deal
 }
 
-// The offers that agree with everything in the address.
 fn Book.addressed(self, address: Address) -> List<Size> {
+  claim every at: Size { result.has(at) == @is_addressed(at, address) }
+
   if address.refers_to is none { return @offers_in(@threads.matching(address)) }
   @referred_to(address).filter(at => @threads.negotiations[@homes[at]].matches(address))
 }
@@ -215,4 +264,12 @@ fn Book.record(edit self, take turn: Turn) {
   for home in homes { @threads.add_turn(home, @turns.size) }
   if homes.is_empty() { @strays.push(@turns.size) }
   @turns.push(turn)
+}
+
+// The offer agrees with everything in the address.
+spec fn Book.is_addressed(self, at: Int, address: Address) -> Bool {
+  @homes.get(at) is some(home)
+    and @threads.negotiations.get(home) is some(negotiation)
+    and negotiation.agrees_with(address)
+    and (if address.refers_to is some(id) { is_listed(@offers_by_id.get(id), at) })
 }

@@ -74,3 +74,8 @@ pub fn Offer.is_in_play(self, now: Moment, may_be_renewed: Bool) -> Bool {
   if @withdrawal is some(withdrawal) and withdrawal.received < now { return false }
   may_be_renewed or not @has_surely_expired(now)
 }
+
+// The message with this id made the offer, or amended it.
+pub spec fn Offer.has_message(self, id: Text) -> Bool {
+  any version in @versions { version.envelope.id == id }
+}

@@ -49,7 +49,7 @@ pub type Threads {
       and key_of(@negotiations[at].shipment) == key
   }
 
-spec fn is_listed(listed: List<Size>?, at: Int) -> Bool {
+pub spec fn is_listed(listed: List<Size>?, at: Int) -> Bool {
   listed is some(positions) and any each in positions { each == at }
 }
 

@@ -162,7 +162,7 @@ spec fn fits(offer: Offer, yes: Yes) -> Bool {
 }
 
 // The offer fits, and the customer couldn't be sure that it had ended.
-spec fn could_mean(offer: Offer, yes: Yes) -> Bool {
+pub spec fn could_mean(offer: Offer, yes: Yes) -> Bool {
   fits(offer, yes)
     and (if offer.withdrawal is some(withdrawal) { yes.envelope.sent <= withdrawal.received })
     and (offer.doubted_by is not none
