@@ -16,7 +16,7 @@ pub type Book {
   offers_by_id: Map<Text, List<Size>> = Map(),   // What a message that refers to this id may mean.
   similar_by_id: Map<Text, List<Size>> = Map(),  // What a change that fitted no offer resembled.
 }
-  // Each offer is in one negotiation, which lists it.
+  // Each offer is in one negotiation, which lists it once.
   claim @homes.size == @offers.size
   claim every at, home in @homes {
     home < @threads.negotiations.size and @threads.negotiations[home].offers.has(at)
@@ -26,10 +26,23 @@ pub type Book {
     every at in negotiation.offers { at < @homes.size and @homes[at] == home }
   }
 
+  claim every negotiation in @threads.negotiations { negotiation.offers.all_distinct(at => at) }
+
   // An id leads only to the offer that its message made or amended, or to some that are in doubt.
   claim every id, listed in @offers_by_id {
     every at in listed {
       at < @offers.size and (@offers[at].has_message(id) or @offers[at].doubted_by is not none)
+    }
+  }
+
+  // A turn that agreed an offer is its negotiation's deal, and every deal was made by such a turn.
+  claim every turn in @turns {
+    if turn.effect is :agreed(at, version) { @has_deal(at, version, turn.message.envelope) }
+  }
+
+  claim every home, negotiation in @threads.negotiations {
+    if negotiation.deal is not none {
+      any turn in @turns { turn.effect is :agreed(at, _) and @homes.get(at) == home }
     }
   }
 
@@ -55,21 +68,34 @@ pub type Problem =
 // The messages have to be in the order that `logs.parse` gives.
 pub fn replay(take messages: List<Message>) -> Book {
   var book = Book {}
-  for message in take messages {
-    envelope = message.envelope
-    effect = match message.body {
-      :request(reference, shipment) => book.request(envelope, reference, shipment)
-      :offer(reference, shipment, charges) => book.offer(envelope, reference, shipment, charges)
-      :amendment(address, amendment) => book.amend(envelope, address, amendment)
-      :withdrawal(address) => book.withdraw(envelope, address)
-      :acceptance(address, total) =>
-        book.accept(address, Yes { envelope, refers_to: address.refers_to, total })
-    }
+  for message in take messages { book.handle(message) }
+  book
+}
 
-    book.record(Turn { message, effect })
+fn Book.handle(edit self, take message: Message) {
+  claim @turns.size == old @turns.size + 1 and (old @turns).is_prefix_of(@turns)
+  claim identical(@turns[old @turns.size].message, old message)
+
+  // A yes is judged on the book as it stood just before.
+  claim if (old message).body is :acceptance(address, total) {
+    (old self).is_fair(@turns[old @turns.size].effect, address, Yes {
+      envelope: (old message).envelope,
+      refers_to: address.refers_to,
+      total,
+    })
   }
 
-  book
+  envelope = message.envelope
+  effect = match message.body {
+    :request(reference, shipment) => @request(envelope, reference, shipment)
+    :offer(reference, shipment, charges) => @offer(envelope, reference, shipment, charges)
+    :amendment(address, amendment) => @amend(envelope, address, amendment)
+    :withdrawal(address) => @withdraw(envelope, address)
+    :acceptance(address, total) =>
+      @judge(address, Yes { envelope, refers_to: address.refers_to, total })
+  }
+
+  @record(Turn { message, effect })
 }
 
 // A request with no reference is about the one negotiation for its shipment that's under way, or
@@ -94,6 +120,7 @@ fn Book.offer(
 ) -> Effect {
   at = @offers.size
   home = @threads.find_or_open(reference, shipment)
+  prove not @threads.negotiations[home].offers.has(at)
   @threads.add_offer(home, at)
   @offers.push(Offer.new(envelope, charges))
   @homes.push(home)
@@ -172,35 +199,22 @@ fn Book.fit_none(edit self, envelope: Envelope, address: Address, may_renew: Boo
   :flagged(:fits_none(in_play))
 }
 
-fn Book.accept(edit self, address: Address, yes: Yes) -> Effect {
-  // An acceptance that fits any two offers in the book goes to a person, and makes no deal.
-  claim every first in 0..@offers.size {
-    every second in 0..@offers.size {
-      if first != second
-          and (old self).is_addressed(first, address)
-          and (old self).is_addressed(second, address)
-          and verdicts.could_mean(@offers[first], yes)
-          and verdicts.could_mean(@offers[second], yes) {
-        result is :flagged(:fits_several(_)) and identical(self, old self)
-      }
-    }
-  }
+fn Book.judge(self, address: Address, yes: Yes) -> Effect {
+  proved require yes.refers_to == address.refers_to
+  claim @is_fair(result, address, yes)
 
   addressed = @addressed(address)
+  prove every at in 0..@offers.size {
+    if @is_clear_cut(at, address, yes) { addressed.size == 1 and addressed[0] == at }
+  } by {
+    prove every each in addressed { each < @offers.size and @is_addressed(each, address) }
+    has_just_one(addressed, at)
+  }
+
   match verdicts.decide(@offers, addressed, yes) {
     :deal(fit) | :refused(fit, _) if @deal_beside(fit.offer) is not none =>
       :flagged(:already_agreed(fit.offer))
-    :deal(fit) => {
-      offer = @offers[fit.offer]
-      deal = Deal {
-        acceptance: yes.envelope,
-        offer_id: offer.id(),
-        charges: offer.latest().charges,
-      }
-
-      @threads.agree(@homes[fit.offer], deal)
-      :agreed(fit.offer, offer.versions.size - 1)
-    }
+    :deal(fit) => :agreed(fit.offer, @offers[fit.offer].versions.size - 1)
     :refused(fit, reason) => :flagged(:refused(fit, reason, @offers[fit.offer].versions.size - 1))
     :fits_several(offers) => :flagged(:fits_several(offers))
     :fits_none if addressed.is_empty() =>
@@ -217,6 +231,7 @@ pub fn Book.deal_beside(self, offer: Size) -> read Deal? {
 
 fn Book.addressed(self, address: Address) -> List<Size> {
   claim every at: Size { result.has(at) == @is_addressed(at, address) }
+  claim if address.refers_to is none { result.all_distinct(at => at) }
 
   if address.refers_to is none { return @offers_in(@threads.matching(address)) }
   @referred_to(address).filter(at => @threads.negotiations[@homes[at]].matches(address))
@@ -236,6 +251,12 @@ fn Book.referred_to(self, address: Address) -> List<Size> {
 }
 
 fn Book.offers_in(self, negotiations: [Size]) -> List<Size> {
+  claim every at: Size {
+    result.has(at) == (at < @homes.size and negotiations.has(@homes[at]))
+  }
+
+  claim if negotiations.all_distinct(home => home) { result.all_distinct(at => at) }
+
   negotiations.flat_map(at => @threads.negotiations[at].offers)
 }
 
@@ -253,8 +274,21 @@ pub fn Problem.offers(self) -> List<Size> {
   }
 }
 
-// Adds the turn to each negotiation that it concerns.
+// Adds the turn to each negotiation that it concerns. This is the only place that makes a deal.
 fn Book.record(edit self, take turn: Turn) {
+  claim identical(@turns, old @turns + [old turn])
+  claim identical(@offers, old @offers)
+
+  if turn.effect is :agreed(at, version) {
+    deal = Deal {
+      acceptance: turn.message.envelope,
+      offer_id: @offers[at].id(),
+      charges: @offers[at].versions[version].charges,
+    }
+
+    @threads.agree(@homes[at], deal)
+  }
+
   homes: List<Size> = match turn.effect {
     :requested(negotiation) => [negotiation]
     :offered(offer) | :amended(offer, _) | :withdrew(offer) | :agreed(offer, _) => [@homes[offer]]
@@ -272,4 +306,66 @@ spec fn Book.is_addressed(self, at: Int, address: Address) -> Bool {
     and @threads.negotiations.get(home) is some(negotiation)
     and negotiation.agrees_with(address)
     and (if address.refers_to is some(id) { is_listed(@offers_by_id.get(id), at) })
+}
+
+// What an acceptance has to come to, given every offer in the book.
+spec fn Book.is_fair(self, effect: Effect, address: Address, yes: Yes) -> Bool {
+  (match effect {
+    :agreed(at, version) => @bears_out(at, version, address, yes)
+    :flagged(_) => true
+    else => false
+  })
+    and (if @fits_two(address, yes) { effect is :flagged(:fits_several(_)) })
+    and (every at in 0..@offers.size {
+      if @is_clear_cut(at, address, yes) { effect is :agreed(_, _) }
+    })
+}
+
+// The yes is addressed to this offer, and agrees to it in this version, which is its latest.
+spec fn Book.bears_out(self, at: Int, version: Int, address: Address, yes: Yes) -> Bool {
+  @is_addressed(at, address)
+    and @offers.get(at) is some(offer)
+    and version == offer.versions.size - 1
+    and (if address.refers_to is some(id) { offer.has_message(id) })
+    and verdicts.is_agreed(offer, yes)
+}
+
+spec fn Book.fits_two(self, address: Address, yes: Yes) -> Bool {
+  any first, one in @offers {
+    any second, other in @offers {
+      first != second
+        and @is_addressed(first, address)
+        and @is_addressed(second, address)
+        and verdicts.could_mean(one, yes)
+        and verdicts.could_mean(other, yes)
+    }
+  }
+}
+
+// It's a plain yes to this offer, which is the only one at the address, and has no deal beside it.
+spec fn Book.is_clear_cut(self, at: Int, address: Address, yes: Yes) -> Bool {
+  @offers.get(at) is some(offer)
+    and verdicts.is_plain_yes_to(offer, yes)
+    and (every other in 0..@offers.size { @is_addressed(other, address) == (other == at) })
+    and @homes.get(at) is some(home)
+    and @threads.negotiations.get(home)?.deal is none
+}
+
+// The deal in the offer's negotiation is this acceptance of it, at the charges of this version.
+spec fn Book.has_deal(self, at: Int, version: Int, acceptance: Envelope) -> Bool {
+  @offers.get(at) is some(offer)
+    and offer.versions.get(version) is some(agreed)
+    and @homes.get(at) is some(home)
+    and @threads.negotiations.get(home)?.deal is some(deal)
+    and deal.acceptance == acceptance
+    and deal.offer_id == offer.versions[0].envelope.id
+    and identical(deal.charges, agreed.charges)
+}
+
+proof fn has_just_one(positions: [Size], at: Size) {
+  require positions.all_distinct(each => each) and positions.has(at)
+  require every each in positions { each == at }
+  claim positions.size == 1 and positions[0] == at
+
+  prove if positions.size > 1 { positions[0] != positions[1] }
 }

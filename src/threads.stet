@@ -121,6 +121,8 @@ pub fn Threads.matching(self, address: Address) -> List<Size> {
     result.has(at) == (at < @negotiations.size and @negotiations[at].agrees_with(address))
   }
 
+  claim result.all_distinct(at => at)
+
   if address.reference is some(reference) and address.shipment() is some(shipment) {
     at = @by_both.get((reference.key, key_of(shipment))) else return []
     return [at]

@@ -120,6 +120,13 @@ fn refusal(offer: Offer, version: Size, yes: Yes) -> Refusal? {
   none
 }
 
+// Both sides have agreed to the offer's latest prices.
+pub spec fn is_agreed(offer: Offer, yes: Yes) -> Bool {
+  stands(offer, yes) and customer_had(offer.versions, yes) and any at, version in offer.versions {
+    is_what_they_accepted(offer, at, yes) and is_at_their_total(version, yes)
+  }
+}
+
 // The offer isn't withdrawn or in doubt, and every charge outlasts the acceptance's journey.
 spec fn stands(offer: Offer, yes: Yes) -> Bool {
   offer.withdrawal is none
@@ -173,7 +180,7 @@ pub spec fn could_mean(offer: Offer, yes: Yes) -> Bool {
 }
 
 // The offer stands, the customer had all of it, and any total that they give is its latest.
-spec fn is_plain_yes_to(offer: Offer, yes: Yes) -> Bool {
+pub spec fn is_plain_yes_to(offer: Offer, yes: Yes) -> Bool {
   yes.refers_to is none
     and stands(offer, yes)
     and customer_had(offer.versions, yes)
