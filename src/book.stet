@@ -1,6 +1,6 @@
 // Replays a log, and records what each message did.
 import ./charges { Amendment, Charges, Misfit }
-import ./messages { Address, Envelope, Message, Shipment }
+import ./messages { Address, Envelope, Message, Shipment, are_in_order }
 import ./names { Name }
 import ./negotiations { Deal }
 import ./offers { Offer }
@@ -65,16 +65,40 @@ pub type Problem =
   | already_agreed(offer: Size)
   | refused(Fit, Refusal, latest_version: Size)
 
-// The messages have to be in the order that `logs.parse` gives.
 pub fn replay(take messages: List<Message>) -> Book {
+  proved require are_in_order(messages)
+
+  // Every message has its turn.
+  claim result.has_handled(old messages)
+
+  // Whatever the whole log did to an offer, a deal on it is on what stood when the yes arrived.
+  claim result.has_timely_deals()
+
   var book = Book {}
-  for message in take messages { book.handle(message) }
+  for at, message in take messages {
+    invariant book.has_handled((old messages)[..at])
+    invariant book.has_timely_deals()
+
+    book.handle(message)
+  }
+
   book
 }
 
 fn Book.handle(edit self, take message: Message) {
   claim @turns.size == old @turns.size + 1 and (old @turns).is_prefix_of(@turns)
   claim identical(@turns[old @turns.size].message, old message)
+
+  // Only the desk changes an offer, and each change is marked with its message's envelope.
+  claim if (old message).body is :request(_, _) | :acceptance(_, _) {
+    identical(@offers, old @offers)
+  }
+
+  claim @follows(old self, (old message).envelope)
+
+  claim if @turns[old @turns.size].effect is :agreed(_, _) {
+    (old message).body is :acceptance(_, _)
+  }
 
   // A yes is judged on the book as it stood just before.
   claim if (old message).body is :acceptance(address, total) {
@@ -101,6 +125,8 @@ fn Book.handle(edit self, take message: Message) {
 // A request with no reference is about the one negotiation for its shipment that's under way, or
 // else begins a new one.
 fn Book.request(edit self, envelope: Envelope, reference: Name?, shipment: Shipment) -> Effect {
+  claim result is :requested(_)
+
   if reference is some(given) { return :requested(@threads.find_or_open(given, shipment)) }
   under_way = @threads.with_shipment(shipment).filter(at => @is_under_way(at, envelope.received))
   :requested(if under_way is [only] { only } else { @threads.waiting_for(shipment) })
@@ -118,6 +144,9 @@ fn Book.offer(
   shipment: Shipment,
   charges: Charges,
 ) -> Effect {
+  claim @follows(old self, envelope)
+  claim result == :offered(old @offers.size)
+
   at = @offers.size
   home = @threads.find_or_open(reference, shipment)
   prove not @threads.negotiations[home].offers.has(at)
@@ -129,6 +158,9 @@ fn Book.offer(
 }
 
 fn Book.amend(edit self, envelope: Envelope, address: Address, amendment: Amendment) -> Effect {
+  claim @follows(old self, envelope)
+  claim result is :amended(_, _) | :flagged(_)
+
   // One that sets an expiry may be renewing an expired offer.
   renews = amendment.sets_an_expiry()
   candidates = @preferring(@addressed(address), offer => {
@@ -159,6 +191,9 @@ fn Book.amend_offer(edit self, at: Size, envelope: Envelope, amendment: Amendmen
 }
 
 fn Book.withdraw(edit self, envelope: Envelope, address: Address) -> Effect {
+  claim @follows(old self, envelope)
+  claim result is :withdrew(_) | :flagged(_)
+
   candidates = @preferring(@addressed(address), offer => offer.is_open(envelope.sent))
   match candidates {
     [] => @fit_none(envelope, address, may_renew: false)
@@ -184,17 +219,35 @@ fn Book.too_late(self, at: Size) -> Problem? {
 // doubt, or one could be accepted as if it had never been sent.
 fn Book.fit_several(edit self, envelope: Envelope, candidates: [Size]) -> Effect {
   claim every at in candidates { at < @offers.size and @offers[at].doubted_by is not none }
+  claim @follows(old self, envelope) and result is :flagged(_)
 
-  for at in candidates { @offers[at].doubt(envelope.id) }
+  for at in candidates {
+    invariant @follows(old self, envelope)
+
+    @offers[at].doubt(envelope.id)
+  }
+
   :flagged(:fits_several(copy candidates))
 }
 
 // Offers that have ended are only suspected, or one slip would reopen every old offer on its route.
 fn Book.fit_none(edit self, envelope: Envelope, address: Address, may_renew: Bool) -> Effect {
+  claim @follows(old self, envelope) and result is :flagged(_)
+
   similar = @similar(address)
   in_play = similar.filter(at => @offers[at].is_in_play(envelope.sent, may_renew))
-  for at in similar { @offers[at].suspect(envelope.id) }
-  for at in in_play { @offers[at].doubt(envelope.id) }
+  for at in similar {
+    invariant @follows(old self, envelope)
+
+    @offers[at].suspect(envelope.id)
+  }
+
+  for at in in_play {
+    invariant @follows(old self, envelope)
+
+    @offers[at].doubt(envelope.id)
+  }
+
   @similar_by_id[envelope.id] = similar
   :flagged(:fits_none(in_play))
 }
@@ -368,4 +421,24 @@ proof fn has_just_one(positions: [Size], at: Size) {
   claim positions.size == 1 and positions[0] == at
 
   prove if positions.size > 1 { positions[0] != positions[1] }
+}
+
+spec fn Book.has_handled(self, log: [Message]) -> Bool {
+  @turns.size == log.size and every at, turn in @turns { identical(turn.message, log[at]) }
+}
+
+spec fn Book.has_timely_deals(self) -> Bool {
+  every turn in @turns {
+    if turn.effect is :agreed(at, version) {
+      turn.message.body is :acceptance(_, _)
+        and @offers.get(at) is some(offer)
+        and offer.was_on_the_table(version, turn.message.envelope)
+    }
+  }
+}
+
+spec fn Book.follows(self, before: Book, envelope: Envelope) -> Bool {
+  every at, earlier in before.offers {
+    @offers.get(at) is some(offer) and offer.follows(earlier, envelope)
+  }
 }

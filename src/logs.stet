@@ -1,6 +1,6 @@
 // Reads a whole log, and puts its messages in the order that the desk handled them.
 import ./lines
-import ./messages { Message }
+import ./messages { Message, are_in_order }
 
 pub data Mistake { line_number: Int, reason: Text }
 pub data BadLog { mistakes: List<Mistake> }
@@ -9,8 +9,18 @@ data Entry { line_number: Int, message: Message }
 
 // One bad line spoils the log, since it could be the withdrawal that stops a deal.
 pub fn parse(text: [u8]) -> List<Message> {
+  claim if succeeds { are_in_order(result) }
+  claim if succeeds {
+    result.size == text.parts('\n').count(line => not line.trim().is_empty())
+  }
+
   var entries = List<Entry>(), mistakes = List<Mistake>(), line_number = 0
   for line in text.split('\n') {
+    invariant entries.size
+        + mistakes.size
+        + _rest.remaining().count(each => not each.trim().is_empty())
+      == text.parts('\n').count(each => not each.trim().is_empty())
+
     line_number += 1
     if line.trim().is_empty() { continue }
     message = lines.parse(line) catch e {

@@ -68,3 +68,21 @@ pub fn Message.refers_to(self) -> Str? {
 pub fn Address.shipment(self) -> Shipment? {
   Shipment { origin: try @origin, destination: try @destination, cargo: try @cargo }
 }
+
+// The desk's messages are in the order that it sent them, and the acceptances in the order that
+// they arrived. A yes comes after all that the desk had sent by then, and before all the rest.
+pub spec fn are_in_order(log: [Message]) -> Bool {
+  every at, later in log {
+    every earlier_at in 0..at { may_precede(log[earlier_at], later) }
+  }
+}
+
+spec fn may_precede(earlier: Message, later: Message) -> Bool {
+  match (earlier.body, later.body) {
+    (:request(_, _), _) | (_, :request(_, _)) => true
+    (:acceptance(_, _), :acceptance(_, _)) => earlier.envelope.received <= later.envelope.received
+    (:acceptance(_, _), _) => earlier.envelope.received < later.envelope.sent
+    (_, :acceptance(_, _)) => earlier.envelope.sent <= later.envelope.received
+    else => earlier.envelope.sent <= later.envelope.sent
+  }
+}

@@ -79,3 +79,30 @@ pub fn Offer.is_in_play(self, now: Moment, may_be_renewed: Bool) -> Bool {
 pub spec fn Offer.has_message(self, id: Text) -> Bool {
   any version in @versions { version.envelope.id == id }
 }
+
+// Nothing is lost of the offer as it was before, and whatever is new came in this envelope.
+pub spec fn Offer.follows(self, before: Offer, envelope: Envelope) -> Bool {
+  before.versions.is_prefix_of(@versions)
+    and (every at in before.versions.size..@versions.size { @versions[at].envelope == envelope })
+    and (@withdrawal == before.withdrawal
+      or (before.withdrawal is none and @withdrawal == envelope))
+    and (before.doubted_by is none or @doubted_by is not none)
+    and (before.suspected_by is none or @suspected_by is not none)
+}
+
+// The customer had this version and all before it when they said yes. By the time that the yes
+// arrived, none of its charges had expired, and the desk had sent no later version or withdrawal.
+pub spec fn Offer.was_on_the_table(self, agreed: Int, yes: Envelope) -> Bool {
+  @versions.get(agreed) is some(accepted)
+    and (every at, version in @versions {
+      if at <= agreed {
+        version.envelope.received < yes.sent
+      } else {
+        yes.received < version.envelope.sent
+      }
+    })
+    and (if @withdrawal is some(withdrawal) { yes.received < withdrawal.sent })
+    and every _, charge in accepted.charges.by_key {
+      if charge.expires is some(expiry) { yes.received < expiry }
+    }
+}
