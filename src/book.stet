@@ -2,7 +2,7 @@
 import ./charges { Amendment, Charges, Misfit }
 import ./messages { Address, Envelope, Message, Shipment, are_in_order }
 import ./names { Name }
-import ./negotiations { Deal }
+import ./negotiations { Deal, Negotiation }
 import ./offers { Offer }
 import ./threads { Threads, is_listed }
 import ./verdicts { Fit, Refusal, Yes }
@@ -89,15 +89,21 @@ fn Book.handle(edit self, take message: Message) {
   claim @turns.size == old @turns.size + 1 and (old @turns).is_prefix_of(@turns)
   claim identical(@turns[old @turns.size].message, old message)
 
-  // Only the desk changes an offer, and each change is marked with its message's envelope.
-  claim if (old message).body is :request(_, _) | :acceptance(_, _) {
-    identical(@offers, old @offers)
-  }
-
+  // Each change to an offer is marked with its message's envelope.
   claim @follows(old self, (old message).envelope)
 
   claim if @turns[old @turns.size].effect is :agreed(_, _) {
     (old message).body is :acceptance(_, _)
+  }
+
+  // The desk's messages do what they say, and none is lost on an offer that it may have meant.
+  claim match (old message).body {
+    :offer(reference, shipment, charges) =>
+      @took_offer(old self, (old message).envelope, reference, shipment, charges)
+    :amendment(address, amendment) =>
+      @took_amendment(old self, (old message).envelope, address, amendment)
+    :withdrawal(address) => @took_withdrawal(old self, (old message).envelope, address)
+    :request(_, _) | :acceptance(_, _) => identical(@offers, old @offers)
   }
 
   // A yes is judged on the book as it stood just before.
@@ -146,6 +152,7 @@ fn Book.offer(
 ) -> Effect {
   claim @follows(old self, envelope)
   claim result == :offered(old @offers.size)
+  claim @took_offer(old self, envelope, reference, shipment, charges)
 
   at = @offers.size
   home = @threads.find_or_open(reference, shipment)
@@ -160,6 +167,7 @@ fn Book.offer(
 fn Book.amend(edit self, envelope: Envelope, address: Address, amendment: Amendment) -> Effect {
   claim @follows(old self, envelope)
   claim result is :amended(_, _) | :flagged(_)
+  claim @took_amendment(old self, envelope, address, amendment)
 
   // One that sets an expiry may be renewing an expired offer.
   renews = amendment.sets_an_expiry()
@@ -193,6 +201,7 @@ fn Book.amend_offer(edit self, at: Size, envelope: Envelope, amendment: Amendmen
 fn Book.withdraw(edit self, envelope: Envelope, address: Address) -> Effect {
   claim @follows(old self, envelope)
   claim result is :withdrew(_) | :flagged(_)
+  claim @took_withdrawal(old self, envelope, address)
 
   candidates = @preferring(@addressed(address), offer => offer.is_open(envelope.sent))
   match candidates {
@@ -219,10 +228,10 @@ fn Book.too_late(self, at: Size) -> Problem? {
 // doubt, or one could be accepted as if it had never been sent.
 fn Book.fit_several(edit self, envelope: Envelope, candidates: [Size]) -> Effect {
   claim every at in candidates { at < @offers.size and @offers[at].doubted_by is not none }
-  claim @follows(old self, envelope) and result is :flagged(_)
+  claim @only_doubts(old self) and result is :flagged(_)
 
   for at in candidates {
-    invariant @follows(old self, envelope)
+    invariant @only_doubts(old self)
 
     @offers[at].doubt(envelope.id)
   }
@@ -232,18 +241,29 @@ fn Book.fit_several(edit self, envelope: Envelope, candidates: [Size]) -> Effect
 
 // Offers that have ended are only suspected, or one slip would reopen every old offer on its route.
 fn Book.fit_none(edit self, envelope: Envelope, address: Address, may_renew: Bool) -> Effect {
-  claim @follows(old self, envelope) and result is :flagged(_)
+  claim @only_doubts(old self) and result is :flagged(_)
+  claim @doubts_similar(old self, envelope, address)
 
   similar = @similar(address)
   in_play = similar.filter(at => @offers[at].is_in_play(envelope.sent, may_renew))
-  for at in similar {
-    invariant @follows(old self, envelope)
+  for done, at in similar {
+    invariant @only_doubts(old self)
+    invariant every each in similar[..done] {
+      each < @offers.size and @offers[each].suspected_by is not none
+    }
 
     @offers[at].suspect(envelope.id)
   }
 
-  for at in in_play {
-    invariant @follows(old self, envelope)
+  for done, at in in_play {
+    invariant @only_doubts(old self)
+    invariant every each in similar {
+      each < @offers.size and @offers[each].suspected_by is not none
+    }
+
+    invariant every each in in_play[..done] {
+      each < @offers.size and @offers[each].doubted_by is not none
+    }
 
     @offers[at].doubt(envelope.id)
   }
@@ -292,6 +312,10 @@ fn Book.addressed(self, address: Address) -> List<Size> {
 
 // The offers that a mistyped address may have meant.
 fn Book.similar(self, address: Address) -> List<Size> {
+  claim every at in 0..@offers.size {
+    if @resembles(at, address) { result.has(at) }
+  }
+
   var found = Set.of(@referred_to(address))
   if address.refers_to is some(id) { found.extend(@similar_by_id.get(id) else []) }
   found.extend(@offers_in(@threads.resembling(address)))
@@ -330,7 +354,7 @@ pub fn Problem.offers(self) -> List<Size> {
 // Adds the turn to each negotiation that it concerns. This is the only place that makes a deal.
 fn Book.record(edit self, take turn: Turn) {
   claim identical(@turns, old @turns + [old turn])
-  claim identical(@offers, old @offers)
+  claim identical(@offers, old @offers) and identical(@homes, old @homes)
 
   if turn.effect is :agreed(at, version) {
     deal = Deal {
@@ -441,4 +465,99 @@ spec fn Book.follows(self, before: Book, envelope: Envelope) -> Bool {
   every at, earlier in before.offers {
     @offers.get(at) is some(offer) and offer.follows(earlier, envelope)
   }
+}
+
+// There's one more offer, with just these charges, under this reference, route and cargo.
+spec fn Book.took_offer(
+  self,
+  before: Book,
+  envelope: Envelope,
+  reference: Name,
+  shipment: Shipment,
+  charges: Charges,
+) -> Bool {
+  at = before.offers.size
+  @offers.size == at + 1
+    and before.offers.is_prefix_of(@offers)
+    and @offers[at].versions.size == 1
+    and @offers[at].versions[0].envelope == envelope
+    and identical(@offers[at].versions[0].charges, charges)
+    and @offers[at].withdrawal is none
+    and @offers[at].doubted_by is none
+    and @negotiation_of(at) is some(negotiation)
+    and negotiation.has_reference(reference)
+    and negotiation.has_shipment(shipment)
+}
+
+// Only an offer at the address is amended. Each good one there is amended, or else in doubt.
+spec fn Book.took_amendment(
+  self,
+  before: Book,
+  envelope: Envelope,
+  address: Address,
+  amendment: Amendment,
+) -> Bool {
+  @offers.size == before.offers.size
+    and (every at, was in before.offers {
+      now = @offers[at]
+      now.withdrawal == was.withdrawal
+        and if now.versions.size != was.versions.size {
+          before.is_addressed(at, address) and now.is_amended(was, envelope, amendment)
+        } else {
+          now.doubted_by is not none
+            or not (before.is_addressed(at, address) and was.is_good_at(envelope.sent))
+        }
+    })
+    and (before.has_offer_at(address) or @doubts_similar(before, envelope, address))
+}
+
+// Only an offer at the address is withdrawn. Each good one there is withdrawn, or else in doubt.
+spec fn Book.took_withdrawal(self, before: Book, envelope: Envelope, address: Address) -> Bool {
+  @offers.size == before.offers.size
+    and (every at, was in before.offers {
+      now = @offers[at]
+      now.versions.size == was.versions.size
+        and if now.withdrawal != was.withdrawal {
+          before.is_addressed(at, address)
+        } else {
+          now.doubted_by is not none
+            or not (before.is_addressed(at, address) and was.is_good_at(envelope.sent))
+        }
+    })
+    and (before.has_offer_at(address) or @doubts_similar(before, envelope, address))
+}
+
+spec fn Book.has_offer_at(self, address: Address) -> Bool {
+  any at in 0..@offers.size { @is_addressed(at, address) }
+}
+
+// Each offer that the address resembles is in doubt, or has ended and will be if it's amended.
+spec fn Book.doubts_similar(self, before: Book, envelope: Envelope, address: Address) -> Bool {
+  every at, was in before.offers {
+    if before.resembles(at, address) {
+      @offers.get(at) is some(now)
+        and (now.doubted_by is not none
+          or (now.suspected_by is not none and not was.is_good_at(envelope.sent)))
+    }
+  }
+}
+
+// The address refers to the offer, or has its reference, or its route and cargo.
+spec fn Book.resembles(self, at: Int, address: Address) -> Bool {
+  (address.refers_to is some(id) and is_listed(@offers_by_id.get(id), at))
+    or (@negotiation_of(at) is some(negotiation) and negotiation.resembles(address))
+}
+
+spec fn Book.only_doubts(self, before: Book) -> Bool {
+  @offers.size == before.offers.size and every at, was in before.offers {
+    now = @offers[at]
+    identical(now.versions, was.versions)
+      and now.withdrawal == was.withdrawal
+      and (was.doubted_by is none or now.doubted_by is not none)
+      and (was.suspected_by is none or now.suspected_by is not none)
+  }
+}
+
+spec fn Book.negotiation_of(self, at: Int) -> Negotiation? {
+  @threads.negotiations.get(try @homes.get(at))
 }

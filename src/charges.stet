@@ -83,6 +83,16 @@ fn revised(charge: Charge?, name: Str, terms: Terms, inherited: Moment?) -> Char
   }
 }
 
+// These are the earlier charges, with just the changes that the amendment names.
+pub spec fn Charges.result_from(self, earlier: Charges, amendment: Amendment) -> Bool {
+  (every key: Text {
+    amendment.by_key.has(key) or @by_key.get(key) == earlier.by_key.get(key)
+  })
+    and every key, change in amendment.by_key {
+      is_carried_out(change.action, earlier.by_key.get(key), @by_key.get(key), earlier, amendment)
+    }
+}
+
 spec fn is_carried_out(
   action: Action,
   before: Charge?,

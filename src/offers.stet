@@ -25,14 +25,8 @@ pub fn Offer.id(self) -> Str { @versions[0].envelope.id }
 pub fn Offer.latest(self) -> read Version { @versions[@versions.size - 1] }
 
 pub fn Offer.amend(edit self, take envelope: Envelope, amendment: Amendment) {
-  // The new version differs from the one before only in the charges that the amendment names.
-  claim if succeeds {
-    every key: Text {
-      amendment.by_key.has(key)
-        or @latest().charges.by_key.get(key) == (old self).latest().charges.by_key.get(key)
-    }
-  }
-
+  claim if succeeds { @is_amended(old self, old envelope, amendment) }
+  claim if succeeds and @suspected_by is not none { @doubted_by is not none }
   claim if fails { identical(self, old self) }
 
   charges = @latest().charges.amended(amendment)
@@ -56,6 +50,8 @@ pub fn Offer.doubt(edit self, message_id: Str) {
 
 // Puts the offer in doubt if it's ever amended again.
 pub fn Offer.suspect(edit self, message_id: Str) {
+  claim @suspected_by is not none
+
   if @suspected_by is none { @suspected_by = Text(message_id) }
 }
 
@@ -71,6 +67,8 @@ pub fn Offer.is_open(self, now: Moment) -> Bool {
 
 // Whether the customer could still take the offer to stand, after a change that's sent now.
 pub fn Offer.is_in_play(self, now: Moment, may_be_renewed: Bool) -> Bool {
+  claim if @is_good_at(now) { result }
+
   if @withdrawal is some(withdrawal) and withdrawal.received < now { return false }
   may_be_renewed or not @has_surely_expired(now)
 }
@@ -105,4 +103,24 @@ pub spec fn Offer.was_on_the_table(self, agreed: Int, yes: Envelope) -> Bool {
     and every _, charge in accepted.charges.by_key {
       if charge.expires is some(expiry) { yes.received < expiry }
     }
+}
+
+// It has one more version, which differs from the one before just as the amendment says.
+pub spec fn Offer.is_amended(
+  self,
+  before: Offer,
+  envelope: Envelope,
+  amendment: Amendment,
+) -> Bool {
+  count = before.versions.size
+  @versions.size == count + 1
+    and @versions[count].envelope == envelope
+    and @versions[count].charges.result_from(before.versions[count - 1].charges, amendment)
+}
+
+// It isn't withdrawn, and none of its latest charges has expired.
+pub spec fn Offer.is_good_at(self, now: Moment) -> Bool {
+  @withdrawal is none and every _, charge in @versions[@versions.size - 1].charges.by_key {
+    if charge.expires is some(expiry) { now < expiry }
+  }
 }
