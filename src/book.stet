@@ -1,4 +1,6 @@
 // Replays a log, and records what each message did.
+part book_rules
+
 import ./charges { Amendment, Charges, Misfit }
 import ./messages { Address, Envelope, Message, Shipment, are_in_order }
 import ./names { Name }
@@ -375,189 +377,4 @@ fn Book.record(edit self, take turn: Turn) {
   for home in homes { @threads.add_turn(home, @turns.size) }
   if homes.is_empty() { @strays.push(@turns.size) }
   @turns.push(turn)
-}
-
-// The offer agrees with everything in the address.
-spec fn Book.is_addressed(self, at: Int, address: Address) -> Bool {
-  @homes.get(at) is some(home)
-    and @threads.negotiations.get(home) is some(negotiation)
-    and negotiation.agrees_with(address)
-    and (if address.refers_to is some(id) { is_listed(@offers_by_id.get(id), at) })
-}
-
-// What an acceptance has to come to, given every offer in the book.
-spec fn Book.is_fair(self, effect: Effect, address: Address, yes: Yes) -> Bool {
-  (match effect {
-    :agreed(at, version) => @bears_out(at, version, address, yes)
-    :flagged(_) => true
-    else => false
-  })
-    and (if @fits_two(address, yes) { effect is :flagged(:fits_several(_)) })
-    and (every at in 0..@offers.size {
-      if @is_clear_cut(at, address, yes) { effect is :agreed(_, _) }
-    })
-}
-
-// The yes is addressed to this offer, and agrees to it in this version, which is its latest.
-spec fn Book.bears_out(self, at: Int, version: Int, address: Address, yes: Yes) -> Bool {
-  @is_addressed(at, address)
-    and @offers.get(at) is some(offer)
-    and version == offer.versions.size - 1
-    and (if address.refers_to is some(id) { offer.has_message(id) })
-    and verdicts.is_agreed(offer, yes)
-}
-
-spec fn Book.fits_two(self, address: Address, yes: Yes) -> Bool {
-  any first, one in @offers {
-    any second, other in @offers {
-      first != second
-        and @is_addressed(first, address)
-        and @is_addressed(second, address)
-        and verdicts.could_mean(one, yes)
-        and verdicts.could_mean(other, yes)
-    }
-  }
-}
-
-// It's a plain yes to this offer, which is the only one at the address, and has no deal beside it.
-spec fn Book.is_clear_cut(self, at: Int, address: Address, yes: Yes) -> Bool {
-  @offers.get(at) is some(offer)
-    and verdicts.is_plain_yes_to(offer, yes)
-    and (every other in 0..@offers.size { @is_addressed(other, address) == (other == at) })
-    and @homes.get(at) is some(home)
-    and @threads.negotiations.get(home)?.deal is none
-}
-
-// The deal in the offer's negotiation is this acceptance of it, at the charges of this version.
-spec fn Book.has_deal(self, at: Int, version: Int, acceptance: Envelope) -> Bool {
-  @offers.get(at) is some(offer)
-    and offer.versions.get(version) is some(agreed)
-    and @homes.get(at) is some(home)
-    and @threads.negotiations.get(home)?.deal is some(deal)
-    and deal.acceptance == acceptance
-    and deal.offer_id == offer.versions[0].envelope.id
-    and identical(deal.charges, agreed.charges)
-}
-
-proof fn has_just_one(positions: [Size], at: Size) {
-  require positions.all_distinct(each => each) and positions.has(at)
-  require every each in positions { each == at }
-  claim positions.size == 1 and positions[0] == at
-
-  prove if positions.size > 1 { positions[0] != positions[1] }
-}
-
-spec fn Book.has_handled(self, log: [Message]) -> Bool {
-  @turns.size == log.size and every at, turn in @turns { identical(turn.message, log[at]) }
-}
-
-spec fn Book.has_timely_deals(self) -> Bool {
-  every turn in @turns {
-    if turn.effect is :agreed(at, version) {
-      turn.message.body is :acceptance(_, _)
-        and @offers.get(at) is some(offer)
-        and offer.was_on_the_table(version, turn.message.envelope)
-    }
-  }
-}
-
-spec fn Book.follows(self, before: Book, envelope: Envelope) -> Bool {
-  every at, earlier in before.offers {
-    @offers.get(at) is some(offer) and offer.follows(earlier, envelope)
-  }
-}
-
-// There's one more offer, with just these charges, under this reference, route and cargo.
-spec fn Book.took_offer(
-  self,
-  before: Book,
-  envelope: Envelope,
-  reference: Name,
-  shipment: Shipment,
-  charges: Charges,
-) -> Bool {
-  at = before.offers.size
-  @offers.size == at + 1
-    and before.offers.is_prefix_of(@offers)
-    and @offers[at].versions.size == 1
-    and @offers[at].versions[0].envelope == envelope
-    and identical(@offers[at].versions[0].charges, charges)
-    and @offers[at].withdrawal is none
-    and @offers[at].doubted_by is none
-    and @negotiation_of(at) is some(negotiation)
-    and negotiation.has_reference(reference)
-    and negotiation.has_shipment(shipment)
-}
-
-// Only an offer at the address is amended. Each good one there is amended, or else in doubt.
-spec fn Book.took_amendment(
-  self,
-  before: Book,
-  envelope: Envelope,
-  address: Address,
-  amendment: Amendment,
-) -> Bool {
-  @offers.size == before.offers.size
-    and (every at, was in before.offers {
-      now = @offers[at]
-      now.withdrawal == was.withdrawal
-        and if now.versions.size != was.versions.size {
-          before.is_addressed(at, address) and now.is_amended(was, envelope, amendment)
-        } else {
-          now.doubted_by is not none
-            or not (before.is_addressed(at, address) and was.is_good_at(envelope.sent))
-        }
-    })
-    and (before.has_offer_at(address) or @doubts_similar(before, envelope, address))
-}
-
-// Only an offer at the address is withdrawn. Each good one there is withdrawn, or else in doubt.
-spec fn Book.took_withdrawal(self, before: Book, envelope: Envelope, address: Address) -> Bool {
-  @offers.size == before.offers.size
-    and (every at, was in before.offers {
-      now = @offers[at]
-      now.versions.size == was.versions.size
-        and if now.withdrawal != was.withdrawal {
-          before.is_addressed(at, address)
-        } else {
-          now.doubted_by is not none
-            or not (before.is_addressed(at, address) and was.is_good_at(envelope.sent))
-        }
-    })
-    and (before.has_offer_at(address) or @doubts_similar(before, envelope, address))
-}
-
-spec fn Book.has_offer_at(self, address: Address) -> Bool {
-  any at in 0..@offers.size { @is_addressed(at, address) }
-}
-
-// Each offer that the address resembles is in doubt, or has ended and will be if it's amended.
-spec fn Book.doubts_similar(self, before: Book, envelope: Envelope, address: Address) -> Bool {
-  every at, was in before.offers {
-    if before.resembles(at, address) {
-      @offers.get(at) is some(now)
-        and (now.doubted_by is not none
-          or (now.suspected_by is not none and not was.is_good_at(envelope.sent)))
-    }
-  }
-}
-
-// The address refers to the offer, or has its reference, or its route and cargo.
-spec fn Book.resembles(self, at: Int, address: Address) -> Bool {
-  (address.refers_to is some(id) and is_listed(@offers_by_id.get(id), at))
-    or (@negotiation_of(at) is some(negotiation) and negotiation.resembles(address))
-}
-
-spec fn Book.only_doubts(self, before: Book) -> Bool {
-  @offers.size == before.offers.size and every at, was in before.offers {
-    now = @offers[at]
-    identical(now.versions, was.versions)
-      and now.withdrawal == was.withdrawal
-      and (was.doubted_by is none or now.doubted_by is not none)
-      and (was.suspected_by is none or now.suspected_by is not none)
-  }
-}
-
-spec fn Book.negotiation_of(self, at: Int) -> Negotiation? {
-  @threads.negotiations.get(try @homes.get(at))
 }
