@@ -48,6 +48,19 @@ pub type Book {
     }
   }
 
+  // No later message changes a deal, or moves an offer to another reference, route or cargo.
+  claim every method {
+    (old @homes).is_prefix_of(@homes) and @threads.keeps(old @threads)
+  }
+
+  // No message is dropped. Each is in a negotiation, or else is a stray, and those are all flagged.
+  claim every at in 0..@turns.size {
+    is_listed(@strays, at)
+      or any negotiation in @threads.negotiations { is_listed(negotiation.turns, at) }
+  }
+
+  claim every at in @strays { @turns.get(at)?.effect is some(:flagged(_)) }
+
 pub data Turn { message: Message, effect: Effect }
 
 // Negotiations, offers and their versions are known by their positions.

@@ -49,6 +49,18 @@ pub type Threads {
       and key_of(@negotiations[at].shipment) == key
   }
 
+  claim every method { @keeps(old self) }
+
+pub spec fn Threads.keeps(self, before: Threads) -> Bool {
+  every at, was in before.negotiations {
+    @negotiations.get(at) is some(now)
+      and now.shipment == was.shipment
+      and (was.reference is none or now.reference == was.reference)
+      and (was.deal is none or identical(now.deal, was.deal))
+      and every turn in was.turns { now.turns.has(turn) }
+  }
+}
+
 pub spec fn is_listed(listed: List<Size>?, at: Int) -> Bool {
   listed is some(positions) and any each in positions { each == at }
 }
