@@ -18,6 +18,9 @@ pub fn find(journeys: [Journey]) -> List<Crossing> {
   }
 
   claim every crossing in result { crossed(crossing.first, crossing.second) }
+  claim every crossing in result {
+    journeys.has(crossing.first) and journeys.has(crossing.second)
+  }
 
   in_order = journeys.sorted_by(journey => journey.sent)
   var crossings = List<Crossing>()

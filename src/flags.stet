@@ -12,24 +12,25 @@ const max_offers_named = 5
 
 // The negotiation's flagged messages, and then those that crossed. It's empty if all is well.
 pub fn of_negotiation(book: Book, negotiation: Negotiation) -> List<Text> {
-  journeys = negotiation.turns.map(turn => {
-    message = book.turns[turn].message
-    envelope = message.envelope
-    Journey {
-      turn,
-      sender: message.kind().sender,
-      sent: envelope.sent,
-      received: envelope.received,
-    }
-  })
+  claim result.is_empty() == not needs_a_person(book, negotiation)
 
+  journeys = negotiation.turns.map(turn => journey_of(turn, book.turns[turn].message))
   of_turns(book, negotiation.turns)
     + crossings.find(journeys).flat_map(crossing => of_crossing(book, crossing))
 }
 
+fn journey_of(turn: Size, message: Message) -> Journey {
+  envelope = message.envelope
+  Journey { turn, sender: message.kind().sender, sent: envelope.sent, received: envelope.received }
+}
+
 pub fn of_turns(book: Book, turns: [Size]) -> List<Text> {
+  claim result.is_empty() == not has_flagged(book, turns)
+
   var lines = List<Text>()
-  for at in turns {
+  for done, at in turns {
+    invariant lines.is_empty() == not has_flagged(book, turns[..done])
+
     turn = book.turns[at]
     :flagged(problem) = turn.effect else continue
     lines.push("FLAG: {title(turn.message)} {explanation(book, turn.message, problem)}.")
@@ -44,6 +45,8 @@ pub fn of_turns(book: Book, turns: [Size]) -> List<Text> {
 }
 
 fn of_crossing(book: Book, crossing: Crossing) -> List<Text> {
+  claim not result.is_empty()
+
   both = [crossing.first, crossing.second]
   names = both.map(journey => title(book.turns[journey.turn].message))
   times = both.map(journey => {
@@ -120,4 +123,26 @@ fn offer_list(book: Book, offers: [Size]) -> Text {
   } else {
     ids
   }
+}
+
+// One of its messages is flagged, or two of them crossed in transit.
+pub spec fn needs_a_person(book: Book, negotiation: Negotiation) -> Bool {
+  has_flagged(book, negotiation.turns) or any first in negotiation.turns {
+    any second in negotiation.turns {
+      book.turns.get(first) is some(one)
+        and book.turns.get(second) is some(other)
+        and have_crossed(one.message, other.message)
+    }
+  }
+}
+
+pub spec fn has_flagged(book: Book, turns: [Size]) -> Bool {
+  any at in turns { book.turns.get(at)?.effect is some(:flagged(_)) }
+}
+
+spec fn have_crossed(one: Message, other: Message) -> Bool {
+  (one.body is :request(_, _) | :acceptance(_, _))
+      != (other.body is :request(_, _) | :acceptance(_, _))
+    and one.envelope.sent <= other.envelope.received
+    and other.envelope.sent <= one.envelope.received
 }

@@ -10,9 +10,18 @@ import ./wording { charge_table, indented, moment }
 pub data Report { text: Text = "", has_flags: Bool = false }
 
 pub fn write(book: Book, shows_turns: Bool) -> Report {
+  // The command exits with 1 just when a message is flagged, or two in a negotiation crossed.
+  claim result.has_flags
+    == (not book.strays.is_empty()
+      or any negotiation in book.threads.negotiations { flags.needs_a_person(book, negotiation) })
+  claim if any turn in book.turns { turn.effect is :flagged(_) } { result.has_flags }
+
   var report = Report {}, flagged_count = 0
   negotiations = book.threads.negotiations
-  for negotiation in negotiations {
+  for done, negotiation in negotiations {
+    invariant (flagged_count > 0)
+      == any each in negotiations[..done] { flags.needs_a_person(book, each) }
+
     flag_lines = flags.of_negotiation(book, negotiation)
     if not flag_lines.is_empty() { flagged_count += 1 }
     turns = if shows_turns { history.of_negotiation(book, negotiation) } else { [] }
