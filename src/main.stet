@@ -25,6 +25,13 @@ const exit_output_lost: u8 = 3
 fn complain(message: Str) { Log.line("which-quote: {system.unquoted_line(message)}") }
 
 fn main() -> u8 {
+  // It prints the whole report and nothing else, and the exit code says whether that has flags.
+  claim if result == 0 or result == exit_flagged {
+    any report.write(_, _) returned written {
+      io.printed() == written.text.bytes and (result == exit_flagged) == written.has_flags
+    } or cli.report called
+  }
+
   options = cli.read<Options>("which-quote") catch e { return cli.report(e) }
   input = io.reader_or_stdin(options.log?.path()).read_all() catch e {
     complain("{e}")

@@ -16,20 +16,28 @@ pub fn write(book: Book, shows_turns: Bool) -> Report {
       or any negotiation in book.threads.negotiations { flags.needs_a_person(book, negotiation) })
   claim if any turn in book.turns { turn.effect is :flagged(_) } { result.has_flags }
 
+  // Each negotiation's part is in the report.
+  claim every negotiation in book.threads.negotiations {
+    result.text.contains(of_negotiation(book, negotiation, shows_turns).text)
+  }
+
   var report = Report {}, flagged_count = 0
   negotiations = book.threads.negotiations
   for done, negotiation in negotiations {
     invariant (flagged_count > 0)
       == any each in negotiations[..done] { flags.needs_a_person(book, each) }
 
-    flag_lines = flags.of_negotiation(book, negotiation)
-    if not flag_lines.is_empty() { flagged_count += 1 }
-    turns = if shows_turns { history.of_negotiation(book, negotiation) } else { [] }
-    report.add_section(heading(negotiation), turns + outcome(book, negotiation) + flag_lines)
+    invariant every each in negotiations[..done] {
+      report.text.contains(of_negotiation(book, each, shows_turns).text)
+    }
+
+    part = of_negotiation(book, negotiation, shows_turns)
+    if part.has_flags { flagged_count += 1 }
+    report.text.add(part.text)
   }
 
   if not book.strays.is_empty() {
-    report.add_section("In no negotiation", flags.of_turns(book, book.strays))
+    report.text.add(section("In no negotiation", flags.of_turns(book, book.strays)))
   }
 
   agreed_count = negotiations.count(negotiation => negotiation.deal is not none)
@@ -44,14 +52,38 @@ pub fn write(book: Book, shows_turns: Bool) -> Report {
   report
 }
 
-// The lines hold text from the log, which mustn't be able to forge a line or steer a terminal.
-fn Report.add_section(edit self, heading_line: Text, body: [Text]) {
-  for line in [heading_line] + indented(body) {
-    @text.add("{printf.replace_control_chars(line)}\n")
+fn of_negotiation(book: Book, negotiation: Negotiation, shows_turns: Bool) -> Report {
+  claim result.has_flags == flags.needs_a_person(book, negotiation)
+  claim result.text.starts_with(printed(heading(negotiation)))
+  claim every line in outcome(book, negotiation) { result.text.contains(printed_below(line)) }
+
+  flag_lines = flags.of_negotiation(book, negotiation)
+  turns = if shows_turns { history.of_negotiation(book, negotiation) } else { [] }
+  Report {
+    text: section(heading(negotiation), turns + outcome(book, negotiation) + flag_lines),
+    has_flags: not flag_lines.is_empty(),
+  }
+}
+
+fn section(heading_line: Str, body: [Text]) -> Text {
+  claim result.starts_with(printed(heading_line))
+  claim every line in body { result.contains(printed_below(line)) }
+
+  var text = printed(heading_line)
+  for done, line in body {
+    invariant text.starts_with(printed(heading_line))
+    invariant every each in body[..done] { text.contains(printed_below(each)) }
+
+    text.add(printed_below(line))
   }
 
-  @text.add("\n")
+  text.add("\n")
+  text
 }
+
+// The lines hold text from the log, which mustn't be able to forge a line or steer a terminal.
+fn printed(line: Str) -> Text { "{printf.replace_control_chars(line)}\n" }
+fn printed_below(line: Str) -> Text { "  {printed(line)}" }
 
 fn heading(negotiation: Negotiation) -> Text {
   shipment = negotiation.shipment
@@ -60,6 +92,15 @@ fn heading(negotiation: Negotiation) -> Text {
 }
 
 fn outcome(book: Book, negotiation: Negotiation) -> List<Text> {
+  // It says AGREED just when there's a deal, and gives that deal's total, yes and offer.
+  claim result.first() is some(line)
+    and if negotiation.deal is some(deal) {
+      line
+        == "AGREED at {deal.charges.total().text()}, when {deal.acceptance.id} accepted offer {deal.offer_id}."
+    } else {
+      line == "No deal." or line == "No offer yet."
+    }
+
   if negotiation.deal is some(deal) {
     price = deal.charges.total().text()
     return ["AGREED at {price}, when {deal.acceptance.id} accepted offer {deal.offer_id}."]
