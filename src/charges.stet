@@ -179,3 +179,24 @@ pub fn Charges.have_same_prices(self, other: Charges) -> Bool {
   @by_key.all((key, charge) => other.by_key.get(key)?.price == charge.price)
     and other.by_key.all((key, _) => @by_key.has(key))
 }
+
+// Two sets of charges at the same prices come to the same total, in whatever order they're listed.
+pub proof fn same_prices_same_total(one: Charges, other: Charges, currency: Text) {
+  require every key: Text { one.by_key.get(key)?.price == other.by_key.get(key)?.price }
+  claim one.cents_in(currency) == other.cents_in(currency)
+
+  ones = one.by_key.entry_list().map(entry => (entry.key, entry.value.price))
+  others = other.by_key.entry_list().map(entry => (entry.key, entry.value.price))
+  prove ones.all_distinct(pair => pair) and others.all_distinct(pair => pair)
+  prove every pair in ones {
+    other.by_key.get(pair.0)?.price == pair.1 and others.has(pair)
+  }
+
+  prove every pair in others { one.by_key.get(pair.0)?.price == pair.1 and ones.has(pair) }
+  prove is_permutation(ones, others)
+  permutation_sum(ones, others, pair => if pair.1.currency == currency {
+    pair.1.amount.units
+  } else {
+    0
+  })
+}

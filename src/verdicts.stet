@@ -1,4 +1,5 @@
 // Decides which offer an acceptance means, and whether that makes a deal.
+import ./charges
 import ./messages { Envelope }
 import ./money { Total }
 import ./offers { Offer, Version }
@@ -35,6 +36,8 @@ pub fn decide(offers: [Offer], addressed: [Size], yes: Yes) -> Verdict {
     is_at_their_total(offers[fit.offer].versions[fit.version], yes)
   }
 
+  claim if result is :deal(fit) { is_agreed(offers[fit.offer], yes) }
+
   // An acceptance that fits two offers goes to a person.
   claim every first in addressed {
     every second in addressed {
@@ -58,6 +61,12 @@ pub fn decide(offers: [Offer], addressed: [Size], yes: Yes) -> Verdict {
   if refusal(offers[only], version, yes) is some(reason) {
     :refused(fit, reason)
   } else {
+    spec accepted = offers[only].versions[version].charges
+    spec latest = offers[only].latest().charges
+    prove every currency: Text { accepted.cents_in(currency) == latest.cents_in(currency) } by {
+      charges.same_prices_same_total(accepted, latest, currency)
+    }
+
     :deal(fit)
   }
 }
@@ -120,11 +129,12 @@ fn refusal(offer: Offer, version: Size, yes: Yes) -> Refusal? {
   none
 }
 
-// Both sides have agreed to the offer's latest prices.
+// Both sides have agreed to the offer's latest prices, which come to any total that the yes gives.
 pub spec fn is_agreed(offer: Offer, yes: Yes) -> Bool {
-  stands(offer, yes) and customer_had(offer.versions, yes) and any at, version in offer.versions {
-    is_what_they_accepted(offer, at, yes) and is_at_their_total(version, yes)
-  }
+  stands(offer, yes)
+    and customer_had(offer.versions, yes)
+    and is_at_their_total(offer.versions[offer.versions.size - 1], yes)
+    and any at in 0..offer.versions.size { is_what_they_accepted(offer, at, yes) }
 }
 
 // The offer isn't withdrawn or in doubt, and every charge outlasts the acceptance's journey.
