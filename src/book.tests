@@ -187,3 +187,52 @@ test "a request that gives a reference joins only the negotiation with that refe
   lines = [first(), request("same", 20, [q1, shipment]), request("other", 20, [q2, shipment])]
   expect summary(lines) == ["a same", "other"]
 }
+
+test "a request with no reference waits, unless just one negotiation is under way" {
+  ask = request("ask", 50, [shipment])
+  expect summary([first(), accept("yes", 20, [q1]), ask]) == ["a yes = USD 900.00", "ask"]
+  expect summary([first(), withdraw("off", 20, [q1]), ask]) == ["a off", "ask"]
+  expect summary([first(), offer("c", 20, [q2, shipment, freight(800)]), ask]) == ["a", "c", "ask"]
+
+  // The offer has to be open when the request arrives.
+  expect summary([first(), request("ask", 94, [shipment])]) == ["a ask"]
+  expect summary([first(), request("ask", 95, [shipment])]) == ["a", "ask"]
+}
+
+test "a renewal passes over a withdrawn offer" {
+  off = withdraw("off", 30, [refers_to("a")])
+  expect last_effect([first(), second(), off, amend("x", 40, [q1, extension(900)])])
+    == :amended(1, 1)
+}
+
+test "a yes to an amendment that fitted two offers fits both, and is told once" {
+  lines = [first(), second(), amend("x", 30, [q1, freight(1)]), accept("yes", 40, [refers_to("x")])]
+  expect last_effect(lines) == :flagged(:fits_several([0, 1]))
+  expect summary(lines) == ["a b x yes"]
+}
+
+test "a yes that fits no offer is said to resemble only the open ones" {
+  yes = each(accept("yes", 100, [mistyped()]), accept("yes", 100, [q1, total(1)]))
+  expect last_effect([first(), second(), yes]) == :flagged(:fits_none([1]))
+}
+
+test "a second yes is flagged as coming after the deal, even if the offer has since expired" {
+  expect last_effect([first(), accept("yes", 20, [q1]), accept("again", 200, [q1])])
+    == :flagged(:already_agreed(0))
+}
+
+test "an address may give part of the route and cargo, and that part has to match" {
+  (field, right) = each(("origin", "Shanghai"), ("destination", "Rotterdam"), ("cargo", "tiles"))
+  named = each(Text(q1), refers_to("a"))
+  expect last_effect([first(), accept("yes", 20, [named, "\"{field}\":\"{right}\""])])
+    == :agreed(0, 0)
+  expect last_effect([first(), accept("yes", 20, [named, "\"{field}\":\"Genoa\""])])
+    == :flagged(:fits_none([0]))
+}
+
+test "a mistyped amendment counts if it's sent at the moment that the withdrawal arrives" {
+  lines = [first(), withdraw("off", 20, [q1])]
+  expect last_effect(lines + [amend("x", 25, [mistyped(), freight(1)])])
+    == :flagged(:fits_none([0]))
+  expect last_effect(lines + [amend("x", 26, [mistyped(), freight(1)])]) == :flagged(:fits_none([]))
+}

@@ -69,3 +69,10 @@ test "a change that can't be applied says why" {
   expect first_flag([accept("y", 20, [q1]), withdraw("x", 30, [q1])])
     == "withdrawal x came after the deal that y made, and doesn't change it."
 }
+
+test "a charge that lapsed while the yes was on its way is shown as the customer saw it" {
+  expect flags_after([accept("y", 99, [q1])])[2]
+    == "    Freight  USD  900.00  expires 2027-01-01 01:40 UTC"
+  expect flags_after([accept("y", 100, [q1])])[2]
+    == "    Freight  USD  900.00  EXPIRED 2027-01-01 01:40 UTC"
+}
