@@ -245,11 +245,7 @@ fn Book.fit_several(edit self, envelope: Envelope, candidates: [Size]) -> Effect
   claim every at in candidates { at < @offers.size and @offers[at].doubted_by is not none }
   claim @only_doubts(old self) and result is :flagged(_)
 
-  for at in candidates {
-    invariant @only_doubts(old self)
-
-    @offers[at].doubt(envelope.id)
-  }
+  for at in candidates { @offers[at].doubt(envelope.id) }
 
   :flagged(:fits_several(copy candidates))
 }
@@ -271,7 +267,6 @@ fn Book.fit_none(edit self, envelope: Envelope, address: Address, may_renew: Boo
   }
 
   for done, at in in_play {
-    invariant @only_doubts(old self)
     invariant every each in similar {
       each < @offers.size and @offers[each].suspected_by is not none
     }
@@ -295,7 +290,6 @@ fn Book.judge(self, address: Address, yes: Yes) -> Effect {
   prove every at in 0..@offers.size {
     if @is_clear_cut(at, address, yes) { addressed.size == 1 and addressed[0] == at }
   } by {
-    prove every each in addressed { each < @offers.size and @is_addressed(each, address) }
     has_just_one(addressed, at)
   }
 

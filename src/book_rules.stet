@@ -64,8 +64,6 @@ proof fn has_just_one(positions: [Size], at: Size) {
   require positions.all_distinct(each => each) and positions.has(at)
   require every each in positions { each == at }
   claim positions.size == 1 and positions[0] == at
-
-  prove if positions.size > 1 { positions[0] != positions[1] }
 }
 
 spec fn Book.has_handled(self, log: [Message]) -> Bool {

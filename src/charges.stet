@@ -193,6 +193,8 @@ pub proof fn same_prices_same_total(one: Charges, other: Charges, currency: Text
   }
 
   prove every pair in others { one.by_key.get(pair.0)?.price == pair.1 and ones.has(pair) }
+
+  // Both list the same names and prices, each once, so one is the other in some order.
   prove is_permutation(ones, others)
   permutation_sum(ones, others, pair => if pair.1.currency == currency {
     pair.1.amount.units

@@ -28,9 +28,7 @@ pub fn of_turns(book: Book, turns: [Size]) -> List<Text> {
   claim result.is_empty() == not has_flagged(book, turns)
 
   var lines = List<Text>()
-  for done, at in turns {
-    invariant lines.is_empty() == not has_flagged(book, turns[..done])
-
+  for at in turns {
     turn = book.turns[at]
     :flagged(problem) = turn.effect else continue
     lines.push("FLAG: {title(turn.message)} {explanation(book, turn.message, problem)}.")

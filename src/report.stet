@@ -71,7 +71,6 @@ fn section(heading_line: Str, body: [Text]) -> Text {
 
   var text = printed(heading_line)
   for done, line in body {
-    invariant text.starts_with(printed(heading_line))
     invariant every each in body[..done] { text.contains(printed_below(each)) }
 
     text.add(printed_below(line))
