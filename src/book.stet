@@ -81,7 +81,7 @@ pub type Problem =
   | refused(Fit, Refusal, latest_version: Size)
 
 pub fn replay(take messages: List<Message>) -> Book {
-  proved require are_in_order(messages)
+  proved require are_in_order(messages) and messages.all_distinct(message => message.envelope.id)
 
   // Every message has its turn.
   claim result.has_handled(old messages)
@@ -89,10 +89,15 @@ pub fn replay(take messages: List<Message>) -> Book {
   // Whatever the whole log did to an offer, a deal on it is on what stood when the yes arrived.
   claim result.has_timely_deals()
 
+  // The id of an offer, or of an amendment that was made to it, leads to that offer.
+  claim result.files_every_version()
+
   var book = Book {}
   for at, message in take messages {
     invariant book.has_handled((old messages)[..at])
     invariant book.has_timely_deals()
+    invariant book.files_every_version()
+    invariant every later in (old messages)[at..] { not book.offers_by_id.has(later.envelope.id) }
 
     book.handle(message)
   }
@@ -106,6 +111,7 @@ fn Book.handle(edit self, take message: Message) {
 
   // Each change to an offer is marked with its message's envelope.
   claim @follows(old self, (old message).envelope)
+  claim @files_only(old self, (old message).envelope.id)
 
   claim if @turns[old @turns.size].effect is :agreed(_, _) {
     (old message).body is :acceptance(_, _)
@@ -166,6 +172,7 @@ fn Book.offer(
   charges: Charges,
 ) -> Effect {
   claim @follows(old self, envelope)
+  claim @files_only(old self, envelope.id)
   claim result == :offered(old @offers.size)
   claim @took_offer(old self, envelope, reference, shipment, charges)
 
@@ -181,6 +188,7 @@ fn Book.offer(
 
 fn Book.amend(edit self, envelope: Envelope, address: Address, amendment: Amendment) -> Effect {
   claim @follows(old self, envelope)
+  claim @files_only(old self, envelope.id)
   claim result is :amended(_, _) | :flagged(_)
   claim @took_amendment(old self, envelope, address, amendment)
 

@@ -180,3 +180,20 @@ spec fn Book.only_doubts(self, before: Book) -> Bool {
 spec fn Book.negotiation_of(self, at: Int) -> Negotiation? {
   @threads.negotiations.get(try @homes.get(at))
 }
+
+spec fn Book.files_every_version(self) -> Bool {
+  every at, offer in @offers {
+    every version in offer.versions { is_listed(@offers_by_id.get(version.envelope.id), at) }
+  }
+}
+
+// This id leads to each offer that has a new version, and other ids lead where they did before.
+spec fn Book.files_only(self, before: Book, id: Text) -> Bool {
+  (every other: Text {
+    other == id or @offers_by_id.get(other) == before.offers_by_id.get(other)
+  })
+    and every at, offer in @offers {
+      before.offers.get(at)?.versions.size == offer.versions.size
+        or is_listed(@offers_by_id.get(id), at)
+    }
+}

@@ -9,7 +9,10 @@ data Entry { line_number: Int, message: Message }
 
 // One bad line spoils the log, since it could be the withdrawal that stops a deal.
 pub fn parse(text: [u8]) -> List<Message> {
-  claim if succeeds { are_in_order(result) }
+  claim if succeeds {
+    are_in_order(result) and result.all_distinct(message => message.envelope.id)
+  }
+
   claim if succeeds {
     result.size == text.parts('\n').count(line => not line.trim().is_empty())
   }
@@ -45,8 +48,15 @@ pub fn parse(text: [u8]) -> List<Message> {
 }
 
 fn mistakes_in_ids(entries: [Entry]) -> List<Mistake> {
+  claim if result.is_empty() { entries.all_distinct(entry => entry.message.envelope.id) }
+
   var earlier = Map<Text, Size>(), mistakes = List<Mistake>()
   for at, entry in entries {
+    invariant every each in entries[..at] { earlier.has(each.message.envelope.id) }
+    invariant if mistakes.is_empty() {
+      entries[..at].all_distinct(each => each.message.envelope.id)
+    }
+
     line_number = entry.line_number
     if entry.message.refers_to() is some(target)
         and not (earlier.get(target) is some(other) and states_charges(entries[other].message)) {
