@@ -2,6 +2,7 @@
 
 ## Open questions about the spec
 - **Which offer does an amendment mean if it could renew an expired one by removing its lapsed charges, and fits an open one too?** Here, if it gives no expiry, it goes to the open one and isn't flagged. Say that Q-1 has two offers, and only the first one's fuel has lapsed. "Q-1: remove Fuel" changes the second, and a yes to Q-1 is then a deal on the second without its fuel, even if the desk meant the first. `refers_to` avoids that. Should such an amendment be flagged as fitting both, as one that gives an expiry is?
+- **How far back should a mistyped renewal cast doubt?** An amendment that fits no offer, and sets an expiry or removes a charge, may have been renewing any expired offer that it resembles. Here they're all put in doubt, or a later yes to the renewed one could become a deal on another. So one such line with a wrong reference flags every old quote on its route, and a later yes that gives only the route fits them all, until the line is corrected. Is there an age beyond which an offer is never renewed?
 
 ## Rules that must always hold
 1. An amendment changes only the charges it names.

@@ -63,18 +63,40 @@ A negotiation is one reference, route and cargo. It can have several offers, and
 Two messages in a negotiation *crossed* if they went opposite ways and neither arrived before the other was sent. [NOTES.md](NOTES.md) has the open questions and the smaller rules.
 
 ## What's proved, and what's tested
-Proved for all inputs:
+Proved for all inputs, starting from the messages that a log's lines are read as:
+
+**Charges and totals**
 - An amendment that's applied leaves alone every charge that it doesn't name, and sets those that it names as it says. A charge that it adds without an expiry gets the one described above.
 - If all of an offer's charges had an expiry, an amendment that gives none never makes the offer last beyond the latest of them.
-- The total of a set of charges is, in each currency, the exact sum of the charges in that currency.
-- Given the offers that match an acceptance's address, as they stood when it arrived:
-  - it's never a deal on one that's withdrawn, expired or in doubt
-  - it's a deal only if the customer had every amendment, and the prices that they accepted are the current ones
-  - it's flagged if it fits two that still seemed open to the customer
-  - a plain yes to the only offer is a deal, if that stands and had reached the customer in full.
-- Nothing that's done to an offer takes back its withdrawal, and nothing that's done to a negotiation changes its deal.
-- Of a negotiation's messages, every two that crossed are found, and no others.
+- The total of a set of charges is, in each currency, the exact sum of the charges in that currency. Two totals are called the same just when they're equal in every currency.
 
-Only tested: reading the log, putting it in order, threading it, finding the offers that an address matches, recording the deal, and printing. src/truth.tests plays out thousands of negotiations in which every message's meaning is known, and checks that each deal that's found really happened.
+**Which offers a message reaches**
+- A log gives as many messages as it has lines that aren't blank, and each is handled once. A yes is handled after all that the desk had sent by the time it arrived, and before the rest.
+- An offer is filed with its own charges, reference, route and cargo. An address finds every offer that agrees with its reference, route and cargo, and no others. The id of an offer, or of an amendment that was made to it, leads to that offer, and to no other that isn't in doubt.
+- An amendment or a withdrawal is made only to an offer at its address. Each offer there that hasn't expired or been withdrawn is changed, or else is in doubt.
+- If there's no offer at its address, each one that it refers to, or that has its reference or its route and cargo, is in doubt. One that had ended may instead fall into doubt when it's next amended.
+- Nothing takes back a withdrawal or a doubt.
+
+**Deals**
+- Every deal was made by a yes that was addressed to its offer, and has the charges that the offer had when the yes arrived. By then none of them had expired, and the offer wasn't withdrawn or in doubt.
+- The offer and all its amendments up to then had reached the customer before they said yes. If the yes gives a total, the deal comes to exactly that. If it gives only a `refers_to`, the deal has the prices that the offer had as of that message.
+- A yes that fits two offers is flagged, unless the customer could be sure that all but one had ended.
+- A yes with no `refers_to` is a deal if there's just one offer at its address, that one stands and had reached the customer in full, any total is its current one, and its negotiation has no deal yet.
+- No later message changes a deal.
+
+**The report**
+- Every negotiation is printed. Its outcome is AGREED just when it has a deal, and then names that deal's total, yes and offer.
+- Every message is in a negotiation, or else is flagged.
+- Of a negotiation's messages, every two that crossed are found, and no others.
+- When a report is printed, the exit code is 1 just when a message is flagged or two in one negotiation crossed.
+
+Only tested:
+- reading a line as a message, and which names count as the same
+- which negotiations a message is listed in, and so whether two that crossed are in the same one
+- that a change which can be placed is made, and doesn't just cast doubt, and which expired or withdrawn offers it may mean
+- that any other good yes is a deal, such as one that picks its offer by `refers_to` or by its total
+- the report's wording: amounts and times as text, the charges under a deal, each flag's lines, and `--turns`.
+
+src/truth.tests plays out thousands of negotiations in which every message's meaning is known. They have two currencies, requests, mistyped addresses and amendments that can't be applied. It checks that each deal that's printed really happened, and that messages and crossings are told in the right negotiation. A mistyped address there is still right in one part. One that's wholly wrong can't be tied to its offer, so it's flagged, but stops no deal, and one that happens to name another offer isn't noticed at all.
 
 A million messages take about 10 seconds and under 2 GB. It's slower if thousands of quotes have the very same route and cargo and their messages give no reference: 2,500 such quotes take a second, and 25,000 take a minute and a half.
