@@ -71,8 +71,8 @@ Proved for all inputs, starting from the messages that a log's lines are read as
 - The total of a set of charges is, in each currency, the exact sum of the charges in that currency. Two totals are called the same just when they're equal in every currency.
 
 **Which offers a message reaches**
-- A log gives as many messages as it has lines that aren't blank, and each is handled once. A yes is handled after all that the desk had sent by the time it arrived, and before the rest.
-- An offer is filed with its own charges, reference, route and cargo. An address finds every offer that agrees with its reference, route and cargo, and no others. The id of an offer, or of an amendment that was made to it, leads to that offer, and to no other that isn't in doubt.
+- A log that isn't refused gives as many messages as it has lines that aren't blank, and each is handled once. A yes is handled after all that the desk had sent by the time it arrived, and before the rest.
+- An offer is filed with its own charges, reference, route and cargo. An address finds every offer that agrees with all that it gives, and no others. The id of an offer, or of an amendment that was made to it, leads to that offer, and to no other that isn't in doubt.
 - An amendment or a withdrawal is made only to an offer at its address. Each offer there that hasn't expired or been withdrawn is changed, or else is in doubt.
 - If there's no offer at its address, each one that it refers to, or that has its reference or its route and cargo, is in doubt. One that had ended may instead fall into doubt when it's next amended.
 - Nothing takes back a withdrawal or a doubt.
@@ -88,10 +88,10 @@ Proved for all inputs, starting from the messages that a log's lines are read as
 - Every negotiation is printed. Its outcome is AGREED just when it has a deal, and then names that deal's total, yes and offer.
 - Every message is in a negotiation, or else is flagged.
 - Of a negotiation's messages, every two that crossed are found, and no others.
-- When a report is printed, the exit code is 1 just when a message is flagged or two in one negotiation crossed.
+- Apart from `--help`, the command exits with 0 or 1 only once it has printed the whole report. It's then 1 just when a message is flagged or two in one negotiation crossed.
 
 Only tested:
-- reading a line as a message, and which names count as the same
+- reading the file, reading a line as a message, and which names count as the same
 - which negotiations a message is listed in, and so whether two that crossed are in the same one
 - that a change which can be placed is made, and doesn't just cast doubt, and which expired or withdrawn offers it may mean
 - that any other good yes is a deal, such as one that picks its offer by `refers_to` or by its total
