@@ -151,8 +151,7 @@ test "a change passes over an expired offer, unless it could be renewing it" {
     == :flagged(:fits_several([0, 1]))
 }
 
-// NOTES.md asks whether this should be flagged, when it could be renewing the first offer.
-test "a removal passes over an expired offer, unless it refers to that one" {
+test "a removal that may be renewing an expired offer fits that one as well as an open one" {
   fuel = `"charges":[{"name":"Fuel","amount":50,"currency":"USD"}]`
   lines = [
     first(),
@@ -162,7 +161,9 @@ test "a removal passes over an expired offer, unless it refers to that one" {
     amend("longer", 40, [refers_to("a"), extension(500)]),
   ]
   remove = `"remove":["Fuel"]`
-  expect last_effect(lines + [amend("x", 100, [q1, remove])]) == :amended(1, 2)
+  loose = amend("x", 100, [q1, remove])
+  expect summary(lines + [loose, accept("yes", 110, [q1])]) == ["a b fuel a fuel b longer x yes"]
+  expect last_effect(lines + [loose]) == :flagged(:fits_several([0, 1]))
   expect last_effect(lines + [amend("x", 100, [refers_to("a"), remove])]) == :amended(0, 3)
 }
 
