@@ -108,7 +108,8 @@ spec fn Book.took_offer(
     and negotiation.has_shipment(shipment)
 }
 
-// Only an offer at the address is amended. Each good one there is amended, or else in doubt.
+// Only an offer at the address is amended. Each one there that's good, or that the amendment would
+// make good, is amended, or else in doubt.
 spec fn Book.took_amendment(
   self,
   before: Book,
@@ -124,7 +125,8 @@ spec fn Book.took_amendment(
           before.is_addressed(at, address) and now.is_amended(was, envelope, amendment)
         } else {
           now.doubted_by is not none
-            or not (before.is_addressed(at, address) and was.is_good_at(envelope.sent))
+            or not before.is_addressed(at, address)
+            or not (was.is_good_at(envelope.sent) or was.is_good_after(amendment, envelope.sent))
         }
     })
     and (before.has_offer_at(address) or @doubts_similar(before, envelope, address))

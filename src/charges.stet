@@ -93,6 +93,14 @@ pub spec fn Charges.result_from(self, earlier: Charges, amendment: Amendment) ->
     }
 }
 
+// The amendment can be applied, and leaves no charge that has expired.
+pub spec fn Charges.are_good_after(self, amendment: Amendment, now: Moment) -> Bool {
+  after = @amended(amendment) catch _ { return false }
+  every _, charge in after.by_key {
+    if charge.expires is some(expiry) { now < expiry }
+  }
+}
+
 spec fn is_carried_out(
   action: Action,
   before: Charge?,

@@ -124,3 +124,8 @@ pub spec fn Offer.is_good_at(self, now: Moment) -> Bool {
     if charge.expires is some(expiry) { now < expiry }
   }
 }
+
+// It isn't withdrawn, and the amendment would leave it with no charge that has expired.
+pub spec fn Offer.is_good_after(self, amendment: Amendment, now: Moment) -> Bool {
+  @withdrawal is none and @latest().charges.are_good_after(amendment, now)
+}

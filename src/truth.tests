@@ -166,8 +166,8 @@ fn State.totals(self) -> List<(Text, Text)> {
   })
 }
 
-// People name the offer when they know that it has ended, except that staff may give one a new
-// expiry loosely. A charge's name is sometimes misspelled, so that the amendment can't be applied.
+// People name the offer when they know that it has ended, except that staff may renew one
+// loosely, in either way. A charge's name is sometimes misspelled, so that it can't be applied.
 fn World.amend(edit self, trip: Trip, at: Size) {
   quote = copy @quotes[at]
   before = quote.latest().items
@@ -219,6 +219,7 @@ fn World.amend(edit self, trip: Trip, at: Size) {
   }
 
   renews = not given_expiries.is_empty()
+    or (not items.is_empty() and items.all((_, item) => @now < item.expiry))
   has_ended = not quote.withdrawals.is_empty() or (quote.latest().has_expired(@now) and not renews)
   address = @address(trip, quote, @any_id(quote), must_name_it: has_ended)
   @log(quote.post("amendment", trip), [
