@@ -1,7 +1,6 @@
 # Notes
 
 ## Open questions about the spec
-- **Which offer does an amendment mean if it could renew an expired one by removing its lapsed charges, and fits an open one too?** Here, if it gives no expiry, it goes to the open one and isn't flagged. Say that Q-1 has two offers, and only the first one's fuel has lapsed. "Q-1: remove Fuel" changes the second, and a yes to Q-1 is then a deal on the second without its fuel, even if the desk meant the first. `refers_to` avoids that. Should such an amendment be flagged as fitting both, as one that gives an expiry is?
 - **How far back should a mistyped renewal cast doubt?** An amendment that fits no offer, and sets an expiry or removes a charge, may have been renewing any expired offer that it resembles. Here they're all put in doubt, or a later yes to the renewed one could become a deal on another. So one such line with a wrong reference flags every old quote on its route, and a later yes that gives only the route fits them all, until the line is corrected. Is there an age beyond which an offer is never renewed?
 
 ## Rules that must always hold
@@ -26,7 +25,7 @@
 - Messages from opposite sides with the same time can't be put in order, so they count as crossed.
 - At the same time, offers come before amendments, those before withdrawals, and acceptances last. Messages of one type keep the log's order.
 - A request with no reference joins the negotiation for its route and cargo if just one has an open offer and no deal. Otherwise it waits for the next new reference with that route and cargo.
-- An amendment or a withdrawal passes over withdrawn and expired offers if an open one fits too. But an amendment that sets an expiry may be a renewal, so it doesn't pass over the expired ones.
+- An amendment or a withdrawal passes over withdrawn and expired offers if an open one fits too. But an amendment doesn't pass over an expired offer that it may be renewing: any, if it sets an expiry, or one that still has a good charge, if it removes one.
 - An amendment or a withdrawal that fits no offer *resembles* the offers that it refers to, that the message it refers to resembled, or that have its reference, or its route and cargo. It casts doubt on them, unless they've expired or their withdrawal has reached the customer. An amendment that sets an expiry or removes a charge may be a renewal, so it casts doubt on the expired ones too. The rest fall into doubt if they're ever amended again.
 - An amendment applies whole or not at all. It can't remove a charge that isn't there, or leave none.
 - An offer that's in doubt fits an acceptance with any total, and isn't taken to have expired.

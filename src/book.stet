@@ -192,12 +192,7 @@ fn Book.amend(edit self, envelope: Envelope, address: Address, amendment: Amendm
   claim result is :amended(_, _) | :flagged(_)
   claim @took_amendment(old self, envelope, address, amendment)
 
-  // One that sets an expiry may be renewing an expired offer.
-  renews = amendment.sets_an_expiry()
-  candidates = @preferring(@addressed(address), offer => {
-    offer.is_open(envelope.sent) or (renews and offer.withdrawal is none)
-  })
-
+  candidates = @meant_by(address, amendment, envelope.sent)
   effect = match candidates {
     [] => @fit_none(envelope, address, amendment.may_renew())
     [only] => @amend_offer(only, envelope, amendment)
@@ -208,9 +203,33 @@ fn Book.amend(edit self, envelope: Envelope, address: Address, amendment: Amendm
   effect
 }
 
+// The offers that an amendment may mean.
+fn Book.meant_by(self, address: Address, amendment: Amendment, now: Moment) -> List<Size> {
+  claim every at in result { @is_addressed(at, address) }
+  claim result.is_empty() == not @has_offer_at(address)
+  claim every at, offer in @offers {
+    if @is_addressed(at, address)
+        and (offer.is_good_at(now) or offer.is_good_after(amendment, now)) {
+      result.has(at)
+    }
+  }
+
+  @preferring(@addressed(address), offer => offer.may_stand_after(amendment, now))
+}
+
 fn Book.amend_offer(edit self, at: Size, envelope: Envelope, amendment: Amendment) -> Effect {
   claim at < @offers.size
   claim @offers[at].has_message(envelope.id) or @offers[at].doubted_by is not none
+  claim @offers.size == old @offers.size and every other, was in old @offers {
+    now = @offers[other]
+    if other != at {
+      identical(now, was)
+    } else {
+      now.withdrawal == was.withdrawal
+        and (now.is_amended(was, envelope, amendment)
+          or (now.versions.size == was.versions.size and now.doubted_by is not none))
+    }
+  }
 
   @offers[at].amend(envelope, amendment) catch misfit {
     @offers[at].doubt(envelope.id)

@@ -167,6 +167,11 @@ test "a removal that may be renewing an expired offer fits that one as well as a
   expect last_effect(lines + [amend("x", 100, [refers_to("a"), remove])]) == :amended(0, 3)
 }
 
+test "a removal passes over an offer whose charges have all lapsed" {
+  all_in = `"charges":[{"name":"All-in","amount":750,"currency":"USD"}],"remove":["Freight"]`
+  expect last_effect([first(), second(), amend("x", 100, [q1, all_in])]) == :amended(1, 1)
+}
+
 test "a message that resembles no offer is kept as a stray" {
   book = book_of([first(), accept("yes", 40, [q2])])
   expect book.strays == [1] and book.turns[1].effect == :flagged(:fits_none([]))

@@ -93,11 +93,14 @@ pub spec fn Charges.result_from(self, earlier: Charges, amendment: Amendment) ->
     }
 }
 
-// The amendment can be applied, and leaves no charge that has expired.
+// The amendment would leave some charges, and none that has expired.
 pub spec fn Charges.are_good_after(self, amendment: Amendment, now: Moment) -> Bool {
-  after = @amended(amendment) catch _ { return false }
-  every _, charge in after.by_key {
-    if charge.expires is some(expiry) { now < expiry }
+  any after: Charges {
+    after.result_from(self, amendment)
+      and not after.by_key.is_empty()
+      and every _, charge in after.by_key {
+        if charge.expires is some(expiry) { now < expiry }
+      }
   }
 }
 
@@ -144,13 +147,21 @@ spec fn gives_no_expiry_after(amendment: Amendment, deadline: Moment) -> Bool {
   }
 }
 
-pub fn Amendment.sets_an_expiry(self) -> Bool {
+fn Amendment.sets_an_expiry(self) -> Bool {
   @by_key.any((_, change) => change.action is :revise(terms) and terms.expires is not none)
 }
 
 // An expired offer is renewed by later expiries, or by removing the charges that have lapsed.
 pub fn Amendment.may_renew(self) -> Bool {
   @sets_an_expiry() or @by_key.any((_, change) => change.action is :remove)
+}
+
+// A removal can't renew charges that have all lapsed, since any that it adds have lapsed too.
+pub fn Charges.may_be_renewed_by(self, amendment: Amendment, now: Moment) -> Bool {
+  claim if @have_expired(now) and @are_good_after(amendment, now) { result }
+
+  amendment.sets_an_expiry()
+    or (amendment.may_renew() and @by_key.any((_, charge) => not charge.has_expired(now)))
 }
 
 fn Amendment.expiries(self) -> List<Moment> {

@@ -65,6 +65,13 @@ pub fn Offer.is_open(self, now: Moment) -> Bool {
   @withdrawal is none and not @has_surely_expired(now)
 }
 
+// Whether the offer is open, or the amendment may be renewing it.
+pub fn Offer.may_stand_after(self, amendment: Amendment, now: Moment) -> Bool {
+  claim if @is_good_at(now) or @is_good_after(amendment, now) { result }
+
+  @is_open(now) or (@withdrawal is none and @latest().charges.may_be_renewed_by(amendment, now))
+}
+
 // Whether the customer could still take the offer to stand, after a change that's sent now.
 pub fn Offer.is_in_play(self, now: Moment, may_be_renewed: Bool) -> Bool {
   claim if @is_good_at(now) { result }
