@@ -242,3 +242,25 @@ test "a mistyped amendment counts if it's sent at the moment that the withdrawal
     == :flagged(:fits_none([0]))
   expect last_effect(lines + [amend("x", 26, [mistyped(), freight(1)])]) == :flagged(:fits_none([]))
 }
+
+test "a yes to an amendment that overtook another isn't taken as a yes to another offer" {
+  lines = [
+    first(),
+    offer("c", 10, [q2, shipment, freight(800)]),
+    samples.line("amendment", "slow", 20, 90, [q1, freight(850)]),
+    amend("quick", 30, [q1, freight(800)]),
+    accept("yes", 40, [shipment, total(800)]),
+  ]
+  expect last_effect(lines) == :flagged(:fits_several([0, 1]))
+}
+
+test "a yes that's sent just as a price arrives isn't taken as a yes to another offer" {
+  other = offer("c", 0, [q2, shipment, freight(800)])
+  news =
+    each(first() + amend("x", 30, [q1, freight(800)]), offer("a", 30, [q1, shipment, freight(800)]))
+  expect last_effect([other, news, accept("yes", 35, [shipment, total(800)])])
+    == :flagged(:fits_several([0, 1]))
+
+  // A minute earlier, the customer can't have read it.
+  expect last_effect([other, news, accept("yes", 34, [shipment, total(800)])]) == :agreed(0, 0)
+}
