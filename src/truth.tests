@@ -246,16 +246,19 @@ fn World.withdraw(edit self, trip: Trip, at: Size) {
   @quotes[at].withdrawals.push(trip)
 }
 
-// The customer accepts a state of the quote that has reached them, and not always the latest.
+// The customer accepts a state of the quote that has reached them, and not always the latest. It
+// may have overtaken another, or have arrived within that very minute.
 fn World.accept(edit self, trip: Trip, at: Size) {
   quote = copy @quotes[at]
-  in_hand = quote.states.find_where(state => state.trip.received >= @now) else quote.states.size
-  if in_hand == 0 { return }
-  state = if @rng.below(3) == 0 { @rng.below(in_hand) } else { in_hand - 1 }
+  arrived = List
+    .filled_by(quote.states.size, each => each)
+    .filter(each => quote.states[each].trip.received <= @now)
+  newest = arrived.last() else return
+  state = if @rng.below(3) == 0 { arrived[@rng.below(arrived.size)] } else { newest }
 
   has_ended = quote.withdrawals.any(withdrawal => withdrawal.received < @now)
-    or quote.states[in_hand - 1].has_expired(@now)
-  address = @address(trip, quote, quote.states[state].trip.id, has_ended or state < in_hand - 1)
+    or quote.states[newest].has_expired(@now)
+  address = @address(trip, quote, quote.states[state].trip.id, has_ended or state < newest)
   sums = quote.states[state].totals().map(((currency, sum)) => "\"{currency}\":{sum}")
   total = "\"total\":\{{sums.join(",")}}"
   @log(

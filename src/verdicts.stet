@@ -178,9 +178,18 @@ spec fn fits(offer: Offer, yes: Yes) -> Bool {
   }
 }
 
-// The offer fits, and the customer couldn't be sure that it had ended.
+// The customer may have read a version without surely having it and all before it, so nobody knows
+// what total they made of the offer.
+spec fn may_have_any_total(offer: Offer, yes: Yes) -> Bool {
+  any at, version in offer.versions {
+    version.envelope.received <= yes.envelope.sent
+      and not customer_had(offer.versions[..at + 1], yes)
+  }
+}
+
+// The offer may fit, and the customer couldn't be sure that it had ended.
 pub spec fn could_mean(offer: Offer, yes: Yes) -> Bool {
-  fits(offer, yes)
+  (fits(offer, yes) or may_have_any_total(offer, yes))
     and (if offer.withdrawal is some(withdrawal) { yes.envelope.sent <= withdrawal.received })
     and (offer.doubted_by is not none
       or not customer_had(offer.versions, yes)
