@@ -50,13 +50,16 @@ pub fn decide(offers: [Offer], addressed: [Size], yes: Yes) -> Verdict {
   // A plain yes to the only offer is a deal, if that stands and the customer has all of it.
   claim if addressed.size == 1 and is_plain_yes_to(offers[addressed[0]], yes) { result is :deal(_) }
 
-  fitting = addressed.filter(at => accepted_version(offers[at], yes) is not none)
+  fitting = addressed.filter(at => {
+    accepted_version(offers[at], yes) is not none or maybe_read(offers[at], yes) is not none
+  })
+
   open = fitting.filter(at => not is_known_to_have_ended(offers[at], yes))
   candidates = if open.is_empty() { fitting } else { open }
   if candidates.is_empty() { return :fits_none }
   [only] = candidates else return :fits_several(candidates)
 
-  version = accepted_version(offers[only], yes) else panic("it was chosen because it fits")
+  version = accepted_version(offers[only], yes) else return :fits_none
   fit = Fit { offer: only, version }
   if refusal(offers[only], version, yes) is some(reason) {
     :refused(fit, reason)
@@ -79,6 +82,16 @@ fn had_arrived(envelope: Envelope, yes: Yes) -> Bool { envelope.received < yes.e
 fn versions_in_hand(offer: Offer, yes: Yes) -> Size {
   offer.versions.find_where(version => not had_arrived(version.envelope, yes))
     else offer.versions.size
+}
+
+// The latest version that isn't in hand, but that the customer may have read: it overtook an
+// earlier one, or arrived just as they said yes. It makes no deal, but they may have meant its
+// offer.
+fn maybe_read(offer: Offer, yes: Yes) -> Size? {
+  claim (result is not none) == may_have_any_total(offer, yes)
+
+  at = try offer.versions.find_last_where(version => version.envelope.received <= yes.envelope.sent)
+  if at >= versions_in_hand(offer, yes) { at } else { none }
 }
 
 // Of the versions in hand that have the total, if it gives one, this is the one that the acceptance
