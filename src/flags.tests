@@ -76,3 +76,20 @@ test "a charge that lapsed while the yes was on its way is shown as the customer
   expect flags_after([accept("y", 100, [q1])])[2]
     == "    Freight  USD  900.00  EXPIRED 2027-01-01 01:40 UTC"
 }
+
+test "a flag doesn't say which price was accepted, if the customer may have read a later one" {
+  overtaken = samples.line("amendment", "slow", 20, 90, [q1, freight(850)])
+  news = each(overtaken + amend("x", 30, [q1, freight(800)]), amend("x", 35, [q1, freight(800)]))
+  expect flags_after([news, accept("y", 40, [each(Text(q1), refers_to("x"))])])[1]
+    == "  The customer had USD 900.00 as of a, and may also have read x:"
+
+  // Nor if the log says that the amendment which they name was still on its way.
+  expect flags_after([amend("x", 38, [q1, freight(800)]), accept("y", 40, [refers_to("x")])])[1]
+    == "  The customer had USD 900.00 as of a, and may also have read x:"
+}
+
+test "it does say so if the yes gives that price or names its message" {
+  address = each("{q1},{total(900)}", refers_to("a"))
+  expect flags_after([amend("x", 35, [q1, freight(800)]), accept("y", 40, [address])])[1]
+    == "  The customer said yes to USD 900.00, as of a:"
+}
