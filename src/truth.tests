@@ -166,6 +166,10 @@ fn State.totals(self) -> List<(Text, Text)> {
   })
 }
 
+fn State.price(self) -> Text {
+  @totals().map(((currency, sum)) => "{currency} {sum}").join(" + ")
+}
+
 // People name the offer when they know that it has ended, except that staff may renew one
 // loosely, in either way. A charge's name is sometimes misspelled, so that it can't be applied.
 fn World.amend(edit self, trip: Trip, at: Size) {
@@ -288,7 +292,6 @@ fn World.agreed_state(self, consent: Consent) -> State? {
 fn World.describe_deal(self, consent: Consent) -> List<Text>? {
   state = try @agreed_state(consent)
   quote = @quotes[consent.quote]
-  price = state.totals().map(((currency, sum)) => "{currency} {sum}").join(" + ")
   rows = state.items.map((name, item) => {
     ending = if item.expiry == for_ever { "no expiry" } else { "expires {clock(item.expiry)}" }
     "{name} {item.currency} {figure(item.cents)} {ending}"
@@ -296,7 +299,7 @@ fn World.describe_deal(self, consent: Consent) -> List<Text>? {
 
   [
     heading(quote.reference, quote.route),
-    "AGREED at {price}, when {consent.trip.id} accepted offer {quote.states[0].trip.id}.",
+    "AGREED at {state.price()}, when {consent.trip.id} accepted offer {quote.states[0].trip.id}.",
   ] + rows.sorted()
 }
 
@@ -356,6 +359,32 @@ test "if each message names its offer, the first real deal in each negotiation i
   }
 
   expect world.deals_found().sorted() == firsts.values().sorted()
+}
+
+// Returns how many flags give the price that the customer accepted.
+fn expect_only_true_prices_in_flags(world: World) -> Int {
+  rows = world.sections().join([])
+  var count = 0
+  for consent in world.consents {
+    flag = "FLAG: acceptance {consent.trip.id} makes no deal"
+    at = rows.find_where(row => row.starts_with(flag)) else continue
+    said = rows[at + 1].strip_prefix("The customer said yes to ") else continue
+    expect said.starts_with("{world.quotes[consent.quote].states[consent.state].price()},")
+    count += 1
+  }
+
+  count
+}
+
+test "if a flag says which price the customer accepted, they did" {
+  set_time_limit(120s)
+  is_vague = each(false, true)
+  var count = 0
+  for seed in 0..1000 {
+    count += expect_only_true_prices_in_flags(play(u64(seed), is_vague))
+  }
+
+  expect count > 500
 }
 
 fn Post.is_named_in(self, row: Str) -> Bool {
