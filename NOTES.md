@@ -14,7 +14,7 @@
 8. An amendment that gives no expiry never makes an offer last beyond the latest expiry that its charges had, if they all had one.
 
 ## Other rules
-- A yes that crossed an amendment makes no deal. The report gives the charges that the customer said yes to and the price that the desk had moved to, and a person decides.
+- A yes that crossed an amendment makes no deal. The report gives the charges that the customer said yes to and the price that the desk had moved to, and a person decides. If they may have meant an amendment that they didn't surely have in full, it names that one, and gives the charges that they did have.
 - An offer has to stand until the yes arrives. One that's withdrawn or expires while the yes is on its way makes no deal, and is flagged.
 - A new offer doesn't replace an earlier one. Both stand, as alternatives, until they expire or are withdrawn.
 - An amendment can renew an expired offer by giving later expiries, or by removing the lapsed charges while others are still good. Nothing brings back a withdrawn offer.

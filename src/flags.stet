@@ -4,7 +4,7 @@ import ./charges { Misfit }
 import ./crossings { Crossing, Journey }
 import ./messages { Message }
 import ./negotiations { Negotiation }
-import ./verdicts { Fit, Refusal }
+import ./verdicts { Fit, Refusal, Yes }
 import ./wording { charge_table, indented, moment, title }
 
 // A flag is printed in each negotiation that it concerns, so it needn't name all of a long list.
@@ -108,9 +108,17 @@ fn why_refused(book: Book, fit: Fit, refusal: Refusal, latest_version: Size) -> 
 }
 
 fn what_was_accepted(book: Book, acceptance: Message, fit: Fit) -> List<Text> {
-  version = book.offers[fit.offer].versions[fit.version]
-  heading =
-    "The customer said yes to {version.charges.total().text()}, as of {version.envelope.id}:"
+  :acceptance(address, total) = acceptance.body else panic("only an acceptance is refused")
+  yes = Yes { envelope: acceptance.envelope, refers_to: address.refers_to, total }
+  offer = book.offers[fit.offer]
+  version = offer.versions[fit.version]
+  price = version.charges.total().text()
+  heading = if verdicts.rival_of(offer, version, yes) is some(rival) {
+    "The customer had {price} as of {version.envelope.id}, and may also have read {rival}:"
+  } else {
+    "The customer said yes to {price}, as of {version.envelope.id}:"
+  }
+
   indented([heading] + charge_table(version.charges, acceptance.envelope.sent))
 }
 

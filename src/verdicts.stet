@@ -94,6 +94,14 @@ fn maybe_read(offer: Offer, yes: Yes) -> Size? {
   if at >= versions_in_hand(offer, yes) { at } else { none }
 }
 
+// If the yes doesn't pick out this version, the id of a later one that it may be a yes to.
+pub fn rival_of(offer: Offer, version: Version, yes: Yes) -> Text? {
+  if yes.total is not none or yes.refers_to == version.envelope.id { return none }
+
+  // The log may say that the message which it names was still on its way.
+  yes.refers_to else offer.versions[try maybe_read(offer, yes)].envelope.id
+}
+
 // Of the versions in hand that have the total, if it gives one, this is the one that the acceptance
 // refers to, or else the latest. An offer that's in doubt could have any total.
 fn accepted_version(offer: Offer, yes: Yes) -> Size? {
