@@ -89,6 +89,20 @@ test "a mistyped change puts the offer that it resembles in doubt" {
     is :flagged(:refused(_, :in_doubt, _))
 }
 
+test "so does one that gives only a route and cargo, with a slip in one of them" {
+  address = shipment.replace(each("Shanghai", "Rotterdam", "tiles"), "typo")
+  change = each(withdraw("x", 30, [address]), amend("x", 30, [address, freight(1)]))
+  expect last_effect([first(), change, accept("yes", 40, [q1])])
+    is :flagged(:refused(_, :in_doubt, _))
+}
+
+test "a mistyped change leaves alone an offer that's two slips away" {
+  tea = shipment.replace("tiles", "tea")
+  address = each(tea.replace("Rotterdam", "Genoa"), "{q2},{tea}")
+  expect last_effect([first(), withdraw("x", 30, [address]), accept("yes", 40, [q1])])
+    == :agreed(0, 0)
+}
+
 fn mistyped() -> Text { "{q1},\"cargo\":\"tyles\"" }
 
 test "a mistyped change to an expired offer still counts once the offer is renewed" {
