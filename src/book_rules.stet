@@ -163,7 +163,7 @@ spec fn Book.doubts_similar(self, before: Book, envelope: Envelope, address: Add
   }
 }
 
-// The address refers to the offer, or has its reference, or its route and cargo.
+// The address refers to the offer, or may be a mistyped one for its negotiation.
 spec fn Book.resembles(self, at: Int, address: Address) -> Bool {
   (address.refers_to is some(id) and is_listed(@offers_by_id.get(id), at))
     or (@negotiation_of(at) is some(negotiation) and negotiation.resembles(address))

@@ -53,8 +53,19 @@ pub spec fn Negotiation.agrees_with(self, address: Address) -> Bool {
     and (if address.cargo is some(given) { given.key == @shipment.cargo.key })
 }
 
-// It has the address's reference, or its route and cargo, whatever else that says.
+// The address may be a mistyped one for this negotiation. One that gives only a route and cargo may
+// be wrong in any one of the three.
 pub spec fn Negotiation.resembles(self, address: Address) -> Bool {
+  @shares_a_part(address)
+    or (address.refers_to is none
+      and address.reference is none
+      and (@agrees_with(Address { ..address, origin: @shipment.origin })
+        or @agrees_with(Address { ..address, destination: @shipment.destination })
+        or @agrees_with(Address { ..address, cargo: @shipment.cargo })))
+}
+
+// It has the address's reference, or its route and cargo, whatever else that says.
+pub spec fn Negotiation.shares_a_part(self, address: Address) -> Bool {
   (address.reference is some(given) and @has_reference(given))
     or (address.origin?.key == @shipment.origin.key
       and address.destination?.key == @shipment.destination.key

@@ -105,9 +105,10 @@ fn World.any_id(edit self, quote: Quote) -> Text {
 fn World.address(edit self, trip: Trip, quote: Quote, id: Str, must_name_it: Bool) -> Text {
   if @rng.below(10) == 0 {
     @mistyped.add(trip.id)
-    return match if @is_vague { @rng.below(3) } else { 0 } {
+    return match if @is_vague { @rng.below(4) } else { 0 } {
       0 => "{refers_to(id)},{reference_field(9)}"
       1 => "{reference_field(quote.reference)},\"cargo\":\"tires\""
+      2 => route_fields(quote.route).replace(["Busan", "port", "tyres"][@rng.below(3)], "typo")
       else => "{reference_field(9)},{route_fields(quote.route)}"
     }
   }
