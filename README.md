@@ -74,7 +74,7 @@ Proved for all inputs, starting from the messages that a log's lines are read as
 - A log that isn't refused gives as many messages as it has lines that aren't blank, and each is handled once. A yes is handled after all that the desk had sent by the time it arrived, and before the rest.
 - An offer is filed with its own charges, reference, route and cargo. An address finds every offer that agrees with all that it gives, and no others. The id of an offer, or of an amendment that was made to it, leads to that offer, and to no other that isn't in doubt.
 - An amendment or a withdrawal is made only to an offer at its address. Each offer there that hasn't expired or been withdrawn is changed, or else is in doubt, and so is each that the amendment would renew.
-- If there's no offer at its address, each one that it refers to, or that has its reference or its route and cargo, is in doubt. One that had ended may instead fall into doubt when it's next amended.
+- If there's no offer at its address, each one that it refers to, or that has its reference or its route and cargo, is in doubt. If it gives only an origin, a destination and a cargo, any two of them are enough. An offer that had ended may instead fall into doubt when it's next amended.
 - Nothing takes back a withdrawal or a doubt.
 
 **Deals**

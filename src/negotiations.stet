@@ -43,6 +43,14 @@ pub fn Negotiation.matches(self, address: Address) -> Bool {
     and allows(address.cargo, @shipment.cargo)
 }
 
+// It differs in at most one of the origin, the destination and the cargo.
+pub fn Negotiation.is_near(self, shipment: Shipment) -> Bool {
+  same_origin = shipment.origin.key == @shipment.origin.key
+  same_destination = shipment.destination.key == @shipment.destination.key
+  same_cargo = shipment.cargo.key == @shipment.cargo.key
+  (same_origin and same_destination) or (same_cargo and (same_origin or same_destination))
+}
+
 fn allows(given: Name?, actual: Name) -> Bool { given is none or given?.key == actual.key }
 
 // Everything that the address says of the reference, route and cargo is true of this one.

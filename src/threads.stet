@@ -10,7 +10,8 @@ pub type Threads {
   by_reference: Map<Text, List<Size>> = Map(),
   by_shipment: Map<ShipmentKey, List<Size>> = Map(),
   by_both: Map<(Text, ShipmentKey), Size> = Map(),
-  waiting: Map<ShipmentKey, Size> = Map(),  // Those that have no reference yet.
+  by_pair: Map<(Text, Text), List<Size>> = Map(),  // By any two of origin, destination and cargo.
+  waiting: Map<ShipmentKey, Size> = Map(),         // Those that have no reference yet.
 }
   // Every negotiation is in the indexes.
   claim every at, negotiation in @negotiations {
@@ -24,7 +25,18 @@ pub type Threads {
     }
   }
 
-  // The indexes have nothing else.
+  claim every at, negotiation in @negotiations {
+    key = key_of(negotiation.shipment)
+    is_listed(@by_pair.get((key.origin, key.destination)), at)
+      and is_listed(@by_pair.get((key.origin, key.cargo)), at)
+      and is_listed(@by_pair.get((key.destination, key.cargo)), at)
+  }
+
+  claim every _, listed in @by_pair {
+    every at in listed { at < @negotiations.size }
+  }
+
+  // The other indexes have nothing else.
   claim every key, listed in @by_shipment {
     every at in listed {
       at < @negotiations.size and key_of(@negotiations[at].shipment) == key
@@ -86,6 +98,9 @@ pub fn Threads.waiting_for(edit self, shipment: Shipment) -> Size {
   at = @negotiations.size
   @negotiations.push(Negotiation.new(shipment))
   @by_shipment.get_or_insert(key, []).push(at)
+  @by_pair.get_or_insert((key.origin, key.destination), []).push(at)
+  @by_pair.get_or_insert((key.origin, key.cargo), []).push(at)
+  @by_pair.get_or_insert((key.destination, key.cargo), []).push(at)
   @waiting[key] = at
   at
 }
@@ -119,6 +134,24 @@ pub fn Threads.resembling(self, address: Address) -> List<Size> {
     result.has(at) == (at < @negotiations.size and @negotiations[at].resembles(address))
   }
 
+  if address.refers_to is not none or address.reference is not none {
+    return @sharing_a_part(address)
+  }
+
+  shipment = address.shipment() else panic("an address with neither has a route and cargo")
+  key = key_of(shipment)
+  var found = Set<Size>()
+  found.extend(@by_pair.get((key.origin, key.destination)) else [])
+  found.extend(@by_pair.get((key.origin, key.cargo)) else [])
+  found.extend(@by_pair.get((key.destination, key.cargo)) else [])
+  found.keys().filter(at => @negotiations[at].is_near(shipment))
+}
+
+fn Threads.sharing_a_part(self, address: Address) -> List<Size> {
+  claim every at: Size {
+    result.has(at) == (at < @negotiations.size and @negotiations[at].shares_a_part(address))
+  }
+
   var found = Set<Size>()
   if address.reference is some(reference) { found.extend(@by_reference.get(reference.key) else []) }
   if address.shipment() is some(shipment) { found.extend(@with_shipment(shipment)) }
@@ -140,5 +173,5 @@ pub fn Threads.matching(self, address: Address) -> List<Size> {
     return [at]
   }
 
-  @resembling(address).filter(at => @negotiations[at].matches(address))
+  @sharing_a_part(address).filter(at => @negotiations[at].matches(address))
 }
