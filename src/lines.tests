@@ -50,6 +50,8 @@ test reason {
   offer("")                                  => "an offer needs at least one charge"
   offer(`{"name":"Fuel","amount":1.005,"currency":"USD"}`) =>
     `"charges[0].amount": must be an amount in whole cents, such as 1250.50`
+  offer(`{"name":"Fuel","amount":"4.200","currency":"EUR"}`) =>
+    `"charges[0].amount": must be an amount in whole cents, such as 1250.50`
   offer(`{"name":"Fuel","amount":1e30,"currency":"USD"}`) =>
     `"charges[0].amount": must be an amount in whole cents, such as 1250.50`
   offer(`{"name":"Fuel","amount":1,"currency":"$"}`) =>
