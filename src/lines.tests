@@ -66,3 +66,17 @@ test reason {
   line("acceptance", "{lane},\"total\":\{\"usd\":1}") =>
     `"usd" in the total isn't a currency code, such as USD`
 }
+
+type Grouped = Int where 100 <= it <= 200_000
+
+// Most prices are round, and it's those that look like a number of whole cents.
+test "an amount with a separator for its thousands is refused, wherever it is" (tens: Grouped) {
+  written = (tens * 10).with_commas().replace(",", each(",", ".", " "))
+  amount = each("\"{written}\"", written)
+  text = each(
+    offer("\{\"name\":\"Fuel\",\"amount\":{amount},\"currency\":\"EUR\"}"),
+    amendment("\"charges\":[\{\"name\":\"Fuel\",\"amount\":{amount}}]"),
+    line("acceptance", "{lane},\"total\":\{\"EUR\":{amount}}"),
+  )
+  expect reason(text) != "it was read"
+}
