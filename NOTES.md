@@ -20,7 +20,7 @@
 - An amendment can renew an expired offer by giving later expiries, or by removing the lapsed charges while others are still good. Nothing brings back a withdrawn offer.
 - The log's format stays as README.md defines it.
 - References, places, cargo and charge names are compared without regard to case or extra spaces. Ids are compared exactly, and a currency is three capital letters.
-- Every currency has two decimal places. An amount that's finer than that is refused, and never rounded.
+- Every currency has two decimal places. An amount that's written with more is refused, and never rounded, even if they're zeros, since 4.200 may mean 4,200.
 - A charge has expired from the very moment of its expiry. One with no expiry never expires.
 - Messages from opposite sides with the same time can't be put in order, so they count as crossed.
 - At the same time, offers come before amendments, those before withdrawals, and acceptances last. Messages of one type keep the log's order.

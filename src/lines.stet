@@ -63,7 +63,17 @@ Figure is Shown {
 Figure is FromText {
   is_number = true
   misfit = "must be an amount in whole cents, such as 1250.50"
-  fn read(text: Str) -> Figure? { Figure { amount: try Amount.read(text) } }
+  fn read(text: Str) -> Figure? {
+    if has_extra_places(text) { return none }
+    Figure { amount: try Amount.read(text) }
+  }
+}
+
+// Even a zero counts, since 4.200 may mean 4,200. Only a program writes an exponent, as in 1.234E7.
+fn has_extra_places(text: Str) -> Bool {
+  text.cut('.') is (_, some(places))
+    and places.size > 2
+    and places.bytes.all(each => each.is_digit())
 }
 
 // An unknown field is refused, since a misspelled "expires" would leave an offer open for ever.

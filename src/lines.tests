@@ -80,3 +80,10 @@ test "an amount with a separator for its thousands is refused, wherever it is" (
   )
   expect reason(text) != "it was read"
 }
+
+test "an amount may have up to two places, or an exponent" {
+  amount = each("12340000", "12340000.0", `"12340000.00"`, "1.234E7")
+  text = offer("\{\"name\":\"Fuel\",\"amount\":{amount},\"currency\":\"IDR\"}")
+  :offer(_, _, charges) = parse(text).body else panic("it's an offer")
+  expect charges.total().text() == "IDR 12,340,000.00"
+}
