@@ -93,3 +93,8 @@ test "it does say so if the yes gives that price or names its message" {
   expect flags_after([amend("x", 35, [q1, freight(800)]), accept("y", 40, [address])])[1]
     == "  The customer said yes to USD 900.00, as of a:"
 }
+
+test "a request with no reference that crossed a withdrawal is flagged" {
+  expect flags_after([withdraw("w", 20, [q1]), samples.request("ask", 22, [shipment])]).first()
+    == "FLAG: withdrawal w and request ask crossed in transit."
+}
