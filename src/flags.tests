@@ -98,3 +98,16 @@ test "a request with no reference that crossed a withdrawal is flagged" {
   expect flags_after([withdraw("w", 20, [q1]), samples.request("ask", 22, [shipment])]).first()
     == "FLAG: withdrawal w and request ask crossed in transit."
 }
+
+// The quote expires at minute 100, and each message takes five minutes.
+test "a request about the only quote on its route is flagged just when it crossed a change" {
+  asked = each(90..100)
+  changed = each(82..108)
+  change = each(
+    withdraw("x", changed, [q1]),
+    amend("x", changed, [q1, freight(950)]),
+    amend("x", changed, [q1, samples.extension(each(changed, 500))]),
+  )
+  flagged = flags_after([change, samples.request("ask", asked, [shipment])])
+  expect flagged.any(row => row.ends_with("crossed in transit.")) == ((asked - changed).abs() <= 5)
+}
