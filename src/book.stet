@@ -150,18 +150,25 @@ fn Book.handle(edit self, take message: Message) {
 }
 
 // A request with no reference is about the one negotiation for its shipment that's under way, or
-// else begins a new one.
+// that seemed so to the customer if none is. Otherwise it begins a new one.
 fn Book.request(edit self, envelope: Envelope, reference: Name?, shipment: Shipment) -> Effect {
   claim result is :requested(_)
 
   if reference is some(given) { return :requested(@threads.find_or_open(given, shipment)) }
-  under_way = @threads.with_shipment(shipment).filter(at => @is_under_way(at, envelope.received))
+  var under_way = @under_way(shipment, offer => offer.is_open(envelope.received))
+  if under_way.is_empty() {
+    under_way = @under_way(shipment, offer => offer.may_seem_open(envelope.sent))
+  }
+
   :requested(if under_way is [only] { only } else { @threads.waiting_for(shipment) })
 }
 
-fn Book.is_under_way(self, at: Size, now: Moment) -> Bool {
-  negotiation = @threads.negotiations[at]
-  negotiation.deal is none and negotiation.offers.any(offer => @offers[offer].is_open(now))
+// The shipment's negotiations that have no deal, and an offer that passes the test.
+fn Book.under_way(self, shipment: Shipment, is_open: fn(Offer) -> Bool) -> List<Size> {
+  @threads.with_shipment(shipment).filter(at => {
+    negotiation = @threads.negotiations[at]
+    negotiation.deal is none and negotiation.offers.any(offer => is_open(@offers[offer]))
+  })
 }
 
 fn Book.offer(

@@ -214,9 +214,14 @@ test "a request with no reference waits, unless just one negotiation is under wa
   expect summary([first(), withdraw("off", 20, [q1]), ask]) == ["a off", "ask"]
   expect summary([first(), offer("c", 20, [q2, shipment, freight(800)]), ask]) == ["a", "c", "ask"]
 
-  // The offer has to be open when the request arrives.
-  expect summary([first(), request("ask", 94, [shipment])]) == ["a ask"]
-  expect summary([first(), request("ask", 95, [shipment])]) == ["a", "ask"]
+  // One that ends while the request is on its way counts only if no other is open.
+  expect summary([first(), request("ask", each(94, 95, 99), [shipment])]) == ["a ask"]
+  expect summary([first(), request("ask", 100, [shipment])]) == ["a", "ask"]
+  expect summary([
+    first(),
+    offer("c", 20, [q2, shipment, freight(800)]),
+    request("ask", 95, [shipment]),
+  ]) == ["a", "c ask"]
 }
 
 test "a renewal passes over a withdrawn offer" {

@@ -80,6 +80,11 @@ pub fn Offer.is_in_play(self, now: Moment, may_be_renewed: Bool) -> Bool {
   may_be_renewed or not @has_surely_expired(now)
 }
 
+// Whether the customer could take the offer to stand, from what has reached them by now.
+pub fn Offer.may_seem_open(self, now: Moment) -> Bool {
+  @is_in_play(now, may_be_renewed: @versions.any(version => now <= version.envelope.received))
+}
+
 // The message with this id made the offer, or amended it.
 pub spec fn Offer.has_message(self, id: Text) -> Bool {
   any version in @versions { version.envelope.id == id }
