@@ -283,3 +283,13 @@ test "a yes that's sent just as a price arrives isn't taken as a yes to another 
   // A minute earlier, the customer can't have read it.
   expect last_effect([other, news, accept("yes", 34, [shipment, total(800)])]) == :agreed(0, 0)
 }
+
+test "a yes that fits no offer is told with one whose withdrawal hadn't reached the customer" {
+  yes = each(
+    accept("yes", 15, [shipment]),
+    accept("yes", 16, [shipment, total(1)]),
+    accept("yes", 16, [`"reference":"Q-9"`, shipment]),
+  )
+  lines = [first(), withdraw("off", 18, [q1]), offer("c", 19, [q2, shipment, freight(800)]), yes]
+  expect summary(lines)[0] == "a off yes"
+}
