@@ -30,6 +30,7 @@
 - An amendment applies whole or not at all. It can't remove a charge that isn't there, or leave none.
 - An offer that's in doubt fits an acceptance with any total, and isn't taken to have expired.
 - An offer also fits an acceptance with any total if one of its messages arrived just as the yes was sent, or had overtaken an earlier one that was still on its way. That makes no deal on it, but stops one on another offer.
+- An acceptance that fits no offer is listed with those that it matches or resembles, and that the customer could take to be open.
 - The first good acceptance to arrive makes the deal. A later one is flagged, and so is a later change to the agreed offer.
 - A flag stays in the report even if a later acceptance makes a deal.
 - Negotiations are listed in the order that they began, and times are printed in UTC. The clock is never read, so a log gives the same report on any day.

@@ -333,10 +333,11 @@ fn Book.judge(self, address: Address, yes: Yes) -> Effect {
     :deal(fit) => :agreed(fit.offer, @offers[fit.offer].versions.size - 1)
     :refused(fit, reason) => :flagged(:refused(fit, reason, @offers[fit.offer].versions.size - 1))
     :fits_several(offers) => :flagged(:fits_several(offers))
-    :fits_none if addressed.is_empty() =>
-      :flagged(:fits_none(@similar(address).filter(at => @offers[at].is_open(yes.envelope.sent))))
+    :fits_none if addressed.is_empty() => :flagged(
+      :fits_none(@similar(address).filter(at => @offers[at].may_seem_open(yes.envelope.sent)))
+    )
     :fits_none =>
-      :flagged(:fits_none(@preferring(addressed, offer => offer.is_open(yes.envelope.sent))))
+      :flagged(:fits_none(@preferring(addressed, offer => offer.may_seem_open(yes.envelope.sent))))
   }
 }
 
