@@ -362,6 +362,11 @@ test "if each message names its offer, the first real deal in each negotiation i
   expect world.deals_found().sorted() == firsts.values().sorted()
 }
 
+// A currency that comes to nothing is the same as one that's left out.
+fn nonzero_sums(price: Str) -> List<Text> {
+  price.split_text(" + ").filter(sum => not sum.ends_with(" 0.00")).map(sum => Text(sum))
+}
+
 // Returns how many flags give the price that the customer accepted.
 fn expect_only_true_prices_in_flags(world: World) -> Int {
   rows = world.sections().join([])
@@ -370,7 +375,8 @@ fn expect_only_true_prices_in_flags(world: World) -> Int {
     flag = "FLAG: acceptance {consent.trip.id} makes no deal"
     at = rows.find_where(row => row.starts_with(flag)) else continue
     said = rows[at + 1].strip_prefix("The customer said yes to ") else continue
-    expect said.starts_with("{world.quotes[consent.quote].states[consent.state].price()},")
+    accepted = world.quotes[consent.quote].states[consent.state]
+    expect nonzero_sums(said.cut(',').0) == nonzero_sums(accepted.price())
     count += 1
   }
 
