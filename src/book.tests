@@ -293,3 +293,13 @@ test "a yes that fits no offer is told with one whose withdrawal hadn't reached 
   lines = [first(), withdraw("off", 18, [q1]), offer("c", 19, [q2, shipment, freight(800)]), yes]
   expect summary(lines)[0] == "a off yes"
 }
+
+test "a mistyped amendment that overtook its offer stops a deal on another" {
+  lines = [
+    offer("c", 0, [q2, shipment, freight(700)]),
+    samples.line("offer", "a", 10, 90, [q1, shipment, freight(900)]),
+    amend("x", 20, [mistyped(), freight(800)]),
+    accept("yes", 30, [shipment]),
+  ]
+  expect last_effect(lines) == :flagged(:fits_several([0, 1]))
+}
