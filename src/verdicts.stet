@@ -208,9 +208,10 @@ spec fn may_have_any_total(offer: Offer, yes: Yes) -> Bool {
   }
 }
 
-// The offer may fit, and the customer couldn't be sure that it had ended.
+// The offer may fit, and the customer couldn't be sure that it had ended. They may have read the
+// message that put it in doubt, even if nothing else had arrived.
 pub spec fn could_mean(offer: Offer, yes: Yes) -> Bool {
-  (fits(offer, yes) or may_have_any_total(offer, yes))
+  (fits(offer, yes) or may_have_any_total(offer, yes) or offer.doubted_by is not none)
     and (if offer.withdrawal is some(withdrawal) { yes.envelope.sent <= withdrawal.received })
     and (offer.doubted_by is not none
       or not customer_had(offer.versions, yes)
