@@ -28,7 +28,7 @@
 - An amendment or a withdrawal passes over withdrawn and expired offers if an open one fits too. But an amendment doesn't pass over an expired offer that it may be renewing: any, if it sets an expiry, or one that still has a good charge, if it removes one.
 - An amendment or a withdrawal that fits no offer *resembles* the offers that it refers to, that the message it refers to resembled, or that have its reference, or its route and cargo. If it gives only an origin, a destination and a cargo, any two of them are enough. It casts doubt on them, unless they've expired or their withdrawal has reached the customer. An amendment that sets an expiry or removes a charge may be a renewal, so it casts doubt on the expired ones too. The rest fall into doubt if they're ever amended again.
 - An amendment applies whole or not at all. It can't remove a charge that isn't there, or leave none.
-- An offer that's in doubt fits an acceptance with any total, and isn't taken to have expired.
+- An offer that's in doubt fits an acceptance with any total, even before it has arrived, and isn't taken to have expired.
 - An offer also fits an acceptance with any total if one of its messages arrived just as the yes was sent, or had overtaken an earlier one that was still on its way. That makes no deal on it, but stops one on another offer.
 - An acceptance that fits no offer is listed with those that it matches or resembles, and that the customer could take to be open.
 - The first good acceptance to arrive makes the deal. A later one is flagged, and so is a later change to the agreed offer.

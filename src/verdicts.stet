@@ -50,10 +50,7 @@ pub fn decide(offers: [Offer], addressed: [Size], yes: Yes) -> Verdict {
   // A plain yes to the only offer is a deal, if that stands and the customer has all of it.
   claim if addressed.size == 1 and is_plain_yes_to(offers[addressed[0]], yes) { result is :deal(_) }
 
-  fitting = addressed.filter(at => {
-    accepted_version(offers[at], yes) is not none or maybe_read(offers[at], yes) is not none
-  })
-
+  fitting = addressed.filter(at => may_fit(offers[at], yes))
   open = fitting.filter(at => not is_known_to_have_ended(offers[at], yes))
   candidates = if open.is_empty() { fitting } else { open }
   if candidates.is_empty() { return :fits_none }
@@ -72,6 +69,13 @@ pub fn decide(offers: [Offer], addressed: [Size], yes: Yes) -> Verdict {
 
     :deal(fit)
   }
+}
+
+// An offer is ruled out only if it's known what the customer had of it.
+fn may_fit(offer: Offer, yes: Yes) -> Bool {
+  accepted_version(offer, yes) is not none
+    or maybe_read(offer, yes) is not none
+    or offer.doubted_by is not none
 }
 
 // Messages with the same time can't be put in order, so the customer isn't taken to have read it.
