@@ -303,3 +303,18 @@ test "a mistyped amendment that overtook its offer stops a deal on another" {
   ]
   expect last_effect(lines) == :flagged(:fits_several([0, 1]))
 }
+
+test "a withdrawal of an amendment that fitted two offers isn't guessed to end the open one" {
+  target = each("x", "again")
+  lines = [
+    first(),
+    second(),
+    amend("x", 30, [q1, freight(1)]),
+    withdraw("off", 40, [refers_to("b")]),
+    amend("again", 45, [refers_to("x"), freight(2)]),
+    withdraw("repeat", 50, [refers_to(target)]),
+    offer("c", 60, [q2, shipment, freight(800)]),
+    accept("yes", 70, [shipment]),
+  ]
+  expect last_effect(lines) == :flagged(:fits_several([0, 2]))
+}
