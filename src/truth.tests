@@ -406,27 +406,20 @@ fn Post.is_told_in(self, rows: [Text]) -> Bool {
   rows.any(row => row.starts_with("2027") and @is_named_in(row))
 }
 
-// The amendment that couldn't be placed, if the message refers to one, perhaps by way of others.
-fn World.puzzle_behind(self, at: Size, rows: [Text]) -> Post? {
-  target = try @posts.find_where(earlier => @lines[at].contains(refers_to(earlier.trip.id)))
-  if @posts[target].is_flagged_in(rows, "fits") { return @posts[target] }
-  @puzzle_behind(target, rows)
+// Whether the message refers to an amendment that couldn't be placed, perhaps by way of others.
+fn World.refers_to_a_puzzle(self, at: Size, rows: [Text]) -> Bool {
+  target =
+    @posts.find_where(earlier => @lines[at].contains(refers_to(earlier.trip.id))) else return false
+  @posts[target].is_flagged_in(rows, "fits") or @refers_to_a_puzzle(target, rows)
 }
 
 // Whether the log tells which negotiation the message is in. It needn't if the message is mistyped,
-// or refers to an amendment that couldn't be placed. Then it has to be flagged, unless it's a
-// change to the one that's still open of the offers which that amendment put in doubt.
+// or refers to an amendment that couldn't be placed. Then it has to be flagged.
 fn World.can_be_placed(self, at: Size, sections: [List<Text>]) -> Bool {
   post = @posts[at]
   rows = sections.join([])
-  if @mistyped.has(post.trip.id) {
-    expect post.is_flagged_in(rows)
-    return false
-  }
-
-  puzzle = @puzzle_behind(at, rows) else return true
-  is_beside_it = sections.any(each => post.is_told_in(each) and puzzle.is_flagged_in(each, "fits"))
-  expect post.is_flagged_in(rows) or (is_beside_it and not post.is_from_customer())
+  if not @mistyped.has(post.trip.id) and not @refers_to_a_puzzle(at, rows) { return true }
+  expect post.is_flagged_in(rows)
   false
 }
 
@@ -445,6 +438,13 @@ fn expect_every_message_in_place(world: World) {
 
 test "every message is told in the negotiation that its sender meant" (seed: u64) {
   expect_every_message_in_place(play(seed, is_vague: each(false, true)))
+}
+
+test "that holds of many vague logs" {
+  set_time_limit(120s)
+  for seed in 0..3000 {
+    expect_every_message_in_place(play(u64(seed), is_vague: true))
+  }
 }
 
 fn Post.is_from_customer(self) -> Bool { @kind == "request" or @kind == "acceptance" }
