@@ -25,7 +25,7 @@
 - Messages from opposite sides with the same time can't be put in order, so they count as crossed.
 - At the same time, offers come before amendments, those before withdrawals, and acceptances last. Messages of one type keep the log's order.
 - A request with no reference joins the negotiation for its route and cargo if just one has an open offer and no deal. If none has, an offer counts as open if the customer could take it to be when they sent the request. Otherwise it waits for the next new reference with that route and cargo.
-- An amendment or a withdrawal passes over withdrawn and expired offers if an open one fits too. But an amendment doesn't pass over an expired offer that it may be renewing: any, if it sets an expiry, or one that still has a good charge, if it removes one.
+- An amendment or a withdrawal with no `refers_to` passes over withdrawn and expired offers if an open one fits too. But an amendment doesn't pass over an expired offer that it may be renewing: any, if it sets an expiry, or one that still has a good charge, if it removes one.
 - An amendment or a withdrawal that fits no offer *resembles* the offers that it refers to, that the message it refers to resembled, or that have its reference, or its route and cargo. If it gives only an origin, a destination and a cargo, any two of them are enough. It casts doubt on them, unless they've expired or their withdrawal has reached the customer. An amendment that sets an expiry or removes a charge may be a renewal, so it casts doubt on the expired ones too. The rest fall into doubt if they're ever amended again.
 - An amendment applies whole or not at all. It can't remove a charge that isn't there, or leave none.
 - An offer that's in doubt fits an acceptance with any total, even before it has arrived, and isn't taken to have expired.

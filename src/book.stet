@@ -221,7 +221,7 @@ fn Book.meant_by(self, address: Address, amendment: Amendment, now: Moment) -> L
     }
   }
 
-  @preferring(@addressed(address), offer => offer.may_stand_after(amendment, now))
+  @changeable(address, offer => offer.may_stand_after(amendment, now))
 }
 
 fn Book.amend_offer(edit self, at: Size, envelope: Envelope, amendment: Amendment) -> Effect {
@@ -252,7 +252,7 @@ fn Book.withdraw(edit self, envelope: Envelope, address: Address) -> Effect {
   claim result is :withdrew(_) | :flagged(_)
   claim @took_withdrawal(old self, envelope, address)
 
-  candidates = @preferring(@addressed(address), offer => offer.is_open(envelope.sent))
+  candidates = @changeable(address, offer => offer.is_open(envelope.sent))
   match candidates {
     [] => @fit_none(envelope, address, may_renew: false)
     [only] => @withdraw_offer(only, envelope)
@@ -379,6 +379,12 @@ fn Book.offers_in(self, negotiations: [Size]) -> List<Size> {
   claim if negotiations.all_distinct(home => home) { result.all_distinct(at => at) }
 
   negotiations.flat_map(at => @threads.negotiations[at].offers)
+}
+
+// A loose change passes over ended offers if it can. One that gives an id may well mean an ended
+// one.
+fn Book.changeable(self, address: Address, stands: fn(Offer) -> Bool) -> List<Size> {
+  @preferring(@addressed(address), offer => address.refers_to is not none or stands(offer))
 }
 
 // Those that pass the test, or all of them if none does.
