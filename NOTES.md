@@ -1,7 +1,13 @@
 # Notes
 
 ## Open questions about the spec
-- **How far back should a mistyped renewal cast doubt?** An amendment that fits no offer, and sets an expiry or removes a charge, may have been renewing any expired offer that it resembles. Here they're all put in doubt, or a later yes to the renewed one could become a deal on another. So one such line with a wrong reference flags every old quote on its route, and a later yes that gives only the route fits them all, until the line is corrected. Is there an age beyond which an offer is never renewed?
+The first four can each give a wrong AGREED.
+- **Should a message that gives no id pass over an expired offer?** Here it does, with no flag. Say that Q-1 was offered at USD 900 and at USD 1,700. A plain yes to Q-1, a minute after the first expires, is a deal at USD 1,700. A new price that was meant for the expired offer likewise goes to the open one. Flagging these would also flag plain messages about any quote that replaced an expired one. Should an offer count for some time after it expires?
+- **Should an amendment have to say that a charge is new?** Here "Frieght, USD 850" is added beside "Freight, USD 900", and the deal is USD 1,750, with no flag unless the yes gives a total. Telling a misspelling from a new charge would take a change to the log's format.
+- **Should two amendments with the same time be flagged if they conflict?** Here the later line wins, with no flag, so a log that's sorted newest first gives the other price. Flagging them would hold up a correction that's made within the minute.
+- **Should a change that resembles no offer hold up deals?** Here a withdrawal of "Q1", with no route and cargo, is flagged at the end of the report, and Q-1 can still be AGREED. The alternative is to put every open offer in doubt.
+- **Should a request with no reference be checked against every negotiation for its route and cargo?** Here it's in just one. If two are under way it's in neither, so it isn't flagged for crossing a change to one of them.
+- **How far back should a mistyped renewal cast doubt?** An amendment that fits no offer, and sets an expiry or removes a charge, may have been renewing any expired offer that it resembles. Here they're all put in doubt, or a later yes to the renewed one could become a deal on another. So one such line with a wrong reference or cargo flags every old quote on its route, and a later yes that gives only the route fits them all, until the line is corrected. Is there an age beyond which an offer is never renewed?
 
 ## Rules that must always hold
 1. An amendment changes only the charges it names.
@@ -19,7 +25,7 @@
 - A new offer doesn't replace an earlier one. Both stand, as alternatives, until they expire or are withdrawn.
 - An amendment can renew an expired offer by giving later expiries, or by removing the lapsed charges while others are still good. Nothing brings back a withdrawn offer.
 - The log's format stays as README.md defines it.
-- References, places, cargo and charge names are compared without regard to case or extra spaces. Ids are compared exactly, and a currency is three capital letters.
+- References, places, cargo and charge names are compared without regard to case or extra spaces. Turkish İ and ı aren't paired with i and I. Ids are compared exactly, and a currency is three capital letters.
 - Every currency has two decimal places. An amount that's written with more is refused, and never rounded, even if they're zeros, since 4.200 may mean 4,200.
 - A charge has expired from the very moment of its expiry. One with no expiry never expires.
 - Messages from opposite sides with the same time can't be put in order, so they count as crossed.
@@ -32,5 +38,6 @@
 - An offer also fits an acceptance with any total if one of its messages arrived just as the yes was sent, or had overtaken an earlier one that was still on its way. That makes no deal on it, but stops one on another offer.
 - An acceptance that fits no offer is listed with those that it matches or resembles, and that the customer could take to be open.
 - The first good acceptance to arrive makes the deal. A later one is flagged, and so is a later change to the agreed offer.
+- An amendment that comes after a withdrawal or a deal is flagged, and `--turns` doesn't list its charges. A withdrawn offer is listed at its last price, even one from after the withdrawal.
 - A flag stays in the report even if a later acceptance makes a deal.
 - Negotiations are listed in the order that they began, and times are printed in UTC. The clock is never read, so a log gives the same report on any day.

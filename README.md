@@ -29,7 +29,7 @@ Q-102: Busan to Genoa, 1 x 20GP tyres
 It exits with 0 if nothing is flagged, 1 if something is, 2 if the log can't be read, and 3 if the report couldn't be written. A log with a bad line gets no report, only its bad lines' numbers and what's wrong with them.
 
 ## The log
-Each line is one message in JSON, and the lines can be in any order. [demo/week.jsonl](demo/week.jsonl) has every type. An unknown field is an error.
+Each line is one message in JSON, and the lines can be in any order, except that two of one type with the same time are taken in the log's order. [demo/week.jsonl](demo/week.jsonl) has every type. An unknown field is an error.
 
 Every message has a unique `id`, a `type`, the time it was `sent` and, if that's later, the time it was `received`. A time includes its zone, as in `2027-01-04T09:00:00Z` or `2027-01-04T17:00:00+08:00`.
 
@@ -43,7 +43,7 @@ Every message has a unique `id`, a `type`, the time it was `sent` and, if that's
 
 - **An address** is `refers_to` (the id of an earlier offer or amendment), or a `reference`, or `origin`, `destination` and `cargo` together. It may give more, and all that it gives has to match.
 - **A charge** is `{"name":"Fuel","amount":"610.40","currency":"USD","expires":"2027-01-08T17:00:00Z"}`, where `expires` is optional. An amount has at most two decimal places, needn't be in quotes, and is negative for a discount.
-- **In an amendment,** a charge gives its name and only what changes. A new charge needs an amount and a currency. `remove` is a list of names.
+- **In an amendment,** a charge gives its name and only what changes. A new charge needs an amount and a currency, and any name that the offer doesn't have is a new charge, even a misspelling. `remove` is a list of names.
 
 A charge that an amendment adds without an expiry takes the latest of these:
 - the expiries of the offer's charges just before that amendment, including those that it removes
@@ -54,7 +54,7 @@ If one of those earlier charges had no expiry, the added charge has none. The ex
 ## How it decides
 A negotiation is one reference, route and cargo. It can have several offers, and at most one deal. An acceptance is a deal if all of these hold, and is flagged otherwise:
 
-- It fits exactly one offer, by its address and its total. Offers that the customer could know had ended are passed over.
+- It fits exactly one offer, by its address and its total. Offers that the customer could know had ended are passed over. Any total fits an offer if the log can't tell what the customer had of it.
 - When it arrived, the offer hadn't been withdrawn, and none of its charges had expired.
 - The offer and all its amendments had reached the customer before it was sent.
 - The prices that it accepts are the current ones. Its `total` says which it accepts, or else its `refers_to` does, or else they're the latest.
@@ -87,16 +87,18 @@ Proved for all inputs, starting from the messages that a log's lines are read as
 **The report**
 - Every negotiation is printed. Its outcome is AGREED just when it has a deal, and then names that deal's total, yes and offer.
 - Every message is in a negotiation, or else is flagged.
-- Of a negotiation's messages, every two that crossed are found, and no others.
-- Apart from `--help`, the command exits with 0 or 1 only once it has printed the whole report. It's then 1 just when a message is flagged or two in one negotiation crossed.
+- Of a negotiation's messages, every two that crossed are found, and no others. Printing each of them is only tested.
+- Once its options are read, the command exits with 0 or 1 only once it has printed the whole report. It's then 1 just when a message is flagged or two in one negotiation crossed.
 
 Only tested:
 - reading the file, reading a line as a message, and which names count as the same
 - which negotiations a message is listed in, and so whether two that crossed are in the same one
-- that a change which can be placed is made, and doesn't just cast doubt, and which expired or withdrawn offers it may mean
+- that a change which can be placed is made, and doesn't just cast doubt, and which other expired or withdrawn offers it may mean
 - that any other good yes is a deal, such as one that picks its offer by `refers_to` or by its total
 - the report's wording: amounts and times as text, the charges under a deal, each flag's lines, and `--turns`.
 
-src/truth.tests plays out thousands of negotiations in which every message's meaning is known. They have two currencies, requests, mistyped addresses and amendments that can't be applied. It checks that each deal that's printed really happened, and that messages and crossings are told in the right negotiation. A mistyped address there is still right in one part. One that's wholly wrong can't be tied to its offer, so it's flagged, but stops no deal, and one that happens to name another offer isn't noticed at all.
+src/truth.tests plays out thousands of negotiations in which every message's meaning is known. They have two currencies, requests, mistyped addresses, messages that overtake each other and amendments that can't be applied. It checks that each deal that's printed really happened, that a flag gives the price that the customer really accepted, and that messages and crossings are told in the right negotiation.
 
-A million messages take about 10 seconds and under 2 GB. It's slower if thousands of quotes have the very same route and cargo and their messages give no reference: 2,500 such quotes take a second, and 25,000 take a minute and a half.
+The people there never mean an ended offer without naming it, unless they're renewing it, and a mistyped address still resembles its offer. One that doesn't, such as a wrong reference with no route and cargo, is flagged but stops no deal. One that happens to name another offer isn't noticed at all.
+
+A million messages take about 10 seconds and under 2 GB. It's slower if messages give only an address that thousands of quotes share, such as one route and cargo: 2,500 such quotes take a second, and 25,000 take a minute and a half. If those quotes never expire, each yes is also flagged under all the earlier ones, and 3,000 make a report of over 300 MB.
