@@ -52,6 +52,7 @@ fn mistakes_in_ids(entries: [Entry]) -> List<Mistake> {
 
   var earlier = Map<Text, Size>(), mistakes = List<Mistake>()
   for at, entry in entries {
+    // Every id so far is filed, so a repeat can't go unnoticed.
     invariant every each in entries[..at] { earlier.has(each.message.envelope.id) }
     invariant if mistakes.is_empty() {
       entries[..at].all_distinct(each => each.message.envelope.id)
