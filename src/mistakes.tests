@@ -1,0 +1,97 @@
+// What the report makes of people's mistakes, where the wrong guess would be a deal.
+import ./book
+import ./logs
+import ./report { Report }
+import ./samples { expires, freight, line, q1, q2, total }
+
+const tiles = `"origin":"Shanghai","destination":"Rotterdam","cargo":"2 x 40HC tiles"`
+
+// A time on a day in January.
+fn at(day: Int, hour: Int = 9, minute: Int = 0) -> Int { ((day - 1) * 24 + hour) * 60 + minute }
+
+// Messages here arrive as soon as they're sent.
+fn message(kind: Str, id: Str, sent: Int, fields: [Str]) -> Text {
+  line(kind, id, sent, sent, fields)
+}
+
+fn yes(id: Str, sent: Int, fields: [Str]) -> Text { message("acceptance", id, sent, fields) }
+
+fn cheap() -> Text {
+  message("offer", "o1", at(4), [q1, tiles, expires(at(8, 17)), freight(900)])
+}
+
+fn dear(sent: Int = at(4, 9, 5), reference: Str = q1, dollars: Int = 1700) -> Text {
+  message("offer", "o2", sent, [reference, tiles, expires(at(15, 17)), freight(dollars)])
+}
+
+fn report_of(lines: [Text]) -> Report {
+  report.write(book.replay(logs.parse(lines.join(""))), shows_turns: false)
+}
+
+fn flagged(text: Str) -> Report { Report { text: "{text}\n", has_flags: true } }
+fn clean(text: Str) -> Report { Report { text: "{text}\n", has_flags: false } }
+
+test "a yes that's a minute late for one offer isn't a deal on the other" {
+  expect report_of([cheap(), dear(), yes("y1", at(8, 17, 1), [q1])]) == flagged("""
+    Q-1: Shanghai to Rotterdam, 2 x 40HC tiles
+      No deal.
+        Offer o1: USD 900.00, good until 2027-01-08 17:00 UTC.
+        Offer o2: USD 1,700.00, good until 2027-01-15 17:00 UTC.
+      FLAG: acceptance y1 fits 2 offers: o1, o2.
+
+    1 negotiation: 0 agreed, 1 flagged for a person.
+    """)
+}
+
+test "an expired offer counts for less than 72 hours" {
+  lines = [cheap(), dear(), yes("y1", at(11, 16, 59), [q1]), yes("y2", at(11, 17), [q1])]
+  expect report_of(lines) == flagged("""
+    Q-1: Shanghai to Rotterdam, 2 x 40HC tiles
+      AGREED at USD 1,700.00, when y2 accepted offer o2.
+        Freight  USD  1,700.00  expires 2027-01-15 17:00 UTC
+      FLAG: acceptance y1 fits 2 offers: o1, o2.
+
+    1 negotiation: 1 agreed, 1 flagged for a person.
+    """)
+}
+
+test "an amendment still passes over it, and a total rules it out" {
+  lines = [
+    cheap(),
+    dear(),
+    message("amendment", "a1", at(9), [q1, `"charges":[{"name":"Freight","amount":"1650.00"}]`]),
+    yes("y1", at(10), [q1, total(1650)]),
+  ]
+  expect report_of(lines) == clean("""
+    Q-1: Shanghai to Rotterdam, 2 x 40HC tiles
+      AGREED at USD 1,650.00, when y1 accepted offer o2.
+        Freight  USD  1,650.00  expires 2027-01-15 17:00 UTC
+
+    1 negotiation: 1 agreed, 0 flagged for a person.
+    """)
+}
+
+test "a quote that's sent as an offer expires replaces it" {
+  expect report_of([cheap(), dear(sent: at(8, 17)), yes("y1", at(8, 17, 1), [q1])]) == clean("""
+    Q-1: Shanghai to Rotterdam, 2 x 40HC tiles
+      AGREED at USD 1,700.00, when y1 accepted offer o2.
+        Freight  USD  1,700.00  expires 2027-01-15 17:00 UTC
+
+    1 negotiation: 1 agreed, 0 flagged for a person.
+    """)
+}
+
+test "an expired offer doesn't count if its negotiation has a deal" {
+  lines = [cheap(), yes("y1", at(5), [tiles]), dear(at(7), q2, 950), yes("y2", at(11), [tiles])]
+  expect report_of(lines) == clean("""
+    Q-1: Shanghai to Rotterdam, 2 x 40HC tiles
+      AGREED at USD 900.00, when y1 accepted offer o1.
+        Freight  USD  900.00  expires 2027-01-08 17:00 UTC
+
+    Q-2: Shanghai to Rotterdam, 2 x 40HC tiles
+      AGREED at USD 950.00, when y2 accepted offer o2.
+        Freight  USD  950.00  expires 2027-01-15 17:00 UTC
+
+    2 negotiations: 2 agreed, 0 flagged for a person.
+    """)
+}
