@@ -17,6 +17,9 @@ spec fn Book.is_fair(self, effect: Effect, address: Address, yes: Yes) -> Bool {
   })
     and (if @fits_two(address, yes) { effect is :flagged(:fits_several(_)) })
     and (every at in 0..@offers.size {
+      if @may_be_late_for(at, address, yes) { effect is :flagged(_) }
+    })
+    and (every at in 0..@offers.size {
       if @is_clear_cut(at, address, yes) { effect is :agreed(_, _) }
     })
 }
@@ -40,6 +43,17 @@ spec fn Book.fits_two(self, address: Address, yes: Yes) -> Bool {
         and verdicts.could_mean(other, yes)
     }
   }
+}
+
+// The yes just missed this offer, which has no deal beside it, and hasn't been replaced.
+spec fn Book.may_be_late_for(self, at: Int, address: Address, yes: Yes) -> Bool {
+  @is_addressed(at, address)
+    and @offers.get(at) is some(offer)
+    and verdicts.has_just_missed(offer, yes)
+    and @negotiation_of(at)?.deal is none
+    and every other_at, other in @offers {
+      if @is_addressed(other_at, address) { not verdicts.is_replaced_by(offer, other, yes) }
+    }
 }
 
 // It's a plain yes to this offer, which is the only one at the address, and has no deal beside it.

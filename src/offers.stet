@@ -8,6 +8,8 @@ pub data Version { envelope: Envelope, charges: Charges }
 pub type Offer {
   pub readonly versions: List<Version>,
   pub readonly withdrawal: Envelope? = none,
+  // When a withdrawal first reached the customer. A repeated one may have overtaken the first.
+  pub readonly withdrawal_received: Moment? = none,
   // The id of a message that may have changed or withdrawn this offer, but couldn't be applied.
   pub readonly doubted_by: Text? = none,
   // The id of such a message that came after the offer had ended, and couldn't have renewed it.
@@ -39,6 +41,8 @@ pub fn Offer.amend(edit self, take envelope: Envelope, amendment: Amendment) {
 pub fn Offer.withdraw(edit self, take envelope: Envelope) {
   claim @withdrawal is not none
 
+  received = envelope.received
+  @withdrawal_received = min(@withdrawal_received else received, received)
   if @withdrawal is none { @withdrawal = envelope }
 }
 

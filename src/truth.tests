@@ -251,6 +251,17 @@ fn World.withdraw(edit self, trip: Trip, at: Size) {
   @quotes[at].withdrawals.push(trip)
 }
 
+// A customer may overlook an expiry, unless there's been a quote since, or they've already said yes
+// in that negotiation. No world lasts for 72 hours. After a slip, their total could rule it out.
+fn World.may_overlook_expiry(self, quote: Quote) -> Bool {
+  quote.slips.is_empty()
+    and @quotes.all(other => not quote.latest().has_expired(other.states[0].trip.sent))
+    and not @consents.any(consent => {
+      accepted = @quotes[consent.quote]
+      accepted.reference == quote.reference and accepted.route == quote.route
+    })
+}
+
 // The customer accepts a state of the quote that has reached them, and not always the latest. It
 // may have overtaken another, or have arrived within that very minute.
 fn World.accept(edit self, trip: Trip, at: Size) {
@@ -261,8 +272,10 @@ fn World.accept(edit self, trip: Trip, at: Size) {
   newest = arrived.last() else return
   state = if @rng.below(3) == 0 { arrived[@rng.below(arrived.size)] } else { newest }
 
+  is_late = quote.states[newest].has_expired(@now)
+  overlooks_expiry = is_late and @may_overlook_expiry(quote)
   has_ended = quote.withdrawals.any(withdrawal => withdrawal.received < @now)
-    or quote.states[newest].has_expired(@now)
+    or (is_late and not overlooks_expiry)
   address = @address(trip, quote, quote.states[state].trip.id, has_ended or state < newest)
   sums = quote.states[state].totals().map(((currency, sum)) => "\"{currency}\":{sum}")
   total = "\"total\":\{{sums.join(",")}}"
@@ -271,6 +284,9 @@ fn World.accept(edit self, trip: Trip, at: Size) {
     if @rng.below(2) == 0 { [address, total][..] } else { [address][..] },
   )
   @consents.push(Consent { trip, quote: at, state })
+
+  // Nor is there a quote or a yes while this one is on its way.
+  if overlooks_expiry { @now = trip.received + 1 }
 }
 
 // The state that both sides really agreed to by this yes, if they did.

@@ -224,6 +224,23 @@ pub spec fn could_mean(offer: Offer, yes: Yes) -> Bool {
       })
 }
 
+// The yes fits the offer, but was sent less than 72 hours after its first charge expired. No
+// withdrawal of it had reached the customer.
+pub spec fn has_just_missed(offer: Offer, yes: Yes) -> Bool {
+  fits(offer, yes)
+    and (if offer.withdrawal_received is some(received) { yes.envelope.sent <= received })
+    and offer.latest().charges.first_expiry() is some(expiry)
+    and expiry <= yes.envelope.sent
+    and yes.envelope.sent - expiry < 72h
+}
+
+// The other offer is a fresh quote that the yes could mean: it was first sent once this one expired.
+pub spec fn is_replaced_by(offer: Offer, other: Offer, yes: Yes) -> Bool {
+  could_mean(other, yes)
+    and offer.latest().charges.first_expiry() is some(expiry)
+    and expiry <= other.versions[0].envelope.sent
+}
+
 // The offer stands, the customer had all of it, and any total that they give is its latest.
 pub spec fn is_plain_yes_to(offer: Offer, yes: Yes) -> Bool {
   yes.refers_to is none
