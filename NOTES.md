@@ -1,8 +1,7 @@
 # Notes
 
 ## Open questions about the spec
-The first four can each give a wrong AGREED.
-- **Should a message that gives no id pass over an expired offer?** Here it does, with no flag. Say that Q-1 was offered at USD 900 and at USD 1,700. A plain yes to Q-1, a minute after the first expires, is a deal at USD 1,700. A new price that was meant for the expired offer likewise goes to the open one. Flagging these would also flag plain messages about any quote that replaced an expired one. Should an offer count for some time after it expires?
+The first three can each give a wrong AGREED.
 - **Should an amendment have to say that a charge is new?** Here "Frieght, USD 850" is added beside "Freight, USD 900", and the deal is USD 1,750, with no flag unless the yes gives a total. Telling a misspelling from a new charge would take a change to the log's format.
 - **Should two amendments with the same time be flagged if they conflict?** Here the later line wins, with no flag, so a log that's sorted newest first gives the other price. Flagging them would hold up a correction that's made within the minute.
 - **Should a change that resembles no offer hold up deals?** Here a withdrawal of "Q1", with no route and cargo, is flagged at the end of the report, and Q-1 can still be AGREED. The alternative is to put every open offer in doubt.
@@ -18,11 +17,13 @@ The first four can each give a wrong AGREED.
 6. Once a price is agreed, no later message changes it.
 7. Messages that crossed in transit are always flagged, and no message is dropped in silence.
 8. An amendment that gives no expiry never makes an offer last beyond the latest expiry that its charges had, if they all had one.
+9. A yes that may be a late one to an expired offer, as README.md sets out, is never a deal on another.
 
 ## Other rules
 - A yes that crossed an amendment makes no deal. The report gives the charges that the customer said yes to and the price that the desk had moved to, and a person decides. If they may have meant an amendment that they didn't surely have in full, it names that one, and gives the charges that they did have.
 - An offer has to stand until the yes arrives. One that's withdrawn or expires while the yes is on its way makes no deal, and is flagged.
 - A new offer doesn't replace an earlier one. Both stand, as alternatives, until they expire or are withdrawn.
+- A fresh quote replaces an expired offer only for a yes that fits it, and doesn't pass over it. Amending an older offer doesn't make it a fresh quote.
 - An amendment can renew an expired offer by giving later expiries, or by removing the lapsed charges while others are still good. Nothing brings back a withdrawn offer.
 - The log's format stays as README.md defines it.
 - References, places, cargo and charge names are compared without regard to case or extra spaces. Turkish İ and ı aren't paired with i and I. Ids are compared exactly, and a currency is three capital letters.

@@ -54,11 +54,18 @@ If one of those earlier charges had no expiry, the added charge has none. The ex
 ## How it decides
 A negotiation is one reference, route and cargo. It can have several offers, and at most one deal. An acceptance is a deal if all of these hold, and is flagged otherwise:
 
-- It fits exactly one offer, by its address and its total. Offers that the customer could know had ended are passed over. Any total fits an offer if the log can't tell what the customer had of it.
+- It fits exactly one offer, by its address and its total. Offers that the customer could know had ended are passed over, unless the yes may be a late one, as below. Any total fits an offer if the log can't tell what the customer had of it.
 - When it arrived, the offer hadn't been withdrawn, and none of its charges had expired.
 - The offer and all its amendments had reached the customer before it was sent.
 - The prices that it accepts are the current ones. Its `total` says which it accepts, or else its `refers_to` does, or else they're the latest.
 - The offer isn't *in doubt*. An amendment or a withdrawal that fits two offers, fits none or can't be applied puts the offers that it may have meant in doubt, until the log is corrected.
+
+**A late yes.** Where a yes would pass over an expired offer in favor of others that it fits, the expired one still counts if all of these hold. The yes is then flagged as fitting them all.
+- The yes was sent less than 72 hours after that offer expired, which is when its first charge did.
+- Each of those others was first sent before that moment. One sent at it or later is a fresh quote, and replaces the expired one.
+- Its negotiation has no deal, and no withdrawal of it had reached the customer.
+
+Outside those limits, a yes that was meant for the expired offer can be a deal on another, with no flag. A `total` or a `refers_to` still rules the expired one out, even if the total comes from a mistyped amendment to it. A withdrawal or a new price that was meant for it, and has no `refers_to`, goes to the open offer.
 
 Two messages in a negotiation *crossed* if they went opposite ways and neither arrived before the other was sent. [NOTES.md](NOTES.md) has the open questions and the smaller rules.
 
@@ -81,6 +88,7 @@ Proved for all inputs, starting from the messages that a log's lines are read as
 - Every deal was made by a yes that was addressed to its offer, and has the charges that the offer had when the yes arrived. By then none of them had expired, and the offer wasn't withdrawn or in doubt.
 - The offer and all its amendments up to then had reached the customer before they said yes. If the yes gives a total, the deal comes to exactly that. If it gives only a `refers_to`, the deal has the prices that the offer had as of that message.
 - A yes that fits two offers is flagged, unless the customer could be sure that all but one had ended.
+- A yes that may be a late one, as set out above, is never a deal. An offer that's known to have ended counts beside an open one in no other case.
 - A yes with no `refers_to` is a deal if there's just one offer at its address, that one stands and had reached the customer in full, any total is its current one, and its negotiation has no deal yet.
 - No later message changes a deal.
 
@@ -97,8 +105,8 @@ Only tested:
 - that any other good yes is a deal, such as one that picks its offer by `refers_to` or by its total
 - the report's wording: amounts and times as text, the charges under a deal, each flag's lines, and `--turns`.
 
-src/truth.tests plays out thousands of negotiations in which every message's meaning is known. They have two currencies, requests, mistyped addresses, messages that overtake each other and amendments that can't be applied. It checks that each deal that's printed really happened, that a flag gives the price that the customer really accepted, and that messages and crossings are told in the right negotiation.
+src/truth.tests plays out thousands of negotiations in which every message's meaning is known. They have two currencies, requests, mistyped addresses, late yeses, messages that overtake each other and amendments that can't be applied. It checks that each deal that's printed really happened, that a flag gives the price that the customer really accepted, and that messages and crossings are told in the right negotiation.
 
-The people there never mean an ended offer without naming it, unless they're renewing it, and a mistyped address still resembles its offer. One that doesn't, such as a wrong reference with no route and cargo, is flagged but stops no deal. One that happens to name another offer isn't noticed at all.
+The people there never mean an ended offer without naming it, unless they're renewing it or their late yes is within the limits above, and a mistyped address still resembles its offer. One that doesn't, such as a wrong reference with no route and cargo, is flagged but stops no deal. One that happens to name another offer isn't noticed at all.
 
 A million messages take about 10 seconds and under 2 GB. It's slower if messages give only an address that thousands of quotes share, such as one route and cargo: 2,500 such quotes take a second, and 25,000 take a minute and a half. If those quotes never expire, each yes is also flagged under all the earlier ones, and 3,000 make a report of over 300 MB.

@@ -327,7 +327,7 @@ fn Book.judge(self, address: Address, yes: Yes) -> Effect {
     has_just_one(addressed, at)
   }
 
-  match verdicts.decide(@offers, addressed, yes) {
+  match verdicts.decide(@offers, addressed, yes, at => @deal_beside(at) is not none) {
     :deal(fit) | :refused(fit, _) if @deal_beside(fit.offer) is not none =>
       :flagged(:already_agreed(fit.offer))
     :deal(fit) => :agreed(fit.offer, @offers[fit.offer].versions.size - 1)

@@ -165,6 +165,13 @@ test "a change passes over an expired offer, unless it could be renewing it" {
     == :flagged(:fits_several([0, 1]))
 }
 
+test "a late yes fits an expired offer in another negotiation, unless its address rules that out" {
+  quotes = [first(), offer("c", 20, [q2, shipment, freight(800)])]
+  expect summary(quotes + [accept("yes", 110, [shipment])]) == ["a yes", "c yes"]
+  expect last_effect(quotes + [accept("yes", 110, [q2])]) == :agreed(1, 0)
+  expect last_effect([first(), second(), accept("yes", 110, [refers_to("b")])]) == :agreed(1, 0)
+}
+
 test "a removal that may be renewing an expired offer fits that one as well as an open one" {
   fuel = `"charges":[{"name":"Fuel","amount":50,"currency":"USD"}]`
   lines = [

@@ -191,7 +191,14 @@ pub fn Charges.have_expired(self, now: Moment) -> Bool {
 }
 
 fn Charges.expiries(self) -> List<Moment> { @by_key.filter_map((_, charge) => charge.expires) }
-pub fn Charges.first_expiry(self) -> Moment? { @expiries().min() }
+
+pub fn Charges.first_expiry(self) -> Moment? {
+  claim every now: Moment {
+    @have_expired(now) == (result is some(expiry) and expiry <= now)
+  }
+
+  @expiries().min()
+}
 
 // Whether both have the same charges at the same prices, whatever their expiries.
 pub fn Charges.have_same_prices(self, other: Charges) -> Bool {

@@ -15,6 +15,12 @@ pub type Offer {
   // The id of such a message that came after the offer had ended, and couldn't have renewed it.
   pub readonly suspected_by: Text? = none,
 } where versions.size > 0
+  claim if @withdrawal is some(first) {
+    @withdrawal_received is some(earliest) and earliest <= first.received
+  } else {
+    @withdrawal_received is none
+  }
+
   // Nothing takes back a withdrawal or a doubt.
   claim every method { old @withdrawal is none or @withdrawal == old @withdrawal }
   claim every method { old @doubted_by is none or @doubted_by == old @doubted_by }
@@ -40,6 +46,8 @@ pub fn Offer.amend(edit self, take envelope: Envelope, amendment: Amendment) {
 
 pub fn Offer.withdraw(edit self, take envelope: Envelope) {
   claim @withdrawal is not none
+  claim @withdrawal_received == old @withdrawal_received
+    or @withdrawal_received == (old envelope).received
 
   received = envelope.received
   @withdrawal_received = min(@withdrawal_received else received, received)

@@ -4,6 +4,9 @@ import ./messages { Envelope }
 import ./money { Total }
 import ./offers { Offer, Version }
 
+// For this long after an offer expires, a yes may be a late one to it.
+const late_yes_window = 72h
+
 pub data Yes { envelope: Envelope, refers_to: Text? = none, total: Total? = none }
 
 // The positions of an offer, and of the version of it that the customer said yes to.
@@ -20,7 +23,13 @@ pub type Refusal =
 
 // `addressed` has the positions of the offers that match the acceptance's reference, route and
 // cargo. The offers are as they stood when it arrived. A deal is at the offer's latest charges.
-pub fn decide(offers: [Offer], addressed: [Size], yes: Yes) -> Verdict {
+// `is_settled` says whether an offer's negotiation has a deal.
+pub fn decide(
+  offers: [Offer],
+  addressed: [Size],
+  yes: Yes,
+  is_settled: fn(Size) -> Bool,
+) -> Verdict {
   require every at in addressed { at < offers.size }
 
   // An expired or withdrawn offer never becomes a deal.
@@ -47,12 +56,17 @@ pub fn decide(offers: [Offer], addressed: [Size], yes: Yes) -> Verdict {
     }
   }
 
+  // A yes that may be a late one to an expired offer is never a deal.
+  claim every at in addressed {
+    if may_be_late_for(offers[at], offers, addressed, yes) and not is_settled(at) {
+      result is not :deal(_)
+    }
+  }
+
   // A plain yes to the only offer is a deal, if that stands and the customer has all of it.
   claim if addressed.size == 1 and is_plain_yes_to(offers[addressed[0]], yes) { result is :deal(_) }
 
-  fitting = addressed.filter(at => may_fit(offers[at], yes))
-  open = fitting.filter(at => not is_known_to_have_ended(offers[at], yes))
-  candidates = if open.is_empty() { fitting } else { open }
+  candidates = meant_by(offers, addressed, yes, is_settled)
   if candidates.is_empty() { return :fits_none }
   [only] = candidates else return :fits_several(candidates)
 
@@ -69,6 +83,43 @@ pub fn decide(offers: [Offer], addressed: [Size], yes: Yes) -> Verdict {
 
     :deal(fit)
   }
+}
+
+// The offers that a yes may mean. It passes over those that have ended, if it fits any others.
+fn meant_by(
+  offers: [Offer],
+  addressed: [Size],
+  yes: Yes,
+  is_settled: fn(Size) -> Bool,
+) -> List<Size> {
+  require every at in addressed { at < offers.size }
+  claim result.size <= addressed.size and every at in result { addressed.has(at) }
+
+  // If it could mean an open offer, an ended one counts just when the yes may be late for it.
+  claim if any at in addressed { could_mean(offers[at], yes) } {
+    every at in addressed {
+      result.has(at)
+        == (could_mean(offers[at], yes)
+          or (may_be_late_for(offers[at], offers, addressed, yes) and not is_settled(at)))
+    }
+  }
+
+  fitting = addressed.filter(at => may_fit(offers[at], yes))
+  open = fitting.filter(at => not is_known_to_have_ended(offers[at], yes))
+  last_quoted = open.map(at => offers[at].versions[0].envelope.sent).max() else return fitting
+  prove every at in addressed { open.has(at) == could_mean(offers[at], yes) }
+  prove every at in open { offers[at].versions[0].envelope.sent <= last_quoted }
+  prove any at in open { offers[at].versions[0].envelope.sent == last_quoted }
+  prove every at in addressed {
+    may_be_late_for(offers[at], offers, addressed, yes)
+      == (has_just_missed(offers[at], yes)
+        and not offers[at].latest().charges.have_expired(last_quoted))
+  }
+
+  fitting.filter(
+    at => not is_known_to_have_ended(offers[at], yes)
+      or (not is_settled(at) and still_counts(offers[at], yes, last_quoted))
+  )
 }
 
 // An offer is ruled out only if it's known what the customer had of it.
@@ -131,10 +182,24 @@ fn has_total(version: Version, yes: Yes) -> Bool {
 
 fn is_known_to_have_ended(offer: Offer, yes: Yes) -> Bool {
   claim if could_mean(offer, yes) { not result }
+  claim if may_fit(offer, yes) and not result { could_mean(offer, yes) }
 
   if offer.withdrawal is some(withdrawal) and had_arrived(withdrawal, yes) { return true }
   versions_in_hand(offer, yes) == offer.versions.size
     and offer.has_surely_expired(yes.envelope.sent)
+}
+
+// An offer that has only just expired isn't passed over, unless a quote since then replaces it.
+// `last_quoted` is when the newest of the open offers that the yes fits was first sent.
+fn still_counts(offer: Offer, yes: Yes, last_quoted: Moment) -> Bool {
+  claim if may_fit(offer, yes) and not could_mean(offer, yes) {
+    result == (has_just_missed(offer, yes) and not offer.latest().charges.have_expired(last_quoted))
+  }
+
+  if offer.withdrawal_received is some(received) and received < yes.envelope.sent { return false }
+  offer.latest().charges.first_expiry() is some(expiry)
+    and yes.envelope.sent - expiry < late_yes_window
+    and last_quoted < expiry
 }
 
 fn refusal(offer: Offer, version: Size, yes: Yes) -> Refusal? {
@@ -234,11 +299,18 @@ pub spec fn has_just_missed(offer: Offer, yes: Yes) -> Bool {
     and yes.envelope.sent - expiry < 72h
 }
 
-// The other offer is a fresh quote that the yes could mean: it was first sent once this one expired.
+// The other offer is a fresh quote that the yes could mean: it was first sent once this one
+// expired.
 pub spec fn is_replaced_by(offer: Offer, other: Offer, yes: Yes) -> Bool {
   could_mean(other, yes)
     and offer.latest().charges.first_expiry() is some(expiry)
     and expiry <= other.versions[0].envelope.sent
+}
+
+spec fn may_be_late_for(offer: Offer, offers: [Offer], addressed: [Size], yes: Yes) -> Bool {
+  has_just_missed(offer, yes) and every at in addressed {
+    if offers.get(at) is some(other) { not is_replaced_by(offer, other, yes) }
+  }
 }
 
 // The offer stands, the customer had all of it, and any total that they give is its latest.

@@ -34,7 +34,7 @@ fn withdrawn(take offer: Offer, at: Int) -> Offer {
 fn yes_at(at: Int) -> Yes { Yes { envelope: sent_at(at) } }
 
 fn verdict(offers: [Offer], yes: Yes) -> Verdict {
-  decide(offers, List.filled_by(offers.size, at => at), yes)
+  decide(offers, List.filled_by(offers.size, at => at), yes, is_settled: _ => false)
 }
 
 const original = Fit { offer: 0, version: 0 }
@@ -90,8 +90,57 @@ test "an offer is ruled out only once the customer could know that it had ended"
   expect verdict([quote(900), withdrawn(quote(700), 45)], yes_at(50)) == :fits_several([0, 1])
 
   both = [amended(quote(900), 20, Terms { expires: minute(300) }), quote(700)]
-  expect verdict(both, yes_at(100)) == :deal(revision)
-  expect verdict(both, yes_at(99)) == :fits_several([0, 1])
+  expect verdict(both, yes_at(each(99, 100))) == :fits_several([0, 1])
+}
+
+// Sent at this minute, and good for weeks.
+fn lasting(at: Int) -> Offer {
+  var charges = copy quote(1700).latest().charges
+  charges.by_key["freight"].expires = minute(50_000)
+  Offer.new(sent_at(at), charges)
+}
+
+const three_days = 72 * 60
+
+test "an expired offer counts for 72 hours from the expiry of its first charge" {
+  fuel = Change {
+    name: "Fuel",
+    action: :revise(Terms { amount: 5, currency: "USD", expires: minute(900) }),
+  }
+
+  var expired = quote(900)
+  expired.amend(sent_at(20), Amendment { by_key: Map.of_pairs([("fuel", fuel)]) })
+  both = [lasting(0), expired]
+  expect verdict(both, yes_at(each(100, 99 + three_days))) == :fits_several([0, 1])
+  expect verdict(both, yes_at(100 + three_days)) == :deal(original)
+}
+
+test "a fresh quote replaces an expired offer, but only if the yes could mean it" {
+  expect verdict([lasting(99), quote(900)], yes_at(200)) == :fits_several([0, 1])
+  expect verdict([lasting(100), quote(900)], yes_at(200)) == :deal(original)
+  expect verdict([lasting(0), quote(900), lasting(100)], yes_at(200)) == :fits_several([0, 2])
+  expect verdict([lasting(0), quote(900), lasting(50)], yes_at(200)) == :fits_several([0, 1, 2])
+
+  out_of_reach = each(lasting(198), withdrawn(lasting(100), 150))
+  expect verdict([lasting(0), quote(900), out_of_reach], yes_at(200)) == :fits_several([0, 1])
+
+  // An amendment doesn't make an old quote a fresh one.
+  expect verdict([amended(lasting(0), 150, Terms { amount: 1650 }), quote(900)], yes_at(200))
+    == :fits_several([0, 1])
+}
+
+test "an expired offer counts until any withdrawal of it has reached the customer" {
+  expect verdict([lasting(0), withdrawn(quote(900), 195)], yes_at(200)) == :fits_several([0, 1])
+  expect verdict([lasting(0), withdrawn(quote(900), 194)], yes_at(200)) == :deal(original)
+
+  var repeated = quote(900)
+  repeated.withdraw(Envelope { id: "slow", sent: minute(150), received: minute(900) })
+  expect verdict([lasting(0), withdrawn(repeated, 194)], yes_at(200)) == :deal(original)
+}
+
+test "a late yes that gives the expired offer's total is refused as late" {
+  expect verdict([quote(900), lasting(0)], Yes { ..yes_at(200), total: dollars(900) })
+    == :refused(original, :expired)
 }
 
 test "an offer that's in doubt makes no deal" {
