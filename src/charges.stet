@@ -1,5 +1,6 @@
 // The full set of charges in an offer, and what an amendment does to it.
 import ./money { Amount, Currency, Price, Total }
+import ./spellings
 
 pub data Charge { name: Text, price: Price, expires: Moment? }
 
@@ -42,6 +43,9 @@ pub fn Charges.amended(self, amendment: Amendment) -> Charges {
       }
     }
   }
+
+  // No charge is put beside one that it may be misspelling.
+  claim if succeeds { not result.have_a_misspelling(self, amendment) }
 
   // One that only revises charges that are there is never refused.
   claim if not @by_key.is_empty() and every key, change in amendment.by_key {
@@ -91,6 +95,15 @@ pub spec fn Charges.result_from(self, earlier: Charges, amendment: Amendment) ->
     and every key, change in amendment.by_key {
       is_carried_out(change.action, earlier.by_key.get(key), @by_key.get(key), earlier, amendment)
     }
+}
+
+// One of these is new, and may be a misspelling of an earlier one that the amendment left alone.
+pub spec fn Charges.have_a_misspelling(self, earlier: Charges, amendment: Amendment) -> Bool {
+  any added, _ in @by_key {
+    not earlier.by_key.has(added) and any kept, _ in earlier.by_key {
+      not amendment.by_key.has(kept) and spellings.may_misspell(added, kept)
+    }
+  }
 }
 
 // The amendment would leave some charges, and none that has expired.

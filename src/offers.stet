@@ -129,7 +129,8 @@ pub spec fn Offer.was_on_the_table(self, agreed: Int, yes: Envelope) -> Bool {
     }
 }
 
-// It has one more version, which differs from the one before just as the amendment says.
+// It has one more version, which differs from the one before just as the amendment says, and
+// gains no charge that may be a misspelling.
 pub spec fn Offer.is_amended(
   self,
   before: Offer,
@@ -140,6 +141,7 @@ pub spec fn Offer.is_amended(
   @versions.size == count + 1
     and @versions[count].envelope == envelope
     and @versions[count].charges.result_from(before.versions[count - 1].charges, amendment)
+    and not @versions[count].charges.have_a_misspelling(before.versions[count - 1].charges, amendment)
 }
 
 // It isn't withdrawn, and none of its latest charges has expired.

@@ -201,7 +201,11 @@ fn World.amend(edit self, trip: Trip, at: Size) {
       }
       (true, 4) => {
         items[name] = Item { ..fresh, expiry: before[name].expiry }
-        charges.push(new_charge(name, Item { ..fresh, expiry: for_ever }))
+
+        // A slip in a short name can't be told from a new charge.
+        given = if name.size >= 5 { typed } else { Text(name) }
+        charges.push(new_charge(given, Item { ..fresh, expiry: for_ever }))
+        if given != name { has_slip = true }
       }
       (false, 0) => {
         items[name] = fresh
