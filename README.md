@@ -43,13 +43,17 @@ Every message has a unique `id`, a `type`, the time it was `sent` and, if that's
 
 - **An address** is `refers_to` (the id of an earlier offer or amendment), or a `reference`, or `origin`, `destination` and `cargo` together. It may give more, and all that it gives has to match.
 - **A charge** is `{"name":"Fuel","amount":"610.40","currency":"USD","expires":"2027-01-08T17:00:00Z"}`, where `expires` is optional. An amount has at most two decimal places, needn't be in quotes, and is negative for a discount.
-- **In an amendment,** a charge gives its name and only what changes. A new charge needs an amount and a currency, and any name that the offer doesn't have is a new charge, even a misspelling. `remove` is a list of names.
+- **In an amendment,** a charge gives its name and only what changes. A new charge needs an amount and a currency, and can't be a misspelling, as below. `remove` is a list of names.
 
 A charge that an amendment adds without an expiry takes the latest of these:
 - the expiries of the offer's charges just before that amendment, including those that it removes
 - the expiries that the amendment itself gives.
 
 If one of those earlier charges had no expiry, the added charge has none. The expiry that it takes is then its own: it's printed like any other, and moves only when an amendment names that charge. An added charge that gives an expiry keeps it.
+
+**A misspelled charge.** An amendment can't be applied if it adds a charge whose name is one slip from that of a charge which the offer has, and which the amendment neither sets nor removes. A slip is one character added, dropped or changed, or two neighbors swapped, with case and extra spaces ignored. It counts only if both names have five characters or more, and neither has a digit from 0 to 9, so DTHC beside OTHC and "Stop 2" beside "Stop 1" are fine. To add "Tools" beside "Tolls" on purpose, set both in one amendment.
+
+Any other name is a new charge. So "Fule" is still billed beside "Fuel", with no flag, and so is a name with two slips or a digit.
 
 ## How it decides
 A negotiation is one reference, route and cargo. It can have several offers, and at most one deal. An acceptance is a deal if all of these hold, and is flagged otherwise:
@@ -74,6 +78,7 @@ Proved for all inputs, starting from the messages that a log's lines are read as
 
 **Charges and totals**
 - An amendment that's applied leaves alone every charge that it doesn't name, and sets those that it names as it says. A charge that it adds without an expiry gets the one described above.
+- No amendment that's applied puts a charge beside one that it may be misspelling, as set out above, and no other is called a misspelling. Which two names the flag gives is only tested.
 - If all of an offer's charges had an expiry, an amendment that gives none never makes the offer last beyond the latest of them.
 - The total of a set of charges is, in each currency, the exact sum of the charges in that currency. Two totals are called the same just when they're equal in every currency.
 
@@ -105,8 +110,8 @@ Only tested:
 - that any other good yes is a deal, such as one that picks its offer by `refers_to` or by its total
 - the report's wording: amounts and times as text, the charges under a deal, each flag's lines, and `--turns`.
 
-src/truth.tests plays out thousands of negotiations in which every message's meaning is known. They have two currencies, requests, mistyped addresses, late yeses, messages that overtake each other and amendments that can't be applied. It checks that each deal that's printed really happened, that a flag gives the price that the customer really accepted, and that messages and crossings are told in the right negotiation.
+src/truth.tests plays out thousands of negotiations in which every message's meaning is known. They have two currencies, requests, mistyped addresses, late yeses, misspelled charges, messages that overtake each other and amendments that can't be applied. It checks that each deal that's printed really happened, that a flag gives the price that the customer really accepted, and that messages and crossings are told in the right negotiation.
 
 The people there never mean an ended offer without naming it, unless they're renewing it or their late yes is within the limits above, and a mistyped address still resembles its offer. One that doesn't, such as a wrong reference with no route and cargo, is flagged but stops no deal. One that happens to name another offer isn't noticed at all.
 
-A million messages take about 10 seconds and under 2 GB. It's slower if messages give only an address that thousands of quotes share, such as one route and cargo: 2,500 such quotes take a second, and 25,000 take a minute and a half. If those quotes never expire, each yes is also flagged under all the earlier ones, and 3,000 make a report of over 300 MB.
+A million messages take about 10 seconds and under 2 GB. It's slower if messages give only an address that thousands of quotes share, such as one route and cargo: 2,500 such quotes take a second, and 25,000 take a minute and a half. If those quotes never expire, each yes is also flagged under all the earlier ones, and 3,000 make a report of over 300 MB. Each charge that an amendment adds is compared with each that the offer has, so adding 5,000 to an offer of 5,000 takes a third of a second, and 25,000 to 25,000 takes 9 seconds.

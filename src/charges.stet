@@ -18,6 +18,7 @@ pub type Misfit =
   | incomplete(name: Text)  // It adds a charge, without both an amount and a currency.
   | absent(name: Text)      // It removes a charge that the offer doesn't have.
   | nothing_left
+  | misspelled(name: Text, meant: Text)  // It adds a charge beside one with nearly the same name.
 
 // An amendment applies whole or not at all.
 pub fn Charges.amended(self, amendment: Amendment) -> Charges {
@@ -44,8 +45,11 @@ pub fn Charges.amended(self, amendment: Amendment) -> Charges {
     }
   }
 
-  // No charge is put beside one that it may be misspelling.
+  // No charge is put beside one that it may be misspelling, and no other is called that.
   claim if succeeds { not result.have_a_misspelling(self, amendment) }
+  claim if fails Misfit.misspelled(_, _) {
+    any added, _ in amendment.by_key { not @by_key.has(added) and @keep_one_like(added, amendment) }
+  }
 
   // One that only revises charges that are there is never refused.
   claim if not @by_key.is_empty() and every key, change in amendment.by_key {
@@ -65,7 +69,34 @@ pub fn Charges.amended(self, amendment: Amendment) -> Charges {
   }
 
   if by_key.is_empty() { fail Misfit.nothing_left }
+  if @misspelling_in(amendment) is some(misfit) { fail misfit }
   Charges { by_key }
+}
+
+// The first charge that the amendment adds whose name is one slip from one that it leaves alone.
+fn Charges.misspelling_in(self, amendment: Amendment) -> Misfit? {
+  claim (result is not none) == any added, _ in amendment.by_key {
+    not @by_key.has(added) and @keep_one_like(added, amendment)
+  }
+
+  added = amendment.by_key.filter_map((key, change) => {
+    if @by_key.has(key) { return none }
+    (change.name[..], try spellings.of(key))
+  })
+
+  if added.is_empty() { return none }
+  kept = @by_key.filter_map((key, charge) => {
+    if amendment.by_key.has(key) { return none }
+    (charge.name[..], try spellings.of(key))
+  })
+
+  for (name, spelling) in added {
+    if kept.first_where(each => spellings.differ_by_a_slip(spelling, each.1)) is some((meant, _)) {
+      return :misspelled(name, meant)
+    }
+  }
+
+  none
 }
 
 // The expiry of a charge that the amendment adds without one. The charges that it removes count
@@ -100,9 +131,13 @@ pub spec fn Charges.result_from(self, earlier: Charges, amendment: Amendment) ->
 // One of these is new, and may be a misspelling of an earlier one that the amendment left alone.
 pub spec fn Charges.have_a_misspelling(self, earlier: Charges, amendment: Amendment) -> Bool {
   any added, _ in @by_key {
-    not earlier.by_key.has(added) and any kept, _ in earlier.by_key {
-      not amendment.by_key.has(kept) and spellings.may_misspell(added, kept)
-    }
+    not earlier.by_key.has(added) and earlier.keep_one_like(added, amendment)
+  }
+}
+
+spec fn Charges.keep_one_like(self, added: Text, amendment: Amendment) -> Bool {
+  any kept, _ in @by_key {
+    not amendment.by_key.has(kept) and spellings.may_misspell(added, kept)
   }
 }
 

@@ -64,6 +64,74 @@ test "prices differ if either side has a charge that the other lacks" {
   expect not fewer.have_same_prices(quoted()) and not quoted().have_same_prices(fewer)
 }
 
+fn priced(names: [Text]) -> Charges {
+  price = Price { amount: 5, currency: "USD" }
+  Charges { by_key: Map.of(names, name => (name, Charge { name, price, expires: none })) }
+}
+
+const complete = Action.revise(Terms { amount: 850, currency: "USD" })
+
+test "a new charge is refused if it's one slip from another" {
+  (meant, typed) = each(
+    ("freight", "frieght"),
+    ("freight", "rfeight"),
+    ("freight", "freigth"),
+    ("freight", "freights"),
+    ("freight", "reight"),
+    ("freight", "fraight"),
+    ("all in", "all-in"),
+    ("tolls", "tools"),
+    ("péage", "peage"),
+    ("доставка", "доставак"),
+    ("stop ١", "stop ٢"),
+  )
+  expect priced([meant]).amended(amendment([(typed, complete)])) fails :misspelled(typed, meant)
+}
+
+test "it's added if there are two slips, or either name is short or has a digit" {
+  (one, other) = each(
+    ("freight", "friegth"),
+    ("freight", "feright s"),
+    ("freight", "fieright"),
+    ("freight", "frgieht"),
+    ("fuel", "fuels"),
+    ("сбор", "сбой"),
+    ("stop 1", "stop i"),
+    ("stop 0", "stop 9"),
+  )
+  (had, added) = each((one, other), (other, one))
+  expect priced([had]).amended(amendment([(added, complete)])).by_key.size == 2
+}
+
+test "it's added if the amendment also sets or removes the other, or adds both" {
+  action = each(Action.remove, complete, Action.revise(Terms { expires: hour(72) }))
+  expect quoted()
+    .amended(amendment([("frieght", complete), ("freight", action)])).by_key
+    .has("frieght")
+  expect quoted().amended(amendment([("tolls", complete), ("tools", complete)])).by_key.size == 4
+  expect priced(["tolls", "tools"]).amended(amendment([("tools", complete)])).by_key.size == 2
+}
+
+test "the first of the close charges that's left alone is named" {
+  before = priced(["totls", "tools", "tolls"])
+  expect before.amended(amendment([("toils", complete)])) fails :misspelled("toils", "totls")
+  expect before.amended(amendment([("toils", complete), ("totls", :remove)])) fails :misspelled(
+    "toils",
+    "tools",
+  )
+}
+
+test "any other reason to refuse an amendment comes before a misspelling" {
+  bare = Action.revise(Terms { amount: 5 })
+  expect quoted().amended(amendment([("frieght", bare)])) fails :incomplete("frieght")
+  expect quoted().amended(amendment([("frieght", complete), ("seal", bare)])) fails :incomplete(
+    "seal"
+  )
+  expect quoted().amended(amendment([("frieght", complete), ("seal", :remove)])) fails :absent(
+    "seal"
+  )
+}
+
 test "an amendment that doesn't fit the charges is refused" {
   terms = each(Terms { amount: 5 }, Terms { currency: "USD" }, Terms { expires: hour(1) })
   expect quoted().amended(amendment([("fule", :revise(terms))])) fails :incomplete("fule")

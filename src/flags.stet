@@ -82,6 +82,7 @@ fn why_not(misfit: Misfit) -> Text {
     :incomplete(name) => "\"{name}\" is a new charge, so it needs an amount and a currency"
     :absent(name) => "there's no charge \"{name}\" to remove"
     :nothing_left => "it would remove every charge"
+    :misspelled(name, meant) => "\"{name}\" may be a misspelling of \"{meant}\""
   }
 }
 

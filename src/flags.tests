@@ -64,6 +64,8 @@ test "a change that can't be applied says why" {
     == "amendment x casts doubt on offer a: it would remove every charge."
   expect first_flag([amend("x", 20, [q1, `"charges":[{"name":"Fuel","amount":1}]`])])
     .ends_with(`"Fuel" is a new charge, so it needs an amount and a currency.`)
+  expect first_flag([amend("x", 20, [q1, freight(1).replace("Freight", " FREI  GHT")])])
+    == `amendment x casts doubt on offer a: "FREI GHT" may be a misspelling of "Freight".`
   expect first_flag([withdraw("w", 20, [q1]), withdraw("x", 30, [q1])])
     == "withdrawal x is for offer a, which was already withdrawn."
   expect first_flag([accept("y", 20, [q1]), withdraw("x", 30, [q1])])

@@ -141,7 +141,10 @@ pub spec fn Offer.is_amended(
   @versions.size == count + 1
     and @versions[count].envelope == envelope
     and @versions[count].charges.result_from(before.versions[count - 1].charges, amendment)
-    and not @versions[count].charges.have_a_misspelling(before.versions[count - 1].charges, amendment)
+    and not @versions[count].charges.have_a_misspelling(
+      before.versions[count - 1].charges,
+      amendment,
+    )
 }
 
 // It isn't withdrawn, and none of its latest charges has expired.
