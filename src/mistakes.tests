@@ -136,3 +136,29 @@ test "a misspelling can be put right, and short or numbered names can be alike" 
     1 negotiation: 1 agreed, 0 flagged for a person.
     """)
 }
+
+test "a reference with the wrong punctuation resembles its offer, and doesn't fit it" {
+  q11 = `"reference":"Q-11"`
+  lines = [
+    cheap(),
+    dear(reference: q11),
+    message("withdrawal", "w1", at(5), [`"reference":"Q1"`]),
+    yes("y1", at(6), [q1]),
+    yes("y2", at(6, 10), [`"reference":"q 11"`]),
+    yes("y3", at(6, 11), [q11]),
+  ]
+  expect report_of(lines) == flagged("""
+    Q-1: Shanghai to Rotterdam, 2 x 40HC tiles
+      No deal.
+        Offer o1: USD 900.00, in doubt since w1.
+      FLAG: withdrawal w1 fits no offer, but casts doubt on o1.
+      FLAG: acceptance y1 makes no deal: w1 may have changed or withdrawn offer o1.
+
+    Q-11: Shanghai to Rotterdam, 2 x 40HC tiles
+      AGREED at USD 1,700.00, when y3 accepted offer o2.
+        Freight  USD  1,700.00  expires 2027-01-15 17:00 UTC
+      FLAG: acceptance y2 fits no offer that the customer had, but resembles o2.
+
+    2 negotiations: 1 agreed, 2 flagged for a person.
+    """)
+}
