@@ -9,6 +9,23 @@ pub fn Name.of(typed: Str) -> Name {
   Name { key: unicode.name_key(text), text }
 }
 
+// What's left of a name's key without its spaces and punctuation.
+pub fn letters_and_digits(key: Str) -> Text {
+  var kept = ""
+  for each in key.chars {
+    if unicode.is_letter(each) or unicode.is_digit(each) { kept.push_char(each) }
+  }
+
+  kept
+}
+
+test letters_and_digits {
+  "q-1"        => "q1"
+  "#q_1 / 2."  => "q12"
+  "q\u{2013}1" => "q1"
+  "ö-٣"        => "ö٣"
+}
+
 test "case and spacing don't tell names apart" {
   expect Name.of(" Ocean \t Freight ").text == "Ocean Freight"
   expect Name.of(" Ocean \t Freight ").key == Name.of("ocean freight").key

@@ -65,6 +65,7 @@ pub spec fn Negotiation.agrees_with(self, address: Address) -> Bool {
 // be wrong in any one of the three.
 pub spec fn Negotiation.resembles(self, address: Address) -> Bool {
   @shares_a_part(address)
+    or @has_lookalike_reference(address)
     or (address.refers_to is none
       and address.reference is none
       and (@agrees_with(Address { ..address, origin: @shipment.origin })
@@ -78,6 +79,14 @@ pub spec fn Negotiation.shares_a_part(self, address: Address) -> Bool {
     or (address.origin?.key == @shipment.origin.key
       and address.destination?.key == @shipment.destination.key
       and address.cargo?.key == @shipment.cargo.key)
+}
+
+// Its reference isn't the address's, but has the same letters and digits in the same order.
+pub spec fn Negotiation.has_lookalike_reference(self, address: Address) -> Bool {
+  address.reference is some(given)
+    and @reference is some(own)
+    and own.key != given.key
+    and names.letters_and_digits(own.key) == names.letters_and_digits(given.key)
 }
 
 pub spec fn Negotiation.has_reference(self, reference: Name) -> Bool {

@@ -101,14 +101,15 @@ fn World.any_id(edit self, quote: Quote) -> Text {
   quote.states[@rng.below(quote.states.size)].trip.id
 }
 
-// A mistyped address is right in one part, and wrong in another.
+// A mistyped address is right in one part and wrong in another, or has the wrong punctuation.
 fn World.address(edit self, trip: Trip, quote: Quote, id: Str, must_name_it: Bool) -> Text {
   if @rng.below(10) == 0 {
     @mistyped.add(trip.id)
-    return match if @is_vague { @rng.below(4) } else { 0 } {
+    return match if @is_vague { @rng.below(5) } else { 0 } {
       0 => "{refers_to(id)},{reference_field(9)}"
       1 => "{reference_field(quote.reference)},\"cargo\":\"tires\""
       2 => route_fields(quote.route).replace(["Busan", "port", "tyres"][@rng.below(3)], "typo")
+      3 => reference_field(quote.reference).replace("-", ["", " ", "--", "/"][@rng.below(4)])
       else => "{reference_field(9)},{route_fields(quote.route)}"
     }
   }
