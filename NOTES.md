@@ -1,9 +1,8 @@
 # Notes
 
 ## Open questions about the spec
-The first two can each give a wrong AGREED.
+The first can give a wrong AGREED.
 - **Should two amendments with the same time be flagged if they conflict?** Here the later line wins, with no flag, so a log that's sorted newest first gives the other price. Flagging them would hold up a correction that's made within the minute.
-- **Should a change that resembles no offer hold up deals?** Here a withdrawal of "Q1", with no route and cargo, is flagged at the end of the report, and Q-1 can still be AGREED. The alternative is to put every open offer in doubt.
 - **Should a request with no reference be checked against every negotiation for its route and cargo?** Here it's in just one. If two are under way it's in neither, so it isn't flagged for crossing a change to one of them.
 - **How far back should a mistyped renewal cast doubt?** An amendment that fits no offer, and sets an expiry or removes a charge, may have been renewing any expired offer that it resembles. Here they're all put in doubt, or a later yes to the renewed one could become a deal on another. So one such line with a wrong reference or cargo flags every old quote on its route, and a later yes that gives only the route fits them all, until the line is corrected. Is there an age beyond which an offer is never renewed?
 
@@ -18,6 +17,7 @@ The first two can each give a wrong AGREED.
 8. An amendment that gives no expiry never makes an offer last beyond the latest expiry that its charges had, if they all had one.
 9. A yes that may be a late one to an expired offer, as README.md sets out, is never a deal on another.
 10. No amendment puts a charge beside one that it may be misspelling, as README.md sets out.
+11. A change that fits no offer, but has an open offer's reference apart from punctuation, stops any later deal on it.
 
 ## Other rules
 - A yes that crossed an amendment makes no deal. The report gives the charges that the customer said yes to and the price that the desk had moved to, and a person decides. If they may have meant an amendment that they didn't surely have in full, it names that one, and gives the charges that they did have.
@@ -33,12 +33,13 @@ The first two can each give a wrong AGREED.
 - At the same time, offers come before amendments, those before withdrawals, and acceptances last. Messages of one type keep the log's order.
 - A request with no reference joins the negotiation for its route and cargo if just one has an open offer and no deal. If none has, an offer counts as open if the customer could take it to be when they sent the request. Otherwise it waits for the next new reference with that route and cargo.
 - An amendment or a withdrawal with no `refers_to` passes over withdrawn and expired offers if an open one fits too. But an amendment doesn't pass over an expired offer that it may be renewing: any, if it sets an expiry, or one that still has a good charge, if it removes one.
-- An amendment or a withdrawal that fits no offer *resembles* the offers that it refers to, that the message it refers to resembled, or that have its reference, or its route and cargo. If it gives only an origin, a destination and a cargo, any two of them are enough. It casts doubt on them, unless they've expired or their withdrawal has reached the customer. An amendment that sets an expiry or removes a charge may be a renewal, so it casts doubt on the expired ones too. The rest fall into doubt if they're ever amended again.
+- An amendment or a withdrawal that fits no offer *resembles* the offers that it refers to, that the message it refers to resembled, or that have its reference's letters and digits, or its route and cargo. If it gives only an origin, a destination and a cargo, any two of them are enough. It casts doubt on them, unless they've expired or their withdrawal has reached the customer. An amendment that sets an expiry or removes a charge may be a renewal, so it casts doubt on the expired ones too. The rest fall into doubt if they're ever amended again.
 - An amendment applies whole or not at all. It can't remove a charge that isn't there, or leave none.
 - A misspelling is reported only if nothing else stops the amendment. The flag names the first misspelled charge in the amendment, and the first close one in the offer. Slips and lengths are counted once case is ignored, so ß counts as ss, and é as one character however it was typed.
 - An offer that's in doubt fits an acceptance with any total, even before it has arrived, and isn't taken to have expired.
 - An offer also fits an acceptance with any total if one of its messages arrived just as the yes was sent, or had overtaken an earlier one that was still on its way. That makes no deal on it, but stops one on another offer.
-- An acceptance that fits no offer is listed with those that it matches or resembles, and that the customer could take to be open.
+- An acceptance that fits no offer is listed with those that it matches or resembles, and that the customer could take to be open. If its address matches some, it resembles only those whose reference differs from its own in spaces or punctuation.
+- A reference's letters and digits can be in any script. Accents count, and symbols are ignored like punctuation. Two references with no letters or digits resemble each other.
 - The first good acceptance to arrive makes the deal. A later one is flagged, and so is a later change to the agreed offer.
 - An amendment that comes after a withdrawal or a deal is flagged, and `--turns` doesn't list its charges. A withdrawn offer is listed at its last price, even one from after the withdrawal.
 - A flag stays in the report even if a later acceptance makes a deal.

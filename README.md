@@ -71,6 +71,10 @@ A negotiation is one reference, route and cargo. It can have several offers, and
 
 Outside those limits, a yes that was meant for the expired offer can be a deal on another, with no flag. A `total` or a `refers_to` still rules the expired one out, even if the total comes from a mistyped amendment to it. A withdrawal or a new price that was meant for it, and has no `refers_to`, goes to the open offer.
 
+**A mistyped reference.** A message that fits no offer *resembles* those whose reference has the same letters and digits as its own, in the same order, whatever its case, spaces and punctuation. An amendment or a withdrawal casts doubt on them, and a yes is listed with them. "Q1" still doesn't fit Q-1, and doesn't resemble Q-11.
+
+A change with any other wrong reference, such as "Q-01", and no `refers_to` or route and cargo, is flagged but stops no deal. One that happens to name another offer isn't noticed at all, even if that's Q1 beside Q-1.
+
 Two messages in a negotiation *crossed* if they went opposite ways and neither arrived before the other was sent. [NOTES.md](NOTES.md) has the open questions and the smaller rules.
 
 ## What's proved, and what's tested
@@ -86,7 +90,7 @@ Proved for all inputs, starting from the messages that a log's lines are read as
 - A log that isn't refused gives as many messages as it has lines that aren't blank, and each is handled once. A yes is handled after all that the desk had sent by the time it arrived, and before the rest.
 - An offer is filed with its own charges, reference, route and cargo. An address finds every offer that agrees with all that it gives, and no others. The id of an offer, or of an amendment that was made to it, leads to that offer, and to no other that isn't in doubt.
 - An amendment or a withdrawal is made only to an offer at its address. Each offer there that hasn't expired or been withdrawn is changed, or else is in doubt, and so is each that the amendment would renew.
-- If there's no offer at its address, each one that it refers to, or that has its reference or its route and cargo, is in doubt. If it gives only an origin, a destination and a cargo, any two of them are enough. An offer that had ended may instead fall into doubt when it's next amended.
+- If there's no offer at its address, each one that it refers to, or that has its reference's letters and digits, or its route and cargo, is in doubt. If it gives only an origin, a destination and a cargo, any two of them are enough. An offer that had ended may instead fall into doubt when it's next amended.
 - Nothing takes back a withdrawal or a doubt.
 
 **Deals**
@@ -104,7 +108,7 @@ Proved for all inputs, starting from the messages that a log's lines are read as
 - Once its options are read, the command exits with 0 or 1 only once it has printed the whole report. It's then 1 just when a message is flagged or two in one negotiation crossed.
 
 Only tested:
-- reading the file, reading a line as a message, and which names count as the same
+- reading the file, reading a line as a message, which names count as the same, and picking out a reference's letters and digits
 - which negotiations a message is listed in, and so whether two that crossed are in the same one
 - that a change which can be placed is made, and doesn't just cast doubt, and which other expired or withdrawn offers it may mean
 - that any other good yes is a deal, such as one that picks its offer by `refers_to` or by its total
@@ -112,6 +116,6 @@ Only tested:
 
 src/truth.tests plays out thousands of negotiations in which every message's meaning is known. They have two currencies, requests, mistyped addresses, late yeses, misspelled charges, messages that overtake each other and amendments that can't be applied. It checks that each deal that's printed really happened, that a flag gives the price that the customer really accepted, and that messages and crossings are told in the right negotiation.
 
-The people there never mean an ended offer without naming it, unless they're renewing it or their late yes is within the limits above, and a mistyped address still resembles its offer. One that doesn't, such as a wrong reference with no route and cargo, is flagged but stops no deal. One that happens to name another offer isn't noticed at all.
+The people there never mean an ended offer without naming it, unless they're renewing it or their late yes is within the limits above, and a mistyped address still resembles its offer.
 
 A million messages take about 10 seconds and under 2 GB. It's slower if messages give only an address that thousands of quotes share, such as one route and cargo: 2,500 such quotes take a second, and 25,000 take a minute and a half. If those quotes never expire, each yes is also flagged under all the earlier ones, and 3,000 make a report of over 300 MB. Each charge that an amendment adds is compared with each that the offer has, so adding 5,000 to an offer of 5,000 takes a third of a second, and 25,000 to 25,000 takes 9 seconds.

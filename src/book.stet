@@ -333,12 +333,21 @@ fn Book.judge(self, address: Address, yes: Yes) -> Effect {
     :deal(fit) => :agreed(fit.offer, @offers[fit.offer].versions.size - 1)
     :refused(fit, reason) => :flagged(:refused(fit, reason, @offers[fit.offer].versions.size - 1))
     :fits_several(offers) => :flagged(:fits_several(offers))
-    :fits_none if addressed.is_empty() => :flagged(
-      :fits_none(@similar(address).filter(at => @offers[at].may_seem_open(yes.envelope.sent)))
-    )
-    :fits_none =>
-      :flagged(:fits_none(@preferring(addressed, offer => offer.may_seem_open(yes.envelope.sent))))
+    :fits_none => :flagged(:fits_none(@listed_with(address, addressed, yes.envelope.sent)))
   }
+}
+
+// The offers that a yes which fits none is listed with. If there are some at its address, that's
+// taken to be right, apart from the reference's punctuation.
+fn Book.listed_with(self, address: Address, addressed: [Size], sent: Moment) -> List<Size> {
+  similar = if addressed.is_empty() {
+    @similar(address)
+  } else {
+    @offers_in(@threads.lookalikes(address))
+  }
+
+  @preferring(addressed, offer => offer.may_seem_open(sent))
+    + similar.filter(at => @offers[at].may_seem_open(sent))
 }
 
 // The deal in this offer's negotiation, which may be on another of its offers.

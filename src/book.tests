@@ -103,6 +103,42 @@ test "a mistyped change leaves alone an offer that's two slips away" {
     == :agreed(0, 0)
 }
 
+fn reference(typed: Str) -> Text { "\"reference\":\"{typed}\"" }
+
+test "a change with the wrong punctuation in its reference puts the offer in doubt" {
+  address =
+    reference(each("Q1", "q 1", "Q - 1", "#Q/1.", "Q\u{2013}1")) + each("", `,"cargo":"tea"`)
+  change = each(withdraw("x", 30, [address]), amend("x", 30, [address, freight(1)]))
+  expect last_effect([first(), change]) == :flagged(:fits_none([0]))
+  expect last_effect([first(), change, accept("yes", 40, [q1])])
+    is :flagged(:refused(_, :in_doubt, _))
+}
+
+test "it leaves alone an offer with other letters or digits, or in another order" {
+  address = reference(each("Q11", "1Q", "Q01", "Q", "Q1é", "Q1٣", "-"))
+  expect last_effect([first(), withdraw("x", 30, [address]), accept("yes", 40, [q1])])
+    == :agreed(0, 0)
+}
+
+test "it counts against an expired offer once that's renewed" {
+  lines = [
+    first(),
+    withdraw("x", 110, [reference("Q1")]),
+    amend("longer", 120, [q1, extension(900)]),
+  ]
+  expect last_effect(lines + [accept("yes", 130, [q1])]) is :flagged(:refused(_, :in_doubt, _))
+}
+
+test "references that differ in punctuation are separate, until a message fits neither" {
+  quotes = [first(), offer("c", 20, [reference("Q1"), shipment, freight(800)])]
+  expect summary(quotes + [withdraw("x", 30, [reference("Q1")]), accept("yes", 40, [q1])])
+    == ["a yes = USD 900.00", "c x"]
+  expect last_effect(quotes + [withdraw("x", 30, [reference("Q 1")])])
+    == :flagged(:fits_none([0, 1]))
+  expect last_effect(quotes + [accept("yes", 30, [reference("Q1"), total(900)])])
+    == :flagged(:fits_none([1, 0]))
+}
+
 fn mistyped() -> Text { "{q1},\"cargo\":\"tyles\"" }
 
 test "a mistyped change to an expired offer still counts once the offer is renewed" {

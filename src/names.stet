@@ -11,8 +11,14 @@ pub fn Name.of(typed: Str) -> Name {
 
 // What's left of a name's key without its spaces and punctuation.
 pub fn letters_and_digits(key: Str) -> Text {
+  // The claims about references call this, so they'd otherwise have to assume that it returns.
+  claim never panics
+  claim terminates
+
   var kept = ""
   for each in key.chars {
+    invariant kept.size + _rest.size <= key.size
+
     if unicode.is_letter(each) or unicode.is_digit(each) { kept.push_char(each) }
   }
 

@@ -1,6 +1,6 @@
 // Finds negotiations by reference, route and cargo. Each is known by its position.
 import ./messages { Address, Shipment }
-import ./names { Name }
+import ./names { Name, letters_and_digits }
 import ./negotiations { Deal, Negotiation }
 
 data ShipmentKey { origin: Text, destination: Text, cargo: Text }
@@ -12,6 +12,8 @@ pub type Threads {
   by_both: Map<(Text, ShipmentKey), Size> = Map(),
   by_pair: Map<(Text, Text), List<Size>> = Map(),  // By any two of origin, destination and cargo.
   waiting: Map<ShipmentKey, Size> = Map(),         // Those that have no reference yet.
+  // The keys of by_reference, by their letters and digits.
+  reference_keys: Map<Text, List<Text>> = Map(),
 }
   // Every negotiation is in the indexes.
   claim every at, negotiation in @negotiations {
@@ -32,6 +34,10 @@ pub type Threads {
       and is_listed(@by_pair.get((key.destination, key.cargo)), at)
   }
 
+  claim every key, _ in @by_reference {
+    @reference_keys.get(letters_and_digits(key)) is some(keys) and keys.has(key)
+  }
+
   claim every _, listed in @by_pair {
     every at in listed { at < @negotiations.size }
   }
@@ -47,6 +53,10 @@ pub type Threads {
     every at in listed {
       at < @negotiations.size and @negotiations[at].reference?.key == key
     }
+  }
+
+  claim every bare, keys in @reference_keys {
+    every key in keys { @by_reference.has(key) and letters_and_digits(key) == bare }
   }
 
   claim every key, at in @by_both {
@@ -116,6 +126,10 @@ pub fn Threads.find_or_open(edit self, reference: Name, shipment: Shipment) -> S
   at = @waiting_for(shipment)
   _ = @waiting.swap_remove(key.1)
   @negotiations[at].set_reference(reference)
+  if not @by_reference.has(reference.key) {
+    @reference_keys.get_or_insert(letters_and_digits(reference.key), []).push(reference.key)
+  }
+
   @by_reference.get_or_insert(reference.key, []).push(at)
   @by_both[key] = at
   at
@@ -135,7 +149,15 @@ pub fn Threads.resembling(self, address: Address) -> List<Size> {
   }
 
   if address.refers_to is not none or address.reference is not none {
-    return @sharing_a_part(address)
+    sharing = @sharing_a_part(address)
+    lookalikes = @lookalikes(address)
+
+    // This step keeps the proof quick.
+    prove every at: Size {
+      (sharing + lookalikes).has(at) == (sharing.has(at) or lookalikes.has(at))
+    }
+
+    return sharing + lookalikes
   }
 
   shipment = address.shipment() else panic("an address with neither has a route and cargo")
@@ -145,6 +167,18 @@ pub fn Threads.resembling(self, address: Address) -> List<Size> {
   found.extend(@by_pair.get((key.origin, key.cargo)) else [])
   found.extend(@by_pair.get((key.destination, key.cargo)) else [])
   found.keys().filter(at => @negotiations[at].is_near(shipment))
+}
+
+// The negotiations whose reference differs from the address's only in spaces and punctuation.
+pub fn Threads.lookalikes(self, address: Address) -> List<Size> {
+  claim every at: Size {
+    result.has(at)
+      == (at < @negotiations.size and @negotiations[at].has_lookalike_reference(address))
+  }
+
+  reference = address.reference else return []
+  keys = @reference_keys.get(letters_and_digits(reference.key)) else return []
+  keys.filter(key => key != reference.key).flat_map(key => @by_reference[key])
 }
 
 fn Threads.sharing_a_part(self, address: Address) -> List<Size> {
