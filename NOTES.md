@@ -1,10 +1,7 @@
 # Notes
 
 ## Open questions about the spec
-The first can give a wrong AGREED.
-- **Should two amendments with the same time be flagged if they conflict?** Here the later line wins, with no flag, so a log that's sorted newest first gives the other price. Flagging them would hold up a correction that's made within the minute.
-- **Should a request with no reference be checked against every negotiation for its route and cargo?** Here it's in just one. If two are under way it's in neither, so it isn't flagged for crossing a change to one of them.
-- **How far back should a mistyped renewal cast doubt?** An amendment that fits no offer, and sets an expiry or removes a charge, may have been renewing any expired offer that it resembles. Here they're all put in doubt, or a later yes to the renewed one could become a deal on another. So one such line with a wrong reference or cargo flags every old quote on its route, and a later yes that gives only the route fits them all, until the line is corrected. Is there an age beyond which an offer is never renewed?
+None.
 
 ## Rules that must always hold
 1. An amendment changes only the charges it names.
@@ -23,17 +20,17 @@ The first can give a wrong AGREED.
 - A yes that crossed an amendment makes no deal. The report gives the charges that the customer said yes to and the price that the desk had moved to, and a person decides. If they may have meant an amendment that they didn't surely have in full, it names that one, and gives the charges that they did have.
 - An offer has to stand until the yes arrives. One that's withdrawn or expires while the yes is on its way makes no deal, and is flagged.
 - A new offer doesn't replace an earlier one. Both stand, as alternatives, until they expire or are withdrawn.
-- A fresh quote replaces an expired offer only for a yes that fits it, and doesn't pass over it. Amending an older offer doesn't make it a fresh quote.
+- A fresh quote replaces an expired offer only if the yes fits it, and the customer couldn't know that it had ended too. Amending an older offer doesn't make it a fresh quote.
 - An amendment can renew an expired offer by giving later expiries, or by removing the lapsed charges while others are still good. Nothing brings back a withdrawn offer.
 - The log's format stays as README.md defines it.
 - References, places, cargo and charge names are compared without regard to case or extra spaces. Turkish İ and ı aren't paired with i and I. Ids are compared exactly, and a currency is three capital letters.
 - Every currency has two decimal places. An amount that's written with more is refused, and never rounded, even if they're zeros, since 4.200 may mean 4,200.
 - A charge has expired from the very moment of its expiry. One with no expiry never expires.
 - Messages from opposite sides with the same time can't be put in order, so they count as crossed.
-- At the same time, offers come before amendments, those before withdrawals, and acceptances last. Messages of one type keep the log's order.
-- A request with no reference joins the negotiation for its route and cargo if just one has an open offer and no deal. If none has, an offer counts as open if the customer could take it to be when they sent the request. Otherwise it waits for the next new reference with that route and cargo.
+- At the same time, offers come before amendments, those before withdrawals, and acceptances last. Messages of one type keep the log's order, so of two amendments with the same time, the later line wins, with no flag.
+- A request with no reference joins the negotiation for its route and cargo if just one has an open offer and no deal. If none has, an offer counts as open if the customer could take it to be when they sent the request. Otherwise it waits for the next new reference with that route and cargo. It's in just one negotiation, and is only checked for crossings there.
 - An amendment or a withdrawal with no `refers_to` passes over withdrawn and expired offers if an open one fits too. But an amendment doesn't pass over an expired offer that it may be renewing: any, if it sets an expiry, or one that still has a good charge, if it removes one.
-- An amendment or a withdrawal that fits no offer *resembles* the offers that it refers to, that the message it refers to resembled, or that have its reference's letters and digits, or its route and cargo. If it gives only an origin, a destination and a cargo, any two of them are enough. It casts doubt on them, unless they've expired or their withdrawal has reached the customer. An amendment that sets an expiry or removes a charge may be a renewal, so it casts doubt on the expired ones too. The rest fall into doubt if they're ever amended again.
+- An amendment or a withdrawal that fits no offer *resembles* the offers that it refers to, that the message it refers to resembled, or that have its reference's letters and digits, or its route and cargo. If it gives only an origin, a destination and a cargo, any two of them are enough. It casts doubt on them, unless they've expired or their withdrawal has reached the customer. An amendment that sets an expiry or removes a charge may be a renewal, so it casts doubt on the expired ones too, whatever their age. The rest fall into doubt if they're ever amended again.
 - An amendment applies whole or not at all. It can't remove a charge that isn't there, or leave none.
 - A misspelling is reported only if nothing else stops the amendment. The flag names the first misspelled charge in the amendment, and the first close one in the offer. Slips and lengths are counted once case is ignored, so ß counts as ss, and é as one character however it was typed.
 - An offer that's in doubt fits an acceptance with any total, even before it has arrived, and isn't taken to have expired.

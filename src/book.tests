@@ -53,6 +53,13 @@ test "a yes that fits offers in two negotiations is in both, and settles neither
   expect summary(lines + [accept("sure", 50, [q2])]) == ["a yes", "c yes sure = USD 800.00"]
 }
 
+test "of two amendments with the same time, the later line wins" {
+  changes = [amend("x", 20, [q1, freight(950)]), amend("y", 20, [q1, freight(800)])]
+  yes = accept("yes", 30, [q1])
+  expect summary([first()] + changes + [yes]) == ["a x y yes = USD 800.00"]
+  expect summary([first()] + changes.reversed() + [yes]) == ["a y x yes = USD 950.00"]
+}
+
 test "nothing changes a deal" {
   later = each(amend("x", 50, [q1, freight(1)]), withdraw("x", 50, [q1]), accept("x", 50, [q1]))
   lines = [first(), accept("yes", 20, [q1]), later]
