@@ -50,14 +50,35 @@ def one_offer(charge_count, amendment_count):
     yield message("acceptance", amendment_count + 1, reference="Q-1")
 
 
-def check(name, lines, deal_count, cents):
+def unnumbered_charges(charge_count, added_count):
+    """Every charge is a cent, and any two names are at least two slips apart."""
+    names = ["fee " + "".join("abcdefghij"[int(digit)] * 2 for digit in f"{number:06}")
+             for number in range(charge_count + added_count)]
+    charges = [charge(name, "0.01") for name in names]
+    yield message("offer", 0, reference="Q-1", charges=charges[:charge_count], **route(0))
+    yield message("amendment", 1, reference="Q-1", charges=charges[charge_count:])
+    yield message("acceptance", 2, reference="Q-1")
+
+
+def lost_hyphens(count):
+    """Every other offer is withdrawn without the hyphen in its reference, and all are accepted."""
+    for number in range(count):
+        minute = number * 10
+        yield message("offer", minute, reference=f"Q-{number}", charges=[charge("Freight", "900")],
+                      **route(number))
+        if number % 2:
+            yield message("withdrawal", minute + 1, reference=f"Q{number}")
+        yield message("acceptance", minute + 2, reference=f"Q-{number}")
+
+
+def check(name, lines, deal_count, cents, exit_code=0):
     with open("large.jsonl", "w") as log:
         log.writelines(line + "\n" for line in lines)
     started = time.monotonic()
     run = subprocess.run([os.environ["PROGRAM"], "--turns", "large.jsonl"],
                          capture_output=True, text=True)
     print(f"{name}: {time.monotonic() - started:.1f} s")
-    assert run.returncode == 0, (name, run.returncode, run.stderr[:500], run.stdout[-500:])
+    assert run.returncode == exit_code, (name, run.returncode, run.stderr[:500], run.stdout[-500:])
     assert run.stdout.count(f"AGREED at USD {cents // 100:,}.{cents % 100:02},") == deal_count, name
 
 
@@ -67,3 +88,5 @@ check("one reference", negotiations(count, count, 1), count, 222280)
 check("one route", negotiations(count // 10, 1, count), count // 10, 222280)
 check("many amendments", one_offer(10, count), 1, count * 100 + 9)
 check("many charges", one_offer(count, 3), 1, 300 + count - 1)
+check("many names to compare", unnumbered_charges(count, 100), 1, count + 100)
+check("many lost hyphens", lost_hyphens(count), count // 2, 90000, exit_code=1)
