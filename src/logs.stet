@@ -54,6 +54,8 @@ fn mistakes_in_ids(entries: [Entry]) -> List<Mistake> {
   for at, entry in entries {
     // Every id so far is filed, so a repeat can't go unnoticed.
     invariant every each in entries[..at] { earlier.has(each.message.envelope.id) }
+
+    // So the ids so far are distinct, unless a mistake has been found.
     invariant if mistakes.is_empty() {
       entries[..at].all_distinct(each => each.message.envelope.id)
     }
