@@ -97,7 +97,7 @@ Proved for all inputs, starting from the messages that a log's lines are read as
 - Every deal was made by a yes that was addressed to its offer, and has the charges that the offer had when the yes arrived. By then none of them had expired, and the offer wasn't withdrawn or in doubt.
 - The offer and all its amendments up to then had reached the customer before they said yes. If the yes gives a total, the deal comes to exactly that. If it gives only a `refers_to`, the deal has the prices that the offer had as of that message.
 - A yes that fits two offers is flagged, unless the customer could be sure that all but one had ended.
-- A yes that may be a late one, as set out above, is never a deal. An offer that's known to have ended counts beside an open one in no other case.
+- A yes that may be a late one, as set out above, is never a deal.
 - A yes with no `refers_to` is a deal if there's just one offer at its address, that one stands and had reached the customer in full, any total is its current one, and its negotiation has no deal yet.
 - No later message changes a deal.
 
@@ -111,11 +111,11 @@ Only tested:
 - reading the file, reading a line as a message, which names count as the same, and picking out a reference's letters and digits
 - which negotiations a message is listed in, and so whether two that crossed are in the same one
 - that a change which can be placed is made, and doesn't just cast doubt, and which other expired or withdrawn offers it may mean
-- that any other good yes is a deal, such as one that picks its offer by `refers_to` or by its total
+- that any other good yes is a deal, such as one that picks its offer by `refers_to` or by its total, or passes over an expired one
 - the report's wording: amounts and times as text, the charges under a deal, each flag's lines, and `--turns`.
 
 src/truth.tests plays out thousands of negotiations in which every message's meaning is known. They have two currencies, requests, mistyped addresses, late yeses, misspelled charges, messages that overtake each other and amendments that can't be applied. It checks that each deal that's printed really happened, that a flag gives the price that the customer really accepted, and that messages and crossings are told in the right negotiation.
 
-The people there never mean an ended offer without naming it, unless they're renewing it or their late yes is within the limits above, and a mistyped address still resembles its offer.
+The people there never mean an ended offer without naming it, unless they're renewing it or their late yes is within the limits above. A misspelled charge that they give in full is within its limits too, and a mistyped address still resembles its offer.
 
-A million messages take about 10 seconds and under 2 GB. It's slower if messages give only an address that thousands of quotes share, such as one route and cargo: 2,500 such quotes take a second, and 25,000 take a minute and a half. If those quotes never expire, each yes is also flagged under all the earlier ones, and 3,000 make a report of over 300 MB. Each charge that an amendment adds is compared with each that the offer has, so adding 5,000 to an offer of 5,000 takes a third of a second, and 25,000 to 25,000 takes 9 seconds.
+A million messages take about 10 seconds and 2 GB. It's slower if messages give only an address that thousands of quotes share, such as one route and cargo: 2,500 such quotes take a second, and 25,000 take a minute and a half. If those quotes never expire, each yes is also flagged under all the earlier ones, and 3,000 make a report of over 300 MB. Each charge that an amendment adds is compared with each that the offer has, so adding 5,000 to an offer of 5,000 takes a third of a second, and 25,000 to 25,000 takes 8 seconds.
