@@ -1,20 +1,24 @@
 # Notes
 
 ## Open questions about the spec
-None.
+1. **Should a ruling be able to make a deal of a yes that has no `total`, and refers to a void amendment or to another offer's prices?** For now it's refused, since `refers_to` still says which prices the yes accepts, and those aren't the named offer's. It's carried out if they're the same prices, or if a `total` picks the offer's.
+2. **Should doubt that was cast after a yes arrived stop a ruling on that yes?** For now it does, as a later amendment or withdrawal would. Rule on the loose change first.
 
 ## Rules that must always hold
 1. An amendment changes only the charges it names.
 2. Totals are exact to the cent, and currencies are never mixed.
 3. An expired or withdrawn offer never becomes a deal.
-4. An acceptance that fits two offers goes to a person, and is never guessed at.
+4. An acceptance that fits two offers goes to a person, and is never guessed at. Only a ruling can say which it meant.
 5. Nobody is held to a price that they hadn't been sent, or that had changed before the yes arrived.
 6. Once a price is agreed, no later message changes it.
-7. Messages that crossed in transit are always flagged, and no message is dropped in silence.
+7. Messages that crossed in transit are always flagged, though a ruling can settle the flag, and no message is dropped in silence.
 8. An amendment that gives no expiry never makes an offer last beyond the latest expiry that its charges had, if they all had one.
-9. A yes that may be a late one to an expired offer, as README.md sets out, is never a deal on another.
+9. A yes that may be a late one to an expired offer, as README.md sets out, is never a deal on another, unless a ruling says that it meant that one.
 10. No amendment puts a charge beside one that it may be misspelling, as README.md sets out.
-11. A change that fits no offer, but has an open offer's reference apart from punctuation, stops any later deal on it.
+11. A change that fits no offer, but has an open offer's reference apart from punctuation, stops any later deal on it, until a ruling lifts its doubt.
+12. A ruling never changes a deal, and never makes one on an offer that had expired, been withdrawn or changed price when the yes arrived.
+13. A ruling settles only its own message's flags and doubt, and every settled flag is still printed.
+14. A refused ruling changes no offer, doubt or deal.
 
 ## Other rules
 - A yes that crossed an amendment makes no deal. The report gives the charges that the customer said yes to and the price that the desk had moved to, and a person decides. If they may have meant an amendment that they didn't surely have in full, it names that one, and gives the charges that they did have.
@@ -27,7 +31,7 @@ None.
 - Every currency has two decimal places. An amount that's written with more is refused, and never rounded, even if they're zeros, since 4.200 may mean 4,200.
 - A charge has expired from the very moment of its expiry. One with no expiry never expires.
 - Messages from opposite sides with the same time can't be put in order, so they count as crossed.
-- At the same time, offers come before amendments, those before withdrawals, and acceptances last. Messages of one type keep the log's order, so of two amendments with the same time, the later line wins, with no flag.
+- At the same time, offers come before amendments, those before withdrawals, then acceptances, and rulings last. Messages of one type keep the log's order, so of two amendments with the same time, the later line wins, with no flag.
 - A request with no reference joins the negotiation for its route and cargo if just one has an open offer and no deal. If none has, an offer counts as open if the customer could take it to be when they sent the request. Otherwise it waits for the next new reference with that route and cargo. It's in just one negotiation, and is only checked for crossings there.
 - An amendment or a withdrawal with no `refers_to` passes over withdrawn and expired offers if an open one fits too. But an amendment doesn't pass over an expired offer that it may be renewing: any, if it sets an expiry, or one that still has a good charge, if it removes one.
 - An amendment or a withdrawal that fits no offer *resembles* the offers that it refers to, that the message it refers to resembled, or that have its reference's letters and digits, or its route and cargo. If it gives only an origin, a destination and a cargo, any two of them are enough. It casts doubt on them, unless they've expired or their withdrawal has reached the customer. An amendment that sets an expiry or removes a charge may be a renewal, so it casts doubt on the expired ones too, whatever their age. The rest fall into doubt if they're ever amended again.
@@ -39,5 +43,12 @@ None.
 - A reference's letters and digits can be in any script. Accents count, and symbols are ignored like punctuation. Two references with no letters or digits resemble each other.
 - The first good acceptance to arrive makes the deal. A later one is flagged, and so is a later change to the agreed offer.
 - An amendment that comes after a withdrawal or a deal is flagged, and `--turns` doesn't list its charges. A withdrawn offer is listed at its last price, even one from after the withdrawal.
-- A flag stays in the report even if a later acceptance makes a deal.
+- A flag stays open even if a later acceptance makes a deal. Only a ruling on its message settles it, and its wording stays as it was.
+- An offer is in doubt since the first message to have cast doubt on it, of those that still do. One that only resembled an ended offer casts its doubt when that offer is next amended, even by a ruling.
+- A `meant` that names several offers is carried out on all of them or on none. If it could be refused for several reasons, the flag gives one.
+- Whether an offer or an amendment comes after a ruling's message goes by the order above. An amendment that a ruling made counts at its own time, so loose amendments to one offer have to be ruled on oldest first.
+- A message that's been noted can still be ruled `void` or `meant`.
+- A ruling is listed wherever its message ends up, even if a later ruling puts it there. One on a customer's message also settles a crossing that a later ruling brings to light.
+- A ruling's `by` and `note` can't be blank, and are printed only if it's carried out. Like a flag, it names at most five offers, and counts the rest.
+- `--turns` marks the charges under a ruling as expired or not at its message's time.
 - Negotiations are listed in the order that they began, and times are printed in UTC. The clock is never read, so a log gives the same report on any day.
