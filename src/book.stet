@@ -33,7 +33,7 @@ pub type Book {
   // An id leads only to the offer that its message made or amended, or to some that are in doubt.
   claim every id, listed in @offers_by_id {
     every at in listed {
-      at < @offers.size and (@offers[at].has_message(id) or @offers[at].doubted_by is not none)
+      at < @offers.size and (@offers[at].has_message(id) or @offers[at].is_in_doubt())
     }
   }
 
@@ -203,7 +203,7 @@ fn Book.amend(edit self, envelope: Envelope, address: Address, amendment: Amendm
   effect = match candidates {
     [] => @fit_none(envelope, address, amendment.may_renew())
     [only] => @amend_offer(only, envelope, amendment)
-    else => @fit_several(envelope, candidates)
+    else => @fit_several(candidates)
   }
 
   @offers_by_id[envelope.id] = candidates
@@ -226,7 +226,7 @@ fn Book.meant_by(self, address: Address, amendment: Amendment, now: Moment) -> L
 
 fn Book.amend_offer(edit self, at: Size, envelope: Envelope, amendment: Amendment) -> Effect {
   claim at < @offers.size
-  claim @offers[at].has_message(envelope.id) or @offers[at].doubted_by is not none
+  claim @offers[at].has_message(envelope.id) or @offers[at].is_in_doubt()
   claim @offers.size == old @offers.size and every other, was in old @offers {
     now = @offers[other]
     if other != at {
@@ -234,12 +234,12 @@ fn Book.amend_offer(edit self, at: Size, envelope: Envelope, amendment: Amendmen
     } else {
       now.withdrawal == was.withdrawal
         and (now.is_amended(was, envelope, amendment)
-          or (now.versions.size == was.versions.size and now.doubted_by is not none))
+          or (now.versions.size == was.versions.size and now.is_in_doubt()))
     }
   }
 
   @offers[at].amend(envelope, amendment) catch misfit {
-    @offers[at].doubt(envelope.id)
+    @offers[at].doubt(@turns.size)
     return :flagged(:misfit(at, misfit))
   }
 
@@ -256,7 +256,7 @@ fn Book.withdraw(edit self, envelope: Envelope, address: Address) -> Effect {
   match candidates {
     [] => @fit_none(envelope, address, may_renew: false)
     [only] => @withdraw_offer(only, envelope)
-    else => @fit_several(envelope, candidates)
+    else => @fit_several(candidates)
   }
 }
 
@@ -275,11 +275,11 @@ fn Book.too_late(self, at: Size) -> Problem? {
 
 // An amendment or a withdrawal that can't be placed puts the offers that it may have meant in
 // doubt, or one could be accepted as if it had never been sent.
-fn Book.fit_several(edit self, envelope: Envelope, candidates: [Size]) -> Effect {
-  claim every at in candidates { at < @offers.size and @offers[at].doubted_by is not none }
+fn Book.fit_several(edit self, candidates: [Size]) -> Effect {
+  claim every at in candidates { at < @offers.size and @offers[at].is_in_doubt() }
   claim @only_doubts(old self) and result is :flagged(_)
 
-  for at in candidates { @offers[at].doubt(envelope.id) }
+  for at in candidates { @offers[at].doubt(@turns.size) }
 
   :flagged(:fits_several(copy candidates))
 }
@@ -291,25 +291,13 @@ fn Book.fit_none(edit self, envelope: Envelope, address: Address, may_renew: Boo
 
   similar = @similar(address)
   in_play = similar.filter(at => @offers[at].is_in_play(envelope.sent, may_renew))
-  for done, at in similar {
-    invariant @only_doubts(old self)
-    invariant every each in similar[..done] {
-      each < @offers.size and @offers[each].suspected_by is not none
+  for at in similar {
+    edit offer = @offers[at]
+    if offer.is_in_play(envelope.sent, may_renew) {
+      offer.doubt(@turns.size)
+    } else {
+      offer.suspect(@turns.size)
     }
-
-    @offers[at].suspect(envelope.id)
-  }
-
-  for done, at in in_play {
-    invariant every each in similar {
-      each < @offers.size and @offers[each].suspected_by is not none
-    }
-
-    invariant every each in in_play[..done] {
-      each < @offers.size and @offers[each].doubted_by is not none
-    }
-
-    @offers[at].doubt(envelope.id)
   }
 
   @similar_by_id[envelope.id] = similar
@@ -349,6 +337,8 @@ fn Book.listed_with(self, address: Address, addressed: [Size], sent: Moment) -> 
   @preferring(addressed, offer => offer.may_seem_open(sent))
     + similar.filter(at => @offers[at].may_seem_open(sent))
 }
+
+pub fn Book.id_of(self, turn: Size) -> Str { @turns[turn].message.envelope.id }
 
 // The deal in this offer's negotiation, which may be on another of its offers.
 pub fn Book.deal_beside(self, offer: Size) -> read Deal? {

@@ -82,7 +82,7 @@ test "an amendment doesn't bring back a withdrawn offer" {
 test "a change that fits two offers puts both in doubt" {
   change = each(amend("x", 30, [q1, freight(1)]), withdraw("x", 30, [q1]))
   lines = [first(), second(), change, accept("yes", 40, [refers_to(each("a", "b"))])]
-  expect last_effect(lines) is :flagged(:refused(_, :in_doubt, _))
+  expect last_effect(lines) is :flagged(:refused(_, :in_doubt(_), _))
 }
 
 test "a mistyped change puts the offer that it resembles in doubt" {
@@ -93,14 +93,14 @@ test "a mistyped change puts the offer that it resembles in doubt" {
     amend("x", 30, [q1, `"charges":[{"name":"Frieght","amount":1}]`]),
   )
   expect last_effect([first(), change, accept("yes", 40, [q1])])
-    is :flagged(:refused(_, :in_doubt, _))
+    is :flagged(:refused(_, :in_doubt(_), _))
 }
 
 test "so does one that gives only a route and cargo, with a slip in one of them" {
   address = shipment.replace(each("Shanghai", "Rotterdam", "tiles"), "typo")
   change = each(withdraw("x", 30, [address]), amend("x", 30, [address, freight(1)]))
   expect last_effect([first(), change, accept("yes", 40, [q1])])
-    is :flagged(:refused(_, :in_doubt, _))
+    is :flagged(:refused(_, :in_doubt(_), _))
 }
 
 test "a mistyped change leaves alone an offer that's two slips away" {
@@ -118,7 +118,7 @@ test "a change with the wrong punctuation in its reference puts the offer in dou
   change = each(withdraw("x", 30, [address]), amend("x", 30, [address, freight(1)]))
   expect last_effect([first(), change]) == :flagged(:fits_none([0]))
   expect last_effect([first(), change, accept("yes", 40, [q1])])
-    is :flagged(:refused(_, :in_doubt, _))
+    is :flagged(:refused(_, :in_doubt(_), _))
 }
 
 test "it leaves alone an offer with other letters or digits, or in another order" {
@@ -133,7 +133,7 @@ test "it counts against an expired offer once that's renewed" {
     withdraw("x", 110, [reference("Q1")]),
     amend("longer", 120, [q1, extension(900)]),
   ]
-  expect last_effect(lines + [accept("yes", 130, [q1])]) is :flagged(:refused(_, :in_doubt, _))
+  expect last_effect(lines + [accept("yes", 130, [q1])]) is :flagged(:refused(_, :in_doubt(_), _))
 }
 
 test "references that differ in punctuation are separate, until a message fits neither" {
@@ -151,7 +151,18 @@ fn mistyped() -> Text { "{q1},\"cargo\":\"tyles\"" }
 test "a mistyped change to an expired offer still counts once the offer is renewed" {
   change = each(withdraw("x", 110, [mistyped()]), amend("x", 110, [mistyped(), freight(1)]))
   lines = [first(), change, amend("longer", 120, [q1, extension(900)]), accept("yes", 130, [q1])]
-  expect last_effect(lines) is :flagged(:refused(_, :in_doubt, _))
+  expect last_effect(lines) is :flagged(:refused(_, :in_doubt(_), _))
+}
+
+test "an offer keeps every doubt, and a renewal adds those that it was only suspected of" {
+  lines = [
+    first(),
+    withdraw("after", 110, [mistyped()]),
+    amend("renewal", 111, [mistyped(), extension(900)]),
+    withdraw("again", 112, [mistyped()]),
+  ]
+  expect book_of(lines).offers[0].doubts == [2, 3]
+  expect book_of(lines + [amend("longer", 120, [q1, extension(900)])]).offers[0].doubts == [2, 3, 1]
 }
 
 test "a yes after a mistyped renewal isn't taken as a yes to another offer" {

@@ -116,7 +116,7 @@ spec fn Book.took_offer(
     and @offers[at].versions[0].envelope == envelope
     and identical(@offers[at].versions[0].charges, charges)
     and @offers[at].withdrawal is none
-    and @offers[at].doubted_by is none
+    and not @offers[at].is_in_doubt()
     and @negotiation_of(at) is some(negotiation)
     and negotiation.has_reference(reference)
     and negotiation.has_shipment(shipment)
@@ -138,7 +138,7 @@ spec fn Book.took_amendment(
         and if now.versions.size != was.versions.size {
           before.is_addressed(at, address) and now.is_amended(was, envelope, amendment)
         } else {
-          now.doubted_by is not none
+          now.is_in_doubt()
             or not before.is_addressed(at, address)
             or not (was.is_good_at(envelope.sent) or was.is_good_after(amendment, envelope.sent))
         }
@@ -155,7 +155,7 @@ spec fn Book.took_withdrawal(self, before: Book, envelope: Envelope, address: Ad
         and if now.withdrawal != was.withdrawal {
           before.is_addressed(at, address)
         } else {
-          now.doubted_by is not none
+          now.is_in_doubt()
             or not (before.is_addressed(at, address) and was.is_good_at(envelope.sent))
         }
     })
@@ -171,8 +171,8 @@ spec fn Book.doubts_similar(self, before: Book, envelope: Envelope, address: Add
   every at, was in before.offers {
     if before.resembles(at, address) {
       @offers.get(at) is some(now)
-        and (now.doubted_by is not none
-          or (now.suspected_by is not none and not was.is_good_at(envelope.sent)))
+        and (now.is_in_doubt()
+          or (not now.suspicions.is_empty() and not was.is_good_at(envelope.sent)))
     }
   }
 }
@@ -188,8 +188,7 @@ spec fn Book.only_doubts(self, before: Book) -> Bool {
     now = @offers[at]
     identical(now.versions, was.versions)
       and now.withdrawal == was.withdrawal
-      and (was.doubted_by is none or now.doubted_by is not none)
-      and (was.suspected_by is none or now.suspected_by is not none)
+      and now.keeps_doubts(was)
   }
 }
 

@@ -34,7 +34,7 @@ pub fn of_turns(book: Book, turns: [Size]) -> List<Text> {
     lines.push("FLAG: {title(turn.message)} {explanation(book, turn.message, problem)}.")
 
     // Nobody knows the charges of an offer that's in doubt.
-    if problem is :refused(fit, refusal, _) and refusal is not :in_doubt {
+    if problem is :refused(fit, refusal, _) and refusal is not :in_doubt(_) {
       lines.append(what_was_accepted(book, turn.message, fit))
     }
   }
@@ -48,7 +48,7 @@ fn of_crossing(book: Book, crossing: Crossing) -> List<Text> {
   both = [crossing.first, crossing.second]
   names = both.map(journey => title(book.turns[journey.turn].message))
   times = both.map(journey => {
-    id = book.turns[journey.turn].message.envelope.id
+    id = book.id_of(journey.turn)
     "  {id} was sent {moment(journey.sent)} and received {moment(journey.received)}."
   })
 
@@ -94,10 +94,7 @@ fn why_refused(book: Book, fit: Fit, refusal: Refusal, latest_version: Size) -> 
       withdrawal = offer.withdrawal else panic("a withdrawal is never taken back")
       "offer {offer.id()} was withdrawn by {withdrawal.id}"
     }
-    :in_doubt => {
-      id = offer.doubted_by else panic("a doubt is never taken back")
-      "{id} may have changed or withdrawn offer {offer.id()}"
-    }
+    :in_doubt(since) => "{book.id_of(since)} may have changed or withdrawn offer {offer.id()}"
     :expired => {
       expiry = latest.charges.first_expiry() else panic("only a charge with an expiry can expire")
       "offer {offer.id()} expired {moment(expiry)}, before it arrived"

@@ -10,10 +10,11 @@ pub type Offer {
   pub readonly withdrawal: Envelope? = none,
   // When a withdrawal first reached the customer. A repeated one may have overtaken the first.
   pub readonly withdrawal_received: Moment? = none,
-  // The id of a message that may have changed or withdrawn this offer, but couldn't be applied.
-  pub readonly doubted_by: Text? = none,
-  // The id of such a message that came after the offer had ended, and couldn't have renewed it.
-  pub readonly suspected_by: Text? = none,
+  // The turns of the messages that may have changed or withdrawn this offer, but couldn't be
+  // applied, in the order that they cast their doubt.
+  pub readonly doubts: List<Size> = [],
+  // The turns of such messages that came after the offer had ended, and couldn't have renewed it.
+  pub readonly suspicions: List<Size> = [],
 } where versions.size > 0
   claim if @withdrawal is some(first) {
     @withdrawal_received is some(earliest) and earliest <= first.received
@@ -23,7 +24,7 @@ pub type Offer {
 
   // Nothing takes back a withdrawal or a doubt.
   claim every method { old @withdrawal is none or @withdrawal == old @withdrawal }
-  claim every method { old @doubted_by is none or @doubted_by == old @doubted_by }
+  claim every method { (old @doubts).is_prefix_of(@doubts) }
 
 pub fn Offer.new(take envelope: Envelope, take charges: Charges) -> Offer {
   Offer { versions: [Version { envelope, charges }] }
@@ -34,14 +35,17 @@ pub fn Offer.latest(self) -> read Version { @versions[@versions.size - 1] }
 
 pub fn Offer.amend(edit self, take envelope: Envelope, amendment: Amendment) {
   claim if succeeds { @is_amended(old self, old envelope, amendment) }
-  claim if succeeds and @suspected_by is not none { @doubted_by is not none }
+  claim if succeeds {
+    @doubts == old @doubts + old @suspicions and @suspicions.is_empty()
+  }
+
   claim if fails { identical(self, old self) }
 
   charges = @latest().charges.amended(amendment)
   @versions.push(Version { envelope, charges })
 
   // This may have renewed the offer, so it now matters what became of it in the meantime.
-  if @doubted_by is none { @doubted_by = @suspected_by }
+  @doubts.append(replace(edit @suspicions, []))
 }
 
 pub fn Offer.withdraw(edit self, take envelope: Envelope) {
@@ -54,22 +58,16 @@ pub fn Offer.withdraw(edit self, take envelope: Envelope) {
   if @withdrawal is none { @withdrawal = envelope }
 }
 
-pub fn Offer.doubt(edit self, message_id: Str) {
-  claim @doubted_by is not none
-
-  if @doubted_by is none { @doubted_by = Text(message_id) }
-}
+pub fn Offer.doubt(edit self, turn: Size) { @doubts.push(turn) }
 
 // Puts the offer in doubt if it's ever amended again.
-pub fn Offer.suspect(edit self, message_id: Str) {
-  claim @suspected_by is not none
+pub fn Offer.suspect(edit self, turn: Size) { @suspicions.push(turn) }
 
-  if @suspected_by is none { @suspected_by = Text(message_id) }
-}
+pub fn Offer.is_in_doubt(self) -> Bool { not @doubts.is_empty() }
 
 // A doubt may hide an extension, so an offer that's in doubt isn't known to have expired.
 pub fn Offer.has_surely_expired(self, now: Moment) -> Bool {
-  @doubted_by is none and @latest().charges.have_expired(now)
+  not @is_in_doubt() and @latest().charges.have_expired(now)
 }
 
 // Whether the offer may still stand, as the desk sees it.
@@ -108,8 +106,13 @@ pub spec fn Offer.follows(self, before: Offer, envelope: Envelope) -> Bool {
     and (every at in before.versions.size..@versions.size { @versions[at].envelope == envelope })
     and (@withdrawal == before.withdrawal
       or (before.withdrawal is none and @withdrawal == envelope))
-    and (before.doubted_by is none or @doubted_by is not none)
-    and (before.suspected_by is none or @suspected_by is not none)
+    and @keeps_doubts(before)
+}
+
+// Each doubt is still cast, and each suspicion is still held or has become a doubt.
+pub spec fn Offer.keeps_doubts(self, before: Offer) -> Bool {
+  (every turn in before.doubts { @doubts.has(turn) })
+    and every turn in before.suspicions { @suspicions.has(turn) or @doubts.has(turn) }
 }
 
 // The customer had this version and all before it when they said yes. By the time that the yes

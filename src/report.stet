@@ -107,16 +107,16 @@ fn outcome(book: Book, negotiation: Negotiation) -> List<Text> {
   }
 
   if negotiation.offers.is_empty() { return ["No offer yet."] }
-  ["No deal."] + indented(negotiation.offers.map(at => last_state(book.offers[at])))
+  ["No deal."] + indented(negotiation.offers.map(at => last_state(book, book.offers[at])))
 }
 
 // This doesn't read the clock, so that a log gives the same report on any day.
-fn last_state(offer: Offer) -> Text {
+fn last_state(book: Book, offer: Offer) -> Text {
   charges = offer.latest().charges
   state = if offer.withdrawal is some(withdrawal) {
     "withdrawn by {withdrawal.id}"
-  } else if offer.doubted_by is some(id) {
-    "in doubt since {id}"
+  } else if offer.doubts.first() is some(turn) {
+    "in doubt since {book.id_of(turn)}"
   } else if charges.first_expiry() is some(expiry) {
     "good until {moment(expiry)}"
   } else {

@@ -16,7 +16,7 @@ pub type Verdict = deal(Fit) | refused(Fit, Refusal) | fits_none | fits_several(
 
 pub type Refusal =
   | withdrawn
-  | in_doubt
+  | in_doubt(since: Size)  // The turn of the first message that cast doubt on it at the time.
   | expired
   | crossed  // An amendment hadn't reached the customer.
   | changed  // The customer had the amendment, and still accepted the prices from before it.
@@ -126,7 +126,7 @@ fn meant_by(
 fn may_fit(offer: Offer, yes: Yes) -> Bool {
   accepted_version(offer, yes) is not none
     or maybe_read(offer, yes) is not none
-    or offer.doubted_by is not none
+    or offer.is_in_doubt()
 }
 
 // Messages with the same time can't be put in order, so the customer isn't taken to have read it.
@@ -161,7 +161,7 @@ pub fn rival_of(offer: Offer, version: Version, yes: Yes) -> Text? {
 // refers to, or else the latest. An offer that's in doubt could have any total.
 fn accepted_version(offer: Offer, yes: Yes) -> Size? {
   claim (result is not none) == fits(offer, yes)
-  claim if result is some(at) and offer.doubted_by is none {
+  claim if result is some(at) and not offer.is_in_doubt() {
     is_at_their_total(offer.versions[at], yes)
   }
 
@@ -170,7 +170,7 @@ fn accepted_version(offer: Offer, yes: Yes) -> Size? {
   in_hand = offer.versions[..versions_in_hand(offer, yes)]
   in_hand.find_where(version => yes.refers_to == version.envelope.id and has_total(version, yes))
     else in_hand.find_last_where(version => has_total(version, yes))
-    else in_hand.find_last_where(_ => offer.doubted_by is not none)
+    else in_hand.find_last_where(_ => offer.is_in_doubt())
 }
 
 fn has_total(version: Version, yes: Yes) -> Bool {
@@ -207,7 +207,7 @@ fn refusal(offer: Offer, version: Size, yes: Yes) -> Refusal? {
   claim if is_plain_yes_to(offer, yes) and version == offer.versions.size - 1 { result is none }
 
   latest = offer.latest().charges
-  if offer.doubted_by is not none { return :in_doubt }
+  if offer.doubts.first() is some(turn) { return :in_doubt(turn) }
   if offer.withdrawal is not none { return :withdrawn }
   if latest.have_expired(yes.envelope.received) { return :expired }
   if versions_in_hand(offer, yes) < offer.versions.size { return :crossed }
@@ -230,7 +230,7 @@ pub spec fn is_agreed(offer: Offer, yes: Yes) -> Bool {
 // The offer isn't withdrawn or in doubt, and every charge outlasts the acceptance's journey.
 spec fn stands(offer: Offer, yes: Yes) -> Bool {
   offer.withdrawal is none
-    and offer.doubted_by is none
+    and not offer.is_in_doubt()
     and every _, charge in offer.versions[offer.versions.size - 1].charges.by_key {
       if charge.expires is some(expiry) { yes.envelope.received < expiry }
     }
@@ -264,7 +264,7 @@ spec fn is_at_their_total(version: Version, yes: Yes) -> Bool {
 spec fn fits(offer: Offer, yes: Yes) -> Bool {
   any at, version in offer.versions {
     customer_had(offer.versions[..at + 1], yes)
-      and (offer.doubted_by is not none or is_at_their_total(version, yes))
+      and (offer.is_in_doubt() or is_at_their_total(version, yes))
   }
 }
 
@@ -280,9 +280,9 @@ spec fn may_have_any_total(offer: Offer, yes: Yes) -> Bool {
 // The offer may fit, and the customer couldn't be sure that it had ended. They may have read the
 // message that put it in doubt, even if nothing else had arrived.
 pub spec fn could_mean(offer: Offer, yes: Yes) -> Bool {
-  (fits(offer, yes) or may_have_any_total(offer, yes) or offer.doubted_by is not none)
+  (fits(offer, yes) or may_have_any_total(offer, yes) or offer.is_in_doubt())
     and (if offer.withdrawal is some(withdrawal) { yes.envelope.sent <= withdrawal.received })
-    and (offer.doubted_by is not none
+    and (offer.is_in_doubt()
       or not customer_had(offer.versions, yes)
       or every _, charge in offer.versions[offer.versions.size - 1].charges.by_key {
         if charge.expires is some(expiry) { yes.envelope.sent < expiry }

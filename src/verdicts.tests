@@ -145,13 +145,13 @@ test "a late yes that gives the expired offer's total is refused as late" {
 
 test "an offer that's in doubt makes no deal" {
   var offer = quote(900)
-  offer.doubt("m20")
-  expect verdict([offer], yes_at(50)) == :refused(original, :in_doubt)
+  offer.doubt(1)
+  expect verdict([offer], yes_at(50)) == :refused(original, :in_doubt(1))
 }
 
 test "a total doesn't rule out an offer that's in doubt" {
   var doubted = quote(900)
-  doubted.doubt("m20")
+  doubted.doubt(1)
   expect verdict([doubted, quote(700)], Yes { ..yes_at(50), total: dollars(700) })
     == :fits_several([0, 1])
 }
