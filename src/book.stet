@@ -53,12 +53,7 @@ pub type Book {
     (old @homes).is_prefix_of(@homes) and @threads.keeps(old @threads)
   }
 
-  // No message is dropped. Each is in a negotiation, or else is a stray, and those are all flagged.
-  claim every at in 0..@turns.size {
-    is_listed(@strays, at)
-      or any negotiation in @threads.negotiations { is_listed(negotiation.turns, at) }
-  }
-
+  // A message that's in no negotiation is flagged.
   claim every at in @strays { @turns.get(at)?.effect is some(:flagged(_)) }
 
 pub data Turn { message: Message, effect: Effect }
@@ -83,8 +78,8 @@ pub type Problem =
 pub fn replay(take messages: List<Message>) -> Book {
   proved require are_in_order(messages) and messages.all_distinct(message => message.envelope.id)
 
-  // Every message has its turn.
-  claim result.has_handled(old messages)
+  // No message is dropped. Each has its turn, which is in a negotiation or else is a stray.
+  claim result.has_handled(old messages) and result.lists_every_turn()
 
   // Whatever the whole log did to an offer, a deal on it is on what stood when the yes arrived.
   claim result.has_timely_deals()
@@ -102,6 +97,7 @@ pub fn replay(take messages: List<Message>) -> Book {
     book.handle(message)
   }
 
+  book.list_turns()
   book
 }
 
@@ -400,7 +396,7 @@ pub fn Problem.offers(self) -> List<Size> {
   }
 }
 
-// Adds the turn to each negotiation that it concerns. This is the only place that makes a deal.
+// This is the only place that makes a deal.
 fn Book.record(edit self, take turn: Turn) {
   claim identical(@turns, old @turns + [old turn])
   claim identical(@offers, old @offers) and identical(@homes, old @homes)
@@ -415,13 +411,24 @@ fn Book.record(edit self, take turn: Turn) {
     @threads.agree(@homes[at], deal)
   }
 
-  homes: List<Size> = match turn.effect {
+  @turns.push(turn)
+}
+
+// Adds each turn to the negotiations that it concerns, once the whole log has been handled.
+fn Book.list_turns(edit self) {
+  claim @lists_every_turn()
+
+  for at in 0..@turns.size {
+    homes = @homes_of(at)
+    for home in homes { @threads.add_turn(home, at) }
+    if homes.is_empty() { @strays.push(at) }
+  }
+}
+
+fn Book.homes_of(self, turn: Size) -> List<Size> {
+  match @turns[turn].effect {
     :requested(negotiation) => [negotiation]
     :offered(offer) | :amended(offer, _) | :withdrew(offer) | :agreed(offer, _) => [@homes[offer]]
     :flagged(problem) => problem.offers().map(offer => @homes[offer])
   }
-
-  for home in homes { @threads.add_turn(home, @turns.size) }
-  if homes.is_empty() { @strays.push(@turns.size) }
-  @turns.push(turn)
 }

@@ -84,6 +84,15 @@ spec fn Book.has_handled(self, log: [Message]) -> Bool {
   @turns.size == log.size and every at, turn in @turns { identical(turn.message, log[at]) }
 }
 
+pub spec fn Book.lists_every_turn(self) -> Bool {
+  every at in 0..@turns.size { @lists(at) }
+}
+
+spec fn Book.lists(self, turn: Int) -> Bool {
+  is_listed(@strays, turn)
+    or any negotiation in @threads.negotiations { is_listed(negotiation.turns, turn) }
+}
+
 spec fn Book.has_timely_deals(self) -> Bool {
   every turn in @turns {
     if turn.effect is :agreed(at, version) {

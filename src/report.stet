@@ -10,6 +10,8 @@ import ./wording { charge_table, indented, moment }
 pub data Report { text: Text = "", has_flags: Bool = false }
 
 pub fn write(book: Book, shows_turns: Bool) -> Report {
+  proved require book.lists_every_turn()
+
   // The command exits with 1 just when a message is flagged, or two in a negotiation crossed.
   claim result.has_flags
     == (not book.strays.is_empty()
