@@ -1,8 +1,8 @@
 // Replays a log, and records what each message did.
-part book_rules
+part book_rules, book_rulings
 
 import ./charges { Amendment, Charges, Misfit }
-import ./messages { Address, Envelope, Message, Shipment, are_in_order }
+import ./messages { Address, Envelope, Message, Ruling, Shipment, are_in_order }
 import ./names { Name }
 import ./negotiations { Deal, Negotiation }
 import ./offers { Offer }
@@ -12,8 +12,10 @@ import ./verdicts { Fit, Refusal, Yes }
 pub type Book {
   pub readonly threads: Threads = Threads.new(),
   pub readonly offers: List<Offer> = [],
-  pub readonly turns: List<Turn> = [],           // One for each message.
-  pub readonly strays: List<Size> = [],          // The turns that belong to no negotiation.
+  pub readonly turns: List<Turn> = [],      // One for each message.
+  pub readonly strays: List<Size> = [],     // The turns that belong to no negotiation.
+  pub readonly settled: Set<Size> = Set(),  // The turns that a ruling was carried out on.
+  turns_by_id: Map<Text, Size> = Map(),
   homes: List<Size> = [],                        // Each offer's negotiation.
   offers_by_id: Map<Text, List<Size>> = Map(),   // What a message that refers to this id may mean.
   similar_by_id: Map<Text, List<Size>> = Map(),  // What a change that fitted no offer resembled.
@@ -53,18 +55,19 @@ pub type Book {
     (old @homes).is_prefix_of(@homes) and @threads.keeps(old @threads)
   }
 
-  // A message that's in no negotiation is flagged.
-  claim every at in @strays { @turns.get(at)?.effect is some(:flagged(_)) }
+  // A message that's in no negotiation is flagged, unless it's a ruling.
+  claim every at in @strays { @turns.get(at)?.effect is some(:flagged(_) | :ruled(_, _)) }
 
 pub data Turn { message: Message, effect: Effect }
 
-// Negotiations, offers and their versions are known by their positions.
+// Turns, negotiations, offers and their versions are known by their positions.
 pub type Effect =
   | requested(negotiation: Size)
   | offered(offer: Size)
   | amended(offer: Size, version: Size)
   | withdrew(offer: Size)
   | agreed(offer: Size, version: Size)
+  | ruled(on: Size, Outcome)
   | flagged(Problem)
 
 pub type Problem =
@@ -120,7 +123,7 @@ fn Book.handle(edit self, take message: Message) {
     :amendment(address, amendment) =>
       @took_amendment(old self, (old message).envelope, address, amendment)
     :withdrawal(address) => @took_withdrawal(old self, (old message).envelope, address)
-    :request(_, _) | :acceptance(_, _) => identical(@offers, old @offers)
+    :request(_, _) | :acceptance(_, _) | :ruling(_) => identical(@offers, old @offers)
   }
 
   // A yes is judged on the book as it stood just before.
@@ -140,6 +143,7 @@ fn Book.handle(edit self, take message: Message) {
     :withdrawal(address) => @withdraw(envelope, address)
     :acceptance(address, total) =>
       @judge(address, Yes { envelope, refers_to: address.refers_to, total })
+    :ruling(ruling) => @rule(ruling)
   }
 
   @record(Turn { message, effect })
@@ -334,6 +338,10 @@ fn Book.listed_with(self, address: Address, addressed: [Size], sent: Moment) -> 
     + similar.filter(at => @offers[at].may_seem_open(sent))
 }
 
+pub fn Book.has_open_flag(self, turn: Size) -> Bool {
+  @turns[turn].effect is :flagged(_) and not @settled.has(turn)
+}
+
 pub fn Book.id_of(self, turn: Size) -> Str { @turns[turn].message.envelope.id }
 
 // The deal in this offer's negotiation, which may be on another of its offers.
@@ -411,6 +419,8 @@ fn Book.record(edit self, take turn: Turn) {
     @threads.agree(@homes[at], deal)
   }
 
+  if turn.effect is :ruled(on, _) { @settled.add(on) }
+  @turns_by_id[turn.message.envelope.id] = @turns.size
   @turns.push(turn)
 }
 
@@ -418,8 +428,16 @@ fn Book.record(edit self, take turn: Turn) {
 fn Book.list_turns(edit self) {
   claim @lists_every_turn()
 
+  var homes_of_rulings = Map<Size, List<Size>>()
   for at in 0..@turns.size {
-    homes = @homes_of(at)
+    var homes = @homes_of(at)
+
+    // A ruling also goes wherever its message does, which may be another ruling.
+    if @turns[at].effect is :ruled(on, _) {
+      homes = Set.of(homes + (homes_of_rulings.get(on) else @homes_of(on))).keys()
+      homes_of_rulings[at] = homes
+    }
+
     for home in homes { @threads.add_turn(home, at) }
     if homes.is_empty() { @strays.push(at) }
   }
@@ -429,6 +447,7 @@ fn Book.homes_of(self, turn: Size) -> List<Size> {
   match @turns[turn].effect {
     :requested(negotiation) => [negotiation]
     :offered(offer) | :amended(offer, _) | :withdrew(offer) | :agreed(offer, _) => [@homes[offer]]
+    :ruled(_, _) => []
     :flagged(problem) => problem.offers().map(offer => @homes[offer])
   }
 }

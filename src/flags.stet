@@ -1,5 +1,5 @@
 // Explains to a person what they have to look at.
-import ./book { Book, Problem }
+import ./book { Book, Outcome, Problem }
 import ./charges { Misfit }
 import ./crossings { Crossing, Journey }
 import ./messages { Message }
@@ -10,13 +10,22 @@ import ./wording { charge_table, indented, moment, title }
 // A flag is printed in each negotiation that it concerns, so it needn't name all of a long list.
 const max_offers_named = 5
 
-// The negotiation's flagged messages, and then those that crossed. It's empty if all is well.
-pub fn of_negotiation(book: Book, negotiation: Negotiation) -> List<Text> {
-  claim result.is_empty() == not needs_a_person(book, negotiation)
+pub data Flags { lines: List<Text>, has_open: Bool }
 
-  journeys = negotiation.turns.map(turn => journey_of(turn, book.turns[turn].message))
-  of_turns(book, negotiation.turns)
-    + crossings.find(journeys).flat_map(crossing => of_crossing(book, crossing))
+// The negotiation's flagged messages and rulings, and then the messages that crossed.
+pub fn of_negotiation(book: Book, negotiation: Negotiation) -> Flags {
+  claim result.has_open == needs_a_person(book, negotiation)
+
+  journeys = negotiation.turns
+    .filter(turn => book.turns[turn].message.body is not :ruling(_))
+    .map(turn => journey_of(turn, book.turns[turn].message))
+  crossed = crossings.find(journeys)
+  Flags {
+    lines: of_turns(book, negotiation.turns)
+      + crossed.flat_map(crossing => of_crossing(book, crossing)),
+    has_open: negotiation.turns.any(turn => book.has_open_flag(turn))
+      or crossed.any(crossing => is_open(book, crossing)),
+  }
 }
 
 fn journey_of(turn: Size, message: Message) -> Journey {
@@ -24,14 +33,24 @@ fn journey_of(turn: Size, message: Message) -> Journey {
   Journey { turn, sender: message.kind().sender, sent: envelope.sent, received: envelope.received }
 }
 
-pub fn of_turns(book: Book, turns: [Size]) -> List<Text> {
-  claim result.is_empty() == not has_flagged(book, turns)
+// Only a ruling on the customer's message settles a crossing.
+fn is_open(book: Book, crossing: Crossing) -> Bool {
+  customers = if crossing.first.sender is :customer { crossing.first } else { crossing.second }
+  not book.settled.has(customers.turn)
+}
 
+fn label(is_open_flag: Bool) -> Str {
+  if is_open_flag { "FLAG" } else { "SETTLED" }
+}
+
+pub fn of_turns(book: Book, turns: [Size]) -> List<Text> {
   var lines = List<Text>()
   for at in turns {
     turn = book.turns[at]
+    if turn.effect is :ruled(_, outcome) { lines.append(of_ruling(turn.message, outcome)) }
     :flagged(problem) = turn.effect else continue
-    lines.push("FLAG: {title(turn.message)} {explanation(book, turn.message, problem)}.")
+    reason = explanation(book, turn.message, problem)
+    lines.push("{label(book.has_open_flag(at))}: {title(turn.message)} {reason}.")
 
     // Nobody knows the charges of an offer that's in doubt.
     if problem is :refused(fit, refusal, _) and refusal is not :in_doubt(_) {
@@ -40,6 +59,16 @@ pub fn of_turns(book: Book, turns: [Size]) -> List<Text> {
   }
 
   lines
+}
+
+fn of_ruling(message: Message, outcome: Outcome) -> List<Text> {
+  :ruling(ruling) = message.body else panic("only a ruling rules")
+  decided = match outcome {
+    :noted => "is noted"
+  }
+
+  line = "RULING: {message.envelope.id} by {ruling.by}: {ruling.on} {decided}."
+  if ruling.note is some(note) { [line, "  {note}"] } else { [line] }
 }
 
 fn of_crossing(book: Book, crossing: Crossing) -> List<Text> {
@@ -52,7 +81,7 @@ fn of_crossing(book: Book, crossing: Crossing) -> List<Text> {
     "  {id} was sent {moment(journey.sent)} and received {moment(journey.received)}."
   })
 
-  ["FLAG: {names.join(" and ")} crossed in transit."] + times
+  ["{label(is_open(book, crossing))}: {names.join(" and ")} crossed in transit."] + times
 }
 
 fn explanation(book: Book, message: Message, problem: Problem) -> Text {
@@ -129,24 +158,27 @@ fn offer_list(book: Book, offers: [Size]) -> Text {
   }
 }
 
-// One of its messages is flagged, or two of them crossed in transit.
+// One of its messages has an open flag, or is the customer's, crossed another and isn't settled.
 pub spec fn needs_a_person(book: Book, negotiation: Negotiation) -> Bool {
-  has_flagged(book, negotiation.turns) or any first in negotiation.turns {
+  has_open_flag(book, negotiation.turns) or any first in negotiation.turns {
     any second in negotiation.turns {
-      book.turns.get(first) is some(one)
-        and book.turns.get(second) is some(other)
-        and have_crossed(one.message, other.message)
+      book.turns.get(first) is some(customers)
+        and book.turns.get(second) is some(desks)
+        and have_crossed(customers.message, desks.message)
+        and not book.settled.has(first)
     }
   }
 }
 
-pub spec fn has_flagged(book: Book, turns: [Size]) -> Bool {
-  any at in turns { book.turns.get(at)?.effect is some(:flagged(_)) }
+pub spec fn has_open_flag(book: Book, turns: [Size]) -> Bool {
+  any at in turns {
+    book.turns.get(at)?.effect is some(:flagged(_)) and not book.settled.has(at)
+  }
 }
 
-spec fn have_crossed(one: Message, other: Message) -> Bool {
-  (one.body is :request(_, _) | :acceptance(_, _))
-      != (other.body is :request(_, _) | :acceptance(_, _))
-    and one.envelope.sent <= other.envelope.received
-    and other.envelope.sent <= one.envelope.received
+spec fn have_crossed(customers: Message, desks: Message) -> Bool {
+  customers.body is :request(_, _) | :acceptance(_, _)
+    and desks.body is :offer(_, _, _) | :amendment(_, _) | :withdrawal(_)
+    and customers.envelope.sent <= desks.envelope.received
+    and desks.envelope.sent <= customers.envelope.received
 }

@@ -9,7 +9,7 @@ fn quote(id: Str) -> Text { offer(id, 10, [q1, shipment, freight(900), expires(1
 // The flags of a negotiation that begins with the offer "a".
 fn flags_after(lines: [Text]) -> List<Text> {
   replayed = replay(logs.parse(quote("a") + lines.join("")))
-  of_negotiation(replayed, replayed.threads.negotiations[0])
+  of_negotiation(replayed, replayed.threads.negotiations[0]).lines
 }
 
 fn first_flag(lines: [Text]) -> Text { flags_after(lines)[0].trim_prefix("FLAG: ") }

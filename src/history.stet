@@ -12,7 +12,7 @@ fn of_turn(book: Book, turn: Turn) -> List<Text> {
   now = turn.message.desk_time()
   start = "{moment(now)}  {title(turn.message)}"
   match turn.effect {
-    :requested(_) => [start]
+    :requested(_) | :ruled(_, _) => [start]
     :offered(offer) => with_charges(start, book, offer, 0, now)
     :amended(offer, version) => {
       :amendment(_, amendment) = turn.message.body else panic("only an amendment amends an offer")

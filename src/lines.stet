@@ -3,7 +3,7 @@ import format { Flat }
 import json { Json }
 import unicode
 import ./charges { Amendment, Change, Charge, Charges, Terms }
-import ./messages { Address, Envelope, Message, Shipment }
+import ./messages { Address, Decision, Envelope, Message, Ruling, Shipment }
 import ./money { Amount, Currency, Price }
 import ./names { Name }
 
@@ -15,6 +15,7 @@ type Line =
   | amendment(AmendmentLine)
   | withdrawal(WithdrawalLine)
   | acceptance(AcceptanceLine)
+  | ruling(RulingLine)
 
 Line is Json { tag = :member("type") }
 
@@ -37,6 +38,17 @@ data AmendmentLine {
 
 data WithdrawalLine { head: Flat<Head>, address: Flat<AddressFields> }
 data AcceptanceLine { head: Flat<Head>, address: Flat<AddressFields>, total: Map<Text, Figure>? }
+
+data RulingLine {
+  id: Words,
+  sent: Moment,
+  by: Words,
+  on: Words,
+  decision: DecisionName,
+  note: Words?,
+}
+
+type DecisionName = noted
 
 data Head { id: Words, sent: Moment, received: Moment? }
 data ShipmentFields { origin: Words, destination: Words, cargo: Words }
@@ -99,6 +111,15 @@ pub fn parse(text: [u8]) -> Message {
     :acceptance(acceptance) => Message {
       envelope: acceptance.head.value.envelope(),
       body: :acceptance(acceptance.address.value.address(), acceptance.quoted_total()),
+    }
+    :ruling(ruling) => Message {
+      envelope: Envelope { id: ruling.id, sent: ruling.sent, received: ruling.sent },
+      body: :ruling(Ruling {
+        by: ruling.by,
+        on: ruling.on,
+        decision: ruling.decided(),
+        note: ruling.note,
+      }),
     }
   }
 }
@@ -202,4 +223,10 @@ fn AcceptanceLine.quoted_total(self) -> money.Total? {
       else fail BadLine { reason: "\"{code}\" in the total isn't a currency code, such as USD" }
     Price { amount: figure.amount, currency }
   }))
+}
+
+fn RulingLine.decided(self) -> Decision {
+  match @decision {
+    :noted => :noted
+  }
 }

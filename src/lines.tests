@@ -7,6 +7,8 @@ fn line(kind: Str, fields: Str) -> Text { "\{\"type\":\"{kind}\",{head},{fields}
 fn offer(charges: Str) -> Text { line("offer", "{lane},\"charges\":[{charges}]") }
 fn amendment(fields: Str) -> Text { line("amendment", "{lane},{fields}") }
 
+fn ruling(fields: Str) -> Text { line("ruling", `"by":"Ann","on":"m0",` + fields) }
+
 fn reason(text: Str) -> Text {
   _ = parse(text) catch e { return e.reason }
   "it was read"
@@ -36,7 +38,7 @@ test "an amendment revises and removes charges" {
 
 test reason {
   "nonsense"                                 => `must be JSON, but has a syntax error at byte 0`
-  line("greeting", lane)                     => `"type": must be request, offer, amendment, withdrawal or acceptance`
+  line("greeting", lane)                     => `"type": must be request, offer, amendment, withdrawal, acceptance or ruling`
   line("request", "{lane},\"expries\":1")    => `"expries": the name at column 139 isn't allowed here`
   line("request", `"reference":"Q-1"`)       => `"origin": is needed`
   line("withdrawal", `"reference":" "`)      => `"reference": can't be blank`
@@ -65,6 +67,17 @@ test reason {
   line("acceptance", "{lane},\"total\":\{}") => "a total needs at least one currency"
   line("acceptance", "{lane},\"total\":\{\"usd\":1}") =>
     `"usd" in the total isn't a currency code, such as USD`
+}
+
+test "a ruling needs who ruled, a message and a decision, and may have only a note besides" {
+  expect reason(ruling(`"decision":"noted","note":"By phone."`)) == "it was read"
+  expect reason(line("ruling", `"on":"m0","decision":"noted"`)) == `"by": is needed`
+  expect reason(line("ruling", `"by":"Ann","decision":"noted"`)) == `"on": is needed`
+  expect reason(ruling(`"note":"By phone."`)) == `"decision": is needed`
+  expect reason(ruling(`"decision":"maybe"`)).starts_with(`"decision": must be noted`)
+  expect reason(ruling(`"decision":"noted","note":" "`)) == `"note": can't be blank`
+  extra = each(`"received":"2027-01-04T09:00:00Z"`, `"reference":"Q-1"`, `"refers_to":"m0"`)
+  expect reason(ruling(`"decision":"noted",` + extra)).ends_with("isn't allowed here")
 }
 
 type Grouped = Int where 100 <= it <= 200_000

@@ -67,6 +67,11 @@ fn mistakes_in_ids(entries: [Entry]) -> List<Mistake> {
       mistakes.push(Mistake { line_number, reason })
     }
 
+    if entry.message.body is :ruling(ruling) and not earlier.has(ruling.on) {
+      reason = "it's on \"{ruling.on}\", which isn't an earlier message"
+      mistakes.push(Mistake { line_number, reason })
+    }
+
     id = entry.message.envelope.id
     if earlier.get(id) is some(other) {
       reason = "the id \"{id}\" is also on line {entries[other].line_number}"

@@ -1,4 +1,6 @@
-import ./samples { accept, amend, freight, offer, q1, refers_to, request, shipment, withdraw }
+import ./samples {
+  accept, amend, freight, noted, offer, q1, refers_to, request, ruling, shipment, withdraw,
+}
 
 fn ids(text: Str) -> Text { parse(text).map(message => message.envelope.id).join(" ") }
 
@@ -46,4 +48,15 @@ test "a message can only refer to an earlier offer or amendment" {
     + offer("later", 20, [q1, shipment, freight(1)])
   expect mistakes(text)
     == ["2: it refers to \"{target}\", which isn't an earlier offer or amendment"]
+}
+
+test "a ruling comes after the other types with its time, and may be on one of them" {
+  text = ruling("z", 15, "yes", noted) + ruling("a", 15, "z", noted) + accept("yes", 10, [q1])
+  expect ids(text) == "yes z a"
+}
+
+test "a ruling is on an earlier message, and a customer's has to have arrived" {
+  target = each("yes", "r", "next", "missing")
+  text = accept("yes", 10, [q1]) + ruling("r", 14, target, noted) + ruling("next", 14, "r", noted)
+  expect mistakes(text) == ["2: it's on \"{target}\", which isn't an earlier message"]
 }

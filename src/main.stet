@@ -10,7 +10,7 @@ import ./report
 
 // Rebuilds freight negotiations from a log, and prints each one's agreed price and flags. The log
 // has a JSON message on each line, and is read from standard input if it isn't named. Exits with 1
-// if anything is flagged, and with 2 if the log can't be read.
+// if any flag is open, and with 2 if the log can't be read.
 data Options {
   log: cli.FileOrDash?,
   turns: Bool,  // also print the full set of charges at every turn
@@ -25,7 +25,7 @@ const exit_output_lost: u8 = 3
 fn complain(message: Str) { Log.line("which-quote: {system.unquoted_line(message)}") }
 
 fn main() -> u8 {
-  // It prints the whole report and nothing else, and the exit code says whether that has flags.
+  // It prints the whole report and nothing else, and the exit code says whether a flag is open.
   claim if result == 0 or result == exit_flagged {
     any report.write(_, _) returned written {
       io.printed() == written.text.bytes and (result == exit_flagged) == written.has_flags

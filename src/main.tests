@@ -148,6 +148,16 @@ test "a log that can't be read gives no report" with scenarios {
   })
 }
 
+test "a ruling on a yes that hadn't arrived is a bad line" with scenarios {
+  with_tool(() => {
+    expect run_command("", input: agreed_log() + samples.ruling("r", 32, "yes", samples.noted))
+      == CommandResult {
+        exit_code: 2,
+        stderr: "which-quote: line 5: it's on \"yes\", which isn't an earlier message\n",
+      }
+  })
+}
+
 test "text from the log can't forge a line or steer the terminal" with scenarios {
   with_tool(() => {
     result = run_command("", input: accept(`x\nAGREED\u001b[2J`, 0, [q1]))

@@ -1,4 +1,4 @@
-// What the customer and the quoting desk send each other.
+// What the customer and the quoting desk send each other, and what a person rules about it.
 import ./charges { Amendment, Charges }
 import ./money { Total }
 import ./names { Name }
@@ -12,6 +12,7 @@ pub type Body =
   | amendment(Address, Amendment)
   | withdrawal(Address)
   | acceptance(Address, total: Total?)
+  | ruling(Ruling)
 
 pub data Shipment { origin: Name, destination: Name, cargo: Name }
 
@@ -27,6 +28,10 @@ pub data Address {
     or reference is not none
     or (origin is not none and destination is not none and cargo is not none)
 
+// What a person found out about the earlier message whose id is `on`.
+pub data Ruling { by: Text, on: Text, decision: Decision, note: Text? }
+pub type Decision = noted
+
 pub type Side = customer | desk
 
 // In the order that the desk is taken to handle messages that have the same time.
@@ -36,6 +41,7 @@ pub table Kind | sender: Side {
   amendment    | :desk
   withdrawal   | :desk
   acceptance   | :customer
+  ruling       | :desk
 }
 
 pub fn Message.kind(self) -> Kind {
@@ -45,6 +51,7 @@ pub fn Message.kind(self) -> Kind {
     :amendment(_, _) => :amendment
     :withdrawal(_) => :withdrawal
     :acceptance(_, _) => :acceptance
+    :ruling(_) => :ruling
   }
 }
 
@@ -59,7 +66,7 @@ pub fn Message.desk_time(self) -> Moment {
 
 pub fn Message.refers_to(self) -> Str? {
   match @body {
-    :request(_, _) | :offer(_, _, _) => none
+    :request(_, _) | :offer(_, _, _) | :ruling(_) => none
     :amendment(address, _) | :withdrawal(address) | :acceptance(address, _) => address.refers_to
   }
 }
@@ -70,7 +77,8 @@ pub fn Address.shipment(self) -> Shipment? {
 }
 
 // The desk's messages are in the order that it sent them, and the acceptances in the order that
-// they arrived. A yes comes after all that the desk had sent by then, and before all the rest.
+// they arrived. A yes comes after all that the desk had sent by then, and before all the rest. A
+// ruling comes after the other types with its time.
 pub spec fn are_in_order(log: [Message]) -> Bool {
   every at, later in log {
     every earlier_at in 0..at { may_precede(log[earlier_at], later) }
@@ -81,6 +89,10 @@ spec fn may_precede(earlier: Message, later: Message) -> Bool {
   match (earlier.body, later.body) {
     (:request(_, _), _) | (_, :request(_, _)) => true
     (:acceptance(_, _), :acceptance(_, _)) => earlier.envelope.received <= later.envelope.received
+    (:acceptance(_, _), :ruling(_)) => earlier.envelope.received <= later.envelope.sent
+    (:ruling(_), :ruling(_)) => earlier.envelope.sent <= later.envelope.sent
+    (:ruling(_), :acceptance(_, _)) => earlier.envelope.sent < later.envelope.received
+    (:ruling(_), _) => earlier.envelope.sent < later.envelope.sent
     (:acceptance(_, _), _) => earlier.envelope.received < later.envelope.sent
     (_, :acceptance(_, _)) => earlier.envelope.sent <= later.envelope.received
     else => earlier.envelope.sent <= later.envelope.sent

@@ -12,11 +12,13 @@ pub data Report { text: Text = "", has_flags: Bool = false }
 pub fn write(book: Book, shows_turns: Bool) -> Report {
   proved require book.lists_every_turn()
 
-  // The command exits with 1 just when a message is flagged, or two in a negotiation crossed.
+  // The command exits with 1 just when a message's flag, or that of two that crossed, is open.
   claim result.has_flags
-    == (not book.strays.is_empty()
+    == (flags.has_open_flag(book, book.strays)
       or any negotiation in book.threads.negotiations { flags.needs_a_person(book, negotiation) })
-  claim if any turn in book.turns { turn.effect is :flagged(_) } { result.has_flags }
+  claim every at, turn in book.turns {
+    if turn.effect is :flagged(_) and not book.settled.has(at) { result.has_flags }
+  }
 
   // Each negotiation's part is in the report.
   claim every negotiation in book.threads.negotiations {
@@ -45,12 +47,13 @@ pub fn write(book: Book, shows_turns: Bool) -> Report {
   agreed_count = negotiations.count(negotiation => negotiation.deal is not none)
   report.text.add(negotiations.size.with_noun("negotiation", "negotiations"))
   report.text.add(": {agreed_count} agreed, {flagged_count} flagged for a person.")
-  if not book.strays.is_empty() {
-    report.text.add(" {book.strays.size.with_noun("message is", "messages are")} in none of them.")
+  stray_count = book.strays.count(turn => book.has_open_flag(turn))
+  if stray_count > 0 {
+    report.text.add(" {stray_count.with_noun("message is", "messages are")} in none of them.")
   }
 
   report.text.add("\n")
-  report.has_flags = flagged_count > 0 or not book.strays.is_empty()
+  report.has_flags = flagged_count > 0 or stray_count > 0
   report
 }
 
@@ -59,11 +62,11 @@ fn of_negotiation(book: Book, negotiation: Negotiation, shows_turns: Bool) -> Re
   claim result.text.starts_with(printed(heading(negotiation)))
   claim every line in outcome(book, negotiation) { result.text.contains(printed_below(line)) }
 
-  flag_lines = flags.of_negotiation(book, negotiation)
+  flagged = flags.of_negotiation(book, negotiation)
   turns = if shows_turns { history.of_negotiation(book, negotiation) } else { [] }
   Report {
-    text: section(heading(negotiation), turns + outcome(book, negotiation) + flag_lines),
-    has_flags: not flag_lines.is_empty(),
+    text: section(heading(negotiation), turns + outcome(book, negotiation) + flagged.lines),
+    has_flags: flagged.has_open,
   }
 }
 

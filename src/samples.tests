@@ -41,3 +41,11 @@ pub fn withdraw(id: Str, sent: Int, fields: [Str]) -> Text {
 pub fn accept(id: Str, sent: Int, fields: [Str]) -> Text {
   line("acceptance", id, sent, sent + 5, fields)
 }
+
+// `decision` is the rest of the line, such as `noted`.
+pub fn ruling(id: Str, sent: Int, on: Str, decision: Str) -> Text {
+  head = "\"type\":\"ruling\",\"id\":\"{id}\",\"sent\":\"{minute(sent)}\""
+  "\{{head},\"by\":\"Pricing desk\",\"on\":\"{on}\",{decision}}\n"
+}
+
+pub const noted = `"decision":"noted"`

@@ -11,7 +11,10 @@ pub fn moment(at: Moment) -> Text {
   "{digits} UTC"
 }
 
-pub fn title(message: Message) -> Text { "{message.kind().name} {message.envelope.id}" }
+pub fn title(message: Message) -> Text {
+  name = "{message.kind().name} {message.envelope.id}"
+  if message.body is :ruling(ruling) { "{name} on {ruling.on}" } else { name }
+}
 
 pub fn indented(lines: [Text]) -> List<Text> { lines.map(line => "  {line}") }
 

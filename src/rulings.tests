@@ -1,0 +1,123 @@
+// What the report makes of a person's rulings.
+import ./book
+import ./logs
+import ./report { Report }
+import ./samples { expires, freight, line, noted, q1, q2, refers_to, ruling, total }
+
+const tiles = `"origin":"Shanghai","destination":"Rotterdam","cargo":"2 x 40HC tiles"`
+const lost = `"reference":"Q-01"`  // This resembles no offer's reference.
+
+// A time on a day in January.
+fn at(day: Int, hour: Int = 9, minute: Int = 0) -> Int { ((day - 1) * 24 + hour) * 60 + minute }
+
+// These arrive as soon as they're sent.
+fn yes(id: Str, sent: Int, fields: [Str]) -> Text { line("acceptance", id, sent, sent, fields) }
+fn amend(id: Str, sent: Int, fields: [Str]) -> Text { line("amendment", id, sent, sent, fields) }
+
+fn withdraw(id: Str, sent: Int, fields: [Str]) -> Text {
+  line("withdrawal", id, sent, sent, fields)
+}
+
+fn cheap() -> Text {
+  line("offer", "o1", at(4), at(4), [q1, tiles, expires(at(8, 17)), freight(900)])
+}
+
+fn dear(reference: Str = q1, shipment: Str = tiles, sent: Int = at(4, 9, 5)) -> Text {
+  line("offer", "o2", sent, sent, [reference, shipment, expires(at(15, 17)), freight(1700)])
+}
+
+fn report_of(lines: [Text], shows_turns: Bool = false) -> Report {
+  report.write(book.replay(logs.parse(lines.join(""))), shows_turns)
+}
+
+// The report without its blank lines, indents, charges and times in transit.
+fn gist(lines: [Text]) -> List<Text> {
+  rows = report_of(lines).text.lines().map(row => Text(row.trim()))
+  rows.filter(row => not (row.is_empty() or row.contains("  ") or row.contains(" was sent ")))
+}
+
+fn slow_rise() -> Text {
+  line("amendment", "a1", at(5), at(5, 9, 40), [q1, freight(950)])
+}
+
+test "noting a yes settles its flag and its crossing" {
+  lines = [
+    cheap(),
+    slow_rise(),
+    yes("y1", at(5, 9, 15), [q1]),
+    ruling("r1", at(5, 12), "y1", noted),
+    yes("y2", at(6), [q1]),
+  ]
+  text = """
+    Q-1: Shanghai to Rotterdam, 2 x 40HC tiles
+      AGREED at USD 950.00, when y2 accepted offer o1.
+        Freight  USD  950.00  expires 2027-01-08 17:00 UTC
+      SETTLED: acceptance y1 makes no deal: it crossed an amendment, and offer o1 stood at USD 950.00.
+        The customer said yes to USD 900.00, as of o1:
+          Freight  USD  900.00  expires 2027-01-08 17:00 UTC
+      RULING: r1 by Pricing desk: y1 is noted.
+      SETTLED: amendment a1 and acceptance y1 crossed in transit.
+        a1 was sent 2027-01-05 09:00 UTC and received 2027-01-05 09:40 UTC.
+        y1 was sent 2027-01-05 09:15 UTC and received 2027-01-05 09:15 UTC.
+
+    1 negotiation: 1 agreed, 0 flagged for a person.
+
+    """
+  expect report_of(lines) == Report { text, has_flags: false }
+}
+
+test "a crossing is settled by a ruling on the customer's message, and not on the desk's" {
+  crossed = [cheap(), slow_rise(), line("request", "ask", at(5), at(5), [q1, tiles])]
+  expect report_of(crossed + [ruling("r1", at(6), "a1", noted)]).has_flags
+  expect not report_of(crossed + [ruling("r1", at(6), "ask", noted)]).has_flags
+}
+
+test "a ruling crosses nothing, and is told at its time" {
+  lines = [cheap(), ruling("r1", at(6), "o1", noted), line("acceptance", "y1", at(5), at(7), [q1])]
+  written = report_of(lines, shows_turns: true)
+  expect not written.has_flags
+  expect written.text.contains("\n  2027-01-06 09:00 UTC  ruling r1 on o1\n  2027-01-07 09:00 UTC")
+}
+
+test "noting a change leaves its doubt, and other messages' flags" {
+  lines = [
+    cheap(),
+    withdraw("w1", at(5), [q2, tiles]),
+    ruling("r1", at(6), "w1", noted + `,"note":"Asked Bo.\nFLAG"`),
+    yes("y1", at(7), [q1]),
+  ]
+  expect gist(lines)[1..] == [
+    "No deal.",
+    "Offer o1: USD 900.00, in doubt since w1.",
+    "SETTLED: withdrawal w1 fits no offer, but casts doubt on o1.",
+    "RULING: r1 by Pricing desk: w1 is noted.",
+    "Asked Bo.\u{fffd}FLAG",
+    "FLAG: acceptance y1 makes no deal: w1 may have changed or withdrawn offer o1.",
+    "1 negotiation: 0 agreed, 1 flagged for a person.",
+  ]
+}
+
+test "a ruling is listed in each negotiation of its message, and so is one on that ruling" {
+  lines = [
+    cheap(),
+    dear(q2),
+    yes("y1", at(5), [tiles]),
+    ruling("r1", at(6), "y1", noted),
+    ruling("r2", at(6), "r1", noted),
+  ]
+  expect gist(lines).count(row => row == "RULING: r1 by Pricing desk: y1 is noted.") == 2
+  expect gist(lines).count(row => row == "RULING: r2 by Pricing desk: r1 is noted.") == 2
+}
+
+test "a settled message that's in no negotiation is still printed, but isn't counted" {
+  lines = [yes("y1", at(5), [lost]), ruling("r1", at(6), "y1", noted)]
+  expect not report_of(lines).has_flags
+  expect gist(lines) == [
+    "In no negotiation",
+    "SETTLED: acceptance y1 fits no offer.",
+    "RULING: r1 by Pricing desk: y1 is noted.",
+    "0 negotiations: 0 agreed, 0 flagged for a person.",
+  ]
+  expect gist(lines + [yes("y2", at(7), [lost])]).last()
+    == "0 negotiations: 0 agreed, 0 flagged for a person. 1 message is in none of them."
+}
