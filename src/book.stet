@@ -15,10 +15,11 @@ pub type Book {
   pub readonly turns: List<Turn> = [],      // One for each message.
   pub readonly strays: List<Size> = [],     // The turns that belong to no negotiation.
   pub readonly settled: Set<Size> = Set(),  // The turns that a ruling was carried out on.
+  decided_by: Map<Size, Size> = Map(),      // For a turn that's void or meant, that ruling's turn.
   turns_by_id: Map<Text, Size> = Map(),
-  homes: List<Size> = [],                        // Each offer's negotiation.
-  offers_by_id: Map<Text, List<Size>> = Map(),   // What a message that refers to this id may mean.
-  similar_by_id: Map<Text, List<Size>> = Map(),  // What a change that fitted no offer resembled.
+  homes: List<Size> = [],  // Each offer's negotiation.
+  offers_by_id: Map<Text, List<Size>> = Map(),  // What a message that refers to this id may mean.
+  similar_by_turn: Map<Size, List<Size>> = Map(),  // What a loose change fitted or resembled.
 }
   // Each offer is in one negotiation, which lists it once.
   claim @homes.size == @offers.size
@@ -77,6 +78,7 @@ pub type Problem =
   | already_withdrawn(offer: Size)
   | already_agreed(offer: Size)
   | refused(Fit, Refusal, latest_version: Size)
+  | refused_ruling(on: Size, Objection)
 
 pub fn replay(take messages: List<Message>) -> Book {
   proved require are_in_order(messages) and messages.all_distinct(message => message.envelope.id)
@@ -123,7 +125,8 @@ fn Book.handle(edit self, take message: Message) {
     :amendment(address, amendment) =>
       @took_amendment(old self, (old message).envelope, address, amendment)
     :withdrawal(address) => @took_withdrawal(old self, (old message).envelope, address)
-    :request(_, _) | :acceptance(_, _) | :ruling(_) => identical(@offers, old @offers)
+    :request(_, _) | :acceptance(_, _) => identical(@offers, old @offers)
+    :ruling(_) => true
   }
 
   // A yes is judged on the book as it stood just before.
@@ -239,10 +242,11 @@ fn Book.amend_offer(edit self, at: Size, envelope: Envelope, amendment: Amendmen
   }
 
   @offers[at].amend(envelope, amendment) catch misfit {
-    @offers[at].doubt(@turns.size)
+    @cast_doubt([at])
     return :flagged(:misfit(at, misfit))
   }
 
+  @offers[at].pass_lifted(@decided_by)
   if @too_late(at) is some(problem) { return :flagged(problem) }
   :amended(at, @offers[at].versions.size - 1)
 }
@@ -279,9 +283,13 @@ fn Book.fit_several(edit self, candidates: [Size]) -> Effect {
   claim every at in candidates { at < @offers.size and @offers[at].is_in_doubt() }
   claim @only_doubts(old self) and result is :flagged(_)
 
-  for at in candidates { @offers[at].doubt(@turns.size) }
-
+  @cast_doubt(candidates)
   :flagged(:fits_several(copy candidates))
+}
+
+fn Book.cast_doubt(edit self, offers: [Size]) {
+  for at in offers { @offers[at].doubt(@turns.size) }
+  @similar_by_turn[@turns.size] = copy offers
 }
 
 // Offers that have ended are only suspected, or one slip would reopen every old offer on its route.
@@ -300,7 +308,7 @@ fn Book.fit_none(edit self, envelope: Envelope, address: Address, may_renew: Boo
     }
   }
 
-  @similar_by_id[envelope.id] = similar
+  @similar_by_turn[@turns.size] = similar
   :flagged(:fits_none(in_play))
 }
 
@@ -342,6 +350,10 @@ pub fn Book.has_open_flag(self, turn: Size) -> Bool {
   @turns[turn].effect is :flagged(_) and not @settled.has(turn)
 }
 
+fn Book.turn_of(self, id: Str) -> Size {
+  @turns_by_id.get(id) else panic("a log only names earlier messages")
+}
+
 pub fn Book.id_of(self, turn: Size) -> Str { @turns[turn].message.envelope.id }
 
 // The deal in this offer's negotiation, which may be on another of its offers.
@@ -364,7 +376,7 @@ fn Book.similar(self, address: Address) -> List<Size> {
   }
 
   var found = Set.of(@referred_to(address))
-  if address.refers_to is some(id) { found.extend(@similar_by_id.get(id) else []) }
+  if address.refers_to is some(id) { found.extend(@similar_by_turn.get(@turn_of(id)) else []) }
   found.extend(@offers_in(@threads.resembling(address)))
   found.keys()
 }
@@ -401,6 +413,7 @@ pub fn Problem.offers(self) -> List<Size> {
     :fits_none(offers) | :fits_several(offers) => offers
     :misfit(offer, _) | :already_withdrawn(offer) | :already_agreed(offer) => [offer]
     :refused(fit, _, _) => [fit.offer]
+    :refused_ruling(_, _) => []
   }
 }
 
@@ -433,7 +446,7 @@ fn Book.list_turns(edit self) {
     var homes = @homes_of(at)
 
     // A ruling also goes wherever its message does, which may be another ruling.
-    if @turns[at].effect is :ruled(on, _) {
+    if @turns[at].effect is :ruled(on, _) | :flagged(:refused_ruling(on, _)) {
       homes = Set.of(homes + (homes_of_rulings.get(on) else @homes_of(on))).keys()
       homes_of_rulings[at] = homes
     }

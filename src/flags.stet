@@ -1,5 +1,5 @@
 // Explains to a person what they have to look at.
-import ./book { Book, Outcome, Problem }
+import ./book { Book, Objection, Outcome, Problem }
 import ./charges { Misfit }
 import ./crossings { Crossing, Journey }
 import ./messages { Message }
@@ -65,6 +65,7 @@ fn of_ruling(message: Message, outcome: Outcome) -> List<Text> {
   :ruling(ruling) = message.body else panic("only a ruling rules")
   decided = match outcome {
     :noted => "is noted"
+    :voided => "is void"
   }
 
   line = "RULING: {message.envelope.id} by {ruling.by}: {ruling.on} {decided}."
@@ -103,6 +104,15 @@ fn explanation(book: Book, message: Message, problem: Problem) -> Text {
       "came after the deal that {deal.acceptance.id} made, and doesn't change it"
     }
     :refused(fit, refusal, latest) => "makes no deal: {why_refused(book, fit, refusal, latest)}"
+    :refused_ruling(on, objection) => "is refused: {why_not_ruled(book, on, objection)}"
+  }
+}
+
+fn why_not_ruled(book: Book, on: Size, objection: Objection) -> Text {
+  id = book.id_of(on)
+  match objection {
+    :not_loose => "{id} isn't a loose change"
+    :already_decided(ruling) => "{book.id_of(ruling)} had already ruled on {id}"
   }
 }
 

@@ -48,7 +48,7 @@ data RulingLine {
   note: Words?,
 }
 
-type DecisionName = noted
+type DecisionName = noted | void
 
 data Head { id: Words, sent: Moment, received: Moment? }
 data ShipmentFields { origin: Words, destination: Words, cargo: Words }
@@ -228,5 +228,6 @@ fn AcceptanceLine.quoted_total(self) -> money.Total? {
 fn RulingLine.decided(self) -> Decision {
   match @decision {
     :noted => :noted
+    :void => :void
   }
 }

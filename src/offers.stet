@@ -13,16 +13,19 @@ pub type Offer {
   // The turns of the messages that may have changed or withdrawn this offer, but couldn't be
   // applied, in the order that they cast their doubt.
   pub readonly doubts: List<Size> = [],
+  // How many of the first of those a ruling has lifted. A later one is passed over when it's
+  // reached.
+  pub readonly lifted_count: Size = 0,
   // The turns of such messages that came after the offer had ended, and couldn't have renewed it.
   pub readonly suspicions: List<Size> = [],
-} where versions.size > 0
+} where versions.size > 0 and lifted_count <= doubts.size
   claim if @withdrawal is some(first) {
     @withdrawal_received is some(earliest) and earliest <= first.received
   } else {
     @withdrawal_received is none
   }
 
-  // Nothing takes back a withdrawal or a doubt.
+  // Nothing takes back a withdrawal, and no doubt is forgotten.
   claim every method { old @withdrawal is none or @withdrawal == old @withdrawal }
   claim every method { (old @doubts).is_prefix_of(@doubts) }
 
@@ -63,7 +66,15 @@ pub fn Offer.doubt(edit self, turn: Size) { @doubts.push(turn) }
 // Puts the offer in doubt if it's ever amended again.
 pub fn Offer.suspect(edit self, turn: Size) { @suspicions.push(turn) }
 
-pub fn Offer.is_in_doubt(self) -> Bool { not @doubts.is_empty() }
+// Moves on to the first doubt that no ruling has lifted. Taking each one out of the list would be
+// slow where many messages cast doubt on many offers.
+pub fn Offer.pass_lifted(edit self, lifted_by: Map<Size, Size>) {
+  while @doubted_by() is some(turn) and lifted_by.has(turn) { @lifted_count += 1 }
+}
+
+// The turn of the first message that still casts doubt on the offer.
+pub fn Offer.doubted_by(self) -> Size? { @doubts.get(@lifted_count) }
+pub fn Offer.is_in_doubt(self) -> Bool { @lifted_count < @doubts.size }
 
 // A doubt may hide an extension, so an offer that's in doubt isn't known to have expired.
 pub fn Offer.has_surely_expired(self, now: Moment) -> Bool {

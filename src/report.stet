@@ -120,7 +120,7 @@ fn last_state(book: Book, offer: Offer) -> Text {
   charges = offer.latest().charges
   state = if offer.withdrawal is some(withdrawal) {
     "withdrawn by {withdrawal.id}"
-  } else if offer.doubts.first() is some(turn) {
+  } else if offer.doubted_by() is some(turn) {
     "in doubt since {book.id_of(turn)}"
   } else if charges.first_expiry() is some(expiry) {
     "good until {moment(expiry)}"

@@ -2,7 +2,9 @@
 import ./book
 import ./logs
 import ./report { Report }
-import ./samples { expires, freight, line, noted, q1, q2, refers_to, ruling, total }
+import ./samples {
+  expires, extension, freight, line, noted, q1, q2, refers_to, ruling, total, void,
+}
 
 const tiles = `"origin":"Shanghai","destination":"Rotterdam","cargo":"2 x 40HC tiles"`
 const lost = `"reference":"Q-01"`  // This resembles no offer's reference.
@@ -120,4 +122,113 @@ test "a settled message that's in no negotiation is still printed, but isn't cou
   ]
   expect gist(lines + [yes("y2", at(7), [lost])]).last()
     == "0 negotiations: 0 agreed, 0 flagged for a person. 1 message is in none of them."
+}
+
+const misspelled = `"charges":[{"name":"Frieght","amount":"850.00"}]`
+const cheap_deal = "AGREED at USD 900.00, when y1 accepted offer o1."
+
+// Each of these is x, and puts o1 in doubt.
+fn loose_changes() -> List<Text> {
+  [
+    amend("x", at(5), [q1, freight(1)]),
+    withdraw("x", at(5), [q1]),
+    amend("x", at(5), [q2, tiles, freight(1)]),
+    withdraw("x", at(5), [q2, tiles]),
+    amend("x", at(5), [refers_to("o1"), misspelled]),
+  ]
+}
+
+test "a void change casts no more doubt, so a later yes is a deal" {
+  lines: List<Text> = [
+    cheap(),
+    dear(),
+    loose_changes()[each(0..5)],
+    yes("y1", at(7), [refers_to("o1")]),
+  ]
+  expect gist(lines)[1] == "No deal."
+  ruled = lines + [ruling("r1", at(6), "x", void)]
+  expect gist(ruled)[1] == cheap_deal and gist(ruled)[3] == "RULING: r1 by Pricing desk: x is void."
+  expect not report_of(ruled).has_flags
+}
+
+test "it doesn't reopen a yes that the doubt stopped, even one with the ruling's time" {
+  lines = [
+    cheap(),
+    withdraw("w1", at(5), [q2, tiles]),
+    ruling("r1", at(6), "w1", void),
+    yes("y1", at(6), [q1]),
+  ]
+  expect gist(lines)[1..5] == [
+    "No deal.",
+    "Offer o1: USD 900.00, good until 2027-01-08 17:00 UTC.",
+    "SETTLED: withdrawal w1 fits no offer, but casts doubt on o1.",
+    "FLAG: acceptance y1 makes no deal: w1 may have changed or withdrawn offer o1.",
+  ]
+}
+
+test "an offer stays in doubt since the first of the other messages that cast it" {
+  (voided, first_left) = each(("w1", "w2"), ("w2", "w1"), ("w3", "w1"))
+  doubts = List.filled_by(3, count => withdraw("w{count + 1}", at(5), [q2, tiles]))
+  expect gist([cheap()] + doubts + [ruling("r1", at(6), voided, void)])[2]
+    == "Offer o1: USD 900.00, in doubt since {first_left}."
+}
+
+test "a change that was made void before an earlier one doesn't take over its doubt" {
+  doubts = List.filled_by(3, count => withdraw("w{count + 1}", at(5), [q2, tiles]))
+  rulings = [ruling("r1", at(6), "w2", void), ruling("r2", at(6), "w1", void)]
+  expect gist([cheap()] + doubts + rulings)[2] == "Offer o1: USD 900.00, in doubt since w3."
+}
+
+test "a void change casts no doubt on an expired offer that's renewed, but another still does" {
+  lines = [
+    cheap(),
+    withdraw("w1", at(9), [q2, tiles]),
+    ruling("r1", at(each(10, 12)), "w1", void),
+    amend("a1", at(11), [q1, extension(at(20))]),
+    yes("y1", at(13), [q1]),
+  ]
+  expect gist(lines)[1] == cheap_deal
+  expect gist(lines + [withdraw("w2", at(9), [q2, tiles])])[2]
+    == "Offer o1: USD 900.00, in doubt since w2."
+}
+
+test "a message that refers to a void amendment fits no offer, but resembles its offers" {
+  (change, offers) = each((0, "o1, o2"), (2, "o1, o2"), (4, "o1"))
+  lines = [cheap(), dear(), loose_changes()[change], ruling("r1", at(6), "x", void)]
+  expect gist(lines + [yes("y1", at(7), [refers_to("x")])])
+    .has("FLAG: acceptance y1 fits no offer that the customer had, but resembles {offers}.")
+  expect gist(lines + [withdraw("w1", at(7), [refers_to("x")])])
+    .has("FLAG: withdrawal w1 fits no offer, but casts doubt on {offers}.")
+}
+
+test "only a loose change can be void" {
+  target = each("o1", "a1", "y1", "w1", "w2", "r0")
+  lines = [
+    cheap(),
+    amend("a1", at(5), [q1, freight(950)]),
+    withdraw("w1", at(5), [q1]),
+    withdraw("w2", at(5), [q1]),
+    yes("y1", at(5), [q1, total(1)]),
+    ruling("r0", at(6), "o1", noted),
+    ruling("r1", at(6), target, void),
+  ]
+  expect gist(lines).has("FLAG: ruling r1 on {target} is refused: {target} isn't a loose change.")
+  expect not gist(lines).any(row => row.starts_with("SETTLED"))
+}
+
+test "a change is made void once, whether or not it was noted, and a refusal can be noted" {
+  lines = [
+    withdraw("w1", at(5), [lost]),
+    ruling("r1", at(6), "w1", noted),
+    ruling("r2", at(6), "w1", void),
+    ruling("r3", at(6), "w1", noted),
+    ruling("r4", at(6), "w1", void),
+  ]
+  expect gist(lines)[3..] == [
+    "RULING: r2 by Pricing desk: w1 is void.",
+    "RULING: r3 by Pricing desk: w1 is noted.",
+    "FLAG: ruling r4 on w1 is refused: r2 had already ruled on w1.",
+    "0 negotiations: 0 agreed, 0 flagged for a person. 1 message is in none of them.",
+  ]
+  expect not report_of(lines + [ruling("r5", at(7), "r4", noted)]).has_flags
 }

@@ -49,3 +49,4 @@ pub fn ruling(id: Str, sent: Int, on: Str, decision: Str) -> Text {
 }
 
 pub const noted = `"decision":"noted"`
+pub const void = `"decision":"void"`

@@ -207,7 +207,7 @@ fn refusal(offer: Offer, version: Size, yes: Yes) -> Refusal? {
   claim if is_plain_yes_to(offer, yes) and version == offer.versions.size - 1 { result is none }
 
   latest = offer.latest().charges
-  if offer.doubts.first() is some(turn) { return :in_doubt(turn) }
+  if offer.doubted_by() is some(turn) { return :in_doubt(turn) }
   if offer.withdrawal is not none { return :withdrawn }
   if latest.have_expired(yes.envelope.received) { return :expired }
   if versions_in_hand(offer, yes) < offer.versions.size { return :crossed }
