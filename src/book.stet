@@ -2,7 +2,7 @@
 part book_rules, book_rulings
 
 import ./charges { Amendment, Charges, Misfit }
-import ./messages { Address, Envelope, Message, Ruling, Shipment, are_in_order }
+import ./messages { Address, Decision, Envelope, Message, Ruling, Shipment, are_in_order }
 import ./names { Name }
 import ./negotiations { Deal, Negotiation }
 import ./offers { Offer }
@@ -78,7 +78,7 @@ pub type Problem =
   | already_withdrawn(offer: Size)
   | already_agreed(offer: Size)
   | refused(Fit, Refusal, latest_version: Size)
-  | refused_ruling(on: Size, Objection)
+  | refused_ruling(on: Size, named_offers: List<Size>, Objection)
 
 pub fn replay(take messages: List<Message>) -> Book {
   proved require are_in_order(messages) and messages.all_distinct(message => message.envelope.id)
@@ -241,14 +241,19 @@ fn Book.amend_offer(edit self, at: Size, envelope: Envelope, amendment: Amendmen
     }
   }
 
-  @offers[at].amend(envelope, amendment) catch misfit {
+  @add_version(at, envelope, amendment) catch misfit {
     @cast_doubt([at])
     return :flagged(:misfit(at, misfit))
   }
 
-  @offers[at].pass_lifted(@decided_by)
   if @too_late(at) is some(problem) { return :flagged(problem) }
   :amended(at, @offers[at].versions.size - 1)
+}
+
+// This turns the offer's suspicions into doubts, and a ruling may have lifted some of them.
+fn Book.add_version(edit self, at: Size, envelope: Envelope, amendment: Amendment) {
+  @offers[at].amend(envelope, amendment)
+  @offers[at].pass_lifted(@decided_by)
 }
 
 fn Book.withdraw(edit self, envelope: Envelope, address: Address) -> Effect {
@@ -410,10 +415,9 @@ fn Book.preferring(self, offers: [Size], is_preferred: fn(Offer) -> Bool) -> Lis
 
 pub fn Problem.offers(self) -> List<Size> {
   match self {
-    :fits_none(offers) | :fits_several(offers) => offers
+    :fits_none(offers) | :fits_several(offers) | :refused_ruling(_, offers, _) => offers
     :misfit(offer, _) | :already_withdrawn(offer) | :already_agreed(offer) => [offer]
     :refused(fit, _, _) => [fit.offer]
-    :refused_ruling(_, _) => []
   }
 }
 
@@ -446,7 +450,7 @@ fn Book.list_turns(edit self) {
     var homes = @homes_of(at)
 
     // A ruling also goes wherever its message does, which may be another ruling.
-    if @turns[at].effect is :ruled(on, _) | :flagged(:refused_ruling(on, _)) {
+    if @turns[at].effect is :ruled(on, _) | :flagged(:refused_ruling(on, _, _)) {
       homes = Set.of(homes + (homes_of_rulings.get(on) else @homes_of(on))).keys()
       homes_of_rulings[at] = homes
     }
@@ -456,11 +460,18 @@ fn Book.list_turns(edit self) {
   }
 }
 
+// A message that's meant joins the negotiations of the offers that its ruling names.
 fn Book.homes_of(self, turn: Size) -> List<Size> {
-  match @turns[turn].effect {
+  own = @homes_concerned_by(@turns[turn].effect)
+  ruling = @decided_by.get(turn) else return own
+  own + @homes_concerned_by(@turns[ruling].effect)
+}
+
+fn Book.homes_concerned_by(self, effect: Effect) -> List<Size> {
+  match effect {
     :requested(negotiation) => [negotiation]
     :offered(offer) | :amended(offer, _) | :withdrew(offer) | :agreed(offer, _) => [@homes[offer]]
-    :ruled(_, _) => []
+    :ruled(_, outcome) => outcome.offers().map(offer => @homes[offer])
     :flagged(problem) => problem.offers().map(offer => @homes[offer])
   }
 }

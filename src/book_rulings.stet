@@ -2,34 +2,109 @@
 part of book
 
 // What a ruling did, apart from settling its message's flags.
-pub type Outcome = noted | voided
+pub type Outcome =
+  | noted
+  | voided
+  | amended(List<Fit>)  // Each offer, with the version that the amendment made.
+  | withdrew(offers: List<Size>)
 
 // Why a ruling is refused.
-pub type Objection = not_loose | already_decided(ruling: Size)
+pub type Objection =
+  | not_loose
+  | already_decided(ruling: Size)
+  | withdrawn(offer: Size)
+  | has_deal(offer: Size)
+  | came_after(offer: Size, version: Size)
+  | misfit(offer: Size, Misfit)
+
+// The offers that the ruling named.
+pub fn Outcome.offers(self) -> List<Size> {
+  match self {
+    :noted | :voided => []
+    :amended(fits) => fits.map(fit => fit.offer)
+    :withdrew(offers) => offers
+  }
+}
 
 fn Book.rule(edit self, ruling: Ruling) -> Effect {
   on = @turn_of(ruling.on)
-  outcome: Outcome = match ruling.decision {
-    :noted => :noted
-    :void => @make_void(on) catch objection { return :flagged(:refused_ruling(on, objection)) }
+  named = if ruling.decision is :meant(ids) { ids.map(id => @offer_with_id(id)) } else { [] }
+  if @objection_to(ruling.decision, on, named) is some(objection) {
+    return :flagged(:refused_ruling(on, named, objection))
   }
 
-  :ruled(on, outcome)
+  :ruled(on, match ruling.decision {
+    :noted => :noted
+    :void => @make_void(on)
+    :meant(_) => @make_meant(on, named)
+  })
 }
 
-// Its id still resembles the offers that it fitted or resembled.
-fn Book.make_void(edit self, on: Size) -> Outcome {
-  if not @turns[on].is_loose() { fail Objection.not_loose }
-  if @decided_by.get(on) is some(ruling) { fail Objection.already_decided(ruling) }
+fn Book.offer_with_id(self, id: Str) -> Size {
+  @offers_by_id.get(id)?.first_where(at => @offers[at].id() == id)
+    else panic("a ruling only names earlier offers")
+}
 
-  @lift_doubt(on)
-  :voided
+// All of this is asked before anything is changed, so that a ruling is carried out whole or not at
+// all.
+fn Book.objection_to(self, decision: Decision, on: Size, named: [Size]) -> Objection? {
+  if decision is :noted { return none }
+  turn = @turns[on]
+  if not turn.is_loose() { return :not_loose }
+  if @decided_by.get(on) is some(ruling) { return :already_decided(ruling) }
+
+  for at in named {
+    if @has_moved_on(at, on) is some(objection) { return objection }
+  }
+
+  if turn.message.body is :amendment(_, amendment) {
+    for at in named {
+      _ = @offers[at].latest().charges.amended(amendment) catch e { return :misfit(at, e) }
+    }
+  }
+
+  none
 }
 
 // It's an amendment or a withdrawal that fitted several offers, fitted none or couldn't be applied.
 fn Turn.is_loose(self) -> Bool {
   @message.kind() is :amendment | :withdrawal
     and @effect is :flagged(:fits_several(_) | :fits_none(_) | :misfit(_, _))
+}
+
+// Why the message of an earlier turn can no longer be taken to this offer.
+fn Book.has_moved_on(self, at: Size, on: Size) -> Objection? {
+  offer = @offers[at]
+  if offer.withdrawal is not none { return :withdrawn(at) }
+  if @deal_beside(at) is not none { return :has_deal(at) }
+
+  // This very test keeps the versions in the order of their turns.
+  earlier_count = offer.versions.partition_point(version => @turn_of(version.envelope.id) < on)
+  if earlier_count < offer.versions.size { :came_after(at, earlier_count) } else { none }
+}
+
+// Its id still resembles the offers that it fitted or resembled.
+fn Book.make_void(edit self, on: Size) -> Outcome {
+  @lift_doubt(on)
+  :voided
+}
+
+fn Book.make_meant(edit self, on: Size, named: [Size]) -> Outcome {
+  @lift_doubt(on)
+  _ = @similar_by_turn.swap_remove(on)
+
+  message = @turns[on].message
+  if message.body is :amendment(_, amendment) {
+    for at in named {
+      @add_version(at, message.envelope, amendment) catch _ { panic("it was tried first") }
+    }
+
+    @offers_by_id[message.envelope.id] = copy named
+    :amended(named.map(at => Fit { offer: at, version: @offers[at].versions.size - 1 }))
+  } else {
+    for at in named { @offers[at].withdraw(message.envelope) }
+    :withdrew(copy named)
+  }
 }
 
 // Afterward the loose change casts no doubt, and its id leads to no offer.

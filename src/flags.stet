@@ -4,6 +4,7 @@ import ./charges { Misfit }
 import ./crossings { Crossing, Journey }
 import ./messages { Message }
 import ./negotiations { Negotiation }
+import ./offers { Offer }
 import ./verdicts { Fit, Refusal, Yes }
 import ./wording { charge_table, indented, moment, title }
 
@@ -47,25 +48,26 @@ pub fn of_turns(book: Book, turns: [Size]) -> List<Text> {
   var lines = List<Text>()
   for at in turns {
     turn = book.turns[at]
-    if turn.effect is :ruled(_, outcome) { lines.append(of_ruling(turn.message, outcome)) }
+    if turn.effect is :ruled(_, outcome) { lines.append(of_ruling(book, turn.message, outcome)) }
     :flagged(problem) = turn.effect else continue
     reason = explanation(book, turn.message, problem)
     lines.push("{label(book.has_open_flag(at))}: {title(turn.message)} {reason}.")
 
     // Nobody knows the charges of an offer that's in doubt.
-    if problem is :refused(fit, refusal, _) and refusal is not :in_doubt(_) {
-      lines.append(what_was_accepted(book, turn.message, fit))
+    if problem is :refused(fit, refusal, latest) and refusal is not :in_doubt(_) {
+      lines.append(what_was_accepted(book, turn.message, fit, latest))
     }
   }
 
   lines
 }
 
-fn of_ruling(message: Message, outcome: Outcome) -> List<Text> {
+fn of_ruling(book: Book, message: Message, outcome: Outcome) -> List<Text> {
   :ruling(ruling) = message.body else panic("only a ruling rules")
   decided = match outcome {
     :noted => "is noted"
     :voided => "is void"
+    :amended(_) | :withdrew(_) => "meant {offer_list(book, outcome.offers())}"
   }
 
   line = "RULING: {message.envelope.id} by {ruling.by}: {ruling.on} {decided}."
@@ -99,12 +101,10 @@ fn explanation(book: Book, message: Message, problem: Problem) -> Text {
     :misfit(offer, misfit) => "casts doubt on offer {book.offers[offer].id()}: {why_not(misfit)}"
     :already_withdrawn(offer) =>
       "is for offer {book.offers[offer].id()}, which was already withdrawn"
-    :already_agreed(offer) => {
-      deal = book.deal_beside(offer) else panic("a deal is never undone")
-      "came after the deal that {deal.acceptance.id} made, and doesn't change it"
-    }
+    :already_agreed(offer) =>
+      "came after the deal that {yes_beside(book, offer)} made, and doesn't change it"
     :refused(fit, refusal, latest) => "makes no deal: {why_refused(book, fit, refusal, latest)}"
-    :refused_ruling(on, objection) => "is refused: {why_not_ruled(book, on, objection)}"
+    :refused_ruling(on, _, objection) => "is refused: {why_not_ruled(book, on, objection)}"
   }
 }
 
@@ -113,6 +113,14 @@ fn why_not_ruled(book: Book, on: Size, objection: Objection) -> Text {
   match objection {
     :not_loose => "{id} isn't a loose change"
     :already_decided(ruling) => "{book.id_of(ruling)} had already ruled on {id}"
+    :withdrawn(offer) => was_withdrawn(book.offers[offer])
+    :has_deal(offer) => "{yes_beside(book, offer)} had already made a deal"
+    :came_after(offer, version) => {
+      kind = if version == 0 { "offer" } else { "amendment" }
+      "{kind} {book.offers[offer].versions[version].envelope.id} came after it"
+    }
+    :misfit(offer, misfit) =>
+      "it can't be applied to offer {book.offers[offer].id()}: {why_not(misfit)}"
   }
 }
 
@@ -129,10 +137,7 @@ fn why_refused(book: Book, fit: Fit, refusal: Refusal, latest_version: Size) -> 
   offer = book.offers[fit.offer]
   latest = offer.versions[latest_version]
   match refusal {
-    :withdrawn => {
-      withdrawal = offer.withdrawal else panic("a withdrawal is never taken back")
-      "offer {offer.id()} was withdrawn by {withdrawal.id}"
-    }
+    :withdrawn => was_withdrawn(offer)
     :in_doubt(since) => "{book.id_of(since)} may have changed or withdrawn offer {offer.id()}"
     :expired => {
       expiry = latest.charges.first_expiry() else panic("only a charge with an expiry can expire")
@@ -144,13 +149,25 @@ fn why_refused(book: Book, fit: Fit, refusal: Refusal, latest_version: Size) -> 
   }
 }
 
-fn what_was_accepted(book: Book, acceptance: Message, fit: Fit) -> List<Text> {
+fn was_withdrawn(offer: Offer) -> Text {
+  withdrawal = offer.withdrawal else panic("a withdrawal is never taken back")
+  "offer {offer.id()} was withdrawn by {withdrawal.id}"
+}
+
+// The id of the yes that made the deal in this offer's negotiation.
+fn yes_beside(book: Book, offer: Size) -> Str {
+  book.deal_beside(offer)?.acceptance.id else panic("a deal is never undone")
+}
+
+fn what_was_accepted(book: Book, acceptance: Message, fit: Fit, latest: Size) -> List<Text> {
   :acceptance(address, total) = acceptance.body else panic("only an acceptance is refused")
   yes = Yes { envelope: acceptance.envelope, refers_to: address.refers_to, total }
-  offer = book.offers[fit.offer]
-  version = offer.versions[fit.version]
+
+  // A ruling may since have made an older amendment to the offer, which mustn't reword this flag.
+  versions = book.offers[fit.offer].versions[..latest + 1]
+  version = versions[fit.version]
   price = version.charges.total().text()
-  heading = if verdicts.rival_of(offer, version, yes) is some(rival) {
+  heading = if verdicts.rival_of(versions, version, yes) is some(rival) {
     "The customer had {price} as of {version.envelope.id}, and may also have read {rival}:"
   } else {
     "The customer said yes to {price}, as of {version.envelope.id}:"

@@ -1,21 +1,43 @@
 // Tells a negotiation turn by turn, with the full set of charges that each turn left on the table.
-import ./book { Book, Turn }
+import ./book { Book, Effect, Outcome, Turn }
 import ./charges { Amendment }
+import ./messages { Message }
 import ./negotiations { Negotiation }
-import ./wording { charge_table, moment, title }
+import ./wording { charge_table, indented, moment, title }
 
 pub fn of_negotiation(book: Book, negotiation: Negotiation) -> List<Text> {
-  negotiation.turns.flat_map(at => of_turn(book, book.turns[at]))
+  negotiation.turns.flat_map(at => of_turn(book, negotiation, book.turns[at]))
 }
 
-fn of_turn(book: Book, turn: Turn) -> List<Text> {
-  now = turn.message.desk_time()
-  start = "{moment(now)}  {title(turn.message)}"
-  match turn.effect {
+fn of_turn(book: Book, negotiation: Negotiation, turn: Turn) -> List<Text> {
+  start = "{moment(turn.message.desk_time())}  {title(turn.message)}"
+  lines = of_effect(start, book, turn.message, turn.effect)
+  :ruled(on, outcome) = turn.effect else return lines
+
+  message = book.turns[on].message
+  made = made_in(negotiation, outcome)
+  lines + indented(made.flat_map(effect => of_effect(title(message), book, message, effect)))
+}
+
+// What a ruling made its message do to this negotiation's offers.
+fn made_in(negotiation: Negotiation, outcome: Outcome) -> List<Effect> {
+  here = negotiation.offers
+  match outcome {
+    :noted | :voided => []
+    :amended(fits) =>
+      fits.filter(fit => here.has(fit.offer)).map(fit => Effect.amended(fit.offer, fit.version))
+    :withdrew(offers) =>
+      offers.filter(offer => here.has(offer)).map(offer => Effect.withdrew(offer))
+  }
+}
+
+fn of_effect(start: Str, book: Book, message: Message, effect: Effect) -> List<Text> {
+  now = message.desk_time()
+  match effect {
     :requested(_) | :ruled(_, _) => [start]
     :offered(offer) => with_charges(start, book, offer, 0, now)
     :amended(offer, version) => {
-      :amendment(_, amendment) = turn.message.body else panic("only an amendment amends an offer")
+      :amendment(_, amendment) = message.body else panic("only an amendment amends an offer")
       line = "{start} to offer {book.offers[offer].id()} ({changes(amendment)})"
       with_charges(line, book, offer, version, now)
     }

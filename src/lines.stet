@@ -45,10 +45,11 @@ data RulingLine {
   by: Words,
   on: Words,
   decision: DecisionName,
+  offers: List<Words>?,
   note: Words?,
 }
 
-type DecisionName = noted | void
+type DecisionName = noted | void | meant
 
 data Head { id: Words, sent: Moment, received: Moment? }
 data ShipmentFields { origin: Words, destination: Words, cargo: Words }
@@ -226,8 +227,26 @@ fn AcceptanceLine.quoted_total(self) -> money.Total? {
 }
 
 fn RulingLine.decided(self) -> Decision {
+  if @decision is not :meant and @offers is not none {
+    fail BadLine { reason: "only a ruling of \"meant\" has offers" }
+  }
+
   match @decision {
     :noted => :noted
     :void => :void
+    :meant => :meant(@offer_ids())
   }
+}
+
+fn RulingLine.offer_ids(self) -> Set<Text> {
+  var ids = Set<Text>()
+  for id in @offers else [] {
+    if not ids.add(id) { fail BadLine { reason: "the offer \"{id}\" is named twice" } }
+  }
+
+  if ids.is_empty() {
+    fail BadLine { reason: "a ruling of \"meant\" needs at least one offer" }
+  }
+
+  ids
 }

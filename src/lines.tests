@@ -1,4 +1,5 @@
 import time
+import ./samples
 
 const head = `"id":"m1","sent":"2027-01-04T09:00:00Z"`
 const lane = `"reference":"Q-1","origin":"Shanghai","destination":"Rotterdam","cargo":"tiles"`
@@ -74,10 +75,20 @@ test "a ruling needs who ruled, a message and a decision, and may have only a no
   expect reason(line("ruling", `"on":"m0","decision":"noted"`)) == `"by": is needed`
   expect reason(line("ruling", `"by":"Ann","decision":"noted"`)) == `"on": is needed`
   expect reason(ruling(`"note":"By phone."`)) == `"decision": is needed`
-  expect reason(ruling(`"decision":"maybe"`)).starts_with(`"decision": must be noted`)
+  expect reason(ruling(`"decision":"maybe"`)) == `"decision": must be noted, void or meant`
   expect reason(ruling(`"decision":"noted","note":" "`)) == `"note": can't be blank`
   extra = each(`"received":"2027-01-04T09:00:00Z"`, `"reference":"Q-1"`, `"refers_to":"m0"`)
   expect reason(ruling(`"decision":"noted",` + extra)).ends_with("isn't allowed here")
+}
+
+test "only a ruling of meant has offers, and it needs some that are distinct" {
+  expect reason(ruling(`"decision":"meant","offers":["a","A"]`)) == "it was read"
+  expect reason(ruling(`"decision":"meant"` + each("", `,"offers":[]`, `,"offers":null`)))
+    == `a ruling of "meant" needs at least one offer`
+  expect reason(ruling(`"decision":"meant","offers":["a","b","a"]`))
+    == `the offer "a" is named twice`
+  expect reason(ruling(each(samples.noted, samples.void) + each(`,"offers":[]`, `,"offers":["a"]`)))
+    == `only a ruling of "meant" has offers`
 }
 
 type Grouped = Int where 100 <= it <= 200_000

@@ -1,6 +1,6 @@
 // Reads a whole log, and puts its messages in the order that the desk handled them.
 import ./lines
-import ./messages { Message, are_in_order }
+import ./messages { Message, Ruling, are_in_order }
 
 pub data Mistake { line_number: Int, reason: Text }
 pub data BadLog { mistakes: List<Mistake> }
@@ -67,8 +67,8 @@ fn mistakes_in_ids(entries: [Entry]) -> List<Mistake> {
       mistakes.push(Mistake { line_number, reason })
     }
 
-    if entry.message.body is :ruling(ruling) and not earlier.has(ruling.on) {
-      reason = "it's on \"{ruling.on}\", which isn't an earlier message"
+    if entry.message.body is :ruling(ruling)
+        and mistake_in_ruling(ruling, entries, earlier) is some(reason) {
       mistakes.push(Mistake { line_number, reason })
     }
 
@@ -82,6 +82,22 @@ fn mistakes_in_ids(entries: [Entry]) -> List<Mistake> {
   }
 
   mistakes
+}
+
+// `earlier` has the positions of the entries before the ruling, by their ids.
+fn mistake_in_ruling(ruling: Ruling, entries: [Entry], earlier: Map<Text, Size>) -> Text? {
+  if not earlier.has(ruling.on) {
+    return "it's on \"{ruling.on}\", which isn't an earlier message"
+  }
+
+  :meant(ids) = ruling.decision else return none
+  for id in ids {
+    if not (earlier.get(id) is some(at) and entries[at].message.kind() is :offer) {
+      return "it names \"{id}\", which isn't an earlier offer"
+    }
+  }
+
+  none
 }
 
 fn states_charges(message: Message) -> Bool { message.kind() is :offer | :amendment }

@@ -1,5 +1,5 @@
 import ./samples {
-  accept, amend, freight, noted, offer, q1, refers_to, request, ruling, shipment, withdraw,
+  accept, amend, freight, meant, noted, offer, q1, refers_to, request, ruling, shipment, withdraw,
 }
 
 fn ids(text: Str) -> Text { parse(text).map(message => message.envelope.id).join(" ") }
@@ -59,4 +59,13 @@ test "a ruling is on an earlier message, and a customer's has to have arrived" {
   target = each("yes", "r", "next", "missing")
   text = accept("yes", 10, [q1]) + ruling("r", 14, target, noted) + ruling("next", 14, "r", noted)
   expect mistakes(text) == ["2: it's on \"{target}\", which isn't an earlier message"]
+}
+
+test "a ruling can only name earlier offers" {
+  target = each("up", "later", "missing")
+  text = offer("a", 0, [q1, shipment, freight(1)])
+    + amend("up", 10, [q1, freight(2)])
+    + ruling("r", 20, "up", meant(["a", target]))
+    + offer("later", 21, [q1, shipment, freight(1)])
+  expect mistakes(text) == ["3: it names \"{target}\", which isn't an earlier offer"]
 }

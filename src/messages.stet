@@ -30,7 +30,7 @@ pub data Address {
 
 // What a person found out about the earlier message whose id is `on`.
 pub data Ruling { by: Text, on: Text, decision: Decision, note: Text? }
-pub type Decision = noted | void
+pub type Decision = noted | void | meant(offer_ids: Set<Text>)
 
 pub type Side = customer | desk
 

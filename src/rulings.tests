@@ -3,7 +3,7 @@ import ./book
 import ./logs
 import ./report { Report }
 import ./samples {
-  expires, extension, freight, line, noted, q1, q2, refers_to, ruling, total, void,
+  expires, extension, freight, line, meant, noted, q1, q2, refers_to, ruling, total, void,
 }
 
 const tiles = `"origin":"Shanghai","destination":"Rotterdam","cargo":"2 x 40HC tiles"`
@@ -231,4 +231,185 @@ test "a change is made void once, whether or not it was noted, and a refusal can
     "0 negotiations: 0 agreed, 0 flagged for a person. 1 message is in none of them.",
   ]
   expect not report_of(lines + [ruling("r5", at(7), "r4", noted)]).has_flags
+}
+
+test "an amendment that's meant for two offers is made to each, and --turns shows it" {
+  lines = [
+    cheap(),
+    dear(),
+    amend("a1", at(5), [q1, `"charges":[{"name":"Fuel","amount":"60.40","currency":"USD"}]`]),
+    ruling("r1", at(5, 12), "a1", meant(["o1", "o2"])),
+    yes("y1", at(6), [q1, `"total":{"USD":"960.40"}`]),
+  ]
+  text = """
+    Q-1: Shanghai to Rotterdam, 2 x 40HC tiles
+      2027-01-04 09:00 UTC  offer o1: USD 900.00
+        Freight  USD  900.00  expires 2027-01-08 17:00 UTC
+      2027-01-04 09:05 UTC  offer o2: USD 1,700.00
+        Freight  USD  1,700.00  expires 2027-01-15 17:00 UTC
+      2027-01-05 09:00 UTC  amendment a1, which is flagged
+      2027-01-05 12:00 UTC  ruling r1 on a1
+        amendment a1 to offer o1 (sets Fuel): USD 960.40
+          Freight  USD  900.00  expires 2027-01-08 17:00 UTC
+          Fuel     USD   60.40  expires 2027-01-08 17:00 UTC
+        amendment a1 to offer o2 (sets Fuel): USD 1,760.40
+          Freight  USD  1,700.00  expires 2027-01-15 17:00 UTC
+          Fuel     USD     60.40  expires 2027-01-15 17:00 UTC
+      2027-01-06 09:00 UTC  acceptance y1 of offer o1: USD 960.40
+        Freight  USD  900.00  expires 2027-01-08 17:00 UTC
+        Fuel     USD   60.40  expires 2027-01-08 17:00 UTC
+      AGREED at USD 960.40, when y1 accepted offer o1.
+        Freight  USD  900.00  expires 2027-01-08 17:00 UTC
+        Fuel     USD   60.40  expires 2027-01-08 17:00 UTC
+      SETTLED: amendment a1 fits 2 offers, and casts doubt on each: o1, o2.
+      RULING: r1 by Pricing desk: a1 meant o1, o2.
+
+    1 negotiation: 1 agreed, 0 flagged for a person.
+
+    """
+  expect report_of(lines, shows_turns: true) == Report { text, has_flags: false }
+}
+
+test "a stray withdrawal joins the negotiation that it meant, unless that has a deal" {
+  lines = [
+    cheap(),
+    dear(q2, tiles.replace("Rotterdam", "Hamburg")),
+    withdraw("w1", at(5), [lost]),
+    withdraw("w2", at(5), [`"reference":"Q-02"`]),
+    yes("y1", at(6), [q1]),
+    ruling("r1", at(7), "w1", meant(["o1"])),
+    ruling("r2", at(7), "w2", meant(["o2"])),
+  ]
+  text = """
+    Q-1: Shanghai to Rotterdam, 2 x 40HC tiles
+      AGREED at USD 900.00, when y1 accepted offer o1.
+        Freight  USD  900.00  expires 2027-01-08 17:00 UTC
+      FLAG: ruling r1 on w1 is refused: y1 had already made a deal.
+
+    Q-2: Shanghai to Hamburg, 2 x 40HC tiles
+      No deal.
+        Offer o2: USD 1,700.00, withdrawn by w2.
+      SETTLED: withdrawal w2 fits no offer.
+      RULING: r2 by Pricing desk: w2 meant o2.
+
+    In no negotiation
+      FLAG: withdrawal w1 fits no offer.
+
+    2 negotiations: 1 agreed, 1 flagged for a person. 1 message is in none of them.
+
+    """
+  expect report_of(lines) == Report { text, has_flags: true }
+}
+
+test "a change isn't made to any offer if one of them has been amended since" {
+  lines = [
+    cheap(),
+    dear(),
+    amend("a1", at(5), [q1, freight(880)]),
+    withdraw("w1", at(5, 10), [q1]),
+    amend("a2", at(5, 11), [refers_to("o2"), freight(1650)]),
+    ruling("r1", at(6), "a1", meant(["o1", "o2"])),
+    ruling("r2", at(6, 10), "a1", meant(["o1"])),
+  ]
+  text = """
+    Q-1: Shanghai to Rotterdam, 2 x 40HC tiles
+      No deal.
+        Offer o1: USD 880.00, in doubt since w1.
+        Offer o2: USD 1,650.00, in doubt since w1.
+      SETTLED: amendment a1 fits 2 offers, and casts doubt on each: o1, o2.
+      FLAG: withdrawal w1 fits 2 offers, and casts doubt on each: o1, o2.
+      FLAG: ruling r1 on a1 is refused: amendment a2 came after it.
+      RULING: r2 by Pricing desk: a1 meant o1.
+
+    1 negotiation: 0 agreed, 1 flagged for a person.
+
+    """
+  expect report_of(lines) == Report { text, has_flags: true }
+}
+
+// Why the first ruling to be refused was refused.
+fn objection(lines: [Text]) -> Text? {
+  Text(try gist(lines).filter_map(row => row.cut_text(" is refused: ").1).first())
+}
+
+test "each refusal of a meant change says why" {
+  change = [cheap(), amend("x", at(5), [lost, freight(1)])]
+  meant_o1 = ruling("r", at(7), "x", meant(["o1"]))
+  expect objection(change + [meant_o1]) is none
+  expect objection(change + [withdraw("w1", at(each(4, 6)), [q1]), meant_o1])
+    == "offer o1 was withdrawn by w1."
+  expect objection(change + [dear(), yes("y1", at(6), [refers_to("o2")]), meant_o1])
+    == "y1 had already made a deal."
+  expect objection(change + [dear(sent: at(6)), ruling("r", at(7), "x", meant(["o2"]))])
+    == "offer o2 came after it."
+  expect objection(change + [ruling("r0", at(6), "x", each(Text(void), meant(["o1"]))), meant_o1])
+    == "r0 had already ruled on x."
+  expect objection([cheap(), amend("x", at(5), [q1, freight(1).replace("ei", "ie")]), meant_o1])
+    == `it can't be applied to offer o1: "Frieght" may be a misspelling of "Freight".`
+}
+
+test "amendments are made in their own order, which is the log's if they have the same time" {
+  lines = [cheap(), amend("a1", at(5), [lost, freight(1)]), amend("a2", at(5), [lost, freight(2)])]
+  older = ruling("r1", at(6), "a1", meant(["o1"]))
+  newer = ruling("r2", at(6), "a2", meant(["o1"]))
+  expect gist(lines + [older, newer])[2] == "Offer o1: USD 2.00, good until 2027-01-08 17:00 UTC."
+  expect objection(lines + [newer, older]) == "amendment a2 came after it."
+}
+
+test "a meant amendment's id leads to just the offers that it was made to" {
+  lines = [cheap(), dear(), loose_changes()[each(0, 2)], ruling("r1", at(6), "x", meant(["o2"]))]
+  expect gist(lines + [yes("y1", at(7), [refers_to("x")])])[1]
+    == "AGREED at USD 1.00, when y1 accepted offer o2."
+  expect gist(lines + [withdraw("w1", at(7), [refers_to("x"), lost])])
+    .has("FLAG: withdrawal w1 fits no offer, but casts doubt on o2.")
+}
+
+test "a meant change keeps its own times, and is checked for crossings where it lands" {
+  lines = [
+    cheap(),
+    line("amendment", "a1", at(5), at(7), [lost, freight(950)]),
+    ruling("r1", at(5, 10), "a1", noted),
+    ruling("r2", at(5, 11), "a1", meant(["o1"])),
+    yes("y1", at(6), [q1]),
+  ]
+  expect gist(lines)[3..] == [
+    "SETTLED: amendment a1 fits no offer.",
+    "RULING: r1 by Pricing desk: a1 is noted.",
+    "RULING: r2 by Pricing desk: a1 meant o1.",
+    "FLAG: acceptance y1 makes no deal: it crossed an amendment, and offer o1 stood at USD 950.00.",
+    "The customer said yes to USD 900.00, as of o1:",
+    "FLAG: amendment a1 and acceptance y1 crossed in transit.",
+    "1 negotiation: 0 agreed, 1 flagged for a person.",
+  ]
+}
+
+test "it stays in its other negotiations, where --turns shows no change" {
+  lines = [
+    cheap(),
+    dear(q2),
+    withdraw("w1", at(5), [tiles]),
+    ruling("r1", at(6), "w1", meant(["o2"])),
+  ]
+  written = report_of(lines, shows_turns: true).text
+  expect written.count("  SETTLED: withdrawal w1 fits 2 offers") == 2
+  expect written.count("  ruling r1 on w1\n") == 2 and written.count("withdrawal w1 of offer") == 1
+  expect written.contains(
+    "  ruling r1 on w1\n    withdrawal w1 of offer o2\n  No deal.\n    Offer o2"
+  )
+}
+
+test "a meant renewal brings back the doubt of a change that came while the offer seemed over" {
+  lines = [
+    cheap(),
+    amend("a1", at(9), [lost, extension(at(20))]),
+    withdraw("w1", at(10), [q2, tiles]),
+    ruling("r1", at(11), "a1", meant(["o1"])),
+  ]
+  expect gist(lines)[2] == "Offer o1: USD 900.00, in doubt since w1."
+}
+
+test "making an older amendment doesn't reword a yes's flag" {
+  lines = [cheap(), amend("a1", at(9), [lost, freight(950)]), yes("y1", at(9), [q1])]
+  expect gist(lines + [ruling("r1", at(10), "a1", meant(["o1"]))])
+    .has("The customer said yes to USD 900.00, as of o1:")
 }

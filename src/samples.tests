@@ -50,3 +50,7 @@ pub fn ruling(id: Str, sent: Int, on: Str, decision: Str) -> Text {
 
 pub const noted = `"decision":"noted"`
 pub const void = `"decision":"void"`
+
+pub fn meant(offers: [Str]) -> Text {
+  "\"decision\":\"meant\",\"offers\":[{offers.map(id => "\"{id}\"").join(",")}]"
+}

@@ -125,7 +125,7 @@ fn meant_by(
 // An offer is ruled out only if it's known what the customer had of it.
 fn may_fit(offer: Offer, yes: Yes) -> Bool {
   accepted_version(offer, yes) is not none
-    or maybe_read(offer, yes) is not none
+    or maybe_read(offer.versions, yes) is not none
     or offer.is_in_doubt()
 }
 
@@ -134,27 +134,26 @@ fn had_arrived(envelope: Envelope, yes: Yes) -> Bool { envelope.received < yes.e
 
 // How many versions the customer could have worked out. One that builds on a delayed amendment
 // doesn't count.
-fn versions_in_hand(offer: Offer, yes: Yes) -> Size {
-  offer.versions.find_where(version => not had_arrived(version.envelope, yes))
-    else offer.versions.size
+fn versions_in_hand(versions: [Version], yes: Yes) -> Size {
+  versions.find_where(version => not had_arrived(version.envelope, yes)) else versions.size
 }
 
 // The latest version that isn't in hand, but that the customer may have read: it overtook an
 // earlier one, or arrived just as they said yes. It makes no deal, but they may have meant its
 // offer.
-fn maybe_read(offer: Offer, yes: Yes) -> Size? {
-  claim (result is not none) == may_have_any_total(offer, yes)
+fn maybe_read(versions: [Version], yes: Yes) -> Size? {
+  claim (result is not none) == may_have_any_total(versions, yes)
 
-  at = try offer.versions.find_last_where(version => version.envelope.received <= yes.envelope.sent)
-  if at >= versions_in_hand(offer, yes) { at } else { none }
+  at = try versions.find_last_where(version => version.envelope.received <= yes.envelope.sent)
+  if at >= versions_in_hand(versions, yes) { at } else { none }
 }
 
 // If the yes doesn't pick out this version, the id of a later one that it may be a yes to.
-pub fn rival_of(offer: Offer, version: Version, yes: Yes) -> Text? {
+pub fn rival_of(versions: [Version], version: Version, yes: Yes) -> Text? {
   if yes.total is not none or yes.refers_to == version.envelope.id { return none }
 
   // The log may say that the message which it names was still on its way.
-  yes.refers_to else offer.versions[try maybe_read(offer, yes)].envelope.id
+  yes.refers_to else versions[try maybe_read(versions, yes)].envelope.id
 }
 
 // Of the versions in hand that have the total, if it gives one, this is the one that the acceptance
@@ -167,7 +166,7 @@ fn accepted_version(offer: Offer, yes: Yes) -> Size? {
 
   claim if is_plain_yes_to(offer, yes) { result == offer.versions.size - 1 }
 
-  in_hand = offer.versions[..versions_in_hand(offer, yes)]
+  in_hand = offer.versions[..versions_in_hand(offer.versions, yes)]
   in_hand.find_where(version => yes.refers_to == version.envelope.id and has_total(version, yes))
     else in_hand.find_last_where(version => has_total(version, yes))
     else in_hand.find_last_where(_ => offer.is_in_doubt())
@@ -185,7 +184,7 @@ fn is_known_to_have_ended(offer: Offer, yes: Yes) -> Bool {
   claim if may_fit(offer, yes) and not result { could_mean(offer, yes) }
 
   if offer.withdrawal is some(withdrawal) and had_arrived(withdrawal, yes) { return true }
-  versions_in_hand(offer, yes) == offer.versions.size
+  versions_in_hand(offer.versions, yes) == offer.versions.size
     and offer.has_surely_expired(yes.envelope.sent)
 }
 
@@ -210,7 +209,7 @@ fn refusal(offer: Offer, version: Size, yes: Yes) -> Refusal? {
   if offer.doubted_by() is some(turn) { return :in_doubt(turn) }
   if offer.withdrawal is not none { return :withdrawn }
   if latest.have_expired(yes.envelope.received) { return :expired }
-  if versions_in_hand(offer, yes) < offer.versions.size { return :crossed }
+  if versions_in_hand(offer.versions, yes) < offer.versions.size { return :crossed }
   if version + 1 < offer.versions.size
       and not offer.versions[version].charges.have_same_prices(latest) {
     return :changed
@@ -270,17 +269,16 @@ spec fn fits(offer: Offer, yes: Yes) -> Bool {
 
 // The customer may have read a version without surely having it and all before it, so nobody knows
 // what total they made of the offer.
-spec fn may_have_any_total(offer: Offer, yes: Yes) -> Bool {
-  any at, version in offer.versions {
-    version.envelope.received <= yes.envelope.sent
-      and not customer_had(offer.versions[..at + 1], yes)
+spec fn may_have_any_total(versions: [Version], yes: Yes) -> Bool {
+  any at, version in versions {
+    version.envelope.received <= yes.envelope.sent and not customer_had(versions[..at + 1], yes)
   }
 }
 
 // The offer may fit, and the customer couldn't be sure that it had ended. They may have read the
 // message that put it in doubt, even if nothing else had arrived.
 pub spec fn could_mean(offer: Offer, yes: Yes) -> Bool {
-  (fits(offer, yes) or may_have_any_total(offer, yes) or offer.is_in_doubt())
+  (fits(offer, yes) or may_have_any_total(offer.versions, yes) or offer.is_in_doubt())
     and (if offer.withdrawal is some(withdrawal) { yes.envelope.sent <= withdrawal.received })
     and (offer.is_in_doubt()
       or not customer_had(offer.versions, yes)
