@@ -47,7 +47,9 @@ pub type Book {
 
   claim every home, negotiation in @threads.negotiations {
     if negotiation.deal is not none {
-      any turn in @turns { turn.effect is :agreed(at, _) and @homes.get(at) == home }
+      any turn in @turns {
+        turn.effect is :agreed(at, _) | :ruled(_, :agreed(at, _)) and @homes.get(at) == home
+      }
     }
   }
 
@@ -426,11 +428,16 @@ fn Book.record(edit self, take turn: Turn) {
   claim identical(@turns, old @turns + [old turn])
   claim identical(@offers, old @offers) and identical(@homes, old @homes)
 
-  if turn.effect is :agreed(at, version) {
+  if turn.effect is :agreed(at, version) | :ruled(_, :agreed(at, version)) {
     deal = Deal {
-      acceptance: turn.message.envelope,
+      acceptance: if turn.effect is :ruled(on, _) {
+        @turns[on].message.envelope
+      } else {
+        turn.message.envelope
+      },
       offer_id: @offers[at].id(),
       charges: @offers[at].versions[version].charges,
+      ruling_id: if turn.effect is :ruled(_, _) { turn.message.envelope.id } else { none },
     }
 
     @threads.agree(@homes[at], deal)

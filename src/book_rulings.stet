@@ -7,15 +7,21 @@ pub type Outcome =
   | voided
   | amended(List<Fit>)  // Each offer, with the version that the amendment made.
   | withdrew(offers: List<Size>)
+  | agreed(offer: Size, version: Size)
 
 // Why a ruling is refused.
 pub type Objection =
   | not_loose
+  | not_loose_or_flagged_yes
   | already_decided(ruling: Size)
   | withdrawn(offer: Size)
   | has_deal(offer: Size)
   | came_after(offer: Size, version: Size)
   | misfit(offer: Size, Misfit)
+  | several_offers
+  | fits_none(offer: Size)
+  | refused(Fit, Refusal, latest_version: Size)
+  | other_prices(offer: Size, refers_to: Text)
 
 // The offers that the ruling named.
 pub fn Outcome.offers(self) -> List<Size> {
@@ -23,6 +29,7 @@ pub fn Outcome.offers(self) -> List<Size> {
     :noted | :voided => []
     :amended(fits) => fits.map(fit => fit.offer)
     :withdrew(offers) => offers
+    :agreed(offer, _) => [offer]
   }
 }
 
@@ -36,7 +43,8 @@ fn Book.rule(edit self, ruling: Ruling) -> Effect {
   :ruled(on, match ruling.decision {
     :noted => :noted
     :void => @make_void(on)
-    :meant(_) => @make_meant(on, named)
+    :meant(_) if @turns[on].is_loose() => @make_change(on, named)
+    :meant(_) => @make_deal(on, named[0])
   })
 }
 
@@ -50,7 +58,8 @@ fn Book.offer_with_id(self, id: Str) -> Size {
 fn Book.objection_to(self, decision: Decision, on: Size, named: [Size]) -> Objection? {
   if decision is :noted { return none }
   turn = @turns[on]
-  if not turn.is_loose() { return :not_loose }
+  if decision is :void and not turn.is_loose() { return :not_loose }
+  if not (turn.is_loose() or turn.is_flagged_yes()) { return :not_loose_or_flagged_yes }
   if @decided_by.get(on) is some(ruling) { return :already_decided(ruling) }
 
   for at in named {
@@ -63,7 +72,9 @@ fn Book.objection_to(self, decision: Decision, on: Size, named: [Size]) -> Objec
     }
   }
 
-  none
+  :acceptance(address, total) = turn.message.body else return none
+  [only] = named else return :several_offers
+  @judge_again(only, Yes { envelope: turn.message.envelope, refers_to: address.refers_to, total })
 }
 
 // It's an amendment or a withdrawal that fitted several offers, fitted none or couldn't be applied.
@@ -71,6 +82,8 @@ fn Turn.is_loose(self) -> Bool {
   @message.kind() is :amendment | :withdrawal
     and @effect is :flagged(:fits_several(_) | :fits_none(_) | :misfit(_, _))
 }
+
+fn Turn.is_flagged_yes(self) -> Bool { @message.kind() is :acceptance and @effect is :flagged(_) }
 
 // Why the message of an earlier turn can no longer be taken to this offer.
 fn Book.has_moved_on(self, at: Size, on: Size) -> Objection? {
@@ -83,13 +96,43 @@ fn Book.has_moved_on(self, at: Size, on: Size) -> Objection? {
   if earlier_count < offer.versions.size { :came_after(at, earlier_count) } else { none }
 }
 
+// Why the yes would make no deal, even if this offer were the only one at its address.
+fn Book.judge_again(self, at: Size, yes: Yes) -> Objection? {
+  offer = @offers[at]
+  match verdicts.decide(@offers, [at], yes, is_settled: _ => false) {
+    :deal(_) => {}
+    :refused(fit, reason) => return :refused(fit, reason, offer.versions.size - 1)
+    :fits_none => return :fits_none(at)
+    :fits_several(_) => panic("it was given one offer")
+  }
+
+  // That verdict takes a `refers_to` which isn't this offer's to accept the latest prices.
+  if yes.total is none
+      and yes.refers_to is some(id)
+      and not @gives_prices(id, offer.latest().charges) {
+    return :other_prices(at, id)
+  }
+
+  none
+}
+
+// Whether the message with this id left some offer at these prices.
+fn Book.gives_prices(self, id: Str, prices: Charges) -> Bool {
+  offers = @offers_by_id.get(id) else panic("a log only refers to earlier offers and amendments")
+  offers.any(
+    at => @offers[at].versions.any(
+      version => version.envelope.id == id and version.charges.have_same_prices(prices)
+    )
+  )
+}
+
 // Its id still resembles the offers that it fitted or resembled.
 fn Book.make_void(edit self, on: Size) -> Outcome {
   @lift_doubt(on)
   :voided
 }
 
-fn Book.make_meant(edit self, on: Size, named: [Size]) -> Outcome {
+fn Book.make_change(edit self, on: Size, named: [Size]) -> Outcome {
   @lift_doubt(on)
   _ = @similar_by_turn.swap_remove(on)
 
@@ -105,6 +148,11 @@ fn Book.make_meant(edit self, on: Size, named: [Size]) -> Outcome {
     for at in named { @offers[at].withdraw(message.envelope) }
     :withdrew(copy named)
   }
+}
+
+fn Book.make_deal(edit self, on: Size, at: Size) -> Outcome {
+  @decided_by[on] = @turns.size
+  :agreed(at, @offers[at].versions.size - 1)
 }
 
 // Afterward the loose change casts no doubt, and its id leads to no offer.

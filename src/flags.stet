@@ -67,7 +67,7 @@ fn of_ruling(book: Book, message: Message, outcome: Outcome) -> List<Text> {
   decided = match outcome {
     :noted => "is noted"
     :voided => "is void"
-    :amended(_) | :withdrew(_) => "meant {offer_list(book, outcome.offers())}"
+    :amended(_) | :withdrew(_) | :agreed(_, _) => "meant {offer_list(book, outcome.offers())}"
   }
 
   line = "RULING: {message.envelope.id} by {ruling.by}: {ruling.on} {decided}."
@@ -112,6 +112,7 @@ fn why_not_ruled(book: Book, on: Size, objection: Objection) -> Text {
   id = book.id_of(on)
   match objection {
     :not_loose => "{id} isn't a loose change"
+    :not_loose_or_flagged_yes => "{id} isn't a loose change or a flagged yes"
     :already_decided(ruling) => "{book.id_of(ruling)} had already ruled on {id}"
     :withdrawn(offer) => was_withdrawn(book.offers[offer])
     :has_deal(offer) => "{yes_beside(book, offer)} had already made a deal"
@@ -121,6 +122,11 @@ fn why_not_ruled(book: Book, on: Size, objection: Objection) -> Text {
     }
     :misfit(offer, misfit) =>
       "it can't be applied to offer {book.offers[offer].id()}: {why_not(misfit)}"
+    :several_offers => "a yes can only mean one offer"
+    :fits_none(offer) => "it doesn't fit what the customer had of offer {book.offers[offer].id()}"
+    :refused(fit, refusal, latest) => why_refused(book, fit, refusal, latest)
+    :other_prices(offer, refers_to) =>
+      "it refers to {refers_to}, which doesn't give the prices of offer {book.offers[offer].id()}"
   }
 }
 

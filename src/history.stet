@@ -28,6 +28,7 @@ fn made_in(negotiation: Negotiation, outcome: Outcome) -> List<Effect> {
       fits.filter(fit => here.has(fit.offer)).map(fit => Effect.amended(fit.offer, fit.version))
     :withdrew(offers) =>
       offers.filter(offer => here.has(offer)).map(offer => Effect.withdrew(offer))
+    :agreed(offer, version) => if here.has(offer) { [:agreed(offer, version)] } else { [] }
   }
 }
 

@@ -4,7 +4,12 @@ import ./messages { Address, Envelope, Shipment }
 import ./names { Name }
 
 // It keeps its own copy of the charges, so that nothing that's done to the offer can reach them.
-pub data Deal { acceptance: Envelope, offer_id: Text, charges: Charges }
+pub data Deal {
+  acceptance: Envelope,
+  offer_id: Text,
+  charges: Charges,
+  ruling_id: Text?,  // The ruling that said which offer the acceptance meant.
+}
 
 pub type Negotiation {
   pub readonly reference: Name?,  // This is none while a request waits for its first offer.

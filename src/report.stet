@@ -3,7 +3,7 @@ import printf
 import ./book { Book }
 import ./flags
 import ./history
-import ./negotiations { Negotiation }
+import ./negotiations { Deal, Negotiation }
 import ./offers { Offer }
 import ./wording { charge_table, indented, moment }
 
@@ -100,19 +100,24 @@ fn outcome(book: Book, negotiation: Negotiation) -> List<Text> {
   claim result.first() is some(line)
     and if negotiation.deal is some(deal) {
       line
-        == "AGREED at {deal.charges.total().text()}, when {deal.acceptance.id} accepted offer {deal.offer_id}."
+        == "AGREED at {deal.charges.total().text()}, when {deal.acceptance.id} accepted offer {deal.offer_id}{as_ruled(deal)}."
     } else {
       line == "No deal." or line == "No offer yet."
     }
 
   if negotiation.deal is some(deal) {
     price = deal.charges.total().text()
-    return ["AGREED at {price}, when {deal.acceptance.id} accepted offer {deal.offer_id}."]
-      + charge_table(deal.charges, deal.acceptance.received)
+    return [
+      "AGREED at {price}, when {deal.acceptance.id} accepted offer {deal.offer_id}{as_ruled(deal)}.",
+    ] + charge_table(deal.charges, deal.acceptance.received)
   }
 
   if negotiation.offers.is_empty() { return ["No offer yet."] }
   ["No deal."] + indented(negotiation.offers.map(at => last_state(book, book.offers[at])))
+}
+
+fn as_ruled(deal: Deal) -> Text {
+  if deal.ruling_id is some(id) { ", as {id} ruled" } else { "" }
 }
 
 // This doesn't read the clock, so that a log gives the same report on any day.

@@ -413,3 +413,163 @@ test "making an older amendment doesn't reword a yes's flag" {
   expect gist(lines + [ruling("r1", at(10), "a1", meant(["o1"]))])
     .has("The customer said yes to USD 900.00, as of o1:")
 }
+
+test "a yes that fitted two offers is a deal on the one that it meant, though that has expired" {
+  lines = [
+    cheap(),
+    dear(),
+    yes("y1", at(6), [q1]),
+    ruling("r1", at(11), "y1", meant(["o1"]) + `,"note":"Confirmed by phone."`),
+  ]
+  text = """
+    Q-1: Shanghai to Rotterdam, 2 x 40HC tiles
+      AGREED at USD 900.00, when y1 accepted offer o1, as r1 ruled.
+        Freight  USD  900.00  expires 2027-01-08 17:00 UTC
+      SETTLED: acceptance y1 fits 2 offers: o1, o2.
+      RULING: r1 by Pricing desk: y1 meant o1.
+        Confirmed by phone.
+
+    1 negotiation: 1 agreed, 0 flagged for a person.
+
+    """
+  expect report_of(lines) == Report { text, has_flags: false }
+}
+
+test "a yes can't be ruled a deal until the offer's doubt is lifted" {
+  lines = [
+    cheap(),
+    amend("a1", at(5), [q1, misspelled]),
+    amend("a2", at(5, 9, 5), [q1, `"charges":[{"name":"Freight","amount":"850.00"}]`]),
+    yes("y1", at(6), [q1]),
+    ruling("r1", at(7), "y1", meant(["o1"])),
+    ruling("r2", at(7, 10), "a1", void),
+    ruling("r3", at(7, 10), "y1", meant(["o1"])),
+    ruling("r4", at(7, 10), "r1", noted),
+  ]
+  text = """
+    Q-1: Shanghai to Rotterdam, 2 x 40HC tiles
+      AGREED at USD 850.00, when y1 accepted offer o1, as r3 ruled.
+        Freight  USD  850.00  expires 2027-01-08 17:00 UTC
+      SETTLED: amendment a1 casts doubt on offer o1: "Frieght" is a new charge, so it needs an amount and a currency.
+      SETTLED: acceptance y1 makes no deal: a1 may have changed or withdrawn offer o1.
+      SETTLED: ruling r1 on y1 is refused: a1 may have changed or withdrawn offer o1.
+      RULING: r2 by Pricing desk: a1 is void.
+      RULING: r3 by Pricing desk: y1 meant o1.
+      RULING: r4 by Pricing desk: r1 is noted.
+
+    1 negotiation: 1 agreed, 0 flagged for a person.
+
+    """
+  expect report_of(lines) == Report { text, has_flags: false }
+}
+
+test "a late yes can be ruled a deal on the open offer, but not on the expired one" {
+  lines = [
+    cheap(),
+    dear(),
+    yes("y1", at(8, 17, 1), [q1]),
+    ruling("r1", at(9), "y1", meant(["o1"])),
+    ruling("r2", at(9, 10), "y1", meant(["o2"])),
+  ]
+  text = """
+    Q-1: Shanghai to Rotterdam, 2 x 40HC tiles
+      AGREED at USD 1,700.00, when y1 accepted offer o2, as r2 ruled.
+        Freight  USD  1,700.00  expires 2027-01-15 17:00 UTC
+      SETTLED: acceptance y1 fits 2 offers: o1, o2.
+      FLAG: ruling r1 on y1 is refused: offer o1 expired 2027-01-08 17:00 UTC, before it arrived.
+      RULING: r2 by Pricing desk: y1 meant o2.
+
+    1 negotiation: 1 agreed, 1 flagged for a person.
+
+    """
+  expect report_of(lines) == Report { text, has_flags: true }
+}
+
+// Why a ruling that y1 meant o1 is refused, after these messages and the two offers.
+fn objection_to_yes(lines: [Text]) -> Text? {
+  objection([cheap(), dear(), ruling("r", at(12), "y1", meant(["o1"]))] + lines)
+}
+
+test "each refusal of a meant yes says why" {
+  vague = yes("y1", at(6), [q1])
+  expect objection_to_yes([vague]) is none
+  expect objection_to_yes([yes("y1", at(6), [refers_to("o2")])])
+    == "y1 isn't a loose change or a flagged yes."
+  expect objection_to_yes([vague, ruling("r0", at(7), "y1", meant(["o2"]))])
+    == "r0 had already ruled on y1."
+  expect objection_to_yes([vague, ruling("r0", at(7), "y1", meant(["o1", "o2"]))])
+    == "a yes can only mean one offer."
+  expect objection_to_yes([vague, yes("y2", at(7), [refers_to("o2")])])
+    == "y2 had already made a deal."
+  expect objection_to_yes([vague, withdraw("w1", at(7), [refers_to("o1")])])
+    == "offer o1 was withdrawn by w1."
+  expect objection_to_yes([vague, amend("a1", at(7), [refers_to("o1"), extension(at(20))])])
+    == "amendment a1 came after it."
+  expect objection_to_yes([vague, withdraw("w1", at(7), [q1])])
+    == "w1 may have changed or withdrawn offer o1."
+  expect objection_to_yes([vague, amend("a1", at(6), [refers_to("o1"), freight(950)])])
+    == "it crossed an amendment, and offer o1 stood at USD 950.00."
+  expect objection_to_yes([line("acceptance", "y1", at(6), at(8, 17), [q1])])
+    == "offer o1 expired 2027-01-08 17:00 UTC, before it arrived."
+}
+
+test "a meant yes's total or refers_to still says which prices it accepts" {
+  rise = amend("a1", at(5), [refers_to("o1"), freight(950)])
+  expect objection_to_yes([rise, yes("y1", at(6), [lost, each(total(950), refers_to("a1"))])])
+    is none
+  expect objection_to_yes([rise, yes("y1", at(6), [lost, each(total(900), refers_to("o1"))])])
+    == "as of a1, offer o1 had changed to USD 950.00."
+  expect objection_to_yes([yes("y1", at(6), [lost, total(1700)])])
+    == "it doesn't fit what the customer had of offer o1."
+}
+
+test "a yes to another offer's prices, or to a void amendment's, isn't ruled a deal" {
+  wrong = yes("y1", at(6), [lost, refers_to("o2")])
+  expect objection_to_yes([wrong]) == "it refers to o2, which doesn't give the prices of offer o1."
+  expect objection_to_yes([
+    amend("a1", at(5), [refers_to("o1"), misspelled]),
+    yes("y1", at(6), [refers_to("a1")]),
+    ruling("r0", at(7), "a1", void),
+  ]) == "it refers to a1, which doesn't give the prices of offer o1."
+
+  // It is if the prices are the same, or its total says otherwise.
+  expect objection_to_yes([amend("a1", at(5), [refers_to("o1"), freight(1700)]), wrong]) is none
+  expect objection_to_yes([yes("y1", at(6), [refers_to("o2"), total(900)])]) is none
+}
+
+test "a yes to a loose amendment is a deal once both are ruled on, and not at the old price" {
+  lines = [
+    cheap(),
+    amend("a1", at(5), [lost, freight(850)]),
+    yes("y1", at(6), [refers_to("a1")]),
+    ruling("r1", at(7), "y1", meant(["o1"])),
+    ruling("r2", at(8), "a1", meant(["o1"])),
+    ruling("r3", at(9), "y1", meant(["o1"])),
+  ]
+  expect gist(lines)[1] == "AGREED at USD 850.00, when y1 accepted offer o1, as r3 ruled."
+  expect not gist(lines).has("In no negotiation")
+}
+
+test "a stray yes takes its place at its own time, and its deal is told under the ruling" {
+  lines = [
+    cheap(),
+    yes("y1", at(5), [lost]),
+    dear(sent: at(5)),
+    yes("y2", at(6), [q1]),
+    ruling("r1", at(11), "y1", meant(["o1"])),
+    withdraw("w1", at(12), [refers_to("o1")]),
+  ]
+  expect gist(lines)[2..7] == [
+    "SETTLED: acceptance y1 fits no offer.",
+    "FLAG: acceptance y2 fits 2 offers: o1, o2.",
+    "RULING: r1 by Pricing desk: y1 meant o1.",
+    "FLAG: withdrawal w1 came after the deal that y1 made, and doesn't change it.",
+    "SETTLED: offer o2 and acceptance y1 crossed in transit.",
+  ]
+  told = """
+      2027-01-11 09:00 UTC  ruling r1 on y1
+        acceptance y1 of offer o1: USD 900.00
+          Freight  USD  900.00  expires 2027-01-08 17:00 UTC
+    """
+  expect report_of(lines, shows_turns: true).text.contains(told)
+}
