@@ -5,7 +5,7 @@ import random
 import ./book
 import ./logs
 import ./report
-import ./samples { expires, line, refers_to }
+import ./samples { expires, line, meant, noted, refers_to, ruling, void }
 
 const charge_names = ["freight", "fuel", "handling", "all-in"]
 const currencies = ["EUR", "USD"]
@@ -24,8 +24,9 @@ data Quote {
   slips: List<Trip> = [],  // Changes that both sides understood, but that were logged wrongly.
 }
 
-// Any message, with the negotiation that its sender meant. A request may have no reference.
-data Post { kind: Text, trip: Trip, reference: Int?, route: Int }
+// Any message, with the negotiation and the offer that its sender meant. A request has no offer,
+// and may have no reference.
+data Post { kind: Text, trip: Trip, reference: Int?, route: Int, offer_id: Text? = none }
 
 type World {
   rng: random.Rng,
@@ -35,6 +36,7 @@ type World {
   consents: List<Consent> = [],
   posts: List<Post> = [],
   mistyped: Set<Text> = Set(),  // The ids of the messages whose addresses were logged wrongly.
+  unpriced: Set<Text> = Set(),  // Each yes to older prices whose line doesn't say so.
   lines: List<Text> = [],
 }
 
@@ -88,7 +90,7 @@ fn World.log(edit self, post: Post, fields: [Str]) {
 }
 
 fn Quote.post(self, kind: Str, trip: Trip) -> Post {
-  Post { kind, trip, reference: @reference, route: @route }
+  Post { kind, trip, reference: @reference, route: @route, offer_id: @states[0].trip.id }
 }
 
 fn reference_field(reference: Int) -> Text { "\"reference\":\"Q-{reference}\"" }
@@ -284,10 +286,15 @@ fn World.accept(edit self, trip: Trip, at: Size) {
   address = @address(trip, quote, quote.states[state].trip.id, has_ended or state < newest)
   sums = quote.states[state].totals().map(((currency, sum)) => "\"{currency}\":{sum}")
   total = "\"total\":\{{sums.join(",")}}"
+  gives_total = @rng.below(2) == 0
   @log(
     quote.post("acceptance", trip),
-    if @rng.below(2) == 0 { [address, total][..] } else { [address][..] },
+    if gives_total { [address, total][..] } else { [address][..] },
   )
+  if state < newest and not gives_total and not address.contains("refers_to") {
+    @unpriced.add(trip.id)
+  }
+
   @consents.push(Consent { trip, quote: at, state })
 
   // Nor is there a quote or a yes while this one is on its way.
@@ -340,11 +347,18 @@ fn World.sections(self, shows_turns: Bool = false) -> List<List<Text>> {
     .map(section => section.lines().map(row => row.words().list().join(" ")))
 }
 
-fn World.deals_found(self) -> List<List<Text>> {
-  @sections().filter(rows => rows.any(row => row.starts_with("AGREED"))).map(rows => {
-    end = rows.find_where(row => row.starts_with("FLAG")) else rows.size
-    rows[..2] + rows[2..end].sorted()
+// Each negotiation's heading and outcome, without its flags and rulings.
+fn World.outcomes(self) -> List<List<Text>> {
+  @sections().filter(rows => rows[0].contains(": Busan to ")).map(rows => {
+    end = rows.find_where(row => ["FLAG", "SETTLED", "RULING"].any(word => row.starts_with(word)))
+    copy rows[..end else rows.size]
   })
+}
+
+fn World.deals_found(self) -> List<List<Text>> {
+  @outcomes()
+    .filter(rows => rows[1].starts_with("AGREED"))
+    .map(rows => rows[..2] + rows[2..].sorted())
 }
 
 fn expect_only_true_deals(seed: u64) -> Size {
@@ -488,4 +502,141 @@ fn expect_crossings_flagged(world: World) {
 
 test "two messages about one reference and route are flagged just when they crossed" (seed: u64) {
   expect_crossings_flagged(play(seed, is_vague: each(false, true)))
+}
+
+fn Post.desk_time(self) -> Int {
+  if @is_from_customer() { @trip.received } else { @trip.sent }
+}
+
+fn World.rule(edit self, sent: Int, on: Post, decision: Str) {
+  @lines.push(ruling("r{@lines.size}", sent, on.trip.id, decision))
+}
+
+// Someone who knows the truth says what each message meant, soon afterward and again at the end.
+// Most of those rulings are refused, since most messages aren't flagged. A ruling can't say which
+// prices a yes accepts, so they make none where a mistyped line has lost that.
+fn World.rule_truly(edit self) {
+  for post in copy @posts {
+    offer_id = post.offer_id else continue
+    if @unpriced.has(post.trip.id) { continue }
+    @rule(post.desk_time() + @rng.below(8), post, meant([offer_id]))
+    @rule(1000 + post.desk_time(), post, meant([offer_id]))
+  }
+}
+
+// Returns how many of the deals were made by rulings.
+fn expect_only_true_deals_after_rulings(seed: u64) -> Int {
+  var world = play(seed, is_vague: true), ruled_count = 0
+  world.rule_truly()
+  true_deals = world.consents.filter_map(consent => world.describe_deal(consent))
+  for deal in world.deals_found() {
+    var unruled = copy deal
+    if deal[1].cut_text(", as r") is (agreed, some(_)) {
+      unruled[1] = "{agreed}."
+      ruled_count += 1
+    }
+
+    expect true_deals.has(unruled)
+  }
+
+  ruled_count
+}
+
+test "if rulings tell the truth, every deal still really happened" (seed: u64) {
+  _ = expect_only_true_deals_after_rulings(seed)
+}
+
+test "that holds of many logs, in which rulings make plenty of deals" {
+  set_time_limit(120s)
+  var ruled_count = 0
+  for seed in 0..1500 {
+    ruled_count += expect_only_true_deals_after_rulings(u64(seed))
+  }
+
+  expect ruled_count > 100
+}
+
+// Adds rulings that may say anything, from this time on.
+fn World.rule_wildly(edit self, earliest: Int) {
+  for _ in 0..@posts.size {
+    post = copy @posts[@rng.below(@posts.size)]
+    sent = max(earliest, post.desk_time()) + @rng.below(10)
+    ids = @quotes
+      .map(quote => quote.states[0].trip)
+      .filter(trip => trip.sent <= sent)
+      .map(trip => trip.id)
+    var named = List<Str>()
+    for id in ids {
+      if @rng.below(ids.size) == 0 { named.push(id) }
+    }
+
+    decision = if not named.is_empty() {
+      meant(named)
+    } else if @rng.below(3) == 0 {
+      noted
+    } else {
+      void
+    }
+
+    @rule(sent, post, decision)
+  }
+}
+
+test "rulings that are refused, or only note a message, change no offer, doubt or deal" {
+  set_time_limit(120s)
+  for seed in 0..500 {
+    var world = play(u64(seed), is_vague: true)
+    world.rule_wildly(earliest: 0)
+    outcomes = world.outcomes()
+    printed = world.sections().join([]).join("\n")
+    var kept = List<Text>()
+    for at, each_line in world.lines {
+      if not (each_line.contains(noted) or printed.contains("FLAG: ruling r{at} on")) {
+        kept.push(each_line)
+      }
+    }
+
+    world.lines = kept
+    expect world.outcomes() == outcomes
+  }
+}
+
+// Whether a ruling was carried out on the message that this flag is about. For a crossing, that's
+// the customer's.
+fn is_ruled_on(flag: Str, rulings: [Text]) -> Bool {
+  words = flag.words().list()
+  id = if flag.ends_with("crossed in transit.") and words[3] is "request" | "acceptance" {
+    words[4]
+  } else {
+    words[1]
+  }
+
+  rulings.any(row => row.contains("desk: {id} "))
+}
+
+test "rulings on a finished log keep its deals and flags, and settle just their own messages'" {
+  set_time_limit(120s)
+  for seed in 0..500 {
+    var world = play(u64(seed), is_vague: true)
+    (deals, before) = (world.deals_found(), world.sections())
+    world.rule_wildly(earliest: 1000)
+    after = world.sections()
+    rulings = after.join([]).filter(row => row.starts_with("RULING"))
+    deals_after = world.deals_found()
+    expect deals.all(deal => deals_after.has(deal))
+    for section in before {
+      // A message that's meant leaves "In no negotiation".
+      rows = if section[0] == "In no negotiation" {
+        after.join([])
+      } else {
+        after.filter(each => each[0] == section[0]).join([])
+      }
+
+      for row in section {
+        if row.starts_with("The customer") { expect rows.has(row) }
+        flag = row.strip_prefix("FLAG: ") else continue
+        expect rows.has(if is_ruled_on(flag, rulings) { "SETTLED: {flag}" } else { row })
+      }
+    }
+  }
 }

@@ -71,6 +71,35 @@ def lost_hyphens(count):
         yield message("acceptance", minute + 2, reference=f"Q-{number}")
 
 
+def ruling(minute, on, decision, **fields):
+    return message("ruling", minute, by="Pricing desk", on=f"m{on}", decision=decision, **fields)
+
+
+def settled_later(count):
+    """Each quote's amendment and yes fit no offer, and are only ruled on at the end of the log."""
+    for number in range(count):
+        minute = number * 10
+        yield message("offer", minute, reference=f"Q-{number}", charges=[charge("Freight", "900")],
+                      **route(number))
+        yield message("amendment", minute + 1, reference="lost", charges=[charge("Freight", "850")])
+        yield message("acceptance", minute + 2, reference="lost")
+        for step in 1, 2:
+            yield ruling(count * 10 + minute + step, minute + step, "meant", offers=[f"m{minute}"])
+
+
+def many_doubts(offer_count, change_count):
+    """Each change puts every offer in doubt and is made void. Each ruling then notes the last."""
+    for minute in range(offer_count):
+        yield message("offer", minute, reference="Q-1", charges=[charge("Freight", "900")],
+                      **route(0))
+    changes = range(offer_count, offer_count + change_count)
+    for minute in changes:
+        yield message("amendment", minute, reference="Q-1", remove=["Fuel"])
+        yield ruling(minute + change_count, minute, "void")
+        yield ruling(minute + 2 * change_count, minute + 2 * change_count - 1, "noted")
+    yield message("acceptance", changes.stop + 2 * change_count, refers_to="m0")
+
+
 def check(name, lines, deal_count, cents, exit_code=0):
     with open("large.jsonl", "w") as log:
         log.writelines(line + "\n" for line in lines)
@@ -90,3 +119,6 @@ check("many amendments", one_offer(10, count), 1, count * 100 + 9)
 check("many charges", one_offer(count, 3), 1, 300 + count - 1)
 check("many names to compare", unnumbered_charges(count, 100), 1, count + 100)
 check("many lost hyphens", lost_hyphens(count), count // 2, 90000, exit_code=1)
+check("many rulings", settled_later(count), count, 85000)
+check("many doubts on one offer", many_doubts(1, count), 1, 90000)
+check("many doubts on many offers", many_doubts(2000, count // 10), 1, 90000)
