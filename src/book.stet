@@ -15,11 +15,12 @@ pub type Book {
   pub readonly turns: List<Turn> = [],      // One for each message.
   pub readonly strays: List<Size> = [],     // The turns that belong to no negotiation.
   pub readonly settled: Set<Size> = Set(),  // The turns that a ruling was carried out on.
-  decided_by: Map<Size, Size> = Map(),      // For a turn that's void or meant, that ruling's turn.
+  homes: List<Size> = [],                   // Each offer's negotiation.
   turns_by_id: Map<Text, Size> = Map(),
-  homes: List<Size> = [],  // Each offer's negotiation.
   offers_by_id: Map<Text, List<Size>> = Map(),  // What a message that refers to this id may mean.
   similar_by_turn: Map<Size, List<Size>> = Map(),  // What a loose change fitted or resembled.
+  decided_by: Map<Size, Size> = Map(),  // For a turn that's void or meant, that ruling's turn.
+  lifted: Set<Size> = Set(),  // Those of them that were loose changes, and cast no more doubt.
 }
   // Each offer is in one negotiation, which lists it once.
   claim @homes.size == @offers.size
@@ -33,16 +34,54 @@ pub type Book {
 
   claim every negotiation in @threads.negotiations { negotiation.offers.all_distinct(at => at) }
 
-  // An id leads only to the offer that its message made or amended, or to some that are in doubt.
+  claim @offers.all_distinct(offer => offer.versions[0].envelope.id)
+
+  // Each turn is filed under its message's id.
+  claim every at, turn in @turns { @turns_by_id.get(turn.message.envelope.id) == at }
+  claim every id, at in @turns_by_id { at < @turns.size and @turns[at].message.envelope.id == id }
+
+  // An id leads only to the offers that its message made or amended, or still casts doubt on.
   claim every id, listed in @offers_by_id {
     every at in listed {
-      at < @offers.size and (@offers[at].has_message(id) or @offers[at].is_in_doubt())
+      at < @offers.size and (@offers[at].has_message(id) or @casts_doubt(id, @offers[at]))
     }
+  }
+
+  // An offer is in doubt since the first of its doubts that isn't void or meant, if there's one.
+  claim every offer in @offers { offer.has_passed_just(@lifted) }
+  claim every turn in @lifted { turn < @turns.size and @decided_by.has(turn) }
+
+  // Until then, a loose change is filed with all that it doubts or suspects, and is made to none.
+  claim every at, offer in @offers {
+    every turn: Size {
+      if offer.is_marked_by(turn) and not @lifted.has(turn) {
+        is_listed(@similar_by_turn.get(turn), at)
+      }
+    }
+  }
+
+  claim every offer in @offers {
+    every version in offer.versions { not @is_still_loose(version.envelope.id) }
+  }
+
+  // A message is settled just when a ruling on it was carried out.
+  claim every turn in @turns {
+    if turn.effect is :ruled(on, _) { @settled.has(on) }
+  }
+  claim every at in @settled {
+    any turn in @turns { turn.effect is :ruled(on, _) and on == at }
   }
 
   // A turn that agreed an offer is its negotiation's deal, and every deal was made by such a turn.
   claim every turn in @turns {
-    if turn.effect is :agreed(at, version) { @has_deal(at, version, turn.message.envelope) }
+    if turn.effect is :agreed(at, version) { @has_deal(at, version, turn.message.envelope, none) }
+  }
+
+  claim every turn in @turns {
+    if turn.effect is :ruled(on, :agreed(at, version)) {
+      @turns.get(on) is some(yes)
+        and @has_deal(at, version, yes.message.envelope, turn.message.envelope.id)
+    }
   }
 
   claim every home, negotiation in @threads.negotiations {
@@ -99,9 +138,11 @@ pub fn replay(take messages: List<Message>) -> Book {
     invariant book.has_handled((old messages)[..at])
     invariant book.has_timely_deals()
     invariant book.files_every_version()
-    invariant every later in (old messages)[at..] { not book.offers_by_id.has(later.envelope.id) }
+    invariant every id, _ in book.offers_by_id { book.turns_by_id.has(id) }
 
+    spec before = book
     book.handle(message)
+    proof keeps_deals_timely(before, book, old messages)
   }
 
   book.list_turns()
@@ -109,12 +150,32 @@ pub fn replay(take messages: List<Message>) -> Book {
 }
 
 fn Book.handle(edit self, take message: Message) {
+  proved require not @turns_by_id.has(message.envelope.id)
+  proved require @files_every_version() and every id, _ in @offers_by_id { @turns_by_id.has(id) }
+
   claim @turns.size == old @turns.size + 1 and (old @turns).is_prefix_of(@turns)
   claim identical(@turns[old @turns.size].message, old message)
 
-  // Each change to an offer is marked with its message's envelope.
-  claim @follows(old self, (old message).envelope)
-  claim @files_only(old self, (old message).envelope.id)
+  claim @files_every_version() and every id, _ in @offers_by_id { @turns_by_id.has(id) }
+
+  // Unless it's a ruling, it marks each change to an offer with its envelope, and lifts no doubt.
+  claim if (old message).body is not :ruling(_) {
+    @follows(old self, (old message).envelope)
+      and @files_only(old self, (old message).envelope.id)
+      and identical(@lifted, old @lifted)
+      and @turns[old @turns.size].effect is not :ruled(_, _)
+  }
+
+  // A deal that it makes is on what stood when the yes arrived.
+  claim @is_timely(@turns[old @turns.size])
+
+  // Once there's a deal beside an offer, no ruling changes that offer.
+  claim if (old message).body is :ruling(_) { @spares_deals(old self) }
+
+  // A turn that's flagged makes no deal.
+  claim if @turns[old @turns.size].effect is :flagged(_) | :ruled(_, :noted) {
+    identical(@threads, old @threads)
+  }
 
   claim if @turns[old @turns.size].effect is :agreed(_, _) {
     (old message).body is :acceptance(_, _)
@@ -128,7 +189,7 @@ fn Book.handle(edit self, take message: Message) {
       @took_amendment(old self, (old message).envelope, address, amendment)
     :withdrawal(address) => @took_withdrawal(old self, (old message).envelope, address)
     :request(_, _) | :acceptance(_, _) => identical(@offers, old @offers)
-    :ruling(_) => true
+    :ruling(ruling) => @took_ruling(old self, ruling, @turns[old @turns.size].effect)
   }
 
   // A yes is judged on the book as it stood just before.
@@ -183,6 +244,8 @@ fn Book.offer(
   shipment: Shipment,
   charges: Charges,
 ) -> Effect {
+  proved require not @turns_by_id.has(envelope.id)
+  proved require every offer in @offers { not offer.has_message(envelope.id) }
   claim @follows(old self, envelope)
   claim @files_only(old self, envelope.id)
   claim result == :offered(old @offers.size)
@@ -199,9 +262,11 @@ fn Book.offer(
 }
 
 fn Book.amend(edit self, envelope: Envelope, address: Address, amendment: Amendment) -> Effect {
+  proved require not @turns_by_id.has(envelope.id)
   claim @follows(old self, envelope)
   claim @files_only(old self, envelope.id)
   claim result is :amended(_, _) | :flagged(_)
+  claim if result.is_unplaced() { @only_doubts(old self) }
   claim @took_amendment(old self, envelope, address, amendment)
 
   candidates = @meant_by(address, amendment, envelope.sent)
@@ -230,8 +295,10 @@ fn Book.meant_by(self, address: Address, amendment: Amendment, now: Moment) -> L
 }
 
 fn Book.amend_offer(edit self, at: Size, envelope: Envelope, amendment: Amendment) -> Effect {
+  proved require not @turns_by_id.has(envelope.id)
   claim at < @offers.size
-  claim @offers[at].has_message(envelope.id) or @offers[at].is_in_doubt()
+  claim @offers[at].has_message(envelope.id) or @offers[at].doubts.has(@turns.size)
+  claim if result.is_unplaced() { @only_doubts(old self) }
   claim @offers.size == old @offers.size and every other, was in old @offers {
     now = @offers[other]
     if other != at {
@@ -254,8 +321,10 @@ fn Book.amend_offer(edit self, at: Size, envelope: Envelope, amendment: Amendmen
 
 // This turns the offer's suspicions into doubts, and a ruling may have lifted some of them.
 fn Book.add_version(edit self, at: Size, envelope: Envelope, amendment: Amendment) {
+  proved require not @is_still_loose(envelope.id)
+
   @offers[at].amend(envelope, amendment)
-  @offers[at].pass_lifted(@decided_by)
+  @offers[at].pass_lifted(@lifted)
 }
 
 fn Book.withdraw(edit self, envelope: Envelope, address: Address) -> Effect {
@@ -264,6 +333,12 @@ fn Book.withdraw(edit self, envelope: Envelope, address: Address) -> Effect {
   claim @took_withdrawal(old self, envelope, address)
 
   candidates = @changeable(address, offer => offer.is_open(envelope.sent))
+  prove every at in candidates { @is_addressed(at, address) }
+  prove candidates.is_empty() == not @has_offer_at(address)
+  prove every at, offer in @offers {
+    if @is_addressed(at, address) and offer.is_good_at(envelope.sent) { candidates.has(at) }
+  }
+
   match candidates {
     [] => @fit_none(envelope, address, may_renew: false)
     [only] => @withdraw_offer(only, envelope)
@@ -287,7 +362,10 @@ fn Book.too_late(self, at: Size) -> Problem? {
 // An amendment or a withdrawal that can't be placed puts the offers that it may have meant in
 // doubt, or one could be accepted as if it had never been sent.
 fn Book.fit_several(edit self, candidates: [Size]) -> Effect {
-  claim every at in candidates { at < @offers.size and @offers[at].is_in_doubt() }
+  claim every at in candidates {
+    at < @offers.size and @offers[at].doubts.has(@turns.size) and @offers[at].is_in_doubt()
+  }
+
   claim @only_doubts(old self) and result is :flagged(_)
 
   @cast_doubt(candidates)
@@ -295,8 +373,14 @@ fn Book.fit_several(edit self, candidates: [Size]) -> Effect {
 }
 
 fn Book.cast_doubt(edit self, offers: [Size]) {
+  claim every at in offers {
+    at < @offers.size and @offers[at].doubts.has(@turns.size) and @offers[at].is_in_doubt()
+  }
+
+  claim @only_doubts(old self)
+
+  @similar_by_turn.get_or_insert(@turns.size, []).extend(offers)
   for at in offers { @offers[at].doubt(@turns.size) }
-  @similar_by_turn[@turns.size] = copy offers
 }
 
 // Offers that have ended are only suspected, or one slip would reopen every old offer on its route.
@@ -306,7 +390,14 @@ fn Book.fit_none(edit self, envelope: Envelope, address: Address, may_renew: Boo
 
   similar = @similar(address)
   in_play = similar.filter(at => @offers[at].is_in_play(envelope.sent, may_renew))
-  for at in similar {
+  @similar_by_turn.get_or_insert(@turns.size, []).extend(similar)
+  for done, at in similar {
+    invariant @only_doubts(old self)
+    invariant every each in similar[..done] {
+      @offers.get(each) is some(now)
+        and now.is_stopped_by(@turns.size, old @offers[each], envelope.sent)
+    }
+
     edit offer = @offers[at]
     if offer.is_in_play(envelope.sent, may_renew) {
       offer.doubt(@turns.size)
@@ -315,7 +406,6 @@ fn Book.fit_none(edit self, envelope: Envelope, address: Address, may_renew: Boo
     }
   }
 
-  @similar_by_turn[@turns.size] = similar
   :flagged(:fits_none(in_play))
 }
 
@@ -328,6 +418,18 @@ fn Book.judge(self, address: Address, yes: Yes) -> Effect {
     if @is_clear_cut(at, address, yes) { addressed.size == 1 and addressed[0] == at }
   } by {
     has_just_one(addressed, at)
+  }
+
+  prove every at in addressed {
+    if address.refers_to is some(id) { @offers[at].has_message(id) or @offers[at].is_in_doubt() }
+  }
+
+  prove every at in 0..@offers.size {
+    if @may_be_late_for(at, address, yes) {
+      addressed.has(at)
+        and verdicts.may_be_late_for(@offers[at], @offers, addressed, yes)
+        and @deal_beside(at) is none
+    }
   }
 
   match verdicts.decide(@offers, addressed, yes, at => @deal_beside(at) is not none) {
@@ -425,6 +527,19 @@ pub fn Problem.offers(self) -> List<Size> {
 
 // This is the only place that makes a deal.
 fn Book.record(edit self, take turn: Turn) {
+  proved require not @turns_by_id.has(turn.message.envelope.id)
+  proved require every id, _ in @offers_by_id {
+    @turns_by_id.has(id) or id == turn.message.envelope.id
+  }
+
+  proved require if turn.is_loose() {
+    every offer in @offers { not offer.has_message(turn.message.envelope.id) }
+  }
+
+  claim if (old turn).effect is :flagged(_) | :ruled(_, :noted) {
+    identical(@threads, old @threads)
+  }
+
   claim identical(@turns, old @turns + [old turn])
   claim identical(@offers, old @offers) and identical(@homes, old @homes)
 
@@ -454,6 +569,8 @@ fn Book.list_turns(edit self) {
 
   var homes_of_rulings = Map<Size, List<Size>>()
   for at in 0..@turns.size {
+    invariant every done in 0..at { @lists(done) }
+
     var homes = @homes_of(at)
 
     // A ruling also goes wherever its message does, which may be another ruling.
@@ -462,9 +579,26 @@ fn Book.list_turns(edit self) {
       homes_of_rulings[at] = homes
     }
 
-    for home in homes { @threads.add_turn(home, at) }
-    if homes.is_empty() { @strays.push(at) }
+    @list_turn(at, homes)
   }
+}
+
+fn Book.list_turn(edit self, at: Size, homes: [Size]) {
+  proved require at < @turns.size
+  proved require if homes.is_empty() { @turns[at].effect is :flagged(_) | :ruled(_, _) }
+  claim @lists(at) and every other: Size {
+    if (old self).lists(other) { @lists(other) }
+  }
+
+  for done, home in homes {
+    invariant @threads.keeps(old @threads)
+    invariant done == 0
+      or (homes[0] < @threads.negotiations.size and @threads.negotiations[homes[0]].turns.has(at))
+
+    @threads.add_turn(home, at)
+  }
+
+  if homes.is_empty() { @strays.push(at) }
 }
 
 // A message that's meant joins the negotiations of the offers that its ruling names.

@@ -65,11 +65,12 @@ spec fn Book.is_clear_cut(self, at: Int, address: Address, yes: Yes) -> Bool {
 }
 
 // The deal in the offer's negotiation is this acceptance of it, at the charges of this version.
-spec fn Book.has_deal(self, at: Int, version: Int, acceptance: Envelope) -> Bool {
+spec fn Book.has_deal(self, at: Int, version: Int, acceptance: Envelope, ruling_id: Text?) -> Bool {
   @offers.get(at) is some(offer)
     and offer.versions.get(version) is some(agreed)
     and @negotiation_of(at)?.deal is some(deal)
     and deal.acceptance == acceptance
+    and deal.ruling_id == ruling_id
     and deal.offer_id == offer.versions[0].envelope.id
     and identical(deal.charges, agreed.charges)
 }
@@ -94,13 +95,61 @@ spec fn Book.lists(self, turn: Int) -> Bool {
 }
 
 spec fn Book.has_timely_deals(self) -> Bool {
-  every turn in @turns {
-    if turn.effect is :agreed(at, version) {
-      turn.message.body is :acceptance(_, _)
-        and @offers.get(at) is some(offer)
-        and offer.was_on_the_table(version, turn.message.envelope)
+  every turn in @turns { @is_timely(turn) }
+}
+
+// `book` is `before` after the next message of the log.
+proof fn keeps_deals_timely(before: Book, book: Book, log: [Message]) {
+  require are_in_order(log) and before.turns.size < log.size
+  require before.has_handled(log[..before.turns.size]) and before.has_timely_deals()
+  require book.turns.size == before.turns.size + 1 and before.turns.is_prefix_of(book.turns)
+  require if log[before.turns.size].body is :ruling(_) {
+    book.spares_deals(before)
+  } else {
+    book.follows(before, log[before.turns.size].envelope)
+  }
+
+  require if log[before.turns.size].body is :request(_, _) | :acceptance(_, _) {
+    identical(book.offers, before.offers)
+  }
+
+  require book.is_timely(book.turns[before.turns.size])
+  claim book.has_timely_deals()
+
+  prove every turn in before.turns {
+    if turn.effect is :agreed(offer, version) { book.was_timely(turn.message, offer, version) }
+  }
+
+  prove every turn in before.turns {
+    if turn.effect is :ruled(on, :agreed(offer, version)) {
+      before.turns.get(on) is some(yes) and book.was_timely(yes.message, offer, version)
     }
   }
+}
+
+spec fn Book.spares_deals(self, before: Book) -> Bool {
+  every at, was in before.offers {
+    if before.negotiation_of(at)?.deal is not none {
+      @offers.get(at) is some(now)
+        and identical(now.versions, was.versions)
+        and now.withdrawal == was.withdrawal
+    }
+  }
+}
+
+spec fn Book.is_timely(self, turn: Turn) -> Bool {
+  match turn.effect {
+    :agreed(at, version) => @was_timely(turn.message, at, version)
+    :ruled(on, :agreed(at, version)) =>
+      @turns.get(on) is some(yes) and @was_timely(yes.message, at, version)
+    else => true
+  }
+}
+
+spec fn Book.was_timely(self, yes: Message, at: Int, version: Int) -> Bool {
+  yes.body is :acceptance(_, _)
+    and @offers.get(at) is some(offer)
+    and offer.was_on_the_table(version, yes.envelope)
 }
 
 spec fn Book.follows(self, before: Book, envelope: Envelope) -> Bool {
@@ -179,9 +228,7 @@ spec fn Book.has_offer_at(self, address: Address) -> Bool {
 spec fn Book.doubts_similar(self, before: Book, envelope: Envelope, address: Address) -> Bool {
   every at, was in before.offers {
     if before.resembles(at, address) {
-      @offers.get(at) is some(now)
-        and (now.is_in_doubt()
-          or (not now.suspicions.is_empty() and not was.is_good_at(envelope.sent)))
+      @offers.get(at) is some(now) and now.is_stopped_by(before.turns.size, was, envelope.sent)
     }
   }
 }
@@ -198,6 +245,7 @@ spec fn Book.only_doubts(self, before: Book) -> Bool {
     identical(now.versions, was.versions)
       and now.withdrawal == was.withdrawal
       and now.keeps_doubts(was)
+      and now.lifted_count == was.lifted_count
   }
 }
 
@@ -219,5 +267,110 @@ spec fn Book.files_only(self, before: Book, id: Text) -> Bool {
     and every at, offer in @offers {
       before.offers.get(at)?.versions.size == offer.versions.size
         or is_listed(@offers_by_id.get(id), at)
+    }
+}
+
+// The message with this id, which may be the one that's being handled, has put the offer in doubt
+// and is neither void nor meant.
+spec fn Book.casts_doubt(self, id: Text, offer: Offer) -> Bool {
+  turn = @turns_by_id.get(id) else @turns.size
+  offer.doubts.has(turn) and not @lifted.has(turn)
+}
+
+spec fn Book.is_still_loose(self, id: Text) -> Bool {
+  @turns_by_id.get(id) is some(at)
+    and @turns.get(at) is some(turn)
+    and turn.is_loose()
+    and not @decided_by.has(at)
+}
+
+// A ruling that's refused or only notes leaves every offer and doubt alone. Any other lifts the
+// doubt of its own message and no other's, and does to the offers that it names what that message
+// says.
+spec fn Book.took_ruling(self, before: Book, ruling: Ruling, effect: Effect) -> Bool {
+  match effect {
+    :flagged(_) => @has_offers_of(before)
+      and ruling.decision is not :noted
+      and not (ruling.decision is :void and before.is_still_loose(ruling.on))
+    :ruled(on, outcome) => before.turns.get(on) is some(turn)
+      and turn.message.envelope.id == ruling.on
+      and match ruling.decision {
+        :noted => outcome is :noted and @has_offers_of(before)
+        :void => outcome is :voided
+          and turn.is_loose()
+          and @lifts_just(before, on)
+          and @changes_just(before, turn.message, Set())
+          and @offers_by_id.get(ruling.on)?.size == 0
+        :meant(ids) => not before.decided_by.has(on) and match outcome {
+          :noted | :voided => false
+          :amended(_) | :withdrew(_) =>
+            turn.is_loose() and @lifts_just(before, on) and @changes_just(before, turn.message, ids)
+          :agreed(at, version) => identical(@offers, before.offers)
+            and identical(@lifted, before.lifted)
+            and turn.effect is :flagged(_)
+            and before.may_be_ruled_a_deal(turn.message, ids, at, version)
+        }
+      }
+    else => false
+  }
+}
+
+spec fn Book.has_offers_of(self, before: Book) -> Bool {
+  identical(@offers, before.offers)
+    and identical(@offers_by_id, before.offers_by_id)
+    and identical(@similar_by_turn, before.similar_by_turn)
+    and identical(@decided_by, before.decided_by)
+    and identical(@lifted, before.lifted)
+}
+
+// This turn wasn't void or meant before. Now its doubt is lifted, and no other turn's.
+spec fn Book.lifts_just(self, before: Book, on: Size) -> Bool {
+  not before.decided_by.has(on)
+    and every turn: Size { @lifted.has(turn) == (turn == on or before.lifted.has(turn)) }
+}
+
+// The change is made to the offers with these ids, which weren't withdrawn and had no deal beside
+// them, and to no others.
+spec fn Book.changes_just(self, before: Book, change: Message, ids: Set<Text>) -> Bool {
+  @offers.size == before.offers.size and every at, was in before.offers {
+    is_named = ids.has(was.versions[0].envelope.id)
+    @offers[at].took_only(was, change, is_named)
+      and if is_named {
+        was.withdrawal is none and before.negotiation_of(at)?.deal is none
+      }
+  }
+}
+
+// It's a yes to the one named offer, in this version, which is its latest.
+spec fn Book.may_be_ruled_a_deal(
+  self,
+  message: Message,
+  ids: Set<Text>,
+  at: Int,
+  version: Int,
+) -> Bool {
+  @offers.get(at) is some(offer)
+    and ids.size == 1
+    and ids.has(offer.versions[0].envelope.id)
+    and version == offer.versions.size - 1
+    and @is_yes_to(message, offer)
+}
+
+spec fn Book.is_yes_to(self, message: Message, offer: Offer) -> Bool {
+  message.body is :acceptance(address, total)
+    and @accepts(offer, Yes { envelope: message.envelope, refers_to: address.refers_to, total })
+}
+
+// If the yes gives only a `refers_to`, that message left some offer at this one's latest prices.
+spec fn Book.accepts(self, offer: Offer, yes: Yes) -> Bool {
+  verdicts.is_agreed(offer, yes)
+    and if yes.total is none and yes.refers_to is some(id) {
+      any other in @offers {
+        any version in other.versions {
+          version.envelope.id == id and every key: Text {
+            version.charges.by_key.get(key)?.price == offer.latest().charges.by_key.get(key)?.price
+          }
+        }
+      }
     }
 }

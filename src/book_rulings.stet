@@ -34,21 +34,38 @@ pub fn Outcome.offers(self) -> List<Size> {
 }
 
 fn Book.rule(edit self, ruling: Ruling) -> Effect {
+  claim @took_ruling(old self, ruling, result)
+  claim if (old self).files_every_version() { @files_every_version() }
+  claim every id, _ in @offers_by_id { (old @offers_by_id).has(id) or @turns_by_id.has(id) }
+
   on = @turn_of(ruling.on)
-  named = if ruling.decision is :meant(ids) { ids.map(id => @offer_with_id(id)) } else { [] }
+  named = if ruling.decision is :meant(ids) { @offers_with_ids(ids) } else { [] }
   if @objection_to(ruling.decision, on, named) is some(objection) {
     return :flagged(:refused_ruling(on, named, objection))
   }
 
   :ruled(on, match ruling.decision {
     :noted => :noted
-    :void => @make_void(on)
+    :void => {
+      @lift_doubt(on)
+      :voided
+    }
     :meant(_) if @turns[on].is_loose() => @make_change(on, named)
     :meant(_) => @make_deal(on, named[0])
   })
 }
 
+fn Book.offers_with_ids(self, ids: Set<Text>) -> List<Size> {
+  claim result.size == ids.size and result.all_distinct(at => at)
+  claim every at in result { at < @offers.size }
+  claim every at, offer in @offers { result.has(at) == ids.has(offer.versions[0].envelope.id) }
+
+  ids.keys().map(id => @offer_with_id(id))
+}
+
 fn Book.offer_with_id(self, id: Str) -> Size {
+  claim result < @offers.size and @offers[result].versions[0].envelope.id == id
+
   @offers_by_id.get(id)?.first_where(at => @offers[at].id() == id)
     else panic("a ruling only names earlier offers")
 }
@@ -56,6 +73,23 @@ fn Book.offer_with_id(self, id: Str) -> Size {
 // All of this is asked before anything is changed, so that a ruling is carried out whole or not at
 // all.
 fn Book.objection_to(self, decision: Decision, on: Size, named: [Size]) -> Objection? {
+  proved require on < @turns.size and every at in named { at < @offers.size }
+  claim if decision is :noted { result is none }
+  claim if decision is :void and named.is_empty() {
+    (result is none) == (@turns[on].is_loose() and not @decided_by.has(on))
+  }
+
+  claim if decision is :meant(_) and result is none {
+    not @decided_by.has(on)
+      and (every at in named {
+        @offers[at].withdrawal is none and @negotiation_of(at)?.deal is none
+      })
+      and (@turns[on].is_loose()
+        or (@turns[on].effect is :flagged(_)
+          and named.size == 1
+          and @is_yes_to(@turns[on].message, @offers[named[0]])))
+  }
+
   if decision is :noted { return none }
   turn = @turns[on]
   if decision is :void and not turn.is_loose() { return :not_loose }
@@ -79,8 +113,11 @@ fn Book.objection_to(self, decision: Decision, on: Size, named: [Size]) -> Objec
 
 // It's an amendment or a withdrawal that fitted several offers, fitted none or couldn't be applied.
 fn Turn.is_loose(self) -> Bool {
-  @message.kind() is :amendment | :withdrawal
-    and @effect is :flagged(:fits_several(_) | :fits_none(_) | :misfit(_, _))
+  @message.kind() is :amendment | :withdrawal and @effect.is_unplaced()
+}
+
+fn Effect.is_unplaced(self) -> Bool {
+  self is :flagged(:fits_several(_) | :fits_none(_) | :misfit(_, _))
 }
 
 fn Turn.is_flagged_yes(self) -> Bool { @message.kind() is :acceptance and @effect is :flagged(_) }
@@ -98,6 +135,8 @@ fn Book.has_moved_on(self, at: Size, on: Size) -> Objection? {
 
 // Why the yes would make no deal, even if this offer were the only one at its address.
 fn Book.judge_again(self, at: Size, yes: Yes) -> Objection? {
+  claim if result is none { @accepts(@offers[at], yes) }
+
   offer = @offers[at]
   match verdicts.decide(@offers, [at], yes, is_settled: _ => false) {
     :deal(_) => {}
@@ -126,26 +165,45 @@ fn Book.gives_prices(self, id: Str, prices: Charges) -> Bool {
   )
 }
 
-// Its id still resembles the offers that it fitted or resembled.
-fn Book.make_void(edit self, on: Size) -> Outcome {
-  @lift_doubt(on)
-  :voided
-}
-
 fn Book.make_change(edit self, on: Size, named: [Size]) -> Outcome {
+  proved require on < @turns.size and @turns[on].is_loose() and not @decided_by.has(on)
+  proved require named.all_distinct(at => at)
+  proved require every at in named { at < @offers.size and @offers[at].withdrawal is none }
+  claim result is :amended(_) | :withdrew(_)
+  claim @lifts_just(old self, on)
+  claim @offers.size == old @offers.size and every at, was in old @offers {
+    @offers[at].took_only(was, @turns[on].message, named.has(at))
+  }
+
+  claim if (old self).files_every_version() { @files_every_version() }
+  claim every id, _ in @offers_by_id { (old @offers_by_id).has(id) or @turns_by_id.has(id) }
+
   @lift_doubt(on)
   _ = @similar_by_turn.swap_remove(on)
 
   message = @turns[on].message
   if message.body is :amendment(_, amendment) {
-    for at in named {
+    spec before = self
+    for done, at in named {
+      invariant @offers.size == before.offers.size and every each, was in before.offers {
+        @offers[each].took_only(was, message, named[..done].has(each))
+      }
+
       @add_version(at, message.envelope, amendment) catch _ { panic("it was tried first") }
     }
 
     @offers_by_id[message.envelope.id] = copy named
     :amended(named.map(at => Fit { offer: at, version: @offers[at].versions.size - 1 }))
   } else {
-    for at in named { @offers[at].withdraw(message.envelope) }
+    spec before = self
+    for done, at in named {
+      invariant @offers.size == before.offers.size and every each, was in before.offers {
+        @offers[each].took_only(was, message, named[..done].has(each))
+      }
+
+      @offers[at].withdraw(message.envelope)
+    }
+
     :withdrew(copy named)
   }
 }
@@ -155,10 +213,26 @@ fn Book.make_deal(edit self, on: Size, at: Size) -> Outcome {
   :agreed(at, @offers[at].versions.size - 1)
 }
 
-// Afterward the loose change casts no doubt, and its id leads to no offer.
+// Afterward the loose change casts no doubt, and its id leads to no offer, though it still
+// resembles those that it fitted or resembled.
 fn Book.lift_doubt(edit self, on: Size) {
+  proved require on < @turns.size and @turns[on].is_loose() and not @decided_by.has(on)
+  claim @lifts_just(old self, on)
+  claim @offers.size == old @offers.size
+    and every at, was in old @offers { @offers[at].differs_only_in_lifting(was) }
+
   @decided_by[on] = @turns.size
+  @lifted.add(on)
   @offers_by_id[@turns[on].message.envelope.id] = []
   doubted = @similar_by_turn.get(on) else panic("every loose change is filed")
-  for at in doubted { @offers[at].pass_lifted(@decided_by) }
+  for done, at in doubted {
+    invariant @offers.size == old @offers.size and every each, was in old @offers {
+      @offers[each].differs_only_in_lifting(was)
+        and @offers[each].has_passed_only(@lifted)
+        and (doubted[..done].has(each) or @offers[each].lifted_count == was.lifted_count)
+        and if doubted[..done].has(each) { @offers[each].has_passed_just(@lifted) }
+    }
+
+    @offers[at].pass_lifted(@lifted)
+  }
 }

@@ -16,17 +16,37 @@ pub data Flags { lines: List<Text>, has_open: Bool }
 // The negotiation's flagged messages and rulings, and then the messages that crossed.
 pub fn of_negotiation(book: Book, negotiation: Negotiation) -> Flags {
   claim result.has_open == needs_a_person(book, negotiation)
+  claim of_turns(book, negotiation.turns).is_prefix_of(result.lines)
 
-  journeys = negotiation.turns
-    .filter(turn => book.turns[turn].message.body is not :ruling(_))
-    .map(turn => journey_of(turn, book.turns[turn].message))
-  crossed = crossings.find(journeys)
+  crossed = crossings_among(book, negotiation.turns)
   Flags {
     lines: of_turns(book, negotiation.turns)
       + crossed.flat_map(crossing => of_crossing(book, crossing)),
     has_open: negotiation.turns.any(turn => book.has_open_flag(turn))
       or crossed.any(crossing => is_open(book, crossing)),
   }
+}
+
+// A ruling doesn't travel, so it crosses nothing.
+fn crossings_among(book: Book, turns: [Size]) -> List<Crossing> {
+  claim result.any(crossing => is_open(book, crossing)) == has_open_crossing(book, turns)
+
+  sent = turns.filter(turn => book.turns[turn].message.body is not :ruling(_))
+  journeys = sent.map(turn => journey_of(turn, book.turns[turn].message))
+  prove every turn in turns {
+    if book.turns.get(turn) is some(each) and each.message.body is not :ruling(_) {
+      journeys.has(journey_of(turn, each.message))
+    }
+  }
+
+  prove every journey in journeys {
+    turns.has(journey.turn)
+      and book.turns.get(journey.turn) is some(each)
+      and each.message.body is not :ruling(_)
+      and journey == journey_of(journey.turn, each.message)
+  }
+
+  crossings.find(journeys)
 }
 
 fn journey_of(turn: Size, message: Message) -> Journey {
@@ -45,13 +65,25 @@ fn label(is_open_flag: Bool) -> Str {
 }
 
 pub fn of_turns(book: Book, turns: [Size]) -> List<Text> {
+  // Each flagged message has its line, whether it's open or settled.
+  claim every at in turns {
+    if book.turns.get(at)?.effect is some(:flagged(problem)) {
+      result.has(flag_line(book, at, problem))
+    }
+  }
+
   var lines = List<Text>()
-  for at in turns {
+  for done, at in turns {
+    invariant every each in turns[..done] {
+      if book.turns.get(each)?.effect is some(:flagged(problem)) {
+        lines.has(flag_line(book, each, problem))
+      }
+    }
+
     turn = book.turns[at]
     if turn.effect is :ruled(_, outcome) { lines.append(of_ruling(book, turn.message, outcome)) }
     :flagged(problem) = turn.effect else continue
-    reason = explanation(book, turn.message, problem)
-    lines.push("{label(book.has_open_flag(at))}: {title(turn.message)} {reason}.")
+    lines.push(flag_line(book, at, problem))
 
     // Nobody knows the charges of an offer that's in doubt.
     if problem is :refused(fit, refusal, latest) and refusal is not :in_doubt(_) {
@@ -60,6 +92,11 @@ pub fn of_turns(book: Book, turns: [Size]) -> List<Text> {
   }
 
   lines
+}
+
+fn flag_line(book: Book, at: Size, problem: Problem) -> Text {
+  message = book.turns[at].message
+  "{label(book.has_open_flag(at))}: {title(message)} {explanation(book, message, problem)}."
 }
 
 fn of_ruling(book: Book, message: Message, outcome: Outcome) -> List<Text> {
@@ -191,10 +228,14 @@ fn offer_list(book: Book, offers: [Size]) -> Text {
   }
 }
 
-// One of its messages has an open flag, or is the customer's, crossed another and isn't settled.
 pub spec fn needs_a_person(book: Book, negotiation: Negotiation) -> Bool {
-  has_open_flag(book, negotiation.turns) or any first in negotiation.turns {
-    any second in negotiation.turns {
+  has_open_flag(book, negotiation.turns) or has_open_crossing(book, negotiation.turns)
+}
+
+// A customer's message that isn't settled crossed one of the desk's.
+spec fn has_open_crossing(book: Book, turns: [Size]) -> Bool {
+  any first in turns {
+    any second in turns {
       book.turns.get(first) is some(customers)
         and book.turns.get(second) is some(desks)
         and have_crossed(customers.message, desks.message)

@@ -1,6 +1,6 @@
 // An offer, with its full set of charges after each amendment.
 import ./charges { Amendment, Charges }
-import ./messages { Envelope }
+import ./messages { Envelope, Message }
 
 // The envelope is that of the offer or the amendment that made this version.
 pub data Version { envelope: Envelope, charges: Charges }
@@ -68,8 +68,12 @@ pub fn Offer.suspect(edit self, turn: Size) { @suspicions.push(turn) }
 
 // Moves on to the first doubt that no ruling has lifted. Taking each one out of the list would be
 // slow where many messages cast doubt on many offers.
-pub fn Offer.pass_lifted(edit self, lifted_by: Map<Size, Size>) {
-  while @doubted_by() is some(turn) and lifted_by.has(turn) { @lifted_count += 1 }
+pub fn Offer.pass_lifted(edit self, lifted: Set<Size>) {
+  claim if (old self).has_passed_only(lifted) { @has_passed_just(lifted) }
+  claim @lifted_count >= old @lifted_count
+  claim if (old self).has_passed_just(lifted) { @lifted_count == old @lifted_count }
+
+  while @doubted_by() is some(turn) and lifted.has(turn) { @lifted_count += 1 }
 }
 
 // The turn of the first message that still casts doubt on the offer.
@@ -118,12 +122,32 @@ pub spec fn Offer.follows(self, before: Offer, envelope: Envelope) -> Bool {
     and (@withdrawal == before.withdrawal
       or (before.withdrawal is none and @withdrawal == envelope))
     and @keeps_doubts(before)
+    and (if before.is_in_doubt() { @doubted_by() == before.doubted_by() })
 }
 
-// Each doubt is still cast, and each suspicion is still held or has become a doubt.
+// The doubts before the one that it's in doubt since, if any, have been lifted, and that one
+// hasn't.
+pub spec fn Offer.has_passed_just(self, lifted: Set<Size>) -> Bool {
+  @has_passed_only(lifted)
+    and if @lifted_count < @doubts.size { not lifted.has(@doubts[@lifted_count]) }
+}
+
+pub spec fn Offer.has_passed_only(self, lifted: Set<Size>) -> Bool {
+  every at in 0..@lifted_count { lifted.has(@doubts[at]) }
+}
+
+// It's in doubt, or had ended and will be put in doubt by this turn if it's amended.
+pub spec fn Offer.is_stopped_by(self, turn: Size, before: Offer, now: Moment) -> Bool {
+  @is_in_doubt() or (@suspicions.has(turn) and not before.is_good_at(now))
+}
+
+pub spec fn Offer.is_marked_by(self, turn: Size) -> Bool {
+  @doubts.has(turn) or @suspicions.has(turn)
+}
+
+// Each doubt is still listed, and each suspicion is too or has become a doubt.
 pub spec fn Offer.keeps_doubts(self, before: Offer) -> Bool {
-  (every turn in before.doubts { @doubts.has(turn) })
-    and every turn in before.suspicions { @suspicions.has(turn) or @doubts.has(turn) }
+  before.doubts.is_prefix_of(@doubts) and every turn in before.suspicions { @is_marked_by(turn) }
 }
 
 // The customer had this version and all before it when they said yes. By the time that the yes
@@ -159,6 +183,33 @@ pub spec fn Offer.is_amended(
       before.versions[count - 1].charges,
       amendment,
     )
+}
+
+// It has taken the change if that was meant for it, and otherwise its terms are as they were.
+pub spec fn Offer.took_only(self, before: Offer, change: Message, is_meant: Bool) -> Bool {
+  @keeps_doubts(before)
+    and if is_meant {
+      @has_taken(before, change)
+    } else {
+      identical(@versions, before.versions) and @withdrawal == before.withdrawal
+    }
+}
+
+pub spec fn Offer.differs_only_in_lifting(self, before: Offer) -> Bool {
+  identical(@versions, before.versions)
+    and @withdrawal == before.withdrawal
+    and @doubts == before.doubts
+    and @suspicions == before.suspicions
+}
+
+// This amendment or withdrawal has been made to it, with its own times.
+pub spec fn Offer.has_taken(self, before: Offer, change: Message) -> Bool {
+  before.versions.is_prefix_of(@versions) and match change.body {
+    :amendment(_, amendment) =>
+      @is_amended(before, change.envelope, amendment) and @withdrawal == before.withdrawal
+    :withdrawal(_) => @versions.size == before.versions.size and @withdrawal == change.envelope
+    else => false
+  }
 }
 
 // It isn't withdrawn, and none of its latest charges has expired.

@@ -7,6 +7,7 @@ import ./negotiations { Deal, Negotiation }
 import ./offers { Offer }
 import ./wording { charge_table, indented, moment }
 
+// `has_flags` goes by the open ones.
 pub data Report { text: Text = "", has_flags: Bool = false }
 
 pub fn write(book: Book, shows_turns: Bool) -> Report {
@@ -23,6 +24,11 @@ pub fn write(book: Book, shows_turns: Bool) -> Report {
   // Each negotiation's part is in the report.
   claim every negotiation in book.threads.negotiations {
     result.text.contains(of_negotiation(book, negotiation, shows_turns).text)
+  }
+
+  // So are the flags that are in no negotiation, whether they're open or settled.
+  claim if not book.strays.is_empty() {
+    result.text.contains(section("In no negotiation", flags.of_turns(book, book.strays)))
   }
 
   var report = Report {}, flagged_count = 0
@@ -61,6 +67,9 @@ fn of_negotiation(book: Book, negotiation: Negotiation, shows_turns: Bool) -> Re
   claim result.has_flags == flags.needs_a_person(book, negotiation)
   claim result.text.starts_with(printed(heading(negotiation)))
   claim every line in outcome(book, negotiation) { result.text.contains(printed_below(line)) }
+  claim every line in flags.of_negotiation(book, negotiation).lines {
+    result.text.contains(printed_below(line))
+  }
 
   flagged = flags.of_negotiation(book, negotiation)
   turns = if shows_turns { history.of_negotiation(book, negotiation) } else { [] }

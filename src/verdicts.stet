@@ -305,7 +305,7 @@ pub spec fn is_replaced_by(offer: Offer, other: Offer, yes: Yes) -> Bool {
     and expiry <= other.versions[0].envelope.sent
 }
 
-spec fn may_be_late_for(offer: Offer, offers: [Offer], addressed: [Size], yes: Yes) -> Bool {
+pub spec fn may_be_late_for(offer: Offer, offers: [Offer], addressed: [Size], yes: Yes) -> Bool {
   has_just_missed(offer, yes) and every at in addressed {
     if offers.get(at) is some(other) { not is_replaced_by(offer, other, yes) }
   }
