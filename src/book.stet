@@ -34,6 +34,7 @@ pub type Book {
 
   claim every negotiation in @threads.negotiations { negotiation.offers.all_distinct(at => at) }
 
+  // No two offers have the same id.
   claim @offers.all_distinct(offer => offer.versions[0].envelope.id)
 
   // Each turn is filed under its message's id.
@@ -51,7 +52,8 @@ pub type Book {
   claim every offer in @offers { offer.has_passed_just(@lifted) }
   claim every turn in @lifted { turn < @turns.size and @decided_by.has(turn) }
 
-  // Until then, a loose change is filed with all that it doubts or suspects, and is made to none.
+  // Until it's void or meant, a loose change is filed with each offer that it marks, and is made
+  // to none.
   claim every at, offer in @offers {
     every turn: Size {
       if offer.is_marked_by(turn) and not @lifted.has(turn) {
@@ -68,6 +70,7 @@ pub type Book {
   claim every turn in @turns {
     if turn.effect is :ruled(on, _) { @settled.has(on) }
   }
+
   claim every at in @settled {
     any turn in @turns { turn.effect is :ruled(on, _) and on == at }
   }
@@ -136,9 +139,9 @@ pub fn replay(take messages: List<Message>) -> Book {
   var book = Book {}
   for at, message in take messages {
     invariant book.has_handled((old messages)[..at])
-    invariant book.has_timely_deals()
-    invariant book.files_every_version()
-    invariant every id, _ in book.offers_by_id { book.turns_by_id.has(id) }
+
+    // Each message keeps what's claimed of the whole log.
+    invariant book.has_timely_deals() and book.files_every_version()
 
     spec before = book
     book.handle(message)
@@ -591,7 +594,6 @@ fn Book.list_turn(edit self, at: Size, homes: [Size]) {
   }
 
   for done, home in homes {
-    invariant @threads.keeps(old @threads)
     invariant done == 0
       or (homes[0] < @threads.negotiations.size and @threads.negotiations[homes[0]].turns.has(at))
 

@@ -119,12 +119,6 @@ proof fn keeps_deals_timely(before: Book, book: Book, log: [Message]) {
   prove every turn in before.turns {
     if turn.effect is :agreed(offer, version) { book.was_timely(turn.message, offer, version) }
   }
-
-  prove every turn in before.turns {
-    if turn.effect is :ruled(on, :agreed(offer, version)) {
-      before.turns.get(on) is some(yes) and book.was_timely(yes.message, offer, version)
-    }
-  }
 }
 
 spec fn Book.spares_deals(self, before: Book) -> Bool {

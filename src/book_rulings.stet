@@ -128,7 +128,7 @@ fn Book.has_moved_on(self, at: Size, on: Size) -> Objection? {
   if offer.withdrawal is not none { return :withdrawn(at) }
   if @deal_beside(at) is not none { return :has_deal(at) }
 
-  // This very test keeps the versions in the order of their turns.
+  // The versions are in the order of their turns, since a ruling that would upset that is refused.
   earlier_count = offer.versions.partition_point(version => @turn_of(version.envelope.id) < on)
   if earlier_count < offer.versions.size { :came_after(at, earlier_count) } else { none }
 }
@@ -145,7 +145,8 @@ fn Book.judge_again(self, at: Size, yes: Yes) -> Objection? {
     :fits_several(_) => panic("it was given one offer")
   }
 
-  // That verdict takes a `refers_to` which isn't this offer's to accept the latest prices.
+  // If `refers_to` isn't one of this offer's messages, the verdict was on the latest prices, which
+  // the customer may never have accepted.
   if yes.total is none
       and yes.refers_to is some(id)
       and not @gives_prices(id, offer.latest().charges) {

@@ -13,11 +13,10 @@ pub type Offer {
   // The turns of the messages that may have changed or withdrawn this offer, but couldn't be
   // applied, in the order that they cast their doubt.
   pub readonly doubts: List<Size> = [],
-  // How many of the first of those a ruling has lifted. A later one is passed over when it's
-  // reached.
-  pub readonly lifted_count: Size = 0,
   // The turns of such messages that came after the offer had ended, and couldn't have renewed it.
   pub readonly suspicions: List<Size> = [],
+  // How many doubts at the front of the list have been lifted by rulings.
+  pub readonly lifted_count: Size = 0,
 } where versions.size > 0 and lifted_count <= doubts.size
   claim if @withdrawal is some(first) {
     @withdrawal_received is some(earliest) and earliest <= first.received

@@ -50,6 +50,7 @@ pub fn write(book: Book, shows_turns: Bool) -> Report {
     report.text.add(section("In no negotiation", flags.of_turns(book, book.strays)))
   }
 
+  spec sections = report.text
   agreed_count = negotiations.count(negotiation => negotiation.deal is not none)
   report.text.add(negotiations.size.with_noun("negotiation", "negotiations"))
   report.text.add(": {agreed_count} agreed, {flagged_count} flagged for a person.")
@@ -59,6 +60,9 @@ pub fn write(book: Book, shows_turns: Bool) -> Report {
   }
 
   report.text.add("\n")
+
+  // This step keeps the proof quick.
+  prove report.text.starts_with(sections)
   report.has_flags = flagged_count > 0 or stray_count > 0
   report
 }
