@@ -1,6 +1,6 @@
 # Which Quote Was Accepted
 
-Reads a log of freight requests, offers, amendments, withdrawals and acceptances, and works out which charges were on the table when the customer said yes. It prints each negotiation's agreed price, and flags what a person should look at.
+Reads a log of freight requests, offers, amendments, withdrawals and acceptances, and works out which charges were on the table when the customer said yes. It prints each negotiation's agreed price, and flags what a person should look at. That person can settle a flag by adding a ruling to the log.
 
     stet build                          # writes tmp/main
     tmp/main demo/week.jsonl            # each negotiation's outcome and flags
@@ -26,12 +26,12 @@ Q-102: Busan to Genoa, 1 x 20GP tyres
     m7 was sent 2027-01-06 09:15 UTC and received 2027-01-06 09:20 UTC.
 ```
 
-It exits with 0 if nothing is flagged, 1 if something is, 2 if the log can't be read, and 3 if the report couldn't be written. A log with a bad line gets no report, only its bad lines' numbers and what's wrong with them.
+It exits with 0 if no flag is open, 1 if one is, 2 if the log can't be read, and 3 if the report couldn't be written. A log with a bad line gets no report, only its bad lines' numbers and what's wrong with them.
 
 ## The log
-Each line is one message in JSON, and the lines can be in any order, except that two of one type with the same time are taken in the log's order. [demo/week.jsonl](demo/week.jsonl) has every type. An unknown field is an error.
+Each line is one message in JSON, and the lines can be in any order, except that two of one type with the same time are taken in the log's order. [demo/week.jsonl](demo/week.jsonl) has every type but a ruling. An unknown field is an error.
 
-Every message has a unique `id`, a `type`, the time it was `sent` and, if that's later, the time it was `received`. A time includes its zone, as in `2027-01-04T09:00:00Z` or `2027-01-04T17:00:00+08:00`.
+Every message has a unique `id`, a `type`, the time it was `sent` and, if that's later, the time it was `received`, which a ruling never has. A time includes its zone, as in `2027-01-04T09:00:00Z` or `2027-01-04T17:00:00+08:00`.
 
 | `type` | From | Needs | May have |
 |-|-|-|-|
@@ -40,6 +40,7 @@ Every message has a unique `id`, a `type`, the time it was `sent` and, if that's
 | `amendment` | the desk | an address, and `charges` or `remove` | both of those |
 | `withdrawal` | the desk | an address | |
 | `acceptance` | the customer | an address | `total`, in every currency, as in `{"USD":"4560.40","EUR":"430"}` |
+| `ruling` | a person | `by`, `on`, `decision`, and `offers` if that's `meant` | `note` |
 
 - **An address** is `refers_to` (the id of an earlier offer or amendment), or a `reference`, or `origin`, `destination` and `cargo` together. It may give more, and all that it gives has to match.
 - **A charge** is `{"name":"Fuel","amount":"610.40","currency":"USD","expires":"2027-01-08T17:00:00Z"}`, where `expires` is optional. An amount has at most two decimal places, needn't be in quotes, and is negative for a discount.
@@ -62,7 +63,7 @@ A negotiation is one reference, route and cargo. It can have several offers, and
 - When it arrived, the offer hadn't been withdrawn, and none of its charges had expired.
 - The offer and all its amendments had reached the customer before it was sent.
 - The prices that it accepts are the current ones. Its `total` says which it accepts, or else its `refers_to` does, or else they're the latest.
-- The offer isn't *in doubt*. An amendment or a withdrawal that fits two offers, fits none or can't be applied puts the offers that it may have meant in doubt, until the log is corrected.
+- The offer isn't *in doubt*. An amendment or a withdrawal that fits two offers, fits none or can't be applied puts the offers that it may have meant in doubt, until a ruling lifts its doubt or the log is corrected.
 
 **A late yes.** Where a yes would pass over an expired offer in favor of others that it fits, the expired one still counts if all of these hold. The yes is then flagged as fitting them all.
 - The yes was sent less than 72 hours after that offer expired, which is when its first charge did.
@@ -77,6 +78,49 @@ A change with any other wrong reference, such as "Q-01", and no `refers_to` or r
 
 Two messages in a negotiation *crossed* if they went opposite ways and neither arrived before the other was sent. [NOTES.md](NOTES.md) has the open questions and the smaller rules.
 
+## Settling a flag
+In the demo, Q-103 has no deal, and has `FLAG: acceptance m10 fits 2 offers: m8, m9.` Once you know which the customer meant, add a ruling to the log, as [demo/ruling.jsonl](demo/ruling.jsonl) does:
+
+```json
+{"id":"r1","type":"ruling","sent":"2027-01-07T09:00:00Z","by":"Pricing desk","on":"m10","decision":"meant","offers":["m9"],"note":"Confirmed by phone."}
+```
+
+`cat demo/week.jsonl demo/ruling.jsonl | tmp/main` then prints:
+
+```text
+Q-103: Santos to Hamburg, 18 t coffee
+  AGREED at USD 2,390.00, when m10 accepted offer m9, as r1 ruled.
+    Via Algeciras  USD  2,390.00  expires 2027-01-12 17:00 UTC
+  SETTLED: acceptance m10 fits 2 offers: m8, m9.
+  RULING: r1 by Pricing desk: m10 meant m9.
+    Confirmed by phone.
+```
+
+`by` is who ruled, `on` is the id of any earlier message, and `offers` has the distinct ids of one or more earlier offers. A customer's message is earlier once it has arrived. A ruling acts at its own time, after the other types with that time, and crosses nothing. It reopens only its own message, so a yes that was stopped by a doubt needs its own ruling once that's lifted.
+
+A *loose* change is an amendment or a withdrawal that fitted several offers, fitted none or couldn't be applied.
+
+| `decision` | On | What it does |
+|-|-|-|
+| `noted` | any message | Changes no offer, doubt or deal. |
+| `void` | a loose change | It casts no more doubt, even on an offer that's amended later. A later message that refers to it fits no offer, but resembles those that it fitted or resembled. |
+| `meant` | a loose change | Lifts its doubt likewise, and makes it to each named offer, with its own times, whatever its address. Its id then leads to just those. |
+| `meant` | a flagged yes | Judges it again with its own times, as if the named offer were the only one at its address. So an offer that expired after the yes arrived can be a deal. |
+
+An offer stays in doubt while other messages cast it. Rulings override the rules above on doubt, mistyped references, late yeses and yeses that fit several offers, and no others. A yes's `total` or `refers_to` still says which prices it accepts. If it gives neither, it accepts the latest, so check that those are what the customer meant before you rule.
+
+**Refusals.** `void` or `meant` is refused if the message is of the wrong kind, or already had either carried out. `meant` is also refused if:
+- a named offer is withdrawn, or its negotiation has a deal
+- that offer, or an amendment made to it, comes after the message
+- the amendment can't be applied to it
+- the ruling names several offers for a yes, or the yes would still make no deal.
+
+A refused ruling is flagged with its reason, and can itself be noted.
+
+**In the report,** a ruling that's carried out settles its message's flag, which is printed as before with SETTLED for FLAG. On a customer's message, it also settles that message's crossings. The exit status and the last line's counts go by open flags only.
+
+Each ruling is listed among the flags, in each negotiation of its message and of the offers that it names, or else under "In no negotiation". A message that's `meant` joins those offers' negotiations at its own time, and is checked for crossings there. `--turns` lists a ruling at its time, with what it did to each of that negotiation's offers.
+
 ## What's proved, and what's tested
 Proved for all inputs, starting from the messages that a log's lines are read as:
 
@@ -88,34 +132,43 @@ Proved for all inputs, starting from the messages that a log's lines are read as
 
 **Which offers a message reaches**
 - A log that isn't refused gives as many messages as it has lines that aren't blank, and each is handled once. A yes is handled after all that the desk had sent by the time it arrived, and before the rest.
-- An offer is filed with its own charges, reference, route and cargo. An address finds every offer that agrees with all that it gives, and no others. The id of an offer, or of an amendment that was made to it, leads to that offer, and to no other that isn't in doubt.
-- An amendment or a withdrawal is made only to an offer at its address. Each offer there that hasn't expired or been withdrawn is changed, or else is in doubt, and so is each that the amendment would renew.
+- An offer is filed with its own charges, reference, route and cargo. An address finds every offer that agrees with all that it gives, and no others. The id of an offer, or of an amendment that was made to it, leads to that offer, and to no other that it wasn't made to and that isn't in doubt.
+- Until a ruling says otherwise, an amendment or a withdrawal is made only to an offer at its address. Each offer there that hasn't expired or been withdrawn is changed, or else is in doubt, and so is each that the amendment would renew.
 - If there's no offer at its address, each one that it refers to, or that has its reference's letters and digits, or its route and cargo, is in doubt. If it gives only an origin, a destination and a cargo, any two of them are enough. An offer that had ended may instead fall into doubt when it's next amended.
-- Nothing takes back a withdrawal or a doubt.
+- Nothing takes back a withdrawal, and only a ruling lifts a doubt.
 
 **Deals**
-- Every deal was made by a yes that was addressed to its offer, and has the charges that the offer had when the yes arrived. By then none of them had expired, and the offer wasn't withdrawn or in doubt.
-- The offer and all its amendments up to then had reached the customer before they said yes. If the yes gives a total, the deal comes to exactly that. If it gives only a `refers_to`, the deal has the prices that the offer had as of that message.
+- Every deal was made by a yes that was addressed to its offer, or was ruled to mean it, and has the charges that the offer had when the yes arrived. By then none of them had expired, and the offer wasn't withdrawn. Nor was it in doubt when the deal was made.
+- The offer and all its amendments up to then had reached the customer before they said yes. If the yes gives a total, the deal comes to exactly that. If it gives only a `refers_to`, the deal has the prices that the offer had as of that message. With a ruling, they may be the prices that the message gave another offer.
 - A yes that fits two offers is flagged, unless the customer could be sure that all but one had ended.
-- A yes that may be a late one, as set out above, is never a deal.
+- A yes that may be a late one, as set out above, is never a deal without a ruling.
 - A yes with no `refers_to` is a deal if there's just one offer at its address, that one stands and had reached the customer in full, any total is its current one, and its negotiation has no deal yet.
-- No later message changes a deal.
+- No later message changes a deal, and nor does a ruling.
+
+**Rulings**
+- A ruling that's refused or only notes changes no offer, doubt or deal. `noted` is never refused, and nor is `void` on a loose change that isn't yet void or meant.
+- A message is settled just when a ruling on it was carried out.
+- `void` or `meant` on a change is carried out only if it's loose, and lifts its doubt and no other message's. An offer is in doubt just while a doubt on it hasn't been lifted, since the first such.
+- A meant change is made to each named offer and no other. None of them was withdrawn or had a deal beside it.
+- A meant yes was flagged, and its deal is on the one offer that the ruling names.
 
 **The report**
-- Every negotiation is printed. Its outcome is AGREED just when it has a deal, and then names that deal's total, yes and offer.
-- Every message is in a negotiation, or else is flagged.
-- Of a negotiation's messages, every two that crossed are found, and no others. Printing each of them is only tested.
-- Once its options are read, the command exits with 0 or 1 only once it has printed the whole report. It's then 1 just when a message is flagged or two in one negotiation crossed.
+- Every negotiation is printed. Its outcome is AGREED just when it has a deal, and then names that deal's total, yes and offer, and any ruling that made it.
+- Every message is in a negotiation, or else is flagged or is a ruling. Each flagged message has its line in the report, whether it's open or settled.
+- Of a negotiation's messages other than rulings, every two that crossed are found, and no others. Printing each of them is only tested.
+- Once its options are read, the command exits with 0 or 1 only once it has printed the whole report. It's then 1 just when a flagged message isn't settled, or two in one negotiation crossed and the customer's isn't settled.
 
 Only tested:
 - reading the file, reading a line as a message, which names count as the same, and picking out a reference's letters and digits
-- which negotiations a message is listed in, and so whether two that crossed are in the same one
+- which negotiations a message or a ruling is listed in, and so whether two that crossed are in the same one
 - that a change which can be placed is made, and doesn't just cast doubt, and which other expired or withdrawn offers it may mean
 - that any other good yes is a deal, such as one that picks its offer by `refers_to` or by its total, or passes over an expired one
-- the report's wording: amounts and times as text, the charges under a deal, each flag's lines, and `--turns`.
+- that a good `meant` is carried out, and that one is refused if an offer or an amendment came after its message
+- what a message that refers to a void or meant change resembles
+- the report's wording: amounts and times as text, the charges under a deal, each flag's and ruling's lines, that a settled flag keeps its wording, the last line, and `--turns`.
 
-src/truth.tests plays out thousands of negotiations in which every message's meaning is known. They have two currencies, requests, mistyped addresses, late yeses, misspelled charges, messages that overtake each other and amendments that can't be applied. It checks that each deal that's printed really happened, that a flag gives the price that the customer really accepted, and that messages and crossings are told in the right negotiation.
+src/truth.tests plays out thousands of negotiations in which every message's meaning is known. They have two currencies, requests, mistyped addresses, late yeses, misspelled charges, messages that overtake each other and amendments that can't be applied. It checks that each deal that's printed really happened, that a flag gives the price that the customer really accepted, and that messages and crossings are told in the right negotiation. It checks the deals again after truthful rulings, and checks that random rulings keep every deal and flag.
 
-The people there never mean an ended offer without naming it, unless they're renewing it or their late yes is within the limits above. A misspelled charge that they give in full is within its limits too, and a mistyped address still resembles its offer.
+The people there never mean an ended offer without naming it, unless they're renewing it or their late yes is within the limits above. A misspelled charge that they give in full is within its limits too, and a mistyped address still resembles its offer. Nobody rules on a yes to older prices whose line doesn't say so.
 
-A million messages take about 10 seconds and 2 GB. It's slower if messages give only an address that thousands of quotes share, such as one route and cargo: 2,500 such quotes take a second, and 25,000 take a minute and a half. If those quotes never expire, each yes is also flagged under all the earlier ones, and 3,000 make a report of over 300 MB. Each charge that an amendment adds is compared with each that the offer has, so adding 5,000 to an offer of 5,000 takes a third of a second, and 25,000 to 25,000 takes 8 seconds.
+A million messages take 10 to 20 seconds and 2 GB, and 10,000 rulings on them add next to nothing. It's slower if messages give only an address that thousands of quotes share, such as one route and cargo: 2,500 such quotes take a second, and 25,000 take a minute and a half. If those quotes never expire, each yes is also flagged under all the earlier ones, and 3,000 make a report of over 300 MB. Each charge that an amendment adds is compared with each that the offer has, so adding 5,000 to an offer of 5,000 takes a third of a second, and 25,000 to 25,000 takes 8 seconds. Every doubt is kept in case a ruling lifts an earlier one, so 3,000 changes that each fit 3,000 offers take half a second and 270 MB.

@@ -127,6 +127,26 @@ test "the demo has a deal, a crossing, a withdrawal and a yes that fits two offe
   })
 }
 
+const demo_ruling: [u8] = embed "../demo/ruling.jsonl"
+
+test "the demo's ruling settles the yes that fits two offers" with scenarios {
+  with_tool(() => {
+    printed = run_command("", input: concat([demo_log, demo_ruling])).stdout
+    expect printed.contains("AGREED at USD 2,390.00, when m10 accepted offer m9, as r1 ruled.")
+    expect printed.contains("SETTLED: acceptance m10 fits 2 offers: m8, m9.")
+    expect printed.ends_with("4 negotiations: 2 agreed, 2 flagged for a person.\n")
+  })
+}
+
+test "it exits with 0 once every flag is settled" with scenarios {
+  log = agreed_log() + accept("again", 40, [q1])
+  with_tool(() => {
+    expect run_command("", input: log).exit_code == 1
+    expect run_command("", input: log + samples.ruling("r", 50, "again", samples.noted)).exit_code
+      == 0
+  })
+}
+
 test "a crossing is flagged even if there's a deal" with scenarios {
   with_tool(() => {
     result = run_command("", input: agreed_log() + offer("b", 32, [q1, shipment, freight(5)]))
