@@ -309,7 +309,7 @@ fn Book.amend_offer(edit self, at: Size, envelope: Envelope, amendment: Amendmen
     } else {
       now.withdrawal == was.withdrawal
         and (now.is_amended(was, envelope, amendment)
-          or (now.versions.size == was.versions.size and now.is_in_doubt()))
+          or (now.versions.size == was.versions.size and now.is_doubted_by(@turns.size)))
     }
   }
 
@@ -365,9 +365,7 @@ fn Book.too_late(self, at: Size) -> Problem? {
 // An amendment or a withdrawal that can't be placed puts the offers that it may have meant in
 // doubt, or one could be accepted as if it had never been sent.
 fn Book.fit_several(edit self, candidates: [Size]) -> Effect {
-  claim every at in candidates {
-    at < @offers.size and @offers[at].doubts.has(@turns.size) and @offers[at].is_in_doubt()
-  }
+  claim every at in candidates { at < @offers.size and @offers[at].is_doubted_by(@turns.size) }
 
   claim @only_doubts(old self) and result is :flagged(_)
 
@@ -376,9 +374,7 @@ fn Book.fit_several(edit self, candidates: [Size]) -> Effect {
 }
 
 fn Book.cast_doubt(edit self, offers: [Size]) {
-  claim every at in offers {
-    at < @offers.size and @offers[at].doubts.has(@turns.size) and @offers[at].is_in_doubt()
-  }
+  claim every at in offers { at < @offers.size and @offers[at].is_doubted_by(@turns.size) }
 
   claim @only_doubts(old self)
 

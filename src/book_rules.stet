@@ -190,7 +190,7 @@ spec fn Book.took_amendment(
         and if now.versions.size != was.versions.size {
           before.is_addressed(at, address) and now.is_amended(was, envelope, amendment)
         } else {
-          now.is_in_doubt()
+          now.is_doubted_by(before.turns.size)
             or not before.is_addressed(at, address)
             or not (was.is_good_at(envelope.sent) or was.is_good_after(amendment, envelope.sent))
         }
@@ -207,7 +207,7 @@ spec fn Book.took_withdrawal(self, before: Book, envelope: Envelope, address: Ad
         and if now.withdrawal != was.withdrawal {
           before.is_addressed(at, address)
         } else {
-          now.is_in_doubt()
+          now.is_doubted_by(before.turns.size)
             or not (before.is_addressed(at, address) and was.is_good_at(envelope.sent))
         }
     })

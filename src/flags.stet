@@ -17,6 +17,9 @@ pub data Flags { lines: List<Text>, has_open: Bool }
 pub fn of_negotiation(book: Book, negotiation: Negotiation) -> Flags {
   claim result.has_open == needs_a_person(book, negotiation)
   claim of_turns(book, negotiation.turns).is_prefix_of(result.lines)
+  claim every crossing in crossings_among(book, negotiation.turns) {
+    every line in of_crossing(book, crossing) { result.lines.has(line) }
+  }
 
   crossed = crossings_among(book, negotiation.turns)
   Flags {

@@ -60,10 +60,18 @@ pub fn Offer.withdraw(edit self, take envelope: Envelope) {
   if @withdrawal is none { @withdrawal = envelope }
 }
 
-pub fn Offer.doubt(edit self, turn: Size) { @doubts.push(turn) }
+pub fn Offer.doubt(edit self, turn: Size) {
+  claim @is_doubted_by(turn)
+
+  @doubts.push(turn)
+}
 
 // Puts the offer in doubt if it's ever amended again.
-pub fn Offer.suspect(edit self, turn: Size) { @suspicions.push(turn) }
+pub fn Offer.suspect(edit self, turn: Size) {
+  claim @suspicions.has(turn)
+
+  @suspicions.push(turn)
+}
 
 // Moves on to the first doubt that no ruling has lifted. Taking each one out of the list would be
 // slow where many messages cast doubt on many offers.
@@ -135,9 +143,12 @@ pub spec fn Offer.has_passed_only(self, lifted: Set<Size>) -> Bool {
   every at in 0..@lifted_count { lifted.has(@doubts[at]) }
 }
 
-// It's in doubt, or had ended and will be put in doubt by this turn if it's amended.
+// It's in doubt, and would still be if every other turn's doubt were lifted.
+pub spec fn Offer.is_doubted_by(self, turn: Size) -> Bool { @is_in_doubt() and @doubts.has(turn) }
+
+// This turn has put it in doubt, or it had ended and this turn will if it's amended.
 pub spec fn Offer.is_stopped_by(self, turn: Size, before: Offer, now: Moment) -> Bool {
-  @is_in_doubt() or (@suspicions.has(turn) and not before.is_good_at(now))
+  @is_doubted_by(turn) or (@suspicions.has(turn) and not before.is_good_at(now))
 }
 
 pub spec fn Offer.is_marked_by(self, turn: Size) -> Bool {
