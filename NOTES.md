@@ -1,8 +1,8 @@
 # Notes
 
 ## Open questions about the spec
-1. **Should a ruling be able to make a deal of a yes that has no `total`, and refers to a void amendment or to another offer's prices?** For now it's refused, since `refers_to` still says which prices the yes accepts, and those aren't the named offer's. It's carried out if they're the same prices, or if a `total` picks the offer's.
-2. **Should doubt that was cast after a yes arrived stop a ruling on that yes?** For now it does, as a later amendment or withdrawal would. Rule on the loose change first.
+1. **Should an offer that replaces an agreed one be flagged?** For now it is, in both offers' negotiations, like any later change to the agreed offer. The deal stands. The new offer is still an ordinary one, so under another reference it can become a second deal.
+2. **Should a plain yes pass over the old offer while the revised quote is still on its way?** For now it doesn't, as with a withdrawal, since the customer may well mean the old one. If the yes fits an alternative too, it's flagged as fitting both.
 
 ## Rules that must always hold
 1. An amendment changes only the charges it names.
@@ -19,13 +19,21 @@
 12. A ruling never changes a deal, and never makes one on an offer that had expired, been withdrawn or changed price when the yes arrived.
 13. A ruling settles only its own message's flags and doubt, and every settled flag is still printed.
 14. A refused ruling changes no offer, doubt or deal.
+15. A yes that arrives after an offer was replaced is never a deal on that offer.
+16. `replaces` ends only the offer that it names.
+17. A log without `replaces` gives the same report as it did before there was such a field.
 
 ## Other rules
 - A yes that crossed an amendment makes no deal. The report gives the charges that the customer said yes to and the price that the desk had moved to, and a person decides. If they may have meant an amendment that they didn't surely have in full, it names that one, and gives the charges that they did have.
-- An offer has to stand until the yes arrives. One that's withdrawn or expires while the yes is on its way makes no deal, and is flagged.
-- A new offer doesn't replace an earlier one. Both stand, as alternatives, until they expire or are withdrawn.
-- A fresh quote replaces an expired offer only if the yes fits it, and the customer couldn't know that it had ended too. Amending an older offer doesn't make it a fresh quote.
-- An amendment can renew an expired offer by giving later expiries, or by removing the lapsed charges while others are still good. Nothing brings back a withdrawn offer.
+- An offer has to stand until the yes arrives. One that's withdrawn, is replaced or expires while the yes is on its way makes no deal, and is flagged.
+- A new offer replaces an earlier one only by naming it in `replaces`. Otherwise both stand, as alternatives, until they end.
+- `replaces` can't be null, though other optional fields can.
+- An offer that's replaced more than once, or both withdrawn and replaced, is said to have ended by whichever was sent first. The customer knows that it's replaced once any offer that names it has reached them.
+- If every offer that a yes or a change fits has ended, it still passes over a replaced one in favor of any that was first sent at or after the replacement. For a yes, the replacement has to have reached the customer.
+- A yes to a replaced offer is flagged as that even if the offer was in doubt, but then without its charges. If the negotiation has a deal, the yes is flagged as coming after the deal.
+- An amendment for a replaced offer is flagged as that even if it can't be applied. It's then a loose change too, and can be ruled on.
+- A fresh quote takes the place of an expired offer only if the yes fits it, and the customer couldn't know that it had ended too. Amending an older offer doesn't make it a fresh quote.
+- An amendment can renew an expired offer by giving later expiries, or by removing the lapsed charges while others are still good. Nothing brings back a withdrawn or replaced offer, not even the end of the offer that replaced it.
 - The log's format stays as README.md defines it.
 - References, places, cargo and charge names are compared without regard to case or extra spaces. Turkish İ and ı aren't paired with i and I. Ids are compared exactly, and a currency is three capital letters.
 - Every currency has two decimal places. An amount that's written with more is refused, and never rounded, even if they're zeros, since 4.200 may mean 4,200.
@@ -33,8 +41,8 @@
 - Messages from opposite sides with the same time can't be put in order, so they count as crossed.
 - At the same time, offers come before amendments, those before withdrawals, then acceptances, and rulings last. Messages of one type keep the log's order, so of two amendments with the same time, the later line wins, with no flag.
 - A request with no reference joins the negotiation for its route and cargo if just one has an open offer and no deal. If none has, an offer counts as open if the customer could take it to be when they sent the request. Otherwise it waits for the next new reference with that route and cargo. It's in just one negotiation, and is only checked for crossings there.
-- An amendment or a withdrawal with no `refers_to` passes over withdrawn and expired offers if an open one fits too. But an amendment doesn't pass over an expired offer that it may be renewing: any, if it sets an expiry, or one that still has a good charge, if it removes one.
-- An amendment or a withdrawal that fits no offer *resembles* the offers that it refers to, that the message it refers to resembled, or that have its reference's letters and digits, or its route and cargo. If it gives only an origin, a destination and a cargo, any two of them are enough. It casts doubt on them, unless they've expired or their withdrawal has reached the customer. An amendment that sets an expiry or removes a charge may be a renewal, so it casts doubt on the expired ones too, whatever their age. The rest fall into doubt if they're ever amended again.
+- An amendment or a withdrawal with no `refers_to` passes over withdrawn, replaced and expired offers if an open one fits too. But an amendment doesn't pass over an expired offer that it may be renewing: any, if it sets an expiry, or one that still has a good charge, if it removes one.
+- An amendment or a withdrawal that fits no offer *resembles* the offers that it refers to, that the message it refers to resembled, or that have its reference's letters and digits, or its route and cargo. If it gives only an origin, a destination and a cargo, any two of them are enough. It casts doubt on them, unless they've expired or their withdrawal or replacement has reached the customer. An amendment that sets an expiry or removes a charge may be a renewal, so it casts doubt on the expired ones too, whatever their age. The rest fall into doubt if they're ever amended again.
 - An amendment applies whole or not at all. It can't remove a charge that isn't there, or leave none.
 - A misspelling is reported only if nothing else stops the amendment. The flag names the first misspelled charge in the amendment, and the first close one in the offer. Slips and lengths are counted once case is ignored, so ß counts as ss, and é as one character however it was typed.
 - An offer that's in doubt fits an acceptance with any total, even before it has arrived, and isn't taken to have expired.
@@ -42,11 +50,13 @@
 - An acceptance that fits no offer is listed with those that it matches or resembles, and that the customer could take to be open. If its address matches some, it resembles only those whose reference differs from its own in spaces or punctuation.
 - A reference's letters and digits can be in any script. Accents count, and symbols are ignored like punctuation. Two references with no letters or digits resemble each other.
 - The first good acceptance to arrive makes the deal. A later one is flagged, and so is a later change to the agreed offer.
-- An amendment that comes after a withdrawal or a deal is flagged, and `--turns` doesn't list its charges. A withdrawn offer is listed at its last price, even one from after the withdrawal.
+- An amendment that comes after a withdrawal, a replacement or a deal is flagged, and `--turns` doesn't list its charges. A withdrawn or replaced offer is listed at its last price, even one from after it ended.
 - A flag stays open even if a later acceptance makes a deal. Only a ruling on its message settles it, and its wording stays as it was.
 - An offer is in doubt since the first message to have cast doubt on it, of those that still do. One that only resembled an ended offer casts its doubt when that offer is next amended, even by a ruling.
 - A `meant` that names several offers is carried out on all of them or on none. If it could be refused for several reasons, the flag gives one.
 - Whether an offer or an amendment comes after a ruling's message goes by the order above. An amendment that a ruling made counts at its own time, so loose amendments to one offer have to be ruled on oldest first.
+- A ruling makes no deal of a yes that has no `total`, and refers to a void amendment or to another offer's different prices.
+- Doubt that was cast after a yes arrived stops a ruling on that yes, so the loose change has to be ruled on first.
 - A message that's been noted can still be ruled `void` or `meant`.
 - A ruling is listed wherever its message ends up, even if a later ruling puts it there. One on a customer's message also settles a crossing that a later ruling brings to light.
 - A ruling's `by` and `note` can't be blank, and are printed only if it's carried out. Like a flag, it names at most five offers, and counts the rest.
