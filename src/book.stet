@@ -108,7 +108,7 @@ pub data Turn { message: Message, effect: Effect }
 // Turns, negotiations, offers and their versions are known by their positions.
 pub type Effect =
   | requested(negotiation: Size)
-  | offered(offer: Size)
+  | offered(offer: Size, replaced: Size?)
   | amended(offer: Size, version: Size)
   | withdrew(offer: Size)
   | agreed(offer: Size, version: Size)
@@ -186,7 +186,7 @@ fn Book.handle(edit self, take message: Message) {
 
   // The desk's messages do what they say, and none is lost on an offer that it may have meant.
   claim match (old message).body {
-    :offer(reference, shipment, charges) =>
+    :offer(reference, shipment, charges, _) =>
       @took_offer(old self, (old message).envelope, reference, shipment, charges)
     :amendment(address, amendment) =>
       @took_amendment(old self, (old message).envelope, address, amendment)
@@ -207,7 +207,8 @@ fn Book.handle(edit self, take message: Message) {
   envelope = message.envelope
   effect = match message.body {
     :request(reference, shipment) => @request(envelope, reference, shipment)
-    :offer(reference, shipment, charges) => @offer(envelope, reference, shipment, charges)
+    :offer(reference, shipment, charges, replaces) =>
+      @offer(envelope, reference, shipment, charges, replaces)
     :amendment(address, amendment) => @amend(envelope, address, amendment)
     :withdrawal(address) => @withdraw(envelope, address)
     :acceptance(address, total) =>
@@ -246,12 +247,13 @@ fn Book.offer(
   reference: Name,
   shipment: Shipment,
   charges: Charges,
+  replaces: Text?,
 ) -> Effect {
   proved require not @turns_by_id.has(envelope.id)
   proved require every offer in @offers { not offer.has_message(envelope.id) }
   claim @follows(old self, envelope)
   claim @files_only(old self, envelope.id)
-  claim result == :offered(old @offers.size)
+  claim result is :offered(made, _) and made == old @offers.size
   claim @took_offer(old self, envelope, reference, shipment, charges)
 
   at = @offers.size
@@ -261,7 +263,7 @@ fn Book.offer(
   @offers.push(Offer.new(envelope, charges))
   @homes.push(home)
   @offers_by_id[envelope.id] = [at]
-  :offered(at)
+  :offered(at, replaces.map(id => @offer_with_id(id)))
 }
 
 fn Book.amend(edit self, envelope: Envelope, address: Address, amendment: Amendment) -> Effect {
@@ -609,7 +611,10 @@ fn Book.homes_of(self, turn: Size) -> List<Size> {
 fn Book.homes_concerned_by(self, effect: Effect) -> List<Size> {
   match effect {
     :requested(negotiation) => [negotiation]
-    :offered(offer) | :amended(offer, _) | :withdrew(offer) | :agreed(offer, _) => [@homes[offer]]
+    :offered(offer, some(replaced)) => [@homes[offer], @homes[replaced]]
+    :offered(offer, none) | :amended(offer, _) | :withdrew(offer) | :agreed(offer, _) => [
+      @homes[offer],
+    ]
     :ruled(_, outcome) => outcome.offers().map(offer => @homes[offer])
     :flagged(problem) => problem.offers().map(offer => @homes[offer])
   }

@@ -67,7 +67,7 @@ fn Book.offer_with_id(self, id: Str) -> Size {
   claim result < @offers.size and @offers[result].versions[0].envelope.id == id
 
   @offers_by_id.get(id)?.first_where(at => @offers[at].id() == id)
-    else panic("a ruling only names earlier offers")
+    else panic("a log only names earlier offers")
 }
 
 // All of this is asked before anything is changed, so that a ruling is carried out whole or not at

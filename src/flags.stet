@@ -255,7 +255,7 @@ pub spec fn has_open_flag(book: Book, turns: [Size]) -> Bool {
 
 spec fn have_crossed(customers: Message, desks: Message) -> Bool {
   customers.body is :request(_, _) | :acceptance(_, _)
-    and desks.body is :offer(_, _, _) | :amendment(_, _) | :withdrawal(_)
+    and desks.body is :offer(_, _, _, _) | :amendment(_, _) | :withdrawal(_)
     and customers.envelope.sent <= desks.envelope.received
     and desks.envelope.sent <= customers.envelope.received
 }

@@ -36,7 +36,9 @@ fn of_effect(start: Str, book: Book, message: Message, effect: Effect) -> List<T
   now = message.desk_time()
   match effect {
     :requested(_) | :ruled(_, _) => [start]
-    :offered(offer) => with_charges(start, book, offer, 0, now)
+    :offered(offer, none) => with_charges(start, book, offer, 0, now)
+    :offered(offer, some(replaced)) =>
+      with_charges("{start}, which replaces {book.offers[replaced].id()}", book, offer, 0, now)
     :amended(offer, version) => {
       :amendment(_, amendment) = message.body else panic("only an amendment amends an offer")
       line = "{start} to offer {book.offers[offer].id()} ({changes(amendment)})"

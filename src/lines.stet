@@ -27,6 +27,7 @@ data OfferLine {
   shipment: Flat<ShipmentFields>,
   expires: Moment?,  // For the charges that give no expiry of their own.
   charges: List<ChargeFields>,
+  replaces: Words??,  // This tells a null from a field that's left out.
 }
 
 data AmendmentLine {
@@ -99,7 +100,12 @@ pub fn parse(text: [u8]) -> Message {
     }
     :offer(offer) => Message {
       envelope: offer.head.value.envelope(),
-      body: :offer(Name.of(offer.reference), offer.shipment.value.shipment(), offer.all_charges()),
+      body: :offer(
+        Name.of(offer.reference),
+        offer.shipment.value.shipment(),
+        offer.all_charges(),
+        offer.replaced_id(),
+      ),
     }
     :amendment(amendment) => Message {
       envelope: amendment.head.value.envelope(),
@@ -172,6 +178,12 @@ fn OfferLine.all_charges(self) -> Charges {
   }
 
   Charges { by_key }
+}
+
+fn OfferLine.replaced_id(self) -> Text? {
+  given = try @replaces
+  id = given else fail BadLine { reason: "\"replaces\": can't be null" }
+  id
 }
 
 fn AmendmentLine.changes(self) -> Amendment {

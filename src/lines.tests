@@ -19,7 +19,7 @@ test "an offer's expiry goes to the charges that have none of their own" {
   freight = `{"name":"Freight","amount":"2000.10","currency":"USD"}`
   fuel = `{"name":"Fuel","amount":0.2,"currency":"USD","expires":"2027-01-05T08:00:00+08:00"}`
   fields = "{lane},\"expires\":\"2027-01-09T00:00:00Z\",\"charges\":[{freight},{fuel}]"
-  :offer(_, _, charges) = parse(line("offer", fields)).body else panic("it's an offer")
+  :offer(_, _, charges, _) = parse(line("offer", fields)).body else panic("it's an offer")
   expect charges.total().text() == "USD 2,000.30"
   expect charges.by_key["freight"].expires == time.parse("2027-01-09T00:00:00Z")
   expect charges.by_key["fuel"].expires == time.parse("2027-01-05T00:00:00Z")
@@ -108,6 +108,16 @@ test "an amount with a separator for its thousands is refused, wherever it is" (
 test "an amount may have up to two places, or an exponent" {
   amount = each("12340000", "12340000.0", `"12340000.00"`, "1.234E7")
   text = offer("\{\"name\":\"Fuel\",\"amount\":{amount},\"currency\":\"IDR\"}")
-  :offer(_, _, charges) = parse(text).body else panic("it's an offer")
+  :offer(_, _, charges, _) = parse(text).body else panic("it's an offer")
   expect charges.total().text() == "IDR 12,340,000.00"
+}
+
+test "only an offer has `replaces`, and that's one id" {
+  charges = `"charges":[{"name":"Fuel","amount":1,"currency":"USD"}]`
+  expect parse(line("offer", "{lane},{charges}")).replaces() is none
+  expect parse(line("offer", "{lane},{charges},\"replaces\":\"m0\"")).replaces() == "m0"
+
+  value = each("null", `""`, `" "`, "1", "true", "[]", `["m0"]`)
+  expect reason(line("offer", "{lane},{charges},\"replaces\":{value}")).starts_with(`"replaces": `)
+  expect reason(amendment("{charges},\"replaces\":\"m0\"")).starts_with(`"replaces": `)
 }

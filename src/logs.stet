@@ -67,6 +67,11 @@ fn mistakes_in_ids(entries: [Entry]) -> List<Mistake> {
       mistakes.push(Mistake { line_number, reason })
     }
 
+    if entry.message.replaces() is some(target) and not is_offer(target, entries, earlier) {
+      reason = "it replaces \"{target}\", which isn't an earlier offer"
+      mistakes.push(Mistake { line_number, reason })
+    }
+
     if entry.message.body is :ruling(ruling)
         and mistake_in_ruling(ruling, entries, earlier) is some(reason) {
       mistakes.push(Mistake { line_number, reason })
@@ -92,12 +97,16 @@ fn mistake_in_ruling(ruling: Ruling, entries: [Entry], earlier: Map<Text, Size>)
 
   :meant(ids) = ruling.decision else return none
   for id in ids {
-    if not (earlier.get(id) is some(at) and entries[at].message.kind() is :offer) {
+    if not is_offer(id, entries, earlier) {
       return "it names \"{id}\", which isn't an earlier offer"
     }
   }
 
   none
+}
+
+fn is_offer(id: Str, entries: [Entry], earlier: Map<Text, Size>) -> Bool {
+  earlier.get(id) is some(at) and entries[at].message.kind() is :offer
 }
 
 fn states_charges(message: Message) -> Bool { message.kind() is :offer | :amendment }

@@ -1,5 +1,6 @@
 import ./samples {
-  accept, amend, freight, meant, noted, offer, q1, refers_to, request, ruling, shipment, withdraw,
+  accept, amend, freight, meant, noted, offer, q1, refers_to, replaces, request, ruling, shipment,
+  withdraw,
 }
 
 fn ids(text: Str) -> Text { parse(text).map(message => message.envelope.id).join(" ") }
@@ -68,4 +69,20 @@ test "a ruling can only name earlier offers" {
     + ruling("r", 20, "up", meant(["a", target]))
     + offer("later", 21, [q1, shipment, freight(1)])
   expect mistakes(text) == ["3: it names \"{target}\", which isn't an earlier offer"]
+}
+
+test "an offer can only replace an earlier offer" {
+  target = each("ask", "up", "b", "later", "missing", "A")
+  text = offer("a", 0, [q1, shipment, freight(1)])
+    + amend("up", 10, [q1, freight(2)])
+    + offer("b", 20, [q1, shipment, freight(3), replaces(target)])
+    + offer("later", each(20, 21), [q1, shipment, freight(1)])
+    + request("ask", 0, [shipment])
+  expect mistakes(text) == ["3: it replaces \"{target}\", which isn't an earlier offer"]
+}
+
+test "the offer that's replaced may be on a later line, or have the same time" {
+  revised = offer("b", 20, [q1, shipment, freight(3), replaces("a")])
+  expect ids(revised + offer("a", 19, [q1, shipment, freight(1)])) == "a b"
+  expect ids(offer("a", 20, [q1, shipment, freight(1)]) + revised) == "a b"
 }

@@ -8,7 +8,7 @@ pub data Message { envelope: Envelope, body: Body }
 
 pub type Body =
   | request(reference: Name?, shipment: Shipment)
-  | offer(reference: Name, shipment: Shipment, charges: Charges)
+  | offer(reference: Name, shipment: Shipment, charges: Charges, replaces: Text?)
   | amendment(Address, Amendment)
   | withdrawal(Address)
   | acceptance(Address, total: Total?)
@@ -47,7 +47,7 @@ pub table Kind | sender: Side {
 pub fn Message.kind(self) -> Kind {
   match @body {
     :request(_, _) => :request
-    :offer(_, _, _) => :offer
+    :offer(_, _, _, _) => :offer
     :amendment(_, _) => :amendment
     :withdrawal(_) => :withdrawal
     :acceptance(_, _) => :acceptance
@@ -66,9 +66,15 @@ pub fn Message.desk_time(self) -> Moment {
 
 pub fn Message.refers_to(self) -> Str? {
   match @body {
-    :request(_, _) | :offer(_, _, _) | :ruling(_) => none
+    :request(_, _) | :offer(_, _, _, _) | :ruling(_) => none
     :amendment(address, _) | :withdrawal(address) | :acceptance(address, _) => address.refers_to
   }
+}
+
+// The id of the earlier offer that it replaces.
+pub fn Message.replaces(self) -> Str? {
+  :offer(_, _, _, replaces) = @body else return none
+  replaces
 }
 
 // The route and the cargo, if the address gives all of them.

@@ -12,6 +12,7 @@ pub fn line(kind: Str, id: Str, sent: Int, received: Int, fields: [Str]) -> Text
 }
 
 pub fn refers_to(id: Str) -> Text { "\"refers_to\":\"{id}\"" }
+pub fn replaces(id: Str) -> Text { "\"replaces\":\"{id}\"" }
 pub fn total(dollars: Int) -> Text { "\"total\":\{\"USD\":{dollars}}" }
 pub fn expires(at: Int) -> Text { "\"expires\":\"{minute(at)}\"" }
 
