@@ -256,6 +256,9 @@ fn Book.offer(
   claim result is :offered(made, _) and made == old @offers.size
   claim @took_offer(old self, envelope, reference, shipment, charges)
 
+  replaced = replaces.map(id => @offer_with_id(id))
+  if replaced is some(earlier) { @offers[earlier].replace_with(envelope) }
+
   at = @offers.size
   home = @threads.find_or_open(reference, shipment)
   prove not @threads.negotiations[home].offers.has(at)
@@ -263,7 +266,7 @@ fn Book.offer(
   @offers.push(Offer.new(envelope, charges))
   @homes.push(home)
   @offers_by_id[envelope.id] = [at]
-  :offered(at, replaces.map(id => @offer_with_id(id)))
+  :offered(at, replaced)
 }
 
 fn Book.amend(edit self, envelope: Envelope, address: Address, amendment: Amendment) -> Effect {

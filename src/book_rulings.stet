@@ -14,6 +14,7 @@ pub type Objection =
   | not_loose
   | not_loose_or_flagged_yes
   | already_decided(ruling: Size)
+  | replaced(offer: Size)
   | withdrawn(offer: Size)
   | has_deal(offer: Size)
   | came_after(offer: Size, version: Size)
@@ -125,6 +126,7 @@ fn Turn.is_flagged_yes(self) -> Bool { @message.kind() is :acceptance and @effec
 // Why the message of an earlier turn can no longer be taken to this offer.
 fn Book.has_moved_on(self, at: Size, on: Size) -> Objection? {
   offer = @offers[at]
+  if offer.replaced_by() is not none { return :replaced(at) }
   if offer.withdrawal is not none { return :withdrawn(at) }
   if @deal_beside(at) is not none { return :has_deal(at) }
 

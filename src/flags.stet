@@ -89,7 +89,7 @@ pub fn of_turns(book: Book, turns: [Size]) -> List<Text> {
     lines.push(flag_line(book, at, problem))
 
     // Nobody knows the charges of an offer that's in doubt.
-    if problem is :refused(fit, refusal, latest) and refusal is not :in_doubt(_) {
+    if problem is :refused(fit, refusal, latest) and refusal is not :in_doubt(_) | :replaced(true) {
       lines.append(what_was_accepted(book, turn.message, fit, latest))
     }
   }
@@ -154,6 +154,7 @@ fn why_not_ruled(book: Book, on: Size, objection: Objection) -> Text {
     :not_loose => "{id} isn't a loose change"
     :not_loose_or_flagged_yes => "{id} isn't a loose change or a flagged yes"
     :already_decided(ruling) => "{book.id_of(ruling)} had already ruled on {id}"
+    :replaced(offer) => was_replaced(book.offers[offer])
     :withdrawn(offer) => was_withdrawn(book.offers[offer])
     :has_deal(offer) => "{yes_beside(book, offer)} had already made a deal"
     :came_after(offer, version) => {
@@ -183,6 +184,7 @@ fn why_refused(book: Book, fit: Fit, refusal: Refusal, latest_version: Size) -> 
   offer = book.offers[fit.offer]
   latest = offer.versions[latest_version]
   match refusal {
+    :replaced(_) => was_replaced(offer)
     :withdrawn => was_withdrawn(offer)
     :in_doubt(since) => "{book.id_of(since)} may have changed or withdrawn offer {offer.id()}"
     :expired => {
@@ -193,6 +195,11 @@ fn why_refused(book: Book, fit: Fit, refusal: Refusal, latest_version: Size) -> 
       "it crossed an amendment, and offer {offer.id()} stood at {latest.charges.total().text()}"
     :changed => "as of {latest.envelope.id}, offer {offer.id()} had changed to {latest.charges.total().text()}"
   }
+}
+
+fn was_replaced(offer: Offer) -> Text {
+  id = offer.replaced_by() else panic("a replacement is never taken back")
+  "offer {offer.id()} was replaced by {id}"
 }
 
 fn was_withdrawn(offer: Offer) -> Text {

@@ -178,6 +178,16 @@ test "a ruling on a yes that hadn't arrived is a bad line" with scenarios {
   })
 }
 
+test "an offer that replaces an amendment is a bad line" with scenarios {
+  log = agreed_log() + offer("b", 40, [q1, shipment, freight(5), samples.replaces("fuel")])
+  with_tool(() => {
+    expect run_command("", input: log) == CommandResult {
+      exit_code: 2,
+      stderr: "which-quote: line 5: it replaces \"fuel\", which isn't an earlier offer\n",
+    }
+  })
+}
+
 test "text from the log can't forge a line or steer the terminal" with scenarios {
   with_tool(() => {
     result = run_command("", input: accept(`x\nAGREED\u001b[2J`, 0, [q1]))

@@ -10,6 +10,9 @@ pub type Offer {
   pub readonly withdrawal: Envelope? = none,
   // When a withdrawal first reached the customer. A repeated one may have overtaken the first.
   pub readonly withdrawal_received: Moment? = none,
+  // The first offer that replaced this one, and when any such offer first reached the customer.
+  pub readonly replacement: Envelope? = none,
+  pub readonly replacement_received: Moment? = none,
   // The turns of the messages that may have changed or withdrawn this offer, but couldn't be
   // applied, in the order that they cast their doubt.
   pub readonly doubts: List<Size> = [],
@@ -58,6 +61,23 @@ pub fn Offer.withdraw(edit self, take envelope: Envelope) {
   received = envelope.received
   @withdrawal_received = min(@withdrawal_received else received, received)
   if @withdrawal is none { @withdrawal = envelope }
+}
+
+pub fn Offer.replace_with(edit self, take envelope: Envelope) {
+  received = envelope.received
+  @replacement_received = min(@replacement_received else received, received)
+  if @replacement is none { @replacement = envelope }
+}
+
+// The id of the offer that replaced it, unless it had been withdrawn by then.
+pub fn Offer.replaced_by(self) -> Str? {
+  replacement = try @replacement
+  if @withdrawal is some(withdrawal) and withdrawal.sent < replacement.sent { return none }
+  replacement.id
+}
+
+pub fn Offer.is_known_to_be_replaced(self, now: Moment) -> Bool {
+  @replacement_received is some(received) and received < now
 }
 
 pub fn Offer.doubt(edit self, turn: Size) {

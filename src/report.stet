@@ -136,7 +136,9 @@ fn as_ruled(deal: Deal) -> Text {
 // This doesn't read the clock, so that a log gives the same report on any day.
 fn last_state(book: Book, offer: Offer) -> Text {
   charges = offer.latest().charges
-  state = if offer.withdrawal is some(withdrawal) {
+  state = if offer.replaced_by() is some(id) {
+    "replaced by {id}"
+  } else if offer.withdrawal is some(withdrawal) {
     "withdrawn by {withdrawal.id}"
   } else if offer.doubted_by() is some(turn) {
     "in doubt since {book.id_of(turn)}"

@@ -2,16 +2,24 @@
 import ./book
 import ./logs
 import ./report { Report }
-import ./samples { expires, freight, line, q1, replaces }
+import ./samples { expires, freight, line, meant, q1, refers_to, replaces, ruling, total }
 
 const tiles = `"origin":"Shanghai","destination":"Rotterdam","cargo":"2 x 40HC tiles"`
 const q1b = `"reference":"Q-1B"`
+const old_total = `"total":{"USD":"960.40"}`
+const misspelled = `"charges":[{"name":"Frieght","amount":"850.00"}]`
 
 // A time on a day in January.
 fn at(day: Int, hour: Int = 9, minute: Int = 0) -> Int { ((day - 1) * 24 + hour) * 60 + minute }
 
-// This arrives as soon as it's sent.
+// These arrive as soon as they're sent.
 fn offer(id: Str, sent: Int, fields: [Str]) -> Text { line("offer", id, sent, sent, fields) }
+fn yes(id: Str, sent: Int, fields: [Str]) -> Text { line("acceptance", id, sent, sent, fields) }
+fn amend(id: Str, sent: Int, fields: [Str]) -> Text { line("amendment", id, sent, sent, fields) }
+
+fn withdraw(id: Str, sent: Int, fields: [Str]) -> Text {
+  line("withdrawal", id, sent, sent, fields)
+}
 
 fn original() -> Text {
   charges = `"charges":[{"name":"Freight","amount":"900.00","currency":"USD"},`
@@ -24,8 +32,24 @@ fn revised(reference: Str = q1, sent: Int = at(5), delay: Int = 0) -> Text {
   line("offer", "o2", sent, sent + delay, [fields.join(",")])
 }
 
+fn alternative(id: Str = "alt") -> Text {
+  offer(id, at(4, 9, 5), [q1, tiles, expires(at(15, 17)), freight(1700)])
+}
+
 fn report_of(lines: [Text], shows_turns: Bool = false) -> Report {
   report.write(book.replay(logs.parse(lines.join(""))), shows_turns)
+}
+
+// The report without its headings, last line, indents, charges and times in transit.
+fn gist(lines: [Text]) -> List<Text> {
+  rows = report_of(lines).text.lines().filter(row => row.starts_with(" "))
+  rows
+    .map(row => Text(row.trim()))
+    .filter(row => not (row.contains("  ") or row.contains(" was sent ")))
+}
+
+fn flags_of(lines: [Text]) -> List<Text> {
+  gist(lines).filter_map(row => Text(try row.strip_prefix("FLAG: ")))
 }
 
 test "--turns lists a revised quote once in each offer's negotiation, with just its own charges" {
@@ -36,4 +60,208 @@ test "--turns lists a revised quote once in each offer's negotiation, with just 
     """
   expect report_of([original(), revised()], shows_turns: true).text.count(told) == 1
   expect report_of([original(), revised(q1b)], shows_turns: true).text.count(told) == 2
+}
+
+test "a plain yes is a deal on the revised quote" {
+  lines = [original(), revised(), yes("y1", at(6), [q1])]
+  text = """
+    Q-1: Shanghai to Rotterdam, 2 x 40HC tiles
+      2027-01-04 09:00 UTC  offer o1: USD 960.40
+        Freight  USD  900.00  expires 2027-01-08 17:00 UTC
+        Fuel     USD   60.40  expires 2027-01-08 17:00 UTC
+      2027-01-05 09:00 UTC  offer o2, which replaces o1: USD 1,050.00
+        Freight  USD  1,050.00  expires 2027-01-15 17:00 UTC
+      2027-01-06 09:00 UTC  acceptance y1 of offer o2: USD 1,050.00
+        Freight  USD  1,050.00  expires 2027-01-15 17:00 UTC
+      AGREED at USD 1,050.00, when y1 accepted offer o2.
+        Freight  USD  1,050.00  expires 2027-01-15 17:00 UTC
+
+    1 negotiation: 1 agreed, 0 flagged for a person.
+
+    """
+  expect report_of(lines, shows_turns: true) == Report { text, has_flags: false }
+}
+
+test "a yes at the old total is flagged, and no ruling makes it a deal" {
+  lines = [
+    original(),
+    revised(),
+    yes("y1", at(6), [q1, old_total]),
+    ruling("r1", at(7), "y1", meant(["o1"])),
+  ]
+  text = """
+    Q-1: Shanghai to Rotterdam, 2 x 40HC tiles
+      No deal.
+        Offer o1: USD 960.40, replaced by o2.
+        Offer o2: USD 1,050.00, good until 2027-01-15 17:00 UTC.
+      FLAG: acceptance y1 makes no deal: offer o1 was replaced by o2.
+        The customer said yes to USD 960.40, as of o1:
+          Freight  USD  900.00  expires 2027-01-08 17:00 UTC
+          Fuel     USD   60.40  expires 2027-01-08 17:00 UTC
+      FLAG: ruling r1 on y1 is refused: offer o1 was replaced by o2.
+
+    1 negotiation: 0 agreed, 1 flagged for a person.
+
+    """
+  expect report_of(lines) == Report { text, has_flags: true }
+}
+
+test "the revised quote may have a reference of its own" {
+  lines = [original(), revised(q1b), yes("y1", at(6), [q1]), yes("y2", at(7), [q1b])]
+  text = """
+    Q-1: Shanghai to Rotterdam, 2 x 40HC tiles
+      2027-01-04 09:00 UTC  offer o1: USD 960.40
+        Freight  USD  900.00  expires 2027-01-08 17:00 UTC
+        Fuel     USD   60.40  expires 2027-01-08 17:00 UTC
+      2027-01-05 09:00 UTC  offer o2, which replaces o1: USD 1,050.00
+        Freight  USD  1,050.00  expires 2027-01-15 17:00 UTC
+      2027-01-06 09:00 UTC  acceptance y1, which is flagged
+      No deal.
+        Offer o1: USD 960.40, replaced by o2.
+      FLAG: acceptance y1 makes no deal: offer o1 was replaced by o2.
+        The customer said yes to USD 960.40, as of o1:
+          Freight  USD  900.00  expires 2027-01-08 17:00 UTC
+          Fuel     USD   60.40  expires 2027-01-08 17:00 UTC
+
+    Q-1B: Shanghai to Rotterdam, 2 x 40HC tiles
+      2027-01-05 09:00 UTC  offer o2, which replaces o1: USD 1,050.00
+        Freight  USD  1,050.00  expires 2027-01-15 17:00 UTC
+      2027-01-07 09:00 UTC  acceptance y2 of offer o2: USD 1,050.00
+        Freight  USD  1,050.00  expires 2027-01-15 17:00 UTC
+      AGREED at USD 1,050.00, when y2 accepted offer o2.
+        Freight  USD  1,050.00  expires 2027-01-15 17:00 UTC
+
+    2 negotiations: 1 agreed, 1 flagged for a person.
+
+    """
+  expect report_of(lines, shows_turns: true) == Report { text, has_flags: true }
+}
+
+test "other offers still stand as alternatives" {
+  lines = [original(), alternative("o2"), revised().replace(`"o2"`, `"o3"`), yes("y1", at(6), [q1])]
+  text = """
+    Q-1: Shanghai to Rotterdam, 2 x 40HC tiles
+      No deal.
+        Offer o1: USD 960.40, replaced by o3.
+        Offer o2: USD 1,700.00, good until 2027-01-15 17:00 UTC.
+        Offer o3: USD 1,050.00, good until 2027-01-15 17:00 UTC.
+      FLAG: acceptance y1 fits 2 offers: o2, o3.
+
+    1 negotiation: 0 agreed, 1 flagged for a person.
+
+    """
+  expect report_of(lines) == Report { text, has_flags: true }
+}
+
+test "the old offer's doubt doesn't pass to the revised quote" {
+  lines = [original(), amend("a1", at(4, 12), [q1, misspelled]), revised(), yes("y1", at(9), [q1])]
+  text = """
+    Q-1: Shanghai to Rotterdam, 2 x 40HC tiles
+      AGREED at USD 1,050.00, when y1 accepted offer o2.
+        Freight  USD  1,050.00  expires 2027-01-15 17:00 UTC
+      FLAG: amendment a1 casts doubt on offer o1: "Frieght" is a new charge, so it needs an amount and a currency.
+
+    1 negotiation: 1 agreed, 1 flagged for a person.
+
+    """
+  expect report_of(lines) == Report { text, has_flags: true }
+}
+
+test "an expired offer is listed as replaced, and a withdrawn one stays as it was" {
+  lines = [
+    original(),
+    withdraw("w1", at(4, 12), [q1]),
+    revised(),
+    offer("o3", at(16), [q1, tiles, expires(at(22, 17)), freight(1100), replaces("o2")]),
+  ]
+  text = """
+    Q-1: Shanghai to Rotterdam, 2 x 40HC tiles
+      No deal.
+        Offer o1: USD 960.40, withdrawn by w1.
+        Offer o2: USD 1,050.00, replaced by o3.
+        Offer o3: USD 1,100.00, good until 2027-01-22 17:00 UTC.
+
+    1 negotiation: 0 agreed, 0 flagged for a person.
+
+    """
+  expect report_of(lines) == Report { text, has_flags: false }
+}
+
+test "an offer that's replaced twice is listed with the first, and both revisions stand" {
+  again = offer("o3", at(6), [q1, tiles, freight(1100), replaces("o1")])
+  expect gist([original(), revised(), again]) == [
+    "No deal.",
+    "Offer o1: USD 960.40, replaced by o2.",
+    "Offer o2: USD 1,050.00, good until 2027-01-15 17:00 UTC.",
+    "Offer o3: USD 1,100.00, with no expiry.",
+  ]
+}
+
+test "a yes that names the old offer says that it was replaced, even once it has expired" {
+  expect flags_of([original(), revised(), yes("y1", at(each(6, 9, 20)), [refers_to("o1")])])
+    == ["acceptance y1 makes no deal: offer o1 was replaced by o2."]
+}
+
+test "a yes to an offer that was withdrawn first still says so" {
+  lines = [original(), withdraw("w1", at(4, 12), [q1]), revised()]
+  expect flags_of(lines + [yes("y1", at(6), [refers_to("o1")])])
+    == ["acceptance y1 makes no deal: offer o1 was withdrawn by w1."]
+}
+
+test "a yes to a replaced offer that was in doubt isn't given a price" {
+  lines = [original(), amend("a1", at(4, 12), [q1, misspelled]), revised()]
+  rows = gist(lines + [yes("y1", at(6), [q1, total(910)])])
+  expect rows[1] == "Offer o1: USD 960.40, replaced by o2."
+  expect rows.last() == "FLAG: acceptance y1 makes no deal: offer o1 was replaced by o2."
+}
+
+test "a yes at a total that both versions have is a deal on the revised one" {
+  same = offer("o2", at(5), [q1, tiles, freight(1700), replaces("alt")])
+  expect gist([alternative(), same, yes("y1", at(6), [q1, total(1700)])])
+    == ["AGREED at USD 1,700.00, when y1 accepted offer o2."]
+}
+
+test "a yes that crosses the revised quote is a deal on neither" {
+  crossing = line("acceptance", "y1", at(5, 8), at(5, 9, each(0, 1)), [q1])
+  expect flags_of([original(), revised(each(q1, q1b), delay: 30), crossing]) == [
+    "acceptance y1 makes no deal: offer o1 was replaced by o2.",
+    "acceptance y1 and offer o2 crossed in transit.",
+  ]
+}
+
+test "a yes isn't taken for one to an alternative until the revised quote has arrived" {
+  lines = [original(), alternative(), revised(q1b, delay: 30)]
+  expect flags_of(lines + [yes("y1", at(5, 9, each(0, 30)), [q1])])[0]
+    == "acceptance y1 fits 2 offers: o1, alt."
+  expect gist(lines + [yes("y1", at(5, 9, 31), [q1])])[0]
+    == "AGREED at USD 1,700.00, when y1 accepted offer alt."
+}
+
+test "a revised quote that overtakes an earlier ending isn't held up by the old offer" {
+  slow = each(
+    line("withdrawal", "w1", at(4, 12), at(7), [q1]),
+    line("offer", "slow", at(4, 12), at(7), [q1, tiles, freight(1), replaces("o1")]),
+  )
+  expect gist([original(), slow, revised(), yes("y1", at(6), [q1])])[0]
+    == "AGREED at USD 1,050.00, when y1 accepted offer o2."
+}
+
+test "a yes isn't a late one to an expired offer once its replacement has arrived" {
+  late = yes("y1", at(9), [q1])
+  expect gist([original(), revised(), late])
+    == ["AGREED at USD 1,050.00, when y1 accepted offer o2."]
+  expect flags_of([original(), alternative(), revised(sent: at(9, 8), delay: 90), late])[0]
+    == "acceptance y1 fits 2 offers: o1, alt."
+}
+
+test "a ruling can't name a replaced offer, even for a message from before it was replaced" {
+  early = each(
+    yes("x", at(4, 12), [q1]),
+    amend("x", at(4, 12), [q1, freight(1)]),
+    withdraw("x", at(4, 12), [q1]),
+  )
+  lines = [original(), alternative(), early, revised()]
+  expect flags_of(lines + [ruling("r1", at(each(5, 6)), "x", meant(["o1"]))]).last()
+    == "ruling r1 on x is refused: offer o1 was replaced by o2."
+  expect not report_of(lines + [ruling("r1", at(6), "x", meant(["alt"]))]).has_flags
 }

@@ -15,6 +15,7 @@ pub data Fit { offer: Size, version: Size }
 pub type Verdict = deal(Fit) | refused(Fit, Refusal) | fits_none | fits_several(List<Size>)
 
 pub type Refusal =
+  | replaced(was_in_doubt: Bool)
   | withdrawn
   | in_doubt(since: Size)  // The turn of the first message that cast doubt on it at the time.
   | expired
@@ -184,11 +185,12 @@ fn is_known_to_have_ended(offer: Offer, yes: Yes) -> Bool {
   claim if may_fit(offer, yes) and not result { could_mean(offer, yes) }
 
   if offer.withdrawal is some(withdrawal) and had_arrived(withdrawal, yes) { return true }
+  if offer.is_known_to_be_replaced(yes.envelope.sent) { return true }
   versions_in_hand(offer.versions, yes) == offer.versions.size
     and offer.has_surely_expired(yes.envelope.sent)
 }
 
-// An offer that has only just expired isn't passed over, unless a quote since then replaces it.
+// An offer that has only just expired isn't passed over, unless there's been a fresh quote since.
 // `last_quoted` is when the newest of the open offers that the yes fits was first sent.
 fn still_counts(offer: Offer, yes: Yes, last_quoted: Moment) -> Bool {
   claim if may_fit(offer, yes) and not could_mean(offer, yes) {
@@ -196,6 +198,7 @@ fn still_counts(offer: Offer, yes: Yes, last_quoted: Moment) -> Bool {
   }
 
   if offer.withdrawal_received is some(received) and received < yes.envelope.sent { return false }
+  if offer.is_known_to_be_replaced(yes.envelope.sent) { return false }
   offer.latest().charges.first_expiry() is some(expiry)
     and yes.envelope.sent - expiry < late_yes_window
     and last_quoted < expiry
@@ -206,6 +209,7 @@ fn refusal(offer: Offer, version: Size, yes: Yes) -> Refusal? {
   claim if is_plain_yes_to(offer, yes) and version == offer.versions.size - 1 { result is none }
 
   latest = offer.latest().charges
+  if offer.replaced_by() is not none { return :replaced(offer.is_in_doubt()) }
   if offer.doubted_by() is some(turn) { return :in_doubt(turn) }
   if offer.withdrawal is not none { return :withdrawn }
   if latest.have_expired(yes.envelope.received) { return :expired }
