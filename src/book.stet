@@ -119,6 +119,7 @@ pub type Problem =
   | fits_none(similar_offers: List<Size>)
   | fits_several(offers: List<Size>)
   | misfit(offer: Size, Misfit)
+  | already_replaced(offer: Size)
   | already_withdrawn(offer: Size)
   | already_agreed(offer: Size)
   | refused(Fit, Refusal, latest_version: Size)
@@ -360,10 +361,11 @@ fn Book.withdraw_offer(edit self, at: Size, envelope: Envelope) -> Effect {
   if lateness is some(problem) { :flagged(problem) } else { :withdrew(at) }
 }
 
-// A change to an offer that was withdrawn or agreed can't undo that. It's still made to the offer,
-// or a reply to it would fit nothing here, and could be taken as a yes to some other offer.
+// A change to an offer that was withdrawn, replaced or agreed can't undo that. It's still made to
+// the offer, or a reply to it would fit nothing here, and could be taken as a yes to another.
 fn Book.too_late(self, at: Size) -> Problem? {
   if @deal_beside(at)?.offer_id == @offers[at].id() { return :already_agreed(at) }
+  if @offers[at].replaced_by() is not none { return :already_replaced(at) }
   if @offers[at].withdrawal is not none { :already_withdrawn(at) } else { none }
 }
 
@@ -524,7 +526,8 @@ fn Book.preferring(self, offers: [Size], is_preferred: fn(Offer) -> Bool) -> Lis
 pub fn Problem.offers(self) -> List<Size> {
   match self {
     :fits_none(offers) | :fits_several(offers) | :refused_ruling(_, offers, _) => offers
-    :misfit(offer, _) | :already_withdrawn(offer) | :already_agreed(offer) => [offer]
+    :already_replaced(offer) | :already_withdrawn(offer) | :already_agreed(offer) => [offer]
+    :misfit(offer, _) => [offer]
     :refused(fit, _, _) => [fit.offer]
   }
 }

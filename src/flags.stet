@@ -138,7 +138,10 @@ fn explanation(book: Book, message: Message, problem: Problem) -> Text {
       "fits {offers.size} offers: {offer_list(book, offers)}"
     :fits_several(offers) =>
       "fits {offers.size} offers, and casts doubt on each: {offer_list(book, offers)}"
+    :misfit(offer, _) if was_replaced_before(book.offers[offer], message) =>
+      explanation(book, message, :already_replaced(offer))
     :misfit(offer, misfit) => "casts doubt on offer {book.offers[offer].id()}: {why_not(misfit)}"
+    :already_replaced(offer) => "is for offer {book.offers[offer].id()}, which was already replaced"
     :already_withdrawn(offer) =>
       "is for offer {book.offers[offer].id()}, which was already withdrawn"
     :already_agreed(offer) =>
@@ -146,6 +149,12 @@ fn explanation(book: Book, message: Message, problem: Problem) -> Text {
     :refused(fit, refusal, latest) => "makes no deal: {why_refused(book, fit, refusal, latest)}"
     :refused_ruling(on, _, objection) => "is refused: {why_not_ruled(book, on, objection)}"
   }
+}
+
+fn was_replaced_before(offer: Offer, change: Message) -> Bool {
+  offer.replaced_by() is not none
+    and offer.replacement is some(replacement)
+    and replacement.sent <= change.envelope.sent
 }
 
 fn why_not_ruled(book: Book, on: Size, objection: Objection) -> Text {

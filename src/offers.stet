@@ -112,16 +112,18 @@ pub fn Offer.has_surely_expired(self, now: Moment) -> Bool {
   not @is_in_doubt() and @latest().charges.have_expired(now)
 }
 
+fn Offer.is_called_off(self) -> Bool { @withdrawal is not none or @replacement is not none }
+
 // Whether the offer may still stand, as the desk sees it.
 pub fn Offer.is_open(self, now: Moment) -> Bool {
-  @withdrawal is none and not @has_surely_expired(now)
+  not @is_called_off() and not @has_surely_expired(now)
 }
 
 // Whether the offer is open, or the amendment may be renewing it.
 pub fn Offer.may_stand_after(self, amendment: Amendment, now: Moment) -> Bool {
   claim if @is_good_at(now) or @is_good_after(amendment, now) { result }
 
-  @is_open(now) or (@withdrawal is none and @latest().charges.may_be_renewed_by(amendment, now))
+  @is_open(now) or (not @is_called_off() and @latest().charges.may_be_renewed_by(amendment, now))
 }
 
 // Whether the customer could still take the offer to stand, after a change that's sent now.
@@ -129,6 +131,7 @@ pub fn Offer.is_in_play(self, now: Moment, may_be_renewed: Bool) -> Bool {
   claim if @is_good_at(now) { result }
 
   if @withdrawal is some(withdrawal) and withdrawal.received < now { return false }
+  if @is_known_to_be_replaced(now) { return false }
   may_be_renewed or not @has_surely_expired(now)
 }
 

@@ -2,7 +2,9 @@
 import ./book
 import ./logs
 import ./report { Report }
-import ./samples { expires, freight, line, meant, q1, refers_to, replaces, ruling, total }
+import ./samples {
+  expires, extension, freight, line, meant, q1, refers_to, replaces, ruling, total,
+}
 
 const tiles = `"origin":"Shanghai","destination":"Rotterdam","cargo":"2 x 40HC tiles"`
 const q1b = `"reference":"Q-1B"`
@@ -264,4 +266,84 @@ test "a ruling can't name a replaced offer, even for a message from before it wa
   expect flags_of(lines + [ruling("r1", at(each(5, 6)), "x", meant(["o1"]))]).last()
     == "ruling r1 on x is refused: offer o1 was replaced by o2."
   expect not report_of(lines + [ruling("r1", at(6), "x", meant(["alt"]))]).has_flags
+}
+
+test "an amendment that fits both goes to the revised quote, and one for the old is flagged" {
+  lines = [
+    original(),
+    revised(),
+    amend("a1", at(6), [q1, freight(1000)]),
+    amend("a2", at(6, 10), [refers_to("o1"), freight(880)]),
+    yes("y1", at(7), [tiles]),
+  ]
+  text = """
+    Q-1: Shanghai to Rotterdam, 2 x 40HC tiles
+      AGREED at USD 1,000.00, when y1 accepted offer o2.
+        Freight  USD  1,000.00  expires 2027-01-15 17:00 UTC
+      FLAG: amendment a2 is for offer o1, which was already replaced.
+
+    1 negotiation: 1 agreed, 1 flagged for a person.
+
+    """
+  expect report_of(lines) == Report { text, has_flags: true }
+}
+
+test "a change passes over the old offer from the moment that the revised quote is sent" {
+  lines = [original(), revised(delay: 30)]
+  expect gist(lines + [withdraw("w1", at(5), [q1])])[1..]
+    == ["Offer o1: USD 960.40, replaced by o2.", "Offer o2: USD 1,050.00, withdrawn by w1."]
+  expect gist(lines + [amend("a1", at(5), [q1, extension(at(20))])])[1..] == [
+    "Offer o1: USD 960.40, replaced by o2.",
+    "Offer o2: USD 1,050.00, good until 2027-01-20 09:00 UTC.",
+  ]
+}
+
+test "no change to the old offer brings it back, or reaches the revised quote" {
+  address = each(Text(q1), refers_to("o1"))
+  sent = at(each(5, 6))
+  (kind, change) = each(
+    ("withdrawal", withdraw("x", sent, [address])),
+    ("amendment", amend("x", sent, [address, extension(at(20))])),
+    ("amendment", amend("x", sent, [address, misspelled])),
+  )
+  lines = [original(), revised(q1b), change]
+  expect gist(lines + [yes("y1", at(7), [tiles])]) == [
+    "No deal.",
+    "Offer o1: USD 960.40, replaced by o2.",
+    "FLAG: {kind} x is for offer o1, which was already replaced.",
+    "AGREED at USD 1,050.00, when y1 accepted offer o2.",
+  ]
+  expect flags_of(lines + [yes("y1", at(7), [q1])]).last()
+    == "acceptance y1 makes no deal: offer o1 was replaced by o2."
+}
+
+test "a change to an offer that was withdrawn first still says so" {
+  lines = [original(), withdraw("w1", at(4, 12), [q1]), revised(q1b), withdraw("w2", at(6), [q1])]
+  expect flags_of(lines) == ["withdrawal w2 is for offer o1, which was already withdrawn."]
+}
+
+test "an amendment that can't be applied to the old offer can be ruled to mean the revised one" {
+  lines = [
+    offer("o1", at(4), [q1, tiles, `"charges":[{"name":"All-in","amount":9,"currency":"USD"}]`]),
+    revised(q1b),
+    amend("a1", at(6), [q1, `"charges":[{"name":"Freight","amount":1000}]`]),
+    ruling("r1", at(7), "a1", meant(["o2"])),
+    yes("y1", at(8), [q1b]),
+  ]
+  expect gist(lines).has("AGREED at USD 1,000.00, when y1 accepted offer o2.")
+  expect not report_of(lines).has_flags
+}
+
+test "a mistyped change casts doubt on the old offer only until the revised quote has arrived" {
+  lines = [original(), revised(delay: 30)]
+  expect flags_of(lines + [withdraw("w1", at(5, 9, 30), [`"reference":"Q1"`])])
+    == ["withdrawal w1 fits no offer, but casts doubt on o1, o2."]
+  expect flags_of(lines + [withdraw("w1", at(5, 9, 31), [`"reference":"Q1"`])])
+    == ["withdrawal w1 fits no offer, but casts doubt on o2."]
+}
+
+test "a request with no reference joins the revised quote's negotiation" {
+  lines = [original(), revised(q1b), line("request", "ask", at(6), at(6), [tiles])]
+  sections = report_of(lines, shows_turns: true).text.split_text("\n\n").list()
+  expect sections.map(section => section.contains("request ask")) == [false, true, false]
 }
