@@ -5,7 +5,7 @@ import ./charges { Amendment, Charges, Misfit }
 import ./messages { Address, Decision, Envelope, Message, Ruling, Shipment, are_in_order }
 import ./names { Name }
 import ./negotiations { Deal, Negotiation }
-import ./offers { Offer }
+import ./offers { Offer, without_outdated }
 import ./threads { Threads, is_listed }
 import ./verdicts { Fit, Refusal, Yes }
 
@@ -514,7 +514,9 @@ fn Book.offers_in(self, negotiations: [Size]) -> List<Size> {
 // A loose change passes over ended offers if it can. One that gives an id may well mean an ended
 // one.
 fn Book.changeable(self, address: Address, stands: fn(Offer) -> Bool) -> List<Size> {
-  @preferring(@addressed(address), offer => address.refers_to is not none or stands(offer))
+  fitting =
+    @preferring(@addressed(address), offer => address.refers_to is not none or stands(offer))
+  without_outdated(@offers, fitting, knows: _ => true)
 }
 
 // Those that pass the test, or all of them if none does.

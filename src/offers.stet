@@ -76,6 +76,10 @@ pub fn Offer.replaced_by(self) -> Str? {
   replacement.id
 }
 
+pub fn Offer.was_replaced_at(self, now: Moment) -> Bool {
+  @replacement is some(replacement) and replacement.sent <= now
+}
+
 pub fn Offer.is_known_to_be_replaced(self, now: Moment) -> Bool {
   @replacement_received is some(received) and received < now
 }
@@ -138,6 +142,16 @@ pub fn Offer.is_in_play(self, now: Moment, may_be_renewed: Bool) -> Bool {
 // Whether the customer could take the offer to stand, from what has reached them by now.
 pub fn Offer.may_seem_open(self, now: Moment) -> Bool {
   @is_in_play(now, may_be_renewed: @versions.any(version => now <= version.envelope.received))
+}
+
+// A message that fits a replaced offer and its replacement, or any quote since, isn't taken to mean
+// the old one, even if the others have ended too. `knows` says whether its sender knew that an
+// offer was replaced.
+pub fn without_outdated(offers: [Offer], fitting: [Size], knows: fn(Offer) -> Bool) -> List<Size> {
+  last_quoted = fitting.map(at => offers[at].versions[0].envelope.sent).max() else return []
+  current =
+    fitting.filter(at => not (offers[at].was_replaced_at(last_quoted) and knows(offers[at])))
+  if current.is_empty() { copy fitting } else { current }
 }
 
 // The message with this id made the offer, or amended it.

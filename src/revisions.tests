@@ -347,3 +347,39 @@ test "a request with no reference joins the revised quote's negotiation" {
   sections = report_of(lines, shows_turns: true).text.split_text("\n\n").list()
   expect sections.map(section => section.contains("request ask")) == [false, true, false]
 }
+
+test "a plain yes means the revised quote even once that has ended" {
+  lines = [original(), revised()]
+  expect flags_of(lines + [yes("y1", at(16), [q1])])
+    == ["acceptance y1 makes no deal: offer o2 expired 2027-01-15 17:00 UTC, before it arrived."]
+  expect flags_of(lines + [withdraw("w1", at(6), [q1]), yes("y1", at(7), [q1])])
+    == ["acceptance y1 makes no deal: offer o2 was withdrawn by w1."]
+
+  again = offer("o3", at(6), [q1b, tiles, freight(1100), replaces("o2")])
+  expect flags_of(lines + [again, yes("y1", at(7), [q1])])
+    == ["acceptance y1 makes no deal: offer o2 was replaced by o3."]
+}
+
+test "so does a change, which then casts no doubt" {
+  lines = [original(), revised()]
+  expect flags_of(lines + [withdraw("w1", at(16), [q1])]) == []
+  expect flags_of(lines + [withdraw("w1", at(6), [q1]), withdraw("w2", at(7), [q1])])
+    == ["withdrawal w2 is for offer o2, which was already withdrawn."]
+
+  renewed = [amend("a1", at(16), [q1, freight(1000)]), amend("a2", at(17), [q1, extension(at(25))])]
+  expect gist(lines[..] + renewed + [yes("y1", at(18), [q1])])
+    == ["AGREED at USD 1,000.00, when y1 accepted offer o2."]
+}
+
+test "an old offer isn't passed over for an alternative from before it was replaced, if that's ended" {
+  lines = [original(), alternative(), revised(q1b)]
+  expect flags_of(lines + [yes("y1", at(16), [q1])]) == ["acceptance y1 fits 2 offers: o1, alt."]
+}
+
+test "an offer that's replaced the moment it's sent can still be picked out" {
+  lines = [original(), revised(q1b, sent: at(4))]
+  expect flags_of(lines + [withdraw("w1", at(5), [q1]), yes("y1", at(6), [q1])]) == [
+    "withdrawal w1 is for offer o1, which was already replaced.",
+    "acceptance y1 makes no deal: offer o1 was replaced by o2.",
+  ]
+}

@@ -2,7 +2,7 @@
 import ./charges
 import ./messages { Envelope }
 import ./money { Total }
-import ./offers { Offer, Version }
+import ./offers { Offer, Version, without_outdated }
 
 // For this long after an offer expires, a yes may be a late one to it.
 const late_yes_window = 72h
@@ -107,7 +107,13 @@ fn meant_by(
 
   fitting = addressed.filter(at => may_fit(offers[at], yes))
   open = fitting.filter(at => not is_known_to_have_ended(offers[at], yes))
-  last_quoted = open.map(at => offers[at].versions[0].envelope.sent).max() else return fitting
+  last_quoted = open.map(at => offers[at].versions[0].envelope.sent).max()
+    else return without_outdated(
+      offers,
+      fitting,
+      offer => offer.is_known_to_be_replaced(yes.envelope.sent),
+    )
+
   prove every at in addressed { open.has(at) == could_mean(offers[at], yes) }
   prove every at in open { offers[at].versions[0].envelope.sent <= last_quoted }
   prove any at in open { offers[at].versions[0].envelope.sent == last_quoted }
