@@ -122,6 +122,7 @@ pub type Problem =
   | already_replaced(offer: Size)
   | already_withdrawn(offer: Size)
   | already_agreed(offer: Size)
+  | replaces_agreed(offer: Size, agreed: Size)  // The new offer is made all the same.
   | refused(Fit, Refusal, latest_version: Size)
   | refused_ruling(on: Size, named_offers: List<Size>, Objection)
 
@@ -254,7 +255,8 @@ fn Book.offer(
   proved require every offer in @offers { not offer.has_message(envelope.id) }
   claim @follows(old self, envelope)
   claim @files_only(old self, envelope.id)
-  claim result is :offered(made, _) and made == old @offers.size
+  claim result is :offered(made, _) | :flagged(:replaces_agreed(made, _))
+    and made == old @offers.size
   claim @took_offer(old self, envelope, reference, shipment, charges)
 
   replaced = replaces.map(id => @offer_with_id(id))
@@ -267,6 +269,10 @@ fn Book.offer(
   @offers.push(Offer.new(envelope, charges))
   @homes.push(home)
   @offers_by_id[envelope.id] = [at]
+  if replaced is some(earlier) and @is_agreed(earlier) {
+    return :flagged(:replaces_agreed(at, earlier))
+  }
+
   :offered(at, replaced)
 }
 
@@ -364,10 +370,12 @@ fn Book.withdraw_offer(edit self, at: Size, envelope: Envelope) -> Effect {
 // A change to an offer that was withdrawn, replaced or agreed can't undo that. It's still made to
 // the offer, or a reply to it would fit nothing here, and could be taken as a yes to another.
 fn Book.too_late(self, at: Size) -> Problem? {
-  if @deal_beside(at)?.offer_id == @offers[at].id() { return :already_agreed(at) }
+  if @is_agreed(at) { return :already_agreed(at) }
   if @offers[at].replaced_by() is not none { return :already_replaced(at) }
   if @offers[at].withdrawal is not none { :already_withdrawn(at) } else { none }
 }
+
+fn Book.is_agreed(self, at: Size) -> Bool { @deal_beside(at)?.offer_id == @offers[at].id() }
 
 // An amendment or a withdrawal that can't be placed puts the offers that it may have meant in
 // doubt, or one could be accepted as if it had never been sent.
@@ -530,6 +538,7 @@ pub fn Problem.offers(self) -> List<Size> {
     :fits_none(offers) | :fits_several(offers) | :refused_ruling(_, offers, _) => offers
     :already_replaced(offer) | :already_withdrawn(offer) | :already_agreed(offer) => [offer]
     :misfit(offer, _) => [offer]
+    :replaces_agreed(offer, agreed) => [offer, agreed]
     :refused(fit, _, _) => [fit.offer]
   }
 }

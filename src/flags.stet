@@ -144,7 +144,7 @@ fn explanation(book: Book, message: Message, problem: Problem) -> Text {
     :already_replaced(offer) => "is for offer {book.offers[offer].id()}, which was already replaced"
     :already_withdrawn(offer) =>
       "is for offer {book.offers[offer].id()}, which was already withdrawn"
-    :already_agreed(offer) =>
+    :already_agreed(offer) | :replaces_agreed(_, offer) =>
       "came after the deal that {yes_beside(book, offer)} made, and doesn't change it"
     :refused(fit, refusal, latest) => "makes no deal: {why_refused(book, fit, refusal, latest)}"
     :refused_ruling(on, _, objection) => "is refused: {why_not_ruled(book, on, objection)}"

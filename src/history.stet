@@ -37,7 +37,7 @@ fn of_effect(start: Str, book: Book, message: Message, effect: Effect) -> List<T
   match effect {
     :requested(_) | :ruled(_, _) => [start]
     :offered(offer, none) => with_charges(start, book, offer, 0, now)
-    :offered(offer, some(replaced)) =>
+    :offered(offer, some(replaced)) | :flagged(:replaces_agreed(offer, replaced)) =>
       with_charges("{start}, which replaces {book.offers[replaced].id()}", book, offer, 0, now)
     :amended(offer, version) => {
       :amendment(_, amendment) = message.body else panic("only an amendment amends an offer")

@@ -3,7 +3,7 @@ import ./book
 import ./logs
 import ./report { Report }
 import ./samples {
-  expires, extension, freight, line, meant, q1, refers_to, replaces, ruling, total,
+  expires, extension, freight, line, meant, noted, q1, refers_to, replaces, ruling, total,
 }
 
 const tiles = `"origin":"Shanghai","destination":"Rotterdam","cargo":"2 x 40HC tiles"`
@@ -382,4 +382,29 @@ test "an offer that's replaced the moment it's sent can still be picked out" {
     "withdrawal w1 is for offer o1, which was already replaced.",
     "acceptance y1 makes no deal: offer o1 was replaced by o2.",
   ]
+}
+
+test "a revised quote that comes after the deal is flagged, and doesn't change it" {
+  lines = [original(), yes("y1", at(4, 12), [q1]), revised()]
+  expect gist(lines + [yes("y2", at(6), [q1])]) == [
+    "AGREED at USD 960.40, when y1 accepted offer o1.",
+    "FLAG: offer o2 came after the deal that y1 made, and doesn't change it.",
+    "FLAG: acceptance y2 came after the deal that y1 made, and doesn't change it.",
+  ]
+  expect report_of(lines, shows_turns: true).text.contains("which replaces o1: USD 1,050.00\n")
+  expect not report_of(lines + [ruling("r1", at(6), "o2", noted)]).has_flags
+}
+
+test "under another reference it can be accepted too, and both deals have the flag" {
+  expect gist([original(), yes("y1", at(4, 12), [q1]), revised(q1b), yes("y2", at(6), [q1b])]) == [
+    "AGREED at USD 960.40, when y1 accepted offer o1.",
+    "FLAG: offer o2 came after the deal that y1 made, and doesn't change it.",
+    "AGREED at USD 1,050.00, when y2 accepted offer o2.",
+    "FLAG: offer o2 came after the deal that y1 made, and doesn't change it.",
+  ]
+}
+
+test "an offer that wasn't the agreed one can be replaced with no flag" {
+  lines = [original(), alternative(), yes("y1", at(4, 12), [refers_to("alt")]), revised()]
+  expect gist(lines) == ["AGREED at USD 1,700.00, when y1 accepted offer alt."]
 }
