@@ -298,6 +298,11 @@ test "a change passes over the old offer from the moment that the revised quote 
   ]
 }
 
+test "a change with the revised quote's time comes after it, even on an earlier line" {
+  lines = [original(), amend("a1", at(5), [q1, freight(1000)]), revised(), yes("y1", at(6), [q1])]
+  expect gist(lines) == ["AGREED at USD 1,000.00, when y1 accepted offer o2."]
+}
+
 test "no change to the old offer brings it back, or reaches the revised quote" {
   address = each(Text(q1), refers_to("o1"))
   sent = at(each(5, 6))

@@ -573,3 +573,14 @@ test "a stray yes takes its place at its own time, and its deal is told under th
     """
   expect report_of(lines, shows_turns: true).text.contains(told)
 }
+
+test "a meant yes whose total two versions have accepts the later one's charges" {
+  all_in = `"charges":[{"name":"All-in","amount":900,"currency":"USD"}],"remove":["Freight"]`
+  lines = [
+    cheap(),
+    amend("a1", at(5), [q1, all_in]),
+    yes("y1", at(6), [lost, total(900)]),
+    ruling("r1", at(7), "y1", meant(["o1"])),
+  ]
+  expect report_of(lines).text.contains("as r1 ruled.\n    All-in  USD  900.00")
+}

@@ -5,7 +5,7 @@ import random
 import ./book
 import ./logs
 import ./report
-import ./samples { expires, line, meant, noted, refers_to, ruling, void }
+import ./samples { expires, line, meant, noted, refers_to, replaces, ruling, void }
 
 const charge_names = ["freight", "fuel", "handling", "all-in"]
 const currencies = ["EUR", "USD"]
@@ -20,7 +20,7 @@ data Quote {
   reference: Int,
   route: Int,
   states: List<State>,
-  withdrawals: List<Trip> = [],
+  withdrawals: List<Trip> = [],  // These include the offers that replace it.
   slips: List<Trip> = [],  // Changes that both sides understood, but that were logged wrongly.
 }
 
@@ -30,7 +30,8 @@ data Post { kind: Text, trip: Trip, reference: Int?, route: Int, offer_id: Text?
 
 type World {
   rng: random.Rng,
-  is_vague: Bool,  // Whether messages may leave out which offer they mean.
+  is_vague: Bool,       // Whether messages may leave out which offer they mean.
+  has_revisions: Bool,  // Whether an offer may replace another.
   now: Int = 0,
   quotes: List<Quote> = [],
   consents: List<Consent> = [],
@@ -40,8 +41,9 @@ type World {
   lines: List<Text> = [],
 }
 
-fn play(seed: u64, is_vague: Bool) -> World {
-  var world = World { rng: random.new(seed), is_vague }
+// Each test tries worlds with revised quotes, and without.
+fn play(seed: u64, is_vague: Bool, has_revisions: Bool) -> World {
+  var world = World { rng: random.new(seed), is_vague, has_revisions }
   for _ in 0..=world.rng.below(18) {
     world.now += world.rng.below(5)
     trip = Trip {
@@ -147,11 +149,29 @@ fn World.offer(edit self, trip: Trip) {
 
   quote = Quote { reference: @rng.below(2), route: @rng.below(2), states: [State { trip, items }] }
   charges = items.map((name, item) => new_charge(name, item))
-  @log(quote.post("offer", trip), [
+  var fields: List<Text> = [
     reference_field(quote.reference),
     route_fields(quote.route),
     "\"charges\":[{charges.join(",")}]",
-  ])
+  ]
+  if @has_revisions and not @quotes.is_empty() and @rng.below(3) > 0 {
+    at = @rng.below(@quotes.size)
+    id = copy @quotes[at].states[0].trip.id
+
+    // A log puts an offer before the changes with its time, so it has no way to say that one of
+    // them came first.
+    was_just_changed = @posts.any(
+      post => post.offer_id == id
+        and post.kind is "amendment" | "withdrawal"
+        and post.trip.sent == @now
+    )
+    if not was_just_changed {
+      fields.push(replaces(id))
+      @quotes[at].withdrawals.push(trip)
+    }
+  }
+
+  @log(quote.post("offer", trip), [fields.join(",")])
   @quotes.push(quote)
 }
 
@@ -291,7 +311,11 @@ fn World.accept(edit self, trip: Trip, at: Size) {
     quote.post("acceptance", trip),
     if gives_total { [address, total][..] } else { [address][..] },
   )
-  if state < newest and not gives_total and not address.contains("refers_to") {
+  accepted = quote.states[state]
+  total_picks_it = gives_total
+    and (quote.states[newest].prices() == accepted.prices()
+      or nonzero_sums(quote.states[newest].price()) != nonzero_sums(accepted.price()))
+  if state < newest and not total_picks_it and not address.contains("refers_to") {
     @unpriced.add(trip.id)
   }
 
@@ -361,8 +385,8 @@ fn World.deals_found(self) -> List<List<Text>> {
     .map(rows => rows[..2] + rows[2..].sorted())
 }
 
-fn expect_only_true_deals(seed: u64) -> Size {
-  world = play(seed, is_vague: true)
+fn expect_only_true_deals(seed: u64, has_revisions: Bool) -> Size {
+  world = play(seed, is_vague: true, has_revisions)
   true_deals = world.consents.filter_map(consent => world.describe_deal(consent))
   found = world.deals_found()
   for deal in found { expect true_deals.has(deal) }
@@ -370,13 +394,17 @@ fn expect_only_true_deals(seed: u64) -> Size {
 }
 
 test "however vague the messages, every deal that's found really happened" (seed: u64) {
-  _ = expect_only_true_deals(seed)
+  _ = expect_only_true_deals(seed, has_revisions: each(false, true))
 }
 
 test "that holds of many logs, which have plenty of deals" {
   set_time_limit(120s)
+  has_revisions = each(false, true)
   var deal_count = 0
-  for seed in 0..3000 { deal_count += expect_only_true_deals(u64(seed)) }
+  for seed in 0..3000 {
+    deal_count += expect_only_true_deals(u64(seed), has_revisions)
+  }
+
   expect deal_count > 1000
 }
 
@@ -384,7 +412,7 @@ test "that holds of many logs, which have plenty of deals" {
 test "if each message names its offer, the first real deal in each negotiation is found" (
   seed: u64,
 ) {
-  world = play(seed, is_vague: false)
+  world = play(seed, is_vague: false, has_revisions: each(false, true))
   var firsts = Map<(Int, Int), List<Text>>()
   for consent in world.consents.sorted_by(each => each.trip.received) {
     quote = world.quotes[consent.quote]
@@ -421,9 +449,10 @@ fn expect_only_true_prices_in_flags(world: World) -> Int {
 test "if a flag says which price the customer accepted, they did" {
   set_time_limit(120s)
   is_vague = each(false, true)
+  has_revisions = each(false, true)
   var count = 0
   for seed in 0..1000 {
-    count += expect_only_true_prices_in_flags(play(u64(seed), is_vague))
+    count += expect_only_true_prices_in_flags(play(u64(seed), is_vague, has_revisions))
   }
 
   expect count > 500
@@ -472,13 +501,16 @@ fn expect_every_message_in_place(world: World) {
 }
 
 test "every message is told in the negotiation that its sender meant" (seed: u64) {
-  expect_every_message_in_place(play(seed, is_vague: each(false, true)))
+  expect_every_message_in_place(
+    play(seed, is_vague: each(false, true), has_revisions: each(false, true))
+  )
 }
 
 test "that holds of many vague logs" {
   set_time_limit(120s)
+  has_revisions = each(false, true)
   for seed in 0..3000 {
-    expect_every_message_in_place(play(u64(seed), is_vague: true))
+    expect_every_message_in_place(play(u64(seed), is_vague: true, has_revisions))
   }
 }
 
@@ -501,7 +533,9 @@ fn expect_crossings_flagged(world: World) {
 }
 
 test "two messages about one reference and route are flagged just when they crossed" (seed: u64) {
-  expect_crossings_flagged(play(seed, is_vague: each(false, true)))
+  expect_crossings_flagged(
+    play(seed, is_vague: each(false, true), has_revisions: each(false, true))
+  )
 }
 
 fn Post.desk_time(self) -> Int {
@@ -525,8 +559,8 @@ fn World.rule_truly(edit self) {
 }
 
 // Returns how many of the deals were made by rulings.
-fn expect_only_true_deals_after_rulings(seed: u64) -> Int {
-  var world = play(seed, is_vague: true), ruled_count = 0
+fn expect_only_true_deals_after_rulings(seed: u64, has_revisions: Bool) -> Int {
+  var world = play(seed, is_vague: true, has_revisions), ruled_count = 0
   world.rule_truly()
   true_deals = world.consents.filter_map(consent => world.describe_deal(consent))
   for deal in world.deals_found() {
@@ -543,14 +577,18 @@ fn expect_only_true_deals_after_rulings(seed: u64) -> Int {
 }
 
 test "if rulings tell the truth, every deal still really happened" (seed: u64) {
-  _ = expect_only_true_deals_after_rulings(seed)
+  _ = expect_only_true_deals_after_rulings(seed, has_revisions: each(false, true))
 }
 
 test "that holds of many logs, in which rulings make plenty of deals" {
   set_time_limit(120s)
+  has_revisions = each(false, true)
+
+  // Revisions leave fewer offers open, so it takes more logs to make as many deals.
+  log_count = if has_revisions { 3000 } else { 1500 }
   var ruled_count = 0
-  for seed in 0..1500 {
-    ruled_count += expect_only_true_deals_after_rulings(u64(seed))
+  for seed in 0..log_count {
+    ruled_count += expect_only_true_deals_after_rulings(u64(seed), has_revisions)
   }
 
   expect ruled_count > 100
@@ -584,8 +622,9 @@ fn World.rule_wildly(edit self, earliest: Int) {
 
 test "rulings that are refused, or only note a message, change no offer, doubt or deal" {
   set_time_limit(120s)
+  has_revisions = each(false, true)
   for seed in 0..500 {
-    var world = play(u64(seed), is_vague: true)
+    var world = play(u64(seed), is_vague: true, has_revisions)
     world.rule_wildly(earliest: 0)
     outcomes = world.outcomes()
     printed = world.sections().join([]).join("\n")
@@ -616,8 +655,9 @@ fn is_ruled_on(flag: Str, rulings: [Text]) -> Bool {
 
 test "rulings on a finished log keep its deals and flags, and settle just their own messages'" {
   set_time_limit(120s)
+  has_revisions = each(false, true)
   for seed in 0..500 {
-    var world = play(u64(seed), is_vague: true)
+    var world = play(u64(seed), is_vague: true, has_revisions)
     (deals, before) = (world.deals_found(), world.sections())
     world.rule_wildly(earliest: 1000)
     after = world.sections()

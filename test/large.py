@@ -100,6 +100,18 @@ def many_doubts(offer_count, change_count):
     yield message("acceptance", changes.stop + 2 * change_count, refers_to="m0")
 
 
+def revisions(count, per_route):
+    """Each route's quote is revised again and again, amended, and accepted with a plain yes."""
+    for number in range(count):
+        minute, shipment = number * 10, route(number // per_route)
+        earlier = {"replaces": f"m{minute - 10}"} if number % per_route else {}
+        yield message("offer", minute, reference=f"Q-{number}", charges=[charge("Freight", "900")],
+                      **earlier, **shipment)
+        if (number + 1) % per_route == 0:
+            yield message("amendment", minute + 1, charges=[charge("Freight", "850")], **shipment)
+            yield message("acceptance", minute + 2, **shipment)
+
+
 def check(name, lines, deal_count, cents, exit_code=0):
     with open("large.jsonl", "w") as log:
         log.writelines(line + "\n" for line in lines)
@@ -122,3 +134,5 @@ check("many lost hyphens", lost_hyphens(count), count // 2, 90000, exit_code=1)
 check("many rulings", settled_later(count), count, 85000)
 check("many doubts on one offer", many_doubts(1, count), 1, 90000)
 check("many doubts on many offers", many_doubts(2000, count // 10), 1, 90000)
+check("many revised quotes", revisions(count * 2, 2), count, 85000)
+check("many revisions of one quote", revisions(count, count), 1, 85000)
