@@ -135,6 +135,9 @@ pub fn replay(take messages: List<Message>) -> Book {
   // Whatever the whole log did to an offer, a deal on it is on what stood when the yes arrived.
   claim result.has_timely_deals()
 
+  // `replaces` ends just the offer that it names, and no yes that arrives later is a deal on it.
+  claim result.replaces_as_told() and result.has_no_deal_on_replaced()
+
   // The id of an offer, or of an amendment that was made to it, leads to that offer.
   claim result.files_every_version()
 
@@ -144,10 +147,12 @@ pub fn replay(take messages: List<Message>) -> Book {
 
     // Each message keeps what's claimed of the whole log.
     invariant book.has_timely_deals() and book.files_every_version()
+    invariant book.replaces_as_told()
 
     spec before = book
     book.handle(message)
     proof keeps_deals_timely(before, book, old messages)
+    proof keeps_replacing_as_told(before, book, old messages)
   }
 
   book.list_turns()
@@ -177,9 +182,15 @@ fn Book.handle(edit self, take message: Message) {
   // Once there's a deal beside an offer, no ruling changes that offer.
   claim if (old message).body is :ruling(_) { @spares_deals(old self) }
 
-  // A turn that's flagged makes no deal.
+  claim @replaces_just(old self, old message)
+
+  // A turn that's flagged makes no deal. Only an offer is filed in spite of its flag.
   claim if @turns[old @turns.size].effect is :flagged(_) | :ruled(_, :noted) {
-    identical(@threads, old @threads)
+    if (old message).body is :offer(_, _, _, some(_)) {
+      @threads.has_no_new_deal(old @threads)
+    } else {
+      identical(@threads, old @threads)
+    }
   }
 
   claim if @turns[old @turns.size].effect is :agreed(_, _) {
@@ -188,8 +199,8 @@ fn Book.handle(edit self, take message: Message) {
 
   // The desk's messages do what they say, and none is lost on an offer that it may have meant.
   claim match (old message).body {
-    :offer(reference, shipment, charges, _) =>
-      @took_offer(old self, (old message).envelope, reference, shipment, charges)
+    :offer(reference, shipment, charges, replaces) =>
+      @took_offer(old self, (old message).envelope, reference, shipment, charges, replaces)
     :amendment(address, amendment) =>
       @took_amendment(old self, (old message).envelope, address, amendment)
     :withdrawal(address) => @took_withdrawal(old self, (old message).envelope, address)
@@ -257,7 +268,8 @@ fn Book.offer(
   claim @files_only(old self, envelope.id)
   claim result is :offered(made, _) | :flagged(:replaces_agreed(made, _))
     and made == old @offers.size
-  claim @took_offer(old self, envelope, reference, shipment, charges)
+  claim @took_offer(old self, envelope, reference, shipment, charges, replaces)
+  claim @threads.has_no_new_deal(old @threads)
 
   replaced = replaces.map(id => @offer_with_id(id))
   if replaced is some(earlier) { @offers[earlier].replace_with(envelope) }
@@ -320,6 +332,7 @@ fn Book.amend_offer(edit self, at: Size, envelope: Envelope, amendment: Amendmen
       identical(now, was)
     } else {
       now.withdrawal == was.withdrawal
+        and now.replacement == was.replacement
         and (now.is_amended(was, envelope, amendment)
           or (now.versions.size == was.versions.size and now.is_doubted_by(@turns.size)))
     }
@@ -429,9 +442,12 @@ fn Book.judge(self, address: Address, yes: Yes) -> Effect {
 
   addressed = @addressed(address)
   prove every at in 0..@offers.size {
-    if @is_clear_cut(at, address, yes) { addressed.size == 1 and addressed[0] == at }
-  } by {
-    has_just_one(addressed, at)
+    if @is_clear_cut(at, address, yes) {
+      addressed.has(at)
+        and verdicts.is_plain_yes_to(@offers[at], yes)
+        and verdicts.is_sole_survivor(at, @offers, addressed, yes)
+        and @deal_beside(at) is none
+    }
   }
 
   prove every at in addressed {

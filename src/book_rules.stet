@@ -20,7 +20,7 @@ spec fn Book.is_fair(self, effect: Effect, address: Address, yes: Yes) -> Bool {
       if @may_be_late_for(at, address, yes) { effect is :flagged(_) }
     })
     and (every at in 0..@offers.size {
-      if @is_clear_cut(at, address, yes) { effect is :agreed(_, _) }
+      if @is_clear_cut(at, address, yes) { effect is :agreed(agreed, _) and agreed == at }
     })
 }
 
@@ -45,22 +45,28 @@ spec fn Book.fits_two(self, address: Address, yes: Yes) -> Bool {
   }
 }
 
-// The yes just missed this offer, which has no deal beside it, and hasn't been replaced.
+// The yes just missed this offer, which has no deal beside it, and there's no fresh quote.
 spec fn Book.may_be_late_for(self, at: Int, address: Address, yes: Yes) -> Bool {
   @is_addressed(at, address)
     and @offers.get(at) is some(offer)
     and verdicts.has_just_missed(offer, yes)
     and @negotiation_of(at)?.deal is none
     and every other_at, other in @offers {
-      if @is_addressed(other_at, address) { not verdicts.is_replaced_by(offer, other, yes) }
+      if @is_addressed(other_at, address) { not verdicts.gives_way_to(offer, other, yes) }
     }
 }
 
-// It's a plain yes to this offer, which is the only one at the address, and has no deal beside it.
+// It's a plain yes to this offer, which has no deal beside it. The customer knew that any other at
+// the address had been replaced.
 spec fn Book.is_clear_cut(self, at: Int, address: Address, yes: Yes) -> Bool {
   @offers.get(at) is some(offer)
     and verdicts.is_plain_yes_to(offer, yes)
-    and (every other in 0..@offers.size { @is_addressed(other, address) == (other == at) })
+    and @is_addressed(at, address)
+    and (every other_at, other in @offers {
+      if other_at != at and @is_addressed(other_at, address) {
+        verdicts.knew_it_was_replaced(other, yes)
+      }
+    })
     and @negotiation_of(at)?.deal is none
 }
 
@@ -73,12 +79,6 @@ spec fn Book.has_deal(self, at: Int, version: Int, acceptance: Envelope, ruling_
     and deal.ruling_id == ruling_id
     and deal.offer_id == offer.versions[0].envelope.id
     and identical(deal.charges, agreed.charges)
-}
-
-proof fn has_just_one(positions: [Size], at: Size) {
-  require positions.all_distinct(each => each) and positions.has(at)
-  require every each in positions { each == at }
-  claim positions.size == 1 and positions[0] == at
 }
 
 spec fn Book.has_handled(self, log: [Message]) -> Bool {
@@ -121,12 +121,86 @@ proof fn keeps_deals_timely(before: Book, book: Book, log: [Message]) {
   }
 }
 
+// No deal is on an offer that some message of the log had replaced by the time the yes arrived.
+spec fn Book.has_no_deal_on_replaced(self) -> Bool {
+  every revision in @turns {
+    every turn in @turns {
+      match turn.effect {
+        :agreed(at, _) => @was_in_time(turn.message, at, revision.message)
+        :ruled(on, :agreed(at, _)) =>
+          @turns.get(on) is some(yes) and @was_in_time(yes.message, at, revision.message)
+        else => true
+      }
+    }
+  }
+}
+
+spec fn Book.was_in_time(self, yes: Message, at: Int, revision: Message) -> Bool {
+  @offers.get(at) is some(offer)
+    and if names_as_replaced(revision, offer) { yes.envelope.received < revision.envelope.sent }
+}
+
+spec fn names_as_replaced(message: Message, offer: Offer) -> Bool {
+  message.body is :offer(_, _, _, some(id)) and id == offer.versions[0].envelope.id
+}
+
+// An offer is replaced only by a message that names it, and has been since each such was sent.
+spec fn Book.replaces_as_told(self) -> Bool {
+  (every offer in @offers {
+    if offer.replacement is some(envelope) {
+      any turn in @turns {
+        turn.message.envelope == envelope and names_as_replaced(turn.message, offer)
+      }
+    }
+  })
+    and every turn in @turns {
+      if turn.message.body is :offer(_, _, _, some(_)) {
+        any offer in @offers {
+          names_as_replaced(turn.message, offer)
+            and offer.replacement is some(first)
+            and first.sent <= turn.message.envelope.sent
+        }
+      }
+    }
+}
+
+// The message replaced the offer that it names, if any, and no other.
+spec fn Book.replaces_just(self, before: Book, message: Message) -> Bool {
+  before.offers.size <= @offers.size
+    and (if message.body is :offer(_, _, _, some(_)) {
+      any was in before.offers { names_as_replaced(message, was) }
+    })
+    and every at, now in @offers {
+      if before.offers.get(at) is some(was) {
+        now.versions[0].envelope == was.versions[0].envelope
+          and if names_as_replaced(message, was) {
+            now.replacement == (was.replacement else message.envelope)
+          } else {
+            now.replacement == was.replacement
+          }
+      } else {
+        now.replacement is none
+      }
+    }
+}
+
+// `book` is `before` after the next message of the log.
+proof fn keeps_replacing_as_told(before: Book, book: Book, log: [Message]) {
+  require are_in_order(log) and before.turns.size < log.size
+  require before.has_handled(log[..before.turns.size]) and before.replaces_as_told()
+  require book.turns.size == before.turns.size + 1 and before.turns.is_prefix_of(book.turns)
+  require identical(book.turns[before.turns.size].message, log[before.turns.size])
+  require book.replaces_just(before, log[before.turns.size])
+  claim book.replaces_as_told()
+}
+
 spec fn Book.spares_deals(self, before: Book) -> Bool {
   every at, was in before.offers {
     if before.negotiation_of(at)?.deal is not none {
       @offers.get(at) is some(now)
         and identical(now.versions, was.versions)
         and now.withdrawal == was.withdrawal
+        and now.replacement == was.replacement
     }
   }
 }
@@ -152,7 +226,8 @@ spec fn Book.follows(self, before: Book, envelope: Envelope) -> Bool {
   }
 }
 
-// There's one more offer, with just these charges, under this reference, route and cargo.
+// There's one more offer, with just these charges, under this reference, route and cargo. The one
+// that it names is replaced, and the others are untouched.
 spec fn Book.took_offer(
   self,
   before: Book,
@@ -160,14 +235,25 @@ spec fn Book.took_offer(
   reference: Name,
   shipment: Shipment,
   charges: Charges,
+  replaces: Text?,
 ) -> Bool {
   at = before.offers.size
   @offers.size == at + 1
-    and before.offers.is_prefix_of(@offers)
+    and (if replaces is some(id) {
+      any was in before.offers { was.versions[0].envelope.id == id }
+    })
+    and (every other, was in before.offers {
+      if replaces == was.versions[0].envelope.id {
+        @offers[other].is_replaced(was, envelope)
+      } else {
+        identical(@offers[other], was)
+      }
+    })
     and @offers[at].versions.size == 1
     and @offers[at].versions[0].envelope == envelope
     and identical(@offers[at].versions[0].charges, charges)
     and @offers[at].withdrawal is none
+    and @offers[at].replacement is none
     and not @offers[at].is_in_doubt()
     and @negotiation_of(at) is some(negotiation)
     and negotiation.has_reference(reference)
@@ -187,6 +273,7 @@ spec fn Book.took_amendment(
     and (every at, was in before.offers {
       now = @offers[at]
       now.withdrawal == was.withdrawal
+        and now.replacement == was.replacement
         and if now.versions.size != was.versions.size {
           before.is_addressed(at, address) and now.is_amended(was, envelope, amendment)
         } else {
@@ -204,6 +291,7 @@ spec fn Book.took_withdrawal(self, before: Book, envelope: Envelope, address: Ad
     and (every at, was in before.offers {
       now = @offers[at]
       now.versions.size == was.versions.size
+        and now.replacement == was.replacement
         and if now.withdrawal != was.withdrawal {
           before.is_addressed(at, address)
         } else {
@@ -238,6 +326,7 @@ spec fn Book.only_doubts(self, before: Book) -> Bool {
     now = @offers[at]
     identical(now.versions, was.versions)
       and now.withdrawal == was.withdrawal
+      and now.replacement == was.replacement
       and now.keeps_doubts(was)
       and now.lifted_count == was.lifted_count
   }
@@ -323,14 +412,16 @@ spec fn Book.lifts_just(self, before: Book, on: Size) -> Bool {
     and every turn: Size { @lifted.has(turn) == (turn == on or before.lifted.has(turn)) }
 }
 
-// The change is made to the offers with these ids, which weren't withdrawn and had no deal beside
-// them, and to no others.
+// The change is made to the offers with these ids, which weren't withdrawn or replaced and had no
+// deal beside them, and to no others.
 spec fn Book.changes_just(self, before: Book, change: Message, ids: Set<Text>) -> Bool {
   @offers.size == before.offers.size and every at, was in before.offers {
     is_named = ids.has(was.versions[0].envelope.id)
     @offers[at].took_only(was, change, is_named)
       and if is_named {
-        was.withdrawal is none and before.negotiation_of(at)?.deal is none
+        was.withdrawal is none
+          and was.replacement is none
+          and before.negotiation_of(at)?.deal is none
       }
   }
 }

@@ -83,7 +83,9 @@ fn Book.objection_to(self, decision: Decision, on: Size, named: [Size]) -> Objec
   claim if decision is :meant(_) and result is none {
     not @decided_by.has(on)
       and (every at in named {
-        @offers[at].withdrawal is none and @negotiation_of(at)?.deal is none
+        @offers[at].withdrawal is none
+          and @offers[at].replacement is none
+          and @negotiation_of(at)?.deal is none
       })
       and (@turns[on].is_loose()
         or (@turns[on].effect is :flagged(_)

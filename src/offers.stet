@@ -27,7 +27,14 @@ pub type Offer {
     @withdrawal_received is none
   }
 
-  // Nothing takes back a withdrawal, and no doubt is forgotten.
+  claim if @replacement is some(first) {
+    @replacement_received is some(earliest) and earliest <= first.received
+  } else {
+    @replacement_received is none
+  }
+
+  // Nothing takes back a withdrawal or a replacement, and no doubt is forgotten.
+  claim every method { old @replacement is none or @replacement == old @replacement }
   claim every method { old @withdrawal is none or @withdrawal == old @withdrawal }
   claim every method { (old @doubts).is_prefix_of(@doubts) }
 
@@ -64,6 +71,8 @@ pub fn Offer.withdraw(edit self, take envelope: Envelope) {
 }
 
 pub fn Offer.replace_with(edit self, take envelope: Envelope) {
+  claim @is_replaced(old self, old envelope)
+
   received = envelope.received
   @replacement_received = min(@replacement_received else received, received)
   if @replacement is none { @replacement = envelope }
@@ -148,6 +157,13 @@ pub fn Offer.may_seem_open(self, now: Moment) -> Bool {
 // the old one, even if the others have ended too. `knows` says whether its sender knew that an
 // offer was replaced.
 pub fn without_outdated(offers: [Offer], fitting: [Size], knows: fn(Offer) -> Bool) -> List<Size> {
+  claim result.size <= fitting.size and result.is_empty() == fitting.is_empty()
+  claim every at in result { fitting.has(at) }
+  claim if fitting.all_distinct(at => at) { result.all_distinct(at => at) }
+  claim every at in fitting {
+    if offers.get(at) is some(offer) and offer.replacement is none { result.has(at) }
+  }
+
   last_quoted = fitting.map(at => offers[at].versions[0].envelope.sent).max() else return []
   current =
     fitting.filter(at => not (offers[at].was_replaced_at(last_quoted) and knows(offers[at])))
@@ -165,6 +181,8 @@ pub spec fn Offer.follows(self, before: Offer, envelope: Envelope) -> Bool {
     and (every at in before.versions.size..@versions.size { @versions[at].envelope == envelope })
     and (@withdrawal == before.withdrawal
       or (before.withdrawal is none and @withdrawal == envelope))
+    and (@replacement == before.replacement
+      or (before.replacement is none and @replacement == envelope))
     and @keeps_doubts(before)
     and (if before.is_in_doubt() { @doubted_by() == before.doubted_by() })
 }
@@ -198,7 +216,8 @@ pub spec fn Offer.keeps_doubts(self, before: Offer) -> Bool {
 }
 
 // The customer had this version and all before it when they said yes. By the time that the yes
-// arrived, none of its charges had expired, and the desk had sent no later version or withdrawal.
+// arrived, none of its charges had expired, and the desk had sent no later version, withdrawal or
+// replacement.
 pub spec fn Offer.was_on_the_table(self, agreed: Int, yes: Envelope) -> Bool {
   @versions.get(agreed) is some(accepted)
     and (every at, version in @versions {
@@ -209,6 +228,7 @@ pub spec fn Offer.was_on_the_table(self, agreed: Int, yes: Envelope) -> Bool {
       }
     })
     and (if @withdrawal is some(withdrawal) { yes.received < withdrawal.sent })
+    and (if @replacement is some(replacement) { yes.received < replacement.sent })
     and every _, charge in accepted.charges.by_key {
       if charge.expires is some(expiry) { yes.received < expiry }
     }
@@ -232,9 +252,22 @@ pub spec fn Offer.is_amended(
     )
 }
 
+// It's been replaced by the offer in this envelope, if by none before, and is otherwise as it was.
+pub spec fn Offer.is_replaced(self, before: Offer, envelope: Envelope) -> Bool {
+  @replacement == (before.replacement else envelope)
+    and @replacement_received
+      == min(before.replacement_received else envelope.received, envelope.received)
+    and identical(@versions, before.versions)
+    and @withdrawal == before.withdrawal
+    and @doubts == before.doubts
+    and @suspicions == before.suspicions
+    and @lifted_count == before.lifted_count
+}
+
 // It has taken the change if that was meant for it, and otherwise its terms are as they were.
 pub spec fn Offer.took_only(self, before: Offer, change: Message, is_meant: Bool) -> Bool {
   @keeps_doubts(before)
+    and @replacement == before.replacement
     and if is_meant {
       @has_taken(before, change)
     } else {
@@ -245,6 +278,7 @@ pub spec fn Offer.took_only(self, before: Offer, change: Message, is_meant: Bool
 pub spec fn Offer.differs_only_in_lifting(self, before: Offer) -> Bool {
   identical(@versions, before.versions)
     and @withdrawal == before.withdrawal
+    and @replacement == before.replacement
     and @doubts == before.doubts
     and @suspicions == before.suspicions
 }
@@ -259,14 +293,16 @@ pub spec fn Offer.has_taken(self, before: Offer, change: Message) -> Bool {
   }
 }
 
-// It isn't withdrawn, and none of its latest charges has expired.
+// It isn't withdrawn or replaced, and none of its latest charges has expired.
 pub spec fn Offer.is_good_at(self, now: Moment) -> Bool {
-  @withdrawal is none and every _, charge in @versions[@versions.size - 1].charges.by_key {
-    if charge.expires is some(expiry) { now < expiry }
-  }
+  @withdrawal is none
+    and @replacement is none
+    and every _, charge in @versions[@versions.size - 1].charges.by_key {
+      if charge.expires is some(expiry) { now < expiry }
+    }
 }
 
-// It isn't withdrawn, and the amendment would leave it with no charge that has expired.
+// It isn't withdrawn or replaced, and the amendment would leave it with no charge that has expired.
 pub spec fn Offer.is_good_after(self, amendment: Amendment, now: Moment) -> Bool {
-  @withdrawal is none and @latest().charges.are_good_after(amendment, now)
+  @withdrawal is none and @replacement is none and @latest().charges.are_good_after(amendment, now)
 }

@@ -83,6 +83,12 @@ pub spec fn Threads.keeps(self, before: Threads) -> Bool {
   }
 }
 
+pub spec fn Threads.has_no_new_deal(self, before: Threads) -> Bool {
+  every at, now in @negotiations {
+    now.deal is none or before.negotiations.get(at)?.deal is not none
+  }
+}
+
 pub spec fn is_listed(listed: List<Size>?, at: Int) -> Bool {
   listed is some(positions) and any each in positions { each == at }
 }
@@ -119,6 +125,7 @@ pub fn Threads.waiting_for(edit self, shipment: Shipment) -> Size {
 pub fn Threads.find_or_open(edit self, reference: Name, shipment: Shipment) -> Size {
   claim result < @negotiations.size and @negotiations[result].has_shipment(shipment)
   claim @negotiations[result].has_reference(reference)
+  claim @has_no_new_deal(old self)
 
   key = (reference.key, key_of(shipment))
   if @by_both.get(key) is some(at) { return at }

@@ -33,7 +33,7 @@ pub fn decide(
 ) -> Verdict {
   require every at in addressed { at < offers.size }
 
-  // An expired or withdrawn offer never becomes a deal.
+  // An expired, withdrawn or replaced offer never becomes a deal.
   claim if result is :deal(fit) { addressed.has(fit.offer) and stands(offers[fit.offer], yes) }
 
   // Nobody is held to a price that they hadn't seen, or that differs from the one they gave.
@@ -64,10 +64,26 @@ pub fn decide(
     }
   }
 
+  // A replaced offer doesn't hold up a plain yes, once its replacement has reached the customer.
+  claim every at in addressed {
+    if is_plain_yes_to(offers[at], yes) and is_sole_survivor(at, offers, addressed, yes) {
+      result is :deal(fit) and fit.offer == at
+    }
+  }
+
   // A plain yes to the only offer is a deal, if that stands and the customer has all of it.
   claim if addressed.size == 1 and is_plain_yes_to(offers[addressed[0]], yes) { result is :deal(_) }
 
   candidates = meant_by(offers, addressed, yes, is_settled)
+  prove every at in addressed {
+    if is_plain_yes_to(offers[at], yes) and is_sole_survivor(at, offers, addressed, yes) {
+      candidates.size == 1 and candidates[0] == at
+    }
+  } by {
+    prove could_mean(offers[at], yes)
+    has_just_one(candidates, at)
+  }
+
   if candidates.is_empty() { return :fits_none }
   [only] = candidates else return :fits_several(candidates)
 
@@ -95,6 +111,7 @@ fn meant_by(
 ) -> List<Size> {
   require every at in addressed { at < offers.size }
   claim result.size <= addressed.size and every at in result { addressed.has(at) }
+  claim if addressed.all_distinct(at => at) { result.all_distinct(at => at) }
 
   // If it could mean an open offer, an ended one counts just when the yes may be late for it.
   claim if any at in addressed { could_mean(offers[at], yes) } {
@@ -106,6 +123,7 @@ fn meant_by(
   }
 
   fitting = addressed.filter(at => may_fit(offers[at], yes))
+  prove if addressed.all_distinct(at => at) { fitting.all_distinct(at => at) }
   open = fitting.filter(at => not is_known_to_have_ended(offers[at], yes))
   last_quoted = open.map(at => offers[at].versions[0].envelope.sent).max()
     else return without_outdated(
@@ -236,9 +254,10 @@ pub spec fn is_agreed(offer: Offer, yes: Yes) -> Bool {
     and any at in 0..offer.versions.size { is_what_they_accepted(offer, at, yes) }
 }
 
-// The offer isn't withdrawn or in doubt, and every charge outlasts the acceptance's journey.
+// The offer isn't withdrawn, replaced or in doubt, and every charge outlasts the yes's journey.
 spec fn stands(offer: Offer, yes: Yes) -> Bool {
   offer.withdrawal is none
+    and offer.replacement is none
     and not offer.is_in_doubt()
     and every _, charge in offer.versions[offer.versions.size - 1].charges.by_key {
       if charge.expires is some(expiry) { yes.envelope.received < expiry }
@@ -290,6 +309,7 @@ spec fn may_have_any_total(versions: [Version], yes: Yes) -> Bool {
 pub spec fn could_mean(offer: Offer, yes: Yes) -> Bool {
   (fits(offer, yes) or may_have_any_total(offer.versions, yes) or offer.is_in_doubt())
     and (if offer.withdrawal is some(withdrawal) { yes.envelope.sent <= withdrawal.received })
+    and (if offer.replacement_received is some(received) { yes.envelope.sent <= received })
     and (offer.is_in_doubt()
       or not customer_had(offer.versions, yes)
       or every _, charge in offer.versions[offer.versions.size - 1].charges.by_key {
@@ -298,18 +318,36 @@ pub spec fn could_mean(offer: Offer, yes: Yes) -> Bool {
 }
 
 // The yes fits the offer, but was sent less than 72 hours after its first charge expired. No
-// withdrawal of it had reached the customer.
+// withdrawal or replacement of it had reached the customer.
 pub spec fn has_just_missed(offer: Offer, yes: Yes) -> Bool {
   fits(offer, yes)
     and (if offer.withdrawal_received is some(received) { yes.envelope.sent <= received })
+    and (if offer.replacement_received is some(received) { yes.envelope.sent <= received })
     and offer.latest().charges.first_expiry() is some(expiry)
     and expiry <= yes.envelope.sent
     and yes.envelope.sent - expiry < 72h
 }
 
+// The customer knew that each of the others had been replaced.
+pub spec fn is_sole_survivor(at: Int, offers: [Offer], addressed: [Size], yes: Yes) -> Bool {
+  addressed.all_distinct(each => each) and every other_at in addressed {
+    other_at == at or (offers.get(other_at) is some(other) and knew_it_was_replaced(other, yes))
+  }
+}
+
+proof fn has_just_one(positions: [Size], at: Size) {
+  require positions.all_distinct(each => each) and positions.has(at)
+  require every each in positions { each == at }
+  claim positions.size == 1 and positions[0] == at
+}
+
+pub spec fn knew_it_was_replaced(offer: Offer, yes: Yes) -> Bool {
+  offer.replacement_received is some(received) and received < yes.envelope.sent
+}
+
 // The other offer is a fresh quote that the yes could mean: it was first sent once this one
 // expired.
-pub spec fn is_replaced_by(offer: Offer, other: Offer, yes: Yes) -> Bool {
+pub spec fn gives_way_to(offer: Offer, other: Offer, yes: Yes) -> Bool {
   could_mean(other, yes)
     and offer.latest().charges.first_expiry() is some(expiry)
     and expiry <= other.versions[0].envelope.sent
@@ -317,7 +355,7 @@ pub spec fn is_replaced_by(offer: Offer, other: Offer, yes: Yes) -> Bool {
 
 pub spec fn may_be_late_for(offer: Offer, offers: [Offer], addressed: [Size], yes: Yes) -> Bool {
   has_just_missed(offer, yes) and every at in addressed {
-    if offers.get(at) is some(other) { not is_replaced_by(offer, other, yes) }
+    if offers.get(at) is some(other) { not gives_way_to(offer, other, yes) }
   }
 }
 
