@@ -17,6 +17,7 @@ pub fn letters_and_digits(key: Str) -> Text {
 
   var kept = ""
   for each in key.chars {
+    // The text never outgrows the key, so adding to it can't panic.
     invariant kept.size + _rest.size <= key.size
 
     if unicode.is_letter(each) or unicode.is_digit(each) { kept.push_char(each) }
