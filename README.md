@@ -36,7 +36,7 @@ Every message has a unique `id`, a `type`, the time it was `sent` and, if that's
 | `type` | From | Needs | May have |
 |-|-|-|-|
 | `request` | the customer | `origin`, `destination`, `cargo` | `reference` |
-| `offer` | the desk | `reference`, `origin`, `destination`, `cargo`, `charges` | `expires`, for the charges that give none |
+| `offer` | the desk | `reference`, `origin`, `destination`, `cargo`, `charges` | `expires`, for the charges that give none, and `replaces`, the id of one earlier offer |
 | `amendment` | the desk | an address, and `charges` or `remove` | both of those |
 | `withdrawal` | the desk | an address | |
 | `acceptance` | the customer | an address | `total`, in every currency, as in `{"USD":"4560.40","EUR":"430"}` |
@@ -60,15 +60,21 @@ Any other name is a new charge. So "Fule" is still billed beside "Fuel", with no
 A negotiation is one reference, route and cargo. It can have several offers, and at most one deal. An acceptance is a deal if all of these hold, and is flagged otherwise:
 
 - It fits exactly one offer, by its address and its total. Offers that the customer could know had ended are passed over, unless the yes may be a late one, as below. Any total fits an offer if the log can't tell what the customer had of it.
-- When it arrived, the offer hadn't been withdrawn, and none of its charges had expired.
+- When it arrived, the offer hadn't been withdrawn or replaced, and none of its charges had expired.
 - The offer and all its amendments had reached the customer before it was sent.
 - The prices that it accepts are the current ones. Its `total` says which it accepts, or else its `refers_to` does, or else they're the latest.
 - The offer isn't *in doubt*. An amendment or a withdrawal that fits two offers, fits none or can't be applied puts the offers that it may have meant in doubt, until a ruling lifts its doubt or the log is corrected.
 
+**A revised quote.** An offer that gives `replaces` ends the offer that it names from the moment it's sent, and no other. It's an ordinary offer, and takes nothing from the old one, not even its doubt. The two may be in different negotiations. The new offer is then in both, for `--turns` and for crossings.
+- The old one is listed as "replaced by o2", even if it had expired. If it was already withdrawn or replaced, it stays as it was.
+- An amendment or a withdrawal whose address fits both goes to the new one. So does a yes, once the new one has reached the customer. Until then the yes may still mean the old one, so it isn't taken as a yes to an alternative.
+- A yes, an amendment or a withdrawal that picks out the old one is flagged.
+- If the old one was agreed, the deal stands and the new offer is flagged.
+
 **A late yes.** Where a yes would pass over an expired offer in favor of others that it fits, the expired one still counts if all of these hold. The yes is then flagged as fitting them all.
 - The yes was sent less than 72 hours after that offer expired, which is when its first charge did.
-- Each of those others was first sent before that moment. One sent at it or later is a fresh quote, and replaces the expired one.
-- Its negotiation has no deal, and no withdrawal of it had reached the customer.
+- Each of those others was first sent before that moment. One sent at it or later is a fresh quote, and the yes passes over the expired one.
+- Its negotiation has no deal, and no withdrawal or replacement of it had reached the customer.
 
 Outside those limits, a yes that was meant for the expired offer can be a deal on another, with no flag. A `total` or a `refers_to` still rules the expired one out, even if the total comes from a mistyped amendment to it. A withdrawal or a new price that was meant for it, and has no `refers_to`, goes to the open offer.
 
@@ -107,10 +113,10 @@ A *loose* change is an amendment or a withdrawal that fitted several offers, fit
 | `meant` | a loose change | Lifts its doubt likewise, and makes it to each named offer, with its own times, whatever its address. Its id then leads to just those. |
 | `meant` | a flagged yes | Judges it again with its own times, as if the named offer were the only one at its address. So an offer that expired after the yes arrived can be a deal. |
 
-An offer stays in doubt while other messages cast it. Rulings override the rules above on doubt, mistyped references, late yeses and yeses that fit several offers, and no others. A yes's `total` or `refers_to` still says which prices it accepts. If it gives neither, it accepts the latest, so check that those are what the customer meant before you rule.
+An offer stays in doubt while other messages cast it. Rulings override the rules above on doubt, mistyped references, late yeses and yeses that fit several offers, and no others. A yes's `total` or `refers_to` still says which prices it accepts. If it gives neither, or a total that the latest prices share with older ones, it accepts the latest. So check that those are what the customer meant before you rule.
 
 **Refusals.** `void` or `meant` is refused if the message is of the wrong kind, or already had either carried out. `meant` is also refused if:
-- a named offer is withdrawn, or its negotiation has a deal
+- a named offer is withdrawn or replaced, or its negotiation has a deal
 - that offer, or an amendment made to it, comes after the message
 - the amendment can't be applied to it
 - the ruling names several offers for a yes, or the yes would still make no deal.
@@ -133,23 +139,25 @@ Proved for all inputs, starting from the messages that a log's lines are read as
 **Which offers a message reaches**
 - A log that isn't refused gives as many messages as it has lines that aren't blank, and each is handled once. A yes is handled after all that the desk had sent by the time it arrived, and before the rest.
 - An offer is filed with its own charges, reference, route and cargo. An address finds every offer that agrees with all that it gives, and no others. The id of an offer, or of an amendment that was made to it, leads to that offer, and to no other that it wasn't made to and that isn't in doubt.
-- Until a ruling says otherwise, an amendment or a withdrawal is made only to an offer at its address. Each offer there that hasn't expired or been withdrawn is changed, or else is in doubt, and so is each that the amendment would renew.
+- Until a ruling says otherwise, an amendment or a withdrawal is made only to an offer at its address. Each offer there that hasn't expired or been withdrawn or replaced is changed, or else is in doubt, and so is each that the amendment would renew.
 - If there's no offer at its address, each one that it refers to, or that has its reference's letters and digits, or its route and cargo, is in doubt. If it gives only an origin, a destination and a cargo, any two of them are enough. An offer that had ended may instead fall into doubt when it's next amended.
-- Nothing takes back a withdrawal, and only a ruling lifts a doubt.
+- An offer is replaced just when another names it in `replaces`. The new offer leaves all other offers as they were, and doesn't start in doubt.
+- Nothing takes back a withdrawal or a replacement, and only a ruling lifts a doubt.
 
 **Deals**
 - Every deal was made by a yes that was addressed to its offer, or was ruled to mean it, and has the charges that the offer had when the yes arrived. By then none of them had expired, and the offer wasn't withdrawn. Nor was it in doubt when the deal was made.
+- A yes that arrives once an offer's replacement has been sent is never a deal on that offer, even by a ruling.
 - The offer and all its amendments up to then had reached the customer before they said yes. If the yes gives a total, the deal comes to exactly that. If it gives only a `refers_to`, the deal has the prices that the offer had as of that message. With a ruling, they may be the prices that the message gave another offer.
 - A yes that fits two offers is flagged, unless the customer could be sure that all but one had ended.
 - A yes that may be a late one, as set out above, is never a deal without a ruling.
-- A yes with no `refers_to` is a deal if there's just one offer at its address, that one stands and had reached the customer in full, any total is its current one, and its negotiation has no deal yet.
+- A yes with no `refers_to` is a deal on an offer at its address if that one stands and had reached the customer in full, any total is its current one, and its negotiation has no deal yet. That's provided each other offer there, if any, has a replacement that had reached the customer.
 - No later message changes a deal, and nor does a ruling.
 
 **Rulings**
 - A ruling that's refused or only notes changes no offer, doubt or deal. `noted` is never refused, and nor is `void` on a loose change that isn't yet void or meant.
 - A message is settled just when a ruling on it was carried out.
 - `void` or `meant` on a change is carried out only if it's loose, and lifts its doubt and no other message's. An offer is in doubt just while a doubt on it hasn't been lifted, since the first such.
-- A meant change is made to each named offer and no other. None of them was withdrawn or had a deal beside it.
+- A meant change is made to each named offer and no other. None of them was withdrawn or replaced, or had a deal beside it.
 - A meant yes was flagged, and its deal is on the one offer that the ruling names.
 
 **The report**
@@ -161,14 +169,16 @@ Proved for all inputs, starting from the messages that a log's lines are read as
 Only tested:
 - reading the file, reading a line as a message, which names count as the same, and picking out a reference's letters and digits
 - which negotiations a message or a ruling is listed in, and so whether two that crossed are in the same one
-- that a change which can be placed is made, and doesn't just cast doubt, and which other expired or withdrawn offers it may mean
+- that a change which can be placed is made, and doesn't just cast doubt, and which other expired, withdrawn or replaced offers it may mean
 - that any other good yes is a deal, such as one that picks its offer by `refers_to` or by its total, or passes over an expired one
+- that a change to a replaced offer is flagged, and so is an offer that replaces an agreed one
+- that a log without `replaces` gives the report that it did before there was such a field
 - that a good `meant` is carried out, and that one is refused if an offer or an amendment came after its message
 - what a message that refers to a void or meant change resembles
 - the report's wording: amounts and times as text, the charges under a deal, each flag's and ruling's lines, that a settled flag keeps its wording, the last line, and `--turns`.
 
-src/truth.tests plays out thousands of negotiations in which every message's meaning is known. They have two currencies, requests, mistyped addresses, late yeses, misspelled charges, messages that overtake each other and amendments that can't be applied. It checks that each deal that's printed really happened, that a flag gives the price that the customer really accepted, and that messages and crossings are told in the right negotiation. It checks the deals again after truthful rulings, and checks that random rulings keep every deal and flag.
+src/truth.tests plays out thousands of negotiations in which every message's meaning is known. They have two currencies, requests, revised quotes, mistyped addresses, late yeses, misspelled charges, messages that overtake each other and amendments that can't be applied. It checks that each deal that's printed really happened, that a flag gives the price that the customer really accepted, and that messages and crossings are told in the right negotiation. It checks the deals again after truthful rulings, and checks that random rulings keep every deal and flag.
 
-The people there never mean an ended offer without naming it, unless they're renewing it or their late yes is within the limits above. A misspelled charge that they give in full is within its limits too, and a mistyped address still resembles its offer. Nobody rules on a yes to older prices whose line doesn't say so.
+The people there never mean an ended offer without naming it, unless they're renewing it or their late yes is within the limits above. A misspelled charge that they give in full is within its limits too, and a mistyped address still resembles its offer. Nobody rules on a yes to older prices whose line doesn't say so, or replaces an offer in the minute that they changed it.
 
-A million messages take 10 to 20 seconds and 2 GB, and 10,000 rulings on them add next to nothing. It's slower if messages give only an address that thousands of quotes share, such as one route and cargo: 2,500 such quotes take a second, and 25,000 take a minute and a half. If those quotes never expire, each yes is also flagged under all the earlier ones, and 3,000 make a report of over 300 MB. Each charge that an amendment adds is compared with each that the offer has, so adding 5,000 to an offer of 5,000 takes a third of a second, and 25,000 to 25,000 takes 8 seconds. Every doubt is kept in case a ruling lifts an earlier one, so 3,000 changes that each fit 3,000 offers take half a second and 270 MB.
+A million messages take 10 to 20 seconds and 2 GB, and 10,000 rulings on them add next to nothing. A million revisions of one quote take 7 seconds and 2.7 GB. It's slower if messages give only an address that thousands of quotes share, such as one route and cargo: 2,500 such quotes take a second, and 25,000 take a minute and a half. If those quotes never expire, each yes is also flagged under all the earlier ones, and 3,000 make a report of over 300 MB. Each charge that an amendment adds is compared with each that the offer has, so adding 5,000 to an offer of 5,000 takes a third of a second, and 25,000 to 25,000 takes 8 seconds. Every doubt is kept in case a ruling lifts an earlier one, so 3,000 changes that each fit 3,000 offers take half a second and 270 MB.
