@@ -128,7 +128,7 @@ A refused ruling is flagged with its reason, and can itself be noted.
 Each ruling is listed among the flags, in each negotiation of its message and of the offers that it names, or else under "In no negotiation". A message that's `meant` joins those offers' negotiations at its own time, and is checked for crossings there. `--turns` lists a ruling at its time, with what it did to each of that negotiation's offers.
 
 ## What's proved, and what's tested
-Proved for all inputs, starting from the messages that a log's lines are read as:
+The rules below are proved for every log, once its lines have been read as messages. They go by what each message says, and not by what its sender meant. So a yes or a change that fits the wrong offer can still lead to a wrong deal, and [REVIEWS.md](REVIEWS.md) has examples.
 
 **Charges and totals**
 - An amendment that's applied leaves alone every charge that it doesn't name, and sets those that it names as it says. A charge that it adds without an expiry gets the one described above.
@@ -138,44 +138,52 @@ Proved for all inputs, starting from the messages that a log's lines are read as
 
 **Which offers a message reaches**
 - A log that isn't refused gives as many messages as it has lines that aren't blank, and each is handled once. A yes is handled after all that the desk had sent by the time it arrived, and before the rest.
-- An offer is filed with its own charges, reference, route and cargo. An address finds every offer that agrees with all that it gives, and no others. The id of an offer, or of an amendment that was made to it, leads to that offer, and to no other that it wasn't made to and that isn't in doubt.
-- Until a ruling says otherwise, an amendment or a withdrawal is made only to an offer at its address. Each offer there that hasn't expired or been withdrawn or replaced is changed, or else is in doubt, and so is each that the amendment would renew.
-- If there's no offer at its address, each one that it refers to, or that has its reference's letters and digits, or its route and cargo, is in doubt. If it gives only an origin, a destination and a cargo, any two of them are enough. An offer that had ended may instead fall into doubt when it's next amended.
-- An offer is replaced just when another names it in `replaces`. The new offer leaves all other offers as they were, and doesn't start in doubt.
+- An offer is filed with its own charges, reference, route and cargo. An address finds every offer that agrees with all that it gives, and no others.
+- A `refers_to` finds each offer that the named message made or amended. Any other offer that it finds is in doubt.
+- Until a ruling says otherwise, an amendment or a withdrawal is made only to an offer at its address. Each offer there that hasn't ended is either changed or in doubt, and so is each that the amendment would renew. An offer has *ended* if it has expired, or been withdrawn or replaced.
+- A change that fits no offer casts doubt on each one that it refers to, that has its reference's letters and digits, or that has its route and cargo. If it gives only an origin, a destination and a cargo, any two of them are enough. An offer that had ended may instead fall into doubt when it's next amended.
+- An offer is replaced just when another names it in `replaces`. The new offer changes no offer but that one, and doesn't start in doubt.
 - Nothing takes back a withdrawal or a replacement, and only a ruling lifts a doubt.
 
 **Deals**
 - Every deal was made by a yes that was addressed to its offer, or was ruled to mean it, and has the charges that the offer had when the yes arrived. By then none of them had expired, and the offer wasn't withdrawn. Nor was it in doubt when the deal was made.
-- A yes that arrives once an offer's replacement has been sent is never a deal on that offer, even by a ruling.
-- The offer and all its amendments up to then had reached the customer before they said yes. If the yes gives a total, the deal comes to exactly that. If it gives only a `refers_to`, the deal has the prices that the offer had as of that message. With a ruling, they may be the prices that the message gave another offer.
+- A yes that arrives once an offer's replacement has been sent is never a deal on that offer, even by a ruling. It can be a deal on another offer that it fits.
+- The offer and all its amendments up to then had reached the customer before they said yes. If the yes gives a total, the deal comes to exactly that. If it gives a `refers_to` and no total, the deal has the prices that the offer had as of that message. With a ruling, they may be the prices that the message gave another offer.
 - A yes that fits two offers is flagged, unless the customer could be sure that all but one had ended.
 - A yes that may be a late one, as set out above, is never a deal without a ruling.
-- A yes with no `refers_to` is a deal on an offer at its address if that one stands and had reached the customer in full, any total is its current one, and its negotiation has no deal yet. That's provided each other offer there, if any, has a replacement that had reached the customer.
+- A yes with no `refers_to` is a deal on an offer at its address if all of these hold:
+  - The offer hasn't ended, isn't in doubt, and had reached the customer with all its amendments.
+  - The yes gives the offer's current total, or none.
+  - The negotiation has no deal yet.
+  - Any other offer at that address has a replacement that had reached the customer.
 - No later message changes a deal, and nor does a ruling.
 
 **Rulings**
 - A ruling that's refused or only notes changes no offer, doubt or deal. `noted` is never refused, and nor is `void` on a loose change that isn't yet void or meant.
 - A message is settled just when a ruling on it was carried out.
-- `void` or `meant` on a change is carried out only if it's loose, and lifts its doubt and no other message's. An offer is in doubt just while a doubt on it hasn't been lifted, since the first such.
+- `void` or `meant` on a change is carried out only if it's loose, and lifts its doubt and no other message's. An offer stays in doubt until every doubt on it is lifted, and no longer.
 - A meant change is made to each named offer and no other. None of them was withdrawn or replaced, or had a deal beside it.
 - A meant yes was flagged, and its deal is on the one offer that the ruling names.
 
 **The report**
 - Every negotiation is printed. Its outcome is AGREED just when it has a deal, and then names that deal's total, yes and offer, and any ruling that made it.
 - Every message is in a negotiation, or else is flagged or is a ruling. Each flagged message has its line in the report, whether it's open or settled.
-- Of a negotiation's messages other than rulings, every two that crossed are found, and no others. Printing each of them is only tested.
-- Once its options are read, the command exits with 0 or 1 only once it has printed the whole report. It's then 1 just when a flagged message isn't settled, or two in one negotiation crossed and the customer's isn't settled.
+- The search for crossings finds every two messages that crossed, and no others. That the report then lists each such pair in a negotiation is only tested.
+- Given a log, the command exits with 0 or 1 only after printing the whole report. It's 1 just when a flagged message isn't settled, or two in one negotiation crossed and the customer's isn't settled.
 
 Only tested:
-- reading the file, reading a line as a message, which names count as the same, and picking out a reference's letters and digits
+- reading the file, reading a line as a message, which logs are refused, which names count as the same, and picking out a reference's letters and digits
+- the order of the desk's messages that have the same time
 - which negotiations a message or a ruling is listed in, and so whether two that crossed are in the same one
-- that a change which can be placed is made, and doesn't just cast doubt, and which other expired, withdrawn or replaced offers it may mean
+- that a change which fits one offer is made to it, and that one which fits several is flagged and made to none
+- which ended offers a change passes over, and so which expired offer an amendment renews
+- that an offer isn't put in doubt without cause, and which changes count as loose
 - that any other good yes is a deal, such as one that picks its offer by `refers_to` or by its total, or passes over an expired one
 - that a change to a replaced offer is flagged, and so is an offer that replaces an agreed one
 - that a log without `replaces` gives the report that it did before there was such a field
 - that a good `meant` is carried out, and that one is refused if an offer or an amendment came after its message
 - what a message that refers to a void or meant change resembles
-- the report's wording: amounts and times as text, the charges under a deal, each flag's and ruling's lines, that a settled flag keeps its wording, the last line, and `--turns`.
+- the report's wording: amounts and times as text, the charges under a deal, the offers under "No deal", each flag's and ruling's lines, that a settled flag keeps its wording, the last line, and `--turns`.
 
 src/truth.tests plays out thousands of negotiations in which every message's meaning is known. They have two currencies, requests, revised quotes, mistyped addresses, late yeses, misspelled charges, messages that overtake each other and amendments that can't be applied. It checks that each deal that's printed really happened, that a flag gives the price that the customer really accepted, and that messages and crossings are told in the right negotiation. It checks the deals again after truthful rulings, and checks that random rulings keep every deal and flag.
 
