@@ -584,3 +584,60 @@ test "a meant yes whose total two versions have accepts the later one's charges"
   ]
   expect report_of(lines).text.contains("as r1 ruled.\n    All-in  USD  900.00")
 }
+
+// Q-2's fuel price is sent as a1, under Q-1, which has no such charge.
+fn misaddressed_fuel() -> List<Text> {
+  charges = `"charges":[{"name":"Freight","amount":"2000.00","currency":"USD"},`
+    + `{"name":"Fuel","amount":"100.00","currency":"USD"}]`
+  [
+    line("offer", "o1", at(4), at(4), [q1, tiles, expires(at(15, 17)), freight(1000)]),
+    line("offer", "o2", at(4), at(4), [q2, tiles, expires(at(15, 17)), charges]),
+    amend("a1", at(4, 10), [q1, `"charges":[{"name":"Fuel","amount":"150.00"}]`]),
+  ]
+}
+
+fn fuel_meant_o2() -> Text { ruling("r1", at(4, 12), "a1", meant(["o2"])) }
+
+test "an amendment isn't moved away from a withdrawal that refers to it" {
+  lines = misaddressed_fuel()
+    + [withdraw("w1", at(4, 11), [refers_to("a1")]), fuel_meant_o2(), yes("y1", at(4, 13), [q2])]
+  text = """
+    Q-1: Shanghai to Rotterdam, 2 x 40HC tiles
+      No deal.
+        Offer o1: USD 1,000.00, withdrawn by w1.
+      FLAG: amendment a1 casts doubt on offer o1: "Fuel" is a new charge, so it needs an amount and a currency.
+      FLAG: ruling r1 on a1 is refused: w1 refers to it, and went to offer o1.
+
+    Q-2: Shanghai to Rotterdam, 2 x 40HC tiles
+      AGREED at USD 2,100.00, when y1 accepted offer o2.
+        Freight  USD  2,000.00  expires 2027-01-15 17:00 UTC
+        Fuel     USD    100.00  expires 2027-01-15 17:00 UTC
+      FLAG: ruling r1 on a1 is refused: w1 refers to it, and went to offer o1.
+
+    2 negotiations: 1 agreed, 2 flagged for a person.
+
+    """
+  expect report_of(lines) == Report { text, has_flags: true }
+}
+
+test "nor from a new price that refers to it" {
+  price = amend("a2", at(4, 11), [refers_to("a1"), `"charges":[{"name":"Freight","amount":1800}]`])
+  lines = misaddressed_fuel() + [price, fuel_meant_o2(), yes("y1", at(4, 13), [q1])]
+  text = """
+    Q-1: Shanghai to Rotterdam, 2 x 40HC tiles
+      No deal.
+        Offer o1: USD 1,800.00, in doubt since a1.
+      FLAG: amendment a1 casts doubt on offer o1: "Fuel" is a new charge, so it needs an amount and a currency.
+      FLAG: ruling r1 on a1 is refused: a2 refers to it, and went to offer o1.
+      FLAG: acceptance y1 makes no deal: a1 may have changed or withdrawn offer o1.
+
+    Q-2: Shanghai to Rotterdam, 2 x 40HC tiles
+      No deal.
+        Offer o2: USD 2,100.00, good until 2027-01-15 17:00 UTC.
+      FLAG: ruling r1 on a1 is refused: a2 refers to it, and went to offer o1.
+
+    2 negotiations: 0 agreed, 2 flagged for a person.
+
+    """
+  expect report_of(lines) == Report { text, has_flags: true }
+}
