@@ -369,7 +369,7 @@ spec fn Book.is_still_loose(self, id: Text) -> Bool {
 
 // A ruling that's refused or only notes leaves every offer and doubt alone. Any other lifts the
 // doubt of its own message and no other's, and does to the offers that it names what that message
-// says.
+// says. It moves no amendment away from a follow-up that has gone to an offer for good.
 spec fn Book.took_ruling(self, before: Book, ruling: Ruling, effect: Effect) -> Bool {
   match effect {
     :flagged(_) => @has_offers_of(before)
@@ -386,8 +386,12 @@ spec fn Book.took_ruling(self, before: Book, ruling: Ruling, effect: Effect) -> 
           and @offers_by_id.get(ruling.on)?.size == 0
         :meant(ids) => not before.decided_by.has(on) and match outcome {
           :noted | :voided => false
-          :amended(_) | :withdrew(_) =>
-            turn.is_loose() and @lifts_just(before, on) and @changes_just(before, turn.message, ids)
+          :amended(_) | :withdrew(_) => turn.is_loose()
+            and @lifts_just(before, on)
+            and @changes_just(before, turn.message, ids)
+            and (if turn.message.body is :amendment(_, _) {
+              not before.has_placed_follow_up(ruling.on)
+            })
           :agreed(at, version) => identical(@offers, before.offers)
             and identical(@lifted, before.lifted)
             and turn.effect is :flagged(_)
@@ -395,6 +399,23 @@ spec fn Book.took_ruling(self, before: Book, ruling: Ruling, effect: Effect) -> 
         }
       }
     else => false
+  }
+}
+
+// An amendment or a withdrawal refers to this id, and no ruling can move it, since it wasn't loose
+// or has been meant.
+spec fn Book.has_placed_follow_up(self, id: Text) -> Bool {
+  any turn in @turns {
+    @change_placed_by(turn)?.body is some(:amendment(address, _) | :withdrawal(address))
+      and address.refers_to == id
+  }
+}
+
+spec fn Book.change_placed_by(self, turn: Turn) -> Message? {
+  match turn.effect {
+    :ruled(on, :amended(_) | :withdrew(_)) => @turns.get(on)?.message
+    :flagged(:fits_several(_) | :fits_none(_) | :misfit(_, _)) => none
+    else => turn.message
   }
 }
 
