@@ -3,6 +3,7 @@
 ## Open questions about the spec
 1. **Should an offer that replaces an agreed one be flagged?** For now it is, in both offers' negotiations, like any later change to the agreed offer. The deal stands. The new offer is still an ordinary one, so under another reference it can become a second deal.
 2. **Should a plain yes pass over the old offer while the revised quote is still on its way?** For now it doesn't, as with a withdrawal, since the customer may well mean the old one. If the yes fits an alternative too, it's flagged as fitting both.
+3. **Should a loose follow-up that's already been ruled `meant` stop a `meant` on the amendment that it refers to?** For now it does, since it can no longer be moved. One that's void, or yet to be ruled on, doesn't, even if a follow-up of its own would stop a `meant` on it.
 
 ## Rules that must always hold
 1. An amendment changes only the charges it names.
@@ -22,6 +23,7 @@
 15. A yes that arrives after an offer was replaced is never a deal on that offer.
 16. `replaces` ends only the offer that it names.
 17. A log without `replaces` gives the same report as it did before there was such a field.
+18. A ruling never moves an amendment away from a follow-up that can't itself be moved.
 
 ## Other rules
 - A yes that crossed an amendment makes no deal. The report gives the charges that the customer said yes to and the price that the desk had moved to, and a person decides. If they may have meant an amendment that they didn't surely have in full, it names that one, and gives the charges that they did have.
@@ -53,7 +55,7 @@
 - An amendment that comes after a withdrawal, a replacement or a deal is flagged, and `--turns` doesn't list its charges. A withdrawn or replaced offer is listed at its last price, even one from after it ended.
 - A flag stays open even if a later acceptance makes a deal. Only a ruling on its message settles it, and its wording stays as it was.
 - An offer is in doubt since the first message to have cast doubt on it, of those that still do. One that only resembled an ended offer casts its doubt when that offer is next amended, even by a ruling.
-- A `meant` that names several offers is carried out on all of them or on none. If it could be refused for several reasons, the flag gives one.
+- A `meant` that names several offers is carried out on all of them or on none. If it could be refused for several reasons, the flag gives one. It gives a follow-up only if there's no other, and names the first to have gone to an offer.
 - Whether an offer or an amendment comes after a ruling's message goes by the order above. An amendment that a ruling made counts at its own time, so loose amendments to one offer have to be ruled on oldest first.
 - A ruling makes no deal of a yes that has no `total`, and refers to a void amendment or to another offer's different prices.
 - Doubt that was cast after a yes arrived stops a ruling on that yes, so the loose change has to be ruled on first.

@@ -119,9 +119,10 @@ An offer stays in doubt while other messages cast it. Rulings override the rules
 - a named offer is withdrawn or replaced, or its negotiation has a deal
 - that offer, or an amendment made to it, comes after the message
 - the amendment can't be applied to it
+- the amendment has a *follow-up*, which is an amendment or a withdrawal that gives it as its `refers_to`, and that one isn't loose or has itself been ruled `meant`
 - the ruling names several offers for a yes, or the yes would still make no deal.
 
-A refused ruling is flagged with its reason, and can itself be noted.
+A refused ruling is flagged with its reason, and can itself be noted. It stops no deal, so an offer that the amendment was meant for can still be agreed without it. If the reason is a follow-up, as in "w1 refers to it, and went to offer o1", the cure is to correct the amendment's address in the log, and take the ruling out. A follow-up that's still loose is no obstacle: rule on the amendment, and then on the follow-up.
 
 **In the report,** a ruling that's carried out settles its message's flag, which is printed as before with SETTLED for FLAG. On a customer's message, it also settles that message's crossings. The exit status and the last line's counts go by open flags only.
 
@@ -163,6 +164,7 @@ The rules below are proved for every log, once its lines have been read as messa
 - A message is settled just when a ruling on it was carried out.
 - `void` or `meant` on a change is carried out only if it's loose, and lifts its doubt and no other message's. An offer stays in doubt until every doubt on it is lifted, and no longer.
 - A meant change is made to each named offer and no other. None of them was withdrawn or replaced, or had a deal beside it.
+- No amendment is meant once it has a follow-up that isn't loose, or that has itself been meant.
 - A meant yes was flagged, and its deal is on the one offer that the ruling names.
 
 **The report**
@@ -182,6 +184,7 @@ Only tested:
 - that a change to a replaced offer is flagged, and so is an offer that replaces an agreed one
 - that a log without `replaces` gives the report that it did before there was such a field
 - that a good `meant` is carried out, and that one is refused if an offer or an amendment came after its message
+- which follow-up a refusal names
 - what a message that refers to a void or meant change resembles
 - the report's wording: amounts and times as text, the charges under a deal, the offers under "No deal", each flag's and ruling's lines, that a settled flag keeps its wording, the last line, and `--turns`.
 

@@ -21,6 +21,7 @@ pub type Book {
   similar_by_turn: Map<Size, List<Size>> = Map(),  // What a loose change fitted or resembled.
   decided_by: Map<Size, Size> = Map(),  // For a turn that's void or meant, that ruling's turn.
   lifted: Set<Size> = Set(),  // Those of them that were loose changes, and cast no more doubt.
+  follow_ups: Map<Text, Placement> = Map(),  // The first change to refer to this id and be placed.
 }
   // Each offer is in one negotiation, which lists it once.
   claim @homes.size == @offers.size
@@ -66,6 +67,18 @@ pub type Book {
     every version in offer.versions { not @is_still_loose(version.envelope.id) }
   }
 
+  // No follow-up is overlooked once it has gone to an offer, by itself or by a later ruling.
+  claim every at, turn in @turns {
+    if turn.effect is :ruled(on, :amended(_) | :withdrew(_)) { on < at }
+  }
+
+  claim every turn in @turns {
+    if @change_placed_by(turn)?.body is some(:amendment(address, _) | :withdrawal(address))
+        and address.refers_to is some(id) {
+      @follow_ups.has(id)
+    }
+  }
+
   // A message is settled just when a ruling on it was carried out.
   claim every turn in @turns {
     if turn.effect is :ruled(on, _) { @settled.has(on) }
@@ -104,6 +117,9 @@ pub type Book {
   claim every at in @strays { @turns.get(at)?.effect is some(:flagged(_) | :ruled(_, _)) }
 
 pub data Turn { message: Message, effect: Effect }
+
+// The turn of an amendment or a withdrawal, and an offer that it went to.
+pub data Placement { turn: Size, offer: Size }
 
 // Turns, negotiations, offers and their versions are known by their positions.
 pub type Effect =
@@ -593,6 +609,11 @@ fn Book.record(edit self, take turn: Turn) {
   }
 
   if turn.effect is :ruled(on, _) { @settled.add(on) }
+  if turn.placement(@turns.size) is some(placement) {
+    change = if turn.effect is :ruled(on, _) { @turns[on].message } else { turn.message }
+    if change.refers_to() is some(id) { _ = @follow_ups.get_or_insert(id, placement) }
+  }
+
   @turns_by_id[turn.message.envelope.id] = @turns.size
   @turns.push(turn)
 }

@@ -415,7 +415,8 @@ spec fn Book.change_placed_by(self, turn: Turn) -> Message? {
   match turn.effect {
     :ruled(on, :amended(_) | :withdrew(_)) => @turns.get(on)?.message
     :flagged(:fits_several(_) | :fits_none(_) | :misfit(_, _)) => none
-    else => turn.message
+    :amended(_, _) | :withdrew(_) | :flagged(_) => turn.message
+    :requested(_) | :offered(_, _) | :agreed(_, _) | :ruled(_, _) => none
   }
 }
 

@@ -19,6 +19,7 @@ pub type Objection =
   | has_deal(offer: Size)
   | came_after(offer: Size, version: Size)
   | misfit(offer: Size, Misfit)
+  | followed_up(Placement)
   | several_offers
   | fits_none(offer: Size)
   | refused(Fit, Refusal, latest_version: Size)
@@ -93,11 +94,18 @@ fn Book.objection_to(self, decision: Decision, on: Size, named: [Size]) -> Objec
           and @is_yes_to(@turns[on].message, @offers[named[0]])))
   }
 
+  claim if decision is :meant(_)
+      and result is none
+      and @turns[on].message.body is :amendment(_, _) {
+    not @has_placed_follow_up(@turns[on].message.envelope.id)
+  }
+
   if decision is :noted { return none }
   turn = @turns[on]
   if decision is :void and not turn.is_loose() { return :not_loose }
   if not (turn.is_loose() or turn.is_flagged_yes()) { return :not_loose_or_flagged_yes }
   if @decided_by.get(on) is some(ruling) { return :already_decided(ruling) }
+  if decision is :void { return none }
 
   for at in named {
     if @has_moved_on(at, on) is some(objection) { return objection }
@@ -107,6 +115,8 @@ fn Book.objection_to(self, decision: Decision, on: Size, named: [Size]) -> Objec
     for at in named {
       _ = @offers[at].latest().charges.amended(amendment) catch e { return :misfit(at, e) }
     }
+
+    if @follow_ups.get(turn.message.envelope.id) is some(first) { return :followed_up(first) }
   }
 
   :acceptance(address, total) = turn.message.body else return none
@@ -121,6 +131,23 @@ fn Turn.is_loose(self) -> Bool {
 
 fn Effect.is_unplaced(self) -> Bool {
   self is :flagged(:fits_several(_) | :fits_none(_) | :misfit(_, _))
+}
+
+// The change that this turn, at this position, took to an offer. No later ruling can move it.
+fn Turn.placement(self, at: Size) -> Placement? {
+  match @effect {
+    :amended(offer, _) | :withdrew(offer) => Placement { turn: at, offer }
+    :flagged(problem)
+      if @message.kind() is :amendment | :withdrawal and not @is_loose() => Placement {
+        turn: at,
+        offer: problem.offers()[0],
+      }
+    :ruled(on, outcome) if outcome is :amended(_) | :withdrew(_) => Placement {
+      turn: on,
+      offer: outcome.offers()[0],
+    }
+    else => none
+  }
 }
 
 fn Turn.is_flagged_yes(self) -> Bool { @message.kind() is :acceptance and @effect is :flagged(_) }

@@ -170,6 +170,8 @@ fn why_not_ruled(book: Book, on: Size, objection: Objection) -> Text {
     }
     :misfit(offer, misfit) =>
       "it can't be applied to offer {book.offers[offer].id()}: {why_not(misfit)}"
+    :followed_up(first) =>
+      "{book.id_of(first.turn)} refers to it, and went to offer {book.offers[first.offer].id()}"
     :several_offers => "a yes can only mean one offer"
     :fits_none(offer) => "it doesn't fit what the customer had of offer {book.offers[offer].id()}"
     :refused(fit, refusal, latest) => why_refused(book, fit, refusal, latest)

@@ -641,3 +641,40 @@ test "nor from a new price that refers to it" {
     """
   expect report_of(lines) == Report { text, has_flags: true }
 }
+
+test "the refusal names the first follow-up to reach an offer, even if it came too late for it" {
+  lines = misaddressed_fuel() + [
+    withdraw("w0", at(4, 10), [q1]),
+    withdraw("stray", at(4, 10), [refers_to("a1"), lost]),
+    withdraw("w1", at(4, 11), [refers_to("a1")]),
+    amend("a2", at(4, 11, 30), [refers_to("a1"), freight(1800)]),
+    fuel_meant_o2(),
+  ]
+  expect objection(lines) == "w1 refers to it, and went to offer o1."
+}
+
+test "any other reason for refusal comes first, and the amendment can still be void" {
+  lines = misaddressed_fuel() + [withdraw("w1", at(4, 11), [refers_to("a1")])]
+  bare = line("offer", "o3", at(4), at(4), [`"reference":"Q-3"`, tiles, freight(1)])
+  expect objection(lines + [ruling("r1", at(5), "a1", meant(["o1"]))])
+    == "offer o1 was withdrawn by w1."
+  expect objection(lines + [bare, ruling("r1", at(5), "a1", meant(["o2", "o3"]))])
+    == `it can't be applied to offer o3: "Fuel" is a new charge, so it needs an amount and a currency.`
+  expect objection(lines + [ruling("r1", at(5), "a1", void)]) is none
+}
+
+test "a yes that refers to the amendment is no obstacle, nor is a change that refers to another" {
+  other = each(yes("x", at(4, 11), [refers_to("a1")]), withdraw("x", at(4, 11), [refers_to("o1")]))
+  expect objection(misaddressed_fuel() + [other, fuel_meant_o2()]) is none
+}
+
+test "a loose follow-up is no obstacle, until a ruling takes it to an offer" {
+  lines = misaddressed_fuel() + [withdraw("w1", at(4, 11), [refers_to("a1"), q2]), fuel_meant_o2()]
+  in_its_turn = lines + [ruling("r2", at(5), "w1", meant(["o2"]))]
+  expect gist(in_its_turn).has("Offer o2: USD 2,150.00, withdrawn by w1.")
+  expect not report_of(in_its_turn).has_flags
+
+  expect objection(lines + [ruling("r0", at(4, 11), "w1", each(noted, void))]) is none
+  expect objection(lines + [ruling("r0", at(4, 11), "w1", meant(["o1"]))])
+    == "w1 refers to it, and went to offer o1."
+}
