@@ -413,3 +413,71 @@ test "an offer that wasn't the agreed one can be replaced with no flag" {
   lines = [original(), alternative(), yes("y1", at(4, 12), [refers_to("alt")]), revised()]
   expect gist(lines) == ["AGREED at USD 1,700.00, when y1 accepted offer alt."]
 }
+
+fn december() -> Text {
+  offer("o0", at(-30), [q1, tiles, expires(at(-23, 17)), freight(900)])
+}
+
+fn january() -> Text {
+  offer("o1", at(4), [q1, tiles, expires(at(8, 17)), freight(1400)])
+}
+
+fn extend(id: Str, sent: Int, address: Str = q1) -> Text {
+  amend(id, sent, [address, extension(at(15, 17))])
+}
+
+test "an extension doesn't revive last month's price once this month's is replaced" {
+  revision = offer("o2", at(5), [q1b, tiles, expires(at(15, 17)), freight(1450), replaces("o1")])
+  lines = [december(), january(), revision, extend("a1", at(6)), yes("y1", at(7), [q1])]
+  text = """
+    Q-1: Shanghai to Rotterdam, 2 x 40HC tiles
+      No deal.
+        Offer o0: USD 900.00, in doubt since a1.
+        Offer o1: USD 1,400.00, replaced by o2.
+      FLAG: amendment a1 fits 2 offers, and casts doubt on each: o0, o1.
+      FLAG: acceptance y1 makes no deal: a1 may have changed or withdrawn offer o0.
+
+    Q-1B: Shanghai to Rotterdam, 2 x 40HC tiles
+      No deal.
+        Offer o2: USD 1,450.00, good until 2027-01-15 17:00 UTC.
+
+    2 negotiations: 0 agreed, 1 flagged for a person.
+
+    """
+  expect report_of(lines) == Report { text, has_flags: true }
+}
+
+test "nor once this month's is withdrawn" {
+  lines = [december(), january(), withdraw("w1", at(5), [q1]), extend("a1", at(6))]
+  text = """
+    Q-1: Shanghai to Rotterdam, 2 x 40HC tiles
+      No deal.
+        Offer o0: USD 900.00, in doubt since a1.
+        Offer o1: USD 1,400.00, withdrawn by w1.
+      FLAG: amendment a1 fits 2 offers, and casts doubt on each: o0, o1.
+      FLAG: acceptance y1 makes no deal: a1 may have changed or withdrawn offer o0.
+
+    1 negotiation: 0 agreed, 1 flagged for a person.
+
+    """
+  expect report_of(lines + [yes("y1", at(7), [q1])]) == Report { text, has_flags: true }
+}
+
+test "an extension renews a quote that was first sent after the other's withdrawal" {
+  lines = [
+    offer("o1", at(4), [q1, tiles, expires(at(15, 17)), freight(1000)]),
+    withdraw("w1", at(5), [q1]),
+    offer("o2", at(5, 10), [q1, tiles, expires(at(8, 17)), freight(1050)]),
+    extend("a1", at(9)),
+    yes("y1", at(10), [q1]),
+  ]
+  text = """
+    Q-1: Shanghai to Rotterdam, 2 x 40HC tiles
+      AGREED at USD 1,050.00, when y1 accepted offer o2.
+        Freight  USD  1,050.00  expires 2027-01-15 17:00 UTC
+
+    1 negotiation: 1 agreed, 0 flagged for a person.
+
+    """
+  expect report_of(lines) == Report { text, has_flags: false }
+}
