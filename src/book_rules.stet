@@ -261,7 +261,7 @@ spec fn Book.took_offer(
 }
 
 // Only an offer at the address is amended. Each one there that's good, or that the amendment would
-// make good, is amended, or else in doubt.
+// make good, is amended, or else in doubt. No stale price is revived.
 spec fn Book.took_amendment(
   self,
   before: Book,
@@ -275,7 +275,9 @@ spec fn Book.took_amendment(
       now.withdrawal == was.withdrawal
         and now.replacement == was.replacement
         and if now.versions.size != was.versions.size {
-          before.is_addressed(at, address) and now.is_amended(was, envelope, amendment)
+          before.is_addressed(at, address)
+            and now.is_amended(was, envelope, amendment)
+            and not before.is_stale_renewal(at, address, amendment, envelope.sent)
         } else {
           now.is_doubted_by(before.turns.size)
             or not before.is_addressed(at, address)
@@ -283,6 +285,23 @@ spec fn Book.took_amendment(
         }
     })
     and (before.has_offer_at(address) or @doubts_similar(before, envelope, address))
+}
+
+// The amendment would revive this offer, but also fits one that was only withdrawn or replaced
+// after this one was first sent, as any newer one must have been.
+spec fn Book.is_stale_renewal(
+  self,
+  at: Int,
+  address: Address,
+  amendment: Amendment,
+  now: Moment,
+) -> Bool {
+  @offers.get(at) is some(offer)
+    and not offer.is_good_at(now)
+    and offer.is_good_after(amendment, now)
+    and any other_at, other in @offers {
+      @is_addressed(other_at, address) and other.was_ended_after(offer.versions[0].envelope.sent)
+    }
 }
 
 // Only an offer at the address is withdrawn. Each good one there is withdrawn, or else in doubt.

@@ -306,3 +306,10 @@ pub spec fn Offer.is_good_at(self, now: Moment) -> Bool {
 pub spec fn Offer.is_good_after(self, amendment: Amendment, now: Moment) -> Bool {
   @withdrawal is none and @replacement is none and @latest().charges.are_good_after(amendment, now)
 }
+
+// It's withdrawn or replaced, but wasn't yet at that time.
+pub spec fn Offer.was_ended_after(self, time: Moment) -> Bool {
+  (@withdrawal is not none or @replacement is not none)
+    and (if @withdrawal is some(withdrawal) { time < withdrawal.sent })
+    and (if @replacement is some(replacement) { time < replacement.sent })
+}
