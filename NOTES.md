@@ -4,6 +4,7 @@
 1. **Should an offer that replaces an agreed one be flagged?** For now it is, in both offers' negotiations, like any later change to the agreed offer. The deal stands. The new offer is still an ordinary one, so under another reference it can become a second deal.
 2. **Should a plain yes pass over the old offer while the revised quote is still on its way?** For now it doesn't, as with a withdrawal, since the customer may well mean the old one. If the yes fits an alternative too, it's flagged as fitting both.
 3. **Should a loose follow-up that's already been ruled `meant` stop a `meant` on the amendment that it refers to?** For now it does, since it can no longer be moved. One that's void, or yet to be ruled on, doesn't, even if a follow-up of its own would stop a `meant` on it.
+4. **Should an extension pass over a newer withdrawn or replaced offer, if the expired one is in doubt?** For now it doesn't, though an offer in doubt otherwise counts as open. Or a second extension would go to the old price with no flag, and making the first void would let that be agreed.
 
 ## Rules that must always hold
 1. An amendment changes only the charges it names.
@@ -22,8 +23,8 @@
 14. A refused ruling changes no offer, doubt or deal.
 15. A yes that arrives after an offer was replaced is never a deal on that offer.
 16. `replaces` ends only the offer that it names.
-17. A log without `replaces` gives the same report as it did before there was such a field.
-18. A ruling never moves an amendment away from a follow-up that can't itself be moved.
+17. A ruling never moves an amendment away from a follow-up that can't itself be moved.
+18. Without a ruling, no amendment revives an expired offer if it also fits a newer one that was withdrawn or replaced.
 
 ## Other rules
 - A yes that crossed an amendment makes no deal. The report gives the charges that the customer said yes to and the price that the desk had moved to, and a person decides. If they may have meant an amendment that they didn't surely have in full, it names that one, and gives the charges that they did have.
@@ -31,7 +32,7 @@
 - A new offer replaces an earlier one only by naming it in `replaces`. Otherwise both stand, as alternatives, until they end.
 - `replaces` can't be null, though other optional fields can.
 - An offer that's replaced more than once, or both withdrawn and replaced, is said to have ended by whichever was sent first. The customer knows that it's replaced once any offer that names it has reached them.
-- If every offer that a yes or a change fits has ended, it still passes over a replaced one in favor of any that was first sent at or after the replacement. For a yes, the replacement has to have reached the customer.
+- If every offer that a yes or a change fits has ended, it still passes over a replaced one in favor of any that was first sent at or after the replacement. For a yes, the replacement has to have reached the customer. A renewal has its own rule, in README.md.
 - A yes to a replaced offer is flagged as that even if the offer was in doubt, but then without its charges. If the negotiation has a deal, the yes is flagged as coming after the deal.
 - An amendment for a replaced offer is flagged as that even if it can't be applied. It's then a loose change too, and can be ruled on.
 - A fresh quote takes the place of an expired offer only if the yes fits it, and the customer couldn't know that it had ended too. Amending an older offer doesn't make it a fresh quote.

@@ -71,6 +71,8 @@ A negotiation is one reference, route and cargo. It can have several offers, and
 - A yes, an amendment or a withdrawal that picks out the old one is flagged.
 - If the old one was agreed, the deal stands and the new offer is flagged.
 
+**A renewal.** If an amendment may renew an expired offer, and fits no open one, it passes over a withdrawn or replaced offer only if one that it may renew was first sent at or after that withdrawal or replacement. Otherwise it fits that offer too, and casts doubt on each. So extending "Q-1" doesn't bring back December's price once January's has been called off. To renew the old one on purpose, give its id in `refers_to`.
+
 **A late yes.** Where a yes would pass over an expired offer in favor of others that it fits, the expired one still counts if all of these hold. The yes is then flagged as fitting them all.
 - The yes was sent less than 72 hours after that offer expired, which is when its first charge did.
 - Each of those others was first sent before that moment. One sent at it or later is a fresh quote, and the yes passes over the expired one.
@@ -142,6 +144,7 @@ The rules below are proved for every log, once its lines have been read as messa
 - An offer is filed with its own charges, reference, route and cargo. An address finds every offer that agrees with all that it gives, and no others.
 - A `refers_to` finds each offer that the named message made or amended. Any other offer that it finds is in doubt.
 - Until a ruling says otherwise, an amendment or a withdrawal is made only to an offer at its address. Each offer there that hasn't ended is either changed or in doubt, and so is each that the amendment would renew. An offer has *ended* if it has expired, or been withdrawn or replaced.
+- Without a ruling, no amendment revives an expired offer if it also fits one that was only withdrawn or replaced after the expired one was first sent.
 - A change that fits no offer casts doubt on each one that it refers to, that has its reference's letters and digits, or that has its route and cargo. If it gives only an origin, a destination and a cargo, any two of them are enough. An offer that had ended may instead fall into doubt when it's next amended.
 - An offer is replaced just when another names it in `replaces`. The new offer changes no offer but that one, and doesn't start in doubt.
 - Nothing takes back a withdrawal or a replacement, and only a ruling lifts a doubt.
@@ -178,11 +181,10 @@ Only tested:
 - the order of the desk's messages that have the same time
 - which negotiations a message or a ruling is listed in, and so whether two that crossed are in the same one
 - that a change which fits one offer is made to it, and that one which fits several is flagged and made to none
-- which ended offers a change passes over, and so which expired offer an amendment renews
+- the rest of which ended offers a change passes over, and so that an amendment renews an expired offer when it should
 - that an offer isn't put in doubt without cause, and which changes count as loose
 - that any other good yes is a deal, such as one that picks its offer by `refers_to` or by its total, or passes over an expired one
 - that a change to a replaced offer is flagged, and so is an offer that replaces an agreed one
-- that a log without `replaces` gives the report that it did before there was such a field
 - that a good `meant` is carried out, and that one is refused if an offer or an amendment came after its message
 - which follow-up a refusal names
 - what a message that refers to a void or meant change resembles

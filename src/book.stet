@@ -334,7 +334,32 @@ fn Book.meant_by(self, address: Address, amendment: Amendment, now: Moment) -> L
     }
   }
 
-  @changeable(address, offer => offer.may_stand_after(amendment, now))
+  claim if result is [only] { not @is_stale_renewal(only, address, amendment, now) }
+
+  fitting = @changeable(address, offer => offer.may_stand_after(amendment, now))
+  prove every at in fitting { @is_addressed(at, address) }
+  prove every at, offer in @offers {
+    if @is_addressed(at, address)
+        and (offer.is_good_at(now) or offer.is_good_after(amendment, now)) {
+      fitting.has(at)
+    }
+  }
+
+  if fitting.any(at => @offers[at].is_surely_open(now)) { return fitting }
+
+  // A renewal passes over a withdrawn or replaced offer only for one that's been quoted since.
+  renewable = fitting.filter(at => @offers[at].may_be_renewed_by(amendment, now))
+  last_quoted = renewable.map(at => @offers[at].versions[0].envelope.sent).max() else return fitting
+  prove any at in fitting { @offers[at].versions[0].envelope.sent == last_quoted }
+  kept = Set.of(fitting)
+  meant =
+    @addressed(address).filter(at => kept.has(at) or @offers[at].was_called_off_after(last_quoted))
+  prove every at in fitting { meant.has(at) }
+  prove every at, offer in @offers {
+    if @is_addressed(at, address) and offer.was_ended_after(last_quoted) { meant.has(at) }
+  }
+
+  meant
 }
 
 fn Book.amend_offer(edit self, at: Size, envelope: Envelope, amendment: Amendment) -> Effect {

@@ -127,16 +127,36 @@ pub fn Offer.has_surely_expired(self, now: Moment) -> Bool {
 
 fn Offer.is_called_off(self) -> Bool { @withdrawal is not none or @replacement is not none }
 
+// Whether it's withdrawn or replaced, but wasn't yet at that time.
+pub fn Offer.was_called_off_after(self, time: Moment) -> Bool {
+  @is_called_off()
+    and not @was_replaced_at(time)
+    and not (@withdrawal is some(withdrawal) and withdrawal.sent <= time)
+}
+
 // Whether the offer may still stand, as the desk sees it.
 pub fn Offer.is_open(self, now: Moment) -> Bool {
   not @is_called_off() and not @has_surely_expired(now)
+}
+
+// Whether the offer would still be open if its doubts were lifted.
+pub fn Offer.is_surely_open(self, now: Moment) -> Bool {
+  claim result == @is_good_at(now)
+
+  not @is_called_off() and not @latest().charges.have_expired(now)
 }
 
 // Whether the offer is open, or the amendment may be renewing it.
 pub fn Offer.may_stand_after(self, amendment: Amendment, now: Moment) -> Bool {
   claim if @is_good_at(now) or @is_good_after(amendment, now) { result }
 
-  @is_open(now) or (not @is_called_off() and @latest().charges.may_be_renewed_by(amendment, now))
+  @is_open(now) or @may_be_renewed_by(amendment, now)
+}
+
+pub fn Offer.may_be_renewed_by(self, amendment: Amendment, now: Moment) -> Bool {
+  claim if not @is_good_at(now) and @is_good_after(amendment, now) { result }
+
+  not @is_called_off() and @latest().charges.may_be_renewed_by(amendment, now)
 }
 
 // Whether the customer could still take the offer to stand, after a change that's sent now.

@@ -481,3 +481,75 @@ test "an extension renews a quote that was first sent after the other's withdraw
     """
   expect report_of(lines) == Report { text, has_flags: false }
 }
+
+test "a renewal passes over an offer from the moment that it was first withdrawn or replaced" {
+  withdrawal = withdraw("w1", at(5), [refers_to("o1")])
+  ending = each(
+    withdrawal,
+    revised(q1b),
+    withdrawal + revised(q1b, sent: at(6)),
+    revised(q1b) + withdraw("w1", at(6), [refers_to("o1")]),
+  )
+  (sent, flags) = each((at(5), 0), (at(5) - 1, 1))
+  fresh = offer("o3", sent, [q1, tiles, expires(at(8, 17)), freight(1100)])
+  expect flags_of([january(), ending, fresh, extend("a1", at(9))])
+      .count(flag => flag == "amendment a1 fits 2 offers, and casts doubt on each: o1, o3.")
+    == flags
+}
+
+test "it fits each offer that ended since the newest that it may renew, and no earlier one" {
+  lines = [
+    offer("off", at(-40), [q1, tiles, freight(800)]),
+    withdraw("w0", at(-35), [q1]),
+    december(),
+    january(),
+    revised(),
+    withdraw("w1", at(6), [q1]),
+    extend("a1", at(7)),
+  ]
+  expect flags_of(lines) == ["amendment a1 fits 3 offers, and casts doubt on each: o0, o1, o2."]
+}
+
+test "if it fits an open offer too, it still passes over the withdrawn one" {
+  lines = [december(), january(), alternative(), withdraw("w1", at(5), [refers_to("o1")])]
+  expect flags_of(lines + [extend("a1", at(6))])
+    == ["amendment a1 fits 2 offers, and casts doubt on each: o0, alt."]
+}
+
+test "removing a lapsed charge doesn't revive the older price" {
+  fuel = `"charges":[{"name":"Fuel","amount":5,"currency":"USD",` + "{expires(at(-23))}}]"
+  lines = [
+    offer("o0", at(-30), [q1, tiles, freight(900)]),
+    amend("fuel", at(-29), [q1, fuel]),
+    january(),
+    withdraw("w1", at(5), [q1]),
+    amend("a1", at(6), [q1, `"remove":["Fuel"]`]),
+  ]
+  expect flags_of(lines) == ["amendment a1 fits 2 offers, and casts doubt on each: o0, o1."]
+}
+
+test "nor does a second extension, once the first is void" {
+  lines = [
+    december(),
+    january(),
+    withdraw("w1", at(5), [q1]),
+    extend("a1", at(6)),
+    extend("a2", at(6, 10), each(Text(q1), refers_to("a1"))),
+    ruling("r1", at(6, 11), "a1", samples.void),
+    yes("y1", at(7), [q1]),
+  ]
+  expect flags_of(lines) == [
+    "amendment a2 fits 2 offers, and casts doubt on each: o0, o1.",
+    "acceptance y1 makes no deal: a2 may have changed or withdrawn offer o0.",
+  ]
+}
+
+test "the older price can be renewed on purpose, by its id or by a ruling" {
+  renewal = each(
+    extend("a1", at(6), refers_to("o0")),
+    extend("a1", at(6)) + ruling("r1", at(6), "a1", meant(["o0"])),
+  )
+  lines = [december(), january(), withdraw("w1", at(5), [q1]), renewal, yes("y1", at(7), [q1])]
+  expect gist(lines)[0] == "AGREED at USD 900.00, when y1 accepted offer o0."
+  expect not report_of(lines).has_flags
+}
