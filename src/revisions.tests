@@ -553,3 +553,21 @@ test "the older price can be renewed on purpose, by its id or by a ruling" {
   expect gist(lines)[0] == "AGREED at USD 900.00, when y1 accepted offer o0."
   expect not report_of(lines).has_flags
 }
+
+test "a change with the revised quote's time fits both, whatever the order of the lines" {
+  first = offer("o1", at(4), [q1, tiles, expires(at(15, 17)), freight(1000)])
+  change = amend("a1", at(5), [q1, `"charges":[{"name":"Freight","amount":"900.00"}]`])
+  lines = [first, each(change + revised(), revised() + change), yes("y1", at(6), [q1])]
+  text = """
+    Q-1: Shanghai to Rotterdam, 2 x 40HC tiles
+      No deal.
+        Offer o1: USD 1,000.00, replaced by o2.
+        Offer o2: USD 1,050.00, in doubt since a1.
+      FLAG: amendment a1 fits 2 offers, and casts doubt on each: o1, o2.
+      FLAG: acceptance y1 makes no deal: a1 may have changed or withdrawn offer o2.
+
+    1 negotiation: 0 agreed, 1 flagged for a person.
+
+    """
+  expect report_of(lines) == Report { text, has_flags: true }
+}
