@@ -192,6 +192,6 @@ Only tested:
 
 src/truth.tests plays out thousands of negotiations in which every message's meaning is known. They have two currencies, requests, revised quotes, mistyped addresses, late yeses, misspelled charges, messages that overtake each other and amendments that can't be applied. It checks that each deal that's printed really happened, that a flag gives the price that the customer really accepted, and that messages and crossings are told in the right negotiation. It checks the deals again after truthful rulings, and checks that random rulings keep every deal and flag.
 
-The people there never mean an ended offer without naming it, unless they're renewing it or their late yes is within the limits above. A misspelled charge that they give in full is within its limits too, and a mistyped address still resembles its offer. Nobody rules on a yes to older prices whose line doesn't say so, or replaces an offer in the minute that they changed it.
+The people there never mean an ended offer without naming it, unless they're renewing it or their late yes is within the limits above. A misspelled charge that they give in full is within its limits too, and a mistyped address still resembles its offer. Nobody rules on a yes to older prices whose line doesn't say so.
 
 A million messages take 10 to 20 seconds and 2 GB, and 10,000 rulings on them add next to nothing. A million revisions of one quote take 7 seconds and 2.7 GB. It's slower if messages give only an address that thousands of quotes share, such as one route and cargo: 2,500 such quotes take a second, and 25,000 take a minute and a half. If those quotes never expire, each yes is also flagged under all the earlier ones, and 3,000 make a report of over 300 MB. Each charge that an amendment adds is compared with each that the offer has, so adding 5,000 to an offer of 5,000 takes a third of a second, and 25,000 to 25,000 takes 8 seconds. Every doubt is kept in case a ruling lifts an earlier one, so 3,000 changes that each fit 3,000 offers take half a second and 270 MB.

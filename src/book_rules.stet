@@ -278,6 +278,7 @@ spec fn Book.took_amendment(
           before.is_addressed(at, address)
             and now.is_amended(was, envelope, amendment)
             and not before.is_stale_renewal(at, address, amendment, envelope.sent)
+            and not before.ties_with_a_revision(address, envelope.sent)
         } else {
           now.is_doubted_by(before.turns.size)
             or not before.is_addressed(at, address)
@@ -313,12 +314,27 @@ spec fn Book.took_withdrawal(self, before: Book, envelope: Envelope, address: Ad
         and now.replacement == was.replacement
         and if now.withdrawal != was.withdrawal {
           before.is_addressed(at, address)
+            and not before.ties_with_a_revision(address, envelope.sent)
         } else {
           now.is_doubted_by(before.turns.size)
             or not (before.is_addressed(at, address) and was.is_good_at(envelope.sent))
         }
     })
     and (before.has_offer_at(address) or @doubts_similar(before, envelope, address))
+}
+
+// The address fits an offer that was good until it was replaced at this very time, and another that
+// hadn't been replaced before then, such as its replacement. The change may have come first.
+spec fn Book.ties_with_a_revision(self, address: Address, now: Moment) -> Bool {
+  any first, one in @offers {
+    any second, other in @offers {
+      first != second
+        and @is_addressed(first, address)
+        and @is_addressed(second, address)
+        and one.was_good_until_replaced(now)
+        and (if other.replacement is some(replacement) { now <= replacement.sent })
+    }
+  }
 }
 
 spec fn Book.has_offer_at(self, address: Address) -> Bool {

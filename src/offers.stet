@@ -333,3 +333,12 @@ pub spec fn Offer.was_ended_after(self, time: Moment) -> Bool {
     and (if @withdrawal is some(withdrawal) { time < withdrawal.sent })
     and (if @replacement is some(replacement) { time < replacement.sent })
 }
+
+// It would be good, but for a replacement that was sent at this very time.
+pub spec fn Offer.was_good_until_replaced(self, now: Moment) -> Bool {
+  @replacement?.sent == now
+    and @withdrawal is none
+    and every _, charge in @versions[@versions.size - 1].charges.by_key {
+      if charge.expires is some(expiry) { now < expiry }
+    }
+}

@@ -156,19 +156,8 @@ fn World.offer(edit self, trip: Trip) {
   ]
   if @has_revisions and not @quotes.is_empty() and @rng.below(3) > 0 {
     at = @rng.below(@quotes.size)
-    id = copy @quotes[at].states[0].trip.id
-
-    // A log puts an offer before the changes with its time, so it has no way to say that one of
-    // them came first.
-    was_just_changed = @posts.any(
-      post => post.offer_id == id
-        and post.kind is "amendment" | "withdrawal"
-        and post.trip.sent == @now
-    )
-    if not was_just_changed {
-      fields.push(replaces(id))
-      @quotes[at].withdrawals.push(trip)
-    }
+    fields.push(replaces(@quotes[at].states[0].trip.id))
+    @quotes[at].withdrawals.push(trip)
   }
 
   @log(quote.post("offer", trip), [fields.join(",")])
