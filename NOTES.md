@@ -25,6 +25,7 @@
 16. `replaces` ends only the offer that it names.
 17. A ruling never moves an amendment away from a follow-up that can't itself be moved.
 18. Without a ruling, no amendment revives an expired offer if it also fits a newer one that was withdrawn or replaced.
+19. Without a ruling, a change that fits both an open offer and its replacement, at the replacement's time, is made to neither.
 
 ## Other rules
 - A yes that crossed an amendment makes no deal. The report gives the charges that the customer said yes to and the price that the desk had moved to, and a person decides. If they may have meant an amendment that they didn't surely have in full, it names that one, and gives the charges that they did have.
@@ -32,7 +33,7 @@
 - A new offer replaces an earlier one only by naming it in `replaces`. Otherwise both stand, as alternatives, until they end.
 - `replaces` can't be null, though other optional fields can.
 - An offer that's replaced more than once, or both withdrawn and replaced, is said to have ended by whichever was sent first. The customer knows that it's replaced once any offer that names it has reached them.
-- If every offer that a yes or a change fits has ended, it still passes over a replaced one in favor of any that was first sent at or after the replacement. For a yes, the replacement has to have reached the customer. A renewal has its own rule, in README.md.
+- If every offer that a yes, or a change with no `refers_to`, fits has ended, it still passes over a replaced one in favor of any that was first sent at or after the replacement. For a yes, the replacement has to have reached the customer. A renewal has its own rule, in README.md.
 - A yes to a replaced offer is flagged as that even if the offer was in doubt, but then without its charges. If the negotiation has a deal, the yes is flagged as coming after the deal.
 - An amendment for a replaced offer is flagged as that even if it can't be applied. It's then a loose change too, and can be ruled on.
 - A fresh quote takes the place of an expired offer only if the yes fits it, and the customer couldn't know that it had ended too. Amending an older offer doesn't make it a fresh quote.
@@ -41,8 +42,10 @@
 - References, places, cargo and charge names are compared without regard to case or extra spaces. Turkish İ and ı aren't paired with i and I. Ids are compared exactly, and a currency is three capital letters.
 - Every currency has two decimal places. An amount that's written with more is refused, and never rounded, even if they're zeros, since 4.200 may mean 4,200.
 - A charge has expired from the very moment of its expiry. One with no expiry never expires.
+- An offer that's replaced at a change's own time can still be passed over for having expired or been withdrawn. No other offer is passed over in its favor.
+- A change that refers to a loose amendment fits each offer that the amendment did, even one that's been replaced, unless the rest of its address rules that out.
 - Messages from opposite sides with the same time can't be put in order, so they count as crossed.
-- At the same time, offers come before amendments, those before withdrawals, then acceptances, and rulings last. So a change that fits an offer and its replacement, and has the replacement's time, goes to the new one. Messages of one type keep the log's order, so of two amendments with the same time, the later line wins, with no flag.
+- At the same time, offers come before amendments, those before withdrawals, then acceptances, and rulings last. Messages of one type keep the log's order, so of two amendments with the same time, the later line wins, with no flag.
 - A request with no reference joins the negotiation for its route and cargo if just one has an open offer and no deal. If none has, an offer counts as open if the customer could take it to be when they sent the request. Otherwise it waits for the next new reference with that route and cargo. It's in just one negotiation, and is only checked for crossings there.
 - An amendment or a withdrawal with no `refers_to` passes over withdrawn, replaced and expired offers if an open one fits too. But an amendment doesn't pass over an expired offer that it may be renewing: any, if it sets an expiry, or one that still has a good charge, if it removes one.
 - An amendment or a withdrawal that fits no offer *resembles* the offers that it refers to, that the message it refers to resembled, or that have its reference's letters and digits, or its route and cargo. If it gives only an origin, a destination and a cargo, any two of them are enough. It casts doubt on them, unless they've expired or their withdrawal or replacement has reached the customer. An amendment that sets an expiry or removes a charge may be a renewal, so it casts doubt on the expired ones too, whatever their age. The rest fall into doubt if they're ever amended again.

@@ -67,7 +67,8 @@ A negotiation is one reference, route and cargo. It can have several offers, and
 
 **A revised quote.** An offer that gives `replaces` ends the offer that it names from the moment it's sent, and no other. It's an ordinary offer, and takes nothing from the old one, not even its doubt. The two may be in different negotiations. The new offer is then in both, for `--turns` and for crossings.
 - The old one is listed as "replaced by o2", even if it had expired. If it was already withdrawn or replaced, it stays as it was.
-- An amendment or a withdrawal whose address fits both goes to the new one. So does a yes, once the new one has reached the customer. Until then the yes may still mean the old one, so it isn't taken as a yes to an alternative.
+- A later amendment or withdrawal whose address fits both goes to the new one. So does a yes, once the new one has reached the customer. Until then the yes may still mean the old one, so it isn't taken as a yes to an alternative.
+- A change with the new one's own time may have come first, whatever the order of the lines, so it doesn't pass over the old one for being replaced. If it then fits several offers, it casts doubt on each. So does a later change that refers to it. If you meant the old one, rule it `void`.
 - A yes, an amendment or a withdrawal that picks out the old one is flagged.
 - If the old one was agreed, the deal stands and the new offer is flagged.
 
@@ -145,6 +146,7 @@ The rules below are proved for every log, once its lines have been read as messa
 - A `refers_to` finds each offer that the named message made or amended. Any other offer that it finds is in doubt.
 - Until a ruling says otherwise, an amendment or a withdrawal is made only to an offer at its address. Each offer there that hasn't ended is either changed or in doubt, and so is each that the amendment would renew. An offer has *ended* if it has expired, or been withdrawn or replaced.
 - Without a ruling, no amendment revives an expired offer if it also fits one that was only withdrawn or replaced after the expired one was first sent.
+- Without a ruling, a change is made to no offer if it fits one that was good until it was replaced at the change's own time, and also fits another that hadn't been replaced before then, such as that replacement.
 - A change that fits no offer casts doubt on each one that it refers to, that has its reference's letters and digits, or that has its route and cargo. If it gives only an origin, a destination and a cargo, any two of them are enough. An offer that had ended may instead fall into doubt when it's next amended.
 - An offer is replaced just when another names it in `replaces`. The new offer changes no offer but that one, and doesn't start in doubt.
 - Nothing takes back a withdrawal or a replacement, and only a ruling lifts a doubt.

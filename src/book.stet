@@ -335,8 +335,13 @@ fn Book.meant_by(self, address: Address, amendment: Amendment, now: Moment) -> L
   }
 
   claim if result is [only] { not @is_stale_renewal(only, address, amendment, now) }
+  claim if @ties_with_a_revision(address, now) { result.size > 1 }
 
-  fitting = @changeable(address, offer => offer.may_stand_after(amendment, now))
+  fitting = @changeable(address, now, offer => offer.may_last_after(amendment, now))
+  prove if @ties_with_a_revision(address, now) {
+    fitting.any(one => fitting.any(other => one != other))
+  }
+
   prove every at in fitting { @is_addressed(at, address) }
   prove every at, offer in @offers {
     if @is_addressed(at, address)
@@ -351,15 +356,20 @@ fn Book.meant_by(self, address: Address, amendment: Amendment, now: Moment) -> L
   renewable = fitting.filter(at => @offers[at].may_be_renewed_by(amendment, now))
   last_quoted = renewable.map(at => @offers[at].versions[0].envelope.sent).max() else return fitting
   prove any at in fitting { @offers[at].versions[0].envelope.sent == last_quoted }
-  kept = Set.of(fitting)
-  meant =
-    @addressed(address).filter(at => kept.has(at) or @offers[at].was_called_off_after(last_quoted))
-  prove every at in fitting { meant.has(at) }
-  prove every at, offer in @offers {
-    if @is_addressed(at, address) and offer.was_ended_after(last_quoted) { meant.has(at) }
+  @with_called_off(fitting, address, after: last_quoted)
+}
+
+// Adds the offers at the address that were called off after that time, keeping the address's order.
+fn Book.with_called_off(self, fitting: [Size], address: Address, after: Moment) -> List<Size> {
+  claim every at in result { @is_addressed(at, address) }
+  claim every at, offer in @offers {
+    if @is_addressed(at, address) and (fitting.has(at) or offer.was_ended_after(after)) {
+      result.has(at)
+    }
   }
 
-  meant
+  kept = Set.of(fitting)
+  @addressed(address).filter(at => kept.has(at) or @offers[at].was_called_off_after(after))
 }
 
 fn Book.amend_offer(edit self, at: Size, envelope: Envelope, amendment: Amendment) -> Effect {
@@ -401,7 +411,9 @@ fn Book.withdraw(edit self, envelope: Envelope, address: Address) -> Effect {
   claim result is :withdrew(_) | :flagged(_)
   claim @took_withdrawal(old self, envelope, address)
 
-  candidates = @changeable(address, offer => offer.is_open(envelope.sent))
+  candidates =
+    @changeable(address, envelope.sent, offer => not offer.has_surely_expired(envelope.sent))
+  prove if @ties_with_a_revision(address, envelope.sent) { candidates.size > 1 }
   prove every at in candidates { @is_addressed(at, address) }
   prove candidates.is_empty() == not @has_offer_at(address)
   prove every at, offer in @offers {
@@ -577,11 +589,20 @@ fn Book.offers_in(self, negotiations: [Size]) -> List<Size> {
 }
 
 // A loose change passes over ended offers if it can. One that gives an id may well mean an ended
-// one.
-fn Book.changeable(self, address: Address, stands: fn(Offer) -> Bool) -> List<Size> {
-  fitting =
-    @preferring(@addressed(address), offer => address.refers_to is not none or stands(offer))
-  without_outdated(@offers, fitting, knows: _ => true)
+// one. A replacement with the change's own time doesn't count, since it may have come second.
+// `lasts` says whether an offer's expiry leaves it open to this change.
+fn Book.changeable(self, address: Address, now: Moment, lasts: fn(Offer) -> Bool) -> List<Size> {
+  addressed = @addressed(address)
+  if address.refers_to is not none { return addressed }
+
+  standing = addressed.filter(at => {
+    offer = @offers[at]
+    offer.withdrawal is none and not offer.was_replaced_before(now) and lasts(offer)
+  })
+
+  has_open = standing.any(at => @offers[at].replacement is none)
+  fitting = if has_open { standing } else { addressed }
+  without_outdated(@offers, fitting, knows: offer => offer.was_replaced_before(now))
 }
 
 // Those that pass the test, or all of them if none does.

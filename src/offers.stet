@@ -89,6 +89,10 @@ pub fn Offer.was_replaced_at(self, now: Moment) -> Bool {
   @replacement is some(replacement) and replacement.sent <= now
 }
 
+pub fn Offer.was_replaced_before(self, now: Moment) -> Bool {
+  @replacement is some(replacement) and replacement.sent < now
+}
+
 pub fn Offer.is_known_to_be_replaced(self, now: Moment) -> Bool {
   @replacement_received is some(received) and received < now
 }
@@ -146,11 +150,12 @@ pub fn Offer.is_surely_open(self, now: Moment) -> Bool {
   not @is_called_off() and not @latest().charges.have_expired(now)
 }
 
-// Whether the offer is open, or the amendment may be renewing it.
-pub fn Offer.may_stand_after(self, amendment: Amendment, now: Moment) -> Bool {
+// Whether the offer may not have expired, or the amendment may be renewing it.
+pub fn Offer.may_last_after(self, amendment: Amendment, now: Moment) -> Bool {
   claim if @is_good_at(now) or @is_good_after(amendment, now) { result }
+  claim if @was_good_until_replaced(now) { result }
 
-  @is_open(now) or @may_be_renewed_by(amendment, now)
+  not @has_surely_expired(now) or @latest().charges.may_be_renewed_by(amendment, now)
 }
 
 pub fn Offer.may_be_renewed_by(self, amendment: Amendment, now: Moment) -> Bool {

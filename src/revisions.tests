@@ -288,19 +288,22 @@ test "an amendment that fits both goes to the revised quote, and one for the old
   expect report_of(lines) == Report { text, has_flags: true }
 }
 
-test "a change passes over the old offer from the moment that the revised quote is sent" {
+test "a change passes over the old offer once the revised quote is sent, though it's on its way" {
   lines = [original(), revised(delay: 30)]
-  expect gist(lines + [withdraw("w1", at(5), [q1])])[1..]
+  expect gist(lines + [withdraw("w1", at(5, 9, 1), [q1])])[1..]
     == ["Offer o1: USD 960.40, replaced by o2.", "Offer o2: USD 1,050.00, withdrawn by w1."]
-  expect gist(lines + [amend("a1", at(5), [q1, extension(at(20))])])[1..] == [
+  expect gist(lines + [amend("a1", at(5, 9, 1), [q1, extension(at(20))])])[1..] == [
     "Offer o1: USD 960.40, replaced by o2.",
     "Offer o2: USD 1,050.00, good until 2027-01-20 09:00 UTC.",
   ]
 }
 
-test "a change with the revised quote's time comes after it, even on an earlier line" {
-  lines = [original(), amend("a1", at(5), [q1, freight(1000)]), revised(), yes("y1", at(6), [q1])]
-  expect gist(lines) == ["AGREED at USD 1,000.00, when y1 accepted offer o2."]
+test "a change with the revised quote's time that picks it out is made, even on an earlier line" {
+  (reference, address) = each((q1, refers_to("o2")), (q1b, Text(q1b)))
+  change = amend("a1", at(5), [address, freight(1000)])
+  lines = [original(), change, revised(reference), yes("y1", at(6), [reference])]
+  expect gist(lines).last() == "AGREED at USD 1,000.00, when y1 accepted offer o2."
+  expect not report_of(lines).has_flags
 }
 
 test "no change to the old offer brings it back, or reaches the revised quote" {
@@ -570,4 +573,64 @@ test "a change with the revised quote's time fits both, whatever the order of th
 
     """
   expect report_of(lines) == Report { text, has_flags: true }
+}
+
+// Each of these is x, and has the revised quote's time.
+fn tied_change() -> Text {
+  each(withdraw("x", at(5), [q1]), amend("x", at(5), [q1, freight(1)]), extend("x", at(5)))
+}
+
+// The offers that x fits, if it's flagged as fitting two.
+fn pair_fitted(lines: [Text]) -> Text? {
+  doubts = flags_of(lines)
+    .filter_map(flag => flag.cut_text(" x fits 2 offers, and casts doubt on each: ").1)
+  Text(try doubts.first())
+}
+
+test "nor does a change with that time pass over the old offer for an alternative" {
+  expect pair_fitted([original(), alternative(), revised(q1b), tied_change()]) == "o1, alt."
+}
+
+test "it fits both even if the revised quote ends as it's sent" {
+  lapsing = offer("o2", at(5), [q1, tiles, expires(at(5)), freight(1050), replaces("o1")])
+  again = offer("o3", at(5), [q1b, tiles, freight(1100), replaces("o2")])
+  expect pair_fitted([original(), each(lapsing, revised() + again), tied_change()]) == "o1, o2."
+
+  off = withdraw("w1", at(5), [refers_to("o2")])
+  expect pair_fitted([original(), revised(), off, withdraw("x", at(5), [q1])]) == "o1, o2."
+}
+
+test "it still passes over an old offer that had been withdrawn, or replaced before" {
+  ended = each(
+    withdraw("w1", at(4, 12), [q1]),
+    offer("o3", at(4, 12), [q1b, tiles, freight(1100), replaces("o1")]),
+  )
+  expect flags_of([original(), ended, revised(), tied_change()]) == []
+}
+
+test "and one that had expired, unless it may be renewing that" {
+  lines = [original(), revised(sent: at(9))]
+  expect flags_of(lines + [each(withdraw("x", at(9), [q1]), amend("x", at(9), [q1, freight(1)]))])
+    == []
+  expect pair_fitted(lines + [extend("x", at(9))]) == "o1, o2."
+}
+
+test "a ruling says whether a change with the revised quote's time meant it" {
+  (decision, price) = each((meant(["o2"]), "900.00"), (Text(samples.void), "1,050.00"))
+  lines = [
+    original(),
+    amend("x", at(5), [q1, freight(900)]),
+    revised(),
+    ruling("r1", at(5), "x", decision),
+    yes("y1", at(6), [q1]),
+  ]
+  expect gist(lines)[0] == "AGREED at USD {price}, when y1 accepted offer o2."
+  expect not report_of(lines).has_flags
+}
+
+test "a follow-up to such a change isn't guessed to mean the revised quote either" {
+  address = refers_to("a1")
+  follow_up = each(withdraw("x", at(6), [address]), amend("x", at(6), [address, freight(1)]))
+  expect pair_fitted([original(), amend("a1", at(5), [q1, freight(900)]), revised(), follow_up])
+    == "o1, o2."
 }
