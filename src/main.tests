@@ -188,6 +188,24 @@ test "an offer that replaces an amendment is a bad line" with scenarios {
   })
 }
 
+test "last year's date in an expiry is a bad line, and no deal on the alternative" with scenarios {
+  mistyped = `"expires":"2026-01-15T17:00:00Z"`
+  cheap = offer("o1", 0, [q1, shipment, freight(900), expires(100)])
+  dear = offer("o2", 0, [q1, shipment, freight(1700), expires(100)])
+  extension = amend("a1", 10, [samples.refers_to("o1"), samples.extension(200)])
+  (lines, complaint) = each(
+    (cheap.replace(expires(100), mistyped), "it expires before it was sent"),
+    (
+      extension.replace(expires(200), mistyped) + cheap,
+      `the charge "Freight" expires before it was sent`,
+    ),
+  )
+  with_tool(() => {
+    expect run_command("", input: lines + dear + accept("y1", 60, [q1]))
+      == CommandResult { exit_code: 2, stderr: "which-quote: line 1: {complaint}\n" }
+  })
+}
+
 test "text from the log can't forge a line or steer the terminal" with scenarios {
   with_tool(() => {
     result = run_command("", input: accept(`x\nAGREED\u001b[2J`, 0, [q1]))
