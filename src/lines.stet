@@ -92,6 +92,8 @@ fn has_extra_places(text: Str) -> Bool {
 
 // An unknown field is refused, since a misspelled "expires" would leave an offer open for ever.
 pub fn parse(text: [u8]) -> Message {
+  claim if succeeds { result.gives_no_past_expiry() }
+
   line = json.decode_strict<Line>(text) catch e { fail BadLine { reason: describe(e) } }
   match line {
     :request(request) => Message {

@@ -121,3 +121,24 @@ test "only an offer has `replaces`, and that's one id" {
   expect reason(line("offer", "{lane},{charges},\"replaces\":{value}")).starts_with(`"replaces": `)
   expect reason(amendment("{charges},\"replaces\":\"m0\"")).starts_with(`"replaces": `)
 }
+
+// Each message takes an hour to arrive, which makes no difference.
+test "an expiry is refused just when it's earlier than its message, wherever it is" (drawn: i32) {
+  seconds = each(Int(drawn), -1, 0)
+  expires = "\"expires\":\"{samples.minute(0) + Duration.from_seconds(seconds)}\""
+  price = `"amount":1,"currency":"USD"`
+  good = "\{\"name\":\"Seal\",{price},{samples.expires(500)}}"
+  (kind, fields) = each(
+    ("offer", "{expires},\"charges\":[\{\"name\":\"Fuel\",{price}}]"),
+    ("offer", "{expires},\"charges\":[{good}]"),
+    ("offer", "{samples.expires(500)},\"charges\":[{good},\{\"name\":\"Fuel\",{price},{expires}}]"),
+    ("amendment", "\"charges\":[{good},\{\"name\":\"Fuel\",{expires}}]"),
+    ("amendment", "\"charges\":[\{\"name\":\"Fuel\",{price},{expires}}]"),
+  )
+  said = reason(samples.line(kind, "m1", 0, 60, [lane, fields]))
+  expect if seconds < 0 {
+    said.ends_with(" expires before it was sent")
+  } else {
+    said == "it was read"
+  }
+}

@@ -82,6 +82,21 @@ pub fn Address.shipment(self) -> Shipment? {
   Shipment { origin: try @origin, destination: try @destination, cargo: try @cargo }
 }
 
+// No charge that it offers or amends expires before the message was sent.
+pub spec fn Message.gives_no_past_expiry(self) -> Bool {
+  match @body {
+    :offer(_, _, offered, _) => every _, charge in offered.by_key {
+      if charge.expires is some(expiry) { @envelope.sent <= expiry }
+    }
+    :amendment(_, amendment) => every _, change in amendment.by_key {
+      if change.action is :revise(terms) and terms.expires is some(expiry) {
+        @envelope.sent <= expiry
+      }
+    }
+    else => true
+  }
+}
+
 // The desk's messages are in the order that it sent them, and the acceptances in the order that
 // they arrived. A yes comes after all that the desk had sent by then, and before all the rest. A
 // ruling comes after the other types with its time.
