@@ -44,6 +44,7 @@ Every message has a unique `id`, a `type`, the time it was `sent` and, if that's
 
 - **An address** is `refers_to` (the id of an earlier offer or amendment), or a `reference`, or `origin`, `destination` and `cargo` together. It may give more, and all that it gives has to match.
 - **A charge** is `{"name":"Fuel","amount":"610.40","currency":"USD","expires":"2027-01-08T17:00:00Z"}`, where `expires` is optional. An amount has at most two decimal places, needn't be in quotes, and is negative for a discount.
+- **An expiry** that's earlier than its own message's `sent` is a bad line, on an offer or a charge, and in an amendment too. One at that very moment is allowed.
 - **In an amendment,** a charge gives its name and only what changes. A new charge needs an amount and a currency, and can't be a misspelling, as below. `remove` is a list of names.
 
 A charge that an amendment adds without an expiry takes the latest of these:
@@ -135,6 +136,7 @@ Each ruling is listed among the flags, in each negotiation of its message and of
 The rules below are proved for every log, once its lines have been read as messages. They go by what each message says, and not by what its sender meant. So a yes or a change that fits the wrong offer can still lead to a wrong deal, and [REVIEWS.md](REVIEWS.md) has examples.
 
 **Charges and totals**
+- No line is read as an offer or an amendment that gives a charge an expiry from before it was sent.
 - An amendment that's applied leaves alone every charge that it doesn't name, and sets those that it names as it says. A charge that it adds without an expiry gets the one described above.
 - No amendment that's applied puts a charge beside one that it may be misspelling, as set out above, and no other is called a misspelling. Which two names the flag gives is only tested.
 - If all of an offer's charges had an expiry, an amendment that gives none never makes the offer last beyond the latest of them.
@@ -179,7 +181,7 @@ The rules below are proved for every log, once its lines have been read as messa
 - Given a log, the command exits with 0 or 1 only after printing the whole report. It's 1 just when a flagged message isn't settled, or two in one negotiation crossed and the customer's isn't settled.
 
 Only tested:
-- reading the file, reading a line as a message, which logs are refused, which names count as the same, and picking out a reference's letters and digits
+- reading the file, the rest of reading a line as a message, which logs are refused, which names count as the same, and picking out a reference's letters and digits
 - the order of the desk's messages that have the same time
 - which negotiations a message or a ruling is listed in, and so whether two that crossed are in the same one
 - that a change which fits one offer is made to it, and that one which fits several is flagged and made to none

@@ -147,6 +147,15 @@ fn Head.envelope(self) -> Envelope {
   Envelope { id: @id, sent: @sent, received }
 }
 
+// Such an expiry is a slip, such as last year's date, and would send a yes to another offer.
+fn Head.is_after(self, expires: Moment?) -> Bool { expires is some(expiry) and expiry < @sent }
+
+fn Head.check_expiry(self, charge_name: Str, expires: Moment?) {
+  if @is_after(expires) {
+    fail BadLine { reason: "the charge \"{charge_name}\" expires before it was sent" }
+  }
+}
+
 fn ShipmentFields.shipment(self) -> Shipment {
   Shipment { origin: Name.of(@origin), destination: Name.of(@destination), cargo: Name.of(@cargo) }
 }
@@ -171,9 +180,12 @@ fn OfferLine.all_charges(self) -> Charges {
     fail BadLine { reason: "an offer needs at least one charge" }
   }
 
+  if @head.value.is_after(@expires) { fail BadLine { reason: "it expires before it was sent" } }
+
   var by_key = Map<Text, Charge>()
   for fields in @charges {
     name = Name.of(fields.name)
+    @head.value.check_expiry(name.text, fields.expires)
     price = Price { amount: fields.amount.amount, currency: fields.currency }
     charge = Charge { name: name.text, price, expires: fields.expires else @expires }
     put_once(edit by_key, name, charge)
@@ -192,6 +204,7 @@ fn AmendmentLine.changes(self) -> Amendment {
   var by_key = Map<Text, Change>()
   for fields in @charges {
     name = Name.of(fields.name)
+    @head.value.check_expiry(name.text, fields.expires)
     put_once(edit by_key, name, Change { name: name.text, action: :revise(fields.terms()) })
   }
 
