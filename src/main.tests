@@ -206,6 +206,26 @@ test "last year's date in an expiry is a bad line, and no deal on the alternativ
   })
 }
 
+test "an amendment's null `remove` or `charges` is read as left out" with scenarios {
+  charges = `"charges":[{"name":"Freight","amount":"1000.00","currency":"USD"},`
+    + `{"name":"Fuel","amount":"100.00","currency":"USD"}]`
+  log = offer("o1", 0, [q1, shipment, charges, expires(100)])
+    + amend("a1", 10, [q1, `"charges":[{"name":"Freight","amount":"900.00"}],"remove":null`])
+    + amend("a2", 20, [q1, `"charges":null,"remove":["Fuel"]`])
+    + accept("y1", 30, [q1])
+  expected = """
+    Q-1: Shanghai to Rotterdam, tiles
+      AGREED at USD 900.00, when y1 accepted offer o1.
+        Freight  USD  900.00  expires 2027-01-01 01:40 UTC
+
+    1 negotiation: 1 agreed, 0 flagged for a person.
+
+    """
+  with_tool(() => {
+    expect run_command("", input: log) == CommandResult { stdout: expected }
+  })
+}
+
 test "text from the log can't forge a line or steer the terminal" with scenarios {
   with_tool(() => {
     result = run_command("", input: accept(`x\nAGREED\u001b[2J`, 0, [q1]))
