@@ -142,3 +142,41 @@ test "an expiry is refused just when it's earlier than its message, wherever it 
     said == "it was read"
   }
 }
+
+// The fields, with this one's value replaced by null, or with it left out.
+fn without(name: Str, is_null: Bool, fields: [Text]) -> Text {
+  kept = fields.filter(field => not field.starts_with("\"{name}\":"))
+  nulls: List<Text> = if is_null and kept.size < fields.size { ["\"{name}\":null"] } else { [] }
+  "\{{(kept + nulls).join(",")}}"
+}
+
+// Reads a line that has every field of its type, apart from `replaces` and the named one.
+fn read_without(name: Str, is_null: Bool, kind: Str) -> Message? {
+  expiry = samples.expires(9999)
+  charge = without(name, is_null, [`"name":"Fuel"`, `"amount":1`, `"currency":"USD"`, expiry])
+  common = "{head},\"received\":\"2027-01-04T10:00:00Z\",{lane}"
+  address = "{common},{samples.refers_to("m0")}"
+  (simple, has_charges) = match kind {
+    "request" => (common, false)
+    "offer" => ("{common},{expiry}", true)
+    "amendment" => (address + `,"remove":["Seal"]`, true)
+    "withdrawal" => (address, false)
+    "acceptance" => ("{address},{samples.total(1)}", false)
+    else => (head + `,"by":"Ann","on":"m0","decision":"meant","offers":["a"],"note":"Hi"`, false)
+  }
+
+  var fields = "\"type\":\"{kind}\",{simple}".split(',').map(field => Text(field))
+  if has_charges { fields.push("\"charges\":[{charge}]") }
+  parse(without(name, is_null, fields)) catch _ { return none }
+}
+
+test "a null is the same as leaving the field out, in every type of line" {
+  kind = each("request", "offer", "amendment", "withdrawal", "acceptance", "ruling")
+  expect read_without("nothing", is_null: false, kind) is not none
+
+  names = "type id sent received refers_to reference origin destination cargo expires charges "
+    + "name amount currency remove total by on decision offers note"
+  for name in names.words() {
+    expect read_without(name, is_null: true, kind) == read_without(name, is_null: false, kind)
+  }
+}
