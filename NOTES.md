@@ -31,7 +31,7 @@
 - A yes that crossed an amendment makes no deal. The report gives the charges that the customer said yes to and the price that the desk had moved to, and a person decides. If they may have meant an amendment that they didn't surely have in full, it names that one, and gives the charges that they did have.
 - An offer has to stand until the yes arrives. One that's withdrawn, is replaced or expires while the yes is on its way makes no deal, and is flagged.
 - A new offer replaces an earlier one only by naming it in `replaces`. Otherwise both stand, as alternatives, until they end.
-- `replaces` can't be null, though other optional fields can.
+- `replaces` can't be null. Any other field that may be left out can be, and a null is read as left out.
 - An offer that's replaced more than once, or both withdrawn and replaced, is said to have ended by whichever was sent first. The customer knows that it's replaced once any offer that names it has reached them.
 - If every offer that a yes, or a change with no `refers_to`, fits has ended, it still passes over a replaced one in favor of any that was first sent at or after the replacement. For a yes, the replacement has to have reached the customer. A renewal has its own rule, in README.md.
 - A yes to a replaced offer is flagged as that even if the offer was in doubt, but then without its charges. If the negotiation has a deal, the yes is flagged as coming after the deal.

@@ -33,8 +33,8 @@ data OfferLine {
 data AmendmentLine {
   head: Flat<Head>,
   address: Flat<AddressFields>,
-  charges: List<ChangeFields> = [],
-  remove: List<Words> = [],
+  charges: List<ChangeFields>?,
+  remove: List<Words>?,
 }
 
 data WithdrawalLine { head: Flat<Head>, address: Flat<AddressFields> }
@@ -202,13 +202,13 @@ fn OfferLine.replaced_id(self) -> Text? {
 
 fn AmendmentLine.changes(self) -> Amendment {
   var by_key = Map<Text, Change>()
-  for fields in @charges {
+  for fields in @charges else [] {
     name = Name.of(fields.name)
     @head.value.check_expiry(name.text, fields.expires)
     put_once(edit by_key, name, Change { name: name.text, action: :revise(fields.terms()) })
   }
 
-  for typed in @remove {
+  for typed in @remove else [] {
     name = Name.of(typed)
     put_once(edit by_key, name, Change { name: name.text, action: :remove })
   }

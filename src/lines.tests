@@ -59,6 +59,7 @@ test reason {
     `"charges[0].amount": must be an amount in whole cents, such as 1250.50`
   offer(`{"name":"Fuel","amount":1,"currency":"$"}`) =>
     `"charges[0].currency": must be three capital letters, such as USD`
+  amendment(`"charges":null,"remove":null`)  => "an amendment has to name at least one charge"
   amendment(`"remove":[]`)                   => "an amendment has to name at least one charge"
   amendment(`"charges":[{"name":"Fuel","amount":1}],"remove":["fuel "]`) =>
     `the charge "fuel" is named twice`
