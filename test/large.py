@@ -112,6 +112,30 @@ def revisions(count, per_route):
             yield message("acceptance", minute + 2, **shipment)
 
 
+def followed_up(count):
+    """One misaddressed amendment has many follow-ups, and as many rulings on it are refused."""
+    yield message("offer", 0, reference="Q-1", charges=[charge("Freight", "900")], **route(0))
+    yield message("offer", 1, reference="Q-2", charges=[charge("Fuel", "100")], **route(0))
+    yield message("amendment", 2, reference="Q-1", charges=[{"name": "Fuel", "amount": "150"}])
+    for minute in range(3, count + 3):
+        yield message("amendment", minute, refers_to="m2", charges=[charge("Freight", "850")])
+        yield ruling(minute + count, 2, "meant", offers=["m1"])
+    yield message("acceptance", 2 * count + 3, reference="Q-2")
+
+
+def stale_renewal(count):
+    """Many lapsed offers and many newer withdrawn ones share a reference, which is extended."""
+    for number in range(2 * count):
+        minute = number * 10
+        yield message("offer", minute, reference="Q-1", expires=moment(minute + 5),
+                      charges=[charge("Freight", "900")], **route(0))
+        if number >= count:
+            yield message("withdrawal", minute + 1, refers_to=f"m{minute}")
+    yield message("amendment", count * 20, reference="Q-1",
+                  charges=[{"name": "Freight", "expires": moment(count * 30)}])
+    yield message("acceptance", count * 20 + 1, refers_to=f"m{count * 10 - 10}")
+
+
 def check(name, lines, deal_count, cents, exit_code=0):
     with open("large.jsonl", "w") as log:
         log.writelines(line + "\n" for line in lines)
@@ -136,3 +160,5 @@ check("many doubts on one offer", many_doubts(1, count), 1, 90000)
 check("many doubts on many offers", many_doubts(2000, count // 10), 1, 90000)
 check("many revised quotes", revisions(count * 2, 2), count, 85000)
 check("many revisions of one quote", revisions(count, count), 1, 85000)
+check("many follow-ups", followed_up(count), 1, 10000, exit_code=1)
+check("many offers that a renewal fits", stale_renewal(count), 0, 90000, exit_code=1)
