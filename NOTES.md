@@ -1,10 +1,8 @@
 # Notes
 
 ## Open questions about the spec
-1. **Should an offer that replaces an agreed one be flagged?** For now it is, in both offers' negotiations, like any later change to the agreed offer. The deal stands. The new offer is still an ordinary one, so under another reference it can become a second deal.
-2. **Should a plain yes pass over the old offer while the revised quote is still on its way?** For now it doesn't, as with a withdrawal, since the customer may well mean the old one. If the yes fits an alternative too, it's flagged as fitting both.
-3. **Should a loose follow-up that's already been ruled `meant` stop a `meant` on the amendment that it refers to?** For now it does, since it can no longer be moved. One that's void, or yet to be ruled on, doesn't, even if a follow-up of its own would stop a `meant` on it.
-4. **Should an extension pass over a newer withdrawn or replaced offer, if the expired one is in doubt?** For now it doesn't, though an offer in doubt otherwise counts as open. Or a second extension would go to the old price with no flag, and making the first void would let that be agreed.
+1. **Should a loose follow-up that's already been ruled `meant` stop a `meant` on the amendment that it refers to?** For now it does, since it can no longer be moved. One that's void, or yet to be ruled on, doesn't, even if a follow-up of its own would stop a `meant` on it.
+2. **Should an extension pass over a newer withdrawn or replaced offer, if the expired one is in doubt?** For now it doesn't, though an offer in doubt otherwise counts as open. Or a second extension would go to the old price with no flag, and making the first void would let that be agreed.
 
 ## Rules that must always hold
 1. An amendment changes only the charges it names.
@@ -31,6 +29,7 @@
 - A yes that crossed an amendment makes no deal. The report gives the charges that the customer said yes to and the price that the desk had moved to, and a person decides. If they may have meant an amendment that they didn't surely have in full, it names that one, and gives the charges that they did have.
 - An offer has to stand until the yes arrives. One that's withdrawn, is replaced or expires while the yes is on its way makes no deal, and is flagged.
 - A new offer replaces an earlier one only by naming it in `replaces`. Otherwise both stand, as alternatives, until they end.
+- An offer that replaces an agreed one is flagged in both offers' negotiations. It's still an ordinary offer, so under another reference it can become a second deal.
 - `replaces` can't be null. Any other field that may be left out can be, and a null is read as left out.
 - An offer that's replaced more than once, or both withdrawn and replaced, is said to have ended by whichever was sent first. The customer knows that it's replaced once any offer that names it has reached them.
 - If every offer that a yes, or a change with no `refers_to`, fits has ended, it still passes over a replaced one in favor of any that was first sent at or after the replacement. For a yes, the replacement has to have reached the customer. A renewal has its own rule, in README.md.
@@ -42,7 +41,7 @@
 - References, places, cargo and charge names are compared without regard to case or extra spaces. Turkish İ and ı aren't paired with i and I. Ids are compared exactly, and a currency is three capital letters.
 - Every currency has two decimal places. An amount that's written with more is refused, and never rounded, even if they're zeros, since 4.200 may mean 4,200.
 - A charge has expired from the very moment of its expiry. One with no expiry never expires.
-- An offer that's replaced at a change's own time can still be passed over for having expired or been withdrawn. No other offer is passed over in its favor.
+- An offer that's replaced at a change's own time can still be passed over for having expired or been withdrawn. It doesn't count as open, so no expired or withdrawn offer is passed over in its favor.
 - A change that refers to a loose amendment fits each offer that the amendment did, even one that's been replaced, unless the rest of its address rules that out.
 - Messages from opposite sides with the same time can't be put in order, so they count as crossed.
 - At the same time, offers come before amendments, those before withdrawals, then acceptances, and rulings last. Messages of one type keep the log's order, so of two amendments with the same time, the later line wins, with no flag.
