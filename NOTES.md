@@ -42,7 +42,7 @@
 - Every currency has two decimal places. An amount that's written with more is refused, and never rounded, even if they're zeros, since 4.200 may mean 4,200.
 - A charge has expired from the very moment of its expiry. One with no expiry never expires.
 - An offer that's replaced at a change's own time can still be passed over for having expired or been withdrawn. It doesn't count as open, so no expired or withdrawn offer is passed over in its favor.
-- A change that refers to a loose amendment fits each offer that the amendment did, even one that's been replaced, unless the rest of its address rules that out.
+- Until a loose amendment is void or meant, a change that refers to it fits each offer that the amendment did, even one that's been replaced, unless the rest of its address rules that out.
 - Messages from opposite sides with the same time can't be put in order, so they count as crossed.
 - At the same time, offers come before amendments, those before withdrawals, then acceptances, and rulings last. Messages of one type keep the log's order, so of two amendments with the same time, the later line wins, with no flag.
 - A request with no reference joins the negotiation for its route and cargo if just one has an open offer and no deal. If none has, an offer counts as open if the customer could take it to be when they sent the request. Otherwise it waits for the next new reference with that route and cargo. It's in just one negotiation, and is only checked for crossings there.

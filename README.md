@@ -69,11 +69,11 @@ A negotiation is one reference, route and cargo. It can have several offers, and
 **A revised quote.** An offer that gives `replaces` ends the offer that it names from the moment it's sent, and no other. It's an ordinary offer, and takes nothing from the old one, not even its doubt. The two may be in different negotiations. The new offer is then in both, for `--turns` and for crossings.
 - The old one is listed as "replaced by o2", even if it had expired. If it was already withdrawn or replaced, it stays as it was.
 - A later amendment or withdrawal whose address fits both goes to the new one. So does a yes, once the new one has reached the customer. Until then the yes may still mean the old one, so it isn't taken as a yes to an alternative.
-- A change with the new one's own time may have come first, whatever the order of the lines, so it doesn't pass over the old one for being replaced. If it then fits several offers, it casts doubt on each. So does a later change that refers to it. If you meant the old one, rule it `void`.
+- A change with the new one's own time may have come first, whatever the order of the lines, so it doesn't pass over the old one for being replaced. If it then fits several offers, it casts doubt on each, and a later change that refers to it fits them all too. If you meant the old one, rule the change `void`.
 - A yes, an amendment or a withdrawal that picks out the old one is flagged.
 - If the old one was agreed, the deal stands and the new offer is flagged.
 
-**A renewal.** If an amendment may renew an expired offer, and fits no open one, it passes over a withdrawn or replaced offer only if one that it may renew was first sent at or after that withdrawal or replacement. Otherwise it fits that offer too, and casts doubt on each. So extending "Q-1" doesn't bring back December's price once January's has been called off. To renew the old one on purpose, give its id in `refers_to`.
+**A renewal.** If an amendment may renew an expired offer, and fits no open one, it passes over a withdrawn or replaced offer only if one that it may renew was first sent at or after that withdrawal or replacement. Otherwise it fits that offer too, and casts doubt on each. So extending "Q-1" doesn't bring back December's price once January's has been called off. That holds even if December's is in doubt. To renew the old one on purpose, give its id in `refers_to`.
 
 **A late yes.** Where a yes would pass over an expired offer in favor of others that it fits, the expired one still counts if all of these hold. The yes is then flagged as fitting them all.
 - The yes was sent less than 72 hours after that offer expired, which is when its first charge did.
@@ -126,7 +126,9 @@ An offer stays in doubt while other messages cast it. Rulings override the rules
 - the amendment has a *follow-up*, which is an amendment or a withdrawal that gives it as its `refers_to`, and that one isn't loose or has itself been ruled `meant`
 - the ruling names several offers for a yes, or the yes would still make no deal.
 
-A refused ruling is flagged with its reason, and can itself be noted. It stops no deal, so an offer that the amendment was meant for can still be agreed without it. If the reason is a follow-up, as in "w1 refers to it, and went to offer o1", the cure is to correct the amendment's address in the log, and take the ruling out. A follow-up that's still loose is no obstacle: rule on the amendment, and then on the follow-up.
+A refused ruling is flagged with its reason, and can itself be noted.
+
+A refusal for a follow-up, as in "w1 refers to it, and went to offer o1", stops no deal: the offer that was meant can still be agreed without either change. The cure is to correct the amendment's address in the log, and take the ruling out. A follow-up that's still loose is no obstacle: rule on the amendment, and then on the follow-up.
 
 **In the report,** a ruling that's carried out settles its message's flag, which is printed as before with SETTLED for FLAG. On a customer's message, it also settles that message's crossings. The exit status and the last line's counts go by open flags only.
 

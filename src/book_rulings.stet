@@ -135,17 +135,14 @@ fn Effect.is_unplaced(self) -> Bool {
 
 // The change that this turn, at this position, took to an offer. No later ruling can move it.
 fn Turn.placement(self, at: Size) -> Placement? {
+  if @effect is :ruled(on, outcome) and outcome is :amended(_) | :withdrew(_) {
+    return Placement { turn: on, offer: outcome.offers()[0] }
+  }
+
+  if @message.kind() is not :amendment | :withdrawal or @is_loose() { return none }
   match @effect {
     :amended(offer, _) | :withdrew(offer) => Placement { turn: at, offer }
-    :flagged(problem)
-      if @message.kind() is :amendment | :withdrawal and not @is_loose() => Placement {
-        turn: at,
-        offer: problem.offers()[0],
-      }
-    :ruled(on, outcome) if outcome is :amended(_) | :withdrew(_) => Placement {
-      turn: on,
-      offer: outcome.offers()[0],
-    }
+    :flagged(problem) => Placement { turn: at, offer: problem.offers()[0] }
     else => none
   }
 }
