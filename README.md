@@ -58,7 +58,7 @@ If one of those earlier charges had no expiry, the added charge has none. The ex
 Any other name is a new charge. So "Fule" is still billed beside "Fuel", with no flag, and so is a name with two slips or a digit.
 
 ## How it decides
-A negotiation is one reference, route and cargo. It can have several offers, and at most one deal. An acceptance is a deal if all of these hold, and is flagged otherwise:
+A negotiation is one reference, route and cargo. It can have several offers, which stand as alternatives until they end, and at most one deal. An acceptance is a deal if all of these hold, and is flagged otherwise:
 
 - It fits exactly one offer, by its address and its total. Offers that the customer could know had ended are passed over, unless the yes may be a late one, as below. Any total fits an offer if the log can't tell what the customer had of it.
 - When it arrived, the offer hadn't been withdrawn or replaced, and none of its charges had expired.
@@ -73,7 +73,7 @@ A negotiation is one reference, route and cargo. It can have several offers, and
 - A yes, an amendment or a withdrawal that picks out the old one is flagged.
 - If the old one was agreed, the deal stands and the new offer is flagged.
 
-**A renewal.** If an amendment may renew an expired offer, and fits no open one, it passes over a withdrawn or replaced offer only if one that it may renew was first sent at or after that withdrawal or replacement. Otherwise it fits that offer too, and casts doubt on each. So extending "Q-1" doesn't bring back December's price once January's has been called off. That holds even if December's is in doubt. To renew the old one on purpose, give its id in `refers_to`.
+**A renewal.** An amendment can renew an expired offer by giving later expiries, or by removing the lapsed charges while others are still good. If an amendment may renew an expired offer, and fits no open one, it passes over a withdrawn or replaced offer only if one that it may renew was first sent at or after that withdrawal or replacement. Otherwise it fits that offer too, and casts doubt on each. So extending "Q-1" doesn't bring back December's price once January's has been called off. That holds even if December's is in doubt. To renew the old one on purpose, give its id in `refers_to`.
 
 **A late yes.** Where a yes would pass over an expired offer in favor of others that it fits, the expired one still counts if all of these hold. The yes is then flagged as fitting them all.
 - The yes was sent less than 72 hours after that offer expired, which is when its first charge did.
@@ -86,7 +86,7 @@ Outside those limits, a yes that was meant for the expired offer can be a deal o
 
 A change with any other wrong reference, such as "Q-01", and no `refers_to` or route and cargo, is flagged but stops no deal. One that happens to name another offer isn't noticed at all, even if that's Q1 beside Q-1.
 
-Two messages in a negotiation *crossed* if they went opposite ways and neither arrived before the other was sent. [NOTES.md](NOTES.md) has the open questions and the smaller rules.
+Two messages in a negotiation *crossed* if they went opposite ways and neither arrived before the other was sent. [NOTES.md](NOTES.md) has the smaller rules.
 
 ## Settling a flag
 In the demo, Q-103 has no deal, and has `FLAG: acceptance m10 fits 2 offers: m8, m9.` Once you know which the customer meant, add a ruling to the log, as [demo/ruling.jsonl](demo/ruling.jsonl) does:
