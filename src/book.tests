@@ -1,10 +1,8 @@
-import ./logs
+import ./replays { book_of }
 import ./samples {
-  accept, amend, expires, extension, freight, offer, q1, q2, refers_to, request, shipment, total,
-  withdraw,
+  accept, amend, expires, extension, freight, line, offer, q1, q2, refers_to, request, shipment,
+  total, withdraw,
 }
-
-fn book_of(lines: [Text]) -> Book { replay(logs.parse(lines.join(""))) }
 
 fn last_effect(lines: [Text]) -> Effect {
   book_of(lines).turns.last()?.effect else panic("it's empty")
@@ -188,7 +186,7 @@ test "a yes after a mistyped renewal isn't taken as a yes to another offer" {
 test "a mistyped amendment counts while the offer's withdrawal is on its way" {
   lines = [
     first(),
-    samples.line("withdrawal", "off", 20, 50, [q1]),
+    line("withdrawal", "off", 20, 50, [q1]),
     amend("late", 30, [mistyped(), freight(800)]),
     offer("c", 30, [q2, shipment, freight(800)]),
     accept("yes", 40, [shipment, total(800)]),
@@ -253,7 +251,7 @@ test "a message that resembles no offer is kept as a stray" {
 }
 
 test "a yes to a late amendment isn't taken as a yes to another offer at that price" {
-  ending = each(accept("yes", 20, [q1]), samples.line("withdrawal", "off", 20, 50, [q1]))
+  ending = each(accept("yes", 20, [q1]), line("withdrawal", "off", 20, 50, [q1]))
   lines = [
     first(),
     ending,
@@ -327,7 +325,7 @@ test "a yes to an amendment that overtook another isn't taken as a yes to anothe
   lines = [
     first(),
     offer("c", 10, [q2, shipment, freight(800)]),
-    samples.line("amendment", "slow", 20, 90, [q1, freight(850)]),
+    line("amendment", "slow", 20, 90, [q1, freight(850)]),
     amend("quick", 30, [q1, freight(800)]),
     accept("yes", 40, [shipment, total(800)]),
   ]
@@ -358,7 +356,7 @@ test "a yes that fits no offer is told with one whose withdrawal hadn't reached 
 test "a mistyped amendment that overtook its offer stops a deal on another" {
   lines = [
     offer("c", 0, [q2, shipment, freight(700)]),
-    samples.line("offer", "a", 10, 90, [q1, shipment, freight(900)]),
+    line("offer", "a", 10, 90, [q1, shipment, freight(900)]),
     amend("x", 20, [mistyped(), freight(800)]),
     accept("yes", 30, [shipment]),
   ]

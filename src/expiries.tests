@@ -1,12 +1,10 @@
 // How long an offer lasts once amendments have added and removed charges, as the report tells it.
-import ./book
-import ./logs
 import ./report { Report }
-import ./samples { accept, amend, expires, offer, q1 }
+import ./replays { report_of }
+import ./samples { accept, amend, at, expires, offer, q1, tiles }
 
-// Messages are sent at 09:00 on a day in January, and charges expire at 17:00.
-fn morning(day: Int) -> Int { ((day - 1) * 24 + 9) * 60 }
-fn until(day: Int) -> Text { expires(((day - 1) * 24 + 17) * 60) }
+// Charges expire at 17:00.
+fn until(day: Int) -> Text { expires(at(day, 17)) }
 
 fn charge(name: Str, amount: Str, last_day: Int? = none) -> Text {
   expiry = if last_day is some(day) { ",{until(day)}" } else { "" }
@@ -21,17 +19,10 @@ fn fuel(last_day: Int? = none) -> Text { charge("Fuel", "610.40", last_day) }
 fn all_in(last_day: Int? = none) -> Text { charges([charge("All-in", "4500.00", last_day)]) }
 
 const remove_both = `"remove":["Ocean freight","Fuel"]`
-const tiles = `"origin":"Shanghai","destination":"Rotterdam","cargo":"2 x 40HC tiles"`
 
-fn quote(items: [Text]) -> Text {
-  offer("o1", morning(4), [q1, tiles, until(15), charges(items)])
-}
+fn quote(items: [Text]) -> Text { offer("o1", at(4), [q1, tiles, until(15), charges(items)]) }
 
-fn yes_on(day: Int) -> Text { accept("y1", morning(day), [q1]) }
-
-fn report_of(lines: [Text], shows_turns: Bool = false) -> Report {
-  report.write(book.replay(logs.parse(lines.join(""))), shows_turns)
-}
+fn yes_on(day: Int) -> Text { accept("y1", at(day), [q1]) }
 
 fn agreed(price: Str, rows: [Str]) -> Report {
   text = """
@@ -61,29 +52,29 @@ fn lapsed_all_in(as_of: Str) -> Report {
 }
 
 test "a quote that's made all-in still expires, whether the swap is before its expiry or after" {
-  swap = amend("a1", morning(each(5, 20)), [q1, all_in(), remove_both])
+  swap = amend("a1", at(each(5, 20)), [q1, all_in(), remove_both])
   expect report_of([quote([freight(), fuel()]), swap, yes_on(30)]) == lapsed_all_in(as_of: "a1")
 }
 
 test "it still expires if the swap takes two amendments" {
   lines = [
     quote([freight(), fuel()]),
-    amend("a1", morning(20), [q1, all_in()]),
-    amend("a2", morning(21), [q1, remove_both]),
+    amend("a1", at(20), [q1, all_in()]),
+    amend("a2", at(21), [q1, remove_both]),
     yes_on(22),
   ]
   expect report_of(lines) == lapsed_all_in(as_of: "a2")
 }
 
 test "an added charge takes the latest expiry, even from a charge that's removed" {
-  swap = amend("a1", morning(5), [q1, all_in(), remove_both])
+  swap = amend("a1", at(5), [q1, all_in(), remove_both])
   expect report_of([quote([freight(), fuel(8)]), swap, yes_on(14)])
     == agreed("4,500.00", ["All-in  USD  4,500.00  expires 2027-01-15 17:00 UTC"])
 }
 
 test "an added charge takes a later expiry that its amendment gives to another" {
   changes = charges([charge("Documents", "45.00"), extended("Ocean freight", 29)])
-  expect report_of([quote([freight()]), amend("a1", morning(20), [q1, changes]), yes_on(21)])
+  expect report_of([quote([freight()]), amend("a1", at(20), [q1, changes]), yes_on(21)])
     == agreed("4,245.00", [
       "Ocean freight  USD  4,200.00  expires 2027-01-29 17:00 UTC",
       "Documents      USD     45.00  expires 2027-01-29 17:00 UTC",
@@ -92,8 +83,8 @@ test "an added charge takes a later expiry that its amendment gives to another" 
 
 test "an added charge has no expiry if an earlier one had none" {
   lines = [
-    offer("o1", morning(4), [q1, tiles, charges([freight(), fuel(8)])]),
-    amend("a1", morning(5), [q1, charges([charge("Documents", "45.00")])]),
+    offer("o1", at(4), [q1, tiles, charges([freight(), fuel(8)])]),
+    amend("a1", at(5), [q1, charges([charge("Documents", "45.00")])]),
     yes_on(6),
   ]
   expect report_of(lines) == agreed("4,855.40", [
@@ -104,13 +95,13 @@ test "an added charge has no expiry if an earlier one had none" {
 }
 
 test "an added charge that gives an expiry keeps it" {
-  swap = amend("a1", morning(5), [q1, all_in(12), remove_both])
+  swap = amend("a1", at(5), [q1, all_in(12), remove_both])
   expect report_of([quote([freight(), fuel()]), swap, yes_on(11)])
     == agreed("4,500.00", ["All-in  USD  4,500.00  expires 2027-01-12 17:00 UTC"])
 }
 
 test "removing a lapsed charge renews an offer whose others are still good" {
-  removal = amend("a1", morning(10), [q1, `"remove":["Fuel"]`])
+  removal = amend("a1", at(10), [q1, `"remove":["Fuel"]`])
   expect report_of([quote([freight(), fuel(8)]), removal, yes_on(11)])
     == agreed("4,200.00", ["Ocean freight  USD  4,200.00  expires 2027-01-15 17:00 UTC"])
 }
@@ -118,8 +109,8 @@ test "removing a lapsed charge renews an offer whose others are still good" {
 test "the expiry that a charge took doesn't move when the others are extended" {
   lines = [
     quote([freight(), fuel(8)]),
-    amend("a1", morning(5), [q1, charges([charge("Peak season", "250.00")])]),
-    amend("a2", morning(7), [q1, charges([extended("Fuel", 22), extended("Ocean freight", 22)])]),
+    amend("a1", at(5), [q1, charges([charge("Peak season", "250.00")])]),
+    amend("a2", at(7), [q1, charges([extended("Fuel", 22), extended("Ocean freight", 22)])]),
     yes_on(18),
   ]
   text = """

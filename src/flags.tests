@@ -1,14 +1,14 @@
-import ./book { replay }
-import ./logs
+import ./replays { book_of }
 import ./samples {
-  accept, amend, expires, freight, offer, q1, q2, refers_to, shipment, total, withdraw,
+  accept, amend, expires, extension, freight, line, offer, q1, q2, refers_to, request, shipment,
+  total, withdraw,
 }
 
 fn quote(id: Str) -> Text { offer(id, 10, [q1, shipment, freight(900), expires(100)]) }
 
 // The flags of a negotiation that begins with the offer "a".
 fn flags_after(lines: [Text]) -> List<Text> {
-  replayed = replay(logs.parse(quote("a") + lines.join("")))
+  replayed = book_of([quote("a")] + lines)
   of_negotiation(replayed, replayed.threads.negotiations[0]).lines
 }
 
@@ -80,7 +80,7 @@ test "a charge that lapsed while the yes was on its way is shown as the customer
 }
 
 test "a flag doesn't say which price was accepted, if the customer may have read a later one" {
-  overtaken = samples.line("amendment", "slow", 20, 90, [q1, freight(850)])
+  overtaken = line("amendment", "slow", 20, 90, [q1, freight(850)])
   news = each(overtaken + amend("x", 30, [q1, freight(800)]), amend("x", 35, [q1, freight(800)]))
   expect flags_after([news, accept("y", 40, [each(Text(q1), refers_to("x"))])])[1]
     == "  The customer had USD 900.00 as of a, and may also have read x:"
@@ -97,7 +97,7 @@ test "it does say so if the yes gives that price or names its message" {
 }
 
 test "a request with no reference that crossed a withdrawal is flagged" {
-  expect flags_after([withdraw("w", 20, [q1]), samples.request("ask", 22, [shipment])]).first()
+  expect flags_after([withdraw("w", 20, [q1]), request("ask", 22, [shipment])]).first()
     == "FLAG: withdrawal w and request ask crossed in transit."
 }
 
@@ -108,8 +108,8 @@ test "a request about the only quote on its route is flagged just when it crosse
   change = each(
     withdraw("x", changed, [q1]),
     amend("x", changed, [q1, freight(950)]),
-    amend("x", changed, [q1, samples.extension(each(changed, 500))]),
+    amend("x", changed, [q1, extension(each(changed, 500))]),
   )
-  flagged = flags_after([change, samples.request("ask", asked, [shipment])])
+  flagged = flags_after([change, request("ask", asked, [shipment])])
   expect flagged.any(row => row.ends_with("crossed in transit.")) == ((asked - changed).abs() <= 5)
 }

@@ -1,38 +1,16 @@
 // What the report makes of people's mistakes, where the wrong guess would be a deal.
-import ./book
-import ./logs
 import ./report { Report }
-import ./samples { expires, freight, line, q1, q2, total }
-
-const tiles = `"origin":"Shanghai","destination":"Rotterdam","cargo":"2 x 40HC tiles"`
-
-// A time on a day in January.
-fn at(day: Int, hour: Int = 9, minute: Int = 0) -> Int { ((day - 1) * 24 + hour) * 60 + minute }
-
-// Messages here arrive as soon as they're sent.
-fn message(kind: Str, id: Str, sent: Int, fields: [Str]) -> Text {
-  line(kind, id, sent, sent, fields)
-}
-
-fn yes(id: Str, sent: Int, fields: [Str]) -> Text { message("acceptance", id, sent, fields) }
-
-fn cheap() -> Text {
-  message("offer", "o1", at(4), [q1, tiles, expires(at(8, 17)), freight(900)])
-}
-
-fn dear(sent: Int = at(4, 9, 5), reference: Str = q1, dollars: Int = 1700) -> Text {
-  message("offer", "o2", sent, [reference, tiles, expires(at(15, 17)), freight(dollars)])
-}
-
-fn report_of(lines: [Text]) -> Report {
-  report.write(book.replay(logs.parse(lines.join(""))), shows_turns: false)
+import ./replays { report_of }
+import ./samples {
+  at, cheap, dear, expires, instant_accept, instant_amend, instant_offer, instant_withdraw, q1, q2,
+  tiles, total,
 }
 
 fn flagged(text: Str) -> Report { Report { text: "{text}\n", has_flags: true } }
 fn clean(text: Str) -> Report { Report { text: "{text}\n", has_flags: false } }
 
 test "a yes that's a minute late for one offer isn't a deal on the other" {
-  expect report_of([cheap(), dear(), yes("y1", at(8, 17, 1), [q1])]) == flagged("""
+  expect report_of([cheap(), dear(), instant_accept("y1", at(8, 17, 1), [q1])]) == flagged("""
     Q-1: Shanghai to Rotterdam, 2 x 40HC tiles
       No deal.
         Offer o1: USD 900.00, good until 2027-01-08 17:00 UTC.
@@ -44,7 +22,12 @@ test "a yes that's a minute late for one offer isn't a deal on the other" {
 }
 
 test "an expired offer counts for less than 72 hours" {
-  lines = [cheap(), dear(), yes("y1", at(11, 16, 59), [q1]), yes("y2", at(11, 17), [q1])]
+  lines = [
+    cheap(),
+    dear(),
+    instant_accept("y1", at(11, 16, 59), [q1]),
+    instant_accept("y2", at(11, 17), [q1]),
+  ]
   expect report_of(lines) == flagged("""
     Q-1: Shanghai to Rotterdam, 2 x 40HC tiles
       AGREED at USD 1,700.00, when y2 accepted offer o2.
@@ -59,8 +42,8 @@ test "an amendment still passes over it, and a total rules it out" {
   lines = [
     cheap(),
     dear(),
-    message("amendment", "a1", at(9), [q1, `"charges":[{"name":"Freight","amount":"1650.00"}]`]),
-    yes("y1", at(10), [q1, total(1650)]),
+    instant_amend("a1", at(9), [q1, `"charges":[{"name":"Freight","amount":"1650.00"}]`]),
+    instant_accept("y1", at(10), [q1, total(1650)]),
   ]
   expect report_of(lines) == clean("""
     Q-1: Shanghai to Rotterdam, 2 x 40HC tiles
@@ -72,17 +55,23 @@ test "an amendment still passes over it, and a total rules it out" {
 }
 
 test "a quote that's sent as an offer expires replaces it" {
-  expect report_of([cheap(), dear(sent: at(8, 17)), yes("y1", at(8, 17, 1), [q1])]) == clean("""
-    Q-1: Shanghai to Rotterdam, 2 x 40HC tiles
-      AGREED at USD 1,700.00, when y1 accepted offer o2.
-        Freight  USD  1,700.00  expires 2027-01-15 17:00 UTC
+  expect report_of([cheap(), dear(sent: at(8, 17)), instant_accept("y1", at(8, 17, 1), [q1])])
+    == clean("""
+      Q-1: Shanghai to Rotterdam, 2 x 40HC tiles
+        AGREED at USD 1,700.00, when y1 accepted offer o2.
+          Freight  USD  1,700.00  expires 2027-01-15 17:00 UTC
 
-    1 negotiation: 1 agreed, 0 flagged for a person.
-    """)
+      1 negotiation: 1 agreed, 0 flagged for a person.
+      """)
 }
 
 test "an expired offer doesn't count if its negotiation has a deal" {
-  lines = [cheap(), yes("y1", at(5), [tiles]), dear(at(7), q2, 950), yes("y2", at(11), [tiles])]
+  lines = [
+    cheap(),
+    instant_accept("y1", at(5), [tiles]),
+    dear(q2, sent: at(7), dollars: 950),
+    instant_accept("y2", at(11), [tiles]),
+  ]
   expect report_of(lines) == clean("""
     Q-1: Shanghai to Rotterdam, 2 x 40HC tiles
       AGREED at USD 900.00, when y1 accepted offer o1.
@@ -104,8 +93,8 @@ fn charges(items: [(Str, Int)]) -> Text {
 }
 
 test "a misspelled charge isn't billed beside the real one" {
-  typo = message("amendment", "a1", at(5), [q1, charges([("Frieght", 850)])])
-  expect report_of([cheap(), typo, yes("y1", at(6), [q1])]) == flagged("""
+  typo = instant_amend("a1", at(5), [q1, charges([("Frieght", 850)])])
+  expect report_of([cheap(), typo, instant_accept("y1", at(6), [q1])]) == flagged("""
     Q-1: Shanghai to Rotterdam, 2 x 40HC tiles
       No deal.
         Offer o1: USD 900.00, in doubt since a1.
@@ -120,9 +109,9 @@ test "a misspelling can be put right, and short or numbered names can be alike" 
   quoted = charges([("Ocean frieght", 900), ("OTHC", 120), ("Stop 1", 60)])
   added = charges([("Ocean freight", 850), ("DTHC", 140), ("Stop 2", 65)])
   lines = [
-    message("offer", "o1", at(4), [q1, tiles, expires(at(8, 17)), quoted]),
-    message("amendment", "a1", at(5), [q1, added, `"remove":["Ocean frieght"]`]),
-    yes("y1", at(6), [q1]),
+    instant_offer("o1", at(4), [q1, tiles, expires(at(8, 17)), quoted]),
+    instant_amend("a1", at(5), [q1, added, `"remove":["Ocean frieght"]`]),
+    instant_accept("y1", at(6), [q1]),
   ]
   expect report_of(lines) == clean("""
     Q-1: Shanghai to Rotterdam, 2 x 40HC tiles
@@ -142,10 +131,10 @@ test "a reference with the wrong punctuation resembles its offer, and doesn't fi
   lines = [
     cheap(),
     dear(reference: q11),
-    message("withdrawal", "w1", at(5), [`"reference":"Q1"`]),
-    yes("y1", at(6), [q1]),
-    yes("y2", at(6, 10), [`"reference":"q 11"`]),
-    yes("y3", at(6, 11), [q11]),
+    instant_withdraw("w1", at(5), [`"reference":"Q1"`]),
+    instant_accept("y1", at(6), [q1]),
+    instant_accept("y2", at(6, 10), [`"reference":"q 11"`]),
+    instant_accept("y3", at(6, 11), [q11]),
   ]
   expect report_of(lines) == flagged("""
     Q-1: Shanghai to Rotterdam, 2 x 40HC tiles

@@ -1,32 +1,20 @@
 // What the report makes of an offer that replaces another.
-import ./book
-import ./logs
 import ./report { Report }
+import ./replays { flags_of, gist, report_of }
 import ./samples {
-  expires, extension, freight, line, meant, noted, q1, refers_to, replaces, ruling, total,
+  at, expires, extension, freight, instant_accept, instant_amend, instant_offer, instant_withdraw,
+  line, meant, misspelled, noted, q1, refers_to, replaces, ruling, tiles, total, void,
 }
 
-const tiles = `"origin":"Shanghai","destination":"Rotterdam","cargo":"2 x 40HC tiles"`
 const q1b = `"reference":"Q-1B"`
+const q1_heading = "Q-1: Shanghai to Rotterdam, 2 x 40HC tiles"
+const q1b_heading = "Q-1B: Shanghai to Rotterdam, 2 x 40HC tiles"
 const old_total = `"total":{"USD":"960.40"}`
-const misspelled = `"charges":[{"name":"Frieght","amount":"850.00"}]`
-
-// A time on a day in January.
-fn at(day: Int, hour: Int = 9, minute: Int = 0) -> Int { ((day - 1) * 24 + hour) * 60 + minute }
-
-// These arrive as soon as they're sent.
-fn offer(id: Str, sent: Int, fields: [Str]) -> Text { line("offer", id, sent, sent, fields) }
-fn yes(id: Str, sent: Int, fields: [Str]) -> Text { line("acceptance", id, sent, sent, fields) }
-fn amend(id: Str, sent: Int, fields: [Str]) -> Text { line("amendment", id, sent, sent, fields) }
-
-fn withdraw(id: Str, sent: Int, fields: [Str]) -> Text {
-  line("withdrawal", id, sent, sent, fields)
-}
 
 fn original() -> Text {
   charges = `"charges":[{"name":"Freight","amount":"900.00","currency":"USD"},`
     + `{"name":"Fuel","amount":"60.40","currency":"USD"}]`
-  offer("o1", at(4), [q1, tiles, expires(at(8, 17)), charges])
+  instant_offer("o1", at(4), [q1, tiles, expires(at(8, 17)), charges])
 }
 
 fn revised(reference: Str = q1, sent: Int = at(5), delay: Int = 0) -> Text {
@@ -35,23 +23,7 @@ fn revised(reference: Str = q1, sent: Int = at(5), delay: Int = 0) -> Text {
 }
 
 fn alternative(id: Str = "alt") -> Text {
-  offer(id, at(4, 9, 5), [q1, tiles, expires(at(15, 17)), freight(1700)])
-}
-
-fn report_of(lines: [Text], shows_turns: Bool = false) -> Report {
-  report.write(book.replay(logs.parse(lines.join(""))), shows_turns)
-}
-
-// The report without its headings, last line, indents, charges and times in transit.
-fn gist(lines: [Text]) -> List<Text> {
-  rows = report_of(lines).text.lines().filter(row => row.starts_with(" "))
-  rows
-    .map(row => Text(row.trim()))
-    .filter(row => not (row.contains("  ") or row.contains(" was sent ")))
-}
-
-fn flags_of(lines: [Text]) -> List<Text> {
-  gist(lines).filter_map(row => Text(try row.strip_prefix("FLAG: ")))
+  instant_offer(id, at(4, 9, 5), [q1, tiles, expires(at(15, 17)), freight(1700)])
 }
 
 test "--turns lists a revised quote once in each offer's negotiation, with just its own charges" {
@@ -65,7 +37,7 @@ test "--turns lists a revised quote once in each offer's negotiation, with just 
 }
 
 test "a plain yes is a deal on the revised quote" {
-  lines = [original(), revised(), yes("y1", at(6), [q1])]
+  lines = [original(), revised(), instant_accept("y1", at(6), [q1])]
   text = """
     Q-1: Shanghai to Rotterdam, 2 x 40HC tiles
       2027-01-04 09:00 UTC  offer o1: USD 960.40
@@ -88,7 +60,7 @@ test "a yes at the old total is flagged, and no ruling makes it a deal" {
   lines = [
     original(),
     revised(),
-    yes("y1", at(6), [q1, old_total]),
+    instant_accept("y1", at(6), [q1, old_total]),
     ruling("r1", at(7), "y1", meant(["o1"])),
   ]
   text = """
@@ -109,7 +81,12 @@ test "a yes at the old total is flagged, and no ruling makes it a deal" {
 }
 
 test "the revised quote may have a reference of its own" {
-  lines = [original(), revised(q1b), yes("y1", at(6), [q1]), yes("y2", at(7), [q1b])]
+  lines = [
+    original(),
+    revised(q1b),
+    instant_accept("y1", at(6), [q1]),
+    instant_accept("y2", at(7), [q1b]),
+  ]
   text = """
     Q-1: Shanghai to Rotterdam, 2 x 40HC tiles
       2027-01-04 09:00 UTC  offer o1: USD 960.40
@@ -140,7 +117,12 @@ test "the revised quote may have a reference of its own" {
 }
 
 test "other offers still stand as alternatives" {
-  lines = [original(), alternative("o2"), revised().replace(`"o2"`, `"o3"`), yes("y1", at(6), [q1])]
+  lines = [
+    original(),
+    alternative("o2"),
+    revised().replace(`"o2"`, `"o3"`),
+    instant_accept("y1", at(6), [q1]),
+  ]
   text = """
     Q-1: Shanghai to Rotterdam, 2 x 40HC tiles
       No deal.
@@ -156,7 +138,12 @@ test "other offers still stand as alternatives" {
 }
 
 test "the old offer's doubt doesn't pass to the revised quote" {
-  lines = [original(), amend("a1", at(4, 12), [q1, misspelled]), revised(), yes("y1", at(9), [q1])]
+  lines = [
+    original(),
+    instant_amend("a1", at(4, 12), [q1, misspelled]),
+    revised(),
+    instant_accept("y1", at(9), [q1]),
+  ]
   text = """
     Q-1: Shanghai to Rotterdam, 2 x 40HC tiles
       AGREED at USD 1,050.00, when y1 accepted offer o2.
@@ -172,9 +159,9 @@ test "the old offer's doubt doesn't pass to the revised quote" {
 test "an expired offer is listed as replaced, and a withdrawn one stays as it was" {
   lines = [
     original(),
-    withdraw("w1", at(4, 12), [q1]),
+    instant_withdraw("w1", at(4, 12), [q1]),
     revised(),
-    offer("o3", at(16), [q1, tiles, expires(at(22, 17)), freight(1100), replaces("o2")]),
+    instant_offer("o3", at(16), [q1, tiles, expires(at(22, 17)), freight(1100), replaces("o2")]),
   ]
   text = """
     Q-1: Shanghai to Rotterdam, 2 x 40HC tiles
@@ -190,37 +177,48 @@ test "an expired offer is listed as replaced, and a withdrawn one stays as it wa
 }
 
 test "an offer that's replaced twice is listed with the first, and both revisions stand" {
-  again = offer("o3", at(6), [q1, tiles, freight(1100), replaces("o1")])
+  again = instant_offer("o3", at(6), [q1, tiles, freight(1100), replaces("o1")])
   expect gist([original(), revised(), again]) == [
+    q1_heading,
     "No deal.",
     "Offer o1: USD 960.40, replaced by o2.",
     "Offer o2: USD 1,050.00, good until 2027-01-15 17:00 UTC.",
     "Offer o3: USD 1,100.00, with no expiry.",
+    "1 negotiation: 0 agreed, 0 flagged for a person.",
   ]
 }
 
 test "a yes that names the old offer says that it was replaced, even once it has expired" {
-  expect flags_of([original(), revised(), yes("y1", at(each(6, 9, 20)), [refers_to("o1")])])
-    == ["acceptance y1 makes no deal: offer o1 was replaced by o2."]
+  expect flags_of([
+    original(),
+    revised(),
+    instant_accept("y1", at(each(6, 9, 20)), [refers_to("o1")]),
+  ]) == ["acceptance y1 makes no deal: offer o1 was replaced by o2."]
 }
 
 test "a yes to an offer that was withdrawn first still says so" {
-  lines = [original(), withdraw("w1", at(4, 12), [q1]), revised()]
-  expect flags_of(lines + [yes("y1", at(6), [refers_to("o1")])])
+  lines = [original(), instant_withdraw("w1", at(4, 12), [q1]), revised()]
+  expect flags_of(lines + [instant_accept("y1", at(6), [refers_to("o1")])])
     == ["acceptance y1 makes no deal: offer o1 was withdrawn by w1."]
 }
 
 test "a yes to a replaced offer that was in doubt isn't given a price" {
-  lines = [original(), amend("a1", at(4, 12), [q1, misspelled]), revised()]
-  rows = gist(lines + [yes("y1", at(6), [q1, total(910)])])
-  expect rows[1] == "Offer o1: USD 960.40, replaced by o2."
-  expect rows.last() == "FLAG: acceptance y1 makes no deal: offer o1 was replaced by o2."
+  lines = [original(), instant_amend("a1", at(4, 12), [q1, misspelled]), revised()]
+  rows = gist(lines + [instant_accept("y1", at(6), [q1, total(910)])])
+  expect rows[2] == "Offer o1: USD 960.40, replaced by o2."
+  expect rows.last_items(2) == [
+    "FLAG: acceptance y1 makes no deal: offer o1 was replaced by o2.",
+    "1 negotiation: 0 agreed, 1 flagged for a person.",
+  ]
 }
 
 test "a yes at a total that both versions have is a deal on the revised one" {
-  same = offer("o2", at(5), [q1, tiles, freight(1700), replaces("alt")])
-  expect gist([alternative(), same, yes("y1", at(6), [q1, total(1700)])])
-    == ["AGREED at USD 1,700.00, when y1 accepted offer o2."]
+  same = instant_offer("o2", at(5), [q1, tiles, freight(1700), replaces("alt")])
+  expect gist([alternative(), same, instant_accept("y1", at(6), [q1, total(1700)])]) == [
+    q1_heading,
+    "AGREED at USD 1,700.00, when y1 accepted offer o2.",
+    "1 negotiation: 1 agreed, 0 flagged for a person.",
+  ]
 }
 
 test "a yes that crosses the revised quote is a deal on neither" {
@@ -233,9 +231,9 @@ test "a yes that crosses the revised quote is a deal on neither" {
 
 test "a yes isn't taken for one to an alternative until the revised quote has arrived" {
   lines = [original(), alternative(), revised(q1b, delay: 30)]
-  expect flags_of(lines + [yes("y1", at(5, 9, each(0, 30)), [q1])])[0]
+  expect flags_of(lines + [instant_accept("y1", at(5, 9, each(0, 30)), [q1])])[0]
     == "acceptance y1 fits 2 offers: o1, alt."
-  expect gist(lines + [yes("y1", at(5, 9, 31), [q1])])[0]
+  expect gist(lines + [instant_accept("y1", at(5, 9, 31), [q1])])[1]
     == "AGREED at USD 1,700.00, when y1 accepted offer alt."
 }
 
@@ -244,23 +242,26 @@ test "a revised quote that overtakes an earlier ending isn't held up by the old 
     line("withdrawal", "w1", at(4, 12), at(7), [q1]),
     line("offer", "slow", at(4, 12), at(7), [q1, tiles, freight(1), replaces("o1")]),
   )
-  expect gist([original(), slow, revised(), yes("y1", at(6), [q1])])[0]
+  expect gist([original(), slow, revised(), instant_accept("y1", at(6), [q1])])[1]
     == "AGREED at USD 1,050.00, when y1 accepted offer o2."
 }
 
 test "a yes isn't a late one to an expired offer once its replacement has arrived" {
-  late = yes("y1", at(9), [q1])
-  expect gist([original(), revised(), late])
-    == ["AGREED at USD 1,050.00, when y1 accepted offer o2."]
+  late = instant_accept("y1", at(9), [q1])
+  expect gist([original(), revised(), late]) == [
+    q1_heading,
+    "AGREED at USD 1,050.00, when y1 accepted offer o2.",
+    "1 negotiation: 1 agreed, 0 flagged for a person.",
+  ]
   expect flags_of([original(), alternative(), revised(sent: at(9, 8), delay: 90), late])[0]
     == "acceptance y1 fits 2 offers: o1, alt."
 }
 
 test "a ruling can't name a replaced offer, even for a message from before it was replaced" {
   early = each(
-    yes("x", at(4, 12), [q1]),
-    amend("x", at(4, 12), [q1, freight(1)]),
-    withdraw("x", at(4, 12), [q1]),
+    instant_accept("x", at(4, 12), [q1]),
+    instant_amend("x", at(4, 12), [q1, freight(1)]),
+    instant_withdraw("x", at(4, 12), [q1]),
   )
   lines = [original(), alternative(), early, revised()]
   expect flags_of(lines + [ruling("r1", at(each(5, 6)), "x", meant(["o1"]))]).last()
@@ -272,9 +273,9 @@ test "an amendment that fits both goes to the revised quote, and one for the old
   lines = [
     original(),
     revised(),
-    amend("a1", at(6), [q1, freight(1000)]),
-    amend("a2", at(6, 10), [refers_to("o1"), freight(880)]),
-    yes("y1", at(7), [tiles]),
+    instant_amend("a1", at(6), [q1, freight(1000)]),
+    instant_amend("a2", at(6, 10), [refers_to("o1"), freight(880)]),
+    instant_accept("y1", at(7), [tiles]),
   ]
   text = """
     Q-1: Shanghai to Rotterdam, 2 x 40HC tiles
@@ -290,19 +291,23 @@ test "an amendment that fits both goes to the revised quote, and one for the old
 
 test "a change passes over the old offer once the revised quote is sent, though it's on its way" {
   lines = [original(), revised(delay: 30)]
-  expect gist(lines + [withdraw("w1", at(5, 9, 1), [q1])])[1..]
-    == ["Offer o1: USD 960.40, replaced by o2.", "Offer o2: USD 1,050.00, withdrawn by w1."]
-  expect gist(lines + [amend("a1", at(5, 9, 1), [q1, extension(at(20))])])[1..] == [
+  expect gist(lines + [instant_withdraw("w1", at(5, 9, 1), [q1])])[2..] == [
+    "Offer o1: USD 960.40, replaced by o2.",
+    "Offer o2: USD 1,050.00, withdrawn by w1.",
+    "1 negotiation: 0 agreed, 0 flagged for a person.",
+  ]
+  expect gist(lines + [instant_amend("a1", at(5, 9, 1), [q1, extension(at(20))])])[2..] == [
     "Offer o1: USD 960.40, replaced by o2.",
     "Offer o2: USD 1,050.00, good until 2027-01-20 09:00 UTC.",
+    "1 negotiation: 0 agreed, 0 flagged for a person.",
   ]
 }
 
 test "a change with the revised quote's time that picks it out is made, even on an earlier line" {
   (reference, address) = each((q1, refers_to("o2")), (q1b, Text(q1b)))
-  change = amend("a1", at(5), [address, freight(1000)])
-  lines = [original(), change, revised(reference), yes("y1", at(6), [reference])]
-  expect gist(lines).last() == "AGREED at USD 1,000.00, when y1 accepted offer o2."
+  change = instant_amend("a1", at(5), [address, freight(1000)])
+  lines = [original(), change, revised(reference), instant_accept("y1", at(6), [reference])]
+  expect gist(lines).last_items(2)[0] == "AGREED at USD 1,000.00, when y1 accepted offer o2."
   expect not report_of(lines).has_flags
 }
 
@@ -310,33 +315,45 @@ test "no change to the old offer brings it back, or reaches the revised quote" {
   address = each(Text(q1), refers_to("o1"))
   sent = at(each(5, 6))
   (kind, change) = each(
-    ("withdrawal", withdraw("x", sent, [address])),
-    ("amendment", amend("x", sent, [address, extension(at(20))])),
-    ("amendment", amend("x", sent, [address, misspelled])),
+    ("withdrawal", instant_withdraw("x", sent, [address])),
+    ("amendment", instant_amend("x", sent, [address, extension(at(20))])),
+    ("amendment", instant_amend("x", sent, [address, misspelled])),
   )
   lines = [original(), revised(q1b), change]
-  expect gist(lines + [yes("y1", at(7), [tiles])]) == [
+  expect gist(lines + [instant_accept("y1", at(7), [tiles])]) == [
+    q1_heading,
     "No deal.",
     "Offer o1: USD 960.40, replaced by o2.",
     "FLAG: {kind} x is for offer o1, which was already replaced.",
+    q1b_heading,
     "AGREED at USD 1,050.00, when y1 accepted offer o2.",
+    "2 negotiations: 1 agreed, 1 flagged for a person.",
   ]
-  expect flags_of(lines + [yes("y1", at(7), [q1])]).last()
+  expect flags_of(lines + [instant_accept("y1", at(7), [q1])]).last()
     == "acceptance y1 makes no deal: offer o1 was replaced by o2."
 }
 
 test "a change to an offer that was withdrawn first still says so" {
-  lines = [original(), withdraw("w1", at(4, 12), [q1]), revised(q1b), withdraw("w2", at(6), [q1])]
+  lines = [
+    original(),
+    instant_withdraw("w1", at(4, 12), [q1]),
+    revised(q1b),
+    instant_withdraw("w2", at(6), [q1]),
+  ]
   expect flags_of(lines) == ["withdrawal w2 is for offer o1, which was already withdrawn."]
 }
 
 test "an amendment that can't be applied to the old offer can be ruled to mean the revised one" {
   lines = [
-    offer("o1", at(4), [q1, tiles, `"charges":[{"name":"All-in","amount":9,"currency":"USD"}]`]),
+    instant_offer("o1", at(4), [
+      q1,
+      tiles,
+      `"charges":[{"name":"All-in","amount":9,"currency":"USD"}]`,
+    ]),
     revised(q1b),
-    amend("a1", at(6), [q1, `"charges":[{"name":"Freight","amount":1000}]`]),
+    instant_amend("a1", at(6), [q1, `"charges":[{"name":"Freight","amount":1000}]`]),
     ruling("r1", at(7), "a1", meant(["o2"])),
-    yes("y1", at(8), [q1b]),
+    instant_accept("y1", at(8), [q1b]),
   ]
   expect gist(lines).has("AGREED at USD 1,000.00, when y1 accepted offer o2.")
   expect not report_of(lines).has_flags
@@ -344,9 +361,9 @@ test "an amendment that can't be applied to the old offer can be ruled to mean t
 
 test "a mistyped change casts doubt on the old offer only until the revised quote has arrived" {
   lines = [original(), revised(delay: 30)]
-  expect flags_of(lines + [withdraw("w1", at(5, 9, 30), [`"reference":"Q1"`])])
+  expect flags_of(lines + [instant_withdraw("w1", at(5, 9, 30), [`"reference":"Q1"`])])
     == ["withdrawal w1 fits no offer, but casts doubt on o1, o2."]
-  expect flags_of(lines + [withdraw("w1", at(5, 9, 31), [`"reference":"Q1"`])])
+  expect flags_of(lines + [instant_withdraw("w1", at(5, 9, 31), [`"reference":"Q1"`])])
     == ["withdrawal w1 fits no offer, but casts doubt on o2."]
 }
 
@@ -358,80 +375,110 @@ test "a request with no reference joins the revised quote's negotiation" {
 
 test "a plain yes means the revised quote even once that has ended" {
   lines = [original(), revised()]
-  expect flags_of(lines + [yes("y1", at(16), [q1])])
+  expect flags_of(lines + [instant_accept("y1", at(16), [q1])])
     == ["acceptance y1 makes no deal: offer o2 expired 2027-01-15 17:00 UTC, before it arrived."]
-  expect flags_of(lines + [withdraw("w1", at(6), [q1]), yes("y1", at(7), [q1])])
+  expect flags_of(lines + [instant_withdraw("w1", at(6), [q1]), instant_accept("y1", at(7), [q1])])
     == ["acceptance y1 makes no deal: offer o2 was withdrawn by w1."]
 
-  again = offer("o3", at(6), [q1b, tiles, freight(1100), replaces("o2")])
-  expect flags_of(lines + [again, yes("y1", at(7), [q1])])
+  again = instant_offer("o3", at(6), [q1b, tiles, freight(1100), replaces("o2")])
+  expect flags_of(lines + [again, instant_accept("y1", at(7), [q1])])
     == ["acceptance y1 makes no deal: offer o2 was replaced by o3."]
 }
 
 test "so does a change, which then casts no doubt" {
   lines = [original(), revised()]
-  expect flags_of(lines + [withdraw("w1", at(16), [q1])]) == []
-  expect flags_of(lines + [withdraw("w1", at(6), [q1]), withdraw("w2", at(7), [q1])])
-    == ["withdrawal w2 is for offer o2, which was already withdrawn."]
+  expect flags_of(lines + [instant_withdraw("w1", at(16), [q1])]) == []
+  expect flags_of(
+    lines + [instant_withdraw("w1", at(6), [q1]), instant_withdraw("w2", at(7), [q1])]
+  ) == ["withdrawal w2 is for offer o2, which was already withdrawn."]
 
-  renewed = [amend("a1", at(16), [q1, freight(1000)]), amend("a2", at(17), [q1, extension(at(25))])]
-  expect gist(lines[..] + renewed + [yes("y1", at(18), [q1])])
-    == ["AGREED at USD 1,000.00, when y1 accepted offer o2."]
+  renewed = [
+    instant_amend("a1", at(16), [q1, freight(1000)]),
+    instant_amend("a2", at(17), [q1, extension(at(25))]),
+  ]
+  expect gist(lines[..] + renewed + [instant_accept("y1", at(18), [q1])]) == [
+    q1_heading,
+    "AGREED at USD 1,000.00, when y1 accepted offer o2.",
+    "1 negotiation: 1 agreed, 0 flagged for a person.",
+  ]
 }
 
 test "an old offer isn't passed over for an alternative from before it was replaced, if that's ended" {
   lines = [original(), alternative(), revised(q1b)]
-  expect flags_of(lines + [yes("y1", at(16), [q1])]) == ["acceptance y1 fits 2 offers: o1, alt."]
+  expect flags_of(lines + [instant_accept("y1", at(16), [q1])])
+    == ["acceptance y1 fits 2 offers: o1, alt."]
 }
 
 test "an offer that's replaced the moment it's sent can still be picked out" {
   lines = [original(), revised(q1b, sent: at(4))]
-  expect flags_of(lines + [withdraw("w1", at(5), [q1]), yes("y1", at(6), [q1])]) == [
-    "withdrawal w1 is for offer o1, which was already replaced.",
-    "acceptance y1 makes no deal: offer o1 was replaced by o2.",
-  ]
+  expect flags_of(lines + [instant_withdraw("w1", at(5), [q1]), instant_accept("y1", at(6), [q1])])
+    == [
+      "withdrawal w1 is for offer o1, which was already replaced.",
+      "acceptance y1 makes no deal: offer o1 was replaced by o2.",
+    ]
 }
 
 test "a revised quote that comes after the deal is flagged, and doesn't change it" {
-  lines = [original(), yes("y1", at(4, 12), [q1]), revised()]
-  expect gist(lines + [yes("y2", at(6), [q1])]) == [
+  lines = [original(), instant_accept("y1", at(4, 12), [q1]), revised()]
+  expect gist(lines + [instant_accept("y2", at(6), [q1])]) == [
+    q1_heading,
     "AGREED at USD 960.40, when y1 accepted offer o1.",
     "FLAG: offer o2 came after the deal that y1 made, and doesn't change it.",
     "FLAG: acceptance y2 came after the deal that y1 made, and doesn't change it.",
+    "1 negotiation: 1 agreed, 1 flagged for a person.",
   ]
   expect report_of(lines, shows_turns: true).text.contains("which replaces o1: USD 1,050.00\n")
   expect not report_of(lines + [ruling("r1", at(6), "o2", noted)]).has_flags
 }
 
 test "under another reference it can be accepted too, and both deals have the flag" {
-  expect gist([original(), yes("y1", at(4, 12), [q1]), revised(q1b), yes("y2", at(6), [q1b])]) == [
-    "AGREED at USD 960.40, when y1 accepted offer o1.",
-    "FLAG: offer o2 came after the deal that y1 made, and doesn't change it.",
-    "AGREED at USD 1,050.00, when y2 accepted offer o2.",
-    "FLAG: offer o2 came after the deal that y1 made, and doesn't change it.",
-  ]
+  expect gist([
+    original(),
+    instant_accept("y1", at(4, 12), [q1]),
+    revised(q1b),
+    instant_accept("y2", at(6), [q1b]),
+  ])
+    == [
+      q1_heading,
+      "AGREED at USD 960.40, when y1 accepted offer o1.",
+      "FLAG: offer o2 came after the deal that y1 made, and doesn't change it.",
+      q1b_heading,
+      "AGREED at USD 1,050.00, when y2 accepted offer o2.",
+      "FLAG: offer o2 came after the deal that y1 made, and doesn't change it.",
+      "2 negotiations: 2 agreed, 2 flagged for a person.",
+    ]
 }
 
 test "an offer that wasn't the agreed one can be replaced with no flag" {
-  lines = [original(), alternative(), yes("y1", at(4, 12), [refers_to("alt")]), revised()]
-  expect gist(lines) == ["AGREED at USD 1,700.00, when y1 accepted offer alt."]
+  lines = [
+    original(),
+    alternative(),
+    instant_accept("y1", at(4, 12), [refers_to("alt")]),
+    revised(),
+  ]
+  expect gist(lines) == [
+    q1_heading,
+    "AGREED at USD 1,700.00, when y1 accepted offer alt.",
+    "1 negotiation: 1 agreed, 0 flagged for a person.",
+  ]
 }
 
 fn december() -> Text {
-  offer("o0", at(-30), [q1, tiles, expires(at(-23, 17)), freight(900)])
+  instant_offer("o0", at(-30), [q1, tiles, expires(at(-23, 17)), freight(900)])
 }
 
 fn january() -> Text {
-  offer("o1", at(4), [q1, tiles, expires(at(8, 17)), freight(1400)])
+  instant_offer("o1", at(4), [q1, tiles, expires(at(8, 17)), freight(1400)])
 }
 
 fn extend(id: Str, sent: Int, address: Str = q1) -> Text {
-  amend(id, sent, [address, extension(at(15, 17))])
+  instant_amend(id, sent, [address, extension(at(15, 17))])
 }
 
 test "an extension doesn't revive last month's price once this month's is replaced" {
-  revision = offer("o2", at(5), [q1b, tiles, expires(at(15, 17)), freight(1450), replaces("o1")])
-  lines = [december(), january(), revision, extend("a1", at(6)), yes("y1", at(7), [q1])]
+  revision =
+    instant_offer("o2", at(5), [q1b, tiles, expires(at(15, 17)), freight(1450), replaces("o1")])
+  lines = [december(), january(), revision, extend("a1", at(6)), instant_accept("y1", at(7), [q1])]
   text = """
     Q-1: Shanghai to Rotterdam, 2 x 40HC tiles
       No deal.
@@ -451,7 +498,7 @@ test "an extension doesn't revive last month's price once this month's is replac
 }
 
 test "nor once this month's is withdrawn" {
-  lines = [december(), january(), withdraw("w1", at(5), [q1]), extend("a1", at(6))]
+  lines = [december(), january(), instant_withdraw("w1", at(5), [q1]), extend("a1", at(6))]
   text = """
     Q-1: Shanghai to Rotterdam, 2 x 40HC tiles
       No deal.
@@ -463,16 +510,16 @@ test "nor once this month's is withdrawn" {
     1 negotiation: 0 agreed, 1 flagged for a person.
 
     """
-  expect report_of(lines + [yes("y1", at(7), [q1])]) == Report { text, has_flags: true }
+  expect report_of(lines + [instant_accept("y1", at(7), [q1])]) == Report { text, has_flags: true }
 }
 
 test "an extension renews a quote that was first sent after the other's withdrawal" {
   lines = [
-    offer("o1", at(4), [q1, tiles, expires(at(15, 17)), freight(1000)]),
-    withdraw("w1", at(5), [q1]),
-    offer("o2", at(5, 10), [q1, tiles, expires(at(8, 17)), freight(1050)]),
+    instant_offer("o1", at(4), [q1, tiles, expires(at(15, 17)), freight(1000)]),
+    instant_withdraw("w1", at(5), [q1]),
+    instant_offer("o2", at(5, 10), [q1, tiles, expires(at(8, 17)), freight(1050)]),
     extend("a1", at(9)),
-    yes("y1", at(10), [q1]),
+    instant_accept("y1", at(10), [q1]),
   ]
   text = """
     Q-1: Shanghai to Rotterdam, 2 x 40HC tiles
@@ -486,15 +533,15 @@ test "an extension renews a quote that was first sent after the other's withdraw
 }
 
 test "a renewal passes over an offer from the moment that it was first withdrawn or replaced" {
-  withdrawal = withdraw("w1", at(5), [refers_to("o1")])
+  withdrawal = instant_withdraw("w1", at(5), [refers_to("o1")])
   ending = each(
     withdrawal,
     revised(q1b),
     withdrawal + revised(q1b, sent: at(6)),
-    revised(q1b) + withdraw("w1", at(6), [refers_to("o1")]),
+    revised(q1b) + instant_withdraw("w1", at(6), [refers_to("o1")]),
   )
   (sent, flags) = each((at(5), 0), (at(5) - 1, 1))
-  fresh = offer("o3", sent, [q1, tiles, expires(at(8, 17)), freight(1100)])
+  fresh = instant_offer("o3", sent, [q1, tiles, expires(at(8, 17)), freight(1100)])
   expect flags_of([january(), ending, fresh, extend("a1", at(9))])
       .count(flag => flag == "amendment a1 fits 2 offers, and casts doubt on each: o1, o3.")
     == flags
@@ -502,19 +549,19 @@ test "a renewal passes over an offer from the moment that it was first withdrawn
 
 test "it fits each offer that ended since the newest that it may renew, and no earlier one" {
   lines = [
-    offer("off", at(-40), [q1, tiles, freight(800)]),
-    withdraw("w0", at(-35), [q1]),
+    instant_offer("off", at(-40), [q1, tiles, freight(800)]),
+    instant_withdraw("w0", at(-35), [q1]),
     december(),
     january(),
     revised(),
-    withdraw("w1", at(6), [q1]),
+    instant_withdraw("w1", at(6), [q1]),
     extend("a1", at(7)),
   ]
   expect flags_of(lines) == ["amendment a1 fits 3 offers, and casts doubt on each: o0, o1, o2."]
 }
 
 test "if it fits an open offer too, it still passes over the withdrawn one" {
-  lines = [december(), january(), alternative(), withdraw("w1", at(5), [refers_to("o1")])]
+  lines = [december(), january(), alternative(), instant_withdraw("w1", at(5), [refers_to("o1")])]
   expect flags_of(lines + [extend("a1", at(6))])
     == ["amendment a1 fits 2 offers, and casts doubt on each: o0, alt."]
 }
@@ -522,11 +569,11 @@ test "if it fits an open offer too, it still passes over the withdrawn one" {
 test "removing a lapsed charge doesn't revive the older price" {
   fuel = `"charges":[{"name":"Fuel","amount":5,"currency":"USD",` + "{expires(at(-23))}}]"
   lines = [
-    offer("o0", at(-30), [q1, tiles, freight(900)]),
-    amend("fuel", at(-29), [q1, fuel]),
+    instant_offer("o0", at(-30), [q1, tiles, freight(900)]),
+    instant_amend("fuel", at(-29), [q1, fuel]),
     january(),
-    withdraw("w1", at(5), [q1]),
-    amend("a1", at(6), [q1, `"remove":["Fuel"]`]),
+    instant_withdraw("w1", at(5), [q1]),
+    instant_amend("a1", at(6), [q1, `"remove":["Fuel"]`]),
   ]
   expect flags_of(lines) == ["amendment a1 fits 2 offers, and casts doubt on each: o0, o1."]
 }
@@ -535,11 +582,11 @@ test "nor does a second extension, once the first is void" {
   lines = [
     december(),
     january(),
-    withdraw("w1", at(5), [q1]),
+    instant_withdraw("w1", at(5), [q1]),
     extend("a1", at(6)),
     extend("a2", at(6, 10), each(Text(q1), refers_to("a1"))),
-    ruling("r1", at(6, 11), "a1", samples.void),
-    yes("y1", at(7), [q1]),
+    ruling("r1", at(6, 11), "a1", void),
+    instant_accept("y1", at(7), [q1]),
   ]
   expect flags_of(lines) == [
     "amendment a2 fits 2 offers, and casts doubt on each: o0, o1.",
@@ -552,15 +599,21 @@ test "the older price can be renewed on purpose, by its id or by a ruling" {
     extend("a1", at(6), refers_to("o0")),
     extend("a1", at(6)) + ruling("r1", at(6), "a1", meant(["o0"])),
   )
-  lines = [december(), january(), withdraw("w1", at(5), [q1]), renewal, yes("y1", at(7), [q1])]
-  expect gist(lines)[0] == "AGREED at USD 900.00, when y1 accepted offer o0."
+  lines = [
+    december(),
+    january(),
+    instant_withdraw("w1", at(5), [q1]),
+    renewal,
+    instant_accept("y1", at(7), [q1]),
+  ]
+  expect gist(lines)[1] == "AGREED at USD 900.00, when y1 accepted offer o0."
   expect not report_of(lines).has_flags
 }
 
 test "a change with the revised quote's time fits both, whatever the order of the lines" {
-  first = offer("o1", at(4), [q1, tiles, expires(at(15, 17)), freight(1000)])
-  change = amend("a1", at(5), [q1, `"charges":[{"name":"Freight","amount":"900.00"}]`])
-  lines = [first, each(change + revised(), revised() + change), yes("y1", at(6), [q1])]
+  first = instant_offer("o1", at(4), [q1, tiles, expires(at(15, 17)), freight(1000)])
+  change = instant_amend("a1", at(5), [q1, `"charges":[{"name":"Freight","amount":"900.00"}]`])
+  lines = [first, each(change + revised(), revised() + change), instant_accept("y1", at(6), [q1])]
   text = """
     Q-1: Shanghai to Rotterdam, 2 x 40HC tiles
       No deal.
@@ -577,7 +630,11 @@ test "a change with the revised quote's time fits both, whatever the order of th
 
 // Each of these is x, and has the revised quote's time.
 fn tied_change() -> Text {
-  each(withdraw("x", at(5), [q1]), amend("x", at(5), [q1, freight(1)]), extend("x", at(5)))
+  each(
+    instant_withdraw("x", at(5), [q1]),
+    instant_amend("x", at(5), [q1, freight(1)]),
+    extend("x", at(5)),
+  )
 }
 
 // The offers that x fits, if it's flagged as fitting two.
@@ -592,45 +649,51 @@ test "nor does a change with that time pass over the old offer for an alternativ
 }
 
 test "it fits both even if the revised quote ends as it's sent" {
-  lapsing = offer("o2", at(5), [q1, tiles, expires(at(5)), freight(1050), replaces("o1")])
-  again = offer("o3", at(5), [q1b, tiles, freight(1100), replaces("o2")])
+  lapsing = instant_offer("o2", at(5), [q1, tiles, expires(at(5)), freight(1050), replaces("o1")])
+  again = instant_offer("o3", at(5), [q1b, tiles, freight(1100), replaces("o2")])
   expect pair_fitted([original(), each(lapsing, revised() + again), tied_change()]) == "o1, o2."
 
-  off = withdraw("w1", at(5), [refers_to("o2")])
-  expect pair_fitted([original(), revised(), off, withdraw("x", at(5), [q1])]) == "o1, o2."
+  off = instant_withdraw("w1", at(5), [refers_to("o2")])
+  expect pair_fitted([original(), revised(), off, instant_withdraw("x", at(5), [q1])]) == "o1, o2."
 }
 
 test "it still passes over an old offer that had been withdrawn, or replaced before" {
   ended = each(
-    withdraw("w1", at(4, 12), [q1]),
-    offer("o3", at(4, 12), [q1b, tiles, freight(1100), replaces("o1")]),
+    instant_withdraw("w1", at(4, 12), [q1]),
+    instant_offer("o3", at(4, 12), [q1b, tiles, freight(1100), replaces("o1")]),
   )
   expect flags_of([original(), ended, revised(), tied_change()]) == []
 }
 
 test "and one that had expired, unless it may be renewing that" {
   lines = [original(), revised(sent: at(9))]
-  expect flags_of(lines + [each(withdraw("x", at(9), [q1]), amend("x", at(9), [q1, freight(1)]))])
-    == []
+  expect flags_of(
+    lines + [each(instant_withdraw("x", at(9), [q1]), instant_amend("x", at(9), [q1, freight(1)]))]
+  ) == []
   expect pair_fitted(lines + [extend("x", at(9))]) == "o1, o2."
 }
 
 test "a ruling says whether a change with the revised quote's time meant it" {
-  (decision, price) = each((meant(["o2"]), "900.00"), (Text(samples.void), "1,050.00"))
+  (decision, price) = each((meant(["o2"]), "900.00"), (Text(void), "1,050.00"))
   lines = [
     original(),
-    amend("x", at(5), [q1, freight(900)]),
+    instant_amend("x", at(5), [q1, freight(900)]),
     revised(),
     ruling("r1", at(5), "x", decision),
-    yes("y1", at(6), [q1]),
+    instant_accept("y1", at(6), [q1]),
   ]
-  expect gist(lines)[0] == "AGREED at USD {price}, when y1 accepted offer o2."
+  expect gist(lines)[1] == "AGREED at USD {price}, when y1 accepted offer o2."
   expect not report_of(lines).has_flags
 }
 
 test "a follow-up to such a change isn't guessed to mean the revised quote either" {
   address = refers_to("a1")
-  follow_up = each(withdraw("x", at(6), [address]), amend("x", at(6), [address, freight(1)]))
-  expect pair_fitted([original(), amend("a1", at(5), [q1, freight(900)]), revised(), follow_up])
-    == "o1, o2."
+  follow_up =
+    each(instant_withdraw("x", at(6), [address]), instant_amend("x", at(6), [address, freight(1)]))
+  expect pair_fitted([
+    original(),
+    instant_amend("a1", at(5), [q1, freight(900)]),
+    revised(),
+    follow_up,
+  ]) == "o1, o2."
 }

@@ -1,42 +1,12 @@
 // What the report makes of a person's rulings.
-import ./book
-import ./logs
 import ./report { Report }
+import ./replays { gist, report_of }
 import ./samples {
-  expires, extension, freight, line, meant, noted, q1, q2, refers_to, ruling, total, void,
+  at, cheap, dear, expires, extension, freight, instant_accept, instant_amend, instant_offer,
+  instant_withdraw, line, meant, misspelled, noted, q1, q2, refers_to, ruling, tiles, total, void,
 }
 
-const tiles = `"origin":"Shanghai","destination":"Rotterdam","cargo":"2 x 40HC tiles"`
 const lost = `"reference":"Q-01"`  // This resembles no offer's reference.
-
-// A time on a day in January.
-fn at(day: Int, hour: Int = 9, minute: Int = 0) -> Int { ((day - 1) * 24 + hour) * 60 + minute }
-
-// These arrive as soon as they're sent.
-fn yes(id: Str, sent: Int, fields: [Str]) -> Text { line("acceptance", id, sent, sent, fields) }
-fn amend(id: Str, sent: Int, fields: [Str]) -> Text { line("amendment", id, sent, sent, fields) }
-
-fn withdraw(id: Str, sent: Int, fields: [Str]) -> Text {
-  line("withdrawal", id, sent, sent, fields)
-}
-
-fn cheap() -> Text {
-  line("offer", "o1", at(4), at(4), [q1, tiles, expires(at(8, 17)), freight(900)])
-}
-
-fn dear(reference: Str = q1, shipment: Str = tiles, sent: Int = at(4, 9, 5)) -> Text {
-  line("offer", "o2", sent, sent, [reference, shipment, expires(at(15, 17)), freight(1700)])
-}
-
-fn report_of(lines: [Text], shows_turns: Bool = false) -> Report {
-  report.write(book.replay(logs.parse(lines.join(""))), shows_turns)
-}
-
-// The report without its blank lines, indents, charges and times in transit.
-fn gist(lines: [Text]) -> List<Text> {
-  rows = report_of(lines).text.lines().map(row => Text(row.trim()))
-  rows.filter(row => not (row.is_empty() or row.contains("  ") or row.contains(" was sent ")))
-}
 
 fn slow_rise() -> Text {
   line("amendment", "a1", at(5), at(5, 9, 40), [q1, freight(950)])
@@ -46,9 +16,9 @@ test "noting a yes settles its flag and its crossing" {
   lines = [
     cheap(),
     slow_rise(),
-    yes("y1", at(5, 9, 15), [q1]),
+    instant_accept("y1", at(5, 9, 15), [q1]),
     ruling("r1", at(5, 12), "y1", noted),
-    yes("y2", at(6), [q1]),
+    instant_accept("y2", at(6), [q1]),
   ]
   text = """
     Q-1: Shanghai to Rotterdam, 2 x 40HC tiles
@@ -84,9 +54,9 @@ test "a ruling crosses nothing, and is told at its time" {
 test "noting a change leaves its doubt, and other messages' flags" {
   lines = [
     cheap(),
-    withdraw("w1", at(5), [q2, tiles]),
+    instant_withdraw("w1", at(5), [q2, tiles]),
     ruling("r1", at(6), "w1", noted + `,"note":"Asked Bo.\nFLAG"`),
-    yes("y1", at(7), [q1]),
+    instant_accept("y1", at(7), [q1]),
   ]
   expect gist(lines)[1..] == [
     "No deal.",
@@ -103,7 +73,7 @@ test "a ruling is listed in each negotiation of its message, and so is one on th
   lines = [
     cheap(),
     dear(q2),
-    yes("y1", at(5), [tiles]),
+    instant_accept("y1", at(5), [tiles]),
     ruling("r1", at(6), "y1", noted),
     ruling("r2", at(6), "r1", noted),
   ]
@@ -112,7 +82,7 @@ test "a ruling is listed in each negotiation of its message, and so is one on th
 }
 
 test "a settled message that's in no negotiation is still printed, but isn't counted" {
-  lines = [yes("y1", at(5), [lost]), ruling("r1", at(6), "y1", noted)]
+  lines = [instant_accept("y1", at(5), [lost]), ruling("r1", at(6), "y1", noted)]
   expect not report_of(lines).has_flags
   expect gist(lines) == [
     "In no negotiation",
@@ -120,21 +90,20 @@ test "a settled message that's in no negotiation is still printed, but isn't cou
     "RULING: r1 by Pricing desk: y1 is noted.",
     "0 negotiations: 0 agreed, 0 flagged for a person.",
   ]
-  expect gist(lines + [yes("y2", at(7), [lost])]).last()
+  expect gist(lines + [instant_accept("y2", at(7), [lost])]).last()
     == "0 negotiations: 0 agreed, 0 flagged for a person. 1 message is in none of them."
 }
 
-const misspelled = `"charges":[{"name":"Frieght","amount":"850.00"}]`
 const cheap_deal = "AGREED at USD 900.00, when y1 accepted offer o1."
 
 // Each of these is x, and puts o1 in doubt.
 fn loose_changes() -> List<Text> {
   [
-    amend("x", at(5), [q1, freight(1)]),
-    withdraw("x", at(5), [q1]),
-    amend("x", at(5), [q2, tiles, freight(1)]),
-    withdraw("x", at(5), [q2, tiles]),
-    amend("x", at(5), [refers_to("o1"), misspelled]),
+    instant_amend("x", at(5), [q1, freight(1)]),
+    instant_withdraw("x", at(5), [q1]),
+    instant_amend("x", at(5), [q2, tiles, freight(1)]),
+    instant_withdraw("x", at(5), [q2, tiles]),
+    instant_amend("x", at(5), [refers_to("o1"), misspelled]),
   ]
 }
 
@@ -143,7 +112,7 @@ test "a void change casts no more doubt, so a later yes is a deal" {
     cheap(),
     dear(),
     loose_changes()[each(0..5)],
-    yes("y1", at(7), [refers_to("o1")]),
+    instant_accept("y1", at(7), [refers_to("o1")]),
   ]
   expect gist(lines)[1] == "No deal."
   ruled = lines + [ruling("r1", at(6), "x", void)]
@@ -154,9 +123,9 @@ test "a void change casts no more doubt, so a later yes is a deal" {
 test "it doesn't reopen a yes that the doubt stopped, even one with the ruling's time" {
   lines = [
     cheap(),
-    withdraw("w1", at(5), [q2, tiles]),
+    instant_withdraw("w1", at(5), [q2, tiles]),
     ruling("r1", at(6), "w1", void),
-    yes("y1", at(6), [q1]),
+    instant_accept("y1", at(6), [q1]),
   ]
   expect gist(lines)[1..5] == [
     "No deal.",
@@ -168,13 +137,13 @@ test "it doesn't reopen a yes that the doubt stopped, even one with the ruling's
 
 test "an offer stays in doubt since the first of the other messages that cast it" {
   (voided, first_left) = each(("w1", "w2"), ("w2", "w1"), ("w3", "w1"))
-  doubts = List.filled_by(3, count => withdraw("w{count + 1}", at(5), [q2, tiles]))
+  doubts = List.filled_by(3, count => instant_withdraw("w{count + 1}", at(5), [q2, tiles]))
   expect gist([cheap()] + doubts + [ruling("r1", at(6), voided, void)])[2]
     == "Offer o1: USD 900.00, in doubt since {first_left}."
 }
 
 test "a change that was made void before an earlier one doesn't take over its doubt" {
-  doubts = List.filled_by(3, count => withdraw("w{count + 1}", at(5), [q2, tiles]))
+  doubts = List.filled_by(3, count => instant_withdraw("w{count + 1}", at(5), [q2, tiles]))
   rulings = [ruling("r1", at(6), "w2", void), ruling("r2", at(6), "w1", void)]
   expect gist([cheap()] + doubts + rulings)[2] == "Offer o1: USD 900.00, in doubt since w3."
 }
@@ -182,22 +151,22 @@ test "a change that was made void before an earlier one doesn't take over its do
 test "a void change casts no doubt on an expired offer that's renewed, but another still does" {
   lines = [
     cheap(),
-    withdraw("w1", at(9), [q2, tiles]),
+    instant_withdraw("w1", at(9), [q2, tiles]),
     ruling("r1", at(each(10, 12)), "w1", void),
-    amend("a1", at(11), [q1, extension(at(20))]),
-    yes("y1", at(13), [q1]),
+    instant_amend("a1", at(11), [q1, extension(at(20))]),
+    instant_accept("y1", at(13), [q1]),
   ]
   expect gist(lines)[1] == cheap_deal
-  expect gist(lines + [withdraw("w2", at(9), [q2, tiles])])[2]
+  expect gist(lines + [instant_withdraw("w2", at(9), [q2, tiles])])[2]
     == "Offer o1: USD 900.00, in doubt since w2."
 }
 
 test "a message that refers to a void amendment fits no offer, but resembles its offers" {
   (change, offers) = each((0, "o1, o2"), (2, "o1, o2"), (4, "o1"))
   lines = [cheap(), dear(), loose_changes()[change], ruling("r1", at(6), "x", void)]
-  expect gist(lines + [yes("y1", at(7), [refers_to("x")])])
+  expect gist(lines + [instant_accept("y1", at(7), [refers_to("x")])])
     .has("FLAG: acceptance y1 fits no offer that the customer had, but resembles {offers}.")
-  expect gist(lines + [withdraw("w1", at(7), [refers_to("x")])])
+  expect gist(lines + [instant_withdraw("w1", at(7), [refers_to("x")])])
     .has("FLAG: withdrawal w1 fits no offer, but casts doubt on {offers}.")
 }
 
@@ -205,10 +174,10 @@ test "only a loose change can be void" {
   target = each("o1", "a1", "y1", "w1", "w2", "r0")
   lines = [
     cheap(),
-    amend("a1", at(5), [q1, freight(950)]),
-    withdraw("w1", at(5), [q1]),
-    withdraw("w2", at(5), [q1]),
-    yes("y1", at(5), [q1, total(1)]),
+    instant_amend("a1", at(5), [q1, freight(950)]),
+    instant_withdraw("w1", at(5), [q1]),
+    instant_withdraw("w2", at(5), [q1]),
+    instant_accept("y1", at(5), [q1, total(1)]),
     ruling("r0", at(6), "o1", noted),
     ruling("r1", at(6), target, void),
   ]
@@ -218,7 +187,7 @@ test "only a loose change can be void" {
 
 test "a change is made void once, whether or not it was noted, and a refusal can be noted" {
   lines = [
-    withdraw("w1", at(5), [lost]),
+    instant_withdraw("w1", at(5), [lost]),
     ruling("r1", at(6), "w1", noted),
     ruling("r2", at(6), "w1", void),
     ruling("r3", at(6), "w1", noted),
@@ -237,9 +206,12 @@ test "an amendment that's meant for two offers is made to each, and --turns show
   lines = [
     cheap(),
     dear(),
-    amend("a1", at(5), [q1, `"charges":[{"name":"Fuel","amount":"60.40","currency":"USD"}]`]),
+    instant_amend("a1", at(5), [
+      q1,
+      `"charges":[{"name":"Fuel","amount":"60.40","currency":"USD"}]`,
+    ]),
     ruling("r1", at(5, 12), "a1", meant(["o1", "o2"])),
-    yes("y1", at(6), [q1, `"total":{"USD":"960.40"}`]),
+    instant_accept("y1", at(6), [q1, `"total":{"USD":"960.40"}`]),
   ]
   text = """
     Q-1: Shanghai to Rotterdam, 2 x 40HC tiles
@@ -274,9 +246,9 @@ test "a stray withdrawal joins the negotiation that it meant, unless that has a 
   lines = [
     cheap(),
     dear(q2, tiles.replace("Rotterdam", "Hamburg")),
-    withdraw("w1", at(5), [lost]),
-    withdraw("w2", at(5), [`"reference":"Q-02"`]),
-    yes("y1", at(6), [q1]),
+    instant_withdraw("w1", at(5), [lost]),
+    instant_withdraw("w2", at(5), [`"reference":"Q-02"`]),
+    instant_accept("y1", at(6), [q1]),
     ruling("r1", at(7), "w1", meant(["o1"])),
     ruling("r2", at(7), "w2", meant(["o2"])),
   ]
@@ -305,9 +277,9 @@ test "a change isn't made to any offer if one of them has been amended since" {
   lines = [
     cheap(),
     dear(),
-    amend("a1", at(5), [q1, freight(880)]),
-    withdraw("w1", at(5, 10), [q1]),
-    amend("a2", at(5, 11), [refers_to("o2"), freight(1650)]),
+    instant_amend("a1", at(5), [q1, freight(880)]),
+    instant_withdraw("w1", at(5, 10), [q1]),
+    instant_amend("a2", at(5, 11), [refers_to("o2"), freight(1650)]),
     ruling("r1", at(6), "a1", meant(["o1", "o2"])),
     ruling("r2", at(6, 10), "a1", meant(["o1"])),
   ]
@@ -333,23 +305,30 @@ fn objection(lines: [Text]) -> Text? {
 }
 
 test "each refusal of a meant change says why" {
-  change = [cheap(), amend("x", at(5), [lost, freight(1)])]
+  change = [cheap(), instant_amend("x", at(5), [lost, freight(1)])]
   meant_o1 = ruling("r", at(7), "x", meant(["o1"]))
   expect objection(change + [meant_o1]) is none
-  expect objection(change + [withdraw("w1", at(each(4, 6)), [q1]), meant_o1])
+  expect objection(change + [instant_withdraw("w1", at(each(4, 6)), [q1]), meant_o1])
     == "offer o1 was withdrawn by w1."
-  expect objection(change + [dear(), yes("y1", at(6), [refers_to("o2")]), meant_o1])
+  expect objection(change + [dear(), instant_accept("y1", at(6), [refers_to("o2")]), meant_o1])
     == "y1 had already made a deal."
   expect objection(change + [dear(sent: at(6)), ruling("r", at(7), "x", meant(["o2"]))])
     == "offer o2 came after it."
   expect objection(change + [ruling("r0", at(6), "x", each(Text(void), meant(["o1"]))), meant_o1])
     == "r0 had already ruled on x."
-  expect objection([cheap(), amend("x", at(5), [q1, freight(1).replace("ei", "ie")]), meant_o1])
-    == `it can't be applied to offer o1: "Frieght" may be a misspelling of "Freight".`
+  expect objection([
+    cheap(),
+    instant_amend("x", at(5), [q1, freight(1).replace("ei", "ie")]),
+    meant_o1,
+  ]) == `it can't be applied to offer o1: "Frieght" may be a misspelling of "Freight".`
 }
 
 test "amendments are made in their own order, which is the log's if they have the same time" {
-  lines = [cheap(), amend("a1", at(5), [lost, freight(1)]), amend("a2", at(5), [lost, freight(2)])]
+  lines = [
+    cheap(),
+    instant_amend("a1", at(5), [lost, freight(1)]),
+    instant_amend("a2", at(5), [lost, freight(2)]),
+  ]
   older = ruling("r1", at(6), "a1", meant(["o1"]))
   newer = ruling("r2", at(6), "a2", meant(["o1"]))
   expect gist(lines + [older, newer])[2] == "Offer o1: USD 2.00, good until 2027-01-08 17:00 UTC."
@@ -358,9 +337,9 @@ test "amendments are made in their own order, which is the log's if they have th
 
 test "a meant amendment's id leads to just the offers that it was made to" {
   lines = [cheap(), dear(), loose_changes()[each(0, 2)], ruling("r1", at(6), "x", meant(["o2"]))]
-  expect gist(lines + [yes("y1", at(7), [refers_to("x")])])[1]
+  expect gist(lines + [instant_accept("y1", at(7), [refers_to("x")])])[1]
     == "AGREED at USD 1.00, when y1 accepted offer o2."
-  expect gist(lines + [withdraw("w1", at(7), [refers_to("x"), lost])])
+  expect gist(lines + [instant_withdraw("w1", at(7), [refers_to("x"), lost])])
     .has("FLAG: withdrawal w1 fits no offer, but casts doubt on o2.")
 }
 
@@ -370,7 +349,7 @@ test "a meant change keeps its own times, and is checked for crossings where it 
     line("amendment", "a1", at(5), at(7), [lost, freight(950)]),
     ruling("r1", at(5, 10), "a1", noted),
     ruling("r2", at(5, 11), "a1", meant(["o1"])),
-    yes("y1", at(6), [q1]),
+    instant_accept("y1", at(6), [q1]),
   ]
   expect gist(lines)[3..] == [
     "SETTLED: amendment a1 fits no offer.",
@@ -387,7 +366,7 @@ test "it stays in its other negotiations, where --turns shows no change" {
   lines = [
     cheap(),
     dear(q2),
-    withdraw("w1", at(5), [tiles]),
+    instant_withdraw("w1", at(5), [tiles]),
     ruling("r1", at(6), "w1", meant(["o2"])),
   ]
   written = report_of(lines, shows_turns: true).text
@@ -401,15 +380,19 @@ test "it stays in its other negotiations, where --turns shows no change" {
 test "a meant renewal brings back the doubt of a change that came while the offer seemed over" {
   lines = [
     cheap(),
-    amend("a1", at(9), [lost, extension(at(20))]),
-    withdraw("w1", at(10), [q2, tiles]),
+    instant_amend("a1", at(9), [lost, extension(at(20))]),
+    instant_withdraw("w1", at(10), [q2, tiles]),
     ruling("r1", at(11), "a1", meant(["o1"])),
   ]
   expect gist(lines)[2] == "Offer o1: USD 900.00, in doubt since w1."
 }
 
 test "making an older amendment doesn't reword a yes's flag" {
-  lines = [cheap(), amend("a1", at(9), [lost, freight(950)]), yes("y1", at(9), [q1])]
+  lines = [
+    cheap(),
+    instant_amend("a1", at(9), [lost, freight(950)]),
+    instant_accept("y1", at(9), [q1]),
+  ]
   expect gist(lines + [ruling("r1", at(10), "a1", meant(["o1"]))])
     .has("The customer said yes to USD 900.00, as of o1:")
 }
@@ -418,7 +401,7 @@ test "a yes that fitted two offers is a deal on the one that it meant, though th
   lines = [
     cheap(),
     dear(),
-    yes("y1", at(6), [q1]),
+    instant_accept("y1", at(6), [q1]),
     ruling("r1", at(11), "y1", meant(["o1"]) + `,"note":"Confirmed by phone."`),
   ]
   text = """
@@ -438,9 +421,9 @@ test "a yes that fitted two offers is a deal on the one that it meant, though th
 test "a yes can't be ruled a deal until the offer's doubt is lifted" {
   lines = [
     cheap(),
-    amend("a1", at(5), [q1, misspelled]),
-    amend("a2", at(5, 9, 5), [q1, `"charges":[{"name":"Freight","amount":"850.00"}]`]),
-    yes("y1", at(6), [q1]),
+    instant_amend("a1", at(5), [q1, misspelled]),
+    instant_amend("a2", at(5, 9, 5), [q1, `"charges":[{"name":"Freight","amount":"850.00"}]`]),
+    instant_accept("y1", at(6), [q1]),
     ruling("r1", at(7), "y1", meant(["o1"])),
     ruling("r2", at(7, 10), "a1", void),
     ruling("r3", at(7, 10), "y1", meant(["o1"])),
@@ -467,7 +450,7 @@ test "a late yes can be ruled a deal on the open offer, but not on the expired o
   lines = [
     cheap(),
     dear(),
-    yes("y1", at(8, 17, 1), [q1]),
+    instant_accept("y1", at(8, 17, 1), [q1]),
     ruling("r1", at(9), "y1", meant(["o1"])),
     ruling("r2", at(9, 10), "y1", meant(["o2"])),
   ]
@@ -491,57 +474,62 @@ fn objection_to_yes(lines: [Text]) -> Text? {
 }
 
 test "each refusal of a meant yes says why" {
-  vague = yes("y1", at(6), [q1])
+  vague = instant_accept("y1", at(6), [q1])
   expect objection_to_yes([vague]) is none
-  expect objection_to_yes([yes("y1", at(6), [refers_to("o2")])])
+  expect objection_to_yes([instant_accept("y1", at(6), [refers_to("o2")])])
     == "y1 isn't a loose change or a flagged yes."
   expect objection_to_yes([vague, ruling("r0", at(7), "y1", meant(["o2"]))])
     == "r0 had already ruled on y1."
   expect objection_to_yes([vague, ruling("r0", at(7), "y1", meant(["o1", "o2"]))])
     == "a yes can only mean one offer."
-  expect objection_to_yes([vague, yes("y2", at(7), [refers_to("o2")])])
+  expect objection_to_yes([vague, instant_accept("y2", at(7), [refers_to("o2")])])
     == "y2 had already made a deal."
-  expect objection_to_yes([vague, withdraw("w1", at(7), [refers_to("o1")])])
+  expect objection_to_yes([vague, instant_withdraw("w1", at(7), [refers_to("o1")])])
     == "offer o1 was withdrawn by w1."
-  expect objection_to_yes([vague, amend("a1", at(7), [refers_to("o1"), extension(at(20))])])
+  expect objection_to_yes([vague, instant_amend("a1", at(7), [refers_to("o1"), extension(at(20))])])
     == "amendment a1 came after it."
-  expect objection_to_yes([vague, withdraw("w1", at(7), [q1])])
+  expect objection_to_yes([vague, instant_withdraw("w1", at(7), [q1])])
     == "w1 may have changed or withdrawn offer o1."
-  expect objection_to_yes([vague, amend("a1", at(6), [refers_to("o1"), freight(950)])])
+  expect objection_to_yes([vague, instant_amend("a1", at(6), [refers_to("o1"), freight(950)])])
     == "it crossed an amendment, and offer o1 stood at USD 950.00."
   expect objection_to_yes([line("acceptance", "y1", at(6), at(8, 17), [q1])])
     == "offer o1 expired 2027-01-08 17:00 UTC, before it arrived."
 }
 
 test "a meant yes's total or refers_to still says which prices it accepts" {
-  rise = amend("a1", at(5), [refers_to("o1"), freight(950)])
-  expect objection_to_yes([rise, yes("y1", at(6), [lost, each(total(950), refers_to("a1"))])])
-    is none
-  expect objection_to_yes([rise, yes("y1", at(6), [lost, each(total(900), refers_to("o1"))])])
-    == "as of a1, offer o1 had changed to USD 950.00."
-  expect objection_to_yes([yes("y1", at(6), [lost, total(1700)])])
+  rise = instant_amend("a1", at(5), [refers_to("o1"), freight(950)])
+  expect objection_to_yes([
+    rise,
+    instant_accept("y1", at(6), [lost, each(total(950), refers_to("a1"))]),
+  ]) is none
+  expect objection_to_yes([
+    rise,
+    instant_accept("y1", at(6), [lost, each(total(900), refers_to("o1"))]),
+  ]) == "as of a1, offer o1 had changed to USD 950.00."
+  expect objection_to_yes([instant_accept("y1", at(6), [lost, total(1700)])])
     == "it doesn't fit what the customer had of offer o1."
 }
 
 test "a yes to another offer's prices, or to a void amendment's, isn't ruled a deal" {
-  wrong = yes("y1", at(6), [lost, refers_to("o2")])
+  wrong = instant_accept("y1", at(6), [lost, refers_to("o2")])
   expect objection_to_yes([wrong]) == "it refers to o2, which doesn't give the prices of offer o1."
   expect objection_to_yes([
-    amend("a1", at(5), [refers_to("o1"), misspelled]),
-    yes("y1", at(6), [refers_to("a1")]),
+    instant_amend("a1", at(5), [refers_to("o1"), misspelled]),
+    instant_accept("y1", at(6), [refers_to("a1")]),
     ruling("r0", at(7), "a1", void),
   ]) == "it refers to a1, which doesn't give the prices of offer o1."
 
   // It is if the prices are the same, or its total says otherwise.
-  expect objection_to_yes([amend("a1", at(5), [refers_to("o1"), freight(1700)]), wrong]) is none
-  expect objection_to_yes([yes("y1", at(6), [refers_to("o2"), total(900)])]) is none
+  expect objection_to_yes([instant_amend("a1", at(5), [refers_to("o1"), freight(1700)]), wrong])
+    is none
+  expect objection_to_yes([instant_accept("y1", at(6), [refers_to("o2"), total(900)])]) is none
 }
 
 test "a yes to a loose amendment is a deal once both are ruled on, and not at the old price" {
   lines = [
     cheap(),
-    amend("a1", at(5), [lost, freight(850)]),
-    yes("y1", at(6), [refers_to("a1")]),
+    instant_amend("a1", at(5), [lost, freight(850)]),
+    instant_accept("y1", at(6), [refers_to("a1")]),
     ruling("r1", at(7), "y1", meant(["o1"])),
     ruling("r2", at(8), "a1", meant(["o1"])),
     ruling("r3", at(9), "y1", meant(["o1"])),
@@ -553,11 +541,11 @@ test "a yes to a loose amendment is a deal once both are ruled on, and not at th
 test "a stray yes takes its place at its own time, and its deal is told under the ruling" {
   lines = [
     cheap(),
-    yes("y1", at(5), [lost]),
+    instant_accept("y1", at(5), [lost]),
     dear(sent: at(5)),
-    yes("y2", at(6), [q1]),
+    instant_accept("y2", at(6), [q1]),
     ruling("r1", at(11), "y1", meant(["o1"])),
-    withdraw("w1", at(12), [refers_to("o1")]),
+    instant_withdraw("w1", at(12), [refers_to("o1")]),
   ]
   expect gist(lines)[2..7] == [
     "SETTLED: acceptance y1 fits no offer.",
@@ -578,8 +566,8 @@ test "a meant yes whose total two versions have accepts the later one's charges"
   all_in = `"charges":[{"name":"All-in","amount":900,"currency":"USD"}],"remove":["Freight"]`
   lines = [
     cheap(),
-    amend("a1", at(5), [q1, all_in]),
-    yes("y1", at(6), [lost, total(900)]),
+    instant_amend("a1", at(5), [q1, all_in]),
+    instant_accept("y1", at(6), [lost, total(900)]),
     ruling("r1", at(7), "y1", meant(["o1"])),
   ]
   expect report_of(lines).text.contains("as r1 ruled.\n    All-in  USD  900.00")
@@ -590,17 +578,20 @@ fn misaddressed_fuel() -> List<Text> {
   charges = `"charges":[{"name":"Freight","amount":"2000.00","currency":"USD"},`
     + `{"name":"Fuel","amount":"100.00","currency":"USD"}]`
   [
-    line("offer", "o1", at(4), at(4), [q1, tiles, expires(at(15, 17)), freight(1000)]),
-    line("offer", "o2", at(4), at(4), [q2, tiles, expires(at(15, 17)), charges]),
-    amend("a1", at(4, 10), [q1, `"charges":[{"name":"Fuel","amount":"150.00"}]`]),
+    instant_offer("o1", at(4), [q1, tiles, expires(at(15, 17)), freight(1000)]),
+    instant_offer("o2", at(4), [q2, tiles, expires(at(15, 17)), charges]),
+    instant_amend("a1", at(4, 10), [q1, `"charges":[{"name":"Fuel","amount":"150.00"}]`]),
   ]
 }
 
 fn fuel_meant_o2() -> Text { ruling("r1", at(4, 12), "a1", meant(["o2"])) }
 
 test "an amendment isn't moved away from a withdrawal that refers to it" {
-  lines = misaddressed_fuel()
-    + [withdraw("w1", at(4, 11), [refers_to("a1")]), fuel_meant_o2(), yes("y1", at(4, 13), [q2])]
+  lines = misaddressed_fuel() + [
+    instant_withdraw("w1", at(4, 11), [refers_to("a1")]),
+    fuel_meant_o2(),
+    instant_accept("y1", at(4, 13), [q2]),
+  ]
   text = """
     Q-1: Shanghai to Rotterdam, 2 x 40HC tiles
       No deal.
@@ -621,8 +612,11 @@ test "an amendment isn't moved away from a withdrawal that refers to it" {
 }
 
 test "nor from a new price that refers to it" {
-  price = amend("a2", at(4, 11), [refers_to("a1"), `"charges":[{"name":"Freight","amount":1800}]`])
-  lines = misaddressed_fuel() + [price, fuel_meant_o2(), yes("y1", at(4, 13), [q1])]
+  price = instant_amend("a2", at(4, 11), [
+    refers_to("a1"),
+    `"charges":[{"name":"Freight","amount":1800}]`,
+  ])
+  lines = misaddressed_fuel() + [price, fuel_meant_o2(), instant_accept("y1", at(4, 13), [q1])]
   text = """
     Q-1: Shanghai to Rotterdam, 2 x 40HC tiles
       No deal.
@@ -644,18 +638,18 @@ test "nor from a new price that refers to it" {
 
 test "the refusal names the first follow-up to reach an offer, even if it came too late for it" {
   lines = misaddressed_fuel() + [
-    withdraw("w0", at(4, 10), [q1]),
-    withdraw("stray", at(4, 10), [refers_to("a1"), lost]),
-    withdraw("w1", at(4, 11), [refers_to("a1")]),
-    amend("a2", at(4, 11, 30), [refers_to("a1"), freight(1800)]),
+    instant_withdraw("w0", at(4, 10), [q1]),
+    instant_withdraw("stray", at(4, 10), [refers_to("a1"), lost]),
+    instant_withdraw("w1", at(4, 11), [refers_to("a1")]),
+    instant_amend("a2", at(4, 11, 30), [refers_to("a1"), freight(1800)]),
     fuel_meant_o2(),
   ]
   expect objection(lines) == "w1 refers to it, and went to offer o1."
 }
 
 test "any other reason for refusal comes first, and the amendment can still be void" {
-  lines = misaddressed_fuel() + [withdraw("w1", at(4, 11), [refers_to("a1")])]
-  bare = line("offer", "o3", at(4), at(4), [`"reference":"Q-3"`, tiles, freight(1)])
+  lines = misaddressed_fuel() + [instant_withdraw("w1", at(4, 11), [refers_to("a1")])]
+  bare = instant_offer("o3", at(4), [`"reference":"Q-3"`, tiles, freight(1)])
   expect objection(lines + [ruling("r1", at(5), "a1", meant(["o1"]))])
     == "offer o1 was withdrawn by w1."
   expect objection(lines + [bare, ruling("r1", at(5), "a1", meant(["o2", "o3"]))])
@@ -664,12 +658,16 @@ test "any other reason for refusal comes first, and the amendment can still be v
 }
 
 test "a yes that refers to the amendment is no obstacle, nor is a change that refers to another" {
-  other = each(yes("x", at(4, 11), [refers_to("a1")]), withdraw("x", at(4, 11), [refers_to("o1")]))
+  other = each(
+    instant_accept("x", at(4, 11), [refers_to("a1")]),
+    instant_withdraw("x", at(4, 11), [refers_to("o1")]),
+  )
   expect objection(misaddressed_fuel() + [other, fuel_meant_o2()]) is none
 }
 
 test "a loose follow-up is no obstacle, until a ruling takes it to an offer" {
-  lines = misaddressed_fuel() + [withdraw("w1", at(4, 11), [refers_to("a1"), q2]), fuel_meant_o2()]
+  lines = misaddressed_fuel()
+    + [instant_withdraw("w1", at(4, 11), [refers_to("a1"), q2]), fuel_meant_o2()]
   in_its_turn = lines + [ruling("r2", at(5), "w1", meant(["o2"]))]
   expect gist(in_its_turn).has("Offer o2: USD 2,150.00, withdrawn by w1.")
   expect not report_of(in_its_turn).has_flags

@@ -1,10 +1,16 @@
 // Short ways for tests to write the lines of a log. Times are minutes after the start of 2027.
 
 pub const shipment = `"origin":"Shanghai","destination":"Rotterdam","cargo":"tiles"`
+pub const tiles = `"origin":"Shanghai","destination":"Rotterdam","cargo":"2 x 40HC tiles"`
 pub const q1 = `"reference":"Q-1"`
 pub const q2 = `"reference":"Q-2"`
 
 pub fn minute(count: Int) -> Moment { Moment.from_seconds(1_798_761_600 + count * 60) }
+
+// A time on a day in January.
+pub fn at(day: Int, hour: Int = 9, minutes: Int = 0) -> Int {
+  ((day - 1) * 24 + hour) * 60 + minutes
+}
 
 pub fn line(kind: Str, id: Str, sent: Int, received: Int, fields: [Str]) -> Text {
   times = "\"sent\":\"{minute(sent)}\",\"received\":\"{minute(received)}\""
@@ -14,13 +20,15 @@ pub fn line(kind: Str, id: Str, sent: Int, received: Int, fields: [Str]) -> Text
 pub fn refers_to(id: Str) -> Text { "\"refers_to\":\"{id}\"" }
 pub fn replaces(id: Str) -> Text { "\"replaces\":\"{id}\"" }
 pub fn total(dollars: Int) -> Text { "\"total\":\{\"USD\":{dollars}}" }
-pub fn expires(at: Int) -> Text { "\"expires\":\"{minute(at)}\"" }
+pub fn expires(time: Int) -> Text { "\"expires\":\"{minute(time)}\"" }
 
 pub fn freight(dollars: Int) -> Text {
   "\"charges\":[\{\"name\":\"Freight\",\"amount\":{dollars},\"currency\":\"USD\"}]"
 }
 
 pub fn extension(until: Int) -> Text { "\"charges\":[\{\"name\":\"Freight\",{expires(until)}}]" }
+
+pub const misspelled = `"charges":[{"name":"Frieght","amount":"850.00"}]`
 
 // Each of these takes five minutes to arrive.
 pub fn request(id: Str, sent: Int, fields: [Str]) -> Text {
@@ -43,6 +51,23 @@ pub fn accept(id: Str, sent: Int, fields: [Str]) -> Text {
   line("acceptance", id, sent, sent + 5, fields)
 }
 
+// Each of these arrives as soon as it's sent.
+pub fn instant_offer(id: Str, sent: Int, fields: [Str]) -> Text {
+  line("offer", id, sent, sent, fields)
+}
+
+pub fn instant_amend(id: Str, sent: Int, fields: [Str]) -> Text {
+  line("amendment", id, sent, sent, fields)
+}
+
+pub fn instant_withdraw(id: Str, sent: Int, fields: [Str]) -> Text {
+  line("withdrawal", id, sent, sent, fields)
+}
+
+pub fn instant_accept(id: Str, sent: Int, fields: [Str]) -> Text {
+  line("acceptance", id, sent, sent, fields)
+}
+
 // `decision` is the rest of the line, such as `noted`.
 pub fn ruling(id: Str, sent: Int, on: Str, decision: Str) -> Text {
   head = "\"type\":\"ruling\",\"id\":\"{id}\",\"sent\":\"{minute(sent)}\""
@@ -54,4 +79,18 @@ pub const void = `"decision":"void"`
 
 pub fn meant(offers: [Str]) -> Text {
   "\"decision\":\"meant\",\"offers\":[{offers.map(id => "\"{id}\"").join(",")}]"
+}
+
+// Two alternatives from January 4. The cheap one expires on the 8th, and the dear one on the 15th.
+pub fn cheap() -> Text {
+  instant_offer("o1", at(4), [q1, tiles, expires(at(8, 17)), freight(900)])
+}
+
+pub fn dear(
+  reference: Str = q1,
+  route: Str = tiles,
+  sent: Int = at(4, 9, 5),
+  dollars: Int = 1700,
+) -> Text {
+  instant_offer("o2", sent, [reference, route, expires(at(15, 17)), freight(dollars)])
 }
