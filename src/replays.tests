@@ -1,5 +1,5 @@
 // Short ways for tests to replay the lines of a log, and read what came of them.
-import ./book { Book }
+import ./book { Book, Effect }
 import ./logs
 import ./report { Report }
 
@@ -18,3 +18,20 @@ pub fn gist(lines: [Text]) -> List<Text> {
 pub fn flags_of(lines: [Text]) -> List<Text> {
   gist(lines).filter_map(row => Text(try row.strip_prefix("FLAG: ")))
 }
+
+pub fn last_effect(lines: [Text]) -> Effect {
+  book_of(lines).turns.last()?.effect else panic("it's empty")
+}
+
+// Each negotiation's message ids, and then its agreed price.
+pub fn summary(lines: [Text]) -> List<Text> {
+  replayed = book_of(lines)
+  replayed.threads.negotiations.map(negotiation => {
+    ids = negotiation.turns.map(at => replayed.turns[at].message.envelope.id).join(" ")
+    if negotiation.deal is some(deal) { "{ids} = {deal.charges.total().text()}" } else { ids }
+  })
+}
+
+// A whole report, with an open flag or with none.
+pub fn flagged(text: Str) -> Report { Report { text: "{text}\n", has_flags: true } }
+pub fn clean(text: Str) -> Report { Report { text: "{text}\n", has_flags: false } }

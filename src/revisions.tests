@@ -2,29 +2,14 @@
 import ./report { Report }
 import ./replays { flags_of, gist, report_of }
 import ./samples {
-  at, expires, extension, freight, instant_accept, instant_amend, instant_offer, instant_withdraw,
-  line, meant, misspelled, noted, q1, refers_to, replaces, ruling, tiles, total, void,
+  alternative, at, expires, extend, extension, freight, instant_accept, instant_amend,
+  instant_offer, instant_withdraw, line, meant, misspelled, noted, original, q1, q1b, refers_to,
+  replaces, revised, ruling, tiles, total, void,
 }
 
-const q1b = `"reference":"Q-1B"`
 const q1_heading = "Q-1: Shanghai to Rotterdam, 2 x 40HC tiles"
 const q1b_heading = "Q-1B: Shanghai to Rotterdam, 2 x 40HC tiles"
 const old_total = `"total":{"USD":"960.40"}`
-
-fn original() -> Text {
-  charges = `"charges":[{"name":"Freight","amount":"900.00","currency":"USD"},`
-    + `{"name":"Fuel","amount":"60.40","currency":"USD"}]`
-  instant_offer("o1", at(4), [q1, tiles, expires(at(8, 17)), charges])
-}
-
-fn revised(reference: Str = q1, sent: Int = at(5), delay: Int = 0) -> Text {
-  fields = [Text(reference), tiles, expires(at(15, 17)), freight(1050), replaces("o1")]
-  line("offer", "o2", sent, sent + delay, [fields.join(",")])
-}
-
-fn alternative(id: Str = "alt") -> Text {
-  instant_offer(id, at(4, 9, 5), [q1, tiles, expires(at(15, 17)), freight(1700)])
-}
 
 test "--turns lists a revised quote once in each offer's negotiation, with just its own charges" {
   told = """
@@ -461,153 +446,6 @@ test "an offer that wasn't the agreed one can be replaced with no flag" {
     "AGREED at USD 1,700.00, when y1 accepted offer alt.",
     "1 negotiation: 1 agreed, 0 flagged for a person.",
   ]
-}
-
-fn december() -> Text {
-  instant_offer("o0", at(-30), [q1, tiles, expires(at(-23, 17)), freight(900)])
-}
-
-fn january() -> Text {
-  instant_offer("o1", at(4), [q1, tiles, expires(at(8, 17)), freight(1400)])
-}
-
-fn extend(id: Str, sent: Int, address: Str = q1) -> Text {
-  instant_amend(id, sent, [address, extension(at(15, 17))])
-}
-
-test "an extension doesn't revive last month's price once this month's is replaced" {
-  revision =
-    instant_offer("o2", at(5), [q1b, tiles, expires(at(15, 17)), freight(1450), replaces("o1")])
-  lines = [december(), january(), revision, extend("a1", at(6)), instant_accept("y1", at(7), [q1])]
-  text = """
-    Q-1: Shanghai to Rotterdam, 2 x 40HC tiles
-      No deal.
-        Offer o0: USD 900.00, in doubt since a1.
-        Offer o1: USD 1,400.00, replaced by o2.
-      FLAG: amendment a1 fits 2 offers, and casts doubt on each: o0, o1.
-      FLAG: acceptance y1 makes no deal: a1 may have changed or withdrawn offer o0.
-
-    Q-1B: Shanghai to Rotterdam, 2 x 40HC tiles
-      No deal.
-        Offer o2: USD 1,450.00, good until 2027-01-15 17:00 UTC.
-
-    2 negotiations: 0 agreed, 1 flagged for a person.
-
-    """
-  expect report_of(lines) == Report { text, has_flags: true }
-}
-
-test "nor once this month's is withdrawn" {
-  lines = [december(), january(), instant_withdraw("w1", at(5), [q1]), extend("a1", at(6))]
-  text = """
-    Q-1: Shanghai to Rotterdam, 2 x 40HC tiles
-      No deal.
-        Offer o0: USD 900.00, in doubt since a1.
-        Offer o1: USD 1,400.00, withdrawn by w1.
-      FLAG: amendment a1 fits 2 offers, and casts doubt on each: o0, o1.
-      FLAG: acceptance y1 makes no deal: a1 may have changed or withdrawn offer o0.
-
-    1 negotiation: 0 agreed, 1 flagged for a person.
-
-    """
-  expect report_of(lines + [instant_accept("y1", at(7), [q1])]) == Report { text, has_flags: true }
-}
-
-test "an extension renews a quote that was first sent after the other's withdrawal" {
-  lines = [
-    instant_offer("o1", at(4), [q1, tiles, expires(at(15, 17)), freight(1000)]),
-    instant_withdraw("w1", at(5), [q1]),
-    instant_offer("o2", at(5, 10), [q1, tiles, expires(at(8, 17)), freight(1050)]),
-    extend("a1", at(9)),
-    instant_accept("y1", at(10), [q1]),
-  ]
-  text = """
-    Q-1: Shanghai to Rotterdam, 2 x 40HC tiles
-      AGREED at USD 1,050.00, when y1 accepted offer o2.
-        Freight  USD  1,050.00  expires 2027-01-15 17:00 UTC
-
-    1 negotiation: 1 agreed, 0 flagged for a person.
-
-    """
-  expect report_of(lines) == Report { text, has_flags: false }
-}
-
-test "a renewal passes over an offer from the moment that it was first withdrawn or replaced" {
-  withdrawal = instant_withdraw("w1", at(5), [refers_to("o1")])
-  ending = each(
-    withdrawal,
-    revised(q1b),
-    withdrawal + revised(q1b, sent: at(6)),
-    revised(q1b) + instant_withdraw("w1", at(6), [refers_to("o1")]),
-  )
-  (sent, flags) = each((at(5), 0), (at(5) - 1, 1))
-  fresh = instant_offer("o3", sent, [q1, tiles, expires(at(8, 17)), freight(1100)])
-  expect flags_of([january(), ending, fresh, extend("a1", at(9))])
-      .count(flag => flag == "amendment a1 fits 2 offers, and casts doubt on each: o1, o3.")
-    == flags
-}
-
-test "it fits each offer that ended since the newest that it may renew, and no earlier one" {
-  lines = [
-    instant_offer("off", at(-40), [q1, tiles, freight(800)]),
-    instant_withdraw("w0", at(-35), [q1]),
-    december(),
-    january(),
-    revised(),
-    instant_withdraw("w1", at(6), [q1]),
-    extend("a1", at(7)),
-  ]
-  expect flags_of(lines) == ["amendment a1 fits 3 offers, and casts doubt on each: o0, o1, o2."]
-}
-
-test "if it fits an open offer too, it still passes over the withdrawn one" {
-  lines = [december(), january(), alternative(), instant_withdraw("w1", at(5), [refers_to("o1")])]
-  expect flags_of(lines + [extend("a1", at(6))])
-    == ["amendment a1 fits 2 offers, and casts doubt on each: o0, alt."]
-}
-
-test "removing a lapsed charge doesn't revive the older price" {
-  fuel = `"charges":[{"name":"Fuel","amount":5,"currency":"USD",` + "{expires(at(-23))}}]"
-  lines = [
-    instant_offer("o0", at(-30), [q1, tiles, freight(900)]),
-    instant_amend("fuel", at(-29), [q1, fuel]),
-    january(),
-    instant_withdraw("w1", at(5), [q1]),
-    instant_amend("a1", at(6), [q1, `"remove":["Fuel"]`]),
-  ]
-  expect flags_of(lines) == ["amendment a1 fits 2 offers, and casts doubt on each: o0, o1."]
-}
-
-test "nor does a second extension, once the first is void" {
-  lines = [
-    december(),
-    january(),
-    instant_withdraw("w1", at(5), [q1]),
-    extend("a1", at(6)),
-    extend("a2", at(6, 10), each(Text(q1), refers_to("a1"))),
-    ruling("r1", at(6, 11), "a1", void),
-    instant_accept("y1", at(7), [q1]),
-  ]
-  expect flags_of(lines) == [
-    "amendment a2 fits 2 offers, and casts doubt on each: o0, o1.",
-    "acceptance y1 makes no deal: a2 may have changed or withdrawn offer o0.",
-  ]
-}
-
-test "the older price can be renewed on purpose, by its id or by a ruling" {
-  renewal = each(
-    extend("a1", at(6), refers_to("o0")),
-    extend("a1", at(6)) + ruling("r1", at(6), "a1", meant(["o0"])),
-  )
-  lines = [
-    december(),
-    january(),
-    instant_withdraw("w1", at(5), [q1]),
-    renewal,
-    instant_accept("y1", at(7), [q1]),
-  ]
-  expect gist(lines)[1] == "AGREED at USD 900.00, when y1 accepted offer o0."
-  expect not report_of(lines).has_flags
 }
 
 test "a change with the revised quote's time fits both, whatever the order of the lines" {

@@ -3,6 +3,7 @@
 pub const shipment = `"origin":"Shanghai","destination":"Rotterdam","cargo":"tiles"`
 pub const tiles = `"origin":"Shanghai","destination":"Rotterdam","cargo":"2 x 40HC tiles"`
 pub const q1 = `"reference":"Q-1"`
+pub const q1b = `"reference":"Q-1B"`
 pub const q2 = `"reference":"Q-2"`
 
 pub fn minute(count: Int) -> Moment { Moment.from_seconds(1_798_761_600 + count * 60) }
@@ -93,4 +94,29 @@ pub fn dear(
   dollars: Int = 1700,
 ) -> Text {
   instant_offer("o2", sent, [reference, route, expires(at(15, 17)), freight(dollars)])
+}
+
+// Two alternatives from the first minutes of the year.
+pub fn offer_a() -> Text { offer("a", 10, [q1, shipment, freight(900), expires(100)]) }
+pub fn offer_b() -> Text { offer("b", 20, [q1, shipment, freight(700), expires(500)]) }
+
+// A quote from January 4, the revision that replaces it, and an alternative that it leaves alone.
+pub fn original() -> Text {
+  charges = `"charges":[{"name":"Freight","amount":"900.00","currency":"USD"},`
+    + `{"name":"Fuel","amount":"60.40","currency":"USD"}]`
+  instant_offer("o1", at(4), [q1, tiles, expires(at(8, 17)), charges])
+}
+
+pub fn revised(reference: Str = q1, sent: Int = at(5), delay: Int = 0) -> Text {
+  fields = [Text(reference), tiles, expires(at(15, 17)), freight(1050), replaces("o1")]
+  line("offer", "o2", sent, sent + delay, [fields.join(",")])
+}
+
+pub fn alternative(id: Str = "alt") -> Text {
+  instant_offer(id, at(4, 9, 5), [q1, tiles, expires(at(15, 17)), freight(1700)])
+}
+
+// Extends Freight to January 15.
+pub fn extend(id: Str, sent: Int, address: Str = q1) -> Text {
+  instant_amend(id, sent, [address, extension(at(15, 17))])
 }
