@@ -88,7 +88,7 @@ test "a new charge is refused if it's one slip from another" {
   expect priced([meant]).amended(amendment([(typed, complete)])) fails :misspelled(typed, meant)
 }
 
-test "it's added if there are two slips, or either name is short or has a digit" {
+test "a new charge is added if it's two slips from another, or either name is short or has a digit" {
   (one, other) = each(
     ("freight", "friegth"),
     ("freight", "feright s"),
@@ -103,7 +103,7 @@ test "it's added if there are two slips, or either name is short or has a digit"
   expect priced([had]).amended(amendment([(added, complete)])).by_key.size == 2
 }
 
-test "it's added if the amendment also sets or removes the other, or adds both" {
+test "a charge that's one slip from another is added if the amendment names that one too" {
   action = each(Action.remove, complete, Action.revise(Terms { expires: hour(72) }))
   expect quoted()
     .amended(amendment([("frieght", complete), ("freight", action)])).by_key
@@ -112,7 +112,7 @@ test "it's added if the amendment also sets or removes the other, or adds both" 
   expect priced(["tolls", "tools"]).amended(amendment([("tools", complete)])).by_key.size == 2
 }
 
-test "the first of the close charges that's left alone is named" {
+test "a misspelling names the first of the close charges that's left alone" {
   before = priced(["totls", "tools", "tolls"])
   expect before.amended(amendment([("toils", complete)])) fails :misspelled("toils", "totls")
   expect before.amended(amendment([("toils", complete), ("totls", :remove)])) fails :misspelled(

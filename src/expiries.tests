@@ -56,7 +56,7 @@ test "a quote that's made all-in still expires, whether the swap is before its e
   expect report_of([quote([freight(), fuel()]), swap, yes_on(30)]) == lapsed_all_in(as_of: "a1")
 }
 
-test "it still expires if the swap takes two amendments" {
+test "a quote that's made all-in by two amendments still expires" {
   lines = [
     quote([freight(), fuel()]),
     amend("a1", at(20), [q1, all_in()]),

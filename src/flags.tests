@@ -27,7 +27,7 @@ test "a yes that crossed an amendment shows both prices and both journeys" {
   ]
 }
 
-test "each refusal says why" {
+test "each refusal of a yes says why" {
   expect first_flag([withdraw("w", 20, [q1]), accept("y", 30, [q1])])
     == "acceptance y makes no deal: offer a was withdrawn by w."
   expect first_flag([accept("y", 99, [q1])])
@@ -90,7 +90,7 @@ test "a flag doesn't say which price was accepted, if the customer may have read
     == "  The customer had USD 900.00 as of a, and may also have read x:"
 }
 
-test "it does say so if the yes gives that price or names its message" {
+test "a flag says which price was accepted, if the yes gives that price or names its message" {
   address = each("{q1},{total(900)}", refers_to("a"))
   expect flags_after([amend("x", 35, [q1, freight(800)]), accept("y", 40, [address])])[1]
     == "  The customer said yes to USD 900.00, as of a:"

@@ -34,7 +34,7 @@ test "an expired offer counts for less than 72 hours" {
     """)
 }
 
-test "an amendment still passes over it, and a total rules it out" {
+test "a new price passes over an offer that has just expired, and a total rules that one out" {
   lines = [
     cheap(),
     dear(),
@@ -50,7 +50,7 @@ test "an amendment still passes over it, and a total rules it out" {
     """)
 }
 
-test "a quote that's sent as an offer expires replaces it" {
+test "a yes passes over an expired offer for a fresh quote that was sent as it expired" {
   expect report_of([cheap(), dear(sent: at(8, 17)), instant_accept("y1", at(8, 17, 1), [q1])])
     == clean("""
       Q-1: Shanghai to Rotterdam, 2 x 40HC tiles

@@ -27,7 +27,7 @@ test "a yes comes after whatever the desk sent at the moment that it arrived" {
   expect ids(text) == "quote b a off yes"
 }
 
-test "blank lines, CR LF and a byte-order mark are skipped" {
+test "blank lines, CR LF and a byte-order mark before a message are skipped" {
   expect ids("") == ""
   expect ids("\u{feff}" + accept("yes", 0, [q1]).replace("\n", "\r\n") + " \r\n") == "yes"
 }

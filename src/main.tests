@@ -138,7 +138,7 @@ test "the demo's ruling settles the yes that fits two offers" with scenarios {
   })
 }
 
-test "it exits with 0 once every flag is settled" with scenarios {
+test "the command exits with 0 once every flag is settled" with scenarios {
   log = agreed_log() + accept("again", 40, [q1])
   with_tool(() => {
     expect run_command("", input: log).exit_code == 1

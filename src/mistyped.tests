@@ -19,7 +19,7 @@ test "a mistyped change puts the offer that it resembles in doubt" {
     is :flagged(:refused(_, :in_doubt(_), _))
 }
 
-test "so does one that gives only a route and cargo, with a slip in one of them" {
+test "a change that gives only a route and cargo, with one slip, puts the offer in doubt" {
   address = shipment.replace(each("Shanghai", "Rotterdam", "tiles"), "typo")
   change = each(withdraw("x", 30, [address]), amend("x", 30, [address, freight(1)]))
   expect last_effect([offer_a(), change, accept("yes", 40, [q1])])
@@ -42,13 +42,13 @@ test "a change with the wrong punctuation in its reference puts the offer in dou
     is :flagged(:refused(_, :in_doubt(_), _))
 }
 
-test "it leaves alone an offer with other letters or digits, or in another order" {
+test "a reference with other letters or digits, or in another order, casts no doubt" {
   address = reference(each("Q11", "1Q", "Q01", "Q", "Q1é", "Q1٣", "-"))
   expect last_effect([offer_a(), withdraw("x", 30, [address]), accept("yes", 40, [q1])])
     == :agreed(0, 0)
 }
 
-test "it counts against an expired offer once that's renewed" {
+test "a change with the wrong punctuation counts against an expired offer once that's renewed" {
   lines = [
     offer_a(),
     withdraw("x", 110, [reference("Q1")]),

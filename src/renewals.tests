@@ -49,7 +49,7 @@ test "an amendment doesn't bring back a withdrawn offer" {
   expect summary(lines + [accept("yes", 40, [q1])]) == ["a off x yes"]
 }
 
-test "a renewal passes over a withdrawn offer" {
+test "an extension of an open offer passes over a withdrawn one" {
   off = withdraw("off", 30, [refers_to("a")])
   expect last_effect([offer_a(), offer_b(), off, amend("x", 40, [q1, extension(900)])])
     == :amended(1, 1)
@@ -77,7 +77,7 @@ test "an extension doesn't revive last month's price once this month's is replac
   expect report_of(lines) == Report { text, has_flags: true }
 }
 
-test "nor once this month's is withdrawn" {
+test "an extension doesn't revive last month's price once this month's is withdrawn" {
   lines = [december(), january(), instant_withdraw("w1", at(5), [q1]), extend("a1", at(6))]
   text = """
     Q-1: Shanghai to Rotterdam, 2 x 40HC tiles
@@ -127,7 +127,7 @@ test "a renewal passes over an offer from the moment that it was first withdrawn
     == flags
 }
 
-test "it fits each offer that ended since the newest that it may renew, and no earlier one" {
+test "a renewal fits just the offers that were called off since the newest that it may renew" {
   lines = [
     instant_offer("off", at(-40), [q1, tiles, freight(800)]),
     instant_withdraw("w0", at(-35), [q1]),
@@ -140,7 +140,7 @@ test "it fits each offer that ended since the newest that it may renew, and no e
   expect flags_of(lines) == ["amendment a1 fits 3 offers, and casts doubt on each: o0, o1, o2."]
 }
 
-test "if it fits an open offer too, it still passes over the withdrawn one" {
+test "a renewal that fits an open offer too passes over a withdrawn one" {
   lines = [december(), january(), alternative(), instant_withdraw("w1", at(5), [refers_to("o1")])]
   expect flags_of(lines + [extend("a1", at(6))])
     == ["amendment a1 fits 2 offers, and casts doubt on each: o0, alt."]
@@ -158,7 +158,7 @@ test "removing a lapsed charge doesn't revive the older price" {
   expect flags_of(lines) == ["amendment a1 fits 2 offers, and casts doubt on each: o0, o1."]
 }
 
-test "nor does a second extension, once the first is void" {
+test "a second extension doesn't revive the older price, even once the first is void" {
   lines = [
     december(),
     january(),

@@ -101,7 +101,7 @@ test "the revised quote may have a reference of its own" {
   expect report_of(lines, shows_turns: true) == Report { text, has_flags: true }
 }
 
-test "other offers still stand as alternatives" {
+test "a revised quote leaves other offers standing as alternatives" {
   lines = [
     original(),
     alternative("o2"),
@@ -181,7 +181,7 @@ test "a yes that names the old offer says that it was replaced, even once it has
   ]) == ["acceptance y1 makes no deal: offer o1 was replaced by o2."]
 }
 
-test "a yes to an offer that was withdrawn first still says so" {
+test "a yes to an offer that was withdrawn and then replaced says that it was withdrawn" {
   lines = [original(), instant_withdraw("w1", at(4, 12), [q1]), revised()]
   expect flags_of(lines + [instant_accept("y1", at(6), [refers_to("o1")])])
     == ["acceptance y1 makes no deal: offer o1 was withdrawn by w1."]
@@ -254,7 +254,7 @@ test "a ruling can't name a replaced offer, even for a message from before it wa
   expect not report_of(lines + [ruling("r1", at(6), "x", meant(["alt"]))]).has_flags
 }
 
-test "an amendment that fits both goes to the revised quote, and one for the old is flagged" {
+test "an amendment that fits a quote and its revision goes to that, and one for the old is flagged" {
   lines = [
     original(),
     revised(),
@@ -318,7 +318,7 @@ test "no change to the old offer brings it back, or reaches the revised quote" {
     == "acceptance y1 makes no deal: offer o1 was replaced by o2."
 }
 
-test "a change to an offer that was withdrawn first still says so" {
+test "a change to an offer that was withdrawn and then replaced says that it was withdrawn" {
   lines = [
     original(),
     instant_withdraw("w1", at(4, 12), [q1]),
@@ -370,7 +370,7 @@ test "a plain yes means the revised quote even once that has ended" {
     == ["acceptance y1 makes no deal: offer o2 was replaced by o3."]
 }
 
-test "so does a change, which then casts no doubt" {
+test "a change means the revised quote even once that has ended, and casts no doubt" {
   lines = [original(), revised()]
   expect flags_of(lines + [instant_withdraw("w1", at(16), [q1])]) == []
   expect flags_of(
@@ -416,7 +416,7 @@ test "a revised quote that comes after the deal is flagged, and doesn't change i
   expect not report_of(lines + [ruling("r1", at(6), "o2", noted)]).has_flags
 }
 
-test "under another reference it can be accepted too, and both deals have the flag" {
+test "an agreed offer's revision under another reference can be a second deal, and both are flagged" {
   expect gist([
     original(),
     instant_accept("y1", at(4, 12), [q1]),
@@ -448,7 +448,7 @@ test "an offer that wasn't the agreed one can be replaced with no flag" {
   ]
 }
 
-test "a change with the revised quote's time fits both, whatever the order of the lines" {
+test "a change at a revision's time fits the old offer too, whatever the order of the lines" {
   first = instant_offer("o1", at(4), [q1, tiles, expires(at(15, 17)), freight(1000)])
   change = instant_amend("a1", at(5), [q1, `"charges":[{"name":"Freight","amount":"900.00"}]`])
   lines = [first, each(change + revised(), revised() + change), instant_accept("y1", at(6), [q1])]
@@ -482,11 +482,11 @@ fn pair_fitted(lines: [Text]) -> Text? {
   Text(try doubts.first())
 }
 
-test "nor does a change with that time pass over the old offer for an alternative" {
+test "a change at a revision's time doesn't pass over the old offer for an alternative" {
   expect pair_fitted([original(), alternative(), revised(q1b), tied_change()]) == "o1, alt."
 }
 
-test "it fits both even if the revised quote ends as it's sent" {
+test "a change at a revision's time fits both offers, even if the revision ends as it's sent" {
   lapsing = instant_offer("o2", at(5), [q1, tiles, expires(at(5)), freight(1050), replaces("o1")])
   again = instant_offer("o3", at(5), [q1b, tiles, freight(1100), replaces("o2")])
   expect pair_fitted([original(), each(lapsing, revised() + again), tied_change()]) == "o1, o2."
@@ -495,7 +495,7 @@ test "it fits both even if the revised quote ends as it's sent" {
   expect pair_fitted([original(), revised(), off, instant_withdraw("x", at(5), [q1])]) == "o1, o2."
 }
 
-test "it still passes over an old offer that had been withdrawn, or replaced before" {
+test "a change at a revision's time passes over an offer that had been withdrawn or replaced before" {
   ended = each(
     instant_withdraw("w1", at(4, 12), [q1]),
     instant_offer("o3", at(4, 12), [q1b, tiles, freight(1100), replaces("o1")]),
@@ -503,7 +503,7 @@ test "it still passes over an old offer that had been withdrawn, or replaced bef
   expect flags_of([original(), ended, revised(), tied_change()]) == []
 }
 
-test "and one that had expired, unless it may be renewing that" {
+test "a change at a revision's time passes over an expired offer, unless it may be renewing that" {
   lines = [original(), revised(sent: at(9))]
   expect flags_of(
     lines + [each(instant_withdraw("x", at(9), [q1]), instant_amend("x", at(9), [q1, freight(1)]))]
@@ -524,7 +524,7 @@ test "a ruling says whether a change with the revised quote's time meant it" {
   expect not report_of(lines).has_flags
 }
 
-test "a follow-up to such a change isn't guessed to mean the revised quote either" {
+test "a follow-up to a change at a revision's time isn't guessed to mean the revision" {
   address = refers_to("a1")
   follow_up =
     each(instant_withdraw("x", at(6), [address]), instant_amend("x", at(6), [address, freight(1)]))

@@ -120,7 +120,7 @@ test "a void change casts no more doubt, so a later yes is a deal" {
   expect not report_of(ruled).has_flags
 }
 
-test "it doesn't reopen a yes that the doubt stopped, even one with the ruling's time" {
+test "making a change void doesn't reopen a yes that it stopped, even one with the ruling's time" {
   lines = [
     cheap(),
     instant_withdraw("w1", at(5), [q2, tiles]),
@@ -362,7 +362,7 @@ test "a meant change keeps its own times, and is checked for crossings where it 
   ]
 }
 
-test "it stays in its other negotiations, where --turns shows no change" {
+test "a meant change stays in its other negotiations, where --turns shows no change" {
   lines = [
     cheap(),
     dear(q2),
@@ -611,7 +611,7 @@ test "an amendment isn't moved away from a withdrawal that refers to it" {
   expect report_of(lines) == Report { text, has_flags: true }
 }
 
-test "nor from a new price that refers to it" {
+test "an amendment isn't moved away from a new price that refers to it" {
   price = instant_amend("a2", at(4, 11), [
     refers_to("a1"),
     `"charges":[{"name":"Freight","amount":1800}]`,
@@ -647,7 +647,7 @@ test "the refusal names the first follow-up to reach an offer, even if it came t
   expect objection(lines) == "w1 refers to it, and went to offer o1."
 }
 
-test "any other reason for refusal comes first, and the amendment can still be void" {
+test "a follow-up is the last reason given for a refusal, and doesn't stop a void" {
   lines = misaddressed_fuel() + [instant_withdraw("w1", at(4, 11), [refers_to("a1")])]
   bare = instant_offer("o3", at(4), [`"reference":"Q-3"`, tiles, freight(1)])
   expect objection(lines + [ruling("r1", at(5), "a1", meant(["o1"]))])
@@ -657,7 +657,7 @@ test "any other reason for refusal comes first, and the amendment can still be v
   expect objection(lines + [ruling("r1", at(5), "a1", void)]) is none
 }
 
-test "a yes that refers to the amendment is no obstacle, nor is a change that refers to another" {
+test "a meant amendment isn't stopped by a yes that refers to it, or a change that refers elsewhere" {
   other = each(
     instant_accept("x", at(4, 11), [refers_to("a1")]),
     instant_withdraw("x", at(4, 11), [refers_to("o1")]),
@@ -665,7 +665,7 @@ test "a yes that refers to the amendment is no obstacle, nor is a change that re
   expect objection(misaddressed_fuel() + [other, fuel_meant_o2()]) is none
 }
 
-test "a loose follow-up is no obstacle, until a ruling takes it to an offer" {
+test "a loose follow-up doesn't stop a meant amendment, until a ruling takes it to an offer" {
   lines = misaddressed_fuel()
     + [instant_withdraw("w1", at(4, 11), [refers_to("a1"), q2]), fuel_meant_o2()]
   in_its_turn = lines + [ruling("r2", at(5), "w1", meant(["o2"]))]

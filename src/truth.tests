@@ -386,7 +386,7 @@ test "however vague the messages, every deal that's found really happened" (seed
   _ = expect_only_true_deals(seed, has_revisions: each(false, true))
 }
 
-test "that holds of many logs, which have plenty of deals" {
+test "many vague logs have plenty of deals, and each really happened" {
   set_time_limit(120s)
   has_revisions = each(false, true)
   var deal_count = 0
@@ -495,7 +495,7 @@ test "every message is told in the negotiation that its sender meant" (seed: u64
   )
 }
 
-test "that holds of many vague logs" {
+test "in many vague logs, every message is told in the negotiation that its sender meant" {
   set_time_limit(120s)
   has_revisions = each(false, true)
   for seed in 0..3000 {
@@ -569,7 +569,7 @@ test "if rulings tell the truth, every deal still really happened" (seed: u64) {
   _ = expect_only_true_deals_after_rulings(seed, has_revisions: each(false, true))
 }
 
-test "that holds of many logs, in which rulings make plenty of deals" {
+test "in many logs, truthful rulings make plenty of deals, and each really happened" {
   set_time_limit(120s)
   has_revisions = each(false, true)
 

@@ -115,7 +115,7 @@ test "an expired offer counts for 72 hours from the expiry of its first charge" 
   expect verdict(both, yes_at(100 + three_days)) == :deal(original)
 }
 
-test "a fresh quote replaces an expired offer, but only if the yes could mean it" {
+test "a yes passes over an expired offer for a fresh quote, but only one that it could mean" {
   expect verdict([lasting(99), quote(900)], yes_at(200)) == :fits_several([0, 1])
   expect verdict([lasting(100), quote(900)], yes_at(200)) == :deal(original)
   expect verdict([lasting(0), quote(900), lasting(100)], yes_at(200)) == :fits_several([0, 2])
