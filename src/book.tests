@@ -1,7 +1,7 @@
-import ./replays { last_effect, summary }
+import ./replays { flagged, last_effect, report_of, summary }
 import ./samples {
-  accept, amend, freight, line, offer, offer_a, offer_b, q1, q2, refers_to, request, shipment,
-  total, withdraw,
+  accept, amend, at, freight, instant_accept, instant_withdraw, lasting, line, offer, offer_a,
+  offer_b, q1, q2, refers_to, request, shipment, total, withdraw,
 }
 
 test "a request, an offer, an amendment and a yes make one negotiation" {
@@ -129,6 +129,29 @@ test "a yes to an amendment that overtook another isn't taken as a yes to anothe
     accept("yes", 40, [shipment, total(800)]),
   ]
   expect last_effect(lines) == :flagged(:fits_several([0, 1]))
+}
+
+test "a second withdrawal that overtakes the first doesn't rule its offer out for a yes" {
+  lines = [
+    lasting("o1", freight(1000)),
+    lasting("o2", freight(2000)),
+    line("withdrawal", "w1", at(5), at(5, 20), [refers_to("o1")]),
+    instant_withdraw("w2", at(5, 10), [refers_to("o1")]),
+    instant_accept("y1", at(5, 13), [q1]),
+  ]
+  expect report_of(lines) == flagged("""
+    Q-1: Shanghai to Rotterdam, 2 x 40HC tiles
+      No deal.
+        Offer o1: USD 1,000.00, withdrawn by w1.
+        Offer o2: USD 2,000.00, good until 2027-01-15 17:00 UTC.
+      FLAG: withdrawal w2 is for offer o1, which was already withdrawn.
+      FLAG: acceptance y1 fits 2 offers: o1, o2.
+      FLAG: withdrawal w1 and acceptance y1 crossed in transit.
+        w1 was sent 2027-01-05 09:00 UTC and received 2027-01-05 20:00 UTC.
+        y1 was sent 2027-01-05 13:00 UTC and received 2027-01-05 13:00 UTC.
+
+    1 negotiation: 0 agreed, 1 flagged for a person.
+    """)
 }
 
 test "a yes that's sent just as a price arrives isn't taken as a yes to another offer" {

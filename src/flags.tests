@@ -1,7 +1,7 @@
-import ./replays { book_of }
+import ./replays { book_of, flagged, report_of }
 import ./samples {
-  accept, amend, expires, extension, freight, line, offer, q1, q2, refers_to, request, shipment,
-  total, withdraw,
+  accept, amend, at, expires, extension, freight, instant_accept, instant_amend, lasting, line,
+  offer, q1, q2, refers_to, request, shipment, tiles, total, withdraw,
 }
 
 fn quote(id: Str) -> Text { offer(id, 10, [q1, shipment, freight(900), expires(100)]) }
@@ -40,6 +40,31 @@ test "each refusal of a yes says why" {
   ]
 }
 
+test "a yes that crossed a withdrawal has both flags, and a request with no offer has none" {
+  lines = [
+    lasting("o1", freight(1000)),
+    line("withdrawal", "w1", at(5), at(5, 9, 30), [q1]),
+    line("acceptance", "y1", at(5, 9, 10), at(5, 9, 15), [q1]),
+    line("request", "q1", at(6), at(6), [tiles.replace("2 x 40HC tiles", "18 t coffee")]),
+  ]
+  expect report_of(lines) == flagged("""
+    Q-1: Shanghai to Rotterdam, 2 x 40HC tiles
+      No deal.
+        Offer o1: USD 1,000.00, withdrawn by w1.
+      FLAG: acceptance y1 makes no deal: offer o1 was withdrawn by w1.
+        The customer said yes to USD 1,000.00, as of o1:
+          Freight  USD  1,000.00  expires 2027-01-15 17:00 UTC
+      FLAG: withdrawal w1 and acceptance y1 crossed in transit.
+        w1 was sent 2027-01-05 09:00 UTC and received 2027-01-05 09:30 UTC.
+        y1 was sent 2027-01-05 09:10 UTC and received 2027-01-05 09:15 UTC.
+
+    No reference: Shanghai to Rotterdam, 18 t coffee
+      No offer yet.
+
+    2 negotiations: 0 agreed, 1 flagged for a person.
+    """)
+}
+
 test "a refusal describes the offer as it was then, and not as it was amended later" {
   lines = [
     amend("up", 20, [q1, freight(950)]),
@@ -47,6 +72,27 @@ test "a refusal describes the offer as it was then, and not as it was amended la
     amend("down", 40, [q1, freight(925)]),
   ]
   expect first_flag(lines).ends_with("as of up, offer a had changed to USD 950.00.")
+}
+
+test "a yes to the old price and a change after the deal are both flagged beside that deal" {
+  lines = [
+    lasting("o1", freight(1000)),
+    instant_amend("a1", at(5), [q1, freight(1100)]),
+    instant_accept("y1", at(6), [refers_to("o1")]),
+    instant_accept("y2", at(7), [q1]),
+    instant_amend("a2", at(8), [q1, freight(1200)]),
+  ]
+  expect report_of(lines) == flagged("""
+    Q-1: Shanghai to Rotterdam, 2 x 40HC tiles
+      AGREED at USD 1,100.00, when y2 accepted offer o1.
+        Freight  USD  1,100.00  expires 2027-01-15 17:00 UTC
+      FLAG: acceptance y1 makes no deal: as of a1, offer o1 had changed to USD 1,100.00.
+        The customer said yes to USD 1,000.00, as of o1:
+          Freight  USD  1,000.00  expires 2027-01-15 17:00 UTC
+      FLAG: amendment a2 came after the deal that y2 made, and doesn't change it.
+
+    1 negotiation: 1 agreed, 1 flagged for a person.
+    """)
 }
 
 test "a message that can't be placed names the offers that it may mean" {
@@ -88,6 +134,28 @@ test "a flag doesn't say which price was accepted, if the customer may have read
   // Nor if the log says that the amendment which they name was still on its way.
   expect flags_after([amend("x", 38, [q1, freight(800)]), accept("y", 40, [refers_to("x")])])[1]
     == "  The customer had USD 900.00 as of a, and may also have read x:"
+}
+
+test "a yes crosses the amendment that was overtaken, and its flag names the one that overtook" {
+  lines = [
+    lasting("o1", freight(1000)),
+    line("amendment", "a1", at(5), at(5, 15), [q1, freight(950)]),
+    instant_amend("a2", at(5, 10), [q1, freight(900)]),
+    instant_accept("y1", at(5, 11), [q1]),
+  ]
+  expect report_of(lines) == flagged("""
+    Q-1: Shanghai to Rotterdam, 2 x 40HC tiles
+      No deal.
+        Offer o1: USD 900.00, good until 2027-01-15 17:00 UTC.
+      FLAG: acceptance y1 makes no deal: it crossed an amendment, and offer o1 stood at USD 900.00.
+        The customer had USD 1,000.00 as of o1, and may also have read a2:
+          Freight  USD  1,000.00  expires 2027-01-15 17:00 UTC
+      FLAG: amendment a1 and acceptance y1 crossed in transit.
+        a1 was sent 2027-01-05 09:00 UTC and received 2027-01-05 15:00 UTC.
+        y1 was sent 2027-01-05 11:00 UTC and received 2027-01-05 11:00 UTC.
+
+    1 negotiation: 0 agreed, 1 flagged for a person.
+    """)
 }
 
 test "a flag says which price was accepted, if the yes gives that price or names its message" {

@@ -2,7 +2,8 @@
 import tasks
 import server/scenarios { CommandResult, run_command, start_command }
 import ./samples {
-  accept, amend, expires, freight, offer, q1, q2, request, shipment, total, withdraw,
+  accept, amend, at, expires, extension, freight, instant_amend, lasting, noted, offer, q1, q2,
+  refers_to, replaces, request, ruling, shipment, tiles, total, withdraw,
 }
 
 fn agreed_log() -> Text {
@@ -101,6 +102,45 @@ test "--turns shows the full set of charges after each message" with scenarios {
   })
 }
 
+test "times in any zone are told in UTC, and a yes's total may have a discount in it"
+    with scenarios {
+  charges = `"charges":[{"name":"Freight","amount":"3950.10","currency":"USD"},`
+    + `{"name":"Handling","amount":"430.00","currency":"EUR"}]`
+  discount = `"charges":[{"name":"Discount","amount":"-150.25","currency":"USD"}]`
+  log = `{"id":"q1","type":"request","sent":"2027-01-04T16:00:00+08:00",`
+    + "{tiles}}\n"
+    + lasting("o1", charges)
+    + instant_amend("a1", at(5), [q1, discount])
+    + `{"id":"y1","type":"acceptance","sent":"2027-01-06T17:00:00+08:00",`
+    + `"total":{"USD":"3799.85","EUR":"430"},`
+    + "{tiles}}\n"
+  expected = """
+    Q-1: Shanghai to Rotterdam, 2 x 40HC tiles
+      2027-01-04 08:00 UTC  request q1
+      2027-01-04 09:00 UTC  offer o1: EUR 430.00 + USD 3,950.10
+        Freight   USD  3,950.10  expires 2027-01-15 17:00 UTC
+        Handling  EUR    430.00  expires 2027-01-15 17:00 UTC
+      2027-01-05 09:00 UTC  amendment a1 to offer o1 (sets Discount): EUR 430.00 + USD 3,799.85
+        Freight   USD  3,950.10  expires 2027-01-15 17:00 UTC
+        Handling  EUR    430.00  expires 2027-01-15 17:00 UTC
+        Discount  USD   -150.25  expires 2027-01-15 17:00 UTC
+      2027-01-06 09:00 UTC  acceptance y1 of offer o1: EUR 430.00 + USD 3,799.85
+        Freight   USD  3,950.10  expires 2027-01-15 17:00 UTC
+        Handling  EUR    430.00  expires 2027-01-15 17:00 UTC
+        Discount  USD   -150.25  expires 2027-01-15 17:00 UTC
+      AGREED at EUR 430.00 + USD 3,799.85, when y1 accepted offer o1.
+        Freight   USD  3,950.10  expires 2027-01-15 17:00 UTC
+        Handling  EUR    430.00  expires 2027-01-15 17:00 UTC
+        Discount  USD   -150.25  expires 2027-01-15 17:00 UTC
+
+    1 negotiation: 1 agreed, 0 flagged for a person.
+
+    """
+  with_tool(() => {
+    expect run_command("--turns", input: log) == CommandResult { stdout: expected }
+  })
+}
+
 test "an offer that was withdrawn or is in doubt says so" with scenarios {
   log = offer("a", 0, [q1, shipment, freight(900)])
     + withdraw("off", 10, [q1])
@@ -142,8 +182,7 @@ test "the command exits with 0 once every flag is settled" with scenarios {
   log = agreed_log() + accept("again", 40, [q1])
   with_tool(() => {
     expect run_command("", input: log).exit_code == 1
-    expect run_command("", input: log + samples.ruling("r", 50, "again", samples.noted)).exit_code
-      == 0
+    expect run_command("", input: log + ruling("r", 50, "again", noted)).exit_code == 0
   })
 }
 
@@ -170,16 +209,15 @@ test "a log that can't be read gives no report" with scenarios {
 
 test "a ruling on a yes that hadn't arrived is a bad line" with scenarios {
   with_tool(() => {
-    expect run_command("", input: agreed_log() + samples.ruling("r", 32, "yes", samples.noted))
-      == CommandResult {
-        exit_code: 2,
-        stderr: "which-quote: line 5: it's on \"yes\", which isn't an earlier message\n",
-      }
+    expect run_command("", input: agreed_log() + ruling("r", 32, "yes", noted)) == CommandResult {
+      exit_code: 2,
+      stderr: "which-quote: line 5: it's on \"yes\", which isn't an earlier message\n",
+    }
   })
 }
 
 test "an offer that replaces an amendment is a bad line" with scenarios {
-  log = agreed_log() + offer("b", 40, [q1, shipment, freight(5), samples.replaces("fuel")])
+  log = agreed_log() + offer("b", 40, [q1, shipment, freight(5), replaces("fuel")])
   with_tool(() => {
     expect run_command("", input: log) == CommandResult {
       exit_code: 2,
@@ -192,7 +230,7 @@ test "last year's date in an expiry is a bad line, and no deal on the alternativ
   mistyped = `"expires":"2026-01-15T17:00:00Z"`
   cheap = offer("o1", 0, [q1, shipment, freight(900), expires(100)])
   dear = offer("o2", 0, [q1, shipment, freight(1700), expires(100)])
-  extension = amend("a1", 10, [samples.refers_to("o1"), samples.extension(200)])
+  extension = amend("a1", 10, [refers_to("o1"), extension(200)])
   (lines, complaint) = each(
     (cheap.replace(expires(100), mistyped), "it expires before it was sent"),
     (

@@ -1,10 +1,10 @@
 // Which offer an amendment goes to, when it may be renewing one that has expired.
 import ./report { Report }
-import ./replays { flags_of, gist, last_effect, report_of, summary }
+import ./replays { flagged, flags_of, gist, last_effect, report_of, summary }
 import ./samples {
   accept, alternative, amend, at, expires, extend, extension, freight, instant_accept,
-  instant_amend, instant_offer, instant_withdraw, meant, offer_a, offer_b, q1, q1b, refers_to,
-  replaces, revised, ruling, tiles, void, withdraw,
+  instant_amend, instant_offer, instant_withdraw, lasting, meant, offer_a, offer_b, q1, q1b,
+  refers_to, replaces, revised, ruling, tiles, void, withdraw,
 }
 
 fn december() -> Text {
@@ -95,7 +95,7 @@ test "an extension doesn't revive last month's price once this month's is withdr
 
 test "an extension renews a quote that was first sent after the other's withdrawal" {
   lines = [
-    instant_offer("o1", at(4), [q1, tiles, expires(at(15, 17)), freight(1000)]),
+    lasting("o1", freight(1000)),
     instant_withdraw("w1", at(5), [q1]),
     instant_offer("o2", at(5, 10), [q1, tiles, expires(at(8, 17)), freight(1050)]),
     extend("a1", at(9)),
@@ -172,6 +172,30 @@ test "a second extension doesn't revive the older price, even once the first is 
     "amendment a2 fits 2 offers, and casts doubt on each: o0, o1.",
     "acceptance y1 makes no deal: a2 may have changed or withdrawn offer o0.",
   ]
+}
+
+test "an expired offer that's in doubt doesn't count as open for a renewal" {
+  lines = [
+    december(),
+    january(),
+    instant_withdraw("w1", at(5), [q1]),
+    extend("a1", at(6)),
+    extend("a2", at(6, 10)),
+    ruling("r1", at(6, 11), "a1", void),
+    instant_accept("y1", at(7), [q1]),
+  ]
+  expect report_of(lines) == flagged("""
+    Q-1: Shanghai to Rotterdam, 2 x 40HC tiles
+      No deal.
+        Offer o0: USD 900.00, in doubt since a2.
+        Offer o1: USD 1,400.00, withdrawn by w1.
+      SETTLED: amendment a1 fits 2 offers, and casts doubt on each: o0, o1.
+      FLAG: amendment a2 fits 2 offers, and casts doubt on each: o0, o1.
+      RULING: r1 by Pricing desk: a1 is void.
+      FLAG: acceptance y1 makes no deal: a2 may have changed or withdrawn offer o0.
+
+    1 negotiation: 0 agreed, 1 flagged for a person.
+    """)
 }
 
 test "the older price can be renewed on purpose, by its id or by a ruling" {

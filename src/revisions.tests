@@ -1,10 +1,10 @@
 // What the report makes of an offer that replaces another.
 import ./report { Report }
-import ./replays { flags_of, gist, report_of }
+import ./replays { clean, flags_of, gist, report_of }
 import ./samples {
   alternative, at, expires, extend, extension, freight, instant_accept, instant_amend,
-  instant_offer, instant_withdraw, line, meant, misspelled, noted, original, q1, q1b, refers_to,
-  replaces, revised, ruling, tiles, total, void,
+  instant_offer, instant_withdraw, lasting, line, meant, misspelled, noted, original, q1, q1b,
+  refers_to, replaces, revised, ruling, tiles, total, void,
 }
 
 const q1_heading = "Q-1: Shanghai to Rotterdam, 2 x 40HC tiles"
@@ -344,6 +344,31 @@ test "an amendment that can't be applied to the old offer can be ruled to mean t
   expect not report_of(lines).has_flags
 }
 
+test "an amendment that can't be applied is flagged as already replaced, even at the revision's time" {
+  lines = [
+    lasting("o1", `"charges":[{"name":"All-in","amount":"1100.00","currency":"USD"}]`),
+    revised(q1b),
+    instant_amend("a1", at(5), [q1, `"charges":[{"name":"Freight","amount":"1000.00"}]`]),
+    ruling("r1", at(6), "a1", meant(["o2"])),
+    instant_accept("y1", at(7), [q1b]),
+  ]
+  expect report_of(lines) == clean("""
+    Q-1: Shanghai to Rotterdam, 2 x 40HC tiles
+      No deal.
+        Offer o1: USD 1,100.00, replaced by o2.
+      SETTLED: amendment a1 is for offer o1, which was already replaced.
+      RULING: r1 by Pricing desk: a1 meant o2.
+
+    Q-1B: Shanghai to Rotterdam, 2 x 40HC tiles
+      AGREED at USD 1,000.00, when y1 accepted offer o2.
+        Freight  USD  1,000.00  expires 2027-01-15 17:00 UTC
+      SETTLED: amendment a1 is for offer o1, which was already replaced.
+      RULING: r1 by Pricing desk: a1 meant o2.
+
+    2 negotiations: 1 agreed, 0 flagged for a person.
+    """)
+}
+
 test "a mistyped change casts doubt on the old offer only until the revised quote has arrived" {
   lines = [original(), revised(delay: 30)]
   expect flags_of(lines + [instant_withdraw("w1", at(5, 9, 30), [`"reference":"Q1"`])])
@@ -449,7 +474,7 @@ test "an offer that wasn't the agreed one can be replaced with no flag" {
 }
 
 test "a change at a revision's time fits the old offer too, whatever the order of the lines" {
-  first = instant_offer("o1", at(4), [q1, tiles, expires(at(15, 17)), freight(1000)])
+  first = lasting("o1", freight(1000))
   change = instant_amend("a1", at(5), [q1, `"charges":[{"name":"Freight","amount":"900.00"}]`])
   lines = [first, each(change + revised(), revised() + change), instant_accept("y1", at(6), [q1])]
   text = """

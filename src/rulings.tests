@@ -1,9 +1,10 @@
 // What the report makes of a person's rulings.
 import ./report { Report }
-import ./replays { gist, report_of }
+import ./replays { flagged, gist, report_of }
 import ./samples {
-  at, cheap, dear, expires, extension, freight, instant_accept, instant_amend, instant_offer,
-  instant_withdraw, line, meant, misspelled, noted, q1, q2, refers_to, ruling, tiles, total, void,
+  at, cheap, dear, extension, freight, instant_accept, instant_amend, instant_offer,
+  instant_withdraw, lasting, line, meant, misspelled, noted, q1, q2, refers_to, ruling, tiles,
+  total, void,
 }
 
 const lost = `"reference":"Q-01"`  // This resembles no offer's reference.
@@ -578,8 +579,8 @@ fn misaddressed_fuel() -> List<Text> {
   charges = `"charges":[{"name":"Freight","amount":"2000.00","currency":"USD"},`
     + `{"name":"Fuel","amount":"100.00","currency":"USD"}]`
   [
-    instant_offer("o1", at(4), [q1, tiles, expires(at(15, 17)), freight(1000)]),
-    instant_offer("o2", at(4), [q2, tiles, expires(at(15, 17)), charges]),
+    lasting("o1", freight(1000)),
+    lasting("o2", charges, q2),
     instant_amend("a1", at(4, 10), [q1, `"charges":[{"name":"Fuel","amount":"150.00"}]`]),
   ]
 }
@@ -675,4 +676,30 @@ test "a loose follow-up doesn't stop a meant amendment, until a ruling takes it 
   expect objection(lines + [ruling("r0", at(4, 11), "w1", each(noted, void))]) is none
   expect objection(lines + [ruling("r0", at(4, 11), "w1", meant(["o1"]))])
     == "w1 refers to it, and went to offer o1."
+}
+
+test "an amendment isn't moved away from a follow-up that has itself been meant" {
+  lines = misaddressed_fuel() + [
+    instant_withdraw("w1", at(4, 11), [refers_to("a1"), q2]),
+    ruling("r1", at(5), "w1", meant(["o1"])),
+    ruling("r2", at(5, 10), "a1", meant(["o2"])),
+  ]
+  expect report_of(lines) == flagged("""
+    Q-1: Shanghai to Rotterdam, 2 x 40HC tiles
+      No deal.
+        Offer o1: USD 1,000.00, withdrawn by w1.
+      FLAG: amendment a1 casts doubt on offer o1: "Fuel" is a new charge, so it needs an amount and a currency.
+      SETTLED: withdrawal w1 fits no offer, but casts doubt on o1, o2.
+      RULING: r1 by Pricing desk: w1 meant o1.
+      FLAG: ruling r2 on a1 is refused: w1 refers to it, and went to offer o1.
+
+    Q-2: Shanghai to Rotterdam, 2 x 40HC tiles
+      No deal.
+        Offer o2: USD 2,100.00, good until 2027-01-15 17:00 UTC.
+      SETTLED: withdrawal w1 fits no offer, but casts doubt on o1, o2.
+      RULING: r1 by Pricing desk: w1 meant o1.
+      FLAG: ruling r2 on a1 is refused: w1 refers to it, and went to offer o1.
+
+    2 negotiations: 0 agreed, 2 flagged for a person.
+    """)
 }

@@ -96,6 +96,11 @@ pub fn dear(
   instant_offer("o2", sent, [reference, route, expires(at(15, 17)), freight(dollars)])
 }
 
+// A quote from January 4 that expires on the 15th.
+pub fn lasting(id: Str, charges: Str, reference: Str = q1) -> Text {
+  instant_offer(id, at(4), [reference, tiles, expires(at(15, 17)), charges])
+}
+
 // Two alternatives from the first minutes of the year.
 pub fn offer_a() -> Text { offer("a", 10, [q1, shipment, freight(900), expires(100)]) }
 pub fn offer_b() -> Text { offer("b", 20, [q1, shipment, freight(700), expires(500)]) }
