@@ -1,5 +1,6 @@
-// Replays a log, and records what each message did.
-part book_rules, book_rulings
+// Replays a log, and records what each message did. Each part has one subject, and ends with the
+// spec functions for the claims about it.
+part book_addresses, book_quotes, book_targets, book_changes, book_deals, book_rulings, book_listing
 
 import ./charges { Amendment, Charges, Misfit }
 import ./messages { Address, Decision, Envelope, Message, Ruling, Shipment, are_in_order }
@@ -248,379 +249,6 @@ fn Book.handle(edit self, take message: Message) {
   @record(Turn { message, effect })
 }
 
-// A request with no reference is about the one negotiation for its shipment that's under way, or
-// that seemed so to the customer if none is. Otherwise it begins a new one.
-fn Book.request(edit self, envelope: Envelope, reference: Name?, shipment: Shipment) -> Effect {
-  claim result is :requested(_)
-
-  if reference is some(given) { return :requested(@threads.find_or_open(given, shipment)) }
-  var under_way = @under_way(shipment, offer => offer.is_open(envelope.received))
-  if under_way.is_empty() {
-    under_way = @under_way(shipment, offer => offer.may_seem_open(envelope.sent))
-  }
-
-  :requested(if under_way is [only] { only } else { @threads.waiting_for(shipment) })
-}
-
-// The shipment's negotiations that have no deal, and an offer that passes the test.
-fn Book.under_way(self, shipment: Shipment, is_open: fn(Offer) -> Bool) -> List<Size> {
-  @threads.with_shipment(shipment).filter(at => {
-    negotiation = @threads.negotiations[at]
-    negotiation.deal is none and negotiation.offers.any(offer => is_open(@offers[offer]))
-  })
-}
-
-fn Book.offer(
-  edit self,
-  envelope: Envelope,
-  reference: Name,
-  shipment: Shipment,
-  charges: Charges,
-  replaces: Text?,
-) -> Effect {
-  proved require not @turns_by_id.has(envelope.id)
-  proved require every offer in @offers { not offer.has_message(envelope.id) }
-  claim @follows(old self, envelope)
-  claim @files_only(old self, envelope.id)
-  claim result is :offered(made, _) | :flagged(:replaces_agreed(made, _))
-    and made == old @offers.size
-  claim @took_offer(old self, envelope, reference, shipment, charges, replaces)
-  claim @threads.has_no_new_deal(old @threads)
-
-  replaced = replaces.map(id => @offer_with_id(id))
-  if replaced is some(earlier) { @offers[earlier].replace_with(envelope) }
-
-  at = @offers.size
-  home = @threads.find_or_open(reference, shipment)
-  prove not @threads.negotiations[home].offers.has(at)
-  @threads.add_offer(home, at)
-  @offers.push(Offer.new(envelope, charges))
-  @homes.push(home)
-  @offers_by_id[envelope.id] = [at]
-  if replaced is some(earlier) and @is_agreed(earlier) {
-    return :flagged(:replaces_agreed(at, earlier))
-  }
-
-  :offered(at, replaced)
-}
-
-fn Book.amend(edit self, envelope: Envelope, address: Address, amendment: Amendment) -> Effect {
-  proved require not @turns_by_id.has(envelope.id)
-  claim @follows(old self, envelope)
-  claim @files_only(old self, envelope.id)
-  claim result is :amended(_, _) | :flagged(_)
-  claim if result.is_unplaced() { @only_doubts(old self) }
-  claim @took_amendment(old self, envelope, address, amendment)
-
-  candidates = @meant_by(address, amendment, envelope.sent)
-  effect = match candidates {
-    [] => @fit_none(envelope, address, amendment.may_renew())
-    [only] => @amend_offer(only, envelope, amendment)
-    else => @fit_several(candidates)
-  }
-
-  @offers_by_id[envelope.id] = candidates
-  effect
-}
-
-// The offers that an amendment may mean.
-fn Book.meant_by(self, address: Address, amendment: Amendment, now: Moment) -> List<Size> {
-  claim every at in result { @is_addressed(at, address) }
-  claim result.is_empty() == not @has_offer_at(address)
-  claim every at, offer in @offers {
-    if @is_addressed(at, address)
-        and (offer.is_good_at(now) or offer.is_good_after(amendment, now)) {
-      result.has(at)
-    }
-  }
-
-  claim if result is [only] { not @is_stale_renewal(only, address, amendment, now) }
-  claim if @ties_with_a_revision(address, now) { result.size > 1 }
-
-  fitting = @changeable(address, now, offer => offer.may_last_after(amendment, now))
-  prove if @ties_with_a_revision(address, now) {
-    fitting.any(one => fitting.any(other => one != other))
-  }
-
-  prove every at in fitting { @is_addressed(at, address) }
-  prove every at, offer in @offers {
-    if @is_addressed(at, address)
-        and (offer.is_good_at(now) or offer.is_good_after(amendment, now)) {
-      fitting.has(at)
-    }
-  }
-
-  if fitting.any(at => @offers[at].is_surely_open(now)) { return fitting }
-
-  // A renewal passes over a withdrawn or replaced offer only for one that's been quoted since.
-  renewable = fitting.filter(at => @offers[at].may_be_renewed_by(amendment, now))
-  last_quoted = renewable.map(at => @offers[at].versions[0].envelope.sent).max() else return fitting
-  prove any at in fitting { @offers[at].versions[0].envelope.sent == last_quoted }
-  @with_called_off(fitting, address, after: last_quoted)
-}
-
-// Adds the offers at the address that were called off after that time, keeping the address's order.
-fn Book.with_called_off(self, fitting: [Size], address: Address, after: Moment) -> List<Size> {
-  claim every at in result { @is_addressed(at, address) }
-  claim every at, offer in @offers {
-    if @is_addressed(at, address) and (fitting.has(at) or offer.was_ended_after(after)) {
-      result.has(at)
-    }
-  }
-
-  kept = Set.of(fitting)
-  @addressed(address).filter(at => kept.has(at) or @offers[at].was_called_off_after(after))
-}
-
-fn Book.amend_offer(edit self, at: Size, envelope: Envelope, amendment: Amendment) -> Effect {
-  proved require not @turns_by_id.has(envelope.id)
-  claim at < @offers.size
-  claim @offers[at].has_message(envelope.id) or @offers[at].doubts.has(@turns.size)
-  claim if result.is_unplaced() { @only_doubts(old self) }
-  claim @offers.size == old @offers.size and every other, was in old @offers {
-    now = @offers[other]
-    if other != at {
-      identical(now, was)
-    } else {
-      now.withdrawal == was.withdrawal
-        and now.replacement == was.replacement
-        and (now.is_amended(was, envelope, amendment)
-          or (now.versions.size == was.versions.size and now.is_doubted_by(@turns.size)))
-    }
-  }
-
-  @add_version(at, envelope, amendment) catch misfit {
-    @cast_doubt([at])
-    return :flagged(:misfit(at, misfit))
-  }
-
-  if @too_late(at) is some(problem) { return :flagged(problem) }
-  :amended(at, @offers[at].versions.size - 1)
-}
-
-// This turns the offer's suspicions into doubts, and a ruling may have lifted some of them.
-fn Book.add_version(edit self, at: Size, envelope: Envelope, amendment: Amendment) {
-  proved require not @is_still_loose(envelope.id)
-
-  @offers[at].amend(envelope, amendment)
-  @offers[at].pass_lifted(@lifted)
-}
-
-fn Book.withdraw(edit self, envelope: Envelope, address: Address) -> Effect {
-  claim @follows(old self, envelope)
-  claim result is :withdrew(_) | :flagged(_)
-  claim @took_withdrawal(old self, envelope, address)
-
-  candidates =
-    @changeable(address, envelope.sent, offer => not offer.has_surely_expired(envelope.sent))
-  prove if @ties_with_a_revision(address, envelope.sent) { candidates.size > 1 }
-  prove every at in candidates { @is_addressed(at, address) }
-  prove candidates.is_empty() == not @has_offer_at(address)
-  prove every at, offer in @offers {
-    if @is_addressed(at, address) and offer.is_good_at(envelope.sent) { candidates.has(at) }
-  }
-
-  match candidates {
-    [] => @fit_none(envelope, address, may_renew: false)
-    [only] => @withdraw_offer(only, envelope)
-    else => @fit_several(candidates)
-  }
-}
-
-fn Book.withdraw_offer(edit self, at: Size, envelope: Envelope) -> Effect {
-  lateness = @too_late(at)
-  @offers[at].withdraw(envelope)
-  if lateness is some(problem) { :flagged(problem) } else { :withdrew(at) }
-}
-
-// A change to an offer that was withdrawn, replaced or agreed can't undo that. It's still made to
-// the offer, or a reply to it would fit nothing here, and could be taken as a yes to another.
-fn Book.too_late(self, at: Size) -> Problem? {
-  if @is_agreed(at) { return :already_agreed(at) }
-  if @offers[at].replaced_by() is not none { return :already_replaced(at) }
-  if @offers[at].withdrawal is not none { :already_withdrawn(at) } else { none }
-}
-
-fn Book.is_agreed(self, at: Size) -> Bool { @deal_beside(at)?.offer_id == @offers[at].id() }
-
-// An amendment or a withdrawal that can't be placed puts the offers that it may have meant in
-// doubt, or one could be accepted as if it had never been sent.
-fn Book.fit_several(edit self, candidates: [Size]) -> Effect {
-  claim every at in candidates { at < @offers.size and @offers[at].is_doubted_by(@turns.size) }
-
-  claim @only_doubts(old self) and result is :flagged(_)
-
-  @cast_doubt(candidates)
-  :flagged(:fits_several(copy candidates))
-}
-
-fn Book.cast_doubt(edit self, offers: [Size]) {
-  claim every at in offers { at < @offers.size and @offers[at].is_doubted_by(@turns.size) }
-
-  claim @only_doubts(old self)
-
-  @similar_by_turn.get_or_insert(@turns.size, []).extend(offers)
-  for at in offers { @offers[at].doubt(@turns.size) }
-}
-
-// Offers that have ended are only suspected, or one slip would reopen every old offer on its route.
-fn Book.fit_none(edit self, envelope: Envelope, address: Address, may_renew: Bool) -> Effect {
-  claim @only_doubts(old self) and result is :flagged(_)
-  claim @doubts_similar(old self, envelope, address)
-
-  similar = @similar(address)
-  in_play = similar.filter(at => @offers[at].is_in_play(envelope.sent, may_renew))
-  @similar_by_turn.get_or_insert(@turns.size, []).extend(similar)
-  for done, at in similar {
-    invariant @only_doubts(old self)
-    invariant every each in similar[..done] {
-      @offers.get(each) is some(now)
-        and now.is_stopped_by(@turns.size, old @offers[each], envelope.sent)
-    }
-
-    edit offer = @offers[at]
-    if offer.is_in_play(envelope.sent, may_renew) {
-      offer.doubt(@turns.size)
-    } else {
-      offer.suspect(@turns.size)
-    }
-  }
-
-  :flagged(:fits_none(in_play))
-}
-
-fn Book.judge(self, address: Address, yes: Yes) -> Effect {
-  proved require yes.refers_to == address.refers_to
-  claim @is_fair(result, address, yes)
-
-  addressed = @addressed(address)
-  prove every at in 0..@offers.size {
-    if @is_clear_cut(at, address, yes) {
-      addressed.has(at)
-        and verdicts.is_plain_yes_to(@offers[at], yes)
-        and verdicts.is_sole_survivor(at, @offers, addressed, yes)
-        and @deal_beside(at) is none
-    }
-  }
-
-  prove every at in addressed {
-    if address.refers_to is some(id) { @offers[at].has_message(id) or @offers[at].is_in_doubt() }
-  }
-
-  prove every at in 0..@offers.size {
-    if @may_be_late_for(at, address, yes) {
-      addressed.has(at)
-        and verdicts.may_be_late_for(@offers[at], @offers, addressed, yes)
-        and @deal_beside(at) is none
-    }
-  }
-
-  match verdicts.decide(@offers, addressed, yes, at => @deal_beside(at) is not none) {
-    :deal(fit) | :refused(fit, _) if @deal_beside(fit.offer) is not none =>
-      :flagged(:already_agreed(fit.offer))
-    :deal(fit) => :agreed(fit.offer, @offers[fit.offer].versions.size - 1)
-    :refused(fit, reason) => :flagged(:refused(fit, reason, @offers[fit.offer].versions.size - 1))
-    :fits_several(offers) => :flagged(:fits_several(offers))
-    :fits_none => :flagged(:fits_none(@listed_with(address, addressed, yes.envelope.sent)))
-  }
-}
-
-// The offers that a yes which fits none is listed with. If there are some at its address, that's
-// taken to be right, apart from the reference's punctuation.
-fn Book.listed_with(self, address: Address, addressed: [Size], sent: Moment) -> List<Size> {
-  similar = if addressed.is_empty() {
-    @similar(address)
-  } else {
-    @offers_in(@threads.lookalikes(address))
-  }
-
-  @preferring(addressed, offer => offer.may_seem_open(sent))
-    + similar.filter(at => @offers[at].may_seem_open(sent))
-}
-
-pub fn Book.has_open_flag(self, turn: Size) -> Bool {
-  @turns[turn].effect is :flagged(_) and not @settled.has(turn)
-}
-
-fn Book.turn_of(self, id: Str) -> Size {
-  @turns_by_id.get(id) else panic("a log only names earlier messages")
-}
-
-pub fn Book.id_of(self, turn: Size) -> Str { @turns[turn].message.envelope.id }
-
-// The deal in this offer's negotiation, which may be on another of its offers.
-pub fn Book.deal_beside(self, offer: Size) -> read Deal? {
-  @threads.negotiations[@homes[offer]].deal
-}
-
-fn Book.addressed(self, address: Address) -> List<Size> {
-  claim every at: Size { result.has(at) == @is_addressed(at, address) }
-  claim if address.refers_to is none { result.all_distinct(at => at) }
-
-  if address.refers_to is none { return @offers_in(@threads.matching(address)) }
-  @referred_to(address).filter(at => @threads.negotiations[@homes[at]].matches(address))
-}
-
-// The offers that a mistyped address may have meant.
-fn Book.similar(self, address: Address) -> List<Size> {
-  claim every at in 0..@offers.size {
-    if @resembles(at, address) { result.has(at) }
-  }
-
-  var found = Set.of(@referred_to(address))
-  if address.refers_to is some(id) { found.extend(@similar_by_turn.get(@turn_of(id)) else []) }
-  found.extend(@offers_in(@threads.resembling(address)))
-  found.keys()
-}
-
-fn Book.referred_to(self, address: Address) -> List<Size> {
-  id = address.refers_to else return []
-  @offers_by_id.get(id) else panic("a log only refers to earlier offers and amendments")
-}
-
-fn Book.offers_in(self, negotiations: [Size]) -> List<Size> {
-  claim every at: Size {
-    result.has(at) == (at < @homes.size and negotiations.has(@homes[at]))
-  }
-
-  claim if negotiations.all_distinct(home => home) { result.all_distinct(at => at) }
-
-  negotiations.flat_map(at => @threads.negotiations[at].offers)
-}
-
-// A loose change passes over ended offers if it can. One that gives an id may well mean an ended
-// one. A replacement with the change's own time doesn't count, since it may have come second.
-// `lasts` says whether an offer's expiry leaves it open to this change.
-fn Book.changeable(self, address: Address, now: Moment, lasts: fn(Offer) -> Bool) -> List<Size> {
-  addressed = @addressed(address)
-  if address.refers_to is not none { return addressed }
-
-  standing = addressed.filter(at => {
-    offer = @offers[at]
-    offer.withdrawal is none and not offer.was_replaced_before(now) and lasts(offer)
-  })
-
-  has_open = standing.any(at => @offers[at].replacement is none)
-  fitting = if has_open { standing } else { addressed }
-  without_outdated(@offers, fitting, knows: offer => offer.was_replaced_before(now))
-}
-
-// Those that pass the test, or all of them if none does.
-fn Book.preferring(self, offers: [Size], is_preferred: fn(Offer) -> Bool) -> List<Size> {
-  preferred = offers.filter(at => is_preferred(@offers[at]))
-  if preferred.is_empty() { copy offers } else { preferred }
-}
-
-pub fn Problem.offers(self) -> List<Size> {
-  match self {
-    :fits_none(offers) | :fits_several(offers) | :refused_ruling(_, offers, _) => offers
-    :already_replaced(offer) | :already_withdrawn(offer) | :already_agreed(offer) => [offer]
-    :misfit(offer, _) => [offer]
-    :replaces_agreed(offer, agreed) => [offer, agreed]
-    :refused(fit, _, _) => [fit.offer]
-  }
-}
-
 // This is the only place that makes a deal.
 fn Book.record(edit self, take turn: Turn) {
   proved require not @turns_by_id.has(turn.message.envelope.id)
@@ -664,58 +292,33 @@ fn Book.record(edit self, take turn: Turn) {
   @turns.push(turn)
 }
 
-// Adds each turn to the negotiations that it concerns, once the whole log has been handled.
-fn Book.list_turns(edit self) {
-  claim @lists_every_turn()
+pub fn Book.has_open_flag(self, turn: Size) -> Bool {
+  @turns[turn].effect is :flagged(_) and not @settled.has(turn)
+}
 
-  var homes_of_rulings = Map<Size, List<Size>>()
-  for at in 0..@turns.size {
-    invariant every done in 0..at { @lists(done) }
+fn Book.turn_of(self, id: Str) -> Size {
+  @turns_by_id.get(id) else panic("a log only names earlier messages")
+}
 
-    var homes = @homes_of(at)
+pub fn Book.id_of(self, turn: Size) -> Str { @turns[turn].message.envelope.id }
 
-    // A ruling also goes wherever its message does, which may be another ruling.
-    if @turns[at].effect is :ruled(on, _) | :flagged(:refused_ruling(on, _, _)) {
-      homes = Set.of(homes + (homes_of_rulings.get(on) else @homes_of(on))).keys()
-      homes_of_rulings[at] = homes
-    }
+// The deal in this offer's negotiation, which may be on another of its offers.
+pub fn Book.deal_beside(self, offer: Size) -> read Deal? {
+  @threads.negotiations[@homes[offer]].deal
+}
 
-    @list_turn(at, homes)
+fn Book.is_agreed(self, at: Size) -> Bool { @deal_beside(at)?.offer_id == @offers[at].id() }
+
+spec fn Book.has_handled(self, log: [Message]) -> Bool {
+  @turns.size == log.size and every at, turn in @turns { identical(turn.message, log[at]) }
+}
+
+spec fn Book.follows(self, before: Book, envelope: Envelope) -> Bool {
+  every at, earlier in before.offers {
+    @offers.get(at) is some(offer) and offer.follows(earlier, envelope)
   }
 }
 
-fn Book.list_turn(edit self, at: Size, homes: [Size]) {
-  proved require at < @turns.size
-  proved require if homes.is_empty() { @turns[at].effect is :flagged(_) | :ruled(_, _) }
-  claim @lists(at) and every other: Size {
-    if (old self).lists(other) { @lists(other) }
-  }
-
-  for done, home in homes {
-    invariant done == 0
-      or (homes[0] < @threads.negotiations.size and @threads.negotiations[homes[0]].turns.has(at))
-
-    @threads.add_turn(home, at)
-  }
-
-  if homes.is_empty() { @strays.push(at) }
-}
-
-// A message that's meant joins the negotiations of the offers that its ruling names.
-fn Book.homes_of(self, turn: Size) -> List<Size> {
-  own = @homes_concerned_by(@turns[turn].effect)
-  ruling = @decided_by.get(turn) else return own
-  own + @homes_concerned_by(@turns[ruling].effect)
-}
-
-fn Book.homes_concerned_by(self, effect: Effect) -> List<Size> {
-  match effect {
-    :requested(negotiation) => [negotiation]
-    :offered(offer, some(replaced)) => [@homes[offer], @homes[replaced]]
-    :offered(offer, none) | :amended(offer, _) | :withdrew(offer) | :agreed(offer, _) => [
-      @homes[offer],
-    ]
-    :ruled(_, outcome) => outcome.offers().map(offer => @homes[offer])
-    :flagged(problem) => problem.offers().map(offer => @homes[offer])
-  }
+spec fn Book.negotiation_of(self, at: Int) -> Negotiation? {
+  @threads.negotiations.get(try @homes.get(at))
 }

@@ -57,21 +57,6 @@ fn Book.rule(edit self, ruling: Ruling) -> Effect {
   })
 }
 
-fn Book.offers_with_ids(self, ids: Set<Text>) -> List<Size> {
-  claim result.size == ids.size and result.all_distinct(at => at)
-  claim every at in result { at < @offers.size }
-  claim every at, offer in @offers { result.has(at) == ids.has(offer.versions[0].envelope.id) }
-
-  ids.keys().map(id => @offer_with_id(id))
-}
-
-fn Book.offer_with_id(self, id: Str) -> Size {
-  claim result < @offers.size and @offers[result].versions[0].envelope.id == id
-
-  @offers_by_id.get(id)?.first_where(at => @offers[at].id() == id)
-    else panic("a log only names earlier offers")
-}
-
 // All of this is asked before anything is changed, so that a ruling is carried out whole or not at
 // all.
 fn Book.objection_to(self, decision: Decision, on: Size, named: [Size]) -> Objection? {
@@ -264,4 +249,126 @@ fn Book.lift_doubt(edit self, on: Size) {
 
     @offers[at].pass_lifted(@lifted)
   }
+}
+
+// A ruling that's refused or only notes leaves every offer and doubt alone. Any other lifts the
+// doubt of its own message and no other's, and does to the offers that it names what that message
+// says. It moves no amendment away from a follow-up that has gone to an offer for good.
+spec fn Book.took_ruling(self, before: Book, ruling: Ruling, effect: Effect) -> Bool {
+  match effect {
+    :flagged(_) => @has_offers_of(before)
+      and ruling.decision is not :noted
+      and not (ruling.decision is :void and before.is_still_loose(ruling.on))
+    :ruled(on, outcome) => before.turns.get(on) is some(turn)
+      and turn.message.envelope.id == ruling.on
+      and match ruling.decision {
+        :noted => outcome is :noted and @has_offers_of(before)
+        :void => outcome is :voided
+          and turn.is_loose()
+          and @lifts_just(before, on)
+          and @changes_just(before, turn.message, Set())
+          and @offers_by_id.get(ruling.on)?.size == 0
+        :meant(ids) => not before.decided_by.has(on) and match outcome {
+          :noted | :voided => false
+          :amended(_) | :withdrew(_) => turn.is_loose()
+            and @lifts_just(before, on)
+            and @changes_just(before, turn.message, ids)
+            and (if turn.message.body is :amendment(_, _) {
+              not before.has_placed_follow_up(ruling.on)
+            })
+          :agreed(at, version) => identical(@offers, before.offers)
+            and identical(@lifted, before.lifted)
+            and turn.effect is :flagged(_)
+            and before.may_be_ruled_a_deal(turn.message, ids, at, version)
+        }
+      }
+    else => false
+  }
+}
+
+spec fn Book.is_still_loose(self, id: Text) -> Bool {
+  @turns_by_id.get(id) is some(at)
+    and @turns.get(at) is some(turn)
+    and turn.is_loose()
+    and not @decided_by.has(at)
+}
+
+// An amendment or a withdrawal refers to this id, and no ruling can move it, since it wasn't loose
+// or has been meant.
+spec fn Book.has_placed_follow_up(self, id: Text) -> Bool {
+  any turn in @turns {
+    @change_placed_by(turn)?.body is some(:amendment(address, _) | :withdrawal(address))
+      and address.refers_to == id
+  }
+}
+
+spec fn Book.change_placed_by(self, turn: Turn) -> Message? {
+  match turn.effect {
+    :ruled(on, :amended(_) | :withdrew(_)) => @turns.get(on)?.message
+    :flagged(:fits_several(_) | :fits_none(_) | :misfit(_, _)) => none
+    :amended(_, _) | :withdrew(_) | :flagged(_) => turn.message
+    :requested(_) | :offered(_, _) | :agreed(_, _) | :ruled(_, _) => none
+  }
+}
+
+spec fn Book.has_offers_of(self, before: Book) -> Bool {
+  identical(@offers, before.offers)
+    and identical(@offers_by_id, before.offers_by_id)
+    and identical(@similar_by_turn, before.similar_by_turn)
+    and identical(@decided_by, before.decided_by)
+    and identical(@lifted, before.lifted)
+}
+
+// This turn wasn't void or meant before. Now its doubt is lifted, and no other turn's.
+spec fn Book.lifts_just(self, before: Book, on: Size) -> Bool {
+  not before.decided_by.has(on)
+    and every turn: Size { @lifted.has(turn) == (turn == on or before.lifted.has(turn)) }
+}
+
+// The change is made to the offers with these ids, which weren't withdrawn or replaced and had no
+// deal beside them, and to no others.
+spec fn Book.changes_just(self, before: Book, change: Message, ids: Set<Text>) -> Bool {
+  @offers.size == before.offers.size and every at, was in before.offers {
+    is_named = ids.has(was.versions[0].envelope.id)
+    @offers[at].took_only(was, change, is_named)
+      and if is_named {
+        was.withdrawal is none
+          and was.replacement is none
+          and before.negotiation_of(at)?.deal is none
+      }
+  }
+}
+
+// It's a yes to the one named offer, in this version, which is its latest.
+spec fn Book.may_be_ruled_a_deal(
+  self,
+  message: Message,
+  ids: Set<Text>,
+  at: Int,
+  version: Int,
+) -> Bool {
+  @offers.get(at) is some(offer)
+    and ids.size == 1
+    and ids.has(offer.versions[0].envelope.id)
+    and version == offer.versions.size - 1
+    and @is_yes_to(message, offer)
+}
+
+spec fn Book.is_yes_to(self, message: Message, offer: Offer) -> Bool {
+  message.body is :acceptance(address, total)
+    and @accepts(offer, Yes { envelope: message.envelope, refers_to: address.refers_to, total })
+}
+
+// If the yes gives only a `refers_to`, that message left some offer at this one's latest prices.
+spec fn Book.accepts(self, offer: Offer, yes: Yes) -> Bool {
+  verdicts.is_agreed(offer, yes)
+    and if yes.total is none and yes.refers_to is some(id) {
+      any other in @offers {
+        any version in other.versions {
+          version.envelope.id == id and every key: Text {
+            version.charges.by_key.get(key)?.price == offer.latest().charges.by_key.get(key)?.price
+          }
+        }
+      }
+    }
 }
