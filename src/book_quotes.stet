@@ -101,7 +101,7 @@ spec fn Book.replaces_just(self, before: Book, message: Message) -> Bool {
       if before.offers.get(at) is some(was) {
         now.versions[0].envelope == was.versions[0].envelope
           and if names_as_replaced(message, was) {
-            now.replacement == (was.replacement else message.envelope)
+            now.replacement?.first == (was.replacement?.first else message.envelope)
           } else {
             now.replacement == was.replacement
           }
@@ -114,7 +114,7 @@ spec fn Book.replaces_just(self, before: Book, message: Message) -> Bool {
 // An offer is replaced only by a message that names it, and has been since each such was sent.
 spec fn Book.replaces_as_told(self) -> Bool {
   (every offer in @offers {
-    if offer.replacement is some(envelope) {
+    if offer.replacement?.first is some(envelope) {
       any turn in @turns {
         turn.message.envelope == envelope and names_as_replaced(turn.message, offer)
       }
@@ -124,7 +124,7 @@ spec fn Book.replaces_as_told(self) -> Bool {
       if turn.message.body is :offer(_, _, _, some(_)) {
         any offer in @offers {
           names_as_replaced(turn.message, offer)
-            and offer.replacement is some(first)
+            and offer.replacement?.first is some(first)
             and first.sent <= turn.message.envelope.sent
         }
       }

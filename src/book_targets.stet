@@ -93,7 +93,7 @@ spec fn Book.ties_with_a_revision(self, address: Address, now: Moment) -> Bool {
         and @is_addressed(first, address)
         and @is_addressed(second, address)
         and one.was_good_until_replaced(now)
-        and (if other.replacement is some(replacement) { now <= replacement.sent })
+        and (if other.replacement is some(replacement) { now <= replacement.first.sent })
     }
   }
 }

@@ -213,7 +213,7 @@ fn was_replaced(offer: Offer) -> Text {
 
 fn was_withdrawn(offer: Offer) -> Text {
   withdrawal = offer.withdrawal else panic("a withdrawal is never taken back")
-  "offer {offer.id()} was withdrawn by {withdrawal.id}"
+  "offer {offer.id()} was withdrawn by {withdrawal.first.id}"
 }
 
 // The id of the yes that made the deal in this offer's negotiation.

@@ -5,14 +5,18 @@ import ./messages { Envelope, Message }
 // The envelope is that of the offer or the amendment that made this version.
 pub data Version { envelope: Envelope, charges: Charges }
 
+// An offer's withdrawal, or its replacement. The desk may send either more than once, and a later
+// one may overtake the first.
+pub type CallOff {
+  pub readonly first: Envelope,
+  pub readonly earliest_received: Moment,  // When any of them first reached the customer.
+}
+  claim @earliest_received <= @first.received
+
 pub type Offer {
   pub readonly versions: List<Version>,
-  pub readonly withdrawal: Envelope? = none,
-  // When a withdrawal first reached the customer. A repeated one may have overtaken the first.
-  pub readonly withdrawal_received: Moment? = none,
-  // The first offer that replaced this one, and when any such offer first reached the customer.
-  pub readonly replacement: Envelope? = none,
-  pub readonly replacement_received: Moment? = none,
+  pub readonly withdrawal: CallOff? = none,
+  pub readonly replacement: CallOff? = none,
   // The turns of the messages that may have changed or withdrawn this offer, but couldn't be
   // applied, in the order that they cast their doubt.
   pub readonly doubts: List<Size> = [],
@@ -21,21 +25,13 @@ pub type Offer {
   // How many doubts at the front of the list have been lifted by rulings.
   pub readonly lifted_count: Size = 0,
 } where versions.size > 0 and lifted_count <= doubts.size
-  claim if @withdrawal is some(first) {
-    @withdrawal_received is some(earliest) and earliest <= first.received
-  } else {
-    @withdrawal_received is none
-  }
-
-  claim if @replacement is some(first) {
-    @replacement_received is some(earliest) and earliest <= first.received
-  } else {
-    @replacement_received is none
-  }
-
   // Nothing takes back a withdrawal or a replacement, and no doubt is forgotten.
-  claim every method { old @replacement is none or @replacement == old @replacement }
-  claim every method { old @withdrawal is none or @withdrawal == old @withdrawal }
+  claim every method {
+    old @replacement is none or @replacement?.first == old @replacement?.first
+  }
+  claim every method {
+    old @withdrawal is none or @withdrawal?.first == old @withdrawal?.first
+  }
   claim every method { (old @doubts).is_prefix_of(@doubts) }
 
 pub fn Offer.new(take envelope: Envelope, take charges: Charges) -> Offer {
@@ -61,40 +57,46 @@ pub fn Offer.amend(edit self, take envelope: Envelope, amendment: Amendment) {
 }
 
 pub fn Offer.withdraw(edit self, take envelope: Envelope) {
-  claim @withdrawal is not none
-  claim @withdrawal_received == old @withdrawal_received
-    or @withdrawal_received == (old envelope).received
+  claim is_called_off_by(@withdrawal, old @withdrawal, old envelope)
 
-  received = envelope.received
-  @withdrawal_received = min(@withdrawal_received else received, received)
-  if @withdrawal is none { @withdrawal = envelope }
+  call_off(edit @withdrawal, envelope)
 }
 
 pub fn Offer.replace_with(edit self, take envelope: Envelope) {
   claim @is_replaced(old self, old envelope)
 
+  call_off(edit @replacement, envelope)
+}
+
+fn call_off(edit so_far: CallOff?, take envelope: Envelope) {
   received = envelope.received
-  @replacement_received = min(@replacement_received else received, received)
-  if @replacement is none { @replacement = envelope }
+  if edit so_far is some(earlier) {
+    earlier.earliest_received = min(earlier.earliest_received, received)
+  } else {
+    so_far = CallOff { first: envelope, earliest_received: received }
+  }
 }
 
 // The id of the offer that replaced it, unless it had been withdrawn by then.
 pub fn Offer.replaced_by(self) -> Str? {
   replacement = try @replacement
-  if @withdrawal is some(withdrawal) and withdrawal.sent < replacement.sent { return none }
-  replacement.id
+  if @withdrawal is some(withdrawal) and withdrawal.first.sent < replacement.first.sent {
+    return none
+  }
+
+  replacement.first.id
 }
 
 pub fn Offer.was_replaced_at(self, now: Moment) -> Bool {
-  @replacement is some(replacement) and replacement.sent <= now
+  @replacement is some(replacement) and replacement.first.sent <= now
 }
 
 pub fn Offer.was_replaced_before(self, now: Moment) -> Bool {
-  @replacement is some(replacement) and replacement.sent < now
+  @replacement is some(replacement) and replacement.first.sent < now
 }
 
 pub fn Offer.is_known_to_be_replaced(self, now: Moment) -> Bool {
-  @replacement_received is some(received) and received < now
+  @replacement is some(replacement) and replacement.earliest_received < now
 }
 
 pub fn Offer.doubt(edit self, turn: Size) {
@@ -135,7 +137,7 @@ fn Offer.is_called_off(self) -> Bool { @withdrawal is not none or @replacement i
 pub fn Offer.was_called_off_after(self, time: Moment) -> Bool {
   @is_called_off()
     and not @was_replaced_at(time)
-    and not (@withdrawal is some(withdrawal) and withdrawal.sent <= time)
+    and not (@withdrawal is some(withdrawal) and withdrawal.first.sent <= time)
 }
 
 // Whether the offer may still stand, as the desk sees it.
@@ -168,7 +170,7 @@ pub fn Offer.may_be_renewed_by(self, amendment: Amendment, now: Moment) -> Bool 
 pub fn Offer.is_in_play(self, now: Moment, may_be_renewed: Bool) -> Bool {
   claim if @is_good_at(now) { result }
 
-  if @withdrawal is some(withdrawal) and withdrawal.received < now { return false }
+  if @withdrawal is some(withdrawal) and withdrawal.first.received < now { return false }
   if @is_known_to_be_replaced(now) { return false }
   may_be_renewed or not @has_surely_expired(now)
 }
@@ -204,10 +206,10 @@ pub spec fn Offer.has_message(self, id: Text) -> Bool {
 pub spec fn Offer.follows(self, before: Offer, envelope: Envelope) -> Bool {
   before.versions.is_prefix_of(@versions)
     and (every at in before.versions.size..@versions.size { @versions[at].envelope == envelope })
-    and (@withdrawal == before.withdrawal
-      or (before.withdrawal is none and @withdrawal == envelope))
-    and (@replacement == before.replacement
-      or (before.replacement is none and @replacement == envelope))
+    and (@withdrawal?.first == before.withdrawal?.first
+      or (before.withdrawal is none and @withdrawal?.first == envelope))
+    and (@replacement?.first == before.replacement?.first
+      or (before.replacement is none and @replacement?.first == envelope))
     and @keeps_doubts(before)
     and (if before.is_in_doubt() { @doubted_by() == before.doubted_by() })
 }
@@ -252,8 +254,8 @@ pub spec fn Offer.was_on_the_table(self, agreed: Int, yes: Envelope) -> Bool {
         yes.received < version.envelope.sent
       }
     })
-    and (if @withdrawal is some(withdrawal) { yes.received < withdrawal.sent })
-    and (if @replacement is some(replacement) { yes.received < replacement.sent })
+    and (if @withdrawal is some(withdrawal) { yes.received < withdrawal.first.sent })
+    and (if @replacement is some(replacement) { yes.received < replacement.first.sent })
     and every _, charge in accepted.charges.by_key {
       if charge.expires is some(expiry) { yes.received < expiry }
     }
@@ -277,11 +279,17 @@ pub spec fn Offer.is_amended(
     )
 }
 
+// The envelope is the first unless there was one before, and it counts toward the earliest arrival.
+pub spec fn is_called_off_by(after: CallOff?, before: CallOff?, envelope: Envelope) -> Bool {
+  after is some(now)
+    and now.first == (before?.first else envelope)
+    and now.earliest_received
+      == min(before?.earliest_received else envelope.received, envelope.received)
+}
+
 // It's been replaced by the offer in this envelope, if by none before, and is otherwise as it was.
 pub spec fn Offer.is_replaced(self, before: Offer, envelope: Envelope) -> Bool {
-  @replacement == (before.replacement else envelope)
-    and @replacement_received
-      == min(before.replacement_received else envelope.received, envelope.received)
+  is_called_off_by(@replacement, before.replacement, envelope)
     and identical(@versions, before.versions)
     and @withdrawal == before.withdrawal
     and @doubts == before.doubts
@@ -313,7 +321,8 @@ pub spec fn Offer.has_taken(self, before: Offer, change: Message) -> Bool {
   before.versions.is_prefix_of(@versions) and match change.body {
     :amendment(_, amendment) =>
       @is_amended(before, change.envelope, amendment) and @withdrawal == before.withdrawal
-    :withdrawal(_) => @versions.size == before.versions.size and @withdrawal == change.envelope
+    :withdrawal(_) =>
+      @versions.size == before.versions.size and @withdrawal?.first == change.envelope
     else => false
   }
 }
@@ -335,13 +344,13 @@ pub spec fn Offer.is_good_after(self, amendment: Amendment, now: Moment) -> Bool
 // It's withdrawn or replaced, but wasn't yet at that time.
 pub spec fn Offer.was_ended_after(self, time: Moment) -> Bool {
   (@withdrawal is not none or @replacement is not none)
-    and (if @withdrawal is some(withdrawal) { time < withdrawal.sent })
-    and (if @replacement is some(replacement) { time < replacement.sent })
+    and (if @withdrawal is some(withdrawal) { time < withdrawal.first.sent })
+    and (if @replacement is some(replacement) { time < replacement.first.sent })
 }
 
 // It would be good, but for a replacement that was sent at this very time.
 pub spec fn Offer.was_good_until_replaced(self, now: Moment) -> Bool {
-  @replacement?.sent == now
+  @replacement?.first.sent == now
     and @withdrawal is none
     and every _, charge in @versions[@versions.size - 1].charges.by_key {
       if charge.expires is some(expiry) { now < expiry }

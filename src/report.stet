@@ -139,7 +139,7 @@ fn last_state(book: Book, offer: Offer) -> Text {
   state = if offer.replaced_by() is some(id) {
     "replaced by {id}"
   } else if offer.withdrawal is some(withdrawal) {
-    "withdrawn by {withdrawal.id}"
+    "withdrawn by {withdrawal.first.id}"
   } else if offer.doubted_by() is some(turn) {
     "in doubt since {book.id_of(turn)}"
   } else if charges.first_expiry() is some(expiry) {

@@ -208,7 +208,7 @@ fn is_known_to_have_ended(offer: Offer, yes: Yes) -> Bool {
   claim if could_mean(offer, yes) { not result }
   claim if may_fit(offer, yes) and not result { could_mean(offer, yes) }
 
-  if offer.withdrawal is some(withdrawal) and had_arrived(withdrawal, yes) { return true }
+  if offer.withdrawal is some(withdrawal) and had_arrived(withdrawal.first, yes) { return true }
   if offer.is_known_to_be_replaced(yes.envelope.sent) { return true }
   versions_in_hand(offer.versions, yes) == offer.versions.size
     and offer.has_surely_expired(yes.envelope.sent)
@@ -221,7 +221,10 @@ fn still_counts(offer: Offer, yes: Yes, last_quoted: Moment) -> Bool {
     result == (has_just_missed(offer, yes) and not offer.latest().charges.have_expired(last_quoted))
   }
 
-  if offer.withdrawal_received is some(received) and received < yes.envelope.sent { return false }
+  if offer.withdrawal?.earliest_received is some(received) and received < yes.envelope.sent {
+    return false
+  }
+
   if offer.is_known_to_be_replaced(yes.envelope.sent) { return false }
   offer.latest().charges.first_expiry() is some(expiry)
     and yes.envelope.sent - expiry < late_yes_window
@@ -308,8 +311,10 @@ spec fn may_have_any_total(versions: [Version], yes: Yes) -> Bool {
 // message that put it in doubt, even if nothing else had arrived.
 pub spec fn could_mean(offer: Offer, yes: Yes) -> Bool {
   (fits(offer, yes) or may_have_any_total(offer.versions, yes) or offer.is_in_doubt())
-    and (if offer.withdrawal is some(withdrawal) { yes.envelope.sent <= withdrawal.received })
-    and (if offer.replacement_received is some(received) { yes.envelope.sent <= received })
+    and (if offer.withdrawal is some(withdrawal) { yes.envelope.sent <= withdrawal.first.received })
+    and (if offer.replacement?.earliest_received is some(received) {
+      yes.envelope.sent <= received
+    })
     and (offer.is_in_doubt()
       or not customer_had(offer.versions, yes)
       or every _, charge in offer.versions[offer.versions.size - 1].charges.by_key {
@@ -321,8 +326,10 @@ pub spec fn could_mean(offer: Offer, yes: Yes) -> Bool {
 // withdrawal or replacement of it had reached the customer.
 pub spec fn has_just_missed(offer: Offer, yes: Yes) -> Bool {
   fits(offer, yes)
-    and (if offer.withdrawal_received is some(received) { yes.envelope.sent <= received })
-    and (if offer.replacement_received is some(received) { yes.envelope.sent <= received })
+    and (if offer.withdrawal?.earliest_received is some(received) { yes.envelope.sent <= received })
+    and (if offer.replacement?.earliest_received is some(received) {
+      yes.envelope.sent <= received
+    })
     and offer.latest().charges.first_expiry() is some(expiry)
     and expiry <= yes.envelope.sent
     and yes.envelope.sent - expiry < 72h
@@ -342,7 +349,7 @@ proof fn has_just_one(positions: [Size], at: Size) {
 }
 
 pub spec fn knew_it_was_replaced(offer: Offer, yes: Yes) -> Bool {
-  offer.replacement_received is some(received) and received < yes.envelope.sent
+  offer.replacement?.earliest_received is some(received) and received < yes.envelope.sent
 }
 
 // The other offer is a fresh quote that the yes could mean: it was first sent once this one
