@@ -115,7 +115,7 @@ fn Book.fit_none(edit self, envelope: Envelope, address: Address, may_renew: Boo
   claim @doubts_similar(old self, envelope, address)
 
   similar = @similar(address)
-  in_play = similar.filter(at => @offers[at].is_in_play(envelope.sent, may_renew))
+  doubted = similar.filter(at => is_doubted_at_once(@offers[at], envelope.sent, may_renew))
   @similar_by_turn.get_or_insert(@turns.size, []).extend(similar)
   for done, at in similar {
     invariant @only_doubts(old self)
@@ -125,14 +125,22 @@ fn Book.fit_none(edit self, envelope: Envelope, address: Address, may_renew: Boo
     }
 
     edit offer = @offers[at]
-    if offer.is_in_play(envelope.sent, may_renew) {
+    if is_doubted_at_once(offer, envelope.sent, may_renew) {
       offer.doubt(@turns.size)
     } else {
       offer.suspect(@turns.size)
     }
   }
 
-  :flagged(:fits_none(in_play))
+  :flagged(:fits_none(doubted))
+}
+
+// Whether the customer could take the offer to stand, after a change that's sent now.
+fn is_doubted_at_once(offer: Offer, now: Moment, may_renew: Bool) -> Bool {
+  claim if offer.is_good_at(now) { result }
+
+  not offer.is_known_to_be_called_off(now, counting: :first_withdrawal)
+    and (may_renew or not offer.has_surely_expired(now))
 }
 
 // Only an offer at the address is amended. Each one there that's good, or that the amendment would

@@ -46,8 +46,8 @@ fn Book.listed_with(self, address: Address, addressed: [Size], sent: Moment) -> 
     @offers_in(@threads.lookalikes(address))
   }
 
-  @preferring(addressed, offer => offer.may_seem_open(sent))
-    + similar.filter(at => @offers[at].may_seem_open(sent))
+  @preferring(addressed, offer => not offer.is_known_to_have_ended(sent))
+    + similar.filter(at => not @offers[at].is_known_to_have_ended(sent))
 }
 
 // Those that pass the test, or all of them if none does.

@@ -7,9 +7,9 @@ fn Book.request(edit self, envelope: Envelope, reference: Name?, shipment: Shipm
   claim result is :requested(_)
 
   if reference is some(given) { return :requested(@threads.find_or_open(given, shipment)) }
-  var under_way = @under_way(shipment, offer => offer.is_open(envelope.received))
+  var under_way = @under_way(shipment, offer => not offer.has_surely_ended(envelope.received))
   if under_way.is_empty() {
-    under_way = @under_way(shipment, offer => offer.may_seem_open(envelope.sent))
+    under_way = @under_way(shipment, offer => not offer.is_known_to_have_ended(envelope.sent))
   }
 
   :requested(if under_way is [only] { only } else { @threads.waiting_for(shipment) })

@@ -28,7 +28,7 @@ fn Book.meant_by(self, address: Address, amendment: Amendment, now: Moment) -> L
     }
   }
 
-  if fitting.any(at => @offers[at].is_surely_open(now)) { return fitting }
+  if fitting.any(at => not @offers[at].has_ended(now)) { return fitting }
 
   // A renewal passes over a withdrawn or replaced offer only for one that's been quoted since.
   renewable = fitting.filter(at => @offers[at].may_be_renewed_by(amendment, now))
@@ -41,7 +41,8 @@ fn Book.meant_by(self, address: Address, amendment: Amendment, now: Moment) -> L
 fn Book.with_called_off(self, fitting: [Size], address: Address, after: Moment) -> List<Size> {
   claim every at in result { @is_addressed(at, address) }
   claim every at, offer in @offers {
-    if @is_addressed(at, address) and (fitting.has(at) or offer.was_ended_after(after)) {
+    if @is_addressed(at, address)
+        and (fitting.has(at) or offer.was_withdrawn_or_replaced_after(after)) {
       result.has(at)
     }
   }
@@ -80,7 +81,8 @@ spec fn Book.is_stale_renewal(
     and not offer.is_good_at(now)
     and offer.is_good_after(amendment, now)
     and any other_at, other in @offers {
-      @is_addressed(other_at, address) and other.was_ended_after(offer.versions[0].envelope.sent)
+      @is_addressed(other_at, address)
+        and other.was_withdrawn_or_replaced_after(offer.versions[0].envelope.sent)
     }
 }
 

@@ -152,7 +152,7 @@ fn explanation(book: Book, message: Message, problem: Problem) -> Text {
 }
 
 fn was_replaced_before(offer: Offer, change: Message) -> Bool {
-  offer.replaced_by() is not none and offer.was_replaced_at(change.envelope.sent)
+  offer.replaced_by() is not none and offer.was_replaced_at_or_before(change.envelope.sent)
 }
 
 fn why_not_ruled(book: Book, on: Size, objection: Objection) -> Text {

@@ -1,4 +1,5 @@
-// An offer, with its full set of charges after each amendment.
+// An offer, with its full set of charges after each amendment. It's *called off* once it's
+// withdrawn or replaced, and has *ended* once it's called off or has expired.
 import ./charges { Amendment, Charges }
 import ./messages { Envelope, Message }
 
@@ -77,28 +78,6 @@ fn call_off(edit so_far: CallOff?, take envelope: Envelope) {
   }
 }
 
-// The id of the offer that replaced it, unless it had been withdrawn by then.
-pub fn Offer.replaced_by(self) -> Str? {
-  replacement = try @replacement
-  if @withdrawal is some(withdrawal) and withdrawal.first.sent < replacement.first.sent {
-    return none
-  }
-
-  replacement.first.id
-}
-
-pub fn Offer.was_replaced_at(self, now: Moment) -> Bool {
-  @replacement is some(replacement) and replacement.first.sent <= now
-}
-
-pub fn Offer.was_replaced_before(self, now: Moment) -> Bool {
-  @replacement is some(replacement) and replacement.first.sent < now
-}
-
-pub fn Offer.is_known_to_be_replaced(self, now: Moment) -> Bool {
-  @replacement is some(replacement) and replacement.earliest_received < now
-}
-
 pub fn Offer.doubt(edit self, turn: Size) {
   claim @is_doubted_by(turn)
 
@@ -126,30 +105,78 @@ pub fn Offer.pass_lifted(edit self, lifted: Set<Size>) {
 pub fn Offer.doubted_by(self) -> Size? { @doubts.get(@lifted_count) }
 pub fn Offer.is_in_doubt(self) -> Bool { @lifted_count < @doubts.size }
 
-// A doubt may hide an extension, so an offer that's in doubt isn't known to have expired.
+// There are three ways to ask whether an offer has ended, and each needs more than the one before.
+// This one goes by the offer's latest charges, whatever its doubts.
+pub fn Offer.has_ended(self, now: Moment) -> Bool {
+  claim result == not @is_good_at(now)
+
+  @is_called_off() or @latest().charges.have_expired(now)
+}
+
+// Whether the desk can be sure that it has ended, whatever its doubts turn out to mean.
+pub fn Offer.has_surely_ended(self, now: Moment) -> Bool {
+  claim if result { @has_ended(now) }
+
+  @is_called_off() or @has_surely_expired(now)
+}
+
+// Whether the customer can be sure too, from what has reached them by now.
+pub fn Offer.is_known_to_have_ended(self, now: Moment) -> Bool {
+  claim if result { @has_surely_ended(now) }
+
+  @is_known_to_be_called_off(now, counting: :first_withdrawal)
+    or (@versions.all(version => version.envelope.received < now) and @has_surely_expired(now))
+}
+
+// A doubt may hide an extension, so an offer that's in doubt isn't sure to have expired.
 pub fn Offer.has_surely_expired(self, now: Moment) -> Bool {
   not @is_in_doubt() and @latest().charges.have_expired(now)
 }
 
-fn Offer.is_called_off(self) -> Bool { @withdrawal is not none or @replacement is not none }
+pub fn Offer.is_called_off(self) -> Bool { @withdrawal is not none or @replacement is not none }
 
-// Whether it's withdrawn or replaced, but wasn't yet at that time.
+// Whether it's called off, but wasn't yet at that time.
 pub fn Offer.was_called_off_after(self, time: Moment) -> Bool {
   @is_called_off()
-    and not @was_replaced_at(time)
+    and not @was_replaced_at_or_before(time)
     and not (@withdrawal is some(withdrawal) and withdrawal.first.sent <= time)
 }
 
-// Whether the offer may still stand, as the desk sees it.
-pub fn Offer.is_open(self, now: Moment) -> Bool {
-  not @is_called_off() and not @has_surely_expired(now)
+// Which withdrawals the customer is taken to know of. The two differ only while a second one has
+// overtaken the first. README.md's rule on a late yes counts any withdrawal. Every other rule waits
+// for the first, so the offer still seems open, and a good yes to another can be flagged.
+pub type Counting = first_withdrawal | any_withdrawal
+
+pub fn Offer.is_known_to_be_called_off(self, now: Moment, counting: Counting) -> Bool {
+  if @is_known_to_be_replaced(now) { return true }
+  withdrawal = @withdrawal else return false
+  match counting {
+    :first_withdrawal => withdrawal.first.received < now
+    :any_withdrawal => withdrawal.earliest_received < now
+  }
 }
 
-// Whether the offer would still be open if its doubts were lifted.
-pub fn Offer.is_surely_open(self, now: Moment) -> Bool {
-  claim result == @is_good_at(now)
+// Any of its replacements counts.
+pub fn Offer.is_known_to_be_replaced(self, now: Moment) -> Bool {
+  @replacement is some(replacement) and replacement.earliest_received < now
+}
 
-  not @is_called_off() and not @latest().charges.have_expired(now)
+// The id of the offer that replaced it, unless it had been withdrawn by then.
+pub fn Offer.replaced_by(self) -> Str? {
+  replacement = try @replacement
+  if @withdrawal is some(withdrawal) and withdrawal.first.sent < replacement.first.sent {
+    return none
+  }
+
+  replacement.first.id
+}
+
+pub fn Offer.was_replaced_before(self, time: Moment) -> Bool {
+  @replacement is some(replacement) and replacement.first.sent < time
+}
+
+pub fn Offer.was_replaced_at_or_before(self, time: Moment) -> Bool {
+  @replacement is some(replacement) and replacement.first.sent <= time
 }
 
 // Whether the offer may not have expired, or the amendment may be renewing it.
@@ -166,20 +193,6 @@ pub fn Offer.may_be_renewed_by(self, amendment: Amendment, now: Moment) -> Bool 
   not @is_called_off() and @latest().charges.may_be_renewed_by(amendment, now)
 }
 
-// Whether the customer could still take the offer to stand, after a change that's sent now.
-pub fn Offer.is_in_play(self, now: Moment, may_be_renewed: Bool) -> Bool {
-  claim if @is_good_at(now) { result }
-
-  if @withdrawal is some(withdrawal) and withdrawal.first.received < now { return false }
-  if @is_known_to_be_replaced(now) { return false }
-  may_be_renewed or not @has_surely_expired(now)
-}
-
-// Whether the customer could take the offer to stand, from what has reached them by now.
-pub fn Offer.may_seem_open(self, now: Moment) -> Bool {
-  @is_in_play(now, may_be_renewed: @versions.any(version => now <= version.envelope.received))
-}
-
 // A message that fits a replaced offer and its replacement, or any quote since, isn't taken to mean
 // the old one, even if the others have ended too. `knows` says whether its sender knew that an
 // offer was replaced.
@@ -192,8 +205,9 @@ pub fn without_outdated(offers: [Offer], fitting: [Size], knows: fn(Offer) -> Bo
   }
 
   last_quoted = fitting.map(at => offers[at].versions[0].envelope.sent).max() else return []
-  current =
-    fitting.filter(at => not (offers[at].was_replaced_at(last_quoted) and knows(offers[at])))
+  current = fitting.filter(
+    at => not (offers[at].was_replaced_at_or_before(last_quoted) and knows(offers[at]))
+  )
   if current.is_empty() { copy fitting } else { current }
 }
 
@@ -341,8 +355,8 @@ pub spec fn Offer.is_good_after(self, amendment: Amendment, now: Moment) -> Bool
   @withdrawal is none and @replacement is none and @latest().charges.are_good_after(amendment, now)
 }
 
-// It's withdrawn or replaced, but wasn't yet at that time.
-pub spec fn Offer.was_ended_after(self, time: Moment) -> Bool {
+// It's called off, but wasn't yet at that time.
+pub spec fn Offer.was_withdrawn_or_replaced_after(self, time: Moment) -> Bool {
   (@withdrawal is not none or @replacement is not none)
     and (if @withdrawal is some(withdrawal) { time < withdrawal.first.sent })
     and (if @replacement is some(replacement) { time < replacement.first.sent })

@@ -124,7 +124,7 @@ fn meant_by(
 
   fitting = addressed.filter(at => may_fit(offers[at], yes))
   prove if addressed.all_distinct(at => at) { fitting.all_distinct(at => at) }
-  open = fitting.filter(at => not is_known_to_have_ended(offers[at], yes))
+  open = fitting.filter(at => not offers[at].is_known_to_have_ended(yes.envelope.sent))
   last_quoted = open.map(at => offers[at].versions[0].envelope.sent).max()
     else return without_outdated(
       offers,
@@ -132,7 +132,10 @@ fn meant_by(
       offer => offer.is_known_to_be_replaced(yes.envelope.sent),
     )
 
-  prove every at in addressed { open.has(at) == could_mean(offers[at], yes) }
+  prove every at in addressed { open.has(at) == could_mean(offers[at], yes) } by {
+    could_mean_if_not_ended(offers[at], yes)
+  }
+
   prove every at in open { offers[at].versions[0].envelope.sent <= last_quoted }
   prove any at in open { offers[at].versions[0].envelope.sent == last_quoted }
   prove every at in addressed {
@@ -142,7 +145,7 @@ fn meant_by(
   }
 
   fitting.filter(
-    at => not is_known_to_have_ended(offers[at], yes)
+    at => not offers[at].is_known_to_have_ended(yes.envelope.sent)
       or (not is_settled(at) and still_counts(offers[at], yes, last_quoted))
   )
 }
@@ -204,14 +207,11 @@ fn has_total(version: Version, yes: Yes) -> Bool {
   version.charges.total().is_same(total)
 }
 
-fn is_known_to_have_ended(offer: Offer, yes: Yes) -> Bool {
-  claim if could_mean(offer, yes) { not result }
-  claim if may_fit(offer, yes) and not result { could_mean(offer, yes) }
-
-  if offer.withdrawal is some(withdrawal) and had_arrived(withdrawal.first, yes) { return true }
-  if offer.is_known_to_be_replaced(yes.envelope.sent) { return true }
-  versions_in_hand(offer.versions, yes) == offer.versions.size
-    and offer.has_surely_expired(yes.envelope.sent)
+proof fn could_mean_if_not_ended(offer: Offer, yes: Yes) {
+  claim if could_mean(offer, yes) { not offer.is_known_to_have_ended(yes.envelope.sent) }
+  claim if may_fit(offer, yes) and not offer.is_known_to_have_ended(yes.envelope.sent) {
+    could_mean(offer, yes)
+  }
 }
 
 // An offer that has only just expired isn't passed over, unless there's been a fresh quote since.
@@ -221,11 +221,7 @@ fn still_counts(offer: Offer, yes: Yes, last_quoted: Moment) -> Bool {
     result == (has_just_missed(offer, yes) and not offer.latest().charges.have_expired(last_quoted))
   }
 
-  if offer.withdrawal?.earliest_received is some(received) and received < yes.envelope.sent {
-    return false
-  }
-
-  if offer.is_known_to_be_replaced(yes.envelope.sent) { return false }
+  if offer.is_known_to_be_called_off(yes.envelope.sent, counting: :any_withdrawal) { return false }
   offer.latest().charges.first_expiry() is some(expiry)
     and yes.envelope.sent - expiry < late_yes_window
     and last_quoted < expiry
