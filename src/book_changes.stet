@@ -9,7 +9,7 @@ fn Book.amend(edit self, envelope: Envelope, address: Address, amendment: Amendm
   claim if result.is_unplaced() { @only_doubts(old self) }
   claim @took_amendment(old self, envelope, address, amendment)
 
-  candidates = @meant_by(address, amendment, envelope.sent)
+  candidates = @targets_of(address, amendment, envelope.sent)
   effect = match candidates {
     [] => @fit_none(envelope, address, amendment.may_renew())
     [only] => @amend_offer(only, envelope, amendment)
@@ -59,15 +59,7 @@ fn Book.withdraw(edit self, envelope: Envelope, address: Address) -> Effect {
   claim result is :withdrew(_) | :flagged(_)
   claim @took_withdrawal(old self, envelope, address)
 
-  candidates =
-    @changeable(address, envelope.sent, offer => not offer.has_surely_expired(envelope.sent))
-  prove if @ties_with_a_revision(address, envelope.sent) { candidates.size > 1 }
-  prove every at in candidates { @is_addressed(at, address) }
-  prove candidates.is_empty() == not @has_offer_at(address)
-  prove every at, offer in @offers {
-    if @is_addressed(at, address) and offer.is_good_at(envelope.sent) { candidates.has(at) }
-  }
-
+  candidates = @targets_of(address, none, envelope.sent)
   match candidates {
     [] => @fit_none(envelope, address, may_renew: false)
     [only] => @withdraw_offer(only, envelope)

@@ -1,71 +1,73 @@
 // Chooses which of the offers at its address an amendment or a withdrawal may mean.
 part of book
 
-// The offers that an amendment may mean.
-fn Book.meant_by(self, address: Address, amendment: Amendment, now: Moment) -> List<Size> {
+// The offers that a change may mean. It's a withdrawal if there's no amendment. Of the four rules
+// here, the first that applies decides.
+fn Book.targets_of(self, address: Address, amendment: Amendment?, now: Moment) -> List<Size> {
   claim every at in result { @is_addressed(at, address) }
   claim result.is_empty() == not @has_offer_at(address)
+
+  // It passes over no offer that's good, or that the amendment would make good.
   claim every at, offer in @offers {
-    if @is_addressed(at, address)
-        and (offer.is_good_at(now) or offer.is_good_after(amendment, now)) {
-      result.has(at)
-    }
+    if @is_addressed(at, address) and is_good_for(offer, amendment, now) { result.has(at) }
   }
 
-  claim if result is [only] { not @is_stale_renewal(only, address, amendment, now) }
+  // It doesn't guess at a stale price, or at one side of a tie.
+  claim if result is [only] and amendment is some(given) {
+    not @is_stale_renewal(only, address, given, now)
+  }
+
   claim if @ties_with_a_revision(address, now) { result.size > 1 }
 
-  fitting = @changeable(address, now, offer => offer.may_last_after(amendment, now))
-  prove if @ties_with_a_revision(address, now) {
-    fitting.any(one => fitting.any(other => one != other))
-  }
-
-  prove every at in fitting { @is_addressed(at, address) }
-  prove every at, offer in @offers {
-    if @is_addressed(at, address)
-        and (offer.is_good_at(now) or offer.is_good_after(amendment, now)) {
-      fitting.has(at)
-    }
-  }
-
-  if fitting.any(at => not @offers[at].has_ended(now)) { return fitting }
-
-  // A renewal passes over a withdrawn or replaced offer only for one that's been quoted since.
-  renewable = fitting.filter(at => @offers[at].may_be_renewed_by(amendment, now))
-  last_quoted = renewable.map(at => @offers[at].versions[0].envelope.sent).max() else return fitting
-  prove any at in fitting { @offers[at].versions[0].envelope.sent == last_quoted }
-  @with_called_off(fitting, address, after: last_quoted)
-}
-
-// Adds the offers at the address that were called off after that time, keeping the address's order.
-fn Book.with_called_off(self, fitting: [Size], address: Address, after: Moment) -> List<Size> {
-  claim every at in result { @is_addressed(at, address) }
-  claim every at, offer in @offers {
-    if @is_addressed(at, address)
-        and (fitting.has(at) or offer.was_withdrawn_or_replaced_after(after)) {
-      result.has(at)
-    }
-  }
-
-  kept = Set.of(fitting)
-  @addressed(address).filter(at => kept.has(at) or @offers[at].was_called_off_after(after))
-}
-
-// A loose change passes over ended offers if it can. One that gives an id may well mean an ended
-// one. A replacement with the change's own time doesn't count, since it may have come second.
-// `lasts` says whether an offer's expiry leaves it open to this change.
-fn Book.changeable(self, address: Address, now: Moment, lasts: fn(Offer) -> Bool) -> List<Size> {
+  // A change that gives an id may well mean an ended offer, so it passes over none.
   addressed = @addressed(address)
   if address.refers_to is not none { return addressed }
 
-  standing = addressed.filter(at => {
-    offer = @offers[at]
-    offer.withdrawal is none and not offer.was_replaced_before(now) and lasts(offer)
-  })
+  // If no offer is left for it to change, it passes over only those that a later quote outdated.
+  // One that's replaced at the change's own time stands, but isn't enough to rule the others out.
+  standing = addressed.filter(at => stands_for(@offers[at], amendment, now))
+  if standing.all(at => @offers[at].is_called_off()) {
+    return without_outdated(@offers, addressed, knows: offer => offer.was_replaced_before(now))
+  }
 
-  has_open = standing.any(at => @offers[at].replacement is none)
-  fitting = if has_open { standing } else { addressed }
-  without_outdated(@offers, fitting, knows: offer => offer.was_replaced_before(now))
+  // A renewal passes over a called-off offer only for one that's been quoted since.
+  if amendment is some(given) and @renewal_quoted_at(standing, given, now) is some(quoted) {
+    return addressed.filter(
+      at => stands_for(@offers[at], amendment, now) or @offers[at].was_called_off_after(quoted)
+    )
+  }
+
+  // Any other change passes over every offer that doesn't stand.
+  standing
+}
+
+// A replacement with the change's own time doesn't count, since it may have come second. Nor does
+// an expiry that a doubt may hide an extension of, or that the amendment may be renewing.
+fn stands_for(offer: Offer, amendment: Amendment?, now: Moment) -> Bool {
+  claim if is_good_for(offer, amendment, now) or offer.was_good_until_replaced(now) { result }
+
+  offer.withdrawal is none
+    and not offer.was_replaced_before(now)
+    and (not offer.has_surely_expired(now)
+      or (amendment is some(given) and offer.latest().charges.may_be_renewed_by(given, now)))
+}
+
+// When the newest offer that the amendment may renew was first sent, unless it fits an open one.
+// An expired offer isn't open for being in doubt, or a second extension would go to its old price.
+fn Book.renewal_quoted_at(self, standing: [Size], amendment: Amendment, now: Moment) -> Moment? {
+  if standing.any(at => not @offers[at].has_ended(now)) { return none }
+  renewable = standing.filter(at => is_renewable(@offers[at], amendment, now))
+  renewable.map(at => @offers[at].versions[0].envelope.sent).max()
+}
+
+fn is_renewable(offer: Offer, amendment: Amendment, now: Moment) -> Bool {
+  claim if not offer.is_good_at(now) and offer.is_good_after(amendment, now) { result }
+
+  not offer.is_called_off() and offer.latest().charges.may_be_renewed_by(amendment, now)
+}
+
+spec fn is_good_for(offer: Offer, amendment: Amendment?, now: Moment) -> Bool {
+  offer.is_good_at(now) or (amendment is some(given) and offer.is_good_after(given, now))
 }
 
 // The amendment would revive this offer, but also fits one that was only withdrawn or replaced

@@ -179,20 +179,6 @@ pub fn Offer.was_replaced_at_or_before(self, time: Moment) -> Bool {
   @replacement is some(replacement) and replacement.first.sent <= time
 }
 
-// Whether the offer may not have expired, or the amendment may be renewing it.
-pub fn Offer.may_last_after(self, amendment: Amendment, now: Moment) -> Bool {
-  claim if @is_good_at(now) or @is_good_after(amendment, now) { result }
-  claim if @was_good_until_replaced(now) { result }
-
-  not @has_surely_expired(now) or @latest().charges.may_be_renewed_by(amendment, now)
-}
-
-pub fn Offer.may_be_renewed_by(self, amendment: Amendment, now: Moment) -> Bool {
-  claim if not @is_good_at(now) and @is_good_after(amendment, now) { result }
-
-  not @is_called_off() and @latest().charges.may_be_renewed_by(amendment, now)
-}
-
 // A message that fits a replaced offer and its replacement, or any quote since, isn't taken to mean
 // the old one, even if the others have ended too. `knows` says whether its sender knew that an
 // offer was replaced.

@@ -74,7 +74,7 @@ pub fn decide(
   // A plain yes to the only offer is a deal, if that stands and the customer has all of it.
   claim if addressed.size == 1 and is_plain_yes_to(offers[addressed[0]], yes) { result is :deal(_) }
 
-  candidates = meant_by(offers, addressed, yes, is_settled)
+  candidates = candidates_for(offers, addressed, yes, is_settled)
   prove every at in addressed {
     if is_plain_yes_to(offers[at], yes) and is_sole_survivor(at, offers, addressed, yes) {
       candidates.size == 1 and candidates[0] == at
@@ -103,7 +103,7 @@ pub fn decide(
 }
 
 // The offers that a yes may mean. It passes over those that have ended, if it fits any others.
-fn meant_by(
+fn candidates_for(
   offers: [Offer],
   addressed: [Size],
   yes: Yes,
