@@ -249,7 +249,8 @@ fn Book.handle(edit self, take message: Message) {
   @record(Turn { message, effect })
 }
 
-// This is the only place that makes a deal.
+// Adds the turn, along with the deal that it makes, the message that it settles and the follow-up
+// that it places. The book's claims tie each of those to its turn, so nothing else records them.
 fn Book.record(edit self, take turn: Turn) {
   proved require not @turns_by_id.has(turn.message.envelope.id)
   proved require every id, _ in @offers_by_id {
@@ -267,29 +268,19 @@ fn Book.record(edit self, take turn: Turn) {
   claim identical(@turns, old @turns + [old turn])
   claim identical(@offers, old @offers) and identical(@homes, old @homes)
 
+  @file_follow_up(turn)
   if turn.effect is :agreed(at, version) | :ruled(_, :agreed(at, version)) {
-    deal = Deal {
-      acceptance: if turn.effect is :ruled(on, _) {
-        @turns[on].message.envelope
-      } else {
-        turn.message.envelope
-      },
-      offer_id: @offers[at].id(),
-      charges: @offers[at].versions[version].charges,
-      ruling_id: if turn.effect is :ruled(_, _) { turn.message.envelope.id } else { none },
-    }
-
-    @threads.agree(@homes[at], deal)
+    @threads.agree(@homes[at], @deal_of(turn, at, version))
   }
 
   if turn.effect is :ruled(on, _) { @settled.add(on) }
-  if turn.placement(@turns.size) is some(placement) {
-    change = if turn.effect is :ruled(on, _) { @turns[on].message } else { turn.message }
-    if change.refers_to() is some(id) { _ = @follow_ups.get_or_insert(id, placement) }
-  }
-
   @turns_by_id[turn.message.envelope.id] = @turns.size
   @turns.push(turn)
+}
+
+// The message that takes effect in this turn, which for a ruling is the one that it's on.
+fn Book.subject_of(self, turn: Turn) -> read Message {
+  if turn.effect is :ruled(on, _) { @turns[on].message } else { turn.message }
 }
 
 pub fn Book.has_open_flag(self, turn: Size) -> Bool {

@@ -56,6 +56,16 @@ fn Book.preferring(self, offers: [Size], is_preferred: fn(Offer) -> Bool) -> Lis
   if preferred.is_empty() { copy offers } else { preferred }
 }
 
+// The deal that this turn makes on this version of the offer.
+fn Book.deal_of(self, turn: Turn, at: Size, version: Size) -> Deal {
+  Deal {
+    acceptance: @subject_of(turn).envelope,
+    offer_id: @offers[at].id(),
+    charges: @offers[at].versions[version].charges,
+    ruling_id: if turn.effect is :ruled(_, _) { turn.message.envelope.id } else { none },
+  }
+}
+
 // What an acceptance has to come to, given every offer in the book.
 spec fn Book.is_fair(self, effect: Effect, address: Address, yes: Yes) -> Bool {
   (match effect {

@@ -53,7 +53,7 @@ fn Book.rule(edit self, ruling: Ruling) -> Effect {
       :voided
     }
     :meant(_) if @turns[on].is_loose() => @make_change(on, named)
-    :meant(_) => @make_deal(on, named[0])
+    :meant(_) => @decide_yes(on, named[0])
   })
 }
 
@@ -118,17 +118,28 @@ fn Effect.is_unplaced(self) -> Bool {
   self is :flagged(:fits_several(_) | :fits_none(_) | :misfit(_, _))
 }
 
+// Notes the first change that refers to an id and goes to an offer. The turn is the next one.
+fn Book.file_follow_up(edit self, turn: Turn) {
+  placement = turn.placement(@turns.size) else return
+  id: Text = @subject_of(turn).refers_to() else return
+  _ = @follow_ups.get_or_insert(id, placement)
+}
+
 // The change that this turn, at this position, took to an offer. No later ruling can move it.
 fn Turn.placement(self, at: Size) -> Placement? {
+  // A refusal names just one of a follow-up's offers, so the first that its ruling named will do.
   if @effect is :ruled(on, outcome) and outcome is :amended(_) | :withdrew(_) {
-    return Placement { turn: on, offer: outcome.offers()[0] }
+    [first, ..] = outcome.offers() else panic("a ruling of meant names an offer")
+    return Placement { turn: on, offer: first }
   }
 
   if @message.kind() is not :amendment | :withdrawal or @is_loose() { return none }
   match @effect {
     :amended(offer, _) | :withdrew(offer) => Placement { turn: at, offer }
-    :flagged(problem) => Placement { turn: at, offer: problem.offers()[0] }
-    else => none
+    :flagged(
+      :already_replaced(offer) | :already_withdrawn(offer) | :already_agreed(offer)
+    ) => Placement { turn: at, offer }
+    else => panic("a change that isn't loose goes to one offer, even if it's too late")
   }
 }
 
@@ -222,7 +233,8 @@ fn Book.make_change(edit self, on: Size, named: [Size]) -> Outcome {
   }
 }
 
-fn Book.make_deal(edit self, on: Size, at: Size) -> Outcome {
+// The deal itself is made when the ruling's turn is recorded.
+fn Book.decide_yes(edit self, on: Size, at: Size) -> Outcome {
   @decided_by[on] = @turns.size
   :agreed(at, @offers[at].versions.size - 1)
 }
