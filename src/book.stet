@@ -136,6 +136,7 @@ pub type Problem =
   | fits_none(similar_offers: List<Size>)
   | fits_several(offers: List<Size>)
   | misfit(offer: Size, Misfit)
+  | misfit_on_replaced(offer: Size)  // It's loose like any misfit, but is told as too late.
   | already_replaced(offer: Size)
   | already_withdrawn(offer: Size)
   | already_agreed(offer: Size)

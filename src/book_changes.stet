@@ -39,6 +39,10 @@ fn Book.amend_offer(edit self, at: Size, envelope: Envelope, amendment: Amendmen
 
   @add_version(at, envelope, amendment) catch misfit {
     @cast_doubt([at])
+
+    // That the offer is gone tells a person more than which charge didn't fit. The amendment may be
+    // the revision's, so it stays loose, and a ruling can take it there.
+    if @offers[at].replaced_by() is not none { return :flagged(:misfit_on_replaced(at)) }
     return :flagged(:misfit(at, misfit))
   }
 

@@ -61,7 +61,7 @@ pub fn Problem.offers(self) -> List<Size> {
   match self {
     :fits_none(offers) | :fits_several(offers) | :refused_ruling(_, offers, _) => offers
     :already_replaced(offer) | :already_withdrawn(offer) | :already_agreed(offer) => [offer]
-    :misfit(offer, _) => [offer]
+    :misfit(offer, _) | :misfit_on_replaced(offer) => [offer]
     :replaces_agreed(offer, agreed) => [offer, agreed]
     :refused(fit, _, _) => [fit.offer]
   }

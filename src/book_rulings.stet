@@ -115,7 +115,7 @@ fn Turn.is_loose(self) -> Bool {
 }
 
 fn Effect.is_unplaced(self) -> Bool {
-  self is :flagged(:fits_several(_) | :fits_none(_) | :misfit(_, _))
+  self is :flagged(:fits_several(_) | :fits_none(_) | :misfit(_, _) | :misfit_on_replaced(_))
 }
 
 // Notes the first change that refers to an id and goes to an offer. The turn is the next one.
@@ -317,7 +317,7 @@ spec fn Book.has_placed_follow_up(self, id: Text) -> Bool {
 spec fn Book.change_placed_by(self, turn: Turn) -> Message? {
   match turn.effect {
     :ruled(on, :amended(_) | :withdrew(_)) => @turns.get(on)?.message
-    :flagged(:fits_several(_) | :fits_none(_) | :misfit(_, _)) => none
+    :flagged(:fits_several(_) | :fits_none(_) | :misfit(_, _) | :misfit_on_replaced(_)) => none
     :amended(_, _) | :withdrew(_) | :flagged(_) => turn.message
     :requested(_) | :offered(_, _) | :agreed(_, _) | :ruled(_, _) => none
   }

@@ -89,7 +89,8 @@ pub fn of_turns(book: Book, turns: [Size]) -> List<Text> {
     lines.push(flag_line(book, at, problem))
 
     // Nobody knows the charges of an offer that's in doubt.
-    if problem is :refused(fit, refusal, latest) and refusal is not :in_doubt(_) | :replaced(true) {
+    if problem is :refused(fit, refusal, latest)
+        and refusal is not :in_doubt(_) | :replaced_in_doubt {
       lines.append(what_was_accepted(book, turn.message, fit, latest))
     }
   }
@@ -138,10 +139,9 @@ fn explanation(book: Book, message: Message, problem: Problem) -> Text {
       "fits {offers.size} offers: {offer_list(book, offers)}"
     :fits_several(offers) =>
       "fits {offers.size} offers, and casts doubt on each: {offer_list(book, offers)}"
-    :misfit(offer, _) if was_replaced_before(book.offers[offer], message) =>
-      explanation(book, message, :already_replaced(offer))
     :misfit(offer, misfit) => "casts doubt on offer {book.offers[offer].id()}: {why_not(misfit)}"
-    :already_replaced(offer) => "is for offer {book.offers[offer].id()}, which was already replaced"
+    :already_replaced(offer) | :misfit_on_replaced(offer) =>
+      "is for offer {book.offers[offer].id()}, which was already replaced"
     :already_withdrawn(offer) =>
       "is for offer {book.offers[offer].id()}, which was already withdrawn"
     :already_agreed(offer) | :replaces_agreed(_, offer) =>
@@ -149,10 +149,6 @@ fn explanation(book: Book, message: Message, problem: Problem) -> Text {
     :refused(fit, refusal, latest) => "makes no deal: {why_refused(book, fit, refusal, latest)}"
     :refused_ruling(on, _, objection) => "is refused: {why_not_ruled(book, on, objection)}"
   }
-}
-
-fn was_replaced_before(offer: Offer, change: Message) -> Bool {
-  offer.replaced_by() is not none and offer.was_replaced_at_or_before(change.envelope.sent)
 }
 
 fn why_not_ruled(book: Book, on: Size, objection: Objection) -> Text {
@@ -193,7 +189,7 @@ fn why_refused(book: Book, fit: Fit, refusal: Refusal, latest_version: Size) -> 
   offer = book.offers[fit.offer]
   latest = offer.versions[latest_version]
   match refusal {
-    :replaced(_) => was_replaced(offer)
+    :replaced | :replaced_in_doubt => was_replaced(offer)
     :withdrawn => was_withdrawn(offer)
     :in_doubt(since) => "{book.id_of(since)} may have changed or withdrawn offer {offer.id()}"
     :expired => {

@@ -15,7 +15,8 @@ pub data Fit { offer: Size, version: Size }
 pub type Verdict = deal(Fit) | refused(Fit, Refusal) | fits_none | fits_several(List<Size>)
 
 pub type Refusal =
-  | replaced(was_in_doubt: Bool)
+  | replaced
+  | replaced_in_doubt  // It was in doubt too, so nobody knows its charges.
   | withdrawn
   | in_doubt(since: Size)  // The turn of the first message that cast doubt on it at the time.
   | expired
@@ -232,7 +233,10 @@ fn refusal(offer: Offer, version: Size, yes: Yes) -> Refusal? {
   claim if is_plain_yes_to(offer, yes) and version == offer.versions.size - 1 { result is none }
 
   latest = offer.latest().charges
-  if offer.replaced_by() is not none { return :replaced(offer.is_in_doubt()) }
+  if offer.replaced_by() is not none {
+    return if offer.is_in_doubt() { :replaced_in_doubt } else { :replaced }
+  }
+
   if offer.doubted_by() is some(turn) { return :in_doubt(turn) }
   if offer.withdrawal is not none { return :withdrawn }
   if latest.have_expired(yes.envelope.received) { return :expired }
