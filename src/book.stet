@@ -227,12 +227,9 @@ fn Book.handle(edit self, take message: Message) {
   }
 
   // A yes is judged on the book as it stood just before.
-  claim if (old message).body is :acceptance(address, total) {
-    (old self).is_fair(@turns[old @turns.size].effect, address, Yes {
-      envelope: (old message).envelope,
-      refers_to: address.refers_to,
-      total,
-    })
+  claim if (old message).body is :acceptance(address, _) {
+    yes_in(old message) is some(yes)
+      and (old self).is_fair(@turns[old @turns.size].effect, address, yes)
   }
 
   envelope = message.envelope
@@ -242,8 +239,7 @@ fn Book.handle(edit self, take message: Message) {
       @offer(envelope, reference, shipment, charges, replaces)
     :amendment(address, amendment) => @amend(envelope, address, amendment)
     :withdrawal(address) => @withdraw(envelope, address)
-    :acceptance(address, total) =>
-      @judge(address, Yes { envelope, refers_to: address.refers_to, total })
+    :acceptance(address, _) => @judge(address, Yes.of(message))
     :ruling(ruling) => @rule(ruling)
   }
 

@@ -66,6 +66,12 @@ fn Book.deal_of(self, turn: Turn, at: Size, version: Size) -> Deal {
   }
 }
 
+// The claims read a message for themselves, so that they'd catch a slip in Yes.of.
+spec fn yes_in(message: Message) -> Yes? {
+  :acceptance(address, total) = message.body else return none
+  Yes { envelope: message.envelope, refers_to: address.refers_to, total }
+}
+
 // What an acceptance has to come to, given every offer in the book.
 spec fn Book.is_fair(self, effect: Effect, address: Address, yes: Yes) -> Bool {
   (match effect {

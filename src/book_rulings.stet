@@ -5,9 +5,12 @@ part of book
 pub type Outcome =
   | noted
   | voided
-  | amended(List<Fit>)  // Each offer, with the version that the amendment made.
+  | amended(List<NewVersion>)
   | withdrew(offers: List<Size>)
   | agreed(offer: Size, version: Size)
+
+// The positions of an offer, and of the version of it that a meant amendment made.
+pub data NewVersion { offer: Size, version: Size }
 
 // Why a ruling is refused.
 pub type Objection =
@@ -29,7 +32,7 @@ pub type Objection =
 pub fn Outcome.offers(self) -> List<Size> {
   match self {
     :noted | :voided => []
-    :amended(fits) => fits.map(fit => fit.offer)
+    :amended(made) => made.map(each => each.offer)
     :withdrew(offers) => offers
     :agreed(offer, _) => [offer]
   }
@@ -85,65 +88,33 @@ fn Book.objection_to(self, decision: Decision, on: Size, named: [Size]) -> Objec
     not @has_placed_follow_up(@turns[on].message.envelope.id)
   }
 
-  if decision is :noted { return none }
   turn = @turns[on]
-  if decision is :void and not turn.is_loose() { return :not_loose }
-  if not (turn.is_loose() or turn.is_flagged_yes()) { return :not_loose_or_flagged_yes }
-  if @decided_by.get(on) is some(ruling) { return :already_decided(ruling) }
-  if decision is :void { return none }
+  match decision {
+    :noted => none
+    :void if turn.is_loose() => @already_decided(on)
+    :void => :not_loose
+    :meant(_) if turn.is_loose() or turn.is_flagged_yes() =>
+      @already_decided(on) else @objection_to_meant(on, named)
+    :meant(_) => :not_loose_or_flagged_yes
+  }
+}
 
+fn Book.already_decided(self, on: Size) -> Objection? { :already_decided(try @decided_by.get(on)) }
+
+// No message can be taken to an offer that has moved on. After that, each kind has its own tests.
+fn Book.objection_to_meant(self, on: Size, named: [Size]) -> Objection? {
   for at in named {
     if @has_moved_on(at, on) is some(objection) { return objection }
   }
 
-  if turn.message.body is :amendment(_, amendment) {
-    for at in named {
-      _ = @offers[at].latest().charges.amended(amendment) catch e { return :misfit(at, e) }
-    }
-
-    if @follow_ups.get(turn.message.envelope.id) is some(first) { return :followed_up(first) }
-  }
-
-  :acceptance(address, total) = turn.message.body else return none
-  [only] = named else return :several_offers
-  @judge_again(only, Yes { envelope: turn.message.envelope, refers_to: address.refers_to, total })
-}
-
-// It's an amendment or a withdrawal that fitted several offers, fitted none or couldn't be applied.
-fn Turn.is_loose(self) -> Bool {
-  @message.kind() is :amendment | :withdrawal and @effect.is_unplaced()
-}
-
-fn Effect.is_unplaced(self) -> Bool {
-  self is :flagged(:fits_several(_) | :fits_none(_) | :misfit(_, _) | :misfit_on_replaced(_))
-}
-
-// Notes the first change that refers to an id and goes to an offer. The turn is the next one.
-fn Book.file_follow_up(edit self, turn: Turn) {
-  placement = turn.placement(@turns.size) else return
-  id: Text = @subject_of(turn).refers_to() else return
-  _ = @follow_ups.get_or_insert(id, placement)
-}
-
-// The change that this turn, at this position, took to an offer. No later ruling can move it.
-fn Turn.placement(self, at: Size) -> Placement? {
-  // A refusal names just one of a follow-up's offers, so the first that its ruling named will do.
-  if @effect is :ruled(on, outcome) and outcome is :amended(_) | :withdrew(_) {
-    [first, ..] = outcome.offers() else panic("a ruling of meant names an offer")
-    return Placement { turn: on, offer: first }
-  }
-
-  if @message.kind() is not :amendment | :withdrawal or @is_loose() { return none }
-  match @effect {
-    :amended(offer, _) | :withdrew(offer) => Placement { turn: at, offer }
-    :flagged(
-      :already_replaced(offer) | :already_withdrawn(offer) | :already_agreed(offer)
-    ) => Placement { turn: at, offer }
-    else => panic("a change that isn't loose goes to one offer, even if it's too late")
+  message = @turns[on].message
+  match message.body {
+    :withdrawal(_) => none
+    :amendment(_, amendment) => @objection_to_amendment(message.envelope.id, amendment, named)
+    :acceptance(_, _) => @objection_to_yes(Yes.of(message), named)
+    else => panic("only a change or a yes can be meant")
   }
 }
-
-fn Turn.is_flagged_yes(self) -> Bool { @message.kind() is :acceptance and @effect is :flagged(_) }
 
 // Why the message of an earlier turn can no longer be taken to this offer.
 fn Book.has_moved_on(self, at: Size, on: Size) -> Objection? {
@@ -157,10 +128,19 @@ fn Book.has_moved_on(self, at: Size, on: Size) -> Objection? {
   if earlier_count < offer.versions.size { :came_after(at, earlier_count) } else { none }
 }
 
-// Why the yes would make no deal, even if this offer were the only one at its address.
-fn Book.judge_again(self, at: Size, yes: Yes) -> Objection? {
-  claim if result is none { @accepts(@offers[at], yes) }
+fn Book.objection_to_amendment(self, id: Str, amendment: Amendment, named: [Size]) -> Objection? {
+  for at in named {
+    _ = @offers[at].latest().charges.amended(amendment) catch e { return :misfit(at, e) }
+  }
 
+  :followed_up(try @follow_ups.get(id))
+}
+
+// Why the yes would make no deal, even if the named offer were the only one at its address.
+fn Book.objection_to_yes(self, yes: Yes, named: [Size]) -> Objection? {
+  claim if result is none { named.size == 1 and @accepts(@offers[named[0]], yes) }
+
+  [at] = named else return :several_offers
   offer = @offers[at]
   match verdicts.decide(@offers, [at], yes, is_settled: _ => false) {
     :deal(_) => {}
@@ -188,6 +168,42 @@ fn Book.gives_prices(self, id: Str, prices: Charges) -> Bool {
       version => version.envelope.id == id and version.charges.have_same_prices(prices)
     )
   )
+}
+
+// It's an amendment or a withdrawal that fitted several offers, fitted none or couldn't be applied.
+fn Turn.is_loose(self) -> Bool {
+  @message.kind() is :amendment | :withdrawal and @effect.is_unplaced()
+}
+
+fn Effect.is_unplaced(self) -> Bool {
+  self is :flagged(:fits_several(_) | :fits_none(_) | :misfit(_, _) | :misfit_on_replaced(_))
+}
+
+fn Turn.is_flagged_yes(self) -> Bool { @message.kind() is :acceptance and @effect is :flagged(_) }
+
+// Notes the first change that refers to an id and goes to an offer. The turn is the next one.
+fn Book.file_follow_up(edit self, turn: Turn) {
+  placement = turn.placement(@turns.size) else return
+  id: Text = @subject_of(turn).refers_to() else return
+  _ = @follow_ups.get_or_insert(id, placement)
+}
+
+// The change that this turn, at this position, took to an offer. No later ruling can move it.
+fn Turn.placement(self, at: Size) -> Placement? {
+  // A refusal names just one of a follow-up's offers, so the first that its ruling named will do.
+  if @effect is :ruled(on, outcome) and outcome is :amended(_) | :withdrew(_) {
+    [first, ..] = outcome.offers() else panic("a ruling of meant names an offer")
+    return Placement { turn: on, offer: first }
+  }
+
+  if @message.kind() is not :amendment | :withdrawal or @is_loose() { return none }
+  match @effect {
+    :amended(offer, _) | :withdrew(offer) => Placement { turn: at, offer }
+    :flagged(
+      :already_replaced(offer) | :already_withdrawn(offer) | :already_agreed(offer)
+    ) => Placement { turn: at, offer }
+    else => panic("a change that isn't loose goes to one offer, even if it's too late")
+  }
 }
 
 fn Book.make_change(edit self, on: Size, named: [Size]) -> Outcome {
@@ -218,7 +234,7 @@ fn Book.make_change(edit self, on: Size, named: [Size]) -> Outcome {
     }
 
     @offers_by_id[message.envelope.id] = copy named
-    :amended(named.map(at => Fit { offer: at, version: @offers[at].versions.size - 1 }))
+    :amended(named.map(at => NewVersion { offer: at, version: @offers[at].versions.size - 1 }))
   } else {
     spec before = self
     for done, at in named {
@@ -367,8 +383,7 @@ spec fn Book.may_be_ruled_a_deal(
 }
 
 spec fn Book.is_yes_to(self, message: Message, offer: Offer) -> Bool {
-  message.body is :acceptance(address, total)
-    and @accepts(offer, Yes { envelope: message.envelope, refers_to: address.refers_to, total })
+  yes_in(message) is some(yes) and @accepts(offer, yes)
 }
 
 // If the yes gives only a `refers_to`, that message left some offer at this one's latest prices.

@@ -218,14 +218,11 @@ fn yes_beside(book: Book, offer: Size) -> Str {
 }
 
 fn what_was_accepted(book: Book, acceptance: Message, fit: Fit, latest: Size) -> List<Text> {
-  :acceptance(address, total) = acceptance.body else panic("only an acceptance is refused")
-  yes = Yes { envelope: acceptance.envelope, refers_to: address.refers_to, total }
-
   // A ruling may since have made an older amendment to the offer, which mustn't reword this flag.
   versions = book.offers[fit.offer].versions[..latest + 1]
   version = versions[fit.version]
   price = version.charges.total().text()
-  heading = if verdicts.rival_of(versions, version, yes) is some(rival) {
+  heading = if verdicts.rival_of(versions, version, Yes.of(acceptance)) is some(rival) {
     "The customer had {price} as of {version.envelope.id}, and may also have read {rival}:"
   } else {
     "The customer said yes to {price}, as of {version.envelope.id}:"

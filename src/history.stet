@@ -24,8 +24,9 @@ fn made_in(negotiation: Negotiation, outcome: Outcome) -> List<Effect> {
   here = negotiation.offers
   match outcome {
     :noted | :voided => []
-    :amended(fits) =>
-      fits.filter(fit => here.has(fit.offer)).map(fit => Effect.amended(fit.offer, fit.version))
+    :amended(made) => made
+      .filter(each => here.has(each.offer))
+      .map(each => Effect.amended(each.offer, each.version))
     :withdrew(offers) =>
       offers.filter(offer => here.has(offer)).map(offer => Effect.withdrew(offer))
     :agreed(offer, version) => if here.has(offer) { [:agreed(offer, version)] } else { [] }

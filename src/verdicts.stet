@@ -1,6 +1,6 @@
 // Decides which offer an acceptance means, and whether that makes a deal.
 import ./charges
-import ./messages { Envelope }
+import ./messages { Envelope, Message }
 import ./money { Total }
 import ./offers { Offer, Version, without_outdated }
 
@@ -22,6 +22,11 @@ pub type Refusal =
   | expired
   | crossed  // An amendment hadn't reached the customer.
   | changed  // The customer had the amendment, and still accepted the prices from before it.
+
+pub fn Yes.of(acceptance: Message) -> Yes {
+  :acceptance(address, total) = acceptance.body else panic("only an acceptance is a yes")
+  Yes { envelope: acceptance.envelope, refers_to: address.refers_to, total }
+}
 
 // `addressed` has the positions of the offers that match the acceptance's reference, route and
 // cargo. The offers are as they stood when it arrived. A deal is at the offer's latest charges.
