@@ -141,14 +141,17 @@ spec fn Charges.keep_one_like(self, added: Text, amendment: Amendment) -> Bool {
   }
 }
 
+// No charge has expired. It doesn't call have_expired, which it's there to check.
+pub spec fn Charges.are_good_at(self, now: Moment) -> Bool {
+  every _, charge in @by_key {
+    if charge.expires is some(expiry) { now < expiry }
+  }
+}
+
 // The amendment would leave some charges, and none that has expired.
 pub spec fn Charges.are_good_after(self, amendment: Amendment, now: Moment) -> Bool {
   any after: Charges {
-    after.result_from(self, amendment)
-      and not after.by_key.is_empty()
-      and every _, charge in after.by_key {
-        if charge.expires is some(expiry) { now < expiry }
-      }
+    after.result_from(self, amendment) and not after.by_key.is_empty() and after.are_good_at(now)
   }
 }
 

@@ -256,9 +256,7 @@ pub spec fn Offer.was_on_the_table(self, agreed: Int, yes: Envelope) -> Bool {
     })
     and (if @withdrawal is some(withdrawal) { yes.received < withdrawal.first.sent })
     and (if @replacement is some(replacement) { yes.received < replacement.first.sent })
-    and every _, charge in accepted.charges.by_key {
-      if charge.expires is some(expiry) { yes.received < expiry }
-    }
+    and accepted.charges.are_good_at(yes.received)
 }
 
 // It has one more version, which differs from the one before just as the amendment says, and
@@ -331,9 +329,7 @@ pub spec fn Offer.has_taken(self, before: Offer, change: Message) -> Bool {
 pub spec fn Offer.is_good_at(self, now: Moment) -> Bool {
   @withdrawal is none
     and @replacement is none
-    and every _, charge in @versions[@versions.size - 1].charges.by_key {
-      if charge.expires is some(expiry) { now < expiry }
-    }
+    and @versions[@versions.size - 1].charges.are_good_at(now)
 }
 
 // It isn't withdrawn or replaced, and the amendment would leave it with no charge that has expired.
@@ -352,7 +348,5 @@ pub spec fn Offer.was_withdrawn_or_replaced_after(self, time: Moment) -> Bool {
 pub spec fn Offer.was_good_until_replaced(self, now: Moment) -> Bool {
   @replacement?.first.sent == now
     and @withdrawal is none
-    and every _, charge in @versions[@versions.size - 1].charges.by_key {
-      if charge.expires is some(expiry) { now < expiry }
-    }
+    and @versions[@versions.size - 1].charges.are_good_at(now)
 }

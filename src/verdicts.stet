@@ -39,20 +39,17 @@ pub fn decide(
 ) -> Verdict {
   require every at in addressed { at < offers.size }
 
-  // An expired, withdrawn or replaced offer never becomes a deal.
-  claim if result is :deal(fit) { addressed.has(fit.offer) and stands(offers[fit.offer], yes) }
-
-  // Nobody is held to a price that they hadn't seen, or that differs from the one they gave.
+  // An expired, withdrawn or replaced offer never becomes a deal, and nobody is held to a price
+  // that they hadn't seen, or that differs from the one they gave.
   claim if result is :deal(fit) {
-    customer_had(offers[fit.offer].versions, yes)
-      and is_what_they_accepted(offers[fit.offer], fit.version, yes)
+    addressed.has(fit.offer) and is_agreed(offers[fit.offer], yes)
   }
 
+  // The deal's version is the one that the yes picks out.
   claim if result is :deal(fit) {
-    is_at_their_total(offers[fit.offer].versions[fit.version], yes)
+    is_what_they_accepted(offers[fit.offer], fit.version, yes)
+      and is_at_their_total(offers[fit.offer].versions[fit.version], yes)
   }
-
-  claim if result is :deal(fit) { is_agreed(offers[fit.offer], yes) }
 
   // An acceptance that fits two offers goes to a person.
   claim every first in addressed {
@@ -70,15 +67,12 @@ pub fn decide(
     }
   }
 
-  // A replaced offer doesn't hold up a plain yes, once its replacement has reached the customer.
+  // A plain yes is a deal on the only offer, or the only one that isn't known to be replaced.
   claim every at in addressed {
     if is_plain_yes_to(offers[at], yes) and is_sole_survivor(at, offers, addressed, yes) {
       result is :deal(fit) and fit.offer == at
     }
   }
-
-  // A plain yes to the only offer is a deal, if that stands and the customer has all of it.
-  claim if addressed.size == 1 and is_plain_yes_to(offers[addressed[0]], yes) { result is :deal(_) }
 
   candidates = candidates_for(offers, addressed, yes, is_settled)
   prove every at in addressed {
@@ -264,12 +258,7 @@ pub spec fn is_agreed(offer: Offer, yes: Yes) -> Bool {
 
 // The offer isn't withdrawn, replaced or in doubt, and every charge outlasts the yes's journey.
 spec fn stands(offer: Offer, yes: Yes) -> Bool {
-  offer.withdrawal is none
-    and offer.replacement is none
-    and not offer.is_in_doubt()
-    and every _, charge in offer.versions[offer.versions.size - 1].charges.by_key {
-      if charge.expires is some(expiry) { yes.envelope.received < expiry }
-    }
+  offer.is_good_at(yes.envelope.received) and not offer.is_in_doubt()
 }
 
 spec fn customer_had(versions: [Version], yes: Yes) -> Bool {
@@ -322,9 +311,7 @@ pub spec fn could_mean(offer: Offer, yes: Yes) -> Bool {
     })
     and (offer.is_in_doubt()
       or not customer_had(offer.versions, yes)
-      or every _, charge in offer.versions[offer.versions.size - 1].charges.by_key {
-        if charge.expires is some(expiry) { yes.envelope.sent < expiry }
-      })
+      or offer.versions[offer.versions.size - 1].charges.are_good_at(yes.envelope.sent))
 }
 
 // The yes fits the offer, but was sent less than 72 hours after its first charge expired. No
