@@ -39,16 +39,16 @@ pub fn decide(
 ) -> Verdict {
   require every at in addressed { at < offers.size }
 
-  // An expired, withdrawn or replaced offer never becomes a deal, and nobody is held to a price
-  // that they hadn't seen, or that differs from the one they gave.
-  claim if result is :deal(fit) {
-    addressed.has(fit.offer) and is_agreed(offers[fit.offer], yes)
-  }
-
   // The deal's version is the one that the yes picks out.
   claim if result is :deal(fit) {
     is_what_they_accepted(offers[fit.offer], fit.version, yes)
       and is_at_their_total(offers[fit.offer].versions[fit.version], yes)
+  }
+
+  // An expired, withdrawn or replaced offer never becomes a deal, and nobody is held to a price
+  // that they hadn't seen, or that differs from the one they gave.
+  claim if result is :deal(fit) {
+    addressed.has(fit.offer) and is_agreed(offers[fit.offer], yes)
   }
 
   // An acceptance that fits two offers goes to a person.
