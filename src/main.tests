@@ -153,6 +153,18 @@ test "an offer that was withdrawn or is in doubt says so" with scenarios {
   })
 }
 
+const readme: [u8] = embed "../README.md"
+const first_log: [u8] = embed "../demo/first.jsonl"
+
+test "README.md shows the first demo's whole log and its whole report" with scenarios {
+  with_tool(() => {
+    result = run_command("", input: first_log)
+    expect result.exit_code == 1
+    expect readme.contains(concat(["```json\n", first_log, "```\n"]))
+    expect readme.contains("```text\n{result.stdout}```\n")
+  })
+}
+
 const demo_log: [u8] = embed "../demo/week.jsonl"
 
 test "the demo has a deal, a crossing, a withdrawal and a yes that fits two offers" with scenarios {
